@@ -1,0 +1,33 @@
+// What the checker sees of a workload. Findings are worked out from these alone.
+
+// Processes and files are numbered as they're first seen, since Linux reuses pids and inodes.
+pub type ProcessId = distinct Int
+pub type FileId = distinct Int
+
+pub type Client = Text
+
+// Microseconds since the watch began.
+pub type Micros = Int where it >= 0
+
+// Somewhere that a label can be.
+pub type Place = process(ProcessId) | file(FileId)
+
+pub data ClientFile { file: FileId, client: Client }
+
+// The files that one process had open or mapped.
+pub data Holds {
+  reads: List<FileId> = [],
+  writes: List<FileId> = [],
+  client_files: List<ClientFile> = [],  // those of the above that belong to a client
+}
+
+// One reading of a process's files, which was finished by `at`.
+pub data Look { at: Micros, process: ProcessId, holds: Holds }
+
+// `parent` started `child`, no later than `at`.
+pub data Fork { at: Micros, parent: ProcessId, child: ProcessId }
+
+// When something was observed, and the line of the recording that says so.
+pub data Citation { at: Micros, line: Int }
+
+pub fn Citation.precedes(self, later: Citation) -> Bool { @line < later.line and @at <= later.at }
