@@ -1,0 +1,89 @@
+// Which folders are whose, and which clients have to be kept apart.
+import json { Json }
+import ./observations { Client }
+
+pub data Policy {
+  clients: Map<Client, List<Text>>,  // each client's folders
+  conflicts: List<(Client, Client)>,
+}
+
+pub Policy is Json
+
+// Two clients that have to be kept apart, in alphabetical order.
+pub data Conflict { first: Client, second: Client }
+
+// A mistake that could make the check pass for the wrong reason.
+pub type PolicyError =
+  | no_conflicts
+  | no_folder(Client)
+  | unknown_client(Client)
+  | conflicts_with_itself(Client)
+  | shared_folder(Text, Client, Client)
+
+pub PolicyError is Shown {
+  fn text(self) -> LogLine {
+    match self {
+      :no_conflicts => "no conflicts are listed, so there's nothing to check"
+      :no_folder(client) => "the client {client} has no folder"
+      :unknown_client(client) => "a conflict names {client}, which isn't a client"
+      :conflicts_with_itself(client) => "the client {client} can't conflict with itself"
+      :shared_folder(folder, one, other) => "{folder} would belong to both {one} and {other}"
+    }
+  }
+}
+
+pub fn Policy.check(self) {
+  if @conflicts.is_empty() { fail PolicyError.no_conflicts }
+  for (one, other) in @conflicts {
+    if not @clients.has(one) { fail PolicyError.unknown_client(one) }
+    if not @clients.has(other) { fail PolicyError.unknown_client(other) }
+    if one == other { fail PolicyError.conflicts_with_itself(one) }
+  }
+
+  for client, folders in @clients {
+    if folders.is_empty() { fail PolicyError.no_folder(client) }
+  }
+}
+
+// Returns each conflict once, whichever way round it was written.
+pub fn Policy.conflict_set(self) -> Set<Conflict> {
+  Set.of(@conflicts.map(((one, other)) => {
+    if one < other {
+      Conflict { first: one, second: other }
+    } else {
+      Conflict { first: other, second: one }
+    }
+  }))
+}
+
+// Says whose a file is, by its path. Every path here is absolute, with its links resolved.
+pub type Folders { owners: Map<Text, Client> }
+
+// Fails if one client's folder is another's, or is inside it.
+pub fn Folders.new(clients: Map<Client, List<Text>>) -> Folders {
+  // A folder sorts before those inside it, so each is compared with all that are above it.
+  var listed = List<(Text, Client)>()
+  for client, paths in clients {
+    for path in paths { listed.push((path.trim_suffix("/"), client)) }
+  }
+
+  var folders = Folders { owners: Map() }
+  for (path, client) in listed.sorted() {
+    if folders.owner(path) is some(other) and other != client {
+      fail PolicyError.shared_folder(path, other, client)
+    }
+
+    folders.owners[path] = client
+  }
+
+  folders
+}
+
+pub fn Folders.owner(self, path: Str) -> Client? {
+  var folder = path
+  loop {
+    if @owners.get(folder) is some(client) { return client }
+    (above, some(_)) = folder.cut_last('/') else return none
+    folder = above
+  }
+}

@@ -1,0 +1,40 @@
+fn policy_with(conflicts: Str) -> Policy {
+  json.decode_strict<Policy>(
+    `{"clients": {"acme": ["a"], "globex": ["g"]}, "conflicts": ` + conflicts + "}"
+  )
+}
+
+fn folders(acme: List<Text>, globex: List<Text>) -> Folders {
+  Folders.new(Map.of_pairs([("acme", acme), ("globex", globex)]))
+}
+
+test "a conflict counts once, whichever way round it's written" {
+  policy = policy_with(`[["globex", "acme"], ["acme", "globex"]]`)
+  policy.check()
+  expect policy.conflict_set().keys() == [Conflict { first: "acme", second: "globex" }]
+}
+
+test "a policy that could never find anything is refused" {
+  expect policy_with("[]").check() fails :no_conflicts
+  expect policy_with(`[["acme", "glbex"]]`).check() fails :unknown_client("glbex")
+  expect policy_with(`[["acne", "globex"]]`).check() fails :unknown_client("acne")
+  expect policy_with(`[["acme", "acme"]]`).check() fails :conflicts_with_itself("acme")
+
+  var policy = policy_with(`[["acme", "globex"]]`)
+  policy.clients["globex"] = []
+  expect policy.check() fails :no_folder("globex")
+}
+
+test "a file belongs to the folder that it's in, and not to one with a similar name" {
+  clients = folders(["/srv/acme", "/srv/acme/old", "/mnt/a"], ["/srv/acme-rival"])
+  expect clients.owner("/srv/acme/2027/deal.docx") == "acme"
+  expect clients.owner("/mnt/a/deal.docx") == "acme"
+  expect clients.owner("/srv/acme-rival/deal.docx") == "globex"
+  expect clients.owner(each("/srv/acme.txt", "/srv", "/", "")) is none
+}
+
+test "two clients can't share a folder" {
+  expect folders(["/a"], ["/a"]) fails :shared_folder("/a", "acme", "globex")
+  expect folders(["/a/b/c"], ["/a", "/a-b"]) fails :shared_folder("/a/b/c", "globex", "acme")
+  expect folders(["/"], ["/g"]) fails :shared_folder("/g", "acme", "globex")
+}
