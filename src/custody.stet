@@ -1,0 +1,80 @@
+// Tells holding two clients' files at once from holding them in turn, for one process.
+import ./observations { Citation, Client, ClientFile, FileId, Holds }
+import ./policy { Conflict }
+
+pub data Sighting { file: FileId, seen: Citation }
+
+// One look showed a file of each client. A look takes time, so the process may have let go of one
+// and opened the other meanwhile. It held them at once if the next look, `again`, shows both too.
+pub data Overlap { first: FileId, second: FileId, seen: Citation, again: Citation? }
+
+pub type Custody {
+  pub readonly holds: Holds,     // what the latest look showed
+  pub readonly since: Citation,  // the look at which that last changed
+  pub readonly first_held: Map<Client, Sighting> = Map(),
+  pub readonly overlaps: Map<Conflict, Overlap> = Map(),
+}
+
+pub fn Custody.new(since: Citation) -> Custody { Custody { holds: Holds {}, since } }
+
+fn file_of(files: [ClientFile], client: Str) -> FileId? {
+  files.first_where(held => held.client == client)?.file
+}
+
+// Returns a file of each side of the conflict, if both have one.
+fn files_of(files: [ClientFile], conflict: Conflict) -> (FileId, FileId)? {
+  (try file_of(files, conflict.first), try file_of(files, conflict.second))
+}
+
+pub fn Custody.held_at_once(self, conflict: Conflict) -> Bool {
+  @overlaps.get(conflict) is some(overlap) and overlap.again is not none
+}
+
+// `kept` are the files of this look that the one before showed too. Returns true if it's news.
+fn Custody.add_overlap(
+  edit self,
+  conflict: Conflict,
+  files: [ClientFile],
+  kept: [ClientFile],
+  seen: Citation,
+) -> Bool {
+  if @held_at_once(conflict) { return false }
+  if files_of(kept, conflict) is some((first, second)) {
+    @overlaps[conflict] = Overlap { first, second, seen: @since, again: seen }
+    return true
+  }
+
+  if @overlaps.has(conflict) { return false }
+  (first, second) = files_of(files, conflict) else return false
+  @overlaps[conflict] = Overlap { first, second, seen, again: none }
+  true
+}
+
+// Returns false if the look changed nothing here.
+pub fn Custody.add_look(
+  edit self,
+  holds: Holds,
+  seen: Citation,
+  conflicts: Set<Conflict>,
+) -> ignorable Bool {
+  files = holds.client_files
+  var is_news = false
+  if files.any(held => held.client != files[0].client) {
+    before = Set.of(@holds.client_files)
+    kept = files.filter(held => before.has(held))
+    for conflict in conflicts {
+      if @add_overlap(conflict, files, kept, seen) { is_news = true }
+    }
+  }
+
+  if holds == @holds { return is_news }
+  for held in files {
+    if not @first_held.has(held.client) {
+      @first_held[held.client] = Sighting { file: held.file, seen }
+    }
+  }
+
+  @holds = holds
+  @since = seen
+  true
+}
