@@ -1,0 +1,136 @@
+// The recording, which has one JSON object on each line, and the evidence that it adds up to.
+import json { Json }
+import ./findings { Tracker }
+import ./observations { Client, FileId, Fork, Look, Micros, Place, ProcessId }
+import ./policy { Policy }
+
+pub type Entry =
+  | begin(Begin)
+  | process(ProcessName)
+  | file(FileName)
+  | fork(Fork)
+  | look(Look)
+  | gap(Gap)
+  | end(End)
+
+pub Entry is Json {
+  tag = :member("type")
+  is_saved = true
+}
+
+pub data Begin { time: Moment, policy: Policy }
+
+// A process or a file is named before it's mentioned, and again whenever its name changes.
+pub data ProcessName { process: ProcessId, pid: Int, command: Text }
+
+// A file has no path if it was only seen after it was removed, or never had one.
+pub data FileName { file: FileId, path: Text?, device: Int, inode: Int }
+
+// Something that the checker wasn't able to see.
+pub data Gap { at: Micros, problem: Text }
+
+pub data End { at: Micros, samples: Size }
+
+type Naming { line: Int, name: Text }
+
+pub type Evidence {
+  pub readonly begin: Begin,
+  pub readonly tracker: Tracker,
+  pub readonly gaps: List<(Int, Gap)> = [],  // each with its line
+  pub readonly end: End? = none,
+  pub readonly clients_seen: Set<Client> = Set(),
+  names: Map<Place, List<Naming>> = Map(),
+  latest_look: Micros = 0,
+}
+
+pub fn Evidence.new(take begin: Begin) -> Evidence {
+  Evidence { tracker: Tracker.new(begin.policy.conflict_set()), begin }
+}
+
+// Returns false if the entry tells nothing new, so that it can be left out of the recording.
+pub fn Evidence.add(edit self, entry: Entry, line: Int) -> ignorable Bool {
+  match entry {
+    :begin(_) => panic("a recording begins only once")
+    :process(name) => @add_name(:process(name.process), "pid {name.pid} ({name.command})", line)
+    :file(name) => {
+      text = name.path else "an unnamed file (device {name.device}, inode {name.inode})"
+      @add_name(:file(name.file), text, line)
+    }
+    :fork(fork) => @tracker.add_fork(fork, line)
+    :look(look) => {
+      @latest_look = look.at
+      for held in look.holds.client_files { @clients_seen.add(held.client) }
+      return @tracker.add_look(look, line)
+    }
+    :gap(gap) => @gaps.push((line, gap))
+    :end(end) => @end = end
+  }
+
+  true
+}
+
+fn Evidence.add_name(edit self, place: Place, take name: Text, line: Int) {
+  @names.get_or_insert(place, []).push(Naming { line, name })
+}
+
+// Returns what a place that was mentioned on this line was called then.
+pub fn Evidence.name(self, place: Place, line: Int) -> Text {
+  naming = @names.get(place)?.last_where(each_name => each_name.line <= line)
+  naming?.name else panic("a place is named before it's mentioned")
+}
+
+pub fn Evidence.process_count(self) -> Int { @names.count((place, _) => place is :process(_)) }
+
+// Says why an entry can't come next in a recording that a watch made, if it can't.
+fn Evidence.objection(self, entry: Entry) -> Str? {
+  if @end is not none { return "the recording has already ended" }
+  match entry {
+    :begin(_) => return "the recording has already begun"
+    :fork(fork) => if not (@names.has(:process(fork.parent)) and @names.has(:process(fork.child))) {
+      return "a process hasn't been named"
+    }
+    :look(look) => return @objection_to_look(look)
+    :process(_) | :file(_) | :gap(_) | :end(_) => {}
+  }
+
+  none
+}
+
+fn Evidence.objection_to_look(self, look: Look) -> Str? {
+  holds = look.holds
+  if look.at < @latest_look { return "time goes backward" }
+  if not @names.has(:process(look.process)) { return "a process hasn't been named" }
+  files = holds.reads + holds.writes + holds.client_files.map(held => held.file)
+  if not files.all(file => @names.has(:file(file))) { return "a file hasn't been named" }
+  if not holds.client_files.all(held => @begin.policy.clients.has(held.client)) {
+    return "a client isn't in the policy"
+  }
+
+  none
+}
+
+pub data Damaged { line: Int, problem: Text }
+
+// Reads a recording from `next_line`, which leaves each line's newline on. A last line that has
+// none is where the watch was killed, and is left out.
+pub fn replay<E>(next_line: fn() -> List<u8>? fails E) -> Evidence {
+  :begin(begin) = parse(next_line() else [], 1)
+    else fail Damaged { line: 1, problem: "this isn't the beginning of a recording" }
+
+  begin.policy.check() catch e { fail Damaged { line: 1, problem: "{e}" } }
+  var evidence = Evidence.new(begin), line = 1
+  while next_line() is some(text) and text.ends_with("\n") {
+    line += 1
+    entry = parse(text, line)
+    if evidence.objection(entry) is some(problem) { fail Damaged { line, problem } }
+    evidence.add(entry, line)
+  }
+
+  evidence
+}
+
+fn parse(text: [u8], line: Int) -> Entry {
+  json.decode_strict<Entry>(text) catch e { fail Damaged { line, problem: "{e}" } }
+}
+
+pub fn Entry.to_line(self) -> Text { json.encode(self) + "\n" }
