@@ -1,0 +1,121 @@
+// Parses the files in /proc/PID, as proc(5) describes them. Each parser returns none for text that
+// isn't in that form.
+import system
+
+// From /proc/PID/stat.
+pub data Status {
+  pid: Int,
+  command: Text,
+  parent: Int,
+  session: Int,
+  started: Size,     // in ticks since boot. With the pid, this names one process
+  is_exiting: Bool,  // its first thread has ended, or is ending
+  threads: Int,
+}
+
+// Linux gives programs 100 ticks a second, whatever its own rate is.
+pub const micros_per_tick = 10_000
+
+const exiting_flag = 0x4  // PF_EXITING
+
+pub fn Status.has_ended(self) -> Bool { @is_exiting and @threads <= 1 }
+
+pub fn parse_status(text: [u8]) -> Status? {
+  // The command is in parentheses, and may have any of its own.
+  (pid, some(named)) = text.cut('(') else return none
+  (command, some(rest)) = named.cut_last(')') else return none
+
+  // proc(5) counts from 1, and the first two fields have been taken.
+  fields = rest.words().list()
+  if fields.size < 20 { return none }
+  Status {
+    pid: try pid.trim().to_int(),
+    command: command.utf8_lossy(),
+    parent: try fields[4 - 3].to_int(),
+    session: try fields[6 - 3].to_int(),
+    started: try Size.of(try fields[22 - 3].to_int()),
+    is_exiting: ((try fields[9 - 3].to_int()) & exiting_flag) != 0,
+    threads: try fields[20 - 3].to_int(),
+  }
+}
+
+pub data Access { reads: Bool, writes: Bool }
+
+// From /proc/PID/fdinfo/N. Linux gives the inode from 5.14 on.
+pub data Descriptor { access: Access, inode: Int? }
+
+const path_only_flag = 0o10000000  // O_PATH
+
+pub fn parse_descriptor(text: [u8]) -> Descriptor? {
+  flags = try (try field(text, "flags:")).parse_digits(8)
+  mode = flags & 3
+  has_contents = (flags & path_only_flag) == 0
+  Descriptor {
+    access: Access {
+      reads: has_contents and mode is 0 | 2,
+      writes: has_contents and mode is 1 | 2,
+    },
+    inode: if field(text, "ino:") is some(digits) { try parse_inode(digits) } else { none },
+  }
+}
+
+fn field(text: [u8], name: Str) -> [u8]? {
+  from text
+
+  for line in text.split('\n') {
+    if line.strip_prefix(name) is some(value) { return value.trim() }
+  }
+
+  none
+}
+
+// An inode has 64 bits, and a file's metadata keeps them in an Int in the same way.
+fn parse_inode(digits: [u8]) -> Int? { Int.wrap(try digits.to_u64()) }
+
+// From a line of /proc/PID/maps.
+pub data Mapping {
+  range: Text,   // its name in /proc/PID/map_files
+  writes: Bool,  // a private mapping's changes never reach the file
+  device: Int,
+  inode: Int,
+  path: Text,
+}
+
+// Returns one mapping for each file that's mapped, which writes if any of that file's do.
+pub fn parse_mappings(text: [u8]) -> List<Mapping>? {
+  var files = Map<(Int, Int), Mapping>()
+  for line in text.split('\n') {
+    // Only a path has a slash, and the rest are the heap, stacks and the like.
+    slash = line.find('/') else continue
+    if line[..slash].ends_with(" ") and line[..slash].words().count() == 5 {
+      mapping = try parse_mapping(line[..slash], line[slash..])
+      edit first = files.get_or_insert((mapping.device, mapping.inode), mapping)
+      if mapping.writes { first.writes = true }
+    }
+  }
+
+  files.values()
+}
+
+fn parse_mapping(columns: [u8], path: [u8]) -> Mapping? {
+  [range, permissions, _, device, inode] = columns.words().list() else return none
+  (start, some(end)) = range.cut('-') else return none
+  (major, some(minor)) = device.cut(':') else return none
+  Mapping {
+    range: "{without_zeros(start)}-{without_zeros(end)}",
+    writes: permissions.has('w') and permissions.has('s'),
+    device: device_number(
+      try u32.of(try major.parse_digits(16)),
+      try u32.of(try minor.parse_digits(16)),
+    ),
+    inode: try parse_inode(inode),
+    path: system.decode_file_name(path.strip_suffix(" (deleted)") else path),
+  }
+}
+
+fn without_zeros(digits: [u8]) -> Text { digits[digits.skip(0, "0")..].utf8_lossy() }
+
+// Packs them as stat does.
+fn device_number(major: u32, minor: u32) -> Int {
+  (Int(minor) & 0xff) | (Int(major) << 8) | ((Int(minor) >> 8) << 20)
+}
