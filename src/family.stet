@@ -1,0 +1,72 @@
+// Keeps track of which processes belong to the workload.
+import ./observations { ProcessId }
+import ./procfs { Status }
+
+pub data Member { id: ProcessId, status: Status }
+
+// What `update` noticed. A process's parent is unknown if it's a root or an orphan.
+pub type Change = joined(member: Member, parent: ProcessId?) | renamed(Member)
+
+pub type Family {
+  pub readonly members: Map<Int, Member> = Map(),  // by pid
+  count: Size = 0,
+}
+
+pub fn Family.new() -> Family { Family {} }
+
+pub fn Family.join(edit self, status: Status, parent: ProcessId? = none) -> Change {
+  member = Member { id: ProcessId(@count), status }
+  @count += 1
+  @members[status.pid] = member
+  :joined(member, parent)
+}
+
+// Takes the status of every process on the machine. A parent's change comes before its child's.
+pub fn Family.update(edit self, running: Map<Int, Status>) -> List<Change> {
+  // A pid that has been reused is a stranger's, and so are its children.
+  @members.retain((pid, member) => {
+    not (running.get(pid) is some(status) and status.started != member.status.started)
+  })
+
+  var changes = List<Change>()
+  for pid, edit member in @members {
+    status = running.get(pid) else continue
+    is_renamed = status.command != member.status.command
+    member.status = status
+    if is_renamed { changes.push(:renamed(member)) }
+  }
+
+  // A parent that ended while the processes were being listed still brings in its children.
+  changes.append(@add_descendants(running))
+  @members.retain((pid, _) => running.has(pid))
+  changes
+}
+
+fn Family.add_descendants(edit self, running: Map<Int, Status>) -> List<Change> {
+  var changes = List<Change>(), strangers = running.values()
+  loop {
+    strangers.retain(status => not @members.has(status.pid))
+    children = strangers.filter(status => @elder(status.parent, status) is not none)
+    joining = if children.is_empty() {
+      strangers.filter(status => @is_orphan(status, running))
+    } else {
+      children
+    }
+
+    if joining.is_empty() { return changes }
+    for status in joining { changes.push(@join(status, @elder(status.parent, status))) }
+  }
+}
+
+// An orphan is given a new parent, but stays in its session. All of a session's processes descend
+// from its leader, whose pid it has.
+fn Family.is_orphan(self, status: Status, running: Map<Int, Status>) -> Bool {
+  @elder(status.session, status) is not none
+    and running.get(status.parent)?.session != status.session
+}
+
+// Returns the member that has this pid, unless it's too young to be an ancestor.
+fn Family.elder(self, pid: Int, of: Status) -> ProcessId? {
+  member = try @members.get(pid)
+  if member.status.started <= of.started { member.id } else { none }
+}
