@@ -79,6 +79,7 @@ pub data Mapping {
   device: Int,
   inode: Int,
   path: Text,
+  is_removed: Bool = false,
 }
 
 // Returns one mapping for each file that's mapped, which writes if any of that file's do.
@@ -110,6 +111,7 @@ fn parse_mapping(columns: [u8], path: [u8]) -> Mapping? {
     ),
     inode: try parse_inode(inode),
     path: system.decode_file_name(path.strip_suffix(" (deleted)") else path),
+    is_removed: path.ends_with(" (deleted)"),
   }
 }
 

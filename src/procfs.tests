@@ -65,6 +65,7 @@ test "only a shared, writable mapping writes its file" {
         device: 0x1103a2,
         inode: 25,
         path: "/tmp/scratch",
+        is_removed: true,
       },
       Mapping {
         range: "7f3000-7f4000",

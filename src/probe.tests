@@ -1,0 +1,80 @@
+import system { FakeDisk }
+import ./fake_proc { inode_of, make_file, read_write, write_only }
+
+with Fs, Disk, FileInfo, FileControl = FakeDisk.new()
+
+const reads: Access = Access { reads: true, writes: false }
+const writes: Access = Access { reads: false, writes: true }
+const both: Access = Access { reads: true, writes: true }
+
+// Starts pid 40, with a file open to read.
+fn start_worker() -> Status {
+  fake_proc.start(40)
+  make_file("/a/deal")
+  make_file("/a/log")
+  fake_proc.open(40, 3, "/a/deal")
+  running_processes()[40]
+}
+
+fn reading_of(worker: Status) -> Reading { read_files(worker) else panic("it has ended") }
+
+fn Reading.summary(self) -> List<(Text, Access)> {
+  @files.map(held => (held.file.path else "", held.access))
+}
+
+test "open and mapped files are found, and folders and closed descriptors aren't" {
+  worker = start_worker()
+  fake_proc.open(40, 4, "/a/log", write_only)
+  fake_proc.open(40, 5, "/a")
+  fake_proc.open(40, 6, "/a/log")
+  io.remove("/proc/40/fdinfo/6")
+  fake_proc.open(40, 7, "/a/log", "010000000")
+  fake_proc.map(40, "/a/log", "rw-s", inode_of("/a/log"))
+
+  reading = reading_of(worker)
+  expect reading.summary() == [("/a/deal", reads), ("/a/log", writes), ("/a/log", both)]
+  expect reading.files[1].file == reading.files[2].file and reading.problems.is_empty()
+}
+
+test "a mapped file that was removed isn't mistaken for the one that has its name now" {
+  worker = start_worker()
+  fake_proc.map(40, each("/a/log (deleted)", "/a (deleted)", "/a/log", "/a/gone"), "r--p", 9999)
+  file = reading_of(worker).files[1].file
+  expect (file.device, file.inode) == (7, 9999)
+}
+
+test "a file that can't be opened is still found" {
+  worker = start_worker()
+  file_details.chmod("/a/deal", 0o200)
+  expect reading_of(worker).summary() == [("/a/deal", reads)]
+}
+
+test "a file is never given the access of another that took its descriptor" {
+  worker = start_worker()
+  io.save("/proc/40/fdinfo/3", "flags:\t{read_write}\nino:\t{inode_of("/a/log")}\n")
+  reading = reading_of(worker)
+  expect reading.files.is_empty() and reading.problems.size == 1
+}
+
+test "a process that can't be read is a problem, unless it's ending" {
+  worker = start_worker()
+  Fs.denied = ["/proc/40/fd"]
+  expect reading_of(worker).problems == ["/proc/40/fd: access is denied"]
+
+  fake_proc.set_status(40, flags: 4)
+  expect reading_of(worker).problems.is_empty()
+}
+
+test "files aren't credited to a process whose pid has been reused" {
+  worker = start_worker()
+  fake_proc.set_status(40, started: 7)
+  expect read_files(worker) is none
+}
+
+test "a process whose first thread has ended is read through another" {
+  fake_proc.start(39)
+  fake_proc.set_status(39, flags: 4, threads: 2)
+  _ = start_worker()
+  for thread in [39, 40] { io.make_folders("/proc/39/task/{thread}") }
+  expect reading_of(running_processes()[39]).summary() == [("/a/deal", reads)]
+}
