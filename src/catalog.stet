@@ -1,0 +1,79 @@
+// Numbers the files that are seen, and remembers whose they are.
+import ./observations { Client, ClientFile, FileId, Holds }
+import ./policy { Folders }
+import ./probe { File, HeldFile }
+import ./recording { FileName }
+
+// A file stays a client's once it has been seen in their folder, whatever it's called afterward.
+type Known {
+  born: Int?,
+  owners: List<Client> = [],
+  id: FileId? = none,      // none until a process holds it
+  paths: List<Text> = [],  // the names that the recording has for it
+  found_at: Text? = none,  // where it was in a client's folder, before the watch
+}
+
+pub type Catalog {
+  folders: Folders,
+  files: Map<(Int, Int), Known> = Map(),  // by device and inode
+  count: Size = 0,
+}
+
+pub fn Catalog.new(take folders: Folders) -> Catalog { Catalog { folders } }
+
+// Without both times of birth, a reused inode passes for the same file. That errs toward reporting.
+fn is_another_file(known: Known, file: File) -> Bool {
+  known.born is some(then) and file.born is some(now) and then != now
+}
+
+// Notes a file that's in a client's folder, so that it's recognized under another name or none.
+pub fn Catalog.index(edit self, file: File) {
+  @learn(file)
+  @files[(file.device, file.inode)].found_at = file.path
+}
+
+fn Catalog.learn(edit self, file: File) {
+  edit known = @files.get_or_insert((file.device, file.inode), Known { born: file.born })
+  if is_another_file(known, file) { known = Known { born: file.born } }
+  known.born = known.born else file.born
+  if file.path is some(path) and @folders.owner(path) is some(client) {
+    known.owners.push_unique(client)
+  }
+}
+
+// Returns the holds in a fixed order, and the names that the recording needs before it has them.
+pub fn Catalog.identify(edit self, files: [HeldFile]) -> (Holds, List<FileName>) {
+  var holds = Holds {}, names = List<FileName>()
+  for held in files {
+    file = held.file
+    @learn(file)
+    edit known = @files[(file.device, file.inode)]
+    is_new = known.id is none
+    id = known.id else FileId(@count)
+    if is_new { @count += 1 }
+    known.id = id
+
+    path = file.path else known.found_at
+    has_new_path = path is some(text) and not known.paths.has(text)
+    if path is some(text) { known.paths.push_unique(text) }
+    if is_new or has_new_path {
+      names.push(FileName { file: id, path, device: file.device, inode: file.inode })
+    }
+
+    if held.access.reads { holds.reads.push(id) }
+    if held.access.writes { holds.writes.push(id) }
+    for client in known.owners { holds.client_files.push(ClientFile { file: id, client }) }
+  }
+
+  (in_order(holds), names)
+}
+
+fn in_order(take holds: Holds) -> Holds {
+  holds.reads.sort()
+  holds.reads.dedup()
+  holds.writes.sort()
+  holds.writes.dedup()
+  holds.client_files.sort_by(held => (held.file, held.client[..]))
+  holds.client_files.dedup()
+  holds
+}

@@ -1,0 +1,61 @@
+import ./procfs { Access }
+
+fn new_catalog() -> Catalog {
+  clients: Map<Client, List<Text>> = Map.of_pairs([("acme", ["/a"]), ("globex", ["/g"])])
+  Catalog.new(Folders.new(clients))
+}
+
+fn file(path: Text?, inode: Int = 1, born: Int? = 100) -> File {
+  File { device: 1, inode, born, path }
+}
+
+fn held(file: File, writes: Bool = false) -> HeldFile {
+  HeldFile { file, access: Access { reads: true, writes } }
+}
+
+// Returns a file's number, its owners, and any name that has to be recorded for it.
+fn Catalog.see(edit self, file: File) -> (Int, List<Client>, List<Text>) {
+  (holds, names) = @identify([held(file)])
+  (
+    Int(holds.reads[0]),
+    holds.client_files.map(each_file => each_file.client),
+    names.map(name => name.path else "unnamed"),
+  )
+}
+
+test "a client's file stays theirs when it's moved or removed" {
+  var catalog = new_catalog()
+  expect catalog.see(file("/tmp/draft")) == (0, [], ["/tmp/draft"])
+  expect catalog.see(file("/a/deal")) == (0, ["acme"], ["/a/deal"])
+  expect catalog.see(file("/tmp/draft")) == (0, ["acme"], [])
+  expect catalog.see(file(none)) == (0, ["acme"], [])
+}
+
+test "a file that was indexed is recognized by a hard link, or after it's removed" {
+  var catalog = new_catalog()
+  catalog.index(file("/a/deal"))
+  catalog.index(file("/g/bid", inode: 2))
+  expect catalog.see(file(none, inode: 2)) == (0, ["globex"], ["/g/bid"])
+  expect catalog.see(file("/tmp/link")) == (1, ["acme"], ["/tmp/link"])
+}
+
+test "a new file isn't the one whose inode and name it was given" {
+  var catalog = new_catalog()
+  catalog.index(file("/a/deal"))
+  expect catalog.see(file("/tmp/s", born: 200)) == (0, [], ["/tmp/s"])
+  expect catalog.see(file("/tmp/s", born: 300)) == (1, [], ["/tmp/s"])
+  expect catalog.see(file(none, born: 400)) == (2, [], ["unnamed"])
+}
+
+test "a file is still itself when its time of birth can't be read" {
+  var catalog = new_catalog()
+  for born in [none, some(100), none] { expect catalog.see(file("/tmp/s", born: born)).0 == 0 }
+  expect catalog.see(file("/tmp/s", born: 200)).0 == 1
+}
+
+test "the same files give the same holds, however many times and in whatever order they're held" {
+  var catalog = new_catalog()
+  deal = held(file("/a/deal"))
+  bid = held(file("/g/bid", inode: 2), writes: true)
+  expect catalog.identify([deal, bid]).0 == catalog.identify([bid, deal, bid]).0
+}
