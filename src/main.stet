@@ -1,17 +1,55 @@
 import cli
 import io
+import json
+import sockets
 import streams
 import system
+import ./policy { PolicyError }
 import ./recording { Damaged, Evidence }
 import ./report
+import ./setup
+import ./watch { NotRunning, Watch }
 
 // Checks that document workers let go of one client's files before they open another's.
 type Command =
-  | report(recording: cli.File)  // print the findings in an earlier recording
+  | watch(policy: cli.File, WatchOptions)  // sample a running workload, and print the findings
+  | report(recording: cli.File)            // print the findings in an earlier recording
+
+data WatchOptions {
+  pids: Pids,  // a process to watch, with its descendants. Give it again for each other one
+  record: cli.File,  // a new file for the observations that findings cite
+  interval: Duration = 10ms,  // the time from one sample to the next
+  limit: Duration?,  // stop after this long, even if the workload is still running
+}
+
+type Pids = List<Int> where not it.is_empty(), "name at least one process"
 
 Command is cli.Cli
 
+WatchOptions is cli.Cli {
+  pids as "--pid PID"
+  record as "--record FILE"
+  interval as "--every TIME"
+  limit as "--for TIME"
+}
+
 const trouble: u8 = 2
+
+fn watch_workload(policy_file: Path, options: WatchOptions) -> Evidence {
+  policy = setup.load_policy(policy_file)
+  (catalog, problems) = setup.index_folders(policy)
+  var session = Watch.new(policy, catalog, options.pids)
+  for problem in problems { session.record_gap(problem) }
+
+  // The names of clients' files are confidential too.
+  system.private_file_modes()
+  file = io.create_new(options.record.path(), replacing: none)
+  sockets.receive_signals([:int, :term], signals => {
+    session.run(file, options.interval, options.limit else forever, signals)
+  })
+
+  session.evidence
+}
 
 fn read_recording(path: Path) -> Evidence {
   file = io.open(path)
@@ -25,6 +63,7 @@ fn read_recording(path: Path) -> Evidence {
 
 fn run(command: Command) -> u8 {
   evidence = match command {
+    :watch(policy_file, options) => watch_workload(policy_file.path(), options)
     :report(file) => read_recording(file.path())
   }
 
@@ -36,12 +75,14 @@ fn run(command: Command) -> u8 {
 fn main() -> u8 {
   command = cli.read<Command>("one-client") catch e { return cli.report(e) }
   run(command) catch failure {
-    match failure {
-      io.Error(e) => io.report(trouble, "one-client: {e}")
-      Damaged(e) => io.report(
-        trouble,
-        "one-client: line {e.line} of the recording: {system.unquoted_line(e.problem)}",
-      )
+    message: LogLine = match failure {
+      io.Error(e) => "{e}"
+      json.Error(e) => "in the policy, {e}"
+      PolicyError(e) => "in the policy, {e}"
+      NotRunning(e) => "no process {e.pid} is running"
+      Damaged(e) => "line {e.line} of the recording: {system.unquoted_line(e.problem)}"
     }
+
+    io.report(trouble, "one-client: {message}")
   }
 }

@@ -1,5 +1,5 @@
 // These tests run the real main on a simulated machine.
-import server/scenarios { CommandResult, run_command, write_file }
+import server/scenarios { CommandResult, read_file, run_command, write_file }
 
 const routes: [u8] = embed "../testdata/routes.jsonl"
 const routes_report: [u8] = embed "../testdata/routes.txt"
@@ -73,5 +73,64 @@ test "a damaged recording is refused or reported on, and never panics" (position
   with_tool(() => {
     write_file("run", damaged)
     expect run_command("report run").exit_code is 1 | 2
+  })
+}
+
+const good_policy = `{"clients": {"a": ["a"], "b": ["b"]}, "conflicts": [["a", "b"]]}`
+
+// Sets up a policy with its two folders, and an idle process whose pid is 40.
+fn with_workload(scene: fn()) {
+  files = [
+    ("policy", good_policy),
+    ("a/deal", ""),
+    ("b/bid", ""),
+    ("/proc/40/stat", "40 (worker) S 1 1 1 0 -1 0 0 0 0 0 0 0 0 0 20 0 1 0 0 0 0\n"),
+    ("/proc/40/fd/0/folder", ""),
+    ("/proc/40/maps", ""),
+  ]
+
+  scenarios.run(main, autostart: false, files: files.map(x => (x.0, x.1.bytes)), scene)
+}
+
+test "a watch samples for as long as it's told, and its recording gives the same report"
+    with scenarios {
+  with_workload(() => {
+    watched = run_command("watch policy --pid 40 --record run --every 100ms --for 1s")
+    expect watched.exit_code == 3 and watched.stdout.contains("in 11 samples")
+    expect run_command("report run") == CommandResult { ..watched, stderr: "" }
+  })
+}
+
+test "a watch that can't start says why, and leaves no recording" with scenarios {
+  with_workload(() => {
+    for (text, options, message) in [
+      (good_policy, "--pid 41", "no process 41 is running"),
+      (good_policy, "", "--pid"),
+      (good_policy, "--pid 40 --every=-1s", "has to be a length of time"),
+      (good_policy.replace(`["b"]`, `["c"]`), "--pid 40", "no such file or folder"),
+      (good_policy.replace(`["b"]`, `["b/bid"]`), "--pid 40", "folder"),
+      (good_policy.replace(`["b"]`, `["b/.."]`), "--pid 40", "would belong to both"),
+      (good_policy.replace("conflicts", "conflict"), "--pid 40", "in the policy"),
+    ] {
+      write_file("policy", text)
+      result = run_command("watch policy --record run {options}")
+      expect result.exit_code == 2 and result.stderr.contains(message)
+      expect read_file("run") is none
+    }
+  })
+}
+
+test "a watch never replaces a file" with scenarios {
+  with_workload(() => {
+    expect run_command("watch policy --pid 40 --record policy").exit_code == 2
+    expect read_file("policy") == good_policy
+  })
+}
+
+test "a watch that can't record reports nothing" with scenarios {
+  with_workload(() => {
+    scenarios.set_disk_fault(:full)
+    result = run_command("watch policy --pid 40 --record run --for 1s")
+    expect result.exit_code == 2 and result.stdout == ""
   })
 }

@@ -24,7 +24,7 @@ pub data Holds {
 // One reading of a process's files, which was finished by `at`.
 pub data Look { at: Micros, process: ProcessId, holds: Holds }
 
-// `parent` started `child`, no later than `at`.
+// `parent` started `child`, in the hundredth of a second that began at `at`.
 pub data Fork { at: Micros, parent: ProcessId, child: ProcessId }
 
 // When something was observed, and the line of the recording that says so.

@@ -1,0 +1,138 @@
+// Samples a running workload, and records what it sees.
+import io
+import sockets
+import unix
+import ./catalog { Catalog }
+import ./family { Change, Family, Member }
+import ./observations { Fork, Look, Micros, ProcessId }
+import ./policy { Policy }
+import ./probe
+import ./procfs { Status }
+import ./recording { Begin, End, Entry, Evidence, Gap, ProcessName }
+
+pub data NotRunning { pid: Int }
+
+pub type Watch {
+  pub readonly evidence: Evidence,
+  catalog: Catalog,
+  family: Family = Family.new(),
+  began: Int,  // in microseconds since boot, which is the clock that processes' starts are on
+  samples: Size = 0,
+  problems: Set<(ProcessId, Text)> = Set(),  // those that have been recorded
+  lines: Size = 1,
+  unwritten: Text,
+}
+
+fn micros_since_boot() -> Int { Process.read_clock(:since_boot) / 1000 }
+
+// The checker may have been started by the workload, and isn't part of it.
+fn other_processes() -> Map<Int, Status> {
+  var running = probe.running_processes()
+  _ = running.swap_remove(Process.pid())
+  running
+}
+
+// `roots` are the pids of the workload's first processes.
+pub fn Watch.new(policy: Policy, take catalog: Catalog, roots: [Int]) -> Watch {
+  begin = Begin { time: Clock.now(), policy }
+  var watch = Watch {
+    evidence: Evidence.new(begin),
+    catalog,
+    began: micros_since_boot(),
+    unwritten: Entry.begin(begin).to_line(),
+  }
+
+  running = other_processes()
+  for pid in Set.of(roots) {
+    status = running.get(pid) else fail NotRunning { pid }
+    if status.has_ended() { fail NotRunning { pid } }
+    watch.record_change(watch.family.join(status))
+  }
+
+  watch
+}
+
+fn Watch.now(self) -> Micros { micros_since_boot() - @began }
+
+// Returns false if the entry told nothing new, and was left out.
+fn Watch.record(edit self, entry: Entry) -> ignorable Bool {
+  if not @evidence.add(entry, @lines + 1) { return false }
+  @lines += 1
+  @unwritten.add(entry.to_line())
+  true
+}
+
+pub fn Watch.record_gap(edit self, problem: Str) { @record(:gap(Gap { at: @now(), problem })) }
+
+fn Watch.record_change(edit self, change: Change) {
+  :joined(member, _) | :renamed(member) = change
+  status = member.status
+  @record(:process(ProcessName { process: member.id, pid: status.pid, command: status.command }))
+
+  // Linux only says in which tick a process started. Taking the tick's start keeps a child from
+  // inheriting what its parent picked up afterward. Before the watch, there was nothing to inherit.
+  started = status.started * procfs.micros_per_tick - @began
+  if change is :joined(_, some(parent)) and Micros.of(started) is some(at) {
+    @record(:fork(Fork { at, parent, child: member.id }))
+  }
+}
+
+// Returns true if it saw anything new.
+fn Watch.look_at(edit self, member: Member) -> ignorable Bool {
+  reading = probe.read_files(member.status) else return false
+  at = @now()
+  for problem in reading.problems {
+    if not @problems.has((member.id, problem)) {
+      @problems.add((member.id, problem))
+      @record_gap(problem)
+    }
+  }
+
+  (holds, names) = @catalog.identify(reading.files)
+  for name in names { @record(:file(name)) }
+  @record(:look(Look { at, process: member.id, holds }))
+}
+
+// Looks at each of the workload's processes. Returns false if they've all ended.
+fn Watch.sample(edit self) -> Bool {
+  for change in @family.update(other_processes()) { @record_change(change) }
+
+  living = @family.members.values().filter(member => not member.status.has_ended())
+  for member in living {
+    // It takes two looks to show that files were held together, so don't wait for the next sample.
+    if @look_at(member) { @look_at(member) }
+  }
+
+  @samples += 1
+  not living.is_empty()
+}
+
+fn Watch.write_to(edit self, file: io.File) {
+  if @unwritten.is_empty() { return }
+  file.add(@unwritten)
+  @unwritten.clear()
+}
+
+// Samples until the workload ends, `limit` has passed or a signal arrives.
+pub fn Watch.run(
+  edit self,
+  file: io.File,
+  interval: Duration,
+  limit: Duration,
+  signals: sockets.SignalQueue,
+) {
+  loop {
+    due = @now() * 1us + interval
+    is_running = @sample()
+    @write_to(file)
+    if @samples == 1 { Log.line("one-client: watching") }
+
+    elapsed = @now() * 1us
+    if not is_running or elapsed >= limit { break }
+    if signals.next(wait: max(min(due, limit) - elapsed, 0s)) is not none { break }
+  }
+
+  @record(:end(End { at: @now(), samples: @samples }))
+  @write_to(file)
+  file.sync()
+}
