@@ -1,0 +1,130 @@
+"""Runs the built checker on real processes, which a test directs one step at a time."""
+import json
+import os
+import re
+import select
+import signal
+import subprocess
+import sys
+import tempfile
+import time
+
+PROGRAM = os.environ["PROGRAM"]
+
+# A worker runs each line of Python that it's sent, and then answers. After `fork()`, it's the
+# child that takes the lines.
+WORKER = """
+import ctypes, mmap, os, sys, threading, time
+libc = ctypes.CDLL(None)
+libc.mmap.restype = ctypes.c_void_p
+
+def map_only(path, writes=False, flags=mmap.MAP_SHARED):
+    # Python's own mmap would keep a descriptor open.
+    fd = os.open(path, os.O_RDWR if writes else os.O_RDONLY)
+    protection = mmap.PROT_READ | (mmap.PROT_WRITE if writes else 0)
+    libc.mmap(None, ctypes.c_size_t(1), protection, flags, fd, ctypes.c_long(0))
+    os.close(fd)
+
+def fork():
+    if child := os.fork():
+        os.waitpid(child, 0)
+        os._exit(0)
+
+while line := sys.stdin.readline():
+    exec(line)
+    print(os.getpid(), flush=True)
+"""
+
+
+def wait_until(condition):
+    deadline = time.monotonic() + 60
+    while not condition():
+        assert time.monotonic() < deadline, "timed out"
+        time.sleep(0.002)
+
+
+class Worker:
+    def __init__(self):
+        self.process = subprocess.Popen(
+            [sys.executable, "-c", WORKER], text=True, start_new_session=True,
+            stdin=subprocess.PIPE, stdout=subprocess.PIPE, stderr=subprocess.DEVNULL)
+        self.run("pass")
+
+    def run(self, line):
+        print(line, file=self.process.stdin, flush=True)
+        self.pid = int(self.process.stdout.readline())
+
+
+class Check:
+    """A new folder of files, two workers, and a checker that's watching them."""
+
+    def __enter__(self):
+        self.folder = tempfile.TemporaryDirectory(dir=".")
+        self.previous = os.getcwd()
+        os.chdir(self.folder.name)
+        for folder in ["acme", "globex", "ticks"]:
+            os.mkdir(folder)
+        for name in ["acme/deal", "globex/bid", "scratch", "template"]:
+            with open(name, "w") as file:
+                file.write("text")
+        with open("policy.json", "w") as file:
+            clients = {"acme": ["acme"], "globex": ["globex"]}
+            json.dump({"clients": clients, "conflicts": [["acme", "globex"]]}, file)
+
+        self.one, self.two, self.clock = self.workers = [Worker(), Worker(), Worker()]
+        self.checker = None
+        self.ticks = 0
+        return self
+
+    def start(self, *options):
+        pids = [f"--pid={worker.process.pid}" for worker in self.workers]
+        self.checker = subprocess.Popen(
+            [PROGRAM, "watch", "policy.json", "--record", "run", "--for", "5m", *pids, *options],
+            text=True, stdout=subprocess.PIPE, stderr=subprocess.PIPE)
+        assert select.select([self.checker.stderr], [], [], 60)[0], "timed out"
+        assert (line := self.checker.stderr.readline()) == "one-client: watching\n", line
+
+    def settle(self):
+        """Waits until whole samples have been taken, however slow the machine is."""
+        for _ in range(4):
+            self.ticks += 1
+            name = f"ticks/{self.ticks}"
+            self.clock.run(f"tick = open('{name}', 'w')")
+            wait_until(lambda: f'{name}"' in open("run").read())
+
+    def step(self, worker, line):
+        worker.run(line)
+        self.settle()
+
+    def finish(self, stop=signal.SIGINT):
+        """Returns the exit code and each finding's headline, with its names made short."""
+        if stop:
+            self.checker.send_signal(stop)
+        self.report, errors = self.checker.communicate(timeout=60)
+        assert errors == "", errors
+        again = subprocess.run([PROGRAM, "report", "run"], text=True, capture_output=True)
+        assert (again.returncode, again.stdout) == (self.checker.returncode, self.report)
+
+        self.report = self.report.replace(os.getcwd() + "/", "")
+        for name, worker in [("ONE", self.one), ("TWO", self.two)]:
+            self.report = re.sub(rf"pid {worker.pid} \(.*?\)", name, self.report)
+        headlines = re.findall(r"^Possible exposure \d+: (.*)", self.report, re.MULTILINE)
+        return self.checker.returncode, headlines
+
+    def __exit__(self, kind, error, trace):
+        if error:
+            print(getattr(self, "report", ""))
+        if self.checker:
+            self.checker.kill()
+            self.checker.wait()
+        for worker in self.workers:
+            os.killpg(worker.process.pid, signal.SIGKILL)
+            worker.process.wait()
+        os.chdir(self.previous)
+        self.folder.cleanup()
+
+
+def case(test):
+    print(test.__name__, flush=True)
+    with Check() as check:
+        test(check)
