@@ -43,7 +43,7 @@ fn Catalog.learn(edit self, file: File) {
 
 // Returns the holds in a fixed order, and the names that the recording needs before it has them.
 pub fn Catalog.identify(edit self, files: [HeldFile]) -> (Holds, List<FileName>) {
-  var holds = Holds {}, names = List<FileName>()
+  var holds = Holds {}, names = List<FileName>(), open = Set<FileId>()
   for held in files {
     file = held.file
     @learn(file)
@@ -60,20 +60,26 @@ pub fn Catalog.identify(edit self, files: [HeldFile]) -> (Holds, List<FileName>)
       names.push(FileName { file: id, path, device: file.device, inode: file.inode })
     }
 
+    if not held.is_mapped { open.add(id) }
     if held.access.reads { holds.reads.push(id) }
     if held.access.writes { holds.writes.push(id) }
     for client in known.owners { holds.client_files.push(ClientFile { file: id, client }) }
   }
 
+  holds.only_mapped = holds.client_files.map(held => held.file).filter(id => not open.has(id))
   (in_order(holds), names)
 }
 
 fn in_order(take holds: Holds) -> Holds {
-  holds.reads.sort()
-  holds.reads.dedup()
-  holds.writes.sort()
-  holds.writes.dedup()
+  sort_ids(edit holds.reads)
+  sort_ids(edit holds.writes)
+  sort_ids(edit holds.only_mapped)
   holds.client_files.sort_by(held => (held.file, held.client[..]))
   holds.client_files.dedup()
   holds
+}
+
+fn sort_ids(edit ids: List<FileId>) {
+  ids.sort()
+  ids.dedup()
 }

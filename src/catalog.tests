@@ -59,3 +59,11 @@ test "the same files give the same holds, however many times and in whatever ord
   bid = held(file("/g/bid", inode: 2), writes: true)
   expect catalog.identify([deal, bid]).0 == catalog.identify([bid, deal, bid]).0
 }
+
+test "a client's file is only mapped once its last descriptor is closed" {
+  var catalog = new_catalog()
+  open = held(file("/a/deal"))
+  mapped = HeldFile { ..open, is_mapped: true }
+  expect catalog.identify([open, mapped]).0.only_mapped.is_empty()
+  expect catalog.identify([mapped]).0.only_mapped == [FileId(0)]
+}

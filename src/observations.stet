@@ -19,6 +19,7 @@ pub data Holds {
   reads: List<FileId> = [],
   writes: List<FileId> = [],
   client_files: List<ClientFile> = [],  // those of the above that belong to a client
+  only_mapped: List<FileId> = [],       // those of the clients' files that weren't also open
 }
 
 // One reading of a process's files, which was finished by `at`.

@@ -11,7 +11,7 @@ import ./procfs { Access, Mapping, Status }
 // `born` tells them apart. It's in nanoseconds, and not every file system keeps it.
 pub data File { device: Int, inode: Int, born: Int?, path: Text? }
 
-pub data HeldFile { file: File, access: Access }
+pub data HeldFile { file: File, access: Access, is_mapped: Bool = false }
 
 // `problems` say what couldn't be seen.
 pub data Reading { files: List<HeldFile> = [], problems: List<Text> = [] }
@@ -100,7 +100,8 @@ fn Reading.add_mapped_files(edit self, thread: Int) {
   path: Path = "/proc/{thread}/maps"
   for mapping in procfs.parse_mappings(io.read(path)) else fail io.error(path, :invalid) {
     file = mapped_file(thread, mapping) else continue
-    @files.push(HeldFile { file, access: Access { reads: true, writes: mapping.writes } })
+    access = Access { reads: true, writes: mapping.writes }
+    @files.push(HeldFile { file, access, is_mapped: true })
   }
 }
 

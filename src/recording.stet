@@ -40,6 +40,7 @@ pub type Evidence {
   pub readonly end: End? = none,
   pub readonly clients_seen: Set<Client> = Set(),
   names: Map<Place, List<Naming>> = Map(),
+  only_mapped: Set<(FileId, Int)> = Set(),  // each with the line that says so
   latest_look: Micros = 0,
 }
 
@@ -60,7 +61,8 @@ pub fn Evidence.add(edit self, entry: Entry, line: Int) -> ignorable Bool {
     :look(look) => {
       @latest_look = look.at
       for held in look.holds.client_files { @clients_seen.add(held.client) }
-      return @tracker.add_look(look, line)
+      if not @tracker.add_look(look, line) { return false }
+      for file in look.holds.only_mapped { @only_mapped.add((file, line)) }
     }
     :gap(gap) => @gaps.push((line, gap))
     :end(end) => @end = end
@@ -77,6 +79,10 @@ fn Evidence.add_name(edit self, place: Place, take name: Text, line: Int) {
 pub fn Evidence.name(self, place: Place, line: Int) -> Text {
   naming = @names.get(place)?.last_where(each_name => each_name.line <= line)
   naming?.name else panic("a place is named before it's mentioned")
+}
+
+pub fn Evidence.was_only_mapped(self, file: FileId, line: Int) -> Bool {
+  @only_mapped.has((file, line))
 }
 
 pub fn Evidence.process_count(self) -> Int { @names.count((place, _) => place is :process(_)) }

@@ -7,7 +7,7 @@ const named = [
   `{"type":"file","file":0,"path":"/a/deal","device":1,"inode":2}`,
 ]
 
-const holding = `{"type":"look","at":9,"process":0,"holds":{"reads":[0],"writes":[],"client_files":[{"file":0,"client":"a"}]}}`
+const holding = `{"type":"look","at":9,"process":0,"holds":{"reads":[0],"writes":[],"client_files":[{"file":0,"client":"a"}],"only_mapped":[]}}`
 
 fn replay_text(text: Str) -> Evidence {
   var rest = text

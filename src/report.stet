@@ -83,7 +83,10 @@ fn describe(evidence: Evidence, step: Step) -> Text {
   line = step.seen.line
   place = evidence.name(step.place, line)
   match step.route {
-    :held(file) => "{place} held {evidence.name(:file(file), line)}"
+    :held(file) => {
+      how = if evidence.was_only_mapped(file, line) { "mapped" } else { "open" }
+      "{place} had {evidence.name(:file(file), line)} {how}"
+    }
     :owned => "{place} was held, and is one of {step.client}'s files"
     :read_from(file) => "{place} could read {evidence.name(:file(file), line)}"
     :written_by(process) => "{evidence.name(:process(process), line)} could write {place}"

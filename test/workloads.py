@@ -35,9 +35,11 @@ def closed_first(check):
 
 @case
 def closed_but_still_mapped(check):
+    check.one.run("map_only('acme/deal')")
     check.start()
-    check.step(check.one, "map_only('acme/deal'); bid = open('globex/bid')")
+    check.step(check.one, "bid = open('globex/bid')")
     assert check.finish() == AT_ONCE
+    assert "ONE had globex/bid open" in check.report and "ONE had acme/deal mapped" in check.report
 
 
 @case

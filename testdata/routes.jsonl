@@ -13,6 +13,6 @@
 {"type":"process","process":3,"pid":43,"command":"worker"}
 {"type":"process","process":4,"pid":44,"command":"worker"}
 {"type":"look","at":1500000,"process":4,"holds":{"reads":[0,1],"client_files":[{"file":0,"client":"acme"},{"file":1,"client":"globex"}]}}
-{"type":"look","at":1600000,"process":3,"holds":{"reads":[0,1],"client_files":[{"file":0,"client":"acme"},{"file":1,"client":"globex"}]}}
-{"type":"look","at":1600200,"process":3,"holds":{"reads":[0,1],"client_files":[{"file":0,"client":"acme"},{"file":1,"client":"globex"}]}}
+{"type":"look","at":1600000,"process":3,"holds":{"reads":[0,1],"client_files":[{"file":0,"client":"acme"},{"file":1,"client":"globex"}],"only_mapped":[0]}}
+{"type":"look","at":1600200,"process":3,"holds":{"reads":[0,1],"client_files":[{"file":0,"client":"acme"},{"file":1,"client":"globex"}],"only_mapped":[0]}}
 {"type":"end","at":2000000,"samples":200}
