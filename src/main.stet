@@ -12,12 +12,12 @@ import ./watch { NotRunning, Watch }
 
 // Checks that document workers let go of one client's files before they open another's.
 type Command =
-  | watch(policy: cli.File, WatchOptions)  // sample a running workload, and print the findings
-  | report(recording: cli.File)            // print the findings in an earlier recording
+  // record to standard output, then report to standard error
+  | watch(policy: cli.File, WatchOptions)
+  | report(recording: cli.File)  // print the findings in an earlier recording
 
 data WatchOptions {
   pids: Pids,  // a process to watch, with its descendants. Give it again for each other one
-  record: cli.File,  // a new file for the observations that findings cite
   interval: Duration = 10ms,  // the time from one sample to the next
   limit: Duration?,  // stop after this long, even if the workload is still running
 }
@@ -28,7 +28,6 @@ Command is cli.Cli
 
 WatchOptions is cli.Cli {
   pids as "--pid PID"
-  record as "--record FILE"
   interval as "--every TIME"
   limit as "--for TIME"
 }
@@ -41,11 +40,8 @@ fn watch_workload(policy_file: Path, options: WatchOptions) -> Evidence {
   var session = Watch.new(policy, catalog, options.pids)
   for problem in problems { session.record_gap(problem) }
 
-  // The names of clients' files are confidential too.
-  system.private_file_modes()
-  file = io.create_new(options.record.path(), replacing: none)
   sockets.receive_signals([:int, :term], signals => {
-    session.run(file, options.interval, options.limit else forever, signals)
+    session.run(options.interval, options.limit else forever, signals)
   })
 
   session.evidence
@@ -62,14 +58,18 @@ fn read_recording(path: Path) -> Evidence {
 }
 
 fn run(command: Command) -> u8 {
-  evidence = match command {
-    :watch(policy_file, options) => watch_workload(policy_file.path(), options)
-    :report(file) => read_recording(file.path())
+  match command {
+    :watch(policy_file, options) => {
+      result = report.report(watch_workload(policy_file.path(), options))
+      io.print_error(result.text.trim_end())
+      result.verdict.exit_code
+    }
+    :report(file) => {
+      result = report.report(read_recording(file.path()))
+      io.write_stdout(result.text)
+      result.verdict.exit_code
+    }
   }
-
-  result = report.report(evidence)
-  io.write_stdout(result.text)
-  result.verdict.exit_code
 }
 
 fn main() -> u8 {

@@ -1,5 +1,5 @@
 // These tests run the real main on a simulated machine.
-import server/scenarios { CommandResult, read_file, run_command, write_file }
+import server/scenarios { CommandResult, run_command, start_command, write_file }
 
 const routes: [u8] = embed "../testdata/routes.jsonl"
 const routes_report: [u8] = embed "../testdata/routes.txt"
@@ -95,9 +95,11 @@ fn with_workload(scene: fn()) {
 test "a watch samples for as long as it's told, and its recording gives the same report"
     with scenarios {
   with_workload(() => {
-    watched = run_command("watch policy --pid 40 --record run --every 100ms --for 1s")
-    expect watched.exit_code == 3 and watched.stdout.contains("in 11 samples")
-    expect run_command("report run") == CommandResult { ..watched, stderr: "" }
+    watched = run_command("watch policy --pid 40 --every 100ms --for 1s")
+    write_file("run", watched.stdout)
+    reported = run_command("report run")
+    expect reported.exit_code == 3 and reported.stdout.contains("in 11 samples")
+    expect watched.exit_code == 3 and watched.stderr == "one-client: watching\n{reported.stdout}"
   })
 }
 
@@ -113,24 +115,17 @@ test "a watch that can't start says why, and leaves no recording" with scenarios
       (good_policy.replace("conflicts", "conflict"), "--pid 40", "in the policy"),
     ] {
       write_file("policy", text)
-      result = run_command("watch policy --record run {options}")
+      result = run_command("watch policy {options}")
       expect result.exit_code == 2 and result.stderr.contains(message)
-      expect read_file("run") is none
+      expect result.stdout == ""
     }
-  })
-}
-
-test "a watch never replaces a file" with scenarios {
-  with_workload(() => {
-    expect run_command("watch policy --pid 40 --record policy").exit_code == 2
-    expect read_file("policy") == good_policy
   })
 }
 
 test "a watch that can't record reports nothing" with scenarios {
   with_workload(() => {
-    scenarios.set_disk_fault(:full)
-    result = run_command("watch policy --pid 40 --record run --for 1s")
-    expect result.exit_code == 2 and result.stdout == ""
+    watcher = start_command("watch policy --pid 40 --for 1s", has_piped_output: true)
+    watcher.close_output()
+    expect watcher.wait_for_exit(1m) == 2
   })
 }

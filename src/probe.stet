@@ -113,7 +113,7 @@ fn mapped_file(thread: Int, mapping: Mapping) -> File? {
   if not mapping.is_removed { paths.push(system.any_path(mapping.path)) }
   for path in paths {
     file = try (inspect(path) catch _ { continue })
-    if file.inode == mapping.inode { return File { ..file, path: mapping.path } }
+    if file.inode == mapping.inode { return File { ..file, path: file.path else mapping.path } }
   }
 
   File { device: mapping.device, inode: mapping.inode, born: none, path: mapping.path }
@@ -122,13 +122,17 @@ fn mapped_file(thread: Int, mapping: Mapping) -> File? {
 // Returns the file that a path leads to, or none if it's a folder, a pipe, a socket or a device.
 // It's opened, so that all of the answer is about one file, but it's never read.
 pub fn inspect(path: Path) -> File? {
-  opened = file_details.open_regular_file(path) catch e {
-    if e.reason is :not_file | :is_folder { return none }
-    if e.reason is :denied { return inspect_unopened(path) }
+  // `open_regular_file` would deny a link that vanished and came back while it was working.
+  before = metadata_at(path)
+  if before.kind is not :file { return none }
+  opened = io.open(path) catch e {
+    if e.reason is :not_file { return none }
+    if e.reason is :denied { return inspect_unopened(path, before) }
     fail e
   }
 
   metadata = file_details.metadata_of(opened)
+  if metadata.kind is not :file { return none }
   born = match FileInfo.id_of(opened.handle) {
     :ok(identity) => identity.created
     :unsupported => none
@@ -145,11 +149,12 @@ pub fn inspect(path: Path) -> File? {
 }
 
 // A worker may hold a file that this user can't open, such as a log that's only writable.
-fn inspect_unopened(path: Path) -> File? {
-  metadata = metadata_at(path)
-  if metadata.kind is not :file { return none }
+fn inspect_unopened(path: Path, metadata: Metadata) -> File {
   name: Text? = io.real_path(path) catch io.Error { reason: :missing, .. } { none }
-  if not metadata_at(path).is_same_file(metadata) { fail io.error(path, :missing) }
+  if name is some(text) and not metadata_at(system.any_path(text)).is_same_file(metadata) {
+    fail io.error(path, :missing)
+  }
+
   File { device: metadata.device, inode: metadata.inode, born: none, path: name }
 }
 

@@ -1,4 +1,4 @@
-// Samples a running workload, and records what it sees.
+// Samples a running workload, and writes the recording to standard output.
 import io
 import sockets
 import unix
@@ -107,24 +107,18 @@ fn Watch.sample(edit self) -> Bool {
   not living.is_empty()
 }
 
-fn Watch.write_to(edit self, file: io.File) {
+fn Watch.flush(edit self) {
   if @unwritten.is_empty() { return }
-  file.add(@unwritten)
+  io.write_stdout(@unwritten)
   @unwritten.clear()
 }
 
 // Samples until the workload ends, `limit` has passed or a signal arrives.
-pub fn Watch.run(
-  edit self,
-  file: io.File,
-  interval: Duration,
-  limit: Duration,
-  signals: sockets.SignalQueue,
-) {
+pub fn Watch.run(edit self, interval: Duration, limit: Duration, signals: sockets.SignalQueue) {
   loop {
     due = @now() * 1us + interval
     is_running = @sample()
-    @write_to(file)
+    @flush()
     if @samples == 1 { Log.line("one-client: watching") }
 
     elapsed = @now() * 1us
@@ -133,6 +127,5 @@ pub fn Watch.run(
   }
 
   @record(:end(End { at: @now(), samples: @samples }))
-  @write_to(file)
-  file.sync()
+  @flush()
 }

@@ -79,8 +79,8 @@ class Check:
     def start(self, *options):
         pids = [f"--pid={worker.process.pid}" for worker in self.workers]
         self.checker = subprocess.Popen(
-            [PROGRAM, "watch", "policy.json", "--record", "run", "--for", "5m", *pids, *options],
-            text=True, stdout=subprocess.PIPE, stderr=subprocess.PIPE)
+            [PROGRAM, "watch", "policy.json", "--for", "5m", *pids, *options],
+            text=True, stdout=open("run", "w"), stderr=subprocess.PIPE)
         assert select.select([self.checker.stderr], [], [], 60)[0], "timed out"
         assert (line := self.checker.stderr.readline()) == "one-client: watching\n", line
 
@@ -100,8 +100,8 @@ class Check:
         """Returns the exit code and each finding's headline, with its names made short."""
         if stop:
             self.checker.send_signal(stop)
-        self.report, errors = self.checker.communicate(timeout=60)
-        assert errors == "", errors
+        self.report = self.checker.stderr.read()
+        self.checker.wait()
         again = subprocess.run([PROGRAM, "report", "run"], text=True, capture_output=True)
         assert (again.returncode, again.stdout) == (self.checker.returncode, self.report)
 

@@ -160,7 +160,6 @@ def workload_ends(check):
     for worker in check.workers:
         worker.process.stdin.close()
     assert check.finish(stop=None) == CLEAN
-    assert os.stat("run").st_mode & 0o077 == 0
 
 
 @case

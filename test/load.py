@@ -1,0 +1,85 @@
+#!/usr/bin/env python3
+"""Workloads that are large, or that change faster than they can be read."""
+import json
+import os
+import resource
+import subprocess
+import time
+from harness import PROGRAM, case
+
+_, most_files = resource.getrlimit(resource.RLIMIT_NOFILE)
+resource.setrlimit(resource.RLIMIT_NOFILE, (most_files, most_files))
+
+
+def repeat(worker, statement):
+    """Has a worker run a statement as fast as it can, for two seconds."""
+    worker.run("end = time.time() + 2")
+    worker.run(f"threading.Thread(target=exec, args=[{'while time.time() < end: ' + statement!r}, globals()]).start()")
+
+
+@case
+def descriptor_passed_between_a_template_and_a_scratch_file(check):
+    check.one.run("deal = open('acme/deal')")
+    check.two.run("bid = open('globex/bid'); template = open('template')")
+    check.start("--every", "0s")
+    repeat(check.one, "os.close(os.open('template', os.O_RDONLY)); os.close(os.open('scratch', os.O_RDWR))")
+    time.sleep(2)
+    assert check.finish() == (0, [])
+
+
+@case
+def descriptor_and_mapping_that_come_and_go(check):
+    check.one.run("deal = open('acme/deal')")
+    check.two.run("bid = open('globex/bid')")
+    check.start("--every", "0s")
+    repeat(check.one, "file = open('scratch', 'r+'); mmap.mmap(file.fileno(), 1).close(); file.close()")
+    time.sleep(2)
+    assert check.finish() == (0, [])
+
+
+@case
+def children_that_end_while_they_are_read(check):
+    check.one.run("deal = open('acme/deal')")
+    check.two.run("bid = open('globex/bid')")
+    check.start("--every", "0s")
+    for worker in [check.one, check.two]:
+        repeat(worker, "os.system('/bin/true')")
+    time.sleep(2)
+    assert check.finish() == (0, [])
+
+
+@case
+def many_workers_and_files(check):
+    for number in range(20_000):
+        open(f"acme/{number}", "w").close()
+    check.one.run("[os.fork() or (time.sleep(300), os._exit(0)) for _ in range(200)]")
+    check.two.run(f"files = [open(f'acme/{{n}}') for n in range({min(10_000, most_files - 100)})]")
+    check.two.run("bid = open('globex/bid')")
+    check.start()
+    assert check.finish() == (1, ["TWO held files of acme and globex at once"])
+    assert "Watched 203 processes" in check.report
+
+
+@case
+def long_chain(check):
+    """One label is handed on through 50,000 workers and as many scratch files."""
+    count = 50_000
+    policy = {"clients": {"a": ["/a"], "b": ["/b"]}, "conflicts": [["a", "b"]]}
+    with open("long", "w") as file:
+        def record(kind, **fields):
+            print(json.dumps({"type": kind, **fields}), file=file)
+
+        record("begin", time="2027-01-07T09:00:00Z", policy=policy)
+        record("file", file=0, device=1, inode=0)
+        for n in range(count):
+            record("process", process=n, pid=n, command="worker")
+            record("file", file=n + 1, device=1, inode=n + 1)
+            owned = {0: [{"file": 0, "client": "a"}], count - 1: [{"file": count, "client": "b"}]}
+            last = n == count - 1
+            holds = {"reads": [n, n + 1], "writes": [] if last else [n + 1], "client_files": owned.get(n, [])}
+            for _ in range(2):
+                record("look", at=n, process=n, holds=holds)
+
+    result = subprocess.run([PROGRAM, "report", "long"], text=True, capture_output=True)
+    assert result.returncode == 1 and "Found 1 possible exposure." in result.stdout
+    assert result.stdout.count("could read") == count - 1
