@@ -30,6 +30,17 @@ pub fn Custody.held_at_once(self, conflict: Conflict) -> Bool {
   @overlaps.get(conflict) is some(overlap) and overlap.again is not none
 }
 
+spec fn has_both(files: [ClientFile], conflict: Conflict) -> Bool {
+  (any held in files { held.client == conflict.first })
+    and any held in files { held.client == conflict.second }
+}
+
+// Whether a file of each side was in both looks.
+spec fn kept_both(before: [ClientFile], after: [ClientFile], conflict: Conflict) -> Bool {
+  (any held in after { held.client == conflict.first and before.has(held) })
+    and any held in after { held.client == conflict.second and before.has(held) }
+}
+
 // `kept` are the files of this look that the one before showed too. Returns true if it's news.
 fn Custody.add_overlap(
   edit self,
@@ -38,6 +49,13 @@ fn Custody.add_overlap(
   kept: [ClientFile],
   seen: Citation,
 ) -> Bool {
+  claim @held_at_once(conflict) == ((old self).held_at_once(conflict) or has_both(kept, conflict))
+  claim @overlaps.has(conflict)
+    == ((old self).overlaps.has(conflict) or has_both(kept, conflict) or has_both(files, conflict))
+  claim every other: Conflict {
+    other == conflict or @overlaps.get(other) == (old self).overlaps.get(other)
+  }
+
   if @held_at_once(conflict) { return false }
   if files_of(kept, conflict) is some((first, second)) {
     @overlaps[conflict] = Overlap { first, second, seen: @since, again: seen }
@@ -57,12 +75,32 @@ pub fn Custody.add_look(
   seen: Citation,
   conflicts: Set<Conflict>,
 ) -> ignorable Bool {
+  claim @holds == holds
+  claim every conflict in conflicts {
+    @held_at_once(conflict)
+      == ((old self).held_at_once(conflict)
+        or kept_both((old self).holds.client_files, holds.client_files, conflict))
+  }
+
+  claim every conflict in conflicts {
+    @overlaps.has(conflict)
+      == ((old self).overlaps.has(conflict) or has_both(holds.client_files, conflict))
+  }
+
   files = holds.client_files
   var is_news = false
   if files.any(held => held.client != files[0].client) {
     before = Set.of(@holds.client_files)
     kept = files.filter(held => before.has(held))
     for conflict in conflicts {
+      invariant every other in conflicts {
+        spec is_done = not _rest.has(other)
+        @held_at_once(other)
+            == ((old self).held_at_once(other) or (is_done and has_both(kept, other)))
+          and @overlaps.has(other)
+            == ((old self).overlaps.has(other) or (is_done and has_both(files, other)))
+      }
+
       if @add_overlap(conflict, files, kept, seen) { is_news = true }
     }
   }

@@ -21,7 +21,7 @@ pub data Finding {
 }
 
 pub type Tracker {
-  conflicts: Set<Conflict>,
+  pub readonly conflicts: Set<Conflict>,
   pub readonly labels: Labels = Labels.new(),
   custody: Map<ProcessId, Custody> = Map(),
 }
@@ -72,6 +72,17 @@ fn held_step(place: Place, client: Client, sighting: Sighting) -> Step {
 }
 
 fn Tracker.finding(self, place: Place, conflict: Conflict) -> Finding {
+  claim result.place == place and result.conflict == conflict
+  claim (result.meeting is :at_once(_))
+    == (place is :process(process)
+      and @custody.get(process) is some(custody)
+      and custody.held_at_once(conflict))
+  claim if result.meeting is :in_turn {
+    place is :process(process)
+      and @custody.get(process) is some(custody)
+      and not custody.overlaps.has(conflict)
+  }
+
   if place is :process(process) and @direct_finding(process, conflict) is some(direct) {
     return direct
   }
@@ -85,17 +96,46 @@ fn Tracker.finding(self, place: Place, conflict: Conflict) -> Finding {
   }
 }
 
+pub spec fn Tracker.labels_meet(self, place: Place, conflict: Conflict) -> Bool {
+  @conflicts.has(conflict)
+    and @labels.has(place, conflict.first)
+    and @labels.has(place, conflict.second)
+}
+
 // Returns one finding for each conflict at each place that has both of its labels.
 pub fn Tracker.findings(self) -> List<Finding> {
-  var findings = List<Finding>()
-  for place, steps in @labels.steps {
-    if steps.size < 2 { continue }
-    for conflict in @conflicts {
-      if steps.has(conflict.first) and steps.has(conflict.second) {
-        findings.push(@finding(place, conflict))
-      }
+  claim every finding in result { @labels_meet(finding.place, finding.conflict) }
+  claim every place: Place, conflict: Conflict {
+    if @labels_meet(place, conflict) {
+      any finding in result { finding.place == place and finding.conflict == conflict }
     }
   }
 
+  var findings = List<Finding>()
+  for place, _ in @labels.steps {
+    invariant every done: Place, conflict: Conflict {
+      if not _rest.has(done) and @labels_meet(done, conflict) {
+        any finding in findings { finding.place == done and finding.conflict == conflict }
+      }
+    }
+
+    findings.append(@findings_at(place))
+  }
+
   findings
+}
+
+fn Tracker.findings_at(self, place: Place) -> List<Finding> {
+  claim every finding in result { @labels_meet(finding.place, finding.conflict) }
+  claim every conflict in @conflicts {
+    if @labels_meet(place, conflict) {
+      any finding in result { finding.place == place and finding.conflict == conflict }
+    }
+  }
+
+  steps = @labels.steps.get(place) else return []
+  if steps.size < 2 { return [] }
+  @conflicts
+    .filter(conflict => steps.has(conflict.first) and steps.has(conflict.second))
+    .map(conflict => @finding(place, conflict))
 }

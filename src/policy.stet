@@ -10,7 +10,7 @@ pub data Policy {
 pub Policy is Json
 
 // Two clients that have to be kept apart, in alphabetical order.
-pub data Conflict { first: Client, second: Client }
+pub data Conflict { first: Client, second: Client } where first != second
 
 // A mistake that could make the check pass for the wrong reason.
 pub type PolicyError =
@@ -45,7 +45,7 @@ pub fn Policy.check(self) {
   }
 }
 
-// Returns each conflict once, whichever way round it was written.
+// Returns each conflict once, whichever way round it was written. Call `check` first.
 pub fn Policy.conflict_set(self) -> Set<Conflict> {
   Set.of(@conflicts.map(((one, other)) => {
     if one < other {

@@ -14,6 +14,9 @@ pub table Verdict | exit_code: u8 {
 pub data Report { verdict: Verdict, text: Text }
 
 pub fn report(evidence: Evidence) -> Report {
+  claim (result.verdict is :exposure) == not evidence.tracker.findings().is_empty()
+  claim if result.verdict is :clean { evidence.end is not none and evidence.gaps.is_empty() }
+
   findings =
     evidence.tracker.findings().sorted_by(finding => (rank(finding.meeting), met_on(finding)))
   var lines = List<Text>()
