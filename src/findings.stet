@@ -71,17 +71,27 @@ fn held_step(place: Place, client: Client, sighting: Sighting) -> Step {
   Step { place, client, route: :held(sighting.file), seen: sighting.seen }
 }
 
-fn Tracker.finding(self, place: Place, conflict: Conflict) -> Finding {
-  claim result.place == place and result.conflict == conflict
-  claim (result.meeting is :at_once(_))
-    == (place is :process(process)
-      and @custody.get(process) is some(custody)
-      and custody.held_at_once(conflict))
-  claim if result.meeting is :in_turn {
-    place is :process(process)
-      and @custody.get(process) is some(custody)
-      and not custody.overlaps.has(conflict)
+// Whether a finding's kind agrees with what the process held, and its chains are the labels' own.
+pub spec fn Tracker.supports(self, finding: Finding) -> Bool {
+  (place, conflict) = (finding.place, finding.conflict)
+  was_at_once = place is :process(process)
+    and @custody.get(process) is some(custody)
+    and custody.held_at_once(conflict)
+  was_in_one_look = place is :process(process)
+    and @custody.get(process) is some(custody)
+    and custody.overlaps.has(conflict)
+  match finding.meeting {
+    :at_once(_) => was_at_once
+    :in_one_look => was_in_one_look and not was_at_once
+    :in_turn => not was_in_one_look
+    :carried | :in_file => not was_in_one_look
+      and finding.first == @labels.chain(place, conflict.first)
+      and finding.second == @labels.chain(place, conflict.second)
   }
+}
+
+fn Tracker.finding(self, place: Place, conflict: Conflict) -> Finding {
+  claim result.place == place and result.conflict == conflict and @supports(result)
 
   if place is :process(process) and @direct_finding(process, conflict) is some(direct) {
     return direct
@@ -104,7 +114,10 @@ pub spec fn Tracker.labels_meet(self, place: Place, conflict: Conflict) -> Bool 
 
 // Returns one finding for each conflict at each place that has both of its labels.
 pub fn Tracker.findings(self) -> List<Finding> {
-  claim every finding in result { @labels_meet(finding.place, finding.conflict) }
+  claim every finding in result {
+    @labels_meet(finding.place, finding.conflict) and @supports(finding)
+  }
+
   claim every place: Place, conflict: Conflict {
     if @labels_meet(place, conflict) {
       any finding in result { finding.place == place and finding.conflict == conflict }
@@ -126,7 +139,10 @@ pub fn Tracker.findings(self) -> List<Finding> {
 }
 
 fn Tracker.findings_at(self, place: Place) -> List<Finding> {
-  claim every finding in result { @labels_meet(finding.place, finding.conflict) }
+  claim every finding in result {
+    @labels_meet(finding.place, finding.conflict) and @supports(finding)
+  }
+
   claim every conflict in @conflicts {
     if @labels_meet(place, conflict) {
       any finding in result { finding.place == place and finding.conflict == conflict }
