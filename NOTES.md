@@ -19,4 +19,25 @@
 5. Every step of a finding cites a line of the recording that shows it, and a finding claims only
    possible exposure.
 6. A check that couldn't see all of the workload never passes as clean.
-7. The checker changes nothing but its own recording.
+7. The checker changes no file, and never pauses the workload.
+
+## Other rules
+- A process keeps its labels for life, even when it runs another program. A child's never go back to
+  its parent, except through a file.
+- Holding a client's file in any way gives a process that label. It picks up another file's labels
+  only if it can read it, and leaves its own only if it can write it. A private mapping doesn't write.
+- Only regular files count, including memfds and shared memory. Folders, devices and `O_PATH`
+  descriptors don't.
+- A label that a process picks up in one look isn't written anywhere until the next. When a look
+  shows anything new, the next is taken at once.
+- Linux times a process's start to a hundredth of a second. A child doesn't inherit a label that its
+  parent was first seen with in that same hundredth.
+- A file that's in a client's folder when the watch starts, or is seen there later, stays that
+  client's under any name. So one that's hard-linked into two clients' folders is both of theirs.
+- A symbolic link in a client's folder doesn't make its target theirs.
+- Conflicts go both ways, and aren't transitive. A policy is refused if it lists none, or if one
+  client's folder is inside another's.
+- A place gets one finding for each conflict, of the most direct kind, with one chain for each label.
+  Findings are listed by kind, and then in the order that they arose.
+- A look that changes nothing is left out of the recording.
+- The checker never counts itself as part of the workload.
