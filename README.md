@@ -96,9 +96,10 @@ These are proved, for any observations:
 - The verdict is an exposure exactly when there's a finding, and is never clean if the recording has a
   gap or no end.
 
-The rest is only tested: reading /proc, noticing gaps, following descendants and timing their starts,
-telling files and their owners apart, passing each observation to those rules, leaving out looks
-that tell nothing new, the lines that are cited for a worker's own files, and the report's words. The tests compare the findings with a slow
-model on generated workloads, and run the built program on real processes, up to 200 workers and
-10,000 open files. The program's limits let it write no file, run no program and use no network. It
-briefly opens the files that it identifies, but never reads them.
+The rest is only tested: reading /proc, noticing gaps, following descendants and timing their
+starts, telling files and their owners apart, passing each observation to those rules, leaving out
+looks that tell nothing new, the lines that are cited for a worker's own files, and the report's
+words. The tests compare the findings with a slow model on generated workloads, and run the built
+program on real processes, up to 200 workers and 10,000 open files. The program's limits let it
+write no file, run no program and use no network. It briefly opens the files that it identifies, but
+never reads them.
