@@ -72,6 +72,17 @@ test "a child inherits a label only if it surely started after its parent was se
     == ["material of acme and globex could have been carried to pid 52 (worker)"]
 }
 
+test "a child that's started straight after an open inherits the label" {
+  var watch = start_watch()
+  watch.sample_after(1s)
+  fake_proc.open(40, 3, "/srv/acme/deal")
+  fake_proc.start(50, parent: 40, started: this_tick())
+  fake_proc.open(50, 3, "/srv/globex/bid")
+  watch.sample_after(each(1ms, 10ms, 1s))
+  expect watch.headlines()
+    == ["material of acme and globex could have been carried to pid 50 (worker)"]
+}
+
 test "the checker leaves itself out, and stops when the rest have ended" {
   var watch = start_watch()
   fake_proc.start(Process.pid(), parent: 40)

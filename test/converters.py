@@ -1,0 +1,105 @@
+#!/usr/bin/env python3
+"""Shell workers that start a converter just after they open a client's file, or well before."""
+import json
+import re
+import subprocess
+import tempfile
+from concurrent.futures import ThreadPoolExecutor
+from pathlib import Path
+from harness import PROGRAM
+
+READER = "sleep 1 3<globex/bid.docx 4<scratch & wait"
+CARRIED = "material of acme and globex could have been carried to"
+
+
+class Run:
+    """Watches a script to its end, and checks that the recording gives the same report."""
+
+    def __init__(self, script, *options):
+        with tempfile.TemporaryDirectory(dir=".") as name:
+            folder = Path(name).resolve()
+            for file in ["acme/deal.docx", "globex/bid.docx"]:
+                (folder / file).parent.mkdir()
+                (folder / file).touch()
+            clients = {"acme": ["acme"], "globex": ["globex"]}
+            (folder / "policy.json").write_text(json.dumps({"clients": clients, "conflicts": [["acme", "globex"]]}))
+
+            # The script waits for the watch to begin, however slow the machine is.
+            workload = subprocess.Popen(
+                ["sh", "-c", f"read go; {script}"], cwd=folder,
+                stdin=subprocess.PIPE, stdout=subprocess.DEVNULL, stderr=subprocess.DEVNULL)
+            checker = subprocess.Popen(
+                [PROGRAM, "watch", "policy.json", "--for", "1m", f"--pid={workload.pid}", *options],
+                cwd=folder, text=True, stdout=open(folder / "run", "w"), stderr=subprocess.PIPE)
+            assert (line := checker.stderr.readline()) == "one-client: watching\n", line
+            workload.communicate(b"\n")
+            report = checker.stderr.read()
+            self.code = checker.wait()
+
+            again = subprocess.run([PROGRAM, "report", "run"], cwd=folder, text=True, capture_output=True)
+            assert (again.returncode, again.stdout) == (self.code, report)
+            self.entries = [json.loads(line) for line in open(folder / "run")]
+
+        self.report = report.replace(f"{folder}/", "")
+        self.headlines = re.findall(r"^Possible exposure \d+: (.*)", self.report, re.MULTILINE)
+        self.last_pid = [entry["pid"] for entry in self.entries if entry["type"] == "process"][-1]
+
+    def acme_chain(self):
+        """Checks the one finding at the last sleep, and returns its acme steps without their pids."""
+        assert self.code == 1 and len(self.headlines) == 1, self.report
+        assert self.headlines[0].startswith(f"{CARRIED} pid {self.last_pid} "), self.report
+        steps = re.findall(r"\+(\d+)\.(\d+)s  line (\d+)  (.*)", self.report.split("  globex:")[0])
+        times = [int(seconds + micros) for seconds, micros, _, _ in steps]
+        assert times == sorted(times) == [self.entries[int(step[2]) - 1]["at"] for step in steps], self.report
+        return [re.sub(r"pid \d+ \(.*?\)", "P", step[3]) for step in steps]
+
+    def expect_chain(self, forks):
+        """A sample can happen to fall between an open and a start, so the order may have been seen."""
+        expected = ["P had acme/deal.docx open", *["P had started P"] * forks, "P could write scratch", "P could read scratch"]
+        assert [step.split(",")[0] for step in self.acme_chain()] == expected, self.report
+
+
+def started_at_once(*options):
+    Run(f"(exec 3<acme/deal.docx; sleep 1 3<&- 4>scratch & wait); {READER}", *options).expect_chain(forks=1)
+
+
+def started_at_once_between_slow_samples():
+    started_at_once("--every", "300ms")
+
+
+def started_well_after_the_open():
+    run = Run(f"(exec 3<acme/deal.docx; sleep 0.5 & wait; sleep 1 3<&- 4>scratch & wait); {READER}")
+    run.expect_chain(forks=1)
+    assert run.acme_chain()[1] == "P had started P" and "wasn't seen" not in run.report, run.report
+
+
+def started_well_before_the_open():
+    run = Run(f"(sleep 1 4>scratch & sleep 0.5; exec 3<acme/deal.docx; wait); {READER}")
+    assert run.code == 0, run.report
+
+
+def grandchild():
+    Run(f"(exec 3<acme/deal.docx; (sleep 1 4>scratch & wait) 3<&- & wait); {READER}").expect_chain(forks=2)
+
+
+def each_client_has_its_own():
+    run = Run("(exec 3<acme/deal.docx; sleep 1 3<&- 4>s1 & wait); (exec 3<globex/bid.docx; sleep 1 3<&- 4>s2 & wait) & wait")
+    assert run.code == 0, run.report
+
+
+def converter_opens_the_other_clients_file():
+    run = Run("(exec 3<acme/deal.docx; sleep 1 3<&- 4<globex/bid.docx & wait) & wait")
+    assert run.code == 1 and len(run.headlines) == 1 and f"pid {run.last_pid} " in run.headlines[0], run.report
+
+
+with ThreadPoolExecutor(4) as pool:
+    for result in [pool.submit(test) for test in [
+        started_at_once,
+        started_at_once_between_slow_samples,
+        started_well_after_the_open,
+        started_well_before_the_open,
+        grandchild,
+        each_client_has_its_own,
+        converter_opens_the_other_clients_file,
+    ]]:
+        result.result()
