@@ -1,3 +1,4 @@
+import random
 import sim
 import system { FakeDisk }
 import tasks
@@ -8,17 +9,28 @@ import ./setup
 
 with Fs, Disk, FileInfo, FileControl = FakeDisk.new(), Process = FakeProcess.new()
 
-// Watches pids 40 and 41.
-fn start_watch() -> Watch {
-  for path in ["/srv/acme/deal", "/srv/globex/bid", "/srv/scratch"] { make_file(path) }
+const client_files: List<(Text, Text)> = [("acme", "/srv/acme/deal"), ("globex", "/srv/globex/bid")]
+const scratch_files: List<Text> = ["/srv/scratch", "/srv/draft"]
+
+// Makes the files, and starts pids 40 and 41.
+fn start_workload() {
+  for path in client_files.map(file => file.1) + scratch_files { make_file(path) }
   io.save(
     "/srv/policy",
     `{"clients": {"acme": ["acme"], "globex": ["/srv/globex/"]}, "conflicts": [["acme", "globex"]]}`,
   )
 
   for pid in [40, 41] { fake_proc.start(pid) }
+}
+
+fn watch_pids(roots: [Int]) -> Watch {
   policy = setup.load_policy("/srv/policy")
-  Watch.new(policy, setup.index_folders(policy).0, [40, 41, 40])
+  Watch.new(policy, setup.index_folders(policy).0, roots)
+}
+
+fn start_watch() -> Watch {
+  start_workload()
+  watch_pids([40, 41, 40])
 }
 
 fn Watch.sample_after(edit self, time: Duration) {
@@ -90,4 +102,131 @@ test "the checker leaves itself out, and stops when the rest have ended" {
   io.remove_tree("/proc/40")
   fake_proc.set_status(41, flags: 4)
   expect not watch.sample() and watch.evidence.process_count() == 2
+}
+
+// The rest checks inheritance against what really happened in a generated workload, of which the
+// watch only gets samples. No file is closed, so only the order of events can go unseen.
+
+type Holder = pid(Int) | path(Text)
+
+// Where material has got to, if it crosses each open route at once.
+type Spread {
+  reached: Set<(Holder, Text)> = Set.of(client_files.map(file => (Holder.path(file.1), file.0))),
+  routes: Set<(Holder, Holder)> = Set(),
+}
+
+fn Spread.open(edit self, from: Holder, to: Holder) {
+  @routes.add((from, to))
+  loop {
+    count = @reached.size
+    for (source, target) in @routes {
+      for (client, _) in client_files {
+        if @reached.has((source, client)) { @reached.add((target, client)) }
+      }
+    }
+
+    if @reached.size == count { return }
+  }
+}
+
+fn Spread.close_routes_to_children(edit self) {
+  @routes.retain(route => route is not (:pid(_), :pid(_)))
+}
+
+type Workload {
+  rng: random.Rng,
+  pids: List<Int> = [40, 41],
+  unsampled: List<(Int, Int)> = [],  // the parents and children that no sample has shown yet
+  descriptors: Int = 0,
+  actual: Spread = Spread {},    // a child gets what its parent had as it started
+  possible: Spread = Spread {},  // it gets whatever its parent could have had by the next sample
+}
+
+fn Workload.pause(edit self) { _ = tasks.sleep([1ms, 1ms, 4ms, 10ms, 1s][@rng.below(5)]) }
+
+// Has one process start a child, or open a file.
+fn Workload.act(edit self) {
+  pid = @pids[@rng.below(@pids.size)]
+  if @rng.below(3) == 0 {
+    child = 40 + @pids.size
+    fake_proc.start(child, parent: pid, started: this_tick())
+    @pids.push(child)
+    @unsampled.push((pid, child))
+    @possible.open(:pid(pid), :pid(child))
+    @actual.open(:pid(pid), :pid(child))
+    @actual.close_routes_to_children()
+    return
+  }
+
+  use = @rng.below(3)
+  path = if use == 0 { client_files[@rng.below(2)].1 } else { scratch_files[@rng.below(2)] }
+  writes = use == 1
+  @descriptors += 1
+  fake_proc.open(
+    pid,
+    @descriptors,
+    path,
+    if writes { fake_proc.write_only } else { fake_proc.read_only },
+  )
+
+  (process, file) = (Holder.pid(pid), Holder.path(path))
+  (from, to) = if writes { (process, file) } else { (file, process) }
+  @actual.open(from, to)
+  @possible.open(from, to)
+}
+
+fn Watch.has_label(self, pid: Int, client: Str) -> Bool {
+  @evidence.tracker.labels.has(:process(@family.members[pid].id), client)
+}
+
+fn Workload.sample(edit self, edit watch: Watch) {
+  @pause()
+  expect watch.sample()
+
+  // No earlier look at the parent came after the start, so it wasn't seen without these labels.
+  for (parent, child) in @unsampled {
+    for (client, _) in client_files {
+      expect watch.has_label(child, client) or not watch.has_label(parent, client)
+    }
+  }
+
+  @unsampled.clear()
+  @possible.close_routes_to_children()
+}
+
+fn check_inheritance(seed: u64) {
+  sim.set_max_delay(0ms)  // Several events have to fall inside one tick.
+  start_workload()
+  var workload = Workload { rng: random.new(seed) }
+  for _ in 0..workload.rng.below(4) {
+    workload.act()
+    workload.pause()
+  }
+
+  // The user may name a process as well as its ancestor, in either order.
+  var roots = workload.pids.filter(pid => pid <= 41 or workload.rng.below(2) == 0)
+  workload.rng.shuffle(edit roots)
+  var watch = watch_pids(roots)
+  for _ in 0..14 {
+    if workload.rng.below(4) == 0 { workload.sample(edit watch) }
+    if workload.rng.below(3) == 0 { workload.pause() }
+    workload.act()
+  }
+
+  // A label can take two samples to cross each scratch file.
+  for _ in 0..=2 * scratch_files.size { workload.sample(edit watch) }
+
+  for pid in workload.pids {
+    for (client, _) in client_files {
+      if watch.has_label(pid, client) {
+        expect workload.possible.reached.has((:pid(pid), client))
+      } else {
+        expect not workload.actual.reached.has((:pid(pid), client))
+      }
+    }
+  }
+}
+
+test "a process gets every label that reached it, and none that the samples rule out" (seed: u64) {
+  check_inheritance(seed)
 }
