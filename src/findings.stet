@@ -1,7 +1,7 @@
 // Finds the places where conflicting labels meet.
 import ./custody { Custody, Sighting }
 import ./labels { Labels, Step }
-import ./observations { Citation, Client, Fork, Look, Place, ProcessId }
+import ./observations { Citation, Client, Fork, Look, Place, ProcessId, UnorderedFork }
 import ./policy { Conflict }
 
 // How two labels came together. The kinds are listed from the most direct to the least.
@@ -39,6 +39,11 @@ pub fn Tracker.add_look(edit self, look: Look, line: Int) -> ignorable Bool {
 }
 
 pub fn Tracker.add_fork(edit self, fork: Fork, line: Int) { @labels.add_fork(fork, line) }
+
+// Returns false if it told nothing new.
+pub fn Tracker.add_unordered_fork(edit self, fork: UnorderedFork, line: Int) -> ignorable Bool {
+  @labels.add_unordered_fork(fork, line)
+}
 
 // Returns the finding for a process that held a file of each client itself.
 fn Tracker.direct_finding(self, process: ProcessId, conflict: Conflict) -> Finding? {

@@ -1,13 +1,14 @@
 // Carries clients' labels through processes and files, and remembers how each one arrived.
-import ./observations { Citation, Client, FileId, Fork, Look, Place, ProcessId }
+import ./observations { Citation, Client, FileId, Fork, Look, Place, ProcessId, UnorderedFork }
 
 // How a label reached a place.
 pub type Route =
-  | held(FileId)           // a process held this file of the client's
-  | owned                  // a file is the client's own
-  | read_from(FileId)      // a process could read this labeled file
-  | written_by(ProcessId)  // this labeled process could write a file
-  | inherited(ProcessId)   // this labeled process started another
+  | held(FileId)                // a process held this file of the client's
+  | owned                       // a file is the client's own
+  | read_from(FileId)           // a process could read this labeled file
+  | written_by(ProcessId)       // this labeled process could write a file
+  | inherited(ProcessId)        // this labeled process started another
+  | maybe_inherited(ProcessId)  // this process started another, before or after it got the label
 
 pub data Step { place: Place, client: Client, route: Route, seen: Citation }
 
@@ -16,7 +17,7 @@ pub fn Step.source(self) -> Place? {
   match @route {
     :held(_) | :owned => none
     :read_from(file) => :file(file)
-    :written_by(process) | :inherited(process) => :process(process)
+    :written_by(process) | :inherited(process) | :maybe_inherited(process) => :process(process)
   }
 }
 
@@ -193,6 +194,34 @@ pub fn Labels.add_fork(edit self, fork: Fork, line: Int) {
 
   seen = Citation { at: fork.at, line }
   _ = @carry(:process(fork.parent), :process(fork.child), :inherited(fork.parent), seen)
+}
+
+// Returns true if the label is new to the child.
+pub fn Labels.add_unordered_fork(edit self, fork: UnorderedFork, line: Int) -> ignorable Bool {
+  // The child gets that one label if its parent has it, and nothing else changes.
+  claim every place: Place, client: Text {
+    spec when = Citation { at: fork.at, line }
+    if place == :process(fork.child)
+        and client == fork.client
+        and (old self).had_before(:process(fork.parent), client, when)
+        and not (old self).has(place, client) {
+      @step(place, client)
+        == Step { place, client, route: :maybe_inherited(fork.parent), seen: when }
+    } else {
+      @step(place, client) == (old self).step(place, client)
+    }
+  }
+
+  seen = Citation { at: fork.at, line }
+  client = fork.client
+  @step(:process(fork.parent), client) is some(earlier)
+    and earlier.seen.precedes(seen)
+    and @add(Step {
+      place: :process(fork.child),
+      client,
+      route: :maybe_inherited(fork.parent),
+      seen,
+    })
 }
 
 // Returns the steps that lead from one of the client's files to the place, earliest first. There

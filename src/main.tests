@@ -25,6 +25,34 @@ test "each kind of finding is reported with its chains, the most direct first" w
   })
 }
 
+// Pid 42 started before its parent was first seen with acme's file, and then holds globex's.
+const late_look = [1, 2, 3, 5, 7, 8]
+const early_fork = `{"type":"fork","at":0,"parent":0,"child":2}` + "\n"
+
+const unordered_fork =
+  `{"type":"unordered_fork","at":1100,"parent":0,"child":2,"client":"acme"}` + "\n"
+
+const child_look = `{"type":"look","at":1200,"process":2,"holds":{"reads":[1],"client_files":[{"file":1,"client":"globex"}]}}`
+  + "\n"
+
+test "a step whose order wasn't seen says so" with scenarios {
+  with_tool(() => {
+    result = report_on(late_look, early_fork + unordered_fork + child_look + end)
+    expect result.exit_code == 1
+    expect result.stdout.lines()[1..4] == [
+      "  acme:",
+      "    +0.001000s  line 5  pid 40 (worker) had /srv/acme/deal.docx open",
+      "    +0.001100s  line 8  pid 40 (worker) had started pid 42 (pdf\u{fffd}Found 0), but the order wasn't seen: the parent may have got the label before or after",
+    ]
+  })
+}
+
+test "a recording from before unordered forks were recorded keeps its verdict" with scenarios {
+  with_tool(() => {
+    expect report_on(late_look, early_fork + child_look + end).exit_code == 0
+  })
+}
+
 test "workers that stay apart pass" with scenarios {
   with_tool(() => {
     expect report_on(apart, end) == CommandResult {

@@ -3,11 +3,11 @@
 import random
 import ./findings { Finding, Meeting, Tracker }
 import ./labels { Step }
-import ./observations { Citation, FileId, Fork, Look, Place, ProcessId }
+import ./observations { Citation, FileId, Fork, Look, Place, ProcessId, UnorderedFork }
 import ./policy { Conflict }
 import ./samples
 
-type Event = look(Look) | fork(Fork)
+type Event = look(Look) | fork(Fork) | unordered_fork(UnorderedFork)
 
 const clients: List<Text> = ["acme", "globex", "initech"]
 const files: List<Int> = [1, 2, 3, 4, 5, 6, 11]
@@ -27,6 +27,12 @@ fn workload(seed: u64) -> List<Event> {
     kind = rng.below(6)
     if kind == 0 {
       events.push(:fork(samples.fork(max(now - rng.below(4), 0), process, latest.size)))
+      if rng.below(2) == 0 {
+        (parent, child) = (ProcessId(process), ProcessId(latest.size))
+        client = clients[rng.below(clients.size)]
+        events.push(:unordered_fork(UnorderedFork { at: now, parent, child, client }))
+      }
+
       latest.push(samples.look(now, latest.size))
       continue
     }
@@ -52,6 +58,7 @@ fn time_of(event: Event) -> Int {
   match event {
     :look(look) => look.at
     :fork(fork) => fork.at
+    :unordered_fork(fork) => fork.at
   }
 }
 
@@ -68,7 +75,10 @@ fn could_reach(events: [Event], place: Place, client: Str, time: Int) -> Bool {
     is_reached = match (event, place) {
       (:fork(fork), :process(process)) =>
         fork.child == process and could_reach(earlier, :process(fork.parent), client, at)
-      (:fork(_), :file(_)) => false
+      (:unordered_fork(fork), :process(process)) => fork.child == process
+        and fork.client == client
+        and could_reach(earlier, :process(fork.parent), client, at)
+      (:fork(_) | :unordered_fork(_), :file(_)) => false
       (:look(look), :process(process)) => look.process == process
         and (holds_file_of(look, client)
           or look.holds.reads.any(file => could_reach(earlier, :file(file), client, at)))
@@ -127,6 +137,8 @@ fn is_shown(recorded: [Event], step: Step) -> Bool {
   time_of(event) == step.seen.at and match (event, step.place, step.route) {
     (:fork(fork), :process(child), :inherited(parent)) =>
       fork.child == child and fork.parent == parent
+    (:unordered_fork(fork), :process(child), :maybe_inherited(parent)) =>
+      fork.child == child and fork.parent == parent and fork.client == step.client
     (:look(look), :process(process), :held(file)) => look.process == process
       and look.holds.client_files.any(held => held.file == file and held.client == step.client)
     (:look(look), :file(file), :owned) =>
@@ -149,7 +161,8 @@ fn check_chain(recorded: [Event], chain: [Step], place: Place, client: Str) {
     expect before.seen.at <= step.seen.at and before.seen.line < step.seen.line
     expect match step.route {
       :read_from(file) => before.place == :file(file)
-      :written_by(process) | :inherited(process) => before.place == :process(process)
+      :written_by(process) | :inherited(process) | :maybe_inherited(process) =>
+        before.place == :process(process)
       :held(_) | :owned => false
     }
   }
@@ -161,6 +174,7 @@ fn track(events: [Event]) -> (List<Finding>, List<Event>) {
   for event in events {
     match event {
       :fork(fork) => tracker.add_fork(fork, recorded.size)
+      :unordered_fork(fork) => if not tracker.add_unordered_fork(fork, recorded.size) { continue }
       :look(look) => if not tracker.add_look(look, recorded.size) { continue }
     }
 

@@ -28,6 +28,10 @@ pub data Look { at: Micros, process: ProcessId, holds: Holds }
 // `parent` started `child`, in the hundredth of a second that began at `at`.
 pub data Fork { at: Micros, parent: ProcessId, child: ProcessId }
 
+// `parent` had started `child` by `at`, and may have had this client's label when it did: it wasn't
+// seen without the label once the child had surely started.
+pub data UnorderedFork { at: Micros, parent: ProcessId, child: ProcessId, client: Client }
+
 // When something was observed, and the line of the recording that says so.
 pub data Citation { at: Micros, line: Int }
 

@@ -1,7 +1,7 @@
 // The recording, which has one JSON object on each line, and the evidence that it adds up to.
 import json { Json }
 import ./findings { Tracker }
-import ./observations { Client, FileId, Fork, Look, Micros, Place, ProcessId }
+import ./observations { Client, FileId, Fork, Look, Micros, Place, ProcessId, UnorderedFork }
 import ./policy { Policy }
 
 pub type Entry =
@@ -9,6 +9,7 @@ pub type Entry =
   | process(ProcessName)
   | file(FileName)
   | fork(Fork)
+  | unordered_fork(UnorderedFork)
   | look(Look)
   | gap(Gap)
   | end(End)
@@ -58,6 +59,7 @@ pub fn Evidence.add(edit self, entry: Entry, line: Int) -> ignorable Bool {
       @add_name(:file(name.file), text, line)
     }
     :fork(fork) => @tracker.add_fork(fork, line)
+    :unordered_fork(fork) => return @tracker.add_unordered_fork(fork, line)
     :look(look) => {
       @latest_look = look.at
       for held in look.holds.client_files { @clients_seen.add(held.client) }
@@ -92,14 +94,21 @@ fn Evidence.objection(self, entry: Entry) -> Str? {
   if @end is not none { return "the recording has already ended" }
   match entry {
     :begin(_) => return "the recording has already begun"
-    :fork(fork) => if not (@names.has(:process(fork.parent)) and @names.has(:process(fork.child))) {
-      return "a process hasn't been named"
+    :fork(fork) => return @objection_to_fork(fork.parent, fork.child)
+    :unordered_fork(fork) => {
+      if not @begin.policy.clients.has(fork.client) { return "a client isn't in the policy" }
+      return @objection_to_fork(fork.parent, fork.child)
     }
     :look(look) => return @objection_to_look(look)
     :process(_) | :file(_) | :gap(_) | :end(_) => {}
   }
 
   none
+}
+
+fn Evidence.objection_to_fork(self, parent: ProcessId, child: ProcessId) -> Str? {
+  if @names.has(:process(parent)) and @names.has(:process(child)) { return none }
+  "a process hasn't been named"
 }
 
 fn Evidence.objection_to_look(self, look: Look) -> Str? {

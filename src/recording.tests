@@ -9,6 +9,8 @@ const named = [
 
 const holding = `{"type":"look","at":9,"process":0,"holds":{"reads":[0],"writes":[],"client_files":[{"file":0,"client":"a"}],"only_mapped":[]}}`
 
+const unordered = `{"type":"unordered_fork","at":9,"parent":0,"child":0,"client":"a"}`
+
 fn replay_text(text: Str) -> Evidence {
   var rest = text
   replay(() => {
@@ -26,7 +28,7 @@ fn replay_more(lines: [Str]) -> Evidence {
 }
 
 test "an entry is written as it's read" {
-  line = each(named[0], named[1], holding)
+  line = each(named[0], named[1], holding, unordered)
   expect parse(line, 1).to_line() == "{line}\n"
 }
 
@@ -56,6 +58,9 @@ test "a recording that no watch could have made is refused" {
     holding.replace(`"file":0`, `"file":1`),
     holding.replace(`"a"`, `"c"`),
     `{"type":"fork","at":9,"parent":0,"child":1}`,
+    unordered.replace(`"parent":0`, `"parent":1`),
+    unordered.replace(`"child":0`, `"child":1`),
+    unordered.replace(`"a"`, `"c"`),
   )
 
   expect replay_more([holding, wrong]) fails Damaged { line: 5, .. }

@@ -94,6 +94,10 @@ fn describe(evidence: Evidence, step: Step) -> Text {
     :read_from(file) => "{place} could read {evidence.name(:file(file), line)}"
     :written_by(process) => "{evidence.name(:process(process), line)} could write {place}"
     :inherited(parent) => "{evidence.name(:process(parent), line)} had started {place}"
+    :maybe_inherited(parent) => {
+      started = "{evidence.name(:process(parent), line)} had started {place}"
+      "{started}, but the order wasn't seen: the parent may have got the label before or after"
+    }
   }
 }
 
