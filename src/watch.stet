@@ -4,6 +4,7 @@ import sockets
 import unix
 import ./catalog { Catalog }
 import ./family { Change, Family, Member }
+import ./inheritance { Inheritance }
 import ./observations { Fork, Look, Micros, ProcessId }
 import ./policy { Policy }
 import ./probe
@@ -16,6 +17,7 @@ pub type Watch {
   pub readonly evidence: Evidence,
   catalog: Catalog,
   family: Family = Family.new(),
+  inheritance: Inheritance = Inheritance.new(),
   began: Int,  // in microseconds since boot, which is the clock that processes' starts are on
   samples: Size = 0,
   problems: Set<(ProcessId, Text)> = Set(),  // those that have been recorded
@@ -43,10 +45,11 @@ pub fn Watch.new(policy: Policy, take catalog: Catalog, roots: [Int]) -> Watch {
   }
 
   running = other_processes()
+  listed = watch.now()
   for pid in Set.of(roots) {
     status = running.get(pid) else fail NotRunning { pid }
     if status.has_ended() { fail NotRunning { pid } }
-    watch.record_change(watch.family.join(status))
+    watch.record_change(watch.family.join(status), listed)
   }
 
   watch
@@ -64,21 +67,30 @@ fn Watch.record(edit self, entry: Entry) -> ignorable Bool {
 
 pub fn Watch.record_gap(edit self, problem: Str) { @record(:gap(Gap { at: @now(), problem })) }
 
-fn Watch.record_change(edit self, change: Change) {
+// `listed` is when the processes had been listed.
+fn Watch.record_change(edit self, change: Change, listed: Micros) {
   :joined(member, _) | :renamed(member) = change
   status = member.status
   @record(:process(ProcessName { process: member.id, pid: status.pid, command: status.command }))
 
-  // Linux only says in which tick a process started. Taking the tick's start keeps a child from
-  // inheriting what its parent picked up afterward. Before the watch, there was nothing to inherit.
-  started = status.started * procfs.micros_per_tick - @began
-  if change is :joined(_, some(parent)) and Micros.of(started) is some(at) {
-    @record(:fork(Fork { at, parent, child: member.id }))
+  :joined(_, parent) = change else return
+
+  // Linux only says in which tick a process started. What its parent was seen with before that tick
+  // surely came first. Before the watch, nothing was seen.
+  tick = status.started * procfs.micros_per_tick - @began
+  if parent is some(elder) and Micros.of(tick) is some(at) {
+    @record(:fork(Fork { at, parent: elder, child: member.id }))
+  }
+
+  started_by = min(tick + procfs.micros_per_tick, listed)
+  for fork in @inheritance.add_process(member.id, parent, started_by, listed) {
+    @record(:unordered_fork(fork))
   }
 }
 
 // Returns true if it saw anything new.
 fn Watch.look_at(edit self, member: Member) -> ignorable Bool {
+  began = @now()
   reading = probe.read_files(member.status) else return false
   at = @now()
   for problem in reading.problems {
@@ -90,12 +102,20 @@ fn Watch.look_at(edit self, member: Member) -> ignorable Bool {
 
   (holds, names) = @catalog.identify(reading.files)
   for name in names { @record(:file(name)) }
-  @record(:look(Look { at, process: member.id, holds }))
+  look = Look { at, process: member.id, holds }
+  is_news = @record(:look(look))
+  for fork in @inheritance.add_look(look, if reading.problems.is_empty() { began } else { none }) {
+    @record(:unordered_fork(fork))
+  }
+
+  is_news
 }
 
 // Looks at each of the workload's processes. Returns false if they've all ended.
 fn Watch.sample(edit self) -> Bool {
-  for change in @family.update(other_processes()) { @record_change(change) }
+  running = other_processes()
+  listed = @now()
+  for change in @family.update(running) { @record_change(change, listed) }
 
   living = @family.members.values().filter(member => not member.status.has_ended())
   for member in living {

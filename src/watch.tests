@@ -65,23 +65,36 @@ test "a quiet workload adds nothing to the recording" {
   expect watch.unwritten == recorded and watch.evidence.gaps.size == 1
 }
 
-test "a child inherits a label only if it surely started after its parent was seen with it" {
-  sim.set_max_delay(0ms)  // The look has to fall inside one tick.
+test "a child inherits a label unless its parent was seen without it after the child's tick" {
+  sim.set_max_delay(0ms)  // Each look has to fall inside its tick.
   var watch = start_watch()
-  watch.sample_after(1s)
+  watch.sample_after(1005ms - micros_since_boot() % procfs.micros_per_tick * 1us)
   fake_proc.open(40, 3, "/srv/acme/deal")
-  _ = tasks.sleep(Duration.from_ms(15) - micros_since_boot() % procfs.micros_per_tick * 1us)
+  watch.sample_after(10ms)
   tick = this_tick()
-  watch.sample_after(0s)
 
-  for (pid, started) in [(50, tick - 1), (51, tick), (52, tick + 1)] {
+  for (pid, started) in [(50, tick - 2), (51, tick - 1), (52, tick), (53, tick + 1)] {
     fake_proc.start(pid, parent: 40, started: started)
     fake_proc.open(pid, 3, "/srv/globex/bid")
   }
 
   watch.sample_after(1s)
-  expect watch.headlines()
-    == ["material of acme and globex could have been carried to pid 52 (worker)"]
+  expect watch.headlines() == [51, 52, 53].map(
+    pid => "material of acme and globex could have been carried to pid {pid} (worker)"
+  )
+  expect watch.evidence.tracker.findings().map(finding => finding.first[1].route is :inherited(_))
+    == [false, false, true]
+}
+
+test "a parent that couldn't be read wasn't seen without a label" {
+  var watch = start_watch()
+  fake_proc.start(50, parent: 40, started: this_tick())
+  Fs.denied = ["/proc/40/fd"]
+  watch.sample_after(1s)
+  Fs.denied = []
+  fake_proc.open(40, 3, "/srv/acme/deal")
+  watch.sample_after(1s)
+  expect watch.has_label(50, "acme")
 }
 
 test "a child that's started straight after an open inherits the label" {
