@@ -14,11 +14,35 @@ pub type Family {
 
 pub fn Family.new() -> Family { Family {} }
 
-pub fn Family.join(edit self, status: Status, parent: ProcessId? = none) -> Change {
+fn Family.join(edit self, status: Status, parent: ProcessId? = none) -> Change {
   member = Member { id: ProcessId(@count), status }
   @count += 1
   @members[status.pid] = member
   :joined(member, parent)
+}
+
+// Begins with the processes that the user named. One that descends from another joins as its
+// parent's child, so that it can inherit.
+pub fn Family.join_roots(edit self, roots: Set<Int>, running: Map<Int, Status>) -> List<Change> {
+  var changes = List<Change>()
+  for pid in roots {
+    status = running[pid]
+    if not descends_from(status, roots, running) { changes.push(@join(status)) }
+  }
+
+  changes + @add_descendants(running)
+}
+
+fn descends_from(status: Status, pids: Set<Int>, running: Map<Int, Status>) -> Bool {
+  var child = status
+  for _ in 0..running.size {  // Pids that were reused during the listing could make a cycle.
+    parent = running.get(child.parent) else break
+    if parent.started > child.started { break }
+    if pids.has(parent.pid) { return true }
+    child = parent
+  }
+
+  false
 }
 
 // Takes the status of every process on the machine. A parent's change comes before its child's.

@@ -19,11 +19,15 @@ fn family_of_root() -> Family {
 }
 
 // Returns each pid that joined, with its parent's number in the family.
-fn Family.joins(edit self, running: [Status]) -> List<(Int, Int?)> {
-  @update(Map.of(running, status => (status.pid, status))).filter_map(change => {
+fn joins_in(changes: [Change]) -> List<(Int, Int?)> {
+  changes.filter_map(change => {
     :joined(member, parent) = change else return none
     (member.status.pid, parent.map(id => Int(id)))
   })
+}
+
+fn Family.joins(edit self, running: [Status]) -> List<(Int, Int?)> {
+  joins_in(@update(Map.of(running, status => (status.pid, status))))
 }
 
 test "descendants join after their parents, though pids wrap round" {
@@ -31,6 +35,13 @@ test "descendants join after their parents, though pids wrap round" {
   running = [status(1, 0, 0), status(5, 20, 101), root, status(11, 1, 101), status(20, 10, 101)]
   expect family.joins(running) == [(20, 0), (5, 1)]
   expect family.joins(running).is_empty()
+}
+
+test "a named process that descends from another joins as its parent's child" {
+  var family = Family.new()
+  running = [status(1, 0, 0), status(5, 20, 100), root, status(20, 10, 100), status(30, 1, 100)]
+  changes = family.join_roots(Set.of([5, 30, 10]), Map.of(running, status => (status.pid, status)))
+  expect joins_in(changes) == [(30, none), (10, none), (20, 1), (5, 2)]
 }
 
 test "a member stays after its parent has gone" {

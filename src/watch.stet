@@ -46,10 +46,13 @@ pub fn Watch.new(policy: Policy, take catalog: Catalog, roots: [Int]) -> Watch {
 
   running = other_processes()
   listed = watch.now()
-  for pid in Set.of(roots) {
+  for pid in roots {
     status = running.get(pid) else fail NotRunning { pid }
     if status.has_ended() { fail NotRunning { pid } }
-    watch.record_change(watch.family.join(status), listed)
+  }
+
+  for change in watch.family.join_roots(Set.of(roots), running) {
+    watch.record_change(change, listed)
   }
 
   watch
