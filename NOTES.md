@@ -1,18 +1,13 @@
 # Notes
 
 ## Open questions about the spec
-- **Is holding two clients' files in turn a failure?** The spec's first line asks only that a worker
-  lets go first, but it also asks for each place where labels meet. A reused worker keeps its
-  memory, so this is reported as a finding of its own kind, and fails the check.
-- **Is a shared log a place where labels meet?** A checker can't tell a log from a scratch file. So a
-  file that both clients' workers can write is reported, even if it's only their standard output.
-- **Does emptying a scratch file clear its labels?** Samples can't show that every byte is gone, so
-  it doesn't. Removing the file and making a new one does.
+None.
 
 ## Rules that must always hold
 1. Every place where conflicting clients' labels met in the samples is reported, and no other.
-2. A label only travels forward in time. What a worker picks up later never reaches a child that it
-   had already started, or a file that it had already let go.
+2. A label only travels forward in time. What a worker was seen to pick up only after a child had
+   started never reaches that child by inheritance, and what it picks up later never reaches a file
+   that it had already let go.
 3. A template that workers only read never carries a label from one to another.
 4. A worker is said to hold both clients' files at once only if it was seen doing so, and is never
    said to hold them in turn if it was.
@@ -20,8 +15,13 @@
    possible exposure.
 6. A check that couldn't see all of the workload never passes as clean.
 7. The checker changes no file, and never pauses the workload.
+8. A check never passes because it couldn't tell whether a worker got a label before or after
+   starting a child.
 
 ## Other rules
+- Holding two clients' files in turn fails the check, since a reused worker keeps its memory.
+- A shared log is a place where labels meet, even if it's only the workers' standard output.
+- Emptying a scratch file doesn't clear its labels. Removing it and making a new one does.
 - A process keeps its labels for life, even when it runs another program. A child's never go back to
   its parent, except through a file.
 - Holding a client's file in any way gives a process that label. It picks up another file's labels
@@ -30,8 +30,14 @@
   descriptors don't.
 - A label that a process picks up in one look isn't written anywhere until the next. When a look
   shows anything new, the next is taken at once.
-- Linux times a process's start to a hundredth of a second. A child doesn't inherit a label that its
-  parent was first seen with in that same hundredth.
+- Linux times a process's start to a hundredth of a second. A child has surely started once that
+  hundredth is over, or once a sample has listed it. A step of a chain says that the order wasn't
+  seen unless the parent was seen with the label before that hundredth.
+- A look shows a parent without a label after a child's start only if it began after that and could
+  read everything. Nor does it count if the parent could read a file that the label may already have
+  reached, through a writer that hadn't been looked at yet.
+- Children that were running before the watch inherit by the same rule, even if `--pid` names them.
+- A recording keeps the report that it gave, even one made under an earlier rule of inheritance.
 - A file that's in a client's folder when the watch starts, or is seen there later, stays that
   client's under any name. So one that's hard-linked into two clients' folders is both of theirs.
 - A symbolic link in a client's folder doesn't make its target theirs.

@@ -51,6 +51,11 @@ The policy lists each client's folders, and the pairs of clients that conflict. 
 starts at the policy's own. Templates and scratch files needn't be listed, since it's how a file is
 opened that decides whether it can carry a label.
 
+A child inherits each label of its parent, however the parent got it, unless the parent was seen
+still without that label after the child had surely started. That goes for grandchildren too. Where
+the samples don't show which came first, that step of the chain says that the order wasn't seen. It
+cites the line on which the label was passed on, which is later than the child's start.
+
 | A finding says | When |
 |-|-|
 | at once | Two looks in a row at a process showed the same file of each client |
@@ -69,23 +74,27 @@ opened that decides whether it can carry a label.
 ## What sampling can't see
 
 - Anything from before the watch, or a file or a process that comes and goes between two samples.
-  Have a test workload hold its files for a few samples. The report says how many were taken.
+  A label can also take a sample or two to cross each file, and only then reaches the reader's
+  children. So have a test workload hold its files for a few samples. The report says how many were
+  taken.
 - Pipes, sockets and threads that have descriptors of their own.
-- A child whose parent ended before either was seen. Start the workload with `setsid` to have such
+- A child whose parent ended before the child was seen. Start the workload with `setsid` to have such
   orphans watched, though they inherit no label. Nor does it see processes that `hidepid` hides.
 - That a file was a client's, if it was made during the watch and left their folder before it was seen.
 
-It can also report too much. A worker that closes and reopens the same two files between two looks
-passes for one that kept them. And a new file passes for the removed one whose inode it took, where
-the time of its birth can't be read: on some file systems, or without root if it's removed and only
-mapped.
+It can also report too much. A child started just before its parent opens a file may be reported:
+that is, with no sample between the two, or with both before the watch. A worker that closes and
+reopens the same two files between two looks passes for one that kept them. And a new file passes
+for the removed one whose inode it took, where the time of its birth can't be read: on some file
+systems, or without root if it's removed and only mapped.
 
 ## What's proved, and what's tested
 
 These are proved, for any observations:
 
 - A label only comes from a place that had it on an earlier line, and no later in time. A child
-  inherits just those that its parent had by its recorded start.
+  inherits just those that its parent had by its recorded start, and those of its parent's that the
+  recording passes on because the order wasn't seen.
 - A look moves every label that it could have, and only along a route that it shows. A file that's
   nobody's and is only read gets none.
 - A chain through files and parents starts at the client's own file, runs forward in time with no
@@ -97,9 +106,10 @@ These are proved, for any observations:
   gap or no end.
 
 The rest is only tested: reading /proc, noticing gaps, following descendants and timing their
-starts, telling files and their owners apart, passing each observation to those rules, leaving out
-looks that tell nothing new, the lines that are cited for a worker's own files, and the report's
-words. The tests compare the findings with a slow model on generated workloads, and run the built
-program on real processes, up to 200 workers and 10,000 open files. The program's limits let it
-write no file, run no program and use no network. It briefly opens the files that it identifies, but
-never reads them.
+starts, deciding which labels a child inherits when the order wasn't seen, telling files and their
+owners apart, passing each observation to those rules, leaving out looks that tell nothing new, the
+lines that are cited for a worker's own files, and the report's words. The tests compare the
+findings with a slow model on generated workloads, compare what children inherit with what really
+happened in others, and run the built program on real processes, up to 200 workers and 10,000 open
+files. The program's limits let it write no file, run no program and use no network. It briefly
+opens the files that it identifies, but never reads them.
