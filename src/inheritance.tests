@@ -58,3 +58,10 @@ test "a label is inherited if any of its routes may have come first" {
   writing = look(160, 2, reads: [acme_file], writes: [scratch])
   expect heirs([reading, holding, writing, writing, Look { ..holding, at: 200 }]) == [3, 4]
 }
+
+test "a parent that has a label at its first look passes it on, though its writer is younger" {
+  var inheritance = family()
+  _ = inheritance.add_process(ProcessId(5), none, 150, 150)
+  writing = look(160, 5, reads: [acme_file], writes: [scratch])
+  expect inheritance.heirs([writing, writing, look(200, 1, reads: [scratch])]) == [3, 4]
+}
