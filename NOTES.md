@@ -1,7 +1,12 @@
 # Notes
 
 ## Open questions about the spec
-None.
+- Does it have to run on overlayfs before Linux 6.6, as in Docker on an older host? Opening a file
+  kills a worker that has a lease on it, so files are told apart by inotify's handles, and not by
+  their times of birth. Those kernels should show no useful handle there (this wasn't tried), so a
+  new scratch file that's given a removed one's inode would get its labels. That errs toward
+  reporting. A time of birth can be read without opening the file, but only from trusted C, which the
+  program's limits and proofs wouldn't cover.
 
 ## Rules that must always hold
 1. Every place where conflicting clients' labels met in the samples is reported, and no other.
@@ -14,7 +19,7 @@ None.
 5. Every step of a finding cites a line of the recording that shows it, and a finding claims only
    possible exposure.
 6. A check that couldn't see all of the workload never passes as clean.
-7. The checker changes no file, and never pauses the workload.
+7. The checker changes no file, opens none of the workload's, and never pauses or signals it.
 8. A check never passes because it couldn't tell whether a worker got a label before or after
    starting a child.
 
@@ -40,6 +45,7 @@ None.
 - A recording keeps the report that it gave, even one made under an earlier rule of inheritance.
 - A file that's in a client's folder when the watch starts, or is seen there later, stays that
   client's under any name. So one that's hard-linked into two clients' folders is both of theirs.
+- A file is unnamed if its name leads to another file, or to none, from where the checker runs.
 - A symbolic link in a client's folder doesn't make its target theirs.
 - Conflicts go both ways, and aren't transitive. A policy is refused if it lists none, or if one
   client's folder is inside another's.

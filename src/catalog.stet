@@ -2,11 +2,12 @@
 import ./observations { Client, ClientFile, FileId, Holds }
 import ./policy { Folders }
 import ./probe { File, HeldFile }
+import ./procfs { Handle }
 import ./recording { FileName }
 
 // A file stays a client's once it has been seen in their folder, whatever it's called afterward.
 type Known {
-  born: Int?,
+  handle: Handle?,
   owners: List<Client> = [],
   id: FileId? = none,      // none until a process holds it
   paths: List<Text> = [],  // the names that the recording has for it
@@ -21,9 +22,9 @@ pub type Catalog {
 
 pub fn Catalog.new(take folders: Folders) -> Catalog { Catalog { folders } }
 
-// Without both times of birth, a reused inode passes for the same file. That errs toward reporting.
+// Without both handles, a reused inode passes for the same file. That errs toward reporting.
 fn is_another_file(known: Known, file: File) -> Bool {
-  known.born is some(then) and file.born is some(now) and then != now
+  known.handle is some(then) and file.handle is some(now) and then != now
 }
 
 // Notes a file that's in a client's folder, so that it's recognized under another name or none.
@@ -33,9 +34,9 @@ pub fn Catalog.index(edit self, file: File) {
 }
 
 fn Catalog.learn(edit self, file: File) {
-  edit known = @files.get_or_insert((file.device, file.inode), Known { born: file.born })
-  if is_another_file(known, file) { known = Known { born: file.born } }
-  known.born = known.born else file.born
+  edit known = @files.get_or_insert((file.device, file.inode), Known { handle: file.handle })
+  if is_another_file(known, file) { known = Known { handle: file.handle } }
+  known.handle = known.handle else file.handle
   if file.path is some(path) and @folders.owner(path) is some(client) {
     known.owners.push_unique(client)
   }

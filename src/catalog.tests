@@ -5,8 +5,8 @@ fn new_catalog() -> Catalog {
   Catalog.new(Folders.new(clients))
 }
 
-fn file(path: Text?, inode: Int = 1, born: Int? = 100) -> File {
-  File { device: 1, inode, born, path }
+fn file(path: Text?, inode: Int = 1, handle: Handle? = "1") -> File {
+  File { device: 1, inode, handle, path }
 }
 
 fn held(file: File, writes: Bool = false) -> HeldFile {
@@ -42,15 +42,18 @@ test "a file that was indexed is recognized by a hard link, or after it's remove
 test "a new file isn't the one whose inode and name it was given" {
   var catalog = new_catalog()
   catalog.index(file("/a/deal"))
-  expect catalog.see(file("/tmp/s", born: 200)) == (0, [], ["/tmp/s"])
-  expect catalog.see(file("/tmp/s", born: 300)) == (1, [], ["/tmp/s"])
-  expect catalog.see(file(none, born: 400)) == (2, [], ["unnamed"])
+  expect catalog.see(file("/tmp/s", handle: "2")) == (0, [], ["/tmp/s"])
+  expect catalog.see(file("/tmp/s", handle: "3")) == (1, [], ["/tmp/s"])
+  expect catalog.see(file(none, handle: "4")) == (2, [], ["unnamed"])
 }
 
-test "a file is still itself when its time of birth can't be read" {
+test "a file is still itself when its handle can't be read" {
   var catalog = new_catalog()
-  for born in [none, some(100), none] { expect catalog.see(file("/tmp/s", born: born)).0 == 0 }
-  expect catalog.see(file("/tmp/s", born: 200)).0 == 1
+  for handle in [none, some("1"), none] {
+    expect catalog.see(file("/tmp/s", handle: handle)).0 == 0
+  }
+
+  expect catalog.see(file("/tmp/s", handle: "2")).0 == 1
 }
 
 test "the same files give the same holds, however many times and in whatever order they're held" {

@@ -4,11 +4,18 @@ import json
 import sockets
 import streams
 import system
+import ./handles { Handles }
 import ./policy { PolicyError }
 import ./recording { Damaged, Evidence }
 import ./report
 import ./setup
 import ./watch { NotRunning, Watch }
+
+// The workload is left alone: no process is signaled, and no file is opened just to identify it.
+// `io.read` is for the policy and the kernel's own files in /proc, and `io.walk` opens only
+// folders.
+claim never uses Disk.open except [read_recording, io.read, io.walk]
+claim never uses programs
 
 // Checks that document workers let go of one client's files before they open another's.
 type Command =
@@ -36,8 +43,9 @@ const trouble: u8 = 2
 
 fn watch_workload(policy_file: Path, options: WatchOptions) -> Evidence {
   policy = setup.load_policy(policy_file)
-  (catalog, problems) = setup.index_folders(policy)
-  var session = Watch.new(policy, catalog, options.pids)
+  var handles = Handles.open()
+  (catalog, problems) = setup.index_folders(policy, edit handles)
+  var session = Watch.new(policy, catalog, handles, options.pids)
   for problem in problems { session.record_gap(problem) }
 
   sockets.receive_signals([:int, :term], signals => {

@@ -5,11 +5,12 @@ import file_details
 import io
 import system
 import unix { Metadata }
-import ./procfs { Access, Mapping, Status }
+import ./handles { Handles }
+import ./procfs { Access, Handle, Mapping, Status }
 
 // A regular file, at one moment. Linux gives a removed file's inode to the next new one, and only
-// `born` tells them apart. It's in nanoseconds, and not every file system keeps it.
-pub data File { device: Int, inode: Int, born: Int?, path: Text? }
+// `handle` tells them apart.
+pub data File { device: Int, inode: Int, handle: Handle?, path: Text? }
 
 pub data HeldFile { file: File, access: Access, is_mapped: Bool = false }
 
@@ -38,11 +39,11 @@ fn status_of(pid: Int) -> Status? {
 }
 
 // Returns none if the process had already ended, or its pid is another's by now.
-pub fn read_files(process: Status) -> Reading? {
+pub fn read_files(process: Status, edit handles: Handles) -> Reading? {
   thread = if process.is_exiting { try live_thread(process.pid) } else { process.pid }
   var reading = Reading {}
-  reading.add_open_files(thread) catch e { reading.add_problem(e) }
-  reading.add_mapped_files(thread) catch e { reading.add_problem(e) }
+  reading.add_open_files(thread, edit handles) catch e { reading.add_problem(e) }
+  reading.add_mapped_files(thread, edit handles) catch e { reading.add_problem(e) }
 
   if status_of(process.pid) is some(now) and now.started != process.started { return none }
 
@@ -67,9 +68,9 @@ fn live_thread(pid: Int) -> Int? {
 
 fn Reading.add_problem(edit self, error: io.Error) { @problems.push(error.unquoted()) }
 
-fn Reading.add_open_files(edit self, thread: Int) {
+fn Reading.add_open_files(edit self, thread: Int, edit handles: Handles) {
   for number in io.list_names("/proc/{thread}/fd") {
-    held = open_file(thread, number) catch e {
+    held = open_file(thread, number, edit handles) catch e {
       if e.reason is not :missing { @add_problem(e) }
       continue
     }
@@ -80,11 +81,14 @@ fn Reading.add_open_files(edit self, thread: Int) {
 
 const max_attempts = 20
 
-fn open_file(thread: Int, number: Str) -> HeldFile? {
+fn open_file(thread: Int, number: Str, edit handles: Handles) -> HeldFile? {
   link: Path = "/proc/{thread}/fd/{number}"
   details: Path = "/proc/{thread}/fdinfo/{number}"
   for _ in 0..max_attempts {
-    file = try inspect(link.any_links())
+    file = try (inspect(link.any_links(), edit handles) catch io.Error { reason: :changed, .. } {
+      continue
+    })
+
     descriptor = procfs.parse_descriptor(io.read(details)) else fail io.error(details, :invalid)
 
     // If the number was reused meanwhile, a template could be given a scratch file's access.
@@ -96,10 +100,10 @@ fn open_file(thread: Int, number: Str) -> HeldFile? {
   fail io.error(link, :changed)
 }
 
-fn Reading.add_mapped_files(edit self, thread: Int) {
+fn Reading.add_mapped_files(edit self, thread: Int, edit handles: Handles) {
   path: Path = "/proc/{thread}/maps"
   for mapping in procfs.parse_mappings(io.read(path)) else fail io.error(path, :invalid) {
-    file = mapped_file(thread, mapping) else continue
+    file = mapped_file(thread, mapping, edit handles) else continue
     access = Access { reads: true, writes: mapping.writes }
     @files.push(HeldFile { file, access, is_mapped: true })
   }
@@ -107,55 +111,42 @@ fn Reading.add_mapped_files(edit self, thread: Int) {
 
 // Only root may follow a link in map_files, and a path may lead to another file by now, or to none.
 // So this tries both, and then makes do with what the mapping says.
-fn mapped_file(thread: Int, mapping: Mapping) -> File? {
+fn mapped_file(thread: Int, mapping: Mapping, edit handles: Handles) -> File? {
   link: Path = "/proc/{thread}/map_files/{mapping.range}"
   var paths: List<Path> = [link.any_links()]
   if not mapping.is_removed { paths.push(system.any_path(mapping.path)) }
   for path in paths {
-    file = try (inspect(path) catch _ { continue })
+    file = try (inspect(path, edit handles) catch _ { continue })
     if file.inode == mapping.inode { return File { ..file, path: file.path else mapping.path } }
   }
 
-  File { device: mapping.device, inode: mapping.inode, born: none, path: mapping.path }
+  File { device: mapping.device, inode: mapping.inode, handle: none, path: mapping.path }
 }
 
 // Returns the file that a path leads to, or none if it's a folder, a pipe, a socket or a device.
-// It's opened, so that all of the answer is about one file, but it's never read.
-pub fn inspect(path: Path) -> File? {
-  // `open_regular_file` would deny a link that vanished and came back while it was working.
-  before = metadata_at(path)
-  if before.kind is not :file { return none }
-  opened = io.open(path) catch e {
-    if e.reason is :not_file { return none }
-    if e.reason is :denied { return inspect_unopened(path, before) }
-    fail e
-  }
-
-  metadata = file_details.metadata_of(opened)
+// It fails with :changed if the path led to another file partway.
+pub fn inspect(path: Path, edit handles: Handles) -> File? {
+  metadata = metadata_at(path)
   if metadata.kind is not :file { return none }
-  born = match FileInfo.id_of(opened.handle) {
-    :ok(identity) => identity.created
-    :unsupported => none
-    :failed(reason) => fail opened.error(reason)
-  }
 
-  name: Text? = match FileInfo.real_path_of(opened.handle) {
-    :ok(text) => text
-    :failed(:missing) => none
-    :failed(reason) => fail opened.error(reason)
-  }
-
-  File { device: metadata.device, inode: metadata.inode, born, path: name }
+  // The handle comes first, so that a new file is never given a removed one's name and owner.
+  handle = handles.of(path, metadata)
+  File { device: metadata.device, inode: metadata.inode, handle, path: name_of(path, metadata) }
 }
 
-// A worker may hold a file that this user can't open, such as a log that's only writable.
-fn inspect_unopened(path: Path, metadata: Metadata) -> File {
-  name: Text? = io.real_path(path) catch io.Error { reason: :missing, .. } { none }
-  if name is some(text) and not metadata_at(system.any_path(text)).is_same_file(metadata) {
-    fail io.error(path, :missing)
+// Returns none if the file has been removed, or can't be reached by its name from here.
+fn name_of(path: Path, metadata: Metadata) -> Text? {
+  name = io.real_path(path) catch io.Error { reason: :missing, .. } { return none }
+
+  // A worker may hold a file in a folder that this user can't enter.
+  named = file_details.metadata(
+    system.any_path(name),
+    follow: false,
+  ) catch io.Error { reason: :denied, .. } {
+    metadata_at(path)
   }
 
-  File { device: metadata.device, inode: metadata.inode, born: none, path: name }
+  if named?.is_same_file(metadata) == true { name } else { none }
 }
 
 fn metadata_at(path: Path) -> Metadata {

@@ -16,7 +16,12 @@ fn start_worker() -> Status {
   running_processes()[40]
 }
 
-fn reading_of(worker: Status) -> Reading { read_files(worker) else panic("it has ended") }
+fn try_to_read(worker: Status) -> Reading? {
+  var handles = Handles.without_inotify()
+  read_files(worker, edit handles)
+}
+
+fn reading_of(worker: Status) -> Reading { try_to_read(worker) else panic("it has ended") }
 
 fn Reading.summary(self) -> List<(Text, Access)> {
   @files.map(held => (held.file.path else "", held.access))
@@ -68,7 +73,7 @@ test "a process that can't be read is a problem, unless it's ending" {
 test "files aren't credited to a process whose pid has been reused" {
   worker = start_worker()
   fake_proc.set_status(40, started: 7)
-  expect read_files(worker) is none
+  expect try_to_read(worker) is none
 }
 
 test "a process whose first thread has ended is read through another" {

@@ -70,7 +70,31 @@ fn field(text: [u8], name: Str) -> [u8]? {
 }
 
 // An inode has 64 bits, and a file's metadata keeps them in an Int in the same way.
-fn parse_inode(digits: [u8]) -> Int? { Int.wrap(try digits.to_u64()) }
+fn parse_inode(digits: [u8], radix: Int = 10) -> Int? {
+  Int.wrap(try digits.parse_digits_u64(radix))
+}
+
+// The kernel's name for a file. A new file that's given the same inode has another.
+pub type Handle = Text
+
+// From the fdinfo of an inotify descriptor that has one watch.
+pub data Watched { inode: Int, handle: Handle? }
+
+pub fn parse_watch(text: [u8]) -> Watched? {
+  columns = (try field(text, "inotify ")).words().list()
+  device = try (try column(columns, "sdev:")).parse_digits(16)
+
+  // This kind of handle, with no disk behind it, is FUSE's. It can change while the file stays.
+  is_fleeting = column(columns, "fhandle-type:") == "81" and device >> 20 == 0
+  Watched {
+    inode: try parse_inode(try column(columns, "ino:"), radix: 16),
+    handle: if is_fleeting { none } else { column(columns, "f_handle:") },
+  }
+}
+
+fn column(columns: [[u8]], name: Str) -> Text? {
+  columns.filter_map(word => word.strip_prefix(name)).first()?.utf8_lossy()
+}
 
 // From a line of /proc/PID/maps.
 pub data Mapping {

@@ -37,6 +37,20 @@ test "an inode may be missing, or use all 64 bits" {
   expect parse_descriptor("flags:\t00\nino:\t18446744073709551615\n")?.inode == -1
 }
 
+test "a watch gives its file's inode, and its handle if that lasts" {
+  (columns, handle) = each(
+    ("sdev:fe00000 mask:400 fhandle-bytes:8 fhandle-type:1 f_handle:d540b3", some("d540b3")),
+    ("sdev:fe00000 mask:400 fhandle-bytes:c fhandle-type:81 f_handle:d540b3", some("d540b3")),
+    ("sdev:1f mask:400 fhandle-bytes:c fhandle-type:1 f_handle:d540b3", some("d540b3")),
+    ("sdev:1f mask:400 fhandle-bytes:c fhandle-type:81 f_handle:d540b3", none),
+    ("sdev:1f mask:400", none),
+  )
+
+  expect parse_watch("pos:\t0\nino:\t1032\ninotify wd:1 ino:ff {columns}\n")
+    == Watched { inode: 255, handle }
+  expect parse_watch("pos:\t0\nino:\t1032\n") is none
+}
+
 test "only a shared, writable mapping writes its file" {
   maps = """
     00400000-00402000 r--p 00000000 fe:00 24        /usr/bin/a b

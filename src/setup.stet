@@ -3,6 +3,7 @@ import io
 import json
 import system
 import ./catalog { Catalog }
+import ./handles { Handles }
 import ./policy { Folders, Policy }
 import ./probe
 
@@ -23,14 +24,14 @@ pub fn load_policy(file: Path) -> Policy {
 }
 
 // Returns a catalog of the files in the clients' folders, and says what couldn't be read.
-pub fn index_folders(policy: Policy) -> (Catalog, List<Text>) {
+pub fn index_folders(policy: Policy, edit handles: Handles) -> (Catalog, List<Text>) {
   var catalog = Catalog.new(Folders.new(policy.clients)), problems = List<Text>()
   for _, folders in policy.clients {
     for folder in folders {
       entries = io.walk(system.any_path(folder), _ => true, (_, e) => problems.push(e.unquoted()))
       for entry in entries {
         if entry.stat.kind is not :file { continue }
-        file = probe.inspect(entry.path) catch e {
+        file = probe.inspect(entry.path, edit handles) catch e {
           if e.reason is not :missing { problems.push(e.unquoted()) }
           continue
         }

@@ -4,6 +4,7 @@ import sockets
 import unix
 import ./catalog { Catalog }
 import ./family { Change, Family, Member }
+import ./handles { Handles }
 import ./inheritance { Inheritance }
 import ./observations { Fork, Look, Micros, ProcessId }
 import ./policy { Policy }
@@ -16,6 +17,7 @@ pub data NotRunning { pid: Int }
 pub type Watch {
   pub readonly evidence: Evidence,
   catalog: Catalog,
+  handles: Handles,
   family: Family = Family.new(),
   inheritance: Inheritance = Inheritance.new(),
   began: Int,  // in microseconds since boot, which is the clock that processes' starts are on
@@ -35,11 +37,17 @@ fn other_processes() -> Map<Int, Status> {
 }
 
 // `roots` are the pids of the workload's first processes.
-pub fn Watch.new(policy: Policy, take catalog: Catalog, roots: [Int]) -> Watch {
+pub fn Watch.new(
+  policy: Policy,
+  take catalog: Catalog,
+  take handles: Handles,
+  roots: [Int],
+) -> Watch {
   begin = Begin { time: Clock.now(), policy }
   var watch = Watch {
     evidence: Evidence.new(begin),
     catalog,
+    handles,
     began: micros_since_boot(),
     unwritten: Entry.begin(begin).to_line(),
   }
@@ -94,7 +102,7 @@ fn Watch.record_change(edit self, change: Change, listed: Micros) {
 // Returns true if it saw anything new.
 fn Watch.look_at(edit self, member: Member) -> ignorable Bool {
   began = @now()
-  reading = probe.read_files(member.status) else return false
+  reading = probe.read_files(member.status, edit @handles) else return false
   at = @now()
   for problem in reading.problems {
     if not @problems.has((member.id, problem)) {

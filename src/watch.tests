@@ -25,7 +25,9 @@ fn start_workload() {
 
 fn watch_pids(roots: [Int]) -> Watch {
   policy = setup.load_policy("/srv/policy")
-  Watch.new(policy, setup.index_folders(policy).0, roots)
+  var handles = Handles.without_inotify()
+  (catalog, _) = setup.index_folders(policy, edit handles)
+  Watch.new(policy, catalog, handles, roots)
 }
 
 fn start_watch() -> Watch {

@@ -28,6 +28,17 @@ def descriptor_passed_between_a_template_and_a_scratch_file(check):
 
 
 @case
+def descriptor_passed_between_a_template_and_a_clients_file(check):
+    """The template mustn't be given the name of the client's file, and with it their label."""
+    check.one.run("deal = open('acme/deal')")
+    check.two.run("bid = open('globex/bid'); template = open('template')")
+    check.start("--every", "0s")
+    repeat(check.one, "os.close(os.open('template', os.O_RDONLY)); os.close(os.open('acme/deal', os.O_RDONLY))")
+    time.sleep(2)
+    assert check.finish() == (0, [])
+
+
+@case
 def descriptor_and_mapping_that_come_and_go(check):
     check.one.run("deal = open('acme/deal')")
     check.two.run("bid = open('globex/bid')")

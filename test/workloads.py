@@ -3,6 +3,7 @@
 import os
 import signal
 import subprocess
+import time
 from harness import PROGRAM, case, wait_until
 
 CLEAN = (0, [])
@@ -85,6 +86,26 @@ def scratch_file_made_again(check):
     check.step(check.one, "out = open('scratch', 'w')")
     check.step(check.one, "out.close()")
     check.step(check.two, "os.remove('scratch'); draft = open('scratch', 'w+')")
+    assert check.finish() == CLEAN
+
+
+@case
+def old_files_removed_and_their_inodes_reused(check):
+    """The checker remembers the handles of files that haven't changed for two seconds."""
+    time.sleep(2.1)
+    start_apart(check)
+    check.step(check.one, "out = open('scratch', 'a')")
+    check.step(check.one, "out.close(); deal.close()")
+    check.step(check.two, "os.remove('scratch'); os.remove('acme/deal'); drafts = open('a', 'w+'), open('b', 'w+')")
+    assert check.finish() == CLEAN
+
+
+@case
+def unnamed_scratch_files_in_turn(check):
+    start_apart(check)
+    for worker in [check.one, check.two]:
+        check.step(worker, "fd = os.open('.', os.O_TMPFILE | os.O_RDWR)")
+        check.step(worker, "os.close(fd)")
     assert check.finish() == CLEAN
 
 
