@@ -108,6 +108,8 @@ These are proved, for any observations:
 - A chain through files and parents starts at the client's own file, runs forward in time with no
   break, and ends at its place.
 - A place has a finding for a conflict exactly when both labels reached it.
+- A look that's left out of the recording changes nothing that the report is made from, so it could
+  change no finding, then or later. Every other look is added to the recording.
 - A finding says "at once" exactly when two looks in a row showed the same file of each client, and
   never says "in turn" if one look showed both.
 - The verdict is an exposure exactly when there's a finding, and is never clean if the recording has a
@@ -115,7 +117,7 @@ These are proved, for any observations:
 
 The rest is only tested: reading /proc, noticing gaps, following descendants and timing their
 starts, deciding which labels a child inherits when the order wasn't seen, telling files and their
-owners apart, passing each observation to those rules, leaving out looks that tell nothing new, the
+owners apart, passing each observation to those rules, the
 lines that are cited for a worker's own files, and the report's words. The tests compare the
 findings with a slow model on generated workloads, compare what children inherit with what really
 happened in others, and run the built program on real processes, up to 200 workers and 10,000 open

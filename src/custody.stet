@@ -49,6 +49,7 @@ fn Custody.add_overlap(
   kept: [ClientFile],
   seen: Citation,
 ) -> Bool {
+  claim result or identical(self, old self)
   claim @held_at_once(conflict) == ((old self).held_at_once(conflict) or has_both(kept, conflict))
   claim @overlaps.has(conflict)
     == ((old self).overlaps.has(conflict) or has_both(kept, conflict) or has_both(files, conflict))
@@ -75,6 +76,7 @@ pub fn Custody.add_look(
   seen: Citation,
   conflicts: Set<Conflict>,
 ) -> ignorable Bool {
+  claim result or identical(self, old self)
   claim @holds == holds
   claim every conflict in conflicts {
     @held_at_once(conflict)

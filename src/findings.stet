@@ -1,7 +1,7 @@
 // Finds the places where conflicting labels meet.
 import ./custody { Custody, Sighting }
 import ./labels { Labels, Step }
-import ./observations { Citation, Client, Fork, Look, Place, ProcessId, UnorderedFork }
+import ./observations { Citation, Client, Fork, Holds, Look, Place, ProcessId, UnorderedFork }
 import ./policy { Conflict }
 
 // How two labels came together. The kinds are listed from the most direct to the least.
@@ -31,6 +31,11 @@ pub fn Tracker.new(take conflicts: Set<Conflict>) -> Tracker { Tracker { conflic
 // Returns false if the look told nothing new. Then nothing will cite it, and it needn't be
 // recorded.
 pub fn Tracker.add_look(edit self, look: Look, line: Int) -> ignorable Bool {
+  claim result or identical(self, old self)
+
+  // A process that has never held a file has no custody yet, and needs none.
+  if look.holds == Holds {} and not @custody.has(look.process) { return false }
+
   seen = Citation { at: look.at, line }
   edit custody = @custody.get_or_insert(look.process, Custody.new(seen))
   changed_custody = custody.add_look(look.holds, seen, @conflicts)
@@ -42,6 +47,8 @@ pub fn Tracker.add_fork(edit self, fork: Fork, line: Int) { @labels.add_fork(for
 
 // Returns false if it told nothing new.
 pub fn Tracker.add_unordered_fork(edit self, fork: UnorderedFork, line: Int) -> ignorable Bool {
+  claim result or identical(self, old self)
+
   @labels.add_unordered_fork(fork, line)
 }
 

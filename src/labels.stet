@@ -59,6 +59,7 @@ pub spec fn Labels.had_before(self, place: Place, client: Str, seen: Citation) -
 // Returns true if the label is new to its place.
 fn Labels.add(edit self, step: Step) -> Bool {
   proved require if step.source() is some(source) { @had_before(source, step.client, step.seen) }
+  claim result or identical(self, old self)
   claim every place: Place, client: Text {
     if place == step.place and client == step.client and not (old self).has(place, client) {
       @step(place, client) == step
@@ -75,6 +76,7 @@ fn Labels.add(edit self, step: Step) -> Bool {
 // Gives `to` the labels that were at `from` before `seen`. Returns true if any is new there.
 fn Labels.carry(edit self, from: Place, to: Place, route: Route, seen: Citation) -> Bool {
   proved require Step { place: to, client: "", route, seen }.source() == from
+  claim result or identical(self, old self)
   claim every place: Place, client: Text {
     if place == to
         and (old self).had_before(from, client, seen)
@@ -126,6 +128,8 @@ spec fn shows(look: Look, step: Step) -> Bool {
 // A look takes time, and its files may have been held one after another in any order. So a label
 // that a process picks up in one look isn't written anywhere until the next.
 pub fn Labels.add_look(edit self, look: Look, line: Int) -> ignorable Bool {
+  claim result or identical(self, old self)
+
   // No label is lost, and a new one cites this look, which shows it.
   claim every place: Place, client: Text {
     if (old self).has(place, client) {
@@ -198,6 +202,8 @@ pub fn Labels.add_fork(edit self, fork: Fork, line: Int) {
 
 // Returns true if the label is new to the child.
 pub fn Labels.add_unordered_fork(edit self, fork: UnorderedFork, line: Int) -> ignorable Bool {
+  claim result or identical(self, old self)
+
   // The child gets that one label if its parent has it, and nothing else changes.
   claim every place: Place, client: Text {
     spec when = Citation { at: fork.at, line }

@@ -51,6 +51,9 @@ pub fn Evidence.new(take begin: Begin) -> Evidence {
 
 // Returns false if the entry tells nothing new, so that it can be left out of the recording.
 pub fn Evidence.add(edit self, entry: Entry, line: Int) -> ignorable Bool {
+  // What's left out changes nothing that a report is made from, now or after any later entry.
+  claim result or identical(self, Evidence { ..old self, latest_look: @latest_look })
+
   match entry {
     :begin(_) => panic("a recording begins only once")
     :process(name) => @add_name(:process(name.process), "pid {name.pid} ({name.command})", line)
@@ -62,8 +65,8 @@ pub fn Evidence.add(edit self, entry: Entry, line: Int) -> ignorable Bool {
     :unordered_fork(fork) => return @tracker.add_unordered_fork(fork, line)
     :look(look) => {
       @latest_look = look.at
-      for held in look.holds.client_files { @clients_seen.add(held.client) }
       if not @tracker.add_look(look, line) { return false }
+      for held in look.holds.client_files { @clients_seen.add(held.client) }
       for file in look.holds.only_mapped { @only_mapped.add((file, line)) }
     }
     :gap(gap) => @gaps.push((line, gap))

@@ -70,6 +70,19 @@ fn Watch.now(self) -> Micros { micros_since_boot() - @began }
 
 // Returns false if the entry told nothing new, and was left out.
 fn Watch.record(edit self, entry: Entry) -> ignorable Bool {
+  // An entry is written exactly when the evidence takes it, and on the line that findings will
+  // cite.
+  claim any Evidence.add(_, added, line) returned is_news {
+    added == entry and line == old @lines + 1 and is_news == result
+  }
+
+  claim @lines == old @lines + if result { 1 } else { 0 }
+  claim if result {
+    @unwritten == old @unwritten + entry.to_line()
+  } else {
+    @unwritten == old @unwritten
+  }
+
   if not @evidence.add(entry, @lines + 1) { return false }
   @lines += 1
   @unwritten.add(entry.to_line())
