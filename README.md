@@ -107,6 +107,8 @@ These are proved, for any observations:
   nobody's and is only read gets none.
 - A chain through files and parents starts at the client's own file, runs forward in time with no
   break, and ends at its place.
+- Every step of a finding, for a worker's own files too, cites a recorded observation that has its
+  time and shows it. So does the second look of an "at once".
 - A place has a finding for a conflict exactly when both labels reached it.
 - A look that's left out of the recording changes nothing that the report is made from, so it could
   change no finding, then or later. Every other look is added to the recording.
@@ -117,8 +119,7 @@ These are proved, for any observations:
 
 The rest is only tested: reading /proc, noticing gaps, following descendants and timing their
 starts, deciding which labels a child inherits when the order wasn't seen, telling files and their
-owners apart, passing each observation to those rules, the
-lines that are cited for a worker's own files, and the report's words. The tests compare the
+owners apart, passing each observation to those rules, and the report's words. The tests compare the
 findings with a slow model on generated workloads, compare what children inherit with what really
 happened in others, and run the built program on real processes, up to 200 workers and 10,000 open
 files. The program's limits let it write no file, run no program and use no network.

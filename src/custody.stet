@@ -41,6 +41,27 @@ spec fn kept_both(before: [ClientFile], after: [ClientFile], conflict: Conflict)
     and any held in after { held.client == conflict.second and before.has(held) }
 }
 
+spec fn Overlap.is_in(self, files: [ClientFile], conflict: Conflict) -> Bool {
+  (any held in files { held.file == @first and held.client == conflict.first })
+    and any held in files { held.file == @second and held.client == conflict.second }
+}
+
+// Whether a new overlap cites just the looks that show its two files: this one, or the last two.
+pub spec fn Custody.shows(
+  self,
+  overlap: Overlap,
+  conflict: Conflict,
+  files: [ClientFile],
+  seen: Citation,
+) -> Bool {
+  overlap.is_in(files, conflict)
+    and if overlap.again is some(again) {
+      again == seen and overlap.seen == @since and overlap.is_in(@holds.client_files, conflict)
+    } else {
+      overlap.seen == seen
+    }
+}
+
 // `kept` are the files of this look that the one before showed too. Returns true if it's news.
 fn Custody.add_overlap(
   edit self,
@@ -49,7 +70,12 @@ fn Custody.add_overlap(
   kept: [ClientFile],
   seen: Citation,
 ) -> Bool {
+  proved require every held in kept { files.has(held) and @holds.client_files.has(held) }
   claim result or identical(self, old self)
+  claim if @overlaps.get(conflict) is some(overlap) {
+    overlap == (old self).overlaps.get(conflict) or (old self).shows(overlap, conflict, files, seen)
+  }
+
   claim @held_at_once(conflict) == ((old self).held_at_once(conflict) or has_both(kept, conflict))
   claim @overlaps.has(conflict)
     == ((old self).overlaps.has(conflict) or has_both(kept, conflict) or has_both(files, conflict))
@@ -78,6 +104,19 @@ pub fn Custody.add_look(
 ) -> ignorable Bool {
   claim result or identical(self, old self)
   claim @holds == holds
+  claim @since == if holds == old @holds { old @since } else { seen }
+
+  // What's cited is either as it was, or is shown by this look.
+  claim every client, sighting in @first_held {
+    sighting == (old self).first_held.get(client)
+      or (sighting.seen == seen and holds.has_file(sighting.file, client))
+  }
+
+  claim every conflict, overlap in @overlaps {
+    overlap == (old self).overlaps.get(conflict)
+      or (old self).shows(overlap, conflict, holds.client_files, seen)
+  }
+
   claim every conflict in conflicts {
     @held_at_once(conflict)
       == ((old self).held_at_once(conflict)

@@ -1,5 +1,6 @@
 // Finds the places where conflicting labels meet.
-import ./custody { Custody, Sighting }
+import ./custody { Custody, Overlap, Sighting }
+import ./history { History }
 import ./labels { Labels, Step }
 import ./observations { Citation, Client, Fork, Holds, Look, Place, ProcessId, UnorderedFork }
 import ./policy { Conflict }
@@ -24,6 +25,40 @@ pub type Tracker {
   pub readonly conflicts: Set<Conflict>,
   pub readonly labels: Labels = Labels.new(),
   custody: Map<ProcessId, Custody> = Map(),
+  pub readonly history: ProofOnly<History> = proof_only(History.empty()),
+}
+  // Whatever a finding could cite is shown by its line.
+  claim every place: Place, client: Text {
+    if @labels.step(place, client) is some(step) { @history.shows(step) }
+  }
+
+  claim every process, custody in @custody { is_shown(custody, process, @history) }
+
+spec fn is_shown(custody: Custody, process: ProcessId, history: History) -> Bool {
+  history.lines.get(custody.since.line) is some(:look(look))
+    and look.at == custody.since.at
+    and look.process == process
+    and look.holds == custody.holds
+    and (every client, sighting in custody.first_held {
+      history.shows_held(sighting.seen, process, sighting.file, client)
+    })
+    and every conflict, overlap in custody.overlaps {
+      shows_both(history, overlap.seen, process, overlap, conflict)
+        and if overlap.again is some(again) {
+          overlap.seen.line < again.line and shows_both(history, again, process, overlap, conflict)
+        }
+    }
+}
+
+spec fn shows_both(
+  history: History,
+  seen: Citation,
+  process: ProcessId,
+  overlap: Overlap,
+  conflict: Conflict,
+) -> Bool {
+  history.shows_held(seen, process, overlap.first, conflict.first)
+    and history.shows_held(seen, process, overlap.second, conflict.second)
 }
 
 pub fn Tracker.new(take conflicts: Set<Conflict>) -> Tracker { Tracker { conflicts } }
@@ -31,7 +66,11 @@ pub fn Tracker.new(take conflicts: Set<Conflict>) -> Tracker { Tracker { conflic
 // Returns false if the look told nothing new. Then nothing will cite it, and it needn't be
 // recorded.
 pub fn Tracker.add_look(edit self, look: Look, line: Int) -> ignorable Bool {
+  proved require @history.ends_before(line)
   claim result or identical(self, old self)
+  claim if result {
+    identical(@history, (old @history).and_then(line, :look(look)))
+  }
 
   // A process that has never held a file has no custody yet, and needs none.
   if look.holds == Holds {} and not @custody.has(look.process) { return false }
@@ -40,16 +79,30 @@ pub fn Tracker.add_look(edit self, look: Look, line: Int) -> ignorable Bool {
   edit custody = @custody.get_or_insert(look.process, Custody.new(seen))
   changed_custody = custody.add_look(look.holds, seen, @conflicts)
   moved_label = @labels.add_look(look, line)
-  changed_custody or moved_label
+  is_news = changed_custody or moved_label
+  if is_news { @history = proof_only(@history.and_then(line, :look(look))) }
+  is_news
 }
 
-pub fn Tracker.add_fork(edit self, fork: Fork, line: Int) { @labels.add_fork(fork, line) }
+pub fn Tracker.add_fork(edit self, fork: Fork, line: Int) {
+  proved require @history.ends_before(line)
+  claim identical(@history, (old @history).and_then(line, :fork(fork)))
+
+  @labels.add_fork(fork, line)
+  @history = proof_only(@history.and_then(line, :fork(fork)))
+}
 
 // Returns false if it told nothing new.
 pub fn Tracker.add_unordered_fork(edit self, fork: UnorderedFork, line: Int) -> ignorable Bool {
+  proved require @history.ends_before(line)
   claim result or identical(self, old self)
+  claim if result {
+    identical(@history, (old @history).and_then(line, :unordered_fork(fork)))
+  }
 
-  @labels.add_unordered_fork(fork, line)
+  if not @labels.add_unordered_fork(fork, line) { return false }
+  @history = proof_only(@history.and_then(line, :unordered_fork(fork)))
+  true
 }
 
 // Returns the finding for a process that held a file of each client itself.
@@ -102,8 +155,20 @@ pub spec fn Tracker.supports(self, finding: Finding) -> Bool {
   }
 }
 
+// Whether each line that a finding cites shows what it's cited for.
+pub spec fn Finding.is_shown_by(self, history: History) -> Bool {
+  (every step in @first { step.client == @conflict.first and history.shows(step) })
+    and (every step in @second { step.client == @conflict.second and history.shows(step) })
+    and if @meeting is :at_once(again) {
+      every step in @first + @second {
+        step.seen.line < again.line and history.shows(Step { ..step, seen: again })
+      }
+    }
+}
+
 fn Tracker.finding(self, place: Place, conflict: Conflict) -> Finding {
   claim result.place == place and result.conflict == conflict and @supports(result)
+  claim result.is_shown_by(@history)
 
   if place is :process(process) and @direct_finding(process, conflict) is some(direct) {
     return direct
@@ -126,6 +191,7 @@ pub spec fn Tracker.labels_meet(self, place: Place, conflict: Conflict) -> Bool 
 
 // Returns one finding for each conflict at each place that has both of its labels.
 pub fn Tracker.findings(self) -> List<Finding> {
+  claim every finding in result { finding.is_shown_by(@history) }
   claim every finding in result {
     @labels_meet(finding.place, finding.conflict) and @supports(finding)
   }
@@ -151,6 +217,7 @@ pub fn Tracker.findings(self) -> List<Finding> {
 }
 
 fn Tracker.findings_at(self, place: Place) -> List<Finding> {
+  claim every finding in result { finding.is_shown_by(@history) }
   claim every finding in result {
     @labels_meet(finding.place, finding.conflict) and @supports(finding)
   }

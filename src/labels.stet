@@ -109,14 +109,12 @@ fn Labels.carry(edit self, from: Place, to: Place, route: Route, seen: Citation)
   is_news
 }
 
-spec fn shows(look: Look, step: Step) -> Bool {
+pub spec fn shows(look: Look, step: Step) -> Bool {
   holds = look.holds
   match (step.place, step.route) {
-    (:process(process), :held(file)) => process == look.process
-      and any held in holds.client_files { held.file == file and held.client == step.client }
-    (:file(file), :owned) => any held in holds.client_files {
-      held.file == file and held.client == step.client
-    }
+    (:process(process), :held(file)) =>
+      process == look.process and holds.has_file(file, step.client)
+    (:file(file), :owned) => holds.has_file(file, step.client)
     (:process(process), :read_from(file)) => process == look.process and holds.reads.has(file)
     (:file(file), :written_by(process)) => process == look.process and holds.writes.has(file)
     else => false

@@ -22,6 +22,10 @@ pub data Holds {
   only_mapped: List<FileId> = [],       // those of the clients' files that weren't also open
 }
 
+pub spec fn Holds.has_file(self, file: FileId, client: Client) -> Bool {
+  any held in @client_files { held.file == file and held.client == client }
+}
+
 // One reading of a process's files, which was finished by `at`.
 pub data Look { at: Micros, process: ProcessId, holds: Holds }
 

@@ -1,6 +1,7 @@
 // The recording, which has one JSON object on each line, and the evidence that it adds up to.
 import json { Json }
 import ./findings { Tracker }
+import ./history { Observation }
 import ./observations { Client, FileId, Fork, Look, Micros, Place, ProcessId, UnorderedFork }
 import ./policy { Policy }
 
@@ -17,6 +18,15 @@ pub type Entry =
 pub Entry is Json {
   tag = :member("type")
   is_saved = true
+}
+
+spec fn Entry.observation(self) -> Observation? {
+  match self {
+    :look(look) => :look(look)
+    :fork(fork) => :fork(fork)
+    :unordered_fork(fork) => :unordered_fork(fork)
+    else => none
+  }
 }
 
 pub data Begin { time: Moment, policy: Policy }
@@ -51,6 +61,15 @@ pub fn Evidence.new(take begin: Begin) -> Evidence {
 
 // Returns false if the entry tells nothing new, so that it can be left out of the recording.
 pub fn Evidence.add(edit self, entry: Entry, line: Int) -> ignorable Bool {
+  proved require @tracker.history.ends_before(line)
+
+  // The findings are held against just the observations that are kept, each on its own line.
+  claim if result and entry.observation() is some(observation) {
+    identical(@tracker.history, (old @tracker.history).and_then(line, observation))
+  } else {
+    identical(@tracker, old @tracker)
+  }
+
   // What's left out changes nothing that a report is made from, now or after any later entry.
   claim result or identical(self, Evidence { ..old self, latest_look: @latest_look })
 
@@ -138,6 +157,8 @@ pub fn replay<E>(next_line: fn() -> List<u8>? fails E) -> Evidence {
   begin.policy.check() catch e { fail Damaged { line: 1, problem: "{e}" } }
   var evidence = Evidence.new(begin), line = 1
   while next_line() is some(text) and text.ends_with("\n") {
+    invariant evidence.tracker.history.ends_before(line + 1)
+
     line += 1
     entry = parse(text, line)
     if evidence.objection(entry) is some(problem) { fail Damaged { line, problem } }

@@ -26,6 +26,7 @@ pub type Watch {
   lines: Size = 1,
   unwritten: Text,
 }
+  claim @evidence.tracker.history.ends_before(@lines + 1)
 
 fn micros_since_boot() -> Int { Process.read_clock(:since_boot) / 1000 }
 
