@@ -112,8 +112,9 @@ These are proved, for any observations:
 - A place has a finding for a conflict exactly when both labels reached it.
 - A look that's left out of the recording changes nothing that the report is made from, so it could
   change no finding, then or later. Every other look is added to the recording.
-- A finding says "at once" exactly when two looks in a row showed the same file of each client, and
-  never says "in turn" if one look showed both.
+- A finding is of the first kind in the table above that the recorded looks at its place fit. So it
+  says "at once" exactly when two looks in a row showed the same file of each client, never says "in
+  turn" if one look showed both, and never says "carried to" if the process held both itself.
 - The verdict is an exposure exactly when there's a finding, and is never clean if the recording has a
   gap or no end.
 

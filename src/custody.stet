@@ -14,6 +14,7 @@ pub type Custody {
   pub readonly first_held: Map<Client, Sighting> = Map(),
   pub readonly overlaps: Map<Conflict, Overlap> = Map(),
 }
+  claim every held in @holds.client_files { @first_held.has(held.client) }
 
 pub fn Custody.new(since: Citation) -> Custody { Custody { holds: Holds {}, since } }
 
@@ -36,7 +37,7 @@ spec fn has_both(files: [ClientFile], conflict: Conflict) -> Bool {
 }
 
 // Whether a file of each side was in both looks.
-spec fn kept_both(before: [ClientFile], after: [ClientFile], conflict: Conflict) -> Bool {
+pub spec fn kept_both(before: [ClientFile], after: [ClientFile], conflict: Conflict) -> Bool {
   (any held in after { held.client == conflict.first and before.has(held) })
     and any held in after { held.client == conflict.second and before.has(held) }
 }
@@ -105,6 +106,10 @@ pub fn Custody.add_look(
   claim result or identical(self, old self)
   claim @holds == holds
   claim @since == if holds == old @holds { old @since } else { seen }
+
+  claim every client: Text {
+    @first_held.has(client) == ((old self).first_held.has(client) or holds.has_client(client))
+  }
 
   // What's cited is either as it was, or is shown by this look.
   claim every client, sighting in @first_held {

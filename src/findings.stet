@@ -34,6 +34,27 @@ pub type Tracker {
 
   claim every process, custody in @custody { is_shown(custody, process, @history) }
 
+  claim every process: ProcessId {
+    looks = @history.looks_at(process)
+    if @custody.get(process) is some(custody) {
+      sums_up(custody, looks, @conflicts)
+    } else {
+      looks.size == 0
+    }
+  }
+
+spec fn sums_up(custody: Custody, looks: [Look], conflicts: Set<Conflict>) -> Bool {
+  looks.size > 0
+    and custody.holds == looks[looks.size - 1].holds
+    and (every client: Text {
+      custody.first_held.has(client) == history.held(looks, client)
+    })
+    and every conflict in conflicts {
+      custody.overlaps.has(conflict) == history.held_in_one_look(looks, conflict)
+        and custody.held_at_once(conflict) == history.held_at_once(looks, conflict)
+    }
+}
+
 spec fn is_shown(custody: Custody, process: ProcessId, history: History) -> Bool {
   history.lines.get(custody.since.line) is some(:look(look))
     and look.at == custody.since.at
@@ -166,7 +187,21 @@ pub spec fn Finding.is_shown_by(self, history: History) -> Bool {
     }
 }
 
+// Whether a finding is of the most direct kind that the recorded looks show.
+pub spec fn Finding.has_right_kind(self, recorded: History) -> Bool {
+  :process(process) = @place else return @meeting is :in_file
+  looks = recorded.looks_at(process)
+  if history.held_at_once(looks, @conflict) { return @meeting is :at_once(_) }
+  if history.held_in_one_look(looks, @conflict) { return @meeting is :in_one_look }
+  if history.held(looks, @conflict.first) and history.held(looks, @conflict.second) {
+    return @meeting is :in_turn
+  }
+
+  @meeting is :carried
+}
+
 fn Tracker.finding(self, place: Place, conflict: Conflict) -> Finding {
+  claim if @conflicts.has(conflict) { result.has_right_kind(@history) }
   claim result.place == place and result.conflict == conflict and @supports(result)
   claim result.is_shown_by(@history)
 
@@ -191,6 +226,7 @@ pub spec fn Tracker.labels_meet(self, place: Place, conflict: Conflict) -> Bool 
 
 // Returns one finding for each conflict at each place that has both of its labels.
 pub fn Tracker.findings(self) -> List<Finding> {
+  claim every finding in result { finding.has_right_kind(@history) }
   claim every finding in result { finding.is_shown_by(@history) }
   claim every finding in result {
     @labels_meet(finding.place, finding.conflict) and @supports(finding)
@@ -217,6 +253,7 @@ pub fn Tracker.findings(self) -> List<Finding> {
 }
 
 fn Tracker.findings_at(self, place: Place) -> List<Finding> {
+  claim every finding in result { finding.has_right_kind(@history) }
   claim every finding in result { finding.is_shown_by(@history) }
   claim every finding in result {
     @labels_meet(finding.place, finding.conflict) and @supports(finding)

@@ -1,15 +1,20 @@
 // The observations in a recording, by line. Only proofs have these, to hold the findings against.
+import ./custody
 import ./labels { Step }
 import ./observations { Citation, Client, FileId, Fork, Look, ProcessId, UnorderedFork }
+import ./policy { Conflict }
 
 pub type Observation = look(Look) | fork(Fork) | unordered_fork(UnorderedFork)
 
-pub spec data History { lines: SpecMap<Int, Observation> }
+pub spec data History { lines: SpecMap<Int, Observation>, looks: List<Look> }
 
-pub spec fn History.empty() -> History { History { lines: SpecMap<Int, Observation>() } }
+pub spec fn History.empty() -> History { History { lines: SpecMap<Int, Observation>(), looks: [] } }
 
 pub spec fn History.and_then(self, line: Int, observation: Observation) -> History {
-  History { lines: @lines.with_entry(line, observation) }
+  History {
+    lines: @lines.with_entry(line, observation),
+    looks: if observation is :look(look) { @looks + [look] } else { @looks },
+  }
 }
 
 pub spec fn History.ends_before(self, line: Int) -> Bool {
@@ -45,5 +50,28 @@ pub spec fn History.shows(self, step: Step) -> Bool {
       and step.route == :maybe_inherited(fork.parent)
       and step.client == fork.client
     none => false
+  }
+}
+
+pub spec fn History.looks_at(self, process: ProcessId) -> [Look] {
+  @looks.filter(look => look.process == process)
+}
+
+// The rest are about the looks at one process.
+
+pub spec fn held(looks: [Look], client: Client) -> Bool {
+  any look in looks { look.holds.has_client(client) }
+}
+
+pub spec fn held_in_one_look(looks: [Look], conflict: Conflict) -> Bool {
+  any look in looks {
+    look.holds.has_client(conflict.first) and look.holds.has_client(conflict.second)
+  }
+}
+
+// Whether two looks in a row showed the same file of each client.
+pub spec fn held_at_once(looks: [Look], conflict: Conflict) -> Bool {
+  any i in 1..looks.size {
+    custody.kept_both(looks[i - 1].holds.client_files, looks[i].holds.client_files, conflict)
   }
 }

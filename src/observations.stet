@@ -26,6 +26,10 @@ pub spec fn Holds.has_file(self, file: FileId, client: Client) -> Bool {
   any held in @client_files { held.file == file and held.client == client }
 }
 
+pub spec fn Holds.has_client(self, client: Client) -> Bool {
+  any held in @client_files { held.client == client }
+}
+
 // One reading of a process's files, which was finished by `at`.
 pub data Look { at: Micros, process: ProcessId, holds: Holds }
 
