@@ -115,8 +115,10 @@ These are proved, for any observations:
 - A finding is of the first kind in the table above that the recorded looks at its place fit. So it
   says "at once" exactly when two looks in a row showed the same file of each client, never says "in
   turn" if one look showed both, and never says "carried to" if the process held both itself.
-- The verdict is an exposure exactly when there's a finding, and is never clean if the recording has a
-  gap or no end.
+- The verdict is an exposure exactly when there's a finding. It's clean, and the exit code 0, exactly
+  when there's none, the recording has an end and no gap, and its looks show a file of each client
+  of some conflict. Whatever a look or the listing of the clients' folders reports as unreadable
+  leaves a gap.
 
 The rest is only tested: reading /proc, noticing gaps, following descendants and timing their
 starts, deciding which labels a child inherits when the order wasn't seen, telling files and their

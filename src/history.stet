@@ -57,12 +57,11 @@ pub spec fn History.looks_at(self, process: ProcessId) -> [Look] {
   @looks.filter(look => look.process == process)
 }
 
-// The rest are about the looks at one process.
-
 pub spec fn held(looks: [Look], client: Client) -> Bool {
   any look in looks { look.holds.has_client(client) }
 }
 
+// This and the next take the looks at one process.
 pub spec fn held_in_one_look(looks: [Look], conflict: Conflict) -> Bool {
   any look in looks {
     look.holds.has_client(conflict.first) and look.holds.has_client(conflict.second)

@@ -42,6 +42,13 @@ WatchOptions is cli.Cli {
 const trouble: u8 = 2
 
 fn watch_workload(policy_file: Path, options: WatchOptions) -> Evidence {
+  // A client's folder that couldn't be read leaves a gap.
+  claim if succeeds {
+    every setup.index_folders(_, _) returned indexed {
+      indexed.1.is_empty() or not result.gaps.is_empty()
+    }
+  }
+
   policy = setup.load_policy(policy_file)
   var handles = Handles.open()
   (catalog, problems) = setup.index_folders(policy, edit handles)
@@ -66,6 +73,10 @@ fn read_recording(path: Path) -> Evidence {
 }
 
 fn run(command: Command) -> u8 {
+  claim if succeeds {
+    any report.report(_) returned reported { (result == 0) == (reported.verdict is :clean) }
+  }
+
   match command {
     :watch(policy_file, options) => {
       result = report.report(watch_workload(policy_file.path(), options))

@@ -6,10 +6,14 @@ const routes_report: [u8] = embed "../testdata/routes.txt"
 
 fn with_tool(scene: fn()) { scenarios.run(main, autostart: false, scene) }
 
+fn routes_lines(numbers: [Int]) -> Text {
+  lines = routes.utf8_lossy().lines().map(line => "{line}\n")
+  numbers.map(number => lines[number - 1]).join("")
+}
+
 // Reports on a recording that has just these lines of routes.jsonl, and then `more`.
 fn report_on(numbers: [Int], more: Str = "") -> CommandResult {
-  lines = routes.utf8_lossy().lines().map(line => "{line}\n")
-  write_file("run", numbers.map(number => lines[number - 1]).join("") + more)
+  write_file("run", routes_lines(numbers) + more)
   run_command("report run")
 }
 
@@ -74,6 +78,15 @@ test "a check that saw too little doesn't pass" with scenarios {
     ] {
       expect result.exit_code == 3 and result.stdout.contains(reason)
     }
+  })
+}
+
+test "a check doesn't pass if the only clients that it saw don't conflict" with scenarios {
+  with_tool(() => {
+    begin = `{"type":"begin","time":"2027-01-07T09:00:00Z","policy":{"clients":{"acme":["/a"],"globex":["/g"],"initech":["/i"]},"conflicts":[["acme","initech"],["initech","globex"]]}}`
+    write_file("run", "{begin}\n" + routes_lines(apart[1..]) + end)
+    result = run_command("report run")
+    expect result.exit_code == 3 and result.stdout.contains("No files were seen of: initech.")
   })
 }
 

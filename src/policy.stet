@@ -12,6 +12,14 @@ pub Policy is Json
 // Two clients that have to be kept apart, in alphabetical order.
 pub data Conflict { first: Client, second: Client } where first != second
 
+pub spec fn Conflict.is_between(self, one: Client, other: Client) -> Bool {
+  (@first == one and @second == other) or (@first == other and @second == one)
+}
+
+pub spec fn Policy.lists(self, conflict: Conflict) -> Bool {
+  any (one, other) in @conflicts { conflict.is_between(one, other) }
+}
+
 // A mistake that could make the check pass for the wrong reason.
 pub type PolicyError =
   | no_conflicts

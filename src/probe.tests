@@ -70,6 +70,24 @@ test "a process that can't be read is a problem, unless it's ending" {
   expect reading_of(worker).problems.is_empty()
 }
 
+test "a descriptor or a list of mappings that can't be read is a problem" {
+  worker = start_worker()
+  path = each("/proc/40/fdinfo/3", "/proc/40/maps")
+  if each(true, false) {
+    Fs.denied = [path]
+  } else {
+    io.save(system.any_path(path), "1 2 3 4 5 /nonsense\n")
+  }
+
+  expect reading_of(worker).problems is [problem] and problem.starts_with(path)
+}
+
+test "a descriptor whose file can't be looked up is a problem" {
+  worker = start_worker()
+  FileInfo.stat.answer_next(:failed(:denied))
+  expect reading_of(worker).problems == ["/proc/40/fd/3: access is denied"]
+}
+
 test "files aren't credited to a process whose pid has been reused" {
   worker = start_worker()
   fake_proc.set_status(40, started: 7)

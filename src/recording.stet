@@ -54,6 +54,15 @@ pub type Evidence {
   only_mapped: Set<(FileId, Int)> = Set(),  // each with the line that says so
   latest_look: Micros = 0,
 }
+  claim every client: Text {
+    @clients_seen.has(client) == history.held(@tracker.history.looks, client)
+  }
+
+  // The findings are about just the conflicts that the policy lists, either way round.
+  claim every conflict in @tracker.conflicts { @begin.policy.lists(conflict) }
+  claim every (one, other) in @begin.policy.conflicts {
+    any conflict in @tracker.conflicts { conflict.is_between(one, other) }
+  }
 
 pub fn Evidence.new(take begin: Begin) -> Evidence {
   Evidence { tracker: Tracker.new(begin.policy.conflict_set()), begin }
@@ -70,6 +79,11 @@ pub fn Evidence.add(edit self, entry: Entry, line: Int) -> ignorable Bool {
     identical(@tracker, old @tracker)
   }
 
+  // No gap is lost, and only an end says that the recording is whole.
+  claim result or entry is :look(_) | :unordered_fork(_)
+  claim @gaps == if entry is :gap(gap) { old @gaps + [(line, gap)] } else { old @gaps }
+  claim if entry is :end(end) { @end == end } else { @end == old @end }
+
   // What's left out changes nothing that a report is made from, now or after any later entry.
   claim result or identical(self, Evidence { ..old self, latest_look: @latest_look })
 
@@ -85,7 +99,7 @@ pub fn Evidence.add(edit self, entry: Entry, line: Int) -> ignorable Bool {
     :look(look) => {
       @latest_look = look.at
       if not @tracker.add_look(look, line) { return false }
-      for held in look.holds.client_files { @clients_seen.add(held.client) }
+      @clients_seen.extend(look.holds.client_files.map(held => held.client))
       for file in look.holds.only_mapped { @only_mapped.add((file, line)) }
     }
     :gap(gap) => @gaps.push((line, gap))

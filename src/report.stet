@@ -1,6 +1,7 @@
 // Words the findings for the workload's developers.
 import printf
 import ./findings { Finding, Meeting }
+import ./history
 import ./labels { Step }
 import ./observations { Citation, Micros }
 import ./recording { Evidence }
@@ -16,6 +17,16 @@ pub data Report { verdict: Verdict, text: Text }
 pub fn report(evidence: Evidence) -> Report {
   claim (result.verdict is :exposure) == not evidence.tracker.findings().is_empty()
   claim if result.verdict is :clean { evidence.end is not none and evidence.gaps.is_empty() }
+
+  // A check passes just when it saw a file of each client of some conflict, and nothing's wrong.
+  claim (result.verdict is :clean)
+    == (evidence.tracker.findings().is_empty()
+      and evidence.end is not none
+      and evidence.gaps.is_empty()
+      and any (one, other) in evidence.begin.policy.conflicts {
+        history.held(evidence.tracker.history.looks, one)
+          and history.held(evidence.tracker.history.looks, other)
+      })
 
   findings =
     evidence.tracker.findings().sorted_by(finding => (rank(finding.meeting), met_on(finding)))

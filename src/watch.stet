@@ -27,6 +27,8 @@ pub type Watch {
   unwritten: Text,
 }
   claim @evidence.tracker.history.ends_before(@lines + 1)
+  claim @problems.is_empty() or not @evidence.gaps.is_empty()
+  claim every method { @evidence.gaps.size >= old @evidence.gaps.size }
 
 fn micros_since_boot() -> Int { Process.read_clock(:since_boot) / 1000 }
 
@@ -90,7 +92,11 @@ fn Watch.record(edit self, entry: Entry) -> ignorable Bool {
   true
 }
 
-pub fn Watch.record_gap(edit self, problem: Str) { @record(:gap(Gap { at: @now(), problem })) }
+pub fn Watch.record_gap(edit self, problem: Str) {
+  claim not @evidence.gaps.is_empty()
+
+  @record(:gap(Gap { at: @now(), problem }))
+}
 
 // `listed` is when the processes had been listed.
 fn Watch.record_change(edit self, change: Change, listed: Micros) {
@@ -115,13 +121,18 @@ fn Watch.record_change(edit self, change: Change, listed: Micros) {
 
 // Returns true if it saw anything new.
 fn Watch.look_at(edit self, member: Member) -> ignorable Bool {
+  // Whatever couldn't be read leaves a gap.
+  claim every probe.read_files(_, _) returned found {
+    if found is some(reading) and not reading.problems.is_empty() { not @evidence.gaps.is_empty() }
+  }
+
   began = @now()
   reading = probe.read_files(member.status, edit @handles) else return false
   at = @now()
   for problem in reading.problems {
     if not @problems.has((member.id, problem)) {
-      @problems.add((member.id, problem))
       @record_gap(problem)
+      @problems.add((member.id, problem))
     }
   }
 

@@ -1,3 +1,4 @@
+import file_details
 import random
 import sim
 import system { FakeDisk }
@@ -65,6 +66,20 @@ test "a quiet workload adds nothing to the recording" {
   recorded = watch.unwritten
   for _ in 0..5 { watch.sample_after(10ms) }
   expect watch.unwritten == recorded and watch.evidence.gaps.size == 1
+}
+
+test "a client's folder or file that can't be read is a problem" {
+  start_workload()
+  make_file("/srv/acme/old/deal")
+  policy = setup.load_policy("/srv/policy")
+  if each(true, false) {
+    file_details.chmod("/srv/acme/old", 0)
+  } else {
+    FileInfo.stat.answer_next(:failed(:denied))
+  }
+
+  var handles = Handles.without_inotify()
+  expect setup.index_folders(policy, edit handles).1.size == 1
 }
 
 test "a child inherits a label unless its parent was seen without it after the child's tick" {
