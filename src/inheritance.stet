@@ -11,7 +11,8 @@ type Worker {
   started_by: Time,  // when it had surely started
   children: List<ProcessId> = [],
   last_look: Time,  // when its latest whole look began
-  // The files in its latest look, each with when it was last seen not to read or write that one.
+  // The files that it hasn't been seen to let go, each with when it was last seen not to read or
+  // write that one.
   reads: Map<FileId, Time> = Map(),
   writes: Map<FileId, Time> = Map(),
 }
@@ -58,13 +59,13 @@ pub fn Inheritance.add_look(edit self, look: Look, began: Micros?) -> List<Unord
   (process, holds) = (look.process, look.holds)
   edit worker = @workers[process]
   previous = worker.last_look
-  reads = Map.of(holds.reads, file => (file, worker.reads.get(file) else previous))
-  writes = Map.of(holds.writes, file => (file, worker.writes.get(file) else previous))
+  reads = still_held(worker.reads, holds.reads, previous, began is not none)
+  writes = still_held(worker.writes, holds.writes, previous, began is not none)
   worker = Worker { ..worker, last_look: began else previous, reads, writes }
 
   // Writes come first, because what a process picks up in one look isn't written until the next.
   for client, time in @labels_at(:process(process)) {
-    for file, opened in writes { @reach(:file(file), client, max(time, opened)) }
+    for file in holds.writes { @reach(:file(file), client, max(time, writes[file])) }
   }
 
   var forks = List<UnorderedFork>()
@@ -74,13 +75,26 @@ pub fn Inheritance.add_look(edit self, look: Look, began: Micros?) -> List<Unord
 
   // A file may have had a label before its writer was looked at. The looks that showed this process
   // reading it meanwhile didn't show it without the label.
-  for file, opened in reads {
+  for file in holds.reads {
+    opened = reads[file]
     for client, time in @labels_at(:file(file)) {
       forks.append(@pass_on(process, client, min(max(time, opened), previous), look.at))
     }
   }
 
   forks
+}
+
+// Only a whole look shows that a file has been let go.
+fn still_held(
+  before: Map<FileId, Time>,
+  shown: [FileId],
+  previous: Time,
+  is_whole: Bool,
+) -> Map<FileId, Time> {
+  var files: Map<FileId, Time> = if is_whole { Map() } else { before }
+  for file in shown { files[file] = before.get(file) else previous }
+  files
 }
 
 fn Inheritance.labels_at(self, place: Place) -> Map<Client, Time> {

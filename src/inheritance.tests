@@ -52,6 +52,15 @@ test "a label that's on its way through a file is inherited, unless some look ru
   expect heirs([without, reading] + arrival).is_empty()
 }
 
+test "a look that couldn't see everything doesn't show that a file had been let go" {
+  reading = look(150, 1, reads: [scratch])
+  writing = look(150, 2, reads: [acme_file], writes: [scratch])
+  var inheritance = family()
+  _ = inheritance.heirs([reading, writing])
+  _ = inheritance.add_look(look(160, each(1, 2)), none)
+  expect inheritance.heirs([Look { ..writing, at: 170 }, Look { ..reading, at: 200 }]) == [3, 4]
+}
+
 test "a label is inherited if any of its routes may have come first" {
   reading = look(150, 1, reads: [scratch])
   holding = look(155, 1, reads: [scratch, acme_file])
