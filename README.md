@@ -103,6 +103,11 @@ These are proved, for any observations:
 - A label only comes from a place that had it on an earlier line, and no later in time. A child
   inherits just those that its parent had by its recorded start, and those of its parent's that the
   recording passes on because the order wasn't seen.
+- The labels that are chosen for a child when the order wasn't seen are just those that its parent
+  wasn't seen without once the child had surely started, and so on for its descendants. If no whole
+  look at the parent began after that, the child is given every label that the parent's next look
+  brings. If one did, a label is only passed on if the parent inherited it, or was already reading a
+  file that it may have reached.
 - A look moves every label that it could have, and only along a route that it shows. A file that's
   nobody's and is only read gets none.
 - A chain through files and parents starts at the client's own file, runs forward in time with no
@@ -121,7 +126,7 @@ These are proved, for any observations:
   leaves a gap.
 
 The rest is only tested: reading /proc, noticing gaps, following descendants and timing their
-starts, deciding which labels a child inherits when the order wasn't seen, telling files and their
+starts, telling files and their
 owners apart, passing each observation to those rules, and the report's words. The tests compare the
 findings with a slow model on generated workloads, compare what children inherit with what really
 happened in others, and run the built program on real processes, up to 200 workers and 10,000 open

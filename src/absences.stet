@@ -2,19 +2,19 @@
 import ./observations { Client, Place }
 
 // Microseconds since the watch began, which are negative before that.
-pub type Time = Int
+pub type Time = Int where it < Int.max_value()
 
 pub type Absences { last_without: Map<Place, Map<Client, Time>> = Map() }
 
 pub fn Absences.new() -> Absences { Absences {} }
 
-pub spec fn Absences.has(self, place: Place, client: Client) -> Bool {
-  @last_without.get(place) is some(labels) and labels.has(client)
+// Whether the place has the label, and wasn't seen without it at this time or later.
+pub spec fn Absences.may_have_had(self, place: Place, client: Client, by: Int) -> Bool {
+  @last_without.get(place) is some(labels) and labels.get(client) is some(time) and time < by
 }
 
-// Whether the place has the label, and wasn't seen without it at this time or later.
-pub spec fn Absences.may_have_had(self, place: Place, client: Client, by: Time) -> Bool {
-  @last_without.get(place) is some(labels) and labels.get(client) is some(time) and time < by
+pub spec fn Absences.has(self, place: Place, client: Client) -> Bool {
+  @may_have_had(place, client, Int.max_value())
 }
 
 pub fn Absences.labels_at(self, place: Place) -> Map<Client, Time> {
@@ -24,14 +24,10 @@ pub fn Absences.labels_at(self, place: Place) -> Map<Client, Time> {
 // Notes that a label may have reached a place at any time after this one. Returns true if that's
 // earlier than any other route could have brought it.
 pub fn Absences.reach(edit self, place: Place, client: Str, time: Time) -> ignorable Bool {
-  claim every other: Place, label: Text, by: Time {
+  claim every other: Place, label: Text, by: Int {
     @may_have_had(other, label, by)
       == ((old self).may_have_had(other, label, by)
         or (other == place and label == client and time < by))
-  }
-
-  claim every other: Place, label: Text {
-    @has(other, label) == ((old self).has(other, label) or (other == place and label == client))
   }
 
   claim result or identical(self, old self)

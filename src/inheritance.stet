@@ -19,6 +19,49 @@ pub type Inheritance {
   workers: Map<ProcessId, Worker> = Map(),
   pub readonly absences: Absences = Absences.new(),
 }
+  // Rule 8: what a parent may have had when a child started, that child may have had from its
+  // start.
+  claim every parent: ProcessId, child: ProcessId, client: Text {
+    if @inherits(parent, child, client) {
+      @absences.may_have_had(:process(child), client, @started_by(child))
+    }
+  }
+
+  claim every _, worker in @workers, child in worker.children { @workers.has(child) }
+
+pub spec fn Inheritance.is_parent(self, parent: ProcessId, child: ProcessId) -> Bool {
+  @workers.get(parent) is some(worker) and worker.children.has(child)
+}
+
+pub spec fn Inheritance.started_by(self, process: ProcessId) -> Time {
+  @workers.get(process)?.started_by else 0
+}
+
+// The parent has the label, and wasn't seen without it once the child had surely started.
+pub spec fn Inheritance.inherits(
+  self,
+  parent: ProcessId,
+  child: ProcessId,
+  client: Client,
+) -> Bool {
+  @is_parent(parent, child) and @absences.may_have_had(:process(parent), client, @started_by(child))
+}
+
+// Whether one of these forks gives the label to the process.
+pub spec fn passes_to(forks: [UnorderedFork], process: ProcessId, client: Client) -> Bool {
+  any fork in forks { fork.child == process and fork.client == client }
+}
+
+pub spec fn passes(
+  forks: [UnorderedFork],
+  parent: ProcessId,
+  child: ProcessId,
+  client: Client,
+) -> Bool {
+  any fork in forks {
+    fork.parent == parent and fork.child == child and fork.client == client
+  }
+}
 
 pub fn Inheritance.new() -> Inheritance { Inheritance {} }
 
@@ -36,17 +79,62 @@ pub fn Inheritance.add_process(
   at: Micros,
 ) -> List<UnorderedFork> {
   require not @workers.has(process)
+  claim @started_by(process) == started_by and @workers[process].last_look < started_by
+  claim every other, known in old @workers {
+    identical(@workers[other], Worker { ..known, children: @workers[other].children })
+  }
+
+  claim every elder: ProcessId, child: ProcessId {
+    @is_parent(elder, child)
+      == ((old self).is_parent(elder, child) or (parent == elder and child == process))
+  }
+
+  claim every fork in result {
+    fork.at == at and parent == fork.parent and fork.child == process
+  }
+
+  claim every client: Text {
+    passes_to(result, process, client)
+      == (parent is some(elder)
+        and (old @absences).may_have_had(:process(elder), client, started_by))
+  }
+
+  claim every place: Place, client: Text, by: Int {
+    @absences.may_have_had(place, client, by)
+      == ((old @absences).may_have_had(place, client, by)
+        or (place == :process(process) and passes_to(result, process, client) and started_by <= by))
+  }
 
   worker = Worker { started_by, last_look: before_start(started_by) }
   var forks = List<UnorderedFork>()
   if parent is some(elder) {
-    @workers[elder].children.push(process)
-    for client, time in @absences.labels_at(:process(elder)) {
+    labels = @absences.labels_at(:process(elder))
+    for client, time in labels {
+      invariant identical(@workers, old @workers)
+      invariant every fork in forks {
+        fork.at == at and fork.parent == elder and fork.child == process
+      }
+
+      invariant every label: Text {
+        passes_to(forks, process, label)
+          == (not _rest.has(label) and is_before(labels, label, started_by))
+      }
+
+      invariant every place: Place, label: Text, by: Int {
+        @absences.may_have_had(place, label, by)
+          == ((old @absences).may_have_had(place, label, by)
+            or (place == :process(process)
+              and passes_to(forks, process, label)
+              and started_by <= by))
+      }
+
       if worker.inherits(time) {
         forks.push(UnorderedFork { at, parent: elder, child: process, client })
         @absences.reach(:process(process), client, before_start(started_by))
       }
     }
+
+    @workers[elder].children.push(process)
   }
 
   @workers[process] = worker
@@ -56,19 +144,85 @@ pub fn Inheritance.add_process(
 // Returns the forks that pass on what this look showed, a parent's before its child's. `began` is
 // none if the look couldn't see everything, since it then doesn't show the process without a label.
 pub fn Inheritance.add_look(edit self, look: Look, began: Micros?) -> List<UnorderedFork> {
-  // Writes come first, because what a process picks up in one look isn't written until the next.
-  @workers[look.process].write(look, edit @absences)
-  arrivals = @workers[look.process].arrivals(look.holds, @absences)
-  @workers[look.process].add_look(look.holds, began)
+  spec process = look.process
+  spec worker = old @workers[look.process]
 
-  var forks = List<UnorderedFork>()
-  for client, time in arrivals { @pass_on(look.process, client, time, look.at, edit forks) }
-  forks
+  // Rule 8: if no whole look at a parent came after its child's start, the child gets each label
+  // that this look brings.
+  claim every child in worker.children, client: Text {
+    if worker.last_look < @started_by(child)
+        and (look.holds.has_client(client)
+          or any file in look.holds.reads { (old @absences).has(:file(file), client) }) {
+      @inherits(process, child, client)
+    }
+  }
+
+  // Rule 2: if one did, the label can only have been on its way through a file that was already
+  // being read.
+  claim every fork in result {
+    if fork.parent == process
+        and worker.last_look >= @started_by(fork.child)
+        and not passes_to(result, process, fork.client) {
+      any file in look.holds.reads {
+        worker.reads.has(file)
+          and (old @absences).may_have_had(:file(file), fork.client, @started_by(fork.child))
+      }
+    }
+  }
+
+  // The forks have all that's newly inherited, and nothing that isn't inherited.
+  claim @is_news_of(old self, result)
+  claim every index, fork in result {
+    fork.at == look.at
+      and @inherits(fork.parent, fork.child, fork.client)
+      and ((fork.parent == process
+          and worker.may_have_got(look.holds, old @absences, fork.client, @started_by(fork.child)))
+        or passes_to(result[..index], fork.parent, fork.client))
+  }
+
+  // A label reaches just the files that are written, this process, and those that the forks name.
+  claim every file: FileId, client: Text, by: Int {
+    @absences.may_have_had(:file(file), client, by)
+      == ((old @absences).may_have_had(:file(file), client, by)
+        or worker.may_have_written(look, old @absences, file, client, by))
+  }
+
+  claim every other: ProcessId, client: Text, by: Int {
+    @absences.may_have_had(:process(other), client, by)
+      == ((old @absences).may_have_had(:process(other), client, by)
+        or (other == process and worker.may_have_got(look.holds, old @absences, client, by))
+        or (passes_to(result, other, client) and @started_by(other) <= by))
+  }
+
+  // Only a whole look at a process shows it without a label.
+  claim every other, each_worker in @workers {
+    each_worker.last_look
+      == if other == process and began is some(time) {
+        time
+      } else {
+        (old @workers)[other].last_look
+      }
+  }
+
+  claim identical(
+    @workers[process].reads,
+    still_held(worker.reads, look.holds.reads, worker.last_look, began is not none),
+  )
+  claim identical(
+    @workers[process].writes,
+    still_held(worker.writes, look.holds.writes, worker.last_look, began is not none),
+  )
+
+  // What a process picks up in one look isn't written until the next.
+  arrivals = @workers[look.process].arrivals(look.holds, @absences)
+  @workers[look.process].write(look, edit @absences)
+  @workers[look.process].add_look(look.holds, began)
+  @pass_on(look.process, arrivals, look.at)
 }
 
 // Gives the process's labels to the files that it can write.
 fn Worker.write(self, look: Look, edit absences: Absences) {
-  claim every place: Place, client: Text, by: Time {
+  claim every place: Place, client: Text, by: Int {
     absences.may_have_had(place, client, by)
       == ((old absences).may_have_had(place, client, by)
         or (place is :file(file) and @may_have_written(look, old absences, file, client, by)))
@@ -76,7 +230,7 @@ fn Worker.write(self, look: Look, edit absences: Absences) {
 
   labels = absences.labels_at(:process(look.process))
   for client, time in labels {
-    invariant every place: Place, other: Text, by: Time {
+    invariant every place: Place, other: Text, by: Int {
       absences.may_have_had(place, other, by)
         == ((old absences).may_have_had(place, other, by)
           or (not _rest.has(other)
@@ -86,7 +240,7 @@ fn Worker.write(self, look: Look, edit absences: Absences) {
 
     spec before = absences
     for index, file in look.holds.writes {
-      invariant every place: Place, other: Text, by: Time {
+      invariant every place: Place, other: Text, by: Int {
         absences.may_have_had(place, other, by)
           == (before.may_have_had(place, other, by)
             or (other == client
@@ -107,7 +261,7 @@ spec fn Worker.may_have_written(
   absences: Absences,
   file: FileId,
   client: Client,
-  by: Time,
+  by: Int,
 ) -> Bool {
   look.holds.writes.has(file)
     and absences.may_have_had(:process(look.process), client, by)
@@ -121,7 +275,7 @@ spec fn Worker.may_have_read(
   file: FileId,
   absences: Absences,
   client: Client,
-  by: Time,
+  by: Int,
 ) -> Bool {
   (absences.has(:file(file), client) and @last_look < by)
     or (absences.may_have_had(:file(file), client, by) and (@reads.get(file) else @last_look) < by)
@@ -133,19 +287,19 @@ spec fn Worker.may_have_got(
   holds: Holds,
   absences: Absences,
   client: Client,
-  by: Time,
+  by: Int,
 ) -> Bool {
   (holds.has_client(client) and @last_look < by)
     or any file in holds.reads { @may_have_read(file, absences, client, by) }
 }
 
-spec fn is_before(times: Map<Client, Time>, client: Client, by: Time) -> Bool {
+spec fn is_before(times: Map<Client, Time>, client: Client, by: Int) -> Bool {
   times.get(client) is some(time) and time < by
 }
 
 // Returns the labels that these files bring, each with when the process was last seen without it.
 fn Worker.arrivals(self, holds: Holds, absences: Absences) -> Map<Client, Time> {
-  claim every client: Text, by: Time {
+  claim every client: Text, by: Int {
     is_before(result, client, by) == @may_have_got(holds, absences, client, by)
   }
 
@@ -164,7 +318,7 @@ fn Worker.arrivals(self, holds: Holds, absences: Absences) -> Map<Client, Time> 
   }
 
   for index, file in holds.reads {
-    invariant every client: Text, by: Time {
+    invariant every client: Text, by: Int {
       is_before(arrivals, client, by)
         == ((holds.has_client(client) and @last_look < by)
           or any done in holds.reads[..index] { @may_have_read(done, absences, client, by) })
@@ -176,7 +330,7 @@ fn Worker.arrivals(self, holds: Holds, absences: Absences) -> Map<Client, Time> 
     spec before = arrivals
     labels = absences.labels_at(:file(file))
     for client, time in labels {
-      invariant every other: Text, by: Time {
+      invariant every other: Text, by: Int {
         is_before(arrivals, other, by)
           == (is_before(before, other, by)
             or (not _rest.has(other) and @may_have_read(file, absences, other, by)))
@@ -220,24 +374,122 @@ fn still_held(
   files
 }
 
-// Gives a label to a process that was last seen without it at `time`, and to those that inherit it.
+// Gives a process these labels, each with when it was last seen without it, and passes them on to
+// those that inherit them.
 fn Inheritance.pass_on(
   edit self,
   process: ProcessId,
-  client: Str,
-  time: Time,
+  arrivals: Map<Client, Time>,
   at: Micros,
-  edit forks: List<UnorderedFork>,
-) {
-  var pending: List<(ProcessId, Time)> = [(process, time)]
-  while pending.pop() is some((parent, last_without)) {
-    if not @absences.reach(:process(parent), client, last_without) { continue }
-    for child in @workers[parent].children {
-      worker = @workers[child]
-      if worker.inherits(last_without) {
-        forks.push(UnorderedFork { at, parent, child, client })
-        pending.push((child, before_start(worker.started_by)))
-      }
+) -> List<UnorderedFork> {
+  claim identical(@workers, old @workers)
+  claim every index, fork in result {
+    fork.at == at and @follows(fork, result[..index], process, arrivals)
+  }
+
+  claim @is_news_of(old self, result)
+  claim @has_passed_on(old @absences, process, arrivals, result)
+
+  var forks = List<UnorderedFork>()
+  for client, time in arrivals {
+    invariant identical(@workers, old @workers)
+    invariant every fork in forks { fork.at == at and @follows(fork, [], process, arrivals) }
+    invariant @is_news_of(old self, forks)
+    invariant every place: Place, label: Text, by: Int {
+      @absences.may_have_had(place, label, by)
+        == ((old @absences).may_have_had(place, label, by)
+          or (place == :process(process)
+            and not _rest.has(label)
+            and is_before(arrivals, label, by)))
+    }
+
+    if @absences.reach(:process(process), client, time) {
+      forks.append(heirs_of(@workers, process, client, time, at))
     }
   }
+
+  var done = 0
+  while done < forks.size {
+    invariant 0 <= done <= forks.size and identical(@workers, old @workers)
+    invariant every index, fork in forks {
+      fork.at == at and @follows(fork, forks[..index], process, arrivals)
+    }
+
+    invariant @is_news_of(old self, forks)
+    invariant @has_passed_on(old @absences, process, arrivals, forks[..done])
+
+    spec earlier = forks
+    (child, client) = (forks[done].child, copy forks[done].client)
+    time = before_start(@workers[child].started_by)
+    if @absences.reach(:process(child), client, time) {
+      forks.append(heirs_of(@workers, child, client, time, at))
+    }
+
+    prove every fork in earlier { passes(forks, fork.parent, fork.child, fork.client) }
+    done += 1
+  }
+
+  forks
+}
+
+// Whether a fork passes on one of these labels of the process, or one that an earlier fork passed
+// on.
+spec fn Inheritance.follows(
+  self,
+  fork: UnorderedFork,
+  earlier: [UnorderedFork],
+  process: ProcessId,
+  arrivals: Map<Client, Time>,
+) -> Bool {
+  started_by = @started_by(fork.child)
+  @is_parent(fork.parent, fork.child)
+    and ((fork.parent == process and is_before(arrivals, fork.client, started_by))
+      or (passes_to(earlier, fork.parent, fork.client) and @started_by(fork.parent) <= started_by))
+}
+
+// Whether there's a fork for all that's inherited now, and wasn't before.
+pub spec fn Inheritance.is_news_of(self, before: Inheritance, forks: [UnorderedFork]) -> Bool {
+  every parent: ProcessId, child: ProcessId, client: Text {
+    if @inherits(parent, child, client) {
+      before.inherits(parent, child, client) or passes(forks, parent, child, client)
+    }
+  }
+}
+
+spec fn Inheritance.has_passed_on(
+  self,
+  before: Absences,
+  process: ProcessId,
+  arrivals: Map<Client, Time>,
+  forks: [UnorderedFork],
+) -> Bool {
+  every place: Place, client: Text, by: Int {
+    @absences.may_have_had(place, client, by)
+      == (before.may_have_had(place, client, by)
+        or (place == :process(process) and is_before(arrivals, client, by))
+        or (place is :process(heir) and passes_to(forks, heir, client) and @started_by(heir) <= by))
+  }
+}
+
+// Returns a fork to each child that hadn't surely started when its parent was last seen without the
+// label.
+fn heirs_of(
+  workers: Map<ProcessId, Worker>,
+  parent: ProcessId,
+  client: Client,
+  last_without: Time,
+  at: Micros,
+) -> List<UnorderedFork> {
+  claim every fork in result {
+    fork.at == at and fork.parent == parent and fork.client == client
+  }
+
+  claim every child: ProcessId {
+    passes(result, parent, child, client)
+      == (workers[parent].children.has(child) and last_without < workers[child].started_by)
+  }
+
+  workers[parent].children
+    .filter(child => workers[child].inherits(last_without))
+    .map(child => UnorderedFork { at, parent, child, client })
 }
