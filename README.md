@@ -108,7 +108,7 @@ These are proved, for any observations:
   look at the parent began after that, the child is given every label that the parent's next look
   brings. If one did, a label is only passed on if the parent inherited it, or was already reading a
   file that it may have reached.
-- A look moves every label that it could have, and only along a route that it shows. A file that's
+- Each observation in a recording moves every label that it could have, and only along a route that it shows. A file that's
   nobody's and is only read gets none.
 - A chain through files and parents starts at the client's own file, runs forward in time with no
   break, and ends at its place.
@@ -127,7 +127,7 @@ These are proved, for any observations:
 
 The rest is only tested: reading /proc, noticing gaps, following descendants and timing their
 starts, telling files and their
-owners apart, passing each observation to those rules, and the report's words. The tests compare the
+owners apart, and the report's words. The tests compare the
 findings with a slow model on generated workloads, compare what children inherit with what really
 happened in others, and run the built program on real processes, up to 200 workers and 10,000 open
 files. The program's limits let it write no file, run no program and use no network.

@@ -1,6 +1,6 @@
 // Finds the places where conflicting labels meet.
 import ./custody { Custody, Overlap, Sighting }
-import ./history { History }
+import ./history { History, Observation }
 import ./labels { Labels, Step }
 import ./observations { Citation, Client, Fork, Holds, Look, Place, ProcessId, UnorderedFork }
 import ./policy { Conflict }
@@ -31,6 +31,9 @@ pub type Tracker {
   claim every place: Place, client: Text {
     if @labels.step(place, client) is some(step) { @history.shows(step) }
   }
+
+  // No recorded observation leaves a label behind.
+  claim @history.is_applied(@labels)
 
   claim every process, custody in @custody { is_shown(custody, process, @history) }
 
@@ -93,6 +96,9 @@ pub fn Tracker.add_look(edit self, look: Look, line: Int) -> ignorable Bool {
     identical(@history, (old @history).and_then(line, :look(look)))
   }
 
+  claim Observation.look(look).is_applied(line, @labels)
+  claim @labels.adds_to(old @labels, Citation { at: look.at, line })
+
   // A process that has never held a file has no custody yet, and needs none.
   if look.holds == Holds {} and not @custody.has(look.process) { return false }
 
@@ -100,6 +106,8 @@ pub fn Tracker.add_look(edit self, look: Look, line: Int) -> ignorable Bool {
   edit custody = @custody.get_or_insert(look.process, Custody.new(seen))
   changed_custody = custody.add_look(look.holds, seen, @conflicts)
   moved_label = @labels.add_look(look, line)
+  proof history.stays_applied(@history, old @labels, @labels, seen)
+  prove Observation.look(look).is_applied(line, @labels)
   is_news = changed_custody or moved_label
   if is_news { @history = proof_only(@history.and_then(line, :look(look))) }
   is_news
@@ -108,8 +116,11 @@ pub fn Tracker.add_look(edit self, look: Look, line: Int) -> ignorable Bool {
 pub fn Tracker.add_fork(edit self, fork: Fork, line: Int) {
   proved require @history.ends_before(line)
   claim identical(@history, (old @history).and_then(line, :fork(fork)))
+  claim Observation.fork(fork).is_applied(line, @labels)
+  claim @labels.adds_to(old @labels, Citation { at: fork.at, line })
 
   @labels.add_fork(fork, line)
+  proof history.stays_applied(@history, old @labels, @labels, Citation { at: fork.at, line })
   @history = proof_only(@history.and_then(line, :fork(fork)))
 }
 
@@ -121,7 +132,11 @@ pub fn Tracker.add_unordered_fork(edit self, fork: UnorderedFork, line: Int) -> 
     identical(@history, (old @history).and_then(line, :unordered_fork(fork)))
   }
 
+  claim Observation.unordered_fork(fork).is_applied(line, @labels)
+  claim @labels.adds_to(old @labels, Citation { at: fork.at, line })
+
   if not @labels.add_unordered_fork(fork, line) { return false }
+  proof history.stays_applied(@history, old @labels, @labels, Citation { at: fork.at, line })
   @history = proof_only(@history.and_then(line, :unordered_fork(fork)))
   true
 }

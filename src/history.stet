@@ -1,10 +1,65 @@
 // The observations in a recording, by line. Only proofs have these, to hold the findings against.
 import ./custody
-import ./labels { Step }
-import ./observations { Citation, Client, FileId, Fork, Look, ProcessId, UnorderedFork }
+import ./labels { Labels, Step }
+import ./observations {
+  Citation, Client, FileId, Fork, Look, Micros, Place, ProcessId, UnorderedFork,
+}
 import ./policy { Conflict }
 
 pub type Observation = look(Look) | fork(Fork) | unordered_fork(UnorderedFork)
+
+pub spec fn Observation.at(self) -> Int {
+  match self {
+    :look(look) => look.at
+    :fork(fork) => fork.at
+    :unordered_fork(fork) => fork.at
+  }
+}
+
+// Whether each label that this observation could have moved has been moved.
+pub spec fn Observation.is_applied(self, line: Int, labels: Labels) -> Bool {
+  opaque
+
+  seen = Citation { at: @at(), line }
+  match self {
+    :look(look) => (every held in look.holds.client_files {
+      labels.has(:file(held.file), held.client) and labels.has(:process(look.process), held.client)
+    })
+      and (every file in look.holds.reads, client: Text {
+        has_crossed(labels, :file(file), :process(look.process), client, seen)
+      })
+      and every file in look.holds.writes, client: Text {
+        has_crossed(labels, :process(look.process), :file(file), client, seen)
+      }
+    :fork(fork) => every client: Text {
+      has_crossed(labels, :process(fork.parent), :process(fork.child), client, seen)
+    }
+    :unordered_fork(fork) =>
+      has_crossed(labels, :process(fork.parent), :process(fork.child), fork.client, seen)
+  }
+}
+
+// A label that arrives later isn't owed to an earlier line.
+pub proof fn stays_applied(history: History, before: Labels, after: Labels, seen: Citation) {
+  require history.ends_before(seen.line), history.is_applied(before), after.adds_to(before, seen)
+  claim history.is_applied(after)
+
+  prove every line: Int, from: Place, to: Place, client: Text, at: Micros {
+    if line < seen.line and has_crossed(before, from, to, client, Citation { at, line }) {
+      has_crossed(after, from, to, client, Citation { at, line })
+    }
+  }
+}
+
+spec fn has_crossed(
+  labels: Labels,
+  from: Place,
+  to: Place,
+  client: Client,
+  seen: Citation,
+) -> Bool {
+  if labels.had_before(from, client, seen) { labels.has(to, client) }
+}
 
 pub spec data History { lines: SpecMap<Int, Observation>, looks: List<Look> }
 
@@ -20,6 +75,12 @@ pub spec fn History.and_then(self, line: Int, observation: Observation) -> Histo
 pub spec fn History.ends_before(self, line: Int) -> Bool {
   every earlier: Int {
     if @lines.has(earlier) { earlier < line }
+  }
+}
+
+pub spec fn History.is_applied(self, labels: Labels) -> Bool {
+  every line: Int {
+    if @lines.get(line) is some(observation) { observation.is_applied(line, labels) }
   }
 }
 

@@ -56,6 +56,17 @@ pub spec fn Labels.had_before(self, place: Place, client: Str, seen: Citation) -
   was_there(@steps, place, client, seen)
 }
 
+// Whether every earlier label is as it was, and every new one cites this line.
+pub spec fn Labels.adds_to(self, before: Labels, seen: Citation) -> Bool {
+  every place: Place, client: Text {
+    if before.has(place, client) {
+      @step(place, client) == before.step(place, client)
+    } else if @step(place, client) is some(step) {
+      step.seen == seen
+    }
+  }
+}
+
 // Returns true if the label is new to its place.
 fn Labels.add(edit self, step: Step) -> Bool {
   proved require if step.source() is some(source) { @had_before(source, step.client, step.seen) }

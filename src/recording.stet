@@ -2,7 +2,9 @@
 import json { Json }
 import ./findings { Tracker }
 import ./history { Observation }
-import ./observations { Client, FileId, Fork, Look, Micros, Place, ProcessId, UnorderedFork }
+import ./observations {
+  Citation, Client, FileId, Fork, Look, Micros, Place, ProcessId, UnorderedFork,
+}
 import ./policy { Policy }
 
 pub type Entry =
@@ -77,6 +79,12 @@ pub fn Evidence.add(edit self, entry: Entry, line: Int) -> ignorable Bool {
     identical(@tracker.history, (old @tracker.history).and_then(line, observation))
   } else {
     identical(@tracker, old @tracker)
+  }
+
+  // Even an observation that's left out has moved every label that it could.
+  claim if entry.observation() is some(observation) {
+    observation.is_applied(line, @tracker.labels)
+      and @tracker.labels.adds_to(old @tracker.labels, Citation { at: observation.at(), line })
   }
 
   // No gap is lost, and only an end says that the recording is whole.
