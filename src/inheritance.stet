@@ -47,6 +47,12 @@ pub spec fn Inheritance.inherits(
   @is_parent(parent, child) and @absences.may_have_had(:process(parent), client, @started_by(child))
 }
 
+// Whether a look shows a file that's the client's, or that has their label and can be read.
+pub spec fn Inheritance.brings(self, look: Look, client: Client) -> Bool {
+  look.holds.has_client(client)
+    or any file in look.holds.reads { @absences.has(:file(file), client) }
+}
+
 // Whether one of these forks gives the label to the process.
 pub spec fn passes_to(forks: [UnorderedFork], process: ProcessId, client: Client) -> Bool {
   any fork in forks { fork.child == process and fork.client == client }
@@ -150,9 +156,7 @@ pub fn Inheritance.add_look(edit self, look: Look, began: Micros?) -> List<Unord
   // Rule 8: if no whole look at a parent came after its child's start, the child gets each label
   // that this look brings.
   claim every child in worker.children, client: Text {
-    if worker.last_look < @started_by(child)
-        and (look.holds.has_client(client)
-          or any file in look.holds.reads { (old @absences).has(:file(file), client) }) {
+    if worker.last_look < @started_by(child) and (old self).brings(look, client) {
       @inherits(process, child, client)
     }
   }
@@ -168,6 +172,10 @@ pub fn Inheritance.add_look(edit self, look: Look, began: Micros?) -> List<Unord
           and (old @absences).may_have_had(:file(file), fork.client, @started_by(fork.child))
       }
     }
+  }
+
+  claim every parent: ProcessId, child: ProcessId, client: Text {
+    if (old self).inherits(parent, child, client) { @inherits(parent, child, client) }
   }
 
   // The forks have all that's newly inherited, and nothing that isn't inherited.

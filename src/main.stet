@@ -53,13 +53,17 @@ fn watch_workload(policy_file: Path, options: WatchOptions) -> Evidence {
   var handles = Handles.open()
   (catalog, problems) = setup.index_folders(policy, edit handles)
   var session = Watch.new(policy, catalog, handles, options.pids)
-  for problem in problems { session.record_gap(problem) }
+  for index, problem in problems {
+    invariant index == 0 or not session.evidence().gaps.is_empty()
+
+    session.record_gap(problem)
+  }
 
   sockets.receive_signals([:int, :term], signals => {
     session.run(options.interval, options.limit else forever, signals)
   })
 
-  session.evidence
+  session.evidence()
 }
 
 fn read_recording(path: Path) -> Evidence {

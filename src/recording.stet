@@ -22,7 +22,7 @@ pub Entry is Json {
   is_saved = true
 }
 
-spec fn Entry.observation(self) -> Observation? {
+pub spec fn Entry.observation(self) -> Observation? {
   match self {
     :look(look) => :look(look)
     :fork(fork) => :fork(fork)

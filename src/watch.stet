@@ -1,34 +1,29 @@
 // Samples a running workload, and writes the recording to standard output.
-import io
 import sockets
 import unix
 import ./catalog { Catalog }
 import ./family { Change, Family, Member }
 import ./handles { Handles }
-import ./inheritance { Inheritance }
-import ./observations { Fork, Look, Micros, ProcessId }
+import ./observations { Look, Micros, ProcessId }
 import ./policy { Policy }
 import ./probe
 import ./procfs { Status }
-import ./recording { Begin, End, Entry, Evidence, Gap, ProcessName }
+import ./recorder { Recorder }
+import ./recording { Begin, End, Evidence, Gap, ProcessName }
 
 pub data NotRunning { pid: Int }
 
 pub type Watch {
-  pub readonly evidence: Evidence,
+  recorder: Recorder,
   catalog: Catalog,
   handles: Handles,
   family: Family = Family.new(),
-  inheritance: Inheritance = Inheritance.new(),
   began: Int,  // in microseconds since boot, which is the clock that processes' starts are on
   samples: Size = 0,
   problems: Set<(ProcessId, Text)> = Set(),  // those that have been recorded
-  lines: Size = 1,
-  unwritten: Text,
 }
-  claim @evidence.tracker.history.ends_before(@lines + 1)
-  claim @problems.is_empty() or not @evidence.gaps.is_empty()
-  claim every method { @evidence.gaps.size >= old @evidence.gaps.size }
+  claim @problems.is_empty() or not @evidence().gaps.is_empty()
+  claim every method { @evidence().gaps.size >= old @evidence().gaps.size }
 
 fn micros_since_boot() -> Int { Process.read_clock(:since_boot) / 1000 }
 
@@ -47,13 +42,7 @@ pub fn Watch.new(
   roots: [Int],
 ) -> Watch {
   begin = Begin { time: Clock.now(), policy }
-  var watch = Watch {
-    evidence: Evidence.new(begin),
-    catalog,
-    handles,
-    began: micros_since_boot(),
-    unwritten: Entry.begin(begin).to_line(),
-  }
+  var watch = Watch { recorder: Recorder.new(begin), catalog, handles, began: micros_since_boot() }
 
   running = other_processes()
   listed = watch.now()
@@ -71,65 +60,55 @@ pub fn Watch.new(
 
 fn Watch.now(self) -> Micros { micros_since_boot() - @began }
 
-// Returns false if the entry told nothing new, and was left out.
-fn Watch.record(edit self, entry: Entry) -> ignorable Bool {
-  // An entry is written exactly when the evidence takes it, and on the line that findings will
-  // cite.
-  claim any Evidence.add(_, added, line) returned is_news {
-    added == entry and line == old @lines + 1 and is_news == result
-  }
-
-  claim @lines == old @lines + if result { 1 } else { 0 }
-  claim if result {
-    @unwritten == old @unwritten + entry.to_line()
-  } else {
-    @unwritten == old @unwritten
-  }
-
-  if not @evidence.add(entry, @lines + 1) { return false }
-  @lines += 1
-  @unwritten.add(entry.to_line())
-  true
-}
+pub fn Watch.evidence(self) -> read Evidence { @recorder.transcript.evidence }
 
 pub fn Watch.record_gap(edit self, problem: Str) {
-  claim not @evidence.gaps.is_empty()
+  claim not @evidence().gaps.is_empty()
 
-  @record(:gap(Gap { at: @now(), problem }))
+  @recorder.add_note(:gap(Gap { at: @now(), problem }))
 }
 
 // `listed` is when the processes had been listed.
 fn Watch.record_change(edit self, change: Change, listed: Micros) {
   :joined(member, _) | :renamed(member) = change
   status = member.status
-  @record(:process(ProcessName { process: member.id, pid: status.pid, command: status.command }))
+  @recorder.add_note(:process(ProcessName {
+    process: member.id,
+    pid: status.pid,
+    command: status.command,
+  }))
 
   :joined(_, parent) = change else return
 
-  // Linux only says in which tick a process started. What its parent was seen with before that tick
-  // surely came first. Before the watch, nothing was seen.
-  tick = status.started * procfs.micros_per_tick - @began
-  if parent is some(elder) and Micros.of(tick) is some(at) {
-    @record(:fork(Fork { at, parent: elder, child: member.id }))
-  }
-
+  // Linux only says in which tick a process started, but it had by the time that it was listed.
+  tick = min(status.started * procfs.micros_per_tick - @began, listed)
   started_by = min(tick + procfs.micros_per_tick, listed)
-  for fork in @inheritance.add_process(member.id, parent, started_by, listed) {
-    @record(:unordered_fork(fork))
-  }
+  @recorder.add_process(member.id, parent, tick, started_by, listed)
 }
 
 // Returns true if it saw anything new.
 fn Watch.look_at(edit self, member: Member) -> ignorable Bool {
   // Whatever couldn't be read leaves a gap.
   claim every probe.read_files(_, _) returned found {
-    if found is some(reading) and not reading.problems.is_empty() { not @evidence.gaps.is_empty() }
+    if found is some(reading) and not reading.problems.is_empty() {
+      not @evidence().gaps.is_empty()
+    }
+  }
+
+  // Nor does such a look show the process without a label.
+  claim before Recorder.add_look(_, _, whole_since) {
+    whole_since is none
+      or (last probe.read_files returned found
+        and found is some(reading)
+        and reading.problems.is_empty())
   }
 
   began = @now()
   reading = probe.read_files(member.status, edit @handles) else return false
   at = @now()
-  for problem in reading.problems {
+  for index, problem in reading.problems {
+    invariant index == 0 or not @evidence().gaps.is_empty()
+
     if not @problems.has((member.id, problem)) {
       @record_gap(problem)
       @problems.add((member.id, problem))
@@ -137,14 +116,14 @@ fn Watch.look_at(edit self, member: Member) -> ignorable Bool {
   }
 
   (holds, names) = @catalog.identify(reading.files)
-  for name in names { @record(:file(name)) }
-  look = Look { at, process: member.id, holds }
-  is_news = @record(:look(look))
-  for fork in @inheritance.add_look(look, if reading.problems.is_empty() { began } else { none }) {
-    @record(:unordered_fork(fork))
+  for name in names {
+    invariant reading.problems.is_empty() or not @evidence().gaps.is_empty()
+
+    @recorder.add_note(:file(name))
   }
 
-  is_news
+  look = Look { at, process: member.id, holds }
+  @recorder.add_look(look, if reading.problems.is_empty() { began } else { none })
 }
 
 // Looks at each of the workload's processes. Returns false if they've all ended.
@@ -163,18 +142,12 @@ fn Watch.sample(edit self) -> Bool {
   not living.is_empty()
 }
 
-fn Watch.flush(edit self) {
-  if @unwritten.is_empty() { return }
-  io.write_stdout(@unwritten)
-  @unwritten.clear()
-}
-
 // Samples until the workload ends, `limit` has passed or a signal arrives.
 pub fn Watch.run(edit self, interval: Duration, limit: Duration, signals: sockets.SignalQueue) {
   loop {
     due = @now() * 1us + interval
     is_running = @sample()
-    @flush()
+    @recorder.flush()
     if @samples == 1 { Log.line("one-client: watching") }
 
     elapsed = @now() * 1us
@@ -182,6 +155,6 @@ pub fn Watch.run(edit self, interval: Duration, limit: Duration, signals: socket
     if signals.next(wait: max(min(due, limit) - elapsed, 0s)) is not none { break }
   }
 
-  @record(:end(End { at: @now(), samples: @samples }))
-  @flush()
+  @recorder.add_note(:end(End { at: @now(), samples: @samples }))
+  @recorder.flush()
 }

@@ -1,4 +1,5 @@
 import file_details
+import io
 import random
 import sim
 import system { FakeDisk }
@@ -44,7 +45,7 @@ fn Watch.sample_after(edit self, time: Duration) {
 fn this_tick() -> Int { micros_since_boot() / procfs.micros_per_tick }
 
 fn Watch.headlines(self) -> List<Text> {
-  report.report(@evidence).text.lines().filter_map(line => {
+  report.report(@evidence()).text.lines().filter_map(line => {
     copy (try (try line.strip_prefix("Possible exposure ")).cut_text(": ").1)
   })
 }
@@ -63,9 +64,9 @@ test "a quiet workload adds nothing to the recording" {
   fake_proc.open(40, 4, "/srv/scratch", read_write)
   Fs.denied = ["/proc/41/fd"]
   watch.sample_after(10ms)
-  recorded = watch.unwritten
+  recorded = watch.recorder.transcript.unwritten
   for _ in 0..5 { watch.sample_after(10ms) }
-  expect watch.unwritten == recorded and watch.evidence.gaps.size == 1
+  expect watch.recorder.transcript.unwritten == recorded and watch.evidence().gaps.size == 1
 }
 
 test "a client's folder or file that can't be read is a problem" {
@@ -99,7 +100,7 @@ test "a child inherits a label unless its parent was seen without it after the c
   expect watch.headlines() == [51, 52, 53].map(
     pid => "material of acme and globex could have been carried to pid {pid} (worker)"
   )
-  expect watch.evidence.tracker.findings().map(finding => finding.first[1].route is :inherited(_))
+  expect watch.evidence().tracker.findings().map(finding => finding.first[1].route is :inherited(_))
     == [false, false, true]
 }
 
@@ -131,7 +132,7 @@ test "the checker leaves itself out, and stops when the rest have ended" {
   watch.sample_after(10ms)
   io.remove_tree("/proc/40")
   fake_proc.set_status(41, flags: 4)
-  expect not watch.sample() and watch.evidence.process_count() == 2
+  expect not watch.sample() and watch.evidence().process_count() == 2
 }
 
 // The rest checks inheritance against what really happened in a generated workload, of which the
@@ -206,7 +207,7 @@ fn Workload.act(edit self) {
 }
 
 fn Watch.has_label(self, pid: Int, client: Str) -> Bool {
-  @evidence.tracker.labels.has(:process(@family.members[pid].id), client)
+  @evidence().tracker.labels.has(:process(@family.members[pid].id), client)
 }
 
 fn Workload.sample(edit self, edit watch: Watch) {
