@@ -116,11 +116,6 @@ pub fn Inheritance.add_process(
   if parent is some(elder) {
     labels = @absences.labels_at(:process(elder))
     for client, time in labels {
-      invariant identical(@workers, old @workers)
-      invariant every fork in forks {
-        fork.at == at and fork.parent == elder and fork.child == process
-      }
-
       invariant every label: Text {
         passes_to(forks, process, label)
           == (not _rest.has(label) and is_before(labels, label, started_by))

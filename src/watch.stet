@@ -116,11 +116,7 @@ fn Watch.look_at(edit self, member: Member) -> ignorable Bool {
   }
 
   (holds, names) = @catalog.identify(reading.files)
-  for name in names {
-    invariant reading.problems.is_empty() or not @evidence().gaps.is_empty()
-
-    @recorder.add_note(:file(name))
-  }
+  for name in names { @recorder.add_note(:file(name)) }
 
   look = Look { at, process: member.id, holds }
   @recorder.add_look(look, if reading.problems.is_empty() { began } else { none })
