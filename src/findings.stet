@@ -202,6 +202,21 @@ pub spec fn Finding.is_shown_by(self, history: History) -> Bool {
     }
 }
 
+// Whether each chain leads from a client's own file to the place, and in one step if the process
+// held both.
+pub spec fn Finding.has_whole_chains(self) -> Bool {
+  leads_to(@first, @place) and leads_to(@second, @place) and match @meeting {
+    :at_once(_) | :in_one_look =>
+      @first.size == 1 and @second.size == 1 and @first[0].seen == @second[0].seen
+    :in_turn => @first.size == 1 and @second.size == 1
+    :carried | :in_file => true
+  }
+}
+
+spec fn leads_to(chain: [Step], place: Place) -> Bool {
+  chain.size > 0 and chain[0].source() is none and chain[chain.size - 1].place == place
+}
+
 // Whether a finding is of the most direct kind that the recorded looks show.
 pub spec fn Finding.has_right_kind(self, recorded: History) -> Bool {
   :process(process) = @place else return @meeting is :in_file
@@ -219,6 +234,7 @@ fn Tracker.finding(self, place: Place, conflict: Conflict) -> Finding {
   claim if @conflicts.has(conflict) { result.has_right_kind(@history) }
   claim result.place == place and result.conflict == conflict and @supports(result)
   claim result.is_shown_by(@history)
+  claim if @labels_meet(place, conflict) { result.has_whole_chains() }
 
   if place is :process(process) and @direct_finding(process, conflict) is some(direct) {
     return direct
@@ -243,6 +259,7 @@ pub spec fn Tracker.labels_meet(self, place: Place, conflict: Conflict) -> Bool 
 pub fn Tracker.findings(self) -> List<Finding> {
   claim every finding in result { finding.has_right_kind(@history) }
   claim every finding in result { finding.is_shown_by(@history) }
+  claim every finding in result { finding.has_whole_chains() }
   claim every finding in result {
     @labels_meet(finding.place, finding.conflict) and @supports(finding)
   }
@@ -270,6 +287,7 @@ pub fn Tracker.findings(self) -> List<Finding> {
 fn Tracker.findings_at(self, place: Place) -> List<Finding> {
   claim every finding in result { finding.has_right_kind(@history) }
   claim every finding in result { finding.is_shown_by(@history) }
+  claim every finding in result { finding.has_whole_chains() }
   claim every finding in result {
     @labels_meet(finding.place, finding.conflict) and @supports(finding)
   }
