@@ -61,6 +61,21 @@ test "a file is never given the access of another that took its descriptor" {
   expect reading.files.is_empty() and reading.problems.size == 1
 }
 
+test "a file is never given the name of another that took its descriptor" {
+  _ = start_worker()
+  FileInfo.stat.answer_next(:ok(metadata_at("/a/log")))
+  var handles = Handles.without_inotify()
+  expect inspect("/a/deal", edit handles) is some(file)
+    and file.inode == inode_of("/a/log")
+    and file.path is none
+}
+
+test "a process isn't passed over because its status couldn't be read just now" {
+  _ = start_worker()
+  Fs.read.answer_next(:failed(:too_many))
+  expect running_processes() fails io.Error { reason: :too_many, .. }
+}
+
 test "a process that can't be read is a problem, unless it's ending" {
   worker = start_worker()
   Fs.denied = ["/proc/40/fd"]

@@ -115,6 +115,17 @@ test "a parent that couldn't be read wasn't seen without a label" {
   expect watch.has_label(50, "acme")
 }
 
+test "a slow look doesn't show a parent without a label after a start that came partway" {
+  var watch = start_watch()
+  began = micros_since_boot()
+  for time in [began, began + 50_000] { Process.read_clock.answer_next(time * 1000) }
+  watch.look_at(watch.family.members[40])
+  fake_proc.open(40, 3, "/srv/acme/deal")
+  fake_proc.start(50, parent: 40, started: began / procfs.micros_per_tick + 2)
+  watch.sample_after(1s)
+  expect watch.has_label(50, "acme")
+}
+
 test "a child that's started straight after an open inherits the label" {
   var watch = start_watch()
   watch.sample_after(1s)
