@@ -103,31 +103,42 @@ These are proved, for any observations:
 - A label only comes from a place that had it on an earlier line, and no later in time. A child
   inherits just those that its parent had by its recorded start, and those of its parent's that the
   recording passes on because the order wasn't seen.
-- The labels that are chosen for a child when the order wasn't seen are just those that its parent
-  wasn't seen without once the child had surely started, and so on for its descendants. If no whole
-  look at the parent began after that, the child is given every label that the parent's next look
-  brings. If one did, a label is only passed on if the parent inherited it, or was already reading a
-  file that it may have reached.
-- Each observation in a recording moves every label that it could have, and only along a route that it shows. A file that's
-  nobody's and is only read gets none.
-- A chain through files and parents starts at the client's own file, runs forward in time with no
-  break, and ends at its place.
-- Every step of a finding, for a worker's own files too, cites a recorded observation that has its
-  time and shows it. So does the second look of an "at once".
-- A place has a finding for a conflict exactly when both labels reached it.
+- A watch passes on just the labels that the parent wasn't seen without once the child had surely
+  started, and the child gets each of them, as do its own descendants. So if no whole look at the
+  parent began after that start, the child gets every label that the parent's next look brings. If
+  one did, a label only passes if the parent inherited it, or was already reading a file that it may
+  have reached.
+- Each observation moves every label that it could have, and only along a route that it shows. A
+  file that's nobody's and is only read gets none.
 - A look that's left out of the recording changes nothing that the report is made from, so it could
-  change no finding, then or later. Every other look is added to the recording.
-- A finding is of the first kind in the table above that the recorded looks at its place fit. So it
-  says "at once" exactly when two looks in a row showed the same file of each client, never says "in
-  turn" if one look showed both, and never says "carried to" if the process held both itself.
-- The verdict is an exposure exactly when there's a finding. It's clean, and the exit code 0, exactly
-  when there's none, the recording has an end and no gap, and its looks show a file of each client
-  of some conflict. Whatever a look or the listing of the clients' folders reports as unreadable
-  leaves a gap.
+  change no finding, then or later. Every other look is added on the line that findings cite.
+- A place has a finding for a conflict in the policy exactly when both labels reached it.
+- A finding is of the first kind in the table above that the recorded looks fit. So it says "at
+  once" exactly when two looks in a row showed the same file of each client, never says "in turn" if
+  one look showed both, and never says "carried to" if the process held both itself.
+- A finding has a chain for each label, which starts at the client's own file, runs forward in time
+  with no break, and ends at its place. Every step cites a recorded observation that has its time and
+  shows it. That goes for a worker's own files too, and for the second look of an "at once".
+- The verdict is an exposure exactly when there's a finding. It's clean exactly when there's none,
+  the recording has an end and no gap, and its looks show a file of each client of some conflict. A
+  command that reports exits with 0 just then.
+- Whatever a look, or the listing of the clients' folders, reports as unreadable leaves a gap.
 
-The rest is only tested: reading /proc, noticing gaps, following descendants and timing their
-starts, telling files and their
-owners apart, and the report's words. The tests compare the
-findings with a slow model on generated workloads, compare what children inherit with what really
-happened in others, and run the built program on real processes, up to 200 workers and 10,000 open
-files. The program's limits let it write no file, run no program and use no network.
+The compiler checks that the program signals no process, and that it opens a file only to read a
+recording, to read a file whole or to list folders. Its limits let it write no file, run no program
+and use no network. A watch checks as it runs that time never goes backward, and panics if it does.
+
+The proofs start from the observations and end at the findings and the verdict. The rest is only
+tested:
+
+- Reading /proc, noticing what couldn't be read, and telling files and their owners apart.
+- Following descendants, and timing their starts and each look.
+- That the choice of what a child inherits knows of every label that the findings do. It keeps its
+  own account of them, which is only proved to have no others.
+- That the only files that are read whole are the policy and the kernel's own in /proc, and that a
+  worker isn't woken and keeps its leases.
+- Writing the recording out and reading it back, and the report's words.
+
+The tests compare the findings with a slow model on generated workloads, compare what children
+inherit with what really happened in others, and run the built program on real processes, up to 200
+workers and 10,000 open files.
