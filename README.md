@@ -85,16 +85,16 @@ cites the line on which the label was passed on, which is later than the child's
 It can also report too much. A child started just before its parent opens a file may be reported:
 that is, with no sample between the two, or with both before the watch. A worker that closes and
 reopens the same two files between two looks passes for one that kept them. And a new file passes
-for the removed one whose inode it took, where inotify shows no handle that tells them apart: on some
-file systems, such as FUSE or overlayfs before Linux 6.6, for a file that this user can't read, or
-without root if it's removed and only mapped.
+for the removed one whose inode it took, where inotify shows no handle that tells them apart. That's
+so for a file that this user can't read, without root for one that's removed and only mapped, and on
+some file systems, such as FUSE and probably overlayfs before Linux 6.6.
 
 ## What the workload can notice
 
 The checker never opens a worker's or a client's file, so it breaks no lease. It lists the clients'
 folders once, and uses one inotify watch at a time. But any reader of /proc/PID/fd can keep a closed
-descriptor alive for an instant. So a worker that closes a leased file and reopens it straight away
-should give up its lease first, or it may break that itself.
+descriptor alive for an instant. So a worker that closes a file and reopens it straight away may be
+refused a lease, or may break its own if it didn't give that up before closing.
 
 ## What's proved, and what's tested
 
