@@ -1,6 +1,12 @@
 # Notes
 
 ## Open questions about the spec
+- Do clients' folders get new files during a test? One that a worker opens and removes straight away
+  (a job from an inbox, or a temporary file there), or moves or links elsewhere before opening it,
+  isn't known to be the client's. The check then passes even if the worker holds it beside another
+  client's. A removed file's name is in its link in /proc, but Stet reads no link there, so that
+  would take trusted C. For the rest, every client's folder and subfolder would need an inotify
+  watch. Until then, make a test's files before the watch starts.
 - Does it have to run on overlayfs before Linux 6.6, as in Docker on an older host? Opening a file
   kills a worker that has a lease on it, so files are told apart by inotify's handles, and not by
   their times of birth. Those kernels should show no useful handle there (this wasn't tried), so a

@@ -1,4 +1,5 @@
 """Runs the built checker on real processes, which a test directs one step at a time."""
+import contextlib
 import json
 import os
 import re
@@ -94,6 +95,15 @@ class Check:
 
     def step(self, worker, line):
         worker.run(line)
+        self.settle()
+
+    @contextlib.contextmanager
+    def paused(self):
+        """Has all that's done inside it happen between two samples."""
+        self.checker.send_signal(signal.SIGSTOP)
+        os.waitid(os.P_PID, self.checker.pid, os.WSTOPPED)
+        yield
+        self.checker.send_signal(signal.SIGCONT)
         self.settle()
 
     def finish(self, stop=signal.SIGINT):

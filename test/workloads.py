@@ -149,10 +149,8 @@ def orphan(check):
 def hard_link_and_removed_file(check):
     os.link("acme/deal", "link")
     check.start()
-    check.checker.send_signal(signal.SIGSTOP)
-    check.one.run("deal = open('link'); bid = open('globex/bid'); os.remove('globex/bid')")
-    check.checker.send_signal(signal.SIGCONT)
-    check.settle()
+    with check.paused():
+        check.one.run("deal = open('link'); bid = open('globex/bid'); os.remove('globex/bid')")
     assert check.finish() == AT_ONCE
 
 

@@ -1,0 +1,64 @@
+#!/usr/bin/env python3
+"""Checks what a recording says of each file against what really happened to it."""
+import itertools
+import json
+import os
+from harness import case
+
+OPEN = ["kept.append(open(path))", "kept.append(open(path, 'a'))"]
+MAP = ["map_only(path)"]
+
+# None of these takes a file to another folder.
+KEEP = ["pass", "os.rename(path, path + '.done')"]
+REMOVE = [
+    "os.remove(path)",
+    "open(path + '.new', 'w').close(); os.rename(path + '.new', path)",
+    "os.remove(path); open(path + ' (deleted)', 'w').close()",
+    "os.remove(path); os.rmdir(os.path.dirname(path))",
+]
+
+
+def make_file(path):
+    os.makedirs(os.path.dirname(path))
+    with open(path, "w") as file:
+        file.write("text")
+    return os.stat(path).st_ino
+
+
+def recorded(kind):
+    return [entry for entry in map(json.loads, open("run")) if entry["type"] == kind]
+
+
+def check_owners(check, uses, are_new):
+    """Has a worker hold a file in each way, and rename or remove it before it can be seen."""
+    names = itertools.product(["acme", "globex", "work"], ["deal", "deal (deleted)"], uses)
+    files = [(folder, f"{folder}/{number}/{name}", use) for number, (folder, name, use) in enumerate(names)]
+    check.one.run("kept = []")
+    if are_new:
+        check.start()
+    inodes = [make_file(path) for _, path, _ in files]
+    if not are_new:
+        check.start()
+    with check.paused():
+        for _, path, (hold, fate) in files:
+            check.one.run(f"path = {path!r}; {hold}; {fate}")
+    check.finish()
+
+    inode_of = {entry["file"]: entry["inode"] for entry in recorded("file")}
+    holds = [look["holds"] for look in recorded("look") if look["process"] == 0][-1]
+    owners = {inode_of[file]: [] for file in holds["reads"] + holds["writes"]}
+    for held in holds["client_files"]:
+        owners[inode_of[held["file"]]].append(held["client"])
+    for inode, (folder, path, use) in zip(inodes, files):
+        assert owners[inode] == ([] if folder == "work" else [folder]), (path, use, owners[inode])
+
+
+@case
+def owners_of_files_from_before_the_watch(check):
+    check_owners(check, itertools.product(OPEN + MAP, KEEP + REMOVE), are_new=False)
+
+
+@case
+def owners_of_new_files(check):
+    """A new file that's removed and only open has no name that Stet can read. See NOTES.md."""
+    check_owners(check, [*itertools.product(OPEN, KEEP), *itertools.product(MAP, KEEP + REMOVE)], are_new=True)
