@@ -135,14 +135,27 @@ def child_that_started_first(check):
     assert check.finish() == CLEAN
 
 
-@case
-def orphan(check):
-    check.start()
+def expect_orphan_to_be_watched(check):
     check.step(check.one, "os.system('(exec sleep 300 3<acme/deal 4<globex/bid) &')")
     wait_until(lambda: '"sleep"' in open("run").read())
     check.settle()
     code, [headline] = check.finish()
     assert code == 1 and headline.endswith("held files of acme and globex at once")
+
+
+@case
+def orphan(check):
+    check.start()
+    expect_orphan_to_be_watched(check)
+
+
+@case
+def orphan_after_the_launcher_has_ended(check):
+    check.start()
+    check.step(check.one, "os.fork() and os._exit(0)")
+    check.one.process.wait()
+    check.settle()
+    expect_orphan_to_be_watched(check)
 
 
 @case
