@@ -1,3 +1,5 @@
+import random
+
 fn status(pid: Int, parent: Int, started: Size, session: Int = 1, command: Str = "a") -> Status {
   Status { pid, command, parent, session, started, is_exiting: false, threads: 1 }
 }
@@ -71,4 +73,70 @@ test "a process that runs another program is renamed" {
   var family = family_of_root()
   changes = family.update(Map.of_pairs([(10, Status { ..root, command: "b" })]))
   expect changes is [:renamed(member)] and member.status.command == "b"
+}
+
+// The rest checks the family against a generated machine, on which processes start, end and lead
+// sessions of their own. It has few pids, so they're soon reused.
+
+type Life { status: Status, is_workload: Bool, is_member: Bool = false }
+
+type Machine {
+  rng: random.Rng,
+  lives: Map<Int, Life> = Map.of_pairs([
+    (1, Life { status: status(1, 0, 0), is_workload: false }),
+    (10, Life { status: root, is_workload: true, is_member: true }),
+  ]),
+  members_sessions: Set<Int> = Set.of([10]),  // the pids of members, while anything has them
+  taken: Set<Int> = Set.of([1, 10]),          // no pid is freed and reused between two samples
+  tick: Size = 100,
+}
+
+fn Machine.act(edit self) {
+  @tick += @rng.below(2)
+  pid = @lives.keys()[@rng.below(@lives.size)]
+  Life { status: actor, is_workload, .. } = copy @lives[pid]
+  match @rng.below(6) {
+    0 if pid != 1 => @lives[pid].status.session = pid
+    1 | 2 if pid != 1 => {
+      _ = @lives.swap_remove(pid)
+      for _, edit life in @lives {
+        if life.status.parent == pid { life.status.parent = 1 }
+      }
+    }
+    else => {
+      child = 2 + @rng.below(16)
+      if @taken.has(child) { return }
+      @taken.add(child)
+      @lives[child] = Life { status: status(child, pid, @tick, actor.session), is_workload }
+    }
+  }
+}
+
+// A process can be told to be the workload's by its parent, or by whoever began its session.
+fn Machine.sample(edit self) -> Map<Int, Status> {
+  for _ in 0..@lives.size {
+    for pid in @lives.keys() {
+      status = copy @lives[pid].status
+      if @lives.get(status.parent)?.is_member == true or @members_sessions.has(status.session) {
+        @lives[pid].is_member = true
+        @members_sessions.add(pid)
+      }
+    }
+  }
+
+  @taken = Set.of(@lives.keys() + @lives.map((_, life) => life.status.session))
+  @members_sessions = @members_sessions.intersection(@taken)
+  Map.of(@lives.values(), life => (life.status.pid, life.status))
+}
+
+test "each process that can be traced to the workload is a member, and no stranger" (seed: u64) {
+  var machine = Machine { rng: random.new(seed) }, family = family_of_root()
+  for _ in 0..30 {
+    for _ in 0..machine.rng.below(6) { machine.act() }
+    _ = family.update(machine.sample())
+    for pid, life in machine.lives {
+      expect family.members.has(pid) == life.is_member
+      expect life.is_workload or not family.members.has(pid)
+    }
+  }
 }
