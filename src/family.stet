@@ -9,6 +9,7 @@ pub type Change = joined(member: Member, parent: ProcessId?) | renamed(Member)
 
 pub type Family {
   pub readonly members: Map<Int, Member> = Map(),  // by pid
+  ended_leaders: Set<Int> = Set(),                 // the pids of past members whose sessions go on
   count: Size = 0,
 }
 
@@ -52,6 +53,8 @@ pub fn Family.update(edit self, running: Map<Int, Status>) -> List<Change> {
     not (running.get(pid) is some(status) and status.started != member.status.started)
   })
 
+  @ended_leaders.retain(pid => not running.has(pid))
+
   var changes = List<Change>()
   for pid, edit member in @members {
     status = running.get(pid) else continue
@@ -62,8 +65,15 @@ pub fn Family.update(edit self, running: Map<Int, Status>) -> List<Change> {
 
   // A parent that ended while the processes were being listed still brings in its children.
   changes.append(@add_descendants(running))
-  @members.retain((pid, _) => running.has(pid))
+  @forget_ended(running)
   changes
+}
+
+// Linux doesn't reuse a pid while it still names a session.
+fn Family.forget_ended(edit self, running: Map<Int, Status>) {
+  @ended_leaders.extend(@members.keys().filter(pid => not running.has(pid)))
+  @ended_leaders = @ended_leaders.intersection(Set.of(running.map((_, status) => status.session)))
+  @members.retain((pid, _) => running.has(pid))
 }
 
 fn Family.add_descendants(edit self, running: Map<Int, Status>) -> List<Change> {
@@ -85,7 +95,7 @@ fn Family.add_descendants(edit self, running: Map<Int, Status>) -> List<Change> 
 // An orphan is given a new parent, but stays in its session. All of a session's processes descend
 // from its leader, whose pid it has.
 fn Family.is_orphan(self, status: Status, running: Map<Int, Status>) -> Bool {
-  @elder(status.session, status) is not none
+  (@elder(status.session, status) is not none or @ended_leaders.has(status.session))
     and running.get(status.parent)?.session != status.session
 }
 
