@@ -16,18 +16,18 @@ pub fn make_file(path: Str) {
   io.save(system.any_path(path), "")
 }
 
-pub fn set_status(pid: Int, parent: Int = 1, started: Int = 0, flags: Int = 0, threads: Int = 1) {
+pub fn set_status(pid: Int, parent: Int = 1, started: Int = 0, flags: Int = 0, threads: Int = 1, session: Int = 1) {
   io.save(
     "/proc/{pid}/stat",
-    "{pid} (worker) S {parent} 1 1 0 -1 {flags} 0 0 0 0 0 0 0 0 20 0 {threads} 0 {started} 0 0\n",
+    "{pid} (worker) S {parent} 1 {session} 0 -1 {flags} 0 0 0 0 0 0 0 0 20 0 {threads} 0 {started} 0 0\n",
   )
 }
 
-pub fn start(pid: Int, parent: Int = 1, started: Int = 0) {
+pub fn start(pid: Int, parent: Int = 1, started: Int = 0, session: Int = 1) {
   io.make_folders("/proc/{pid}/fd")
   io.make_folders("/proc/{pid}/fdinfo")
   io.save("/proc/{pid}/maps", "")
-  set_status(pid, parent, started)
+  set_status(pid, parent, started, session: session)
 }
 
 pub fn open(pid: Int, number: Int, path: Str, flags: Str = read_only) {

@@ -146,6 +146,15 @@ test "the checker leaves itself out, and stops when the rest have ended" {
   expect not watch.sample() and watch.evidence().process_count() == 2
 }
 
+test "a watch goes on if its last process starts a child and ends while they're being listed" {
+  start_workload()
+  var watch = watch_pids([40])
+  Fs.list.answer_next(:ok(["40"]))
+  fake_proc.start(50, started: this_tick(), session: 40)
+  if each(true, false) { io.remove_tree("/proc/40") } else { fake_proc.set_status(40, flags: 4) }
+  expect watch.sample() and watch.family.members.has(50)
+}
+
 // The rest checks inheritance against what really happened in a generated workload, of which the
 // watch only gets samples. No file is closed, so only the order of events can go unseen.
 
