@@ -16,7 +16,14 @@ pub fn make_file(path: Str) {
   io.save(system.any_path(path), "")
 }
 
-pub fn set_status(pid: Int, parent: Int = 1, started: Int = 0, flags: Int = 0, threads: Int = 1, session: Int = 1) {
+pub fn set_status(
+  pid: Int,
+  parent: Int = 1,
+  started: Int = 0,
+  flags: Int = 0,
+  threads: Int = 1,
+  session: Int = 1,
+) {
   io.save(
     "/proc/{pid}/stat",
     "{pid} (worker) S {parent} 1 {session} 0 -1 {flags} 0 0 0 0 0 0 0 0 20 0 {threads} 0 {started} 0 0\n",

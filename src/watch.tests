@@ -155,6 +155,28 @@ test "a watch goes on if its last process starts a child and ends while they're 
   expect watch.sample() and watch.family.members.has(50)
 }
 
+type Handover { is_during_listing: Bool, leaves_zombie: Bool }
+type Handovers = List<Handover> where it.size <= 12
+
+test "a worker that keeps handing over to its child is never lost" (handovers: Handovers) {
+  start_workload()
+  var watch = watch_pids(if each(true, false) { [40] } else { [40, 41] }), pid = 40
+  for index, handover in handovers {
+    if handover.is_during_listing { Fs.list.answer_next(:ok(["41", "{pid}"])) }
+    if handover.leaves_zombie {
+      fake_proc.set_status(pid, flags: 4, session: 40)
+    } else {
+      io.remove_tree("/proc/{pid}")
+    }
+
+    pid = 50 + index
+    fake_proc.start(pid, session: 40)
+    if not handover.is_during_listing { expect watch.sample() and watch.family.members.has(pid) }
+  }
+
+  expect watch.sample() and watch.family.members.has(pid)
+}
+
 // The rest checks inheritance against what really happened in a generated workload, of which the
 // watch only gets samples. No file is closed, so only the order of events can go unseen.
 
