@@ -17,12 +17,25 @@ pub data HeldFile { file: File, access: Access, is_mapped: Bool = false }
 // `problems` say what couldn't be seen.
 pub data Reading { files: List<HeldFile> = [], problems: List<Text> = [] }
 
+// How often to read something again that changed while it was being read.
+const max_attempts = 20
+
 // Returns the status of every process that this user can see, by pid.
 pub fn running_processes() -> Map<Int, Status> {
-  var running = Map<Int, Status>()
-  for name in io.list_names("/proc") {
-    pid = name.to_int() else continue
-    if status_of(pid) is some(status) { running[pid] = status }
+  var running = Map<Int, Status>(), listed = Set<Int>()
+  for _ in 0..max_attempts {
+    var has_any_ended = false
+    for name in io.list_names("/proc") {
+      pid = name.to_int() else continue
+      if listed.has(pid) { continue }
+      listed.add(pid)
+      status = status_of(pid)
+      if status?.has_ended() != false { has_any_ended = true }
+      running[pid] = status else continue
+    }
+
+    // A process that ended after the listing may have left a child that isn't in it.
+    if not has_any_ended { break }
   }
 
   running
@@ -78,8 +91,6 @@ fn Reading.add_open_files(edit self, thread: Int, edit handles: Handles) {
     @files.push(held else continue)
   }
 }
-
-const max_attempts = 20
 
 fn open_file(thread: Int, number: Str, edit handles: Handles) -> HeldFile? {
   link: Path = "/proc/{thread}/fd/{number}"
