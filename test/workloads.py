@@ -159,6 +159,16 @@ def orphan_after_the_launcher_has_ended(check):
 
 
 @case
+def converter_put_in_the_background_by_a_shell_that_was_not_seen(check):
+    start_apart(check)
+    with check.paused():
+        check.one.run("os.system('sleep 300 4>scratch &')")
+    check.step(check.two, "draft = open('scratch')")
+    assert check.finish() == (3, [])
+    assert "lost its parent before it was seen" in check.report
+
+
+@case
 def hard_link_and_removed_file(check):
     os.link("acme/deal", "link")
     check.start()
