@@ -177,6 +177,34 @@ test "a worker that keeps handing over to its child is never lost" (handovers: H
   expect watch.sample() and watch.family.members.has(pid)
 }
 
+test "a descendant has its ancestor's label or the check has a gap, whoever has ended" {
+  var watch = start_watch()
+  ancestor = each(40, 42)  // Pid 42 is pid 40's child, and may not have been seen yet.
+  has_label = each(true, false)
+  was_sampled = each(true, false)
+  watch.sample_after(1s)
+  fake_proc.start(42, parent: 40, started: this_tick(), session: 40)
+  if has_label { fake_proc.open(ancestor, 3, "/srv/acme/deal") }
+  if was_sampled { watch.sample_after(1s) }
+
+  // A go-between may end unseen, and so may an ancestor that has been seen with its label.
+  has_ended = was_sampled and each(true, false)
+  is_orphan = has_ended or each(true, false)
+  if has_ended { io.remove_tree("/proc/{ancestor}") }
+  fake_proc.start(
+    50,
+    parent: if is_orphan { 1 } else { ancestor },
+    started: this_tick(),
+    session: 40,
+  )
+  fake_proc.start(51, parent: 50, started: this_tick(), session: 40)
+  fake_proc.open(51, 3, "/srv/globex/bid")
+  watch.sample_after(1s)
+
+  expect watch.has_label(51, "acme") == (has_label and not is_orphan)
+  expect watch.evidence().gaps.size == if has_label and is_orphan { 1 } else { 0 }
+}
+
 // The rest checks inheritance against what really happened in a generated workload, of which the
 // watch only gets samples. No file is closed, so only the order of events can go unseen.
 
