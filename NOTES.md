@@ -7,6 +7,12 @@
   client's. A removed file's name is in its link in /proc, but Stet reads no link there, so that
   would take trusted C. For the rest, every client's folder and subfolder would need an inotify
   watch. Until then, make a test's files before the watch starts.
+- Should an orphan whose parent was never seen make a check inconclusive? It does, once an earlier
+  process has a label, since it may have inherited that. So a workload that runs `converter &` through
+  a shell gets exit code 3 at best. It could instead inherit every label in its session, which would
+  give 0 or 1, with some false findings. Orphans that it can't recognize (README.md lists them) still
+  pass unnoticed. Seeing those needs the kernel's own record of forks, or a checker that starts the
+  workload itself.
 - Does it have to run on overlayfs before Linux 6.6, as in Docker on an older host? Opening a file
   kills a worker that has a lease on it, so files are told apart by inotify's handles, and not by
   their times of birth. Those kernels should show no useful handle there (this wasn't tried), so a
@@ -48,6 +54,7 @@
   read everything. Nor does it count if the parent could read a file that the label may already have
   reached, through a writer that hadn't been looked at yet.
 - Children that were running before the watch inherit by the same rule, even if `--pid` names them.
+- An orphan that was running before the watch inherits nothing, and leaves no gap.
 - A recording keeps the report that it gave, even one made under an earlier rule of inheritance.
 - A file that's in a client's folder when the watch starts, or is seen there later, stays that
   client's under any name. So one that's hard-linked into two clients' folders is both of theirs.

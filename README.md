@@ -69,7 +69,7 @@ cites the line on which the label was passed on, which is later than the child's
 | 0 | No conflicting labels met |
 | 1 | There are findings |
 | 2 | A wrong option, policy or pid, or a recording that can't be written or read |
-| 3 | No findings, but something couldn't be read, the recording was cut short, or no conflicting pair of clients was seen at all |
+| 3 | No findings, but something couldn't be read, an orphan may have inherited a label, the recording was cut short, or no conflicting pair of clients was seen at all |
 
 ## What sampling can't see
 
@@ -78,8 +78,12 @@ cites the line on which the label was passed on, which is later than the child's
   children. So have a test workload hold its files for a few samples. The report says how many were
   taken.
 - Pipes, sockets and threads that have descriptors of their own.
-- A child whose parent ended before the child was seen. Start the workload with `setsid` to have such
-  orphans watched, though they inherit no label. Nor does it see processes that `hidepid` hides.
+- A child whose parent ended before the child was seen, as after `sh -c 'converter &'`. Start the
+  workload with `setsid` to have such orphans watched. What one inherited isn't known, so once an
+  earlier process has a label, the check can't pass. An orphan that starts a session of its own, as a
+  daemon does, is still missed. One that a watched process adopts, as a container's init does, passes
+  for that process's child, and gets only its labels.
+- Processes that `hidepid` hides.
 - That a file was a client's, if it was made during the watch and left their folder before it was seen.
 
 It can also report too much. A child started just before its parent opens a file may be reported:

@@ -122,16 +122,30 @@ fn Watch.look_at(edit self, member: Member) -> ignorable Bool {
   @recorder.add_look(look, if reading.problems.is_empty() { began } else { none })
 }
 
+// An orphan may descend from any process that joined before it, and so may have had their labels.
+fn Watch.record_lost_parent(edit self, orphan: Member) {
+  labeled = @evidence().tracker.labels.steps
+  if not labeled.any((place, _) => place is :process(elder) and elder < orphan.id) { return }
+  name = @evidence().name(:process(orphan.id), @recorder.transcript.lines)
+  @record_gap("{name} lost its parent before it was seen, so what it inherited isn't known")
+}
+
 // Looks at each of the workload's processes. Returns false if they've all ended.
 fn Watch.sample(edit self) -> Bool {
   running = other_processes()
   listed = @now()
-  for change in @family.update(running) { @record_change(change, listed) }
+  changes = @family.update(running)
+  for change in changes { @record_change(change, listed) }
 
   living = @family.members.values().filter(member => not member.status.has_ended())
   for member in living {
     // It takes two looks to show that files were held together, so don't wait for the next sample.
     if @look_at(member) { @look_at(member) }
+  }
+
+  // This comes after the looks, which may be the first to show an ancestor's label.
+  for change in changes {
+    if change is :joined(orphan, none) { @record_lost_parent(orphan) }
   }
 
   @samples += 1
