@@ -48,6 +48,17 @@ test "a mapped file that was removed isn't mistaken for the one that has its nam
   expect (file.device, file.inode) == (7, 9999)
 }
 
+test "a mapping that has gone isn't taken for the file that has its inode, or had it before" {
+  worker = start_worker()
+  path = each("/a/log", "/a/log (deleted)")
+  fake_proc.map(40, path, "rw-s", inode_of("/a/log"))
+  fake_proc.close(40, 3)
+  Fs.read.answer_next(:ok(io.read("/proc/40/maps")))
+  io.save("/proc/40/maps", "")
+  reading = reading_of(worker)
+  expect reading.files.is_empty() and reading.problems.is_empty()
+}
+
 test "a file that can't be opened is still found" {
   worker = start_worker()
   file_details.chmod("/a/deal", 0o200)
