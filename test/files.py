@@ -3,6 +3,7 @@
 import itertools
 import json
 import os
+import time
 from harness import case
 
 OPEN = ["kept.append(open(path))", "kept.append(open(path, 'a'))"]
@@ -62,3 +63,46 @@ def owners_of_files_from_before_the_watch(check):
 def owners_of_new_files(check):
     """A new file that's removed and only open has no name that Stet can read. See NOTES.md."""
     check_owners(check, [*itertools.product(OPEN, KEEP), *itertools.product(MAP, KEEP + REMOVE)], are_new=True)
+
+
+def can_follow_mappings():
+    """That takes CAP_SYS_ADMIN or CAP_CHECKPOINT_RESTORE."""
+    return os.path.exists("/proc/self/map_files/" + os.listdir("/proc/self/map_files")[0])
+
+
+# Each job has a new scratch file, which is given the inode of one that either worker has removed.
+JOBS = """
+import random
+libc.munmap.argtypes = [ctypes.c_void_p, ctypes.c_size_t]
+def run_jobs(name, may_map, end):
+    while time.time() < end:
+        is_mapped = may_map and random.random() < 0.7
+        is_open, is_named = not is_mapped or random.random() < 0.5, random.random() < 0.5
+        fd = os.open(name, os.O_RDWR | os.O_CREAT)
+        if not is_named: os.remove(name)
+        if is_mapped: view = libc.mmap(None, ctypes.c_size_t(1), 3, mmap.MAP_SHARED, fd, ctypes.c_long(0))
+        if not is_open: os.close(fd)
+        time.sleep(random.random() / 1000)
+        if is_mapped: libc.munmap(view, 1)
+        if is_open: os.close(fd)
+        if is_named: os.remove(name)
+        time.sleep(random.random() / 1000)
+"""
+
+
+@case
+def two_workers_scratch_files_are_never_taken_for_one(check):
+    check.one.run("deal = open('acme/deal')")
+    check.two.run("bid = open('globex/bid')")
+    check.start("--every", "0s")
+    for worker, name in [(check.one, "one"), (check.two, "two")]:
+        worker.run(f"exec({JOBS!r})")
+        worker.run(f"threading.Thread(target=run_jobs, args=['{name}', {can_follow_mappings()}, time.time() + 3]).start()")
+    time.sleep(3)
+    result = check.finish()
+
+    written = [
+        {file for look in recorded("look") if look["process"] == process for file in look["holds"]["writes"]}
+        for process in [0, 1]]
+    assert all(written) and not written[0] & written[1], f"{len(written[0] & written[1])} files were taken for another"
+    assert result == (0, [])
