@@ -90,8 +90,9 @@ It can also report too much. A child started just before its parent opens a file
 that is, with no sample between the two, or with both before the watch. A worker that closes and
 reopens the same two files between two looks passes for one that kept them. And a new file passes
 for the removed one whose inode it took, where inotify shows no handle that tells them apart. That's
-so for a file that this user can't read, without root for one that's removed and only mapped, and on
-some file systems, such as FUSE and probably overlayfs before Linux 6.6.
+so for a file that this user can't read, and on some file systems, such as FUSE and probably overlayfs
+before Linux 6.6. It's also so for one that's removed and only mapped, unless the checker has
+CAP_SYS_ADMIN or CAP_CHECKPOINT_RESTORE, which root in a container usually lacks.
 
 ## What the workload can notice
 

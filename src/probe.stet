@@ -112,26 +112,63 @@ fn open_file(thread: Int, number: Str, edit handles: Handles) -> HeldFile? {
 }
 
 fn Reading.add_mapped_files(edit self, thread: Int, edit handles: Handles) {
-  path: Path = "/proc/{thread}/maps"
-  for mapping in procfs.parse_mappings(io.read(path)) else fail io.error(path, :invalid) {
-    file = mapped_file(thread, mapping, edit handles) else continue
-    access = Access { reads: true, writes: mapping.writes }
-    @files.push(HeldFile { file, access, is_mapped: true })
+  var mappings = mappings_of(thread)
+  for _ in 0..max_attempts {
+    var changed = Set<(Int, Int)>()
+    for mapping in mappings {
+      file = mapped_file(thread, mapping, edit handles) catch _ {
+        changed.add((mapping.device, mapping.inode))
+        continue
+      }
+
+      @add_mapped(file else continue, mapping)
+    }
+
+    // Each of those has been let go, or is in another range by now.
+    if changed.is_empty() { return }
+    mappings = mappings_of(thread).filter(mapping => changed.has((mapping.device, mapping.inode)))
+  }
+
+  for mapping in mappings {
+    @add_mapped(listed_file(mapping, edit handles) else continue, mapping)
   }
 }
 
-// Only root may follow a link in map_files, and a path may lead to another file by now, or to none.
-// So this tries both, and then makes do with what the mapping says.
+fn mappings_of(thread: Int) -> List<Mapping> {
+  path: Path = "/proc/{thread}/maps"
+  procfs.parse_mappings(io.read(path)) else fail io.error(path, :invalid)
+}
+
+fn Reading.add_mapped(edit self, file: File, mapping: Mapping) {
+  @files.push(HeldFile {
+    file: File { ..file, path: file.path else mapping.path },
+    access: Access { reads: true, writes: mapping.writes },
+    is_mapped: true,
+  })
+}
+
+// Fails if the range no longer maps that file, whose inode and name may be another's by then.
 fn mapped_file(thread: Int, mapping: Mapping, edit handles: Handles) -> File? {
   link: Path = "/proc/{thread}/map_files/{mapping.range}"
-  var paths: List<Path> = [link.any_links()]
-  if not mapping.is_removed { paths.push(system.any_path(mapping.path)) }
-  for path in paths {
-    file = try (inspect(path, edit handles) catch _ { continue })
-    if file.inode == mapping.inode { return File { ..file, path: file.path else mapping.path } }
-  }
+  file = try (inspect(link.any_links(), edit handles) catch e {
+    if e.reason is :missing | :changed { fail e }
 
-  File { device: mapping.device, inode: mapping.inode, handle: none, path: mapping.path }
+    // Following the link takes a capability, but anyone can see that it's still there.
+    listed = listed_file(mapping, edit handles)
+    if file_details.metadata(link, follow: false) is none { fail io.error(link, :missing) }
+    listed
+  })
+
+  if file.inode != mapping.inode { fail io.error(link, :changed) }
+  file
+}
+
+// A mapping's path may lead to another file, or to none. Then this makes do with what it says.
+fn listed_file(mapping: Mapping, edit handles: Handles) -> File? {
+  unnamed = File { device: mapping.device, inode: mapping.inode, handle: none, path: none }
+  if mapping.is_removed { return unnamed }
+  file = try (inspect(system.any_path(mapping.path), edit handles) catch _ { return unnamed })
+  if file.inode == mapping.inode { file } else { unnamed }
 }
 
 // Returns the file that a path leads to, or none if it's a folder, a pipe, a socket or a device.
