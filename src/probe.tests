@@ -127,3 +127,13 @@ test "a process whose first thread has ended is read through another" {
   for thread in [39, 40] { io.make_folders("/proc/39/task/{thread}") }
   expect reading_of(running_processes()[39]).summary() == [("/a/deal", reads)]
 }
+
+// Linux fails a call with ESRCH, and not ENOENT, if its process is reaped partway through.
+test "a process with threads that's reaped as they're being listed has ended" {
+  _ = start_worker()
+  fake_proc.set_status(40, flags: 4, threads: 2)
+  worker = running_processes()[40]
+  io.remove_tree("/proc/40")
+  Fs.list.answer_next(:failed(:other))
+  expect try_to_read(worker) is none
+}
