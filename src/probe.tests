@@ -137,3 +137,29 @@ test "a process with threads that's reaped as they're being listed has ended" {
   Fs.list.answer_next(:failed(:other))
   expect try_to_read(worker) is none
 }
+
+test "a call that fails in a look is a problem unless the process has gone, and is never fatal" {
+  _ = start_worker()
+  if each(true, false) {
+    fake_proc.start(39)
+    fake_proc.set_status(39, flags: 4, threads: 2)
+    for thread in [39, 40] { io.make_folders("/proc/39/task/{thread}") }
+  }
+
+  running = running_processes()
+  worker = running.get(39) else running[40]
+  has_gone = each(true, false)
+  if has_gone {
+    for pid in running.keys() { io.remove_tree("/proc/{pid}") }
+  }
+
+  reason = each(system.FsError.other, :denied, :too_many)
+  if each(true, false) {
+    Fs.list.answer_next(:failed(reason))
+  } else {
+    FileInfo.stat.answer_next(:failed(reason))
+  }
+
+  problems = try_to_read(worker)?.problems else []
+  expect problems.size == if has_gone { 0 } else { 1 }
+}
