@@ -53,8 +53,13 @@ fn status_of(pid: Int) -> Status? {
 
 // Returns none if the process had already ended, or its pid is another's by now.
 pub fn read_files(process: Status, edit handles: Handles) -> Reading? {
-  thread = if process.is_exiting { try live_thread(process.pid) } else { process.pid }
   var reading = Reading {}
+  thread = try (live_thread(process) catch e {
+    if status_of(process.pid)?.has_ended() != false { return none }
+    reading.add_problem(e)
+    return reading
+  })
+
   reading.add_open_files(thread, edit handles) catch e { reading.add_problem(e) }
   reading.add_mapped_files(thread, edit handles) catch e { reading.add_problem(e) }
 
@@ -69,9 +74,9 @@ pub fn read_files(process: Status, edit handles: Handles) -> Reading? {
 }
 
 // Once its first thread has ended, a process's files only show under its other threads.
-fn live_thread(pid: Int) -> Int? {
-  names = io.list_names("/proc/{pid}/task") catch io.Error { reason: :missing, .. } { return none }
-  for name in names {
+fn live_thread(process: Status) -> Int? {
+  if not process.is_exiting { return process.pid }
+  for name in io.list_names("/proc/{process.pid}/task") {
     thread = name.to_int() else continue
     if status_of(thread)?.is_exiting == false { return thread }
   }
