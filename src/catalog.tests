@@ -70,3 +70,10 @@ test "a client's file is only mapped once its last descriptor is closed" {
   expect catalog.identify([open, mapped]).0.only_mapped.is_empty()
   expect catalog.identify([mapped]).0.only_mapped == [FileId(0)]
 }
+
+test "a memfd stays itself beside a System V segment whose id is its inode" {
+  var catalog = new_catalog()
+  memfd = file(none, inode: 56)
+  segment = file("/SYSV00000000", inode: 56, handle: "2")
+  expect [memfd, segment, memfd, segment].map(seen => catalog.see(seen).0) == [0, 1, 0, 1]
+}
