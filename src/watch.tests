@@ -58,6 +58,23 @@ test "one sample is enough to see two files held at once" {
   expect watch.headlines() == ["pid 40 (worker) held files of acme and globex at once"]
 }
 
+test "shared memory carries a label just to those that map it, though its numbers are another's" {
+  var watch = start_watch()
+  fake_proc.open(40, 3, "/srv/acme/deal")
+  fake_proc.open(41, 3, "/srv/globex/bid")
+  kinds = ["/SYSV0000162e (deleted)", each("/memfd:draft (deleted)", "/dev/zero (deleted)")]
+  var is_shared = false
+  for path in if each(true, false) { kinds } else { [kinds[1], kinds[0]] } {
+    (writes, reads) = (each(true, false), each(true, false))
+    fake_proc.map(40, path, if writes { "rw-s" } else { "r--s" }, 56)
+    if reads { fake_proc.map(41, path, "r--s", 56) }
+    if writes and reads { is_shared = true }
+  }
+
+  watch.sample_after(0s)
+  expect watch.has_label(41, "acme") == is_shared
+}
+
 test "a quiet workload adds nothing to the recording" {
   var watch = start_watch()
   fake_proc.open(40, 3, "/srv/acme/deal")
