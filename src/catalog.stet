@@ -2,7 +2,7 @@
 import ./observations { Client, ClientFile, FileId, Holds }
 import ./policy { Folders }
 import ./probe { File, HeldFile }
-import ./procfs { Handle }
+import ./procfs { FileKey, Handle }
 import ./recording { FileName }
 
 // A file stays a client's once it has been seen in their folder, whatever it's called afterward.
@@ -14,11 +14,7 @@ type Known {
   found_at: Text? = none,  // where it was in a client's folder, before the watch
 }
 
-pub type Catalog {
-  folders: Folders,
-  files: Map<(Int, Int), Known> = Map(),  // by device and inode
-  count: Size = 0,
-}
+pub type Catalog { folders: Folders, files: Map<FileKey, Known> = Map(), count: Size = 0 }
 
 pub fn Catalog.new(take folders: Folders) -> Catalog { Catalog { folders } }
 
@@ -30,11 +26,11 @@ fn is_another_file(known: Known, file: File) -> Bool {
 // Notes a file that's in a client's folder, so that it's recognized under another name or none.
 pub fn Catalog.index(edit self, file: File) {
   @learn(file)
-  @files[(file.device, file.inode)].found_at = file.path
+  @files[file.key()].found_at = file.path
 }
 
 fn Catalog.learn(edit self, file: File) {
-  edit known = @files.get_or_insert((file.device, file.inode), Known { handle: file.handle })
+  edit known = @files.get_or_insert(file.key(), Known { handle: file.handle })
   if is_another_file(known, file) { known = Known { handle: file.handle } }
   known.handle = known.handle else file.handle
   if file.path is some(path) and @folders.owner(path) is some(client) {
@@ -48,7 +44,7 @@ pub fn Catalog.identify(edit self, files: [HeldFile]) -> (Holds, List<FileName>)
   for held in files {
     file = held.file
     @learn(file)
-    edit known = @files[(file.device, file.inode)]
+    edit known = @files[file.key()]
     is_new = known.id is none
     id = known.id else FileId(@count)
     if is_new { @count += 1 }

@@ -6,11 +6,13 @@ import io
 import system
 import unix { Metadata }
 import ./handles { Handles }
-import ./procfs { Access, Handle, Mapping, Status }
+import ./procfs { Access, FileKey, Handle, Mapping, Status }
 
 // A regular file, at one moment. Linux gives a removed file's inode to the next new one, and only
 // `handle` tells them apart.
 pub data File { device: Int, inode: Int, handle: Handle?, path: Text? }
+
+pub fn File.key(self) -> FileKey { procfs.file_key(@device, @inode, @path) }
 
 pub data HeldFile { file: File, access: Access, is_mapped: Bool = false }
 
@@ -119,10 +121,10 @@ fn open_file(thread: Int, number: Str, edit handles: Handles) -> HeldFile? {
 fn Reading.add_mapped_files(edit self, thread: Int, edit handles: Handles) {
   var mappings = mappings_of(thread)
   for _ in 0..max_attempts {
-    var changed = Set<(Int, Int)>()
+    var changed = Set<FileKey>()
     for mapping in mappings {
       file = mapped_file(thread, mapping, edit handles) catch _ {
-        changed.add((mapping.device, mapping.inode))
+        changed.add(mapping.key())
         continue
       }
 
@@ -131,7 +133,7 @@ fn Reading.add_mapped_files(edit self, thread: Int, edit handles: Handles) {
 
     // Each of those has been let go, or is in another range by now.
     if changed.is_empty() { return }
-    mappings = mappings_of(thread).filter(mapping => changed.has((mapping.device, mapping.inode)))
+    mappings = mappings_of(thread).filter(mapping => changed.has(mapping.key()))
   }
 
   for mapping in mappings {

@@ -96,6 +96,16 @@ fn column(columns: [[u8]], name: Str) -> Text? {
   columns.filter_map(word => word.strip_prefix(name)).first()?.utf8_lossy()
 }
 
+// No two files that exist at once have the same key. A System V segment has its id for an inode, on
+// the device where memfds have inodes of their own.
+pub data FileKey { device: Int, inode: Int, is_segment: Bool }
+
+pub fn file_key(device: Int, inode: Int, path: Str?) -> FileKey {
+  is_segment =
+    path?.strip_prefix("/SYSV") is some(key) and key.size == 8 and key.parse_digits(16) is not none
+  FileKey { device, inode, is_segment }
+}
+
 // From a line of /proc/PID/maps.
 pub data Mapping {
   range: Text,   // its name in /proc/PID/map_files
@@ -106,15 +116,17 @@ pub data Mapping {
   is_removed: Bool = false,
 }
 
+pub fn Mapping.key(self) -> FileKey { file_key(@device, @inode, @path) }
+
 // Returns one mapping for each file that's mapped, which writes if any of that file's do.
 pub fn parse_mappings(text: [u8]) -> List<Mapping>? {
-  var files = Map<(Int, Int), Mapping>()
+  var files = Map<FileKey, Mapping>()
   for line in text.split('\n') {
     // Only a path has a slash, and the rest are the heap, stacks and the like.
     slash = line.find('/') else continue
     if line[..slash].ends_with(" ") and line[..slash].words().count() == 5 {
       mapping = try parse_mapping(line[..slash], line[slash..])
-      edit first = files.get_or_insert((mapping.device, mapping.inode), mapping)
+      edit first = files.get_or_insert(mapping.key(), mapping)
       if mapping.writes { first.writes = true }
     }
   }
