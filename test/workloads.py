@@ -64,6 +64,17 @@ def scratch_file_renamed_on_the_way(check):
 
 
 @case
+def scratch_file_given_its_old_name_back(check):
+    start_apart(check)
+    check.step(check.one, "out = open('scratch', 'w')")
+    check.step(check.one, "os.rename('scratch', 'busy')")
+    check.step(check.one, "out.close(); os.rename('busy', 'scratch')")
+    check.step(check.two, "draft = open('scratch')")
+    assert check.finish() == CARRIED
+    assert "TWO could read scratch" in check.report
+
+
+@case
 def scratch_file_mapped_and_removed(check):
     start_apart(check)
     check.two.run("map_only('scratch')")
