@@ -6,6 +6,7 @@ import system { FakeDisk }
 import tasks
 import unix { FakeProcess }
 import ./fake_proc { make_file, read_write }
+import ./observations { FileId }
 import ./report
 import ./setup
 
@@ -84,6 +85,37 @@ test "a quiet workload adds nothing to the recording" {
   recorded = watch.recorder.transcript.unwritten
   for _ in 0..5 { watch.sample_after(10ms) }
   expect watch.recorder.transcript.unwritten == recorded and watch.evidence().gaps.size == 1
+}
+
+type Slot = free | busy | done
+type Moves = List<(Slot, Bool, Bool)> where it.size <= 12
+
+test "a file that's held goes by the name that it has, however it was renamed" (moves: Moves) {
+  var watch = start_watch(), name = "/srv/scratch"
+  for (slot, first_holds, second_holds) in moves {
+    io.rename(system.any_path(name), "/srv/{slot.name}")
+    name = "/srv/{slot.name}"
+    for (pid, holds) in [(40, first_holds), (41, second_holds)] {
+      fake_proc.close(pid, 3)
+      if holds { fake_proc.open(pid, 3, name) }
+    }
+
+    watch.sample_after(10ms)
+    if first_holds or second_holds {
+      expect watch.evidence().name(:file(FileId(0)), watch.recorder.transcript.lines) == name
+    }
+  }
+}
+
+test "a file that's held by two of its names doesn't keep adding to the recording" {
+  var watch = start_watch()
+  file_details.make_hard_link("/srv/scratch", "/srv/link")
+  fake_proc.open(40, 3, "/srv/scratch")
+  fake_proc.open(each(40, 41), 4, "/srv/link")
+  for _ in 0..2 { watch.sample_after(10ms) }
+  lines = watch.recorder.transcript.lines
+  for _ in 0..5 { watch.sample_after(10ms) }
+  expect watch.recorder.transcript.lines == lines
 }
 
 test "a client's folder or file that can't be read is a problem" {
