@@ -59,6 +59,7 @@
 - A file that's in a client's folder when the watch starts, or is seen there later, stays that
   client's under any name. So one that's hard-linked into two clients' folders is both of theirs.
 - A file is unnamed if its name leads to another file, or to none, from where the checker runs.
+- A file that's held by several of its names goes by the one that was last recorded.
 - A symbolic link in a client's folder doesn't make its target theirs.
 - Conflicts go both ways, and aren't transitive. A policy is refused if it lists none, or if one
   client's folder is inside another's.

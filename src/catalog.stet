@@ -1,5 +1,5 @@
 // Numbers the files that are seen, and remembers whose they are.
-import ./observations { Client, ClientFile, FileId, Holds }
+import ./observations { Client, ClientFile, FileId, Holds, ProcessId }
 import ./policy { Folders }
 import ./probe { File, HeldFile }
 import ./procfs { FileKey, Handle }
@@ -9,12 +9,19 @@ import ./recording { FileName }
 type Known {
   handle: Handle?,
   owners: List<Client> = [],
-  id: FileId? = none,      // none until a process holds it
-  paths: List<Text> = [],  // the names that the recording has for it
-  found_at: Text? = none,  // where it was in a client's folder, before the watch
+  id: FileId? = none,  // none until a process holds it
+  name: Text? = none,  // its latest in the recording, or else where it was before the watch
 }
 
-pub type Catalog { folders: Folders, files: Map<FileKey, Known> = Map(), count: Size = 0 }
+pub type Catalog {
+  folders: Folders,
+  files: Map<FileKey, Known> = Map(),
+  count: Size = 0,
+  // The changes of name that each process has caused, while it still holds the files by those
+  // names. It doesn't cause them again, or two hard links would take turns in the recording for
+  // ever.
+  renames: Map<ProcessId, Set<(FileId, Text)>> = Map(),
+}
 
 pub fn Catalog.new(take folders: Folders) -> Catalog { Catalog { folders } }
 
@@ -26,7 +33,7 @@ fn is_another_file(known: Known, file: File) -> Bool {
 // Notes a file that's in a client's folder, so that it's recognized under another name or none.
 pub fn Catalog.index(edit self, file: File) {
   @learn(file)
-  @files[file.key()].found_at = file.path
+  @files[file.key()].name = file.path
 }
 
 fn Catalog.learn(edit self, file: File) {
@@ -39,7 +46,13 @@ fn Catalog.learn(edit self, file: File) {
 }
 
 // Returns the holds in a fixed order, and the names that the recording needs before it has them.
-pub fn Catalog.identify(edit self, files: [HeldFile]) -> (Holds, List<FileName>) {
+pub fn Catalog.identify(
+  edit self,
+  process: ProcessId,
+  files: [HeldFile],
+) -> (Holds, List<FileName>) {
+  earlier_renames = @renames.swap_remove(process) else Set()
+  var renames = Set<(FileId, Text)>()
   var holds = Holds {}, names = List<FileName>(), open = Set<FileId>()
   for held in files {
     file = held.file
@@ -50,11 +63,16 @@ pub fn Catalog.identify(edit self, files: [HeldFile]) -> (Holds, List<FileName>)
     if is_new { @count += 1 }
     known.id = id
 
-    path = file.path else known.found_at
-    has_new_path = path is some(text) and not known.paths.has(text)
-    if path is some(text) { known.paths.push_unique(text) }
-    if is_new or has_new_path {
-      names.push(FileName { file: id, path, device: file.device, inode: file.inode })
+    var is_renamed = false
+    if file.path is some(path) {
+      is_repeat = earlier_renames.has((id, path)) or renames.has((id, path))
+      is_renamed = known.name != path and not is_repeat
+      if is_repeat or (is_renamed and not is_new) { renames.add((id, path)) }
+      if is_renamed { known.name = path }
+    }
+
+    if is_new or is_renamed {
+      names.push(FileName { file: id, path: known.name, device: file.device, inode: file.inode })
     }
 
     if not held.is_mapped { open.add(id) }
@@ -63,6 +81,7 @@ pub fn Catalog.identify(edit self, files: [HeldFile]) -> (Holds, List<FileName>)
     for client in known.owners { holds.client_files.push(ClientFile { file: id, client }) }
   }
 
+  if not renames.is_empty() { @renames[process] = renames }
   holds.only_mapped = holds.client_files.map(held => held.file).filter(id => not open.has(id))
   (in_order(holds), names)
 }

@@ -1,5 +1,7 @@
 import ./procfs { Access }
 
+const worker = ProcessId(0)
+
 fn new_catalog() -> Catalog {
   clients: Map<Client, List<Text>> = Map.of_pairs([("acme", ["/a"]), ("globex", ["/g"])])
   Catalog.new(Folders.new(clients))
@@ -15,7 +17,7 @@ fn held(file: File, writes: Bool = false) -> HeldFile {
 
 // Returns a file's number, its owners, and any name that has to be recorded for it.
 fn Catalog.see(edit self, file: File) -> (Int, List<Client>, List<Text>) {
-  (holds, names) = @identify([held(file)])
+  (holds, names) = @identify(worker, [held(file)])
   (
     Int(holds.reads[0]),
     holds.client_files.map(each_file => each_file.client),
@@ -27,7 +29,7 @@ test "a client's file stays theirs when it's moved or removed" {
   var catalog = new_catalog()
   expect catalog.see(file("/tmp/draft")) == (0, [], ["/tmp/draft"])
   expect catalog.see(file("/a/deal")) == (0, ["acme"], ["/a/deal"])
-  expect catalog.see(file("/tmp/draft")) == (0, ["acme"], [])
+  expect catalog.see(file("/tmp/draft")) == (0, ["acme"], ["/tmp/draft"])
   expect catalog.see(file(none)) == (0, ["acme"], [])
 }
 
@@ -60,15 +62,15 @@ test "the same files give the same holds, however many times and in whatever ord
   var catalog = new_catalog()
   deal = held(file("/a/deal"))
   bid = held(file("/g/bid", inode: 2), writes: true)
-  expect catalog.identify([deal, bid]).0 == catalog.identify([bid, deal, bid]).0
+  expect catalog.identify(worker, [deal, bid]).0 == catalog.identify(worker, [bid, deal, bid]).0
 }
 
 test "a client's file is only mapped once its last descriptor is closed" {
   var catalog = new_catalog()
   open = held(file("/a/deal"))
   mapped = HeldFile { ..open, is_mapped: true }
-  expect catalog.identify([open, mapped]).0.only_mapped.is_empty()
-  expect catalog.identify([mapped]).0.only_mapped == [FileId(0)]
+  expect catalog.identify(worker, [open, mapped]).0.only_mapped.is_empty()
+  expect catalog.identify(worker, [mapped]).0.only_mapped == [FileId(0)]
 }
 
 test "a memfd stays itself beside a System V segment whose id is its inode" {

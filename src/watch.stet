@@ -115,7 +115,7 @@ fn Watch.look_at(edit self, member: Member) -> ignorable Bool {
     }
   }
 
-  (holds, names) = @catalog.identify(reading.files)
+  (holds, names) = @catalog.identify(member.id, reading.files)
   for name in names { @recorder.add_note(:file(name)) }
 
   look = Look { at, process: member.id, holds }
