@@ -254,6 +254,25 @@ test "a descendant has its ancestor's label or the check has a gap, whoever has 
   expect watch.evidence().gaps.size == if has_label and is_orphan { 1 } else { 0 }
 }
 
+test "a child that ended before its unseen parent leaves no gap, unless it left a child itself" {
+  var watch = start_watch()
+  fake_proc.open(40, 3, "/srv/acme/deal")
+  watch.sample_after(1s)
+  has_child = each(true, false)
+  if has_child {
+    fake_proc.start(51, parent: 50, started: this_tick(), session: 40)
+  }
+
+  // Pid 50 is read first, and has gone by the time that its parent, 9, would be.
+  fake_proc.start(50, parent: 9, started: this_tick(), session: 40)
+  Fs.read.answer_next(:ok(io.read("/proc/50/stat")))
+  Fs.list.answer_next(:ok(["50", "9"]))
+  io.remove_tree("/proc/50")
+  watch.sample_after(0s)
+  expect watch.family.members.has(50)
+    and watch.evidence().gaps.size == if has_child { 1 } else { 0 }
+}
+
 // The rest checks inheritance against what really happened in a generated workload, of which the
 // watch only gets samples. No file is closed, so only the order of events can go unseen.
 
