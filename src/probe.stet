@@ -53,6 +53,8 @@ fn status_of(pid: Int) -> Status? {
   procfs.parse_status(text) else fail io.error(path, :invalid)
 }
 
+pub fn has_gone(process: Status) -> Bool { status_of(process.pid)?.started != process.started }
+
 // Returns none if the process had already ended, or its pid is another's by now.
 pub fn read_files(process: Status, edit handles: Handles) -> Reading? {
   var reading = Reading {}

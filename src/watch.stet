@@ -122,6 +122,19 @@ fn Watch.look_at(edit self, member: Member) -> ignorable Bool {
   @recorder.add_look(look, if reading.problems.is_empty() { began } else { none })
 }
 
+// One that has already gone will show no files, and may just have been listed before a parent that
+// was waiting for it. Its children count in its place.
+fn orphans_in(changes: [Change]) -> List<Member> {
+  var orphans = List<Member>(), gone = Set<ProcessId>()
+  for change in changes {
+    :joined(member, parent) = change else continue
+    if parent is some(elder) and not gone.has(elder) { continue }
+    if probe.has_gone(member.status) { gone.add(member.id) } else { orphans.push(member) }
+  }
+
+  orphans
+}
+
 // An orphan may descend from any process that joined before it, and so may have had their labels.
 fn Watch.record_lost_parent(edit self, orphan: Member) {
   labeled = @evidence().tracker.labels.steps
@@ -136,6 +149,7 @@ fn Watch.sample(edit self) -> Bool {
   listed = @now()
   changes = @family.update(running)
   for change in changes { @record_change(change, listed) }
+  orphans = orphans_in(changes)
 
   living = @family.members.values().filter(member => not member.status.has_ended())
   for member in living {
@@ -144,9 +158,7 @@ fn Watch.sample(edit self) -> Bool {
   }
 
   // This comes after the looks, which may be the first to show an ancestor's label.
-  for change in changes {
-    if change is :joined(orphan, none) { @record_lost_parent(orphan) }
-  }
+  for orphan in orphans { @record_lost_parent(orphan) }
 
   @samples += 1
   not living.is_empty()

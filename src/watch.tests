@@ -259,12 +259,11 @@ test "a child that ended before its unseen parent leaves no gap, unless it left 
   fake_proc.open(40, 3, "/srv/acme/deal")
   watch.sample_after(1s)
   has_child = each(true, false)
-  if has_child {
-    fake_proc.start(51, parent: 50, started: this_tick(), session: 40)
-  }
+  tick = this_tick()
+  if has_child { fake_proc.start(51, parent: 50, started: tick, session: 40) }
 
   // Pid 50 is read first, and has gone by the time that its parent, 9, would be.
-  fake_proc.start(50, parent: 9, started: this_tick(), session: 40)
+  fake_proc.start(50, parent: 9, started: tick, session: 40)
   Fs.read.answer_next(:ok(io.read("/proc/50/stat")))
   Fs.list.answer_next(:ok(["50", "9"]))
   io.remove_tree("/proc/50")
