@@ -1,6 +1,7 @@
 import random
+import ./procfs { Ticks }
 
-fn status(pid: Int, parent: Int, started: Size, session: Int = 1, command: Str = "a") -> Status {
+fn status(pid: Int, parent: Int, started: Ticks, session: Int = 1, command: Str = "a") -> Status {
   Status { pid, command, parent, session, started, is_exiting: false, threads: 1 }
 }
 
@@ -88,7 +89,7 @@ type Machine {
   ]),
   members_sessions: Set<Int> = Set.of([10]),  // the pids of members, while anything has them
   taken: Set<Int> = Set.of([1, 10]),          // no pid is freed and reused between two samples
-  tick: Size = 100,
+  tick: Ticks = 100,
 }
 
 fn Machine.act(edit self) {

@@ -2,13 +2,16 @@
 // isn't in that form.
 import system
 
+// Since boot. Linux keeps this time as 64 bits of nanoseconds.
+pub type Ticks = Int where 0 <= it <= 1_844_674_407_370
+
 // From /proc/PID/stat.
 pub data Status {
   pid: Int,
   command: Text,
   parent: Int,
   session: Int,
-  started: Size,     // in ticks since boot. With the pid, this names one process
+  started: Ticks,    // with the pid, this names one process
   is_exiting: Bool,  // its first thread has ended, or is ending
   threads: Int,
 }
@@ -33,7 +36,7 @@ pub fn parse_status(text: [u8]) -> Status? {
     command: command.utf8_lossy(),
     parent: try fields[4 - 3].to_int(),
     session: try fields[6 - 3].to_int(),
-    started: try Size.of(try fields[22 - 3].to_int()),
+    started: try Ticks.of(try fields[22 - 3].to_int()),
     is_exiting: ((try fields[9 - 3].to_int()) & exiting_flag) != 0,
     threads: try fields[20 - 3].to_int(),
   }

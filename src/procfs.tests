@@ -93,6 +93,7 @@ test "only a shared, writable mapping writes its file" {
 
 test "other text is refused" {
   expect parse_status(each("", "42 (a) S 7", "x")) is none
+  expect parse_status(stat_line("a", 0, 1).replace("23596", "1181181181181181")) is none
   expect parse_descriptor(each("", "flags:\t9\n")) is none
   expect parse_mappings("1-2 r--p 0 fe 24 /a\n") is none
 }
