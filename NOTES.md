@@ -13,12 +13,23 @@
   give 0 or 1, with some false findings. Orphans that it can't recognize (README.md lists them) still
   pass unnoticed. Seeing those needs the kernel's own record of forks, or a checker that starts the
   workload itself.
+- Should a check pass however few samples it took? Today it does, and only says how many. With
+  `--for 0s`, a scratch file that's held throughout by both clients' workers is missed if the reader is
+  looked at first. So is all that happens while the checker is stalled. It could be inconclusive when
+  the last sample moved a label, or when two samples are too far apart, given a limit for that.
+- Should pipes, sockets, threads with descriptors of their own, or a worker that `hidepid` hides
+  partway make a check inconclusive? Today they're unseen, and it passes. Counting pipes would join
+  all the workers of most pools.
+- Is "at once" too strong for a worker that switches between the same two files thousands of times a
+  second? Two looks in a row can each catch both, though it never had them together. The exit code is
+  the same as for "in turn". Telling for certain would mean pausing it, against rule 7.
 - Does it have to run on overlayfs before Linux 6.6, as in Docker on an older host? Opening a file
   kills a worker that has a lease on it, so files are told apart by inotify's handles, and not by
   their times of birth. Those kernels should show no useful handle there (this wasn't tried), so a
   new scratch file that's given a removed one's inode would get its labels. That errs toward
   reporting. A time of birth can be read without opening the file, but only from trusted C, which the
-  program's limits and proofs wouldn't cover.
+  program's limits and proofs wouldn't cover. That wouldn't help with scratch files that are removed and
+  only mapped: without the capability that README.md names, those get false findings on any kernel.
 
 ## Rules that must always hold
 1. Every place where conflicting clients' labels met in the samples is reported, and no other.

@@ -84,7 +84,9 @@ cites the line on which the label was passed on, which is later than the child's
   daemon does, is still missed. One that a watched process adopts, as a container's init does, passes
   for that process's child, and gets only its labels.
 - Processes that `hidepid` hides.
-- That a file was a client's, if it was made during the watch and left their folder before it was seen.
+- That a file is a client's, if it was made during the watch and never seen by a name in their folder:
+  one that's opened and removed at once, or opened after it's moved or linked elsewhere. So make a
+  test's files before the watch starts.
 
 It can also report too much. A child started just before its parent opens a file may be reported:
 that is, with no sample between the two, or with both before the watch. A worker that closes and
@@ -125,8 +127,9 @@ These are proved, for any observations:
   with no break, and ends at its place. Every step cites a recorded observation that has its time and
   shows it. That goes for a worker's own files too, and for the second look of an "at once".
 - The verdict is an exposure exactly when there's a finding. It's clean exactly when there's none,
-  the recording has an end and no gap, and its looks show a file of each client of some conflict. A
-  command that reports exits with 0 just then.
+  the recording has an end and no gap, and its looks show a file of each client of some conflict.
+  One conflict is enough: clients that were never seen are only listed in the report. A command that
+  reports exits with 0 just when the verdict is clean.
 - Whatever a look, or the listing of the clients' folders, reports as unreadable leaves a gap.
 
 The compiler checks that the program signals no process, and that it opens a file only to read a
@@ -137,13 +140,13 @@ The proofs start from the observations and end at the findings and the verdict. 
 tested:
 
 - Reading /proc, noticing what couldn't be read, and telling files and their owners apart.
-- Following descendants, and timing their starts and each look.
+- Following descendants, noticing orphans, and timing their starts and each look.
 - That the choice of what a child inherits knows of every label that the findings do. It keeps its
   own account of them, which is only proved to have no others.
 - That the only files that are read whole are the policy and the kernel's own in /proc, and that a
   worker isn't woken and keeps its leases.
 - Writing the recording out and reading it back, and the report's words.
 
-The tests compare the findings with a slow model on generated workloads, compare what children
-inherit with what really happened in others, and run the built program on real processes, up to 200
-workers and 10,000 open files.
+The tests compare the findings with a slow model on generated workloads, compare who's watched and
+what children inherit with what really happened in others, and run the built program on real
+processes, up to 200 workers and 10,000 open files.
