@@ -1,49 +1,13 @@
 #!/usr/bin/env python3
 """Shell workers that start a converter just after they open a client's file, or well before."""
-import json
 import re
-import subprocess
-import tempfile
-from concurrent.futures import ThreadPoolExecutor
-from pathlib import Path
-from harness import PROGRAM
+from harness import ShellRun, side_by_side
 
 READER = "sleep 1 3<globex/bid.docx 4<scratch & wait"
 CARRIED = "material of acme and globex could have been carried to"
 
 
-class Run:
-    """Watches a script to its end, and checks that the recording gives the same report."""
-
-    def __init__(self, script, *options):
-        with tempfile.TemporaryDirectory(dir=".") as name:
-            folder = Path(name).resolve()
-            for file in ["acme/deal.docx", "globex/bid.docx"]:
-                (folder / file).parent.mkdir()
-                (folder / file).touch()
-            clients = {"acme": ["acme"], "globex": ["globex"]}
-            (folder / "policy.json").write_text(json.dumps({"clients": clients, "conflicts": [["acme", "globex"]]}))
-
-            # The script waits for the watch to begin, however slow the machine is.
-            workload = subprocess.Popen(
-                ["sh", "-c", f"read go; {script}"], cwd=folder,
-                stdin=subprocess.PIPE, stdout=subprocess.DEVNULL, stderr=subprocess.DEVNULL)
-            checker = subprocess.Popen(
-                [PROGRAM, "watch", "policy.json", "--for", "1m", f"--pid={workload.pid}", *options],
-                cwd=folder, text=True, stdout=open(folder / "run", "w"), stderr=subprocess.PIPE)
-            assert (line := checker.stderr.readline()) == "one-client: watching\n", line
-            workload.communicate(b"\n")
-            report = checker.stderr.read()
-            self.code = checker.wait()
-
-            again = subprocess.run([PROGRAM, "report", "run"], cwd=folder, text=True, capture_output=True)
-            assert (again.returncode, again.stdout) == (self.code, report)
-            self.entries = [json.loads(line) for line in open(folder / "run")]
-
-        self.report = report.replace(f"{folder}/", "")
-        self.headlines = re.findall(r"^Possible exposure \d+: (.*)", self.report, re.MULTILINE)
-        self.last_pid = [entry["pid"] for entry in self.entries if entry["type"] == "process"][-1]
-
+class Run(ShellRun):
     def acme_chain(self):
         """Checks the one finding at the last sleep, and returns its acme steps without their pids."""
         assert self.code == 1 and len(self.headlines) == 1, self.report
@@ -92,14 +56,12 @@ def converter_opens_the_other_clients_file():
     assert run.code == 1 and len(run.headlines) == 1 and f"pid {run.last_pid} " in run.headlines[0], run.report
 
 
-with ThreadPoolExecutor(4) as pool:
-    for result in [pool.submit(test) for test in [
-        started_at_once,
-        started_at_once_between_slow_samples,
-        started_well_after_the_open,
-        started_well_before_the_open,
-        grandchild,
-        each_client_has_its_own,
-        converter_opens_the_other_clients_file,
-    ]]:
-        result.result()
+side_by_side(
+    started_at_once,
+    started_at_once_between_slow_samples,
+    started_well_after_the_open,
+    started_well_before_the_open,
+    grandchild,
+    each_client_has_its_own,
+    converter_opens_the_other_clients_file,
+)

@@ -9,6 +9,8 @@ import subprocess
 import sys
 import tempfile
 import time
+from concurrent.futures import ThreadPoolExecutor
+from pathlib import Path
 
 PROGRAM = os.environ["PROGRAM"]
 
@@ -138,3 +140,55 @@ def case(test):
     print(test.__name__, flush=True)
     with Check() as check:
         test(check)
+
+
+class ShellRun:
+    """Watches a script in README.md's folders, and checks that the recording gives the same report.
+
+    The script waits for the watch to begin, however slow the machine is, unless it has a head start.
+    `meanwhile` is called with the checker's process once both are running.
+    """
+
+    def __init__(self, script, *options, files=(), head_start=0, meanwhile=lambda checker: None):
+        with tempfile.TemporaryDirectory(dir=".") as name:
+            folder = Path(name).resolve()
+            for file in ["acme/deal.docx", "globex/bid.docx", *files]:
+                (folder / file).parent.mkdir(exist_ok=True)
+                (folder / file).touch()
+            clients = {"acme": ["acme"], "globex": ["globex"]}
+            (folder / "policy.json").write_text(json.dumps({"clients": clients, "conflicts": [["acme", "globex"]]}))
+
+            workload = subprocess.Popen(
+                ["sh", "-c", f"read go; {script}"], cwd=folder, process_group=0,
+                stdin=subprocess.PIPE, stdout=subprocess.DEVNULL, stderr=subprocess.DEVNULL)
+            try:
+                if head_start:
+                    workload.stdin.close()
+                    time.sleep(head_start)
+                limit = [] if "--for" in options else ["--for", "1m"]
+                checker = subprocess.Popen(
+                    [PROGRAM, "watch", "policy.json", *limit, f"--pid={workload.pid}", *options],
+                    cwd=folder, text=True, stdout=open(folder / "run", "w"), stderr=subprocess.PIPE)
+                assert (line := checker.stderr.readline()) == "one-client: watching\n", line
+                workload.stdin.close()
+                meanwhile(checker)
+                report = checker.stderr.read()
+                self.code = checker.wait()
+            finally:
+                os.killpg(workload.pid, signal.SIGKILL)
+                workload.wait()
+
+            again = subprocess.run([PROGRAM, "report", "run"], cwd=folder, text=True, capture_output=True)
+            assert (again.returncode, again.stdout) == (self.code, report)
+            self.entries = [json.loads(line) for line in open(folder / "run")]
+
+        self.report = report.replace(f"{folder}/", "")
+        self.headlines = re.findall(r"^Possible exposure \d+: (.*)", self.report, re.MULTILINE)
+        self.gaps = re.findall(r"^Not seen: \S+  line \d+  (.*)", self.report, re.MULTILINE)
+        self.last_pid = [entry["pid"] for entry in self.entries if entry["type"] == "process"][-1]
+
+
+def side_by_side(*tests):
+    with ThreadPoolExecutor(4) as pool:
+        for result in [pool.submit(test) for test in tests]:
+            result.result()
