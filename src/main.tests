@@ -1,4 +1,5 @@
 // These tests run the real main on a simulated machine.
+import sim
 import server/scenarios { CommandResult, run_command, start_command, write_file }
 
 const routes: [u8] = embed "../testdata/routes.jsonl"
@@ -119,13 +120,17 @@ test "a damaged recording is refused or reported on, and never panics" (position
 
 const good_policy = `{"clients": {"a": ["a"], "b": ["b"]}, "conflicts": [["a", "b"]]}`
 
+fn worker_status(flags: Int = 0) -> Text {
+  "40 (worker) S 1 1 1 0 -1 {flags} 0 0 0 0 0 0 0 0 20 0 1 0 0 0 0\n"
+}
+
 // Sets up a policy with its two folders, and an idle process whose pid is 40.
 fn with_workload(scene: fn()) {
   files = [
     ("policy", good_policy),
     ("a/deal", ""),
     ("b/bid", ""),
-    ("/proc/40/stat", "40 (worker) S 1 1 1 0 -1 0 0 0 0 0 0 0 0 0 20 0 1 0 0 0 0\n"),
+    ("/proc/40/stat", worker_status()),
     ("/proc/40/fd/0/folder", ""),
     ("/proc/40/maps", ""),
   ]
@@ -141,6 +146,34 @@ test "a watch samples for as long as it's told, and its recording gives the same
     reported = run_command("report run")
     expect reported.exit_code == 3 and reported.stdout.contains("in 11 samples")
     expect watched.exit_code == 3 and watched.stderr == "one-client: watching\n{reported.stdout}"
+  })
+}
+
+// In tenths of a second.
+type Tenths = Int where 0 <= it <= 40
+
+test "a stall leaves one gap, whenever it comes and however the watch ends" (
+  every_tenths: Tenths,
+  stall_tenths: Tenths,
+  after_tenths: Tenths,
+) with scenarios {
+  interval = (every_tenths + 1) * 100ms
+  stall = stall_tenths * 100ms
+  start = after_tenths * 100ms + 50ms
+  ending = each("limit", "signal", "workload", "later")
+  with_workload(() => {
+    sim.set_max_delay(0ms)  // Each sample has to begin when it's due.
+    limit = if ending == "limit" { start + 10ms } else { start + stall + 2 * interval }
+    watcher = start_command("watch policy --pid 40 --every {interval} --for {limit}")
+    scenarios.wait(start)
+    scenarios.main_host().pause(stall)
+    if ending == "signal" { watcher.signal(:int) }
+    if ending == "workload" { write_file("/proc/40/stat", worker_status(flags: 4)) }
+    expect watcher.wait_for_exit(1m) == 3
+
+    since_sample = start.ms() % interval.ms() * 1ms
+    is_late = since_sample + stall > interval + 1s
+    expect watcher.stderr().count("Not seen") == if is_late { 1 } else { 0 }
   })
 }
 

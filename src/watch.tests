@@ -2,7 +2,8 @@ import file_details
 import io
 import random
 import sim
-import system { FakeDisk }
+import sockets { FakeSignals }
+import system { FakeDisk, FakeStdout }
 import tasks
 import unix { FakeProcess }
 import ./fake_proc { make_file, read_write }
@@ -11,6 +12,7 @@ import ./report
 import ./setup
 
 with Fs, Disk, FileInfo, FileControl = FakeDisk.new(), Process = FakeProcess.new()
+with Signals = FakeSignals.new(), Stdout = FakeStdout {}
 
 const client_files: List<(Text, Text)> = [("acme", "/srv/acme/deal"), ("globex", "/srv/globex/bid")]
 const scratch_files: List<Text> = ["/srv/scratch", "/srv/draft"]
@@ -270,6 +272,24 @@ test "a child that ended before its unseen parent leaves no gap, unless it left 
   watch.sample_after(0s)
   expect watch.family.members.has(50)
     and watch.evidence().gaps.size == if has_child { 1 } else { 0 }
+}
+
+fn Watch.run_for(edit self, limit: Duration, interval: Duration = 10ms) {
+  sockets.receive_signals([:int], signals => @run(interval, limit, signals))
+}
+
+test "a stall leaves a gap wherever it falls in a watch of one sample" {
+  var rehearsal = start_watch()
+  before = Process.read_clock.calls.size
+  rehearsal.run_for(0s)
+  readings = Process.read_clock.calls.size - before
+
+  var watch = watch_pids([40, 41])
+  now = Process.read_clock(:since_boot)
+  for _ in 0..each(0..readings) { Process.read_clock.answer_next(now) }
+  Process.time_asleep += 2s
+  watch.run_for(0s)
+  expect watch.evidence().gaps.size == 1
 }
 
 // The rest checks inheritance against what really happened in a generated workload, of which the
