@@ -15,8 +15,7 @@
   workload itself.
 - Should a check pass however few samples it took? Today it does, and only says how many. With
   `--for 0s`, a scratch file that's held throughout by both clients' workers is missed if the reader is
-  looked at first. So is all that happens while the checker is stalled. It could be inconclusive when
-  the last sample moved a label, or when two samples are too far apart, given a limit for that.
+  looked at first. It could be inconclusive when the last sample moved a label.
 - Should pipes, sockets, threads with descriptors of their own, or a worker that `hidepid` hides
   partway make a check inconclusive? Today they're unseen, and it passes. Counting pipes would join
   all the workers of most pools.
@@ -45,6 +44,7 @@
 7. The checker changes no file, opens none of the workload's, and never pauses or signals it.
 8. A check never passes because it couldn't tell whether a worker got a label before or after
    starting a child.
+9. A check never passes because the watch stalled.
 
 ## Other rules
 - Holding two clients' files in turn fails the check, since a reused worker keeps its memory.

@@ -44,6 +44,10 @@ SIGINT or SIGTERM. It writes the recording to standard output, and says `one-cli
 standard error after its first sample, so that a test can wait for that. At the end it prints the
 report there. Run it as the workload's user or as root, in the workload's container if it has one.
 
+If two samples in a row begin more than `--every` plus one second apart, the watch has stalled, and the
+check can't pass. That goes for the time before the first sample and after the start of the last too.
+So give a longer `--every` for a workload that takes over a second to sample.
+
 `report` prints the same report from a recording, whose lines are the ones that findings cite. Each
 line is a JSON object. A recording has the names of clients' files, and none of their contents.
 
@@ -69,7 +73,7 @@ cites the line on which the label was passed on, which is later than the child's
 | 0 | No conflicting labels met |
 | 1 | There are findings |
 | 2 | A wrong option, policy or pid, or a recording that can't be written or read |
-| 3 | No findings, but something couldn't be read, an orphan may have inherited a label, the recording was cut short, or no conflicting pair of clients was seen at all |
+| 3 | No findings, but something couldn't be read, the watch stalled, an orphan may have inherited a label, the recording was cut short, or no conflicting pair of clients was seen at all |
 
 ## What sampling can't see
 

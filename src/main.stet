@@ -52,7 +52,7 @@ fn watch_workload(policy_file: Path, options: WatchOptions) -> Evidence {
   policy = setup.load_policy(policy_file)
   var handles = Handles.open()
   (catalog, problems) = setup.index_folders(policy, edit handles)
-  var session = Watch.new(policy, catalog, handles, options.pids)
+  var session = Watch.new(policy, catalog, handles, options.pids, options.interval)
   for index, problem in problems {
     invariant index == 0 or not session.evidence().gaps.is_empty()
 
@@ -60,7 +60,7 @@ fn watch_workload(policy_file: Path, options: WatchOptions) -> Evidence {
   }
 
   sockets.receive_signals([:int, :term], signals => {
-    session.run(options.interval, options.limit else forever, signals)
+    session.run(options.limit else forever, signals)
   })
 
   session.evidence()

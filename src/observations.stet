@@ -9,6 +9,8 @@ pub type Client = Text
 // Microseconds since the watch began.
 pub type Micros = Int where it >= 0
 
+pub fn seconds(at: Micros) -> Text { "{at / 1_000_000}.{(at % 1_000_000).zero_pad(6)}s" }
+
 // Somewhere that a label can be.
 pub type Place = process(ProcessId) | file(FileId)
 

@@ -3,7 +3,7 @@ import printf
 import ./findings { Finding, Meeting }
 import ./history
 import ./labels { Step }
-import ./observations { Citation, Micros }
+import ./observations { Citation, seconds }
 import ./recording { Evidence }
 
 pub table Verdict | exit_code: u8 {
@@ -111,8 +111,6 @@ fn describe(evidence: Evidence, step: Step) -> Text {
     }
   }
 }
-
-fn seconds(at: Micros) -> Text { "{at / 1_000_000}.{(at % 1_000_000).zero_pad(6)}s" }
 
 fn cite(seen: Citation) -> Text { "+{seconds(seen.at)}  line {seen.line}" }
 

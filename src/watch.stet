@@ -4,7 +4,7 @@ import unix
 import ./catalog { Catalog }
 import ./family { Change, Family, Member }
 import ./handles { Handles }
-import ./observations { Look, Micros, ProcessId }
+import ./observations { Look, Micros, ProcessId, seconds }
 import ./policy { Policy }
 import ./probe
 import ./procfs { Status }
@@ -19,7 +19,9 @@ pub type Watch {
   handles: Handles,
   family: Family = Family.new(),
   began: Int,  // in microseconds since boot, which is the clock that processes' starts are on
+  interval: Duration,
   samples: Size = 0,
+  sample_began: Micros = 0,
   problems: Set<(ProcessId, Text)> = Set(),  // those that have been recorded
 }
   claim @problems.is_empty() or not @evidence().gaps.is_empty()
@@ -40,9 +42,16 @@ pub fn Watch.new(
   take catalog: Catalog,
   take handles: Handles,
   roots: [Int],
+  interval: Duration,
 ) -> Watch {
   begin = Begin { time: Clock.now(), policy }
-  var watch = Watch { recorder: Recorder.new(begin), catalog, handles, began: micros_since_boot() }
+  var watch = Watch {
+    recorder: Recorder.new(begin),
+    catalog,
+    handles,
+    began: micros_since_boot(),
+    interval,
+  }
 
   running = other_processes()
   listed = watch.now()
@@ -164,10 +173,25 @@ fn Watch.sample(edit self) -> Bool {
   not living.is_empty()
 }
 
+const allowed_delay = 1s
+
+// Starts the time of the next sample, and leaves a gap if it's late.
+fn Watch.check_pace(edit self, now: Micros) {
+  claim @sample_began == now
+  claim if (now - old @sample_began) * 1us > @interval + 1s { not @evidence().gaps.is_empty() }
+
+  previous = replace(edit @sample_began, now)
+  if (now - previous) * 1us > @interval + allowed_delay {
+    length = seconds(now - previous)
+    @record_gap("the watch stalled: no sample began for {length} after +{seconds(previous)}")
+  }
+}
+
 // Samples until the workload ends, `limit` has passed or a signal arrives.
-pub fn Watch.run(edit self, interval: Duration, limit: Duration, signals: sockets.SignalQueue) {
+pub fn Watch.run(edit self, limit: Duration, signals: sockets.SignalQueue) {
   loop {
-    due = @now() * 1us + interval
+    @check_pace(@now())
+    due = @sample_began * 1us + @interval
     is_running = @sample()
     @recorder.flush()
     if @samples == 1 { Log.line("one-client: watching") }
@@ -177,6 +201,8 @@ pub fn Watch.run(edit self, interval: Duration, limit: Duration, signals: socket
     if signals.next(wait: max(min(due, limit) - elapsed, 0s)) is not none { break }
   }
 
-  @recorder.add_note(:end(End { at: @now(), samples: @samples }))
+  ended = @now()
+  @check_pace(ended)
+  @recorder.add_note(:end(End { at: ended, samples: @samples }))
   @recorder.flush()
 }

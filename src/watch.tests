@@ -17,6 +17,8 @@ with Signals = FakeSignals.new(), Stdout = FakeStdout {}
 const client_files: List<(Text, Text)> = [("acme", "/srv/acme/deal"), ("globex", "/srv/globex/bid")]
 const scratch_files: List<Text> = ["/srv/scratch", "/srv/draft"]
 
+const interval = 10ms
+
 // Makes the files, and starts pids 40 and 41.
 fn start_workload() {
   for path in client_files.map(file => file.1) + scratch_files { make_file(path) }
@@ -32,7 +34,7 @@ fn watch_pids(roots: [Int]) -> Watch {
   policy = setup.load_policy("/srv/policy")
   var handles = Handles.without_inotify()
   (catalog, _) = setup.index_folders(policy, edit handles)
-  Watch.new(policy, catalog, handles, roots)
+  Watch.new(policy, catalog, handles, roots, interval)
 }
 
 fn start_watch() -> Watch {
@@ -274,8 +276,8 @@ test "a child that ended before its unseen parent leaves no gap, unless it left 
     and watch.evidence().gaps.size == if has_child { 1 } else { 0 }
 }
 
-fn Watch.run_for(edit self, limit: Duration, interval: Duration = 10ms) {
-  sockets.receive_signals([:int], signals => @run(interval, limit, signals))
+fn Watch.run_for(edit self, limit: Duration) {
+  sockets.receive_signals([:int], signals => @run(limit, signals))
 }
 
 test "a stall leaves a gap wherever it falls in a watch of one sample" {
