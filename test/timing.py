@@ -1,5 +1,5 @@
 #!/usr/bin/env python3
-"""Watches that stall."""
+"""Watches that stall, or that are stopped early."""
 import re
 import signal
 import time
@@ -31,4 +31,21 @@ def stalled():
     assert 2.4 < float(length) < 3.5 and 1.5 < float(since) < 3, run.report
 
 
-side_by_side(steady, slow_on_purpose, stalled)
+ROUTE = ("sleep 5 3<globex/bid.docx 4<s2 & sleep .1; sleep 5 3<s1 4>s2 & sleep .1;"
+         "sleep 5 3<acme/deal.docx 4>s1 & wait")
+
+
+def route_in_a_short_watch():
+    run = ShellRun(ROUTE, "--for", "0s", files=["s1", "s2"], head_start=1)
+    assert run.code == 1, run.report
+    reader = re.search(r"(pid \d+ \(sleep\)) had globex/bid.docx open", run.report)[1]
+    assert run.headlines == [f"material of acme and globex could have been carried to {reader}"], run.report
+    assert re.findall(r"could (\w+ s\d)", run.report) == ["write s1", "read s1", "write s2", "read s2"], run.report
+
+
+def broken_route_in_a_short_watch():
+    run = ShellRun(ROUTE.replace("3<s1", ""), "--for", "0s", files=["s1", "s2"], head_start=1)
+    assert run.code == 0, run.report
+
+
+side_by_side(steady, slow_on_purpose, stalled, route_in_a_short_watch, broken_route_in_a_short_watch)
