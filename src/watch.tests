@@ -294,6 +294,51 @@ test "a stall leaves a gap wherever it falls in a watch of one sample" {
   expect watch.evidence().gaps.size == 1
 }
 
+// Has each worker write a file that the next one reads, except for the reader at `broken_at`.
+fn hold_route(pids: [Int], broken_at: Int?) {
+  fake_proc.open(pids[0], 3, "/srv/acme/deal")
+  for index in 1..pids.size {
+    make_file("/srv/s{index}")
+    fake_proc.open(pids[index - 1], 4, "/srv/s{index}", fake_proc.write_only)
+    if broken_at != index { fake_proc.open(pids[index], 3, "/srv/s{index}") }
+  }
+}
+
+type Stop = at_once | limit | signal
+type RouteLength = Int where 2 <= it <= 9
+
+test "a label reaches the end of any route that's held when the watch stops" (
+  length: RouteLength,
+  seed: u64,
+) {
+  var rng = random.new(seed), pids = List.filled_by(length, index => 50 + index)
+  rng.shuffle(edit pids)
+  broken_at = if rng.below(3) == 0 { some(1 + rng.below(length - 1)) } else { none }
+  start_workload()
+  for pid in pids { fake_proc.start(pid) }
+  var watch = watch_pids(pids.sorted())
+
+  stop = each(Stop.all)
+  if stop is :at_once {
+    hold_route(pids, broken_at)
+    watch.run_for(0s)
+  } else {
+    // The route is made after the first sample, and the watch stops before the next is due.
+    watch.interval = 1m
+    if stop is :signal { Signals.after(30s, :int) }
+    _ = tasks.all(
+      () => watch.run_for(if stop is :limit { 30s } else { forever }),
+      () => {
+        _ = tasks.sleep(10s)
+        hold_route(pids, broken_at)
+      },
+    )
+  }
+
+  expect pids.filter(pid => watch.has_label(pid, "acme")) == pids[..(broken_at else length)]
+  expect watch.evidence().gaps.is_empty()
+}
+
 // The rest checks inheritance against what really happened in a generated workload, of which the
 // watch only gets samples. No file is closed, so only the order of events can go unseen.
 
@@ -384,7 +429,7 @@ fn Workload.sample(edit self, edit watch: Watch) {
   @possible.close_routes_to_children()
 }
 
-fn check_inheritance(seed: u64) {
+fn check_inheritance(seed: u64, is_stopped: Bool) {
   sim.set_max_delay(0ms)  // Several events have to fall inside one tick.
   start_workload()
   var workload = Workload { rng: random.new(seed) }
@@ -403,8 +448,14 @@ fn check_inheritance(seed: u64) {
     workload.act()
   }
 
-  // A label can take two samples to cross each scratch file.
-  for _ in 0..=2 * scratch_files.size { workload.sample(edit watch) }
+  if is_stopped {
+    workload.pause()
+    watch.interval = forever  // The pauses were meant, and aren't stalls.
+    watch.run_for(0s)
+  } else {
+    // A label can take two samples to cross each scratch file.
+    for _ in 0..=2 * scratch_files.size { workload.sample(edit watch) }
+  }
 
   for pid in workload.pids {
     for (client, _) in client_files {
@@ -418,5 +469,9 @@ fn check_inheritance(seed: u64) {
 }
 
 test "a process gets every label that reached it, and none that the samples rule out" (seed: u64) {
-  check_inheritance(seed)
+  check_inheritance(seed, is_stopped: false)
+}
+
+test "so it does when the watch stops with no samples to spare" (seed: u64) {
+  check_inheritance(seed, is_stopped: true)
 }
