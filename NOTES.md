@@ -13,9 +13,6 @@
   give 0 or 1, with some false findings. Orphans that it can't recognize (README.md lists them) still
   pass unnoticed. Seeing those needs the kernel's own record of forks, or a checker that starts the
   workload itself.
-- Should a check pass however few samples it took? Today it does, and only says how many. With
-  `--for 0s`, a scratch file that's held throughout by both clients' workers is missed if the reader is
-  looked at first. It could be inconclusive when the last sample moved a label.
 - Should pipes, sockets, threads with descriptors of their own, or a worker that `hidepid` hides
   partway make a check inconclusive? Today they're unseen, and it passes. Counting pipes would join
   all the workers of most pools.
@@ -44,7 +41,8 @@
 7. The checker changes no file, opens none of the workload's, and never pauses or signals it.
 8. A check never passes because it couldn't tell whether a worker got a label before or after
    starting a child.
-9. A check never passes because the watch stalled.
+9. A check never passes because the watch stalled, or stopped before following a route that was still
+   held.
 
 ## Other rules
 - Holding two clients' files in turn fails the check, since a reused worker keeps its memory.
@@ -58,6 +56,8 @@
   descriptors don't.
 - A label that a process picks up in one look isn't written anywhere until the next. When a look
   shows anything new, the next is taken at once.
+- The looks that follow held routes at the end aren't counted as samples. Each round of them gets as
+  long as a sample does before it's a stall.
 - Linux times a process's start to a hundredth of a second. A child has surely started once that
   hundredth is over, or once a sample has listed it. A step of a chain says that the order wasn't
   seen unless the parent was seen with the label before that hundredth.

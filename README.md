@@ -44,6 +44,9 @@ SIGINT or SIGTERM. It writes the recording to standard output, and says `one-cli
 standard error after its first sample, so that a test can wait for that. At the end it prints the
 report there. Run it as the workload's user or as root, in the workload's container if it has one.
 
+When the time is up or a signal comes, `watch` takes a last sample, and then looks at workers again
+until it has followed every route whose files are still held. So it may run a little over.
+
 If two samples in a row begin more than `--every` plus one second apart, the watch has stalled, and the
 check can't pass. That goes for the time before the first sample and after the start of the last too.
 So give a longer `--every` for a workload that takes over a second to sample.
@@ -79,8 +82,8 @@ cites the line on which the label was passed on, which is later than the child's
 
 - Anything from before the watch, or a file or a process that comes and goes between two samples.
   A label can also take a sample or two to cross each file, and only then reaches the reader's
-  children. So have a test workload hold its files for a few samples. The report says how many were
-  taken.
+  children. So have a test workload hold its files for a few samples, or until the watch has stopped.
+  The report says how many were taken.
 - Pipes, sockets and threads that have descriptors of their own.
 - A child whose parent ended before the child was seen, as after `sh -c 'converter &'`. Start the
   workload with `setsid` to have such orphans watched. What one inherited isn't known, so once an

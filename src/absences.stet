@@ -21,6 +21,16 @@ pub fn Absences.labels_at(self, place: Place) -> Map<Client, Time> {
   @last_without.get(place) else Map()
 }
 
+pub fn Absences.labels_among(self, places: [Place]) -> List<(Place, Client, Time)> {
+  var labels = List<(Place, Client, Time)>()
+  for place in places {
+    present = @last_without.get(place) else continue
+    for client, time in present { labels.push((place, client, time)) }
+  }
+
+  labels
+}
+
 // Notes that a label may have reached a place at any time after this one. Returns true if that's
 // earlier than any other route could have brought it.
 pub fn Absences.reach(edit self, place: Place, client: Str, time: Time) -> ignorable Bool {

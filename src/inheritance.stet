@@ -62,6 +62,12 @@ pub spec fn passes(
 
 pub fn Inheritance.new() -> Inheritance { Inheritance {} }
 
+// Returns the places whose labels the next look at a process would move, if it holds the same
+// files.
+pub fn Inheritance.sources(self, process: ProcessId) -> List<Place> {
+  [Place.process(process)] + @workers[process].reads.map((file, _) => Place.file(file))
+}
+
 // Whatever a new process has, it may have had before any process started that isn't surely older.
 fn before_start(started_by: Time) -> Time { started_by - 1 }
 

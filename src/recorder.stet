@@ -6,7 +6,7 @@ import ./transcript { Transcript }
 
 pub type Recorder {
   pub readonly transcript: Transcript,
-  inheritance: Inheritance = Inheritance.new(),
+  pub readonly inheritance: Inheritance = Inheritance.new(),
   latest: Micros = 0,
 }
   // Rule 8: a child has each label that its parent may have had when it started.

@@ -1,10 +1,11 @@
 // Samples a running workload, and writes the recording to standard output.
 import sockets
 import unix
+import ./absences { Time }
 import ./catalog { Catalog }
 import ./family { Change, Family, Member }
 import ./handles { Handles }
-import ./observations { Look, Micros, ProcessId, seconds }
+import ./observations { Client, Look, Micros, Place, ProcessId, seconds }
 import ./policy { Policy }
 import ./probe
 import ./procfs { Status }
@@ -152,8 +153,34 @@ fn Watch.record_lost_parent(edit self, orphan: Member) {
   @record_gap("{name} lost its parent before it was seen, so what it inherited isn't known")
 }
 
+// It takes two looks to show that files were held together, so don't wait for the next sample.
+fn Watch.look_and_confirm(edit self, member: Member) {
+  if @look_at(member) { @look_at(member) }
+}
+
+// Looks at a process again whenever there's news of a label at it, or at a file that it reads,
+// until each label has got as far as it can. Just the files of the last sample count, so a workload
+// can't keep this going by making new ones.
+fn Watch.follow_held_routes(edit self, members: [Member]) {
+  sources = members.map(member => @recorder.inheritance.sources(member.id))
+  var followed = members.map(_ => List<(Place, Client, Time)>())
+  loop {
+    var is_done = true
+    @check_pace(@now())
+    for index, member in members {
+      labels = @recorder.inheritance.absences.labels_among(sources[index])
+      if labels == followed[index] { continue }
+      followed[index] = labels
+      is_done = false
+      @look_and_confirm(member)
+    }
+
+    if is_done { return }
+  }
+}
+
 // Looks at each of the workload's processes. Returns false if they've all ended.
-fn Watch.sample(edit self) -> Bool {
+fn Watch.sample(edit self, is_last: Bool = false) -> Bool {
   running = other_processes()
   listed = @now()
   changes = @family.update(running)
@@ -161,10 +188,8 @@ fn Watch.sample(edit self) -> Bool {
   orphans = orphans_in(changes)
 
   living = @family.members.values().filter(member => not member.status.has_ended())
-  for member in living {
-    // It takes two looks to show that files were held together, so don't wait for the next sample.
-    if @look_at(member) { @look_at(member) }
-  }
+  for member in living { @look_and_confirm(member) }
+  if is_last { @follow_held_routes(living) }
 
   // This comes after the looks, which may be the first to show an ancestor's label.
   for orphan in orphans { @record_lost_parent(orphan) }
@@ -187,18 +212,19 @@ fn Watch.check_pace(edit self, now: Micros) {
   }
 }
 
-// Samples until the workload ends, `limit` has passed or a signal arrives.
+// Samples until the workload ends, or just once more after `limit` has passed or a signal arrives.
 pub fn Watch.run(edit self, limit: Duration, signals: sockets.SignalQueue) {
+  var is_signaled = false
   loop {
     @check_pace(@now())
     due = @sample_began * 1us + @interval
-    is_running = @sample()
+    is_last = is_signaled or @sample_began * 1us >= limit
+    is_running = @sample(is_last)
     @recorder.flush()
     if @samples == 1 { Log.line("one-client: watching") }
+    if is_last or not is_running { break }
 
-    elapsed = @now() * 1us
-    if not is_running or elapsed >= limit { break }
-    if signals.next(wait: max(min(due, limit) - elapsed, 0s)) is not none { break }
+    is_signaled = signals.next(wait: max(min(due, limit) - @now() * 1us, 0s)) is not none
   }
 
   ended = @now()

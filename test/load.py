@@ -5,7 +5,7 @@ import os
 import resource
 import subprocess
 import time
-from harness import PROGRAM, case
+from harness import PROGRAM, case, wait_until
 
 _, most_files = resource.getrlimit(resource.RLIMIT_NOFILE)
 resource.setrlimit(resource.RLIMIT_NOFILE, (most_files, most_files))
@@ -69,6 +69,37 @@ def many_workers_and_files(check):
     check.start()
     assert check.finish() == (1, ["TWO held files of acme and globex at once"])
     assert "Watched 203 processes" in check.report
+
+
+@case
+def long_route_that_is_held_when_the_watch_stops(check):
+    """Each reader is looked at before its writer."""
+    count = 200
+    for number in range(count + 1):
+        open(f"s{number}", "w").close()
+    check.one.run("bid = open('globex/bid'); draft = open('s0')")
+    check.two.run(f"deal = open('acme/deal'); out = open('s{count}', 'w')")
+    check.clock.run("[os.fork() or (open(f's{n + 1}'), open(f's{n}', 'w'), os.mkdir(f'ticks/{n}'), time.sleep(300), os._exit(0))"
+                    f" for n in range({count})]")
+    wait_until(lambda: len(os.listdir("ticks")) == count)
+    check.start("--every", "1m")
+    assert check.finish() == (1, ["material of acme and globex could have been carried to ONE"])
+    assert check.report.count("could read") == count + 1
+
+
+@case
+def new_files_and_children_do_not_keep_a_watch_from_stopping(check):
+    check.one.run("deal = open('acme/deal')")
+    check.two.run("bid = open('globex/bid')")
+    job = "while True: fd = os.open('.', os.O_TMPFILE | os.O_RDWR); time.sleep(0.0002); os.close(fd)"
+    for worker in [check.one, check.two]:
+        for loop in [job, "while True: os.system('exec sleep 0.01')"]:
+            worker.run(f"threading.Thread(target=exec, args=[{loop!r}, globals()]).start()")
+    check.start()
+    check.settle()
+    stopped = time.monotonic()
+    assert check.finish() == (0, [])
+    assert time.monotonic() - stopped < 2
 
 
 @case
