@@ -121,6 +121,13 @@ def unnamed_scratch_files_in_turn(check):
 
 
 @case
+def unnamed_scratch_file_mapped_in_the_other_clients_folder(check):
+    start_apart(check)
+    check.step(check.two, "fd = os.open('acme', os.O_TMPFILE | os.O_RDWR); os.write(fd, b'x'); view = mmap.mmap(fd, 1)")
+    assert check.finish() == CLEAN
+
+
+@case
 def shared_log(check):
     start_apart(check)
     for worker in [check.one, check.two]:
