@@ -65,6 +65,25 @@ def owners_of_new_files(check):
     check_owners(check, [*itertools.product(OPEN, KEEP), *itertools.product(MAP, KEEP + REMOVE)], are_new=True)
 
 
+@case
+def files_that_never_had_a_name_are_nobodys(check):
+    uses = ["pass", "kept.append(mmap.mmap(fd, 1))"] + [
+        f"map_only(f'/proc/self/fd/{{fd}}', {writes}, mmap.{flags}); os.close(fd)"
+        for writes in [False, True] for flags in ["MAP_SHARED", "MAP_PRIVATE"]]
+    folders = ["acme", "acme/in", "globex", "."]
+    os.mkdir("acme/in")
+    check.one.run("kept = []")
+    check.start()
+    with check.paused():
+        for folder, use in itertools.product(folders, uses):
+            check.one.run(f"fd = os.open({folder!r}, os.O_TMPFILE | os.O_RDWR); os.write(fd, b'x'); {use}")
+    check.finish()
+
+    owned = [held for look in recorded("look") for held in look["holds"]["client_files"]]
+    assert not owned, f"{len({held['file'] for held in owned})} files were taken for a client's"
+    assert sum(file.get("path") is None for file in recorded("file")) == len(folders) * len(uses)
+
+
 def can_follow_mappings():
     """That takes CAP_SYS_ADMIN or CAP_CHECKPOINT_RESTORE."""
     return os.path.exists("/proc/self/map_files/" + os.listdir("/proc/self/map_files")[0])
