@@ -56,7 +56,8 @@ line is a JSON object. A recording has the names of clients' files, and none of 
 
 The policy lists each client's folders, and the pairs of clients that conflict. A relative folder
 starts at the policy's own. Templates and scratch files needn't be listed, since it's how a file is
-opened that decides whether it can carry a label.
+opened that decides whether it can carry a label. A file that never had a name, as with `O_TMPFILE`,
+is a scratch file wherever it's made.
 
 A child inherits each label of its parent, however the parent got it, unless the parent was seen
 still without that label after the child had surely started. That goes for grandchildren too. Where

@@ -150,7 +150,7 @@ fn mappings_of(thread: Int) -> List<Mapping> {
 
 fn Reading.add_mapped(edit self, file: File, mapping: Mapping) {
   @files.push(HeldFile {
-    file: File { ..file, path: file.path else mapping.path },
+    file: File { ..file, path: file.path else mapping.name() },
     access: Access { reads: true, writes: mapping.writes },
     is_mapped: true,
   })

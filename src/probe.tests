@@ -48,6 +48,13 @@ test "a mapped file that was removed isn't mistaken for the one that has its nam
   expect (file.device, file.inode) == (7, 9999)
 }
 
+test "a mapped file goes by the name that it had, unless Linux made that up" {
+  worker = start_worker()
+  fake_proc.map(40, "/a/#9998 (deleted)", "rw-s", 9998)
+  fake_proc.map(40, "/a/#12 (deleted)", "rw-s", 9999)
+  expect reading_of(worker).files[1..].map(held => held.file.path else "") == ["", "/a/#12"]
+}
+
 test "a mapping that has gone isn't taken for the file that has its inode, or had it before" {
   worker = start_worker()
   path = each("/a/log", "/a/log (deleted)")

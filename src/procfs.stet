@@ -121,6 +121,14 @@ pub data Mapping {
 
 pub fn Mapping.key(self) -> FileKey { file_key(@device, @inode, @path) }
 
+// Returns none for a file that never had a name, which Linux lists as FOLDER/#INODE.
+pub fn Mapping.name(self) -> Text? {
+  is_made_up = @is_removed
+    and @path.cut_last('/').1?.strip_prefix("#") is some(digits)
+    and parse_inode(digits) == @inode
+  if is_made_up { none } else { @path }
+}
+
 // Returns one mapping for each file that's mapped, which writes if any of that file's do.
 pub fn parse_mappings(text: [u8]) -> List<Mapping>? {
   var files = Map<FileKey, Mapping>()
