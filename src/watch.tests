@@ -3,16 +3,16 @@ import io
 import random
 import sim
 import sockets { FakeSignals }
-import system { FakeDisk, FakeStdout }
+import system { Disks, FakeDisk, FakeStdout }
 import tasks
-import unix { FakeProcess }
+import unix { FakeProcess, FakeWatch }
 import ./fake_proc { make_file, read_write }
 import ./observations { FileId }
 import ./report
 import ./setup
 
-with Fs, Disk, FileInfo, FileControl = FakeDisk.new(), Process = FakeProcess.new()
-with Signals = FakeSignals.new(), Stdout = FakeStdout {}
+with Fs, Disk, FileInfo, FileControl, Disks = FakeDisk.new(), Process = FakeProcess.new()
+with unix.Watch = FakeWatch.new(), Signals = FakeSignals.new(), Stdout = FakeStdout {}
 
 const client_files: List<(Text, Text)> = [("acme", "/srv/acme/deal"), ("globex", "/srv/globex/bid")]
 const scratch_files: List<Text> = ["/srv/scratch", "/srv/draft"]
@@ -337,6 +337,112 @@ test "a label reaches the end of any route that's held when the watch stops" (
 
   expect pids.filter(pid => watch.has_label(pid, "acme")) == pids[..(broken_at else length)]
   expect watch.evidence().gaps.is_empty()
+}
+
+// These check whose each file is against where it has really been, as files and folders are moved
+// about. Each file also has a link in /srv/kept, by which a worker can hold it at the end.
+
+type Shuffle {
+  rng: random.Rng,
+  inodes: List<Int> = [],
+  visited: Set<(Int, Text)> = Set(),  // each file, with each client whose folder it has been in
+  sampled: Set<(Int, Text)> = Set(),  // those that were there during a sample
+}
+
+fn entries_below(folder: Str) -> List<io.WalkEntry> { io.walk("/srv/{folder}", _ => true) }
+
+fn files_of_clients() -> List<(Int, Text)> {
+  client_files.flat_map(((client, _)) => {
+    entries_below(client)
+      .filter(entry => entry.stat.kind is :file)
+      .map(entry => (entry.stat.inode, client))
+  })
+}
+
+fn swap_names(one: Path, other: Path) {
+  :ok(from) = take FileInfo.open_parent(one, :manage) else return
+  :ok(to) = take FileInfo.open_parent(other, :manage) else return
+  _ = FileControl.swap_in(from, last_name(one), to, last_name(other))
+}
+
+fn last_name(path: Path) -> Text {
+  io.real_path(path).cut_last('/').1 else panic("it's absolute")
+}
+
+// Makes, renames, swaps, links or removes a file or a folder, if that can be done.
+fn Shuffle.act(edit self) {
+  var folders = List<Text>(), names = List<Text>()
+  for top in ["acme", "globex", "work"] {
+    folders.push("/srv/{top}")
+    for entry in entries_below(top) {
+      names.push("/srv/{top}/{entry.name}")
+      if entry.stat.kind is :folder { folders.push("/srv/{top}/{entry.name}") }
+    }
+  }
+
+  from = system.any_path(@rng.choice(names) else "/srv/nothing")
+  to = system.any_path("{folders[@rng.below(folders.size)]}/{@rng.below(3)}")
+  {
+    match @rng.below(10) {
+      0 | 1 => {
+        _ = io.create_new(to, replacing: none)
+        inode = io.stat(to)?.inode else panic("it was made")
+        file_details.make_hard_link(to, "/srv/kept/{inode}")
+        @inodes.push(inode)
+      }
+      2 | 3 => io.make_folders(to)
+      4 => file_details.make_hard_link(from, to)
+      5 => io.remove_tree(from)
+      6 => swap_names(from, to)
+      else => io.rename(from, to)
+    }
+  } catch _ {}
+
+  @visited.extend(files_of_clients())
+}
+
+// Returns what happened, and the watch that sampled it now and then.
+fn shuffle_files(seed: u64) -> (Shuffle, Watch) {
+  start_workload()
+  for folder in ["work", "kept"] { io.make_folders("/srv/{folder}") }
+  var shuffle = Shuffle { rng: random.new(seed) }
+  for _ in 0..6 { shuffle.act() }
+
+  var watch = watch_pids([40])
+  shuffle.visited = Set.of(files_of_clients())
+  shuffle.sampled = shuffle.visited
+  for _ in 0..6 {
+    for _ in 0..shuffle.rng.below(12) { shuffle.act() }
+    watch.sample_after(interval)
+    shuffle.sampled.extend(files_of_clients())
+  }
+
+  (shuffle, watch)
+}
+
+// Starts a worker that holds the file, and returns its pid.
+fn hold_kept(inode: Int) -> Int {
+  pid = 10_000 + inode
+  fake_proc.start(pid, parent: 40)
+  fake_proc.open(pid, 3, "/srv/kept/{inode}")
+  pid
+}
+
+test "a file is a client's if a sample found it in their folder, and not if it was never there" (
+  seed: u64,
+) {
+  var (shuffle, watch) = shuffle_files(seed)
+  pids = shuffle.inodes.map(inode => hold_kept(inode))
+  watch.sample_after(interval)
+  for index, inode in shuffle.inodes {
+    for (client, _) in client_files {
+      if watch.has_label(pids[index], client) {
+        expect shuffle.visited.has((inode, client))
+      } else {
+        expect not shuffle.sampled.has((inode, client))
+      }
+    }
+  }
 }
 
 // The rest checks inheritance against what really happened in a generated workload, of which the
