@@ -1,6 +1,7 @@
 // Builds a /proc on a fake disk.
 import file_details
 import io
+import sim
 import system
 
 pub const read_only = "0100000"
@@ -47,3 +48,6 @@ pub fn close(pid: Int, number: Int) { io.remove("/proc/{pid}/fd/{number}") }
 pub fn map(pid: Int, path: Str, permissions: Str, inode: Int) {
   io.append_lines("/proc/{pid}/maps", "1000-2000 {permissions} 0 00:07 {inode} {path}\n")
 }
+
+// A read of inotify never waits while there's a change to read, but the fake's would.
+pub fn read_changes_at_once() { sim.set_max_delay(0ms) }

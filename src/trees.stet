@@ -1,0 +1,106 @@
+// Keeps an inotify watch on each client's folder and on those below it, and knows where each is.
+import io
+import system
+import tasks
+import unix { Change, Watcher }
+import ./observations { Client }
+
+// One of the folders that the policy lists.
+pub data Root { client: Client, path: Text }
+
+// A name in a watched folder. It stays the same when that folder is moved.
+pub data Entry { folder: Int, name: Text }
+
+pub data Folder { root: Root, path: Text, subfolders: Map<Text, Int> = Map() }
+
+pub type Trees {
+  watcher: Watcher,
+  pub readonly folders: Map<Int, Folder> = Map(),  // by the id of each one's watch
+}
+
+pub fn Trees.open() -> Trees {
+  match take Watch.open() {
+    :ok(watcher) => Trees { watcher }
+    :failed(reason) => fail io.error("inotify", reason)
+  }
+}
+
+pub fn Trees.path_of(self, entry: Entry) -> Text? {
+  "{(try @folders.get(entry.folder)).path}/{entry.name}"
+}
+
+pub fn Trees.add_root(edit self, root: Root) -> Int { @add(root, root.path) }
+
+pub fn Trees.add_subfolder(edit self, entry: Entry) -> Int {
+  parent = @folders[entry.folder]
+  (root, path) = (copy parent.root, "{parent.path}/{entry.name}")
+  id = @add(root, path)
+  @folders[entry.folder].subfolders[entry.name] = id
+  id
+}
+
+// Fails with :changed if the folder is watched under a name that it has just lost.
+fn Trees.add(edit self, root: Root, name: Str) -> Int {
+  path = system.any_path(name)
+  id = match Watch.add(@watcher, path) {
+    :ok(id) => id
+    :failed(reason) => fail io.error(path, reason)
+  }
+
+  // A folder that's mounted in two places has one watch, which can't stand for both.
+  if @folders.get(id) is some(known) {
+    is_in_both = io.is_same_file(path, system.any_path(known.path))
+    fail io.error(path, if is_in_both { :unsupported } else { :changed })
+  }
+
+  @folders[id] = Folder { root, path: name }
+  id
+}
+
+// Returns the watched folder that had this name, if any. Pass it to `attach` or `forget`.
+pub fn Trees.detach(edit self, entry: Entry) -> Int? {
+  @folders[entry.folder].subfolders.swap_remove(entry.name)
+}
+
+pub fn Trees.attach(edit self, id: Int, entry: Entry) {
+  @folders[entry.folder].subfolders[entry.name] = id
+  @folders[id].root = @folders[entry.folder].root
+  @folders[id].path = "{@folders[entry.folder].path}/{entry.name}"
+  for name, below in copy @folders[id].subfolders { @attach(below, Entry { folder: id, name }) }
+}
+
+// Stops watching a folder and those below it.
+pub fn Trees.forget(edit self, id: Int) {
+  folder = @folders.swap_remove(id) else panic("a folder is only forgotten once")
+  _ = Watch.remove(@watcher, id)  // A removed folder's watch has already ended.
+  for _, below in folder.subfolders { @forget(below) }
+}
+
+// A read has room for more than this many changes, however long their names are.
+const roomy_batch = 200
+
+// A worker that keeps writing can see to it that there's always another change.
+const max_reads = 100
+
+// Returns all the changes from before this call, without waiting for any.
+pub fn Trees.changes(self) -> List<Change> {
+  var changes = List<Change>(), has_caught_up = false
+  for _ in 0..max_reads {
+    // The other side cancels the read just if it has to wait. A time limit would take a
+    // millisecond.
+    match take tasks.race(() => Watch.read(@watcher), () => true).0 {
+      :ok(batch) => {
+        if batch.size <= roomy_batch { has_caught_up = true }
+        changes.append(batch)
+      }
+      :canceled => return changes
+      else => {
+        has_caught_up = false
+        break
+      }
+    }
+  }
+
+  if not has_caught_up { changes.push(Change { id: -1, kind: :events_lost }) }
+  changes
+}
