@@ -59,6 +59,10 @@ starts at the policy's own. Templates and scratch files needn't be listed, since
 opened that decides whether it can carry a label. A file that never had a name, as with `O_TMPFILE`,
 is a scratch file wherever it's made.
 
+A file is a client's if it's in their folder, at any depth, when the watch starts, or comes into it
+and stays for a few samples. From then on it's theirs under any name or none, whether or not a worker
+held it there.
+
 A child inherits each label of its parent, however the parent got it, unless the parent was seen
 still without that label after the child had surely started. That goes for grandchildren too. Where
 the samples don't show which came first, that step of the chain says that the order wasn't seen. It
@@ -92,9 +96,7 @@ cites the line on which the label was passed on, which is later than the child's
   daemon does, is still missed. One that a watched process adopts, as a container's init does, passes
   for that process's child, and gets only its labels.
 - Processes that `hidepid` hides.
-- That a file is a client's, if it was made during the watch and never seen by a name in their folder:
-  one that's opened and removed at once, or opened after it's moved or linked elsewhere. So make a
-  test's files before the watch starts.
+- That a file is a client's, if it comes into their folder and goes again between two samples.
 
 It can also report too much. A child started just before its parent opens a file may be reported:
 that is, with no sample between the two, or with both before the watch. A worker that closes and
@@ -107,9 +109,10 @@ CAP_SYS_ADMIN or CAP_CHECKPOINT_RESTORE, which root in a container usually lacks
 ## What the workload can notice
 
 The checker never opens a worker's or a client's file, so it breaks no lease. It lists the clients'
-folders once, and uses one inotify watch at a time. But any reader of /proc/PID/fd can keep a closed
-descriptor alive for an instant. So a worker that closes a file and reopens it straight away may be
-refused a lease, or may break its own if it didn't give that up before closing.
+folders, and takes an inotify watch from its user's allowance for each folder in them, and one more.
+But any reader of /proc/PID/fd can keep a closed descriptor alive for an instant. So a worker that
+closes a file and reopens it straight away may be refused a lease, or may break its own if it didn't
+give that up before closing.
 
 ## What's proved, and what's tested
 

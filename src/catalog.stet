@@ -10,7 +10,7 @@ type Known {
   handle: Handle?,
   owners: List<Client> = [],
   id: FileId? = none,  // none until a process holds it
-  name: Text? = none,  // its latest in the recording, or else where it was before the watch
+  name: Text? = none,  // its latest in the recording, or else where it was found
 }
 
 pub type Catalog {
@@ -31,9 +31,12 @@ fn is_another_file(known: Known, file: File) -> Bool {
 }
 
 // Notes a file that's in a client's folder, so that it's recognized under another name or none.
-pub fn Catalog.index(edit self, file: File) {
+// It's also the file of any `clients` whose folders it came through.
+pub fn Catalog.index(edit self, file: File, clients: [Client] = []) {
   @learn(file)
-  @files[file.key()].name = file.path
+  edit known = @files[file.key()]
+  if known.id is none { known.name = file.path }
+  for client in clients { known.owners.push_unique(client) }
 }
 
 fn Catalog.learn(edit self, file: File) {

@@ -4,6 +4,7 @@ import json
 import sockets
 import streams
 import system
+import ./arrivals { Arrivals }
 import ./handles { Handles }
 import ./policy { PolicyError }
 import ./recording { Damaged, Evidence }
@@ -51,8 +52,9 @@ fn watch_workload(policy_file: Path, options: WatchOptions) -> Evidence {
 
   policy = setup.load_policy(policy_file)
   var handles = Handles.open()
+  arrivals = Arrivals.follow(policy, edit handles)
   (catalog, problems) = setup.index_folders(policy, edit handles)
-  var session = Watch.new(policy, catalog, handles, options.pids, options.interval)
+  var session = Watch.new(policy, catalog, arrivals, handles, options.pids, options.interval)
   for index, problem in problems {
     invariant index == 0 or not session.evidence().gaps.is_empty()
 

@@ -14,16 +14,17 @@ pub data Entry { folder: Int, name: Text }
 pub data Folder { root: Root, path: Text, subfolders: Map<Text, Int> = Map() }
 
 pub type Trees {
-  watcher: Watcher,
+  watcher: Watcher?,
   pub readonly folders: Map<Int, Folder> = Map(),  // by the id of each one's watch
 }
 
+// If inotify can't be used, no folder can be added.
 pub fn Trees.open() -> Trees {
-  match take Watch.open() {
-    :ok(watcher) => Trees { watcher }
-    :failed(reason) => fail io.error("inotify", reason)
-  }
+  :ok(watcher) = take Watch.open() else return Trees { watcher: none }
+  Trees { watcher }
 }
+
+pub fn Trees.close(edit self) { self = Trees { watcher: none } }
 
 pub fn Trees.path_of(self, entry: Entry) -> Text? {
   "{(try @folders.get(entry.folder)).path}/{entry.name}"
@@ -42,7 +43,8 @@ pub fn Trees.add_subfolder(edit self, entry: Entry) -> Int {
 // Fails with :changed if the folder is watched under a name that it has just lost.
 fn Trees.add(edit self, root: Root, name: Str) -> Int {
   path = system.any_path(name)
-  id = match Watch.add(@watcher, path) {
+  watcher = @watcher else fail io.error("inotify", :closed)
+  id = match Watch.add(watcher, path) {
     :ok(id) => id
     :failed(reason) => fail io.error(path, reason)
   }
@@ -72,8 +74,14 @@ pub fn Trees.attach(edit self, id: Int, entry: Entry) {
 // Stops watching a folder and those below it.
 pub fn Trees.forget(edit self, id: Int) {
   folder = @folders.swap_remove(id) else panic("a folder is only forgotten once")
-  _ = Watch.remove(@watcher, id)  // A removed folder's watch has already ended.
+
+  // A removed folder's watch has already ended.
+  if @watcher is some(watcher) { _ = Watch.remove(watcher, id) }
   for _, below in folder.subfolders { @forget(below) }
+}
+
+pub fn Trees.forget_subfolder(edit self, entry: Entry) {
+  if @detach(entry) is some(id) { @forget(id) }
 }
 
 // A read has room for more than this many changes, however long their names are.
@@ -84,11 +92,12 @@ const max_reads = 100
 
 // Returns all the changes from before this call, without waiting for any.
 pub fn Trees.changes(self) -> List<Change> {
+  watcher = @watcher else return []
   var changes = List<Change>(), has_caught_up = false
   for _ in 0..max_reads {
     // The other side cancels the read just if it has to wait. A time limit would take a
     // millisecond.
-    match take tasks.race(() => Watch.read(@watcher), () => true).0 {
+    match take tasks.race(() => Watch.read(watcher), () => true).0 {
       :ok(batch) => {
         if batch.size <= roomy_batch { has_caught_up = true }
         changes.append(batch)

@@ -2,12 +2,13 @@
 import sockets
 import unix
 import ./absences { Time }
+import ./arrivals { Arrivals }
 import ./catalog { Catalog }
 import ./family { Change, Family, Member }
 import ./handles { Handles }
-import ./observations { Client, Look, Micros, Place, ProcessId, seconds }
+import ./observations { Client, Holds, Look, Micros, Place, ProcessId, seconds }
 import ./policy { Policy }
-import ./probe
+import ./probe { HeldFile }
 import ./procfs { Status }
 import ./recorder { Recorder }
 import ./recording { Begin, End, Evidence, Gap, ProcessName }
@@ -17,6 +18,7 @@ pub data NotRunning { pid: Int }
 pub type Watch {
   recorder: Recorder,
   catalog: Catalog,
+  arrivals: Arrivals,
   handles: Handles,
   family: Family = Family.new(),
   began: Int,  // in microseconds since boot, which is the clock that processes' starts are on
@@ -24,6 +26,7 @@ pub type Watch {
   samples: Size = 0,
   sample_began: Micros = 0,
   problems: Set<(ProcessId, Text)> = Set(),  // those that have been recorded
+  doubted: Set<Text> = Set(),                // the clients' folders that a gap has named
 }
   claim @problems.is_empty() or not @evidence().gaps.is_empty()
   claim every method { @evidence().gaps.size >= old @evidence().gaps.size }
@@ -41,6 +44,7 @@ fn other_processes() -> Map<Int, Status> {
 pub fn Watch.new(
   policy: Policy,
   take catalog: Catalog,
+  take arrivals: Arrivals,
   take handles: Handles,
   roots: [Int],
   interval: Duration,
@@ -49,6 +53,7 @@ pub fn Watch.new(
   var watch = Watch {
     recorder: Recorder.new(begin),
     catalog,
+    arrivals,
     handles,
     began: micros_since_boot(),
     interval,
@@ -96,6 +101,34 @@ fn Watch.record_change(edit self, change: Change, listed: Micros) {
   @recorder.add_process(member.id, parent, tick, started_by, listed)
 }
 
+// Says which files a process held and whose they are, counting those that have only just arrived.
+fn Watch.identify(edit self, process: ProcessId, files: [HeldFile]) -> Holds {
+  arrived = @arrivals.poll(edit @handles)
+  if not arrived.is_empty() {
+    held = Set.of(files.map(each_file => (each_file.file.key(), each_file.file.handle)))
+    for new in arrived {
+      if held.has((new.file.key(), new.file.handle)) { @catalog.index(new.file, new.clients) }
+    }
+  }
+
+  (holds, names) = @catalog.identify(process, files)
+  for name in names { @recorder.add_note(:file(name)) }
+
+  // The rest come last. One may have taken the inode of a file that was held, and mustn't be
+  // forgotten in its favor.
+  for new in arrived { @catalog.index(new.file, new.clients) }
+  holds
+}
+
+// Leaves a gap for each client's folder whose files aren't all known, unless it has one.
+fn Watch.record_doubts(edit self) {
+  for folder, reason in copy @arrivals.untracked {
+    if @doubted.has(folder) { continue }
+    @record_gap("{folder} couldn't be followed: {reason}")
+    @doubted.add(folder)
+  }
+}
+
 // Returns true if it saw anything new.
 fn Watch.look_at(edit self, member: Member) -> ignorable Bool {
   // Whatever couldn't be read leaves a gap.
@@ -125,10 +158,7 @@ fn Watch.look_at(edit self, member: Member) -> ignorable Bool {
     }
   }
 
-  (holds, names) = @catalog.identify(member.id, reading.files)
-  for name in names { @recorder.add_note(:file(name)) }
-
-  look = Look { at, process: member.id, holds }
+  look = Look { at, process: member.id, holds: @identify(member.id, reading.files) }
   @recorder.add_look(look, if reading.problems.is_empty() { began } else { none })
 }
 
@@ -193,6 +223,7 @@ fn Watch.sample(edit self, is_last: Bool = false) -> Bool {
 
   // This comes after the looks, which may be the first to show an ancestor's label.
   for orphan in orphans { @record_lost_parent(orphan) }
+  @record_doubts()
 
   @samples += 1
   not living.is_empty()

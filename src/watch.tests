@@ -33,8 +33,9 @@ fn start_workload() {
 fn watch_pids(roots: [Int]) -> Watch {
   policy = setup.load_policy("/srv/policy")
   var handles = Handles.without_inotify()
+  arrivals = Arrivals.follow(policy, edit handles)
   (catalog, _) = setup.index_folders(policy, edit handles)
-  Watch.new(policy, catalog, handles, roots, interval)
+  Watch.new(policy, catalog, arrivals, handles, roots, interval)
 }
 
 fn start_watch() -> Watch {
@@ -339,6 +340,29 @@ test "a label reaches the end of any route that's held when the watch stops" (
   expect watch.evidence().gaps.is_empty()
 }
 
+fn Watch.gaps(self) -> List<Text> { @evidence().gaps.map(((_, gap)) => gap.problem) }
+
+test "a client's folder that can't be followed leaves one gap" {
+  fake_proc.read_changes_at_once()
+  is_from_start = each(true, false)
+  Fs.max_watches = if is_from_start { 1 } else { 2 }
+  var watch = start_watch()
+  for name in ["m", "n"] {
+    io.make_folders("/srv/globex/{name}")
+    watch.sample_after(interval)
+  }
+
+  expect watch.gaps() is [gap] and gap.starts_with("/srv/globex couldn't be followed")
+}
+
+test "changes that were lost leave a gap for each client's folder" {
+  fake_proc.read_changes_at_once()
+  var watch = start_watch()
+  unix.Watch.read.answer_next(:ok([unix.Change { id: -1, kind: :events_lost }]))
+  watch.sample_after(interval)
+  expect watch.gaps().map(gap => gap.cut(' ').0) == ["/srv/acme", "/srv/globex"]
+}
+
 // These check whose each file is against where it has really been, as files and folders are moved
 // about. Each file also has a link in /srv/kept, by which a worker can hold it at the end.
 
@@ -403,6 +427,7 @@ fn Shuffle.act(edit self) {
 
 // Returns what happened, and the watch that sampled it now and then.
 fn shuffle_files(seed: u64) -> (Shuffle, Watch) {
+  fake_proc.read_changes_at_once()
   start_workload()
   for folder in ["work", "kept"] { io.make_folders("/srv/{folder}") }
   var shuffle = Shuffle { rng: random.new(seed) }
@@ -428,9 +453,7 @@ fn hold_kept(inode: Int) -> Int {
   pid
 }
 
-test "a file is a client's if a sample found it in their folder, and not if it was never there" (
-  seed: u64,
-) {
+fn check_owners(seed: u64) {
   var (shuffle, watch) = shuffle_files(seed)
   pids = shuffle.inodes.map(inode => hold_kept(inode))
   watch.sample_after(interval)
@@ -443,6 +466,16 @@ test "a file is a client's if a sample found it in their folder, and not if it w
       }
     }
   }
+}
+
+test "a file is a client's if a sample found it in their folder, and not if it was never there" (
+  seed: u64,
+) {
+  check_owners(seed)
+}
+
+test "a file that's put in a folder that came through another client's isn't theirs" {
+  check_owners(15)
 }
 
 // The rest checks inheritance against what really happened in a generated workload, of which the

@@ -30,7 +30,7 @@ def recorded(kind):
     return [entry for entry in map(json.loads, open("run")) if entry["type"] == kind]
 
 
-def check_owners(check, uses, are_new):
+def check_owners(check, uses, are_new, stay=False):
     """Has a worker hold a file in each way, and rename or remove it before it can be seen."""
     names = itertools.product(["acme", "globex", "work"], ["deal", "deal (deleted)"], uses)
     files = [(folder, f"{folder}/{number}/{name}", use) for number, (folder, name, use) in enumerate(names)]
@@ -40,6 +40,8 @@ def check_owners(check, uses, are_new):
     inodes = [make_file(path) for _, path, _ in files]
     if not are_new:
         check.start()
+    if stay:
+        check.settle()
     with check.paused():
         for _, path, (hold, fate) in files:
             check.one.run(f"path = {path!r}; {hold}; {fate}")
@@ -60,8 +62,13 @@ def owners_of_files_from_before_the_watch(check):
 
 
 @case
+def owners_of_new_files_that_stayed(check):
+    check_owners(check, itertools.product(OPEN + MAP, KEEP + REMOVE), are_new=True, stay=True)
+
+
+@case
 def owners_of_new_files(check):
-    """A new file that's removed and only open has no name that Stet can read. See NOTES.md."""
+    """One that's removed at once, and is only open, has no name that Stet can read."""
     check_owners(check, [*itertools.product(OPEN, KEEP), *itertools.product(MAP, KEEP + REMOVE)], are_new=True)
 
 

@@ -1,0 +1,72 @@
+import system { Disks, FakeDisk }
+import unix { FakeWatch }
+import ./fake_proc { inode_of, make_file }
+
+with Fs, Disk, FileInfo, FileControl, Disks = FakeDisk.new(), Watch = FakeWatch.new()
+
+fn follow(acme: List<Text> = ["/srv/a"]) -> Arrivals {
+  fake_proc.read_changes_at_once()
+  for path in ["/srv/a/old/deal", "/srv/g/bid"] { make_file(path) }
+  clients: Map<Client, List<Text>> = Map.of_pairs([("acme", acme), ("globex", ["/srv/g"])])
+  var handles = Handles.without_inotify()
+  Arrivals.follow(Policy { clients, conflicts: [] }, edit handles)
+}
+
+fn Arrivals.new_files(edit self) -> List<NewFile> {
+  var handles = Handles.without_inotify()
+  @poll(edit handles)
+}
+
+fn Arrivals.new_paths(edit self) -> List<Text> { @new_files().map(new => new.file.path else "") }
+
+// Has whatever is done next come between the next poll's first changes and its lookups.
+fn Arrivals.read_early(self) {
+  Watch.read.answer_next(:ok(@trees.changes()))
+  Watch.read.answer_next(:canceled)
+}
+
+test "a new file is found once, however the policy lists its folder" {
+  var arrivals = follow(["/srv/a/old", "/srv/a", "/srv/a"])
+  path = each("/srv/a/job", "/srv/a/old/job", "/srv/a/1/2/3/4/5/job")
+  make_file(path)
+  expect arrivals.new_paths() == [path]
+  expect arrivals.new_paths().is_empty() and arrivals.untracked.is_empty()
+}
+
+test "a new symbolic link brings nothing in" {
+  var arrivals = follow()
+  make_file("/srv/work/draft")
+  file_details.make_symlink(system.any_path(each("/srv/work", "/srv/work/draft")), "/srv/a/link")
+  expect arrivals.new_paths().is_empty() and arrivals.unknown.is_empty()
+}
+
+test "a file isn't taken for the one that had its name just before it was looked up" {
+  var arrivals = follow()
+  (name, below, clients) = each(("job", "", "acme globex"), ("matter", "/job", "globex"))
+  make_file("/srv/a/{name}{below}")
+  io.rename("/srv/a/{name}", "/srv/g/{name}")
+  arrivals.read_early()
+  io.rename("/srv/g/{name}", "/srv/g/claimed")
+  make_file("/srv/g/{name}{below}")
+
+  found = arrivals.new_files() + arrivals.new_files()
+  expect Map.of(found, new => (new.file.inode, new.clients.join(" "))) == Map.of_pairs([
+    (inode_of("/srv/g/claimed{below}"), clients),
+    (inode_of("/srv/g/{name}{below}"), "globex"),
+  ])
+}
+
+test "a file isn't a client's because its folder was once theirs" {
+  var arrivals = follow()
+  io.make_folders("/srv/g/matter")
+  io.rename("/srv/g/matter", "/srv/a/matter")
+  make_file("/srv/a/matter/job")
+  expect arrivals.new_files() is [new] and new.clients == ["acme"]
+}
+
+test "a folder that has left is no longer watched" {
+  var arrivals = follow()
+  io.rename("/srv/a/old", "/srv/gone")
+  make_file("/srv/gone/draft")
+  expect arrivals.new_paths().is_empty() and Fs.watch_count_() == 2
+}
