@@ -36,9 +36,45 @@ def opened_and_removed():
     expect_both_at_once(f": > acme/job; sleep .5; {worker} & wait")
 
 
+def gone_at_once(fate):
+    worker = python(f"kept = open('globex/bid.docx'), os.open('acme/job', os.O_CREAT); {fate}; time.sleep(1)")
+    run = ShellRun(f"{ACME}; {worker} & wait")
+    assert run.code == 1 or (run.code == 3 and [gap.split()[0] for gap in run.gaps] == ["acme"]), run.report
+
+
+def removed_at_once():
+    gone_at_once("os.remove('acme/job')")
+
+
+def moved_out_at_once():
+    gone_at_once("os.rename('acme/job', 'job')")
+
+
+def expect_safe_jobs(job, setup="pass"):
+    workers = [
+        python(f"client = {client!r}; kept = [open('{client}/{name}')]; {setup}\n"
+               f"for n in range(5): {job}; time.sleep(.1)")
+        for client, name in [("acme", "deal.docx"), ("globex", "bid.docx")]]
+    run = ShellRun(" & ".join(workers) + " & wait", files=["template"])
+    assert run.code == 0, run.report
+
+
+def renamed_into_place():
+    expect_safe_jobs("open(f'{client}/t', 'w').write('text'); os.rename(f'{client}/t', f'{client}/out');"
+                     "kept.append(open(f'{client}-{n}', 'w+'))")
+
+
+def lock_files():
+    expect_safe_jobs("open(f'{client}/lock', 'w').close(); os.remove(f'{client}/lock')", "kept.append(open('template'))")
+
+
 side_by_side(
     moved_out,
     linked_out,
     moved_out_of_a_new_folder,
     opened_and_removed,
+    removed_at_once,
+    moved_out_at_once,
+    renamed_into_place,
+    lock_files,
 )
