@@ -342,6 +342,8 @@ test "a label reaches the end of any route that's held when the watch stops" (
 
 fn Watch.gaps(self) -> List<Text> { @evidence().gaps.map(((_, gap)) => gap.problem) }
 
+fn Watch.doubted_folders(self) -> List<Text> { @gaps().map(gap => copy gap.cut(' ').0) }
+
 test "a client's folder that can't be followed leaves one gap" {
   fake_proc.read_changes_at_once()
   is_from_start = each(true, false)
@@ -360,7 +362,7 @@ test "changes that were lost leave a gap for each client's folder" {
   var watch = start_watch()
   unix.Watch.read.answer_next(:ok([unix.Change { id: -1, kind: :events_lost }]))
   watch.sample_after(interval)
-  expect watch.gaps().map(gap => gap.cut(' ').0) == ["/srv/acme", "/srv/globex"]
+  expect watch.doubted_folders() == ["/srv/acme", "/srv/globex"]
 }
 
 // These check whose each file is against where it has really been, as files and folders are moved
@@ -476,6 +478,70 @@ test "a file is a client's if a sample found it in their folder, and not if it w
 
 test "a file that's put in a folder that came through another client's isn't theirs" {
   check_owners(15)
+}
+
+fn check_losses(seed: u64) {
+  var (shuffle, watch) = shuffle_files(seed)
+  pids = shuffle.inodes.map(inode => hold_kept(inode))
+  for inode in shuffle.inodes { file_details.chmod("/srv/kept/{inode}", 0o600) }
+  watch.sample_after(interval)
+  for index, inode in shuffle.inodes {
+    if client_files.any(((client, _)) => watch.has_label(pids[index], client)) { continue }
+    for (client, _) in client_files {
+      if shuffle.visited.has((inode, client)) {
+        expect watch.doubted_folders().count(folder => folder == "/srv/{client}") == 1
+      }
+    }
+  }
+}
+
+test "a changed file that has been in a client's folder is somebody's or leaves a gap" (seed: u64) {
+  check_losses(seed)
+}
+
+type Suspect = new | changed | seen_after | seen_before | unchanged | on_another_disk | globexs
+type Fate = removed | moved_out | replaced | left_new_folder | left_with_folder | renamed | stayed
+
+fn Fate.befall_job(self) {
+  folder = if self is :left_new_folder { "new" } else { "in" }
+  job: Path = "/srv/acme/{folder}/job"
+  make_file("/srv/acme/{folder}/job")
+  match self {
+    :removed | :left_new_folder => io.remove(job)
+    :moved_out => io.rename(job, "/srv/job")
+    :replaced => io.rename("/srv/acme/deal", job)
+    :left_with_folder => io.rename("/srv/acme/in", "/srv/out")
+    :renamed => {
+      io.rename(job, "/srv/acme/in/done")
+      io.rename("/srv/acme/in", "/srv/acme/out")
+    }
+    :stayed => {}
+  }
+}
+
+test "a loss leaves a gap just if a file is held that could have been the lost one" {
+  fake_proc.read_changes_at_once()
+  (suspect, fate) = (each(Suspect.all), each(Fate.all))
+  io.make_folders("/srv/acme/in")
+  _ = tasks.sleep(1500ms)
+  var watch = start_watch()
+  path = match suspect {
+    :new | :seen_after | :seen_before => "/srv/new"
+    :changed | :unchanged => "/srv/scratch"
+    :on_another_disk => "/tmp/new"
+    :globexs => "/srv/globex/new"
+  }
+
+  if suspect is not :unchanged { io.append_lines(system.any_path(path), "text\n") }
+  if suspect is :seen_before { fake_proc.open(41, 3, path) }
+  watch.sample_after(interval)
+  fate.befall_job()
+  if suspect is :seen_after { watch.sample_after(interval) }
+  fake_proc.open(40, 3, path)
+  for _ in 0..2 { watch.sample_after(interval) }
+
+  is_doubtful = fate is not (:renamed | :stayed) and suspect is :new | :changed | :seen_after
+  expect watch.doubted_folders().join(" ") == if is_doubtful { "/srv/acme" } else { "" }
 }
 
 // The rest checks inheritance against what really happened in a generated workload, of which the
