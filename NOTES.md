@@ -1,12 +1,14 @@
 # Notes
 
 ## Open questions about the spec
-- Do clients' folders get new files during a test? One that a worker opens and removes straight away
-  (a job from an inbox, or a temporary file there), or moves or links elsewhere before opening it,
-  isn't known to be the client's. The check then passes even if the worker holds it beside another
-  client's. A removed file's name is in its link in /proc, but Stet reads no link there, so that
-  would take trusted C. For the rest, every client's folder and subfolder would need an inotify
-  watch. Until then, make a test's files before the watch starts.
+- Do workers make folders inside a client's folder? A file can pass through a new folder before
+  inotify watches it, and leave no trace, so by rule 10 making one counts as losing a file. A safe
+  workload that does that, and then holds a new scratch file on the same file system, gets exit code 3.
+  Not counting it would pass `mkdir acme/m; : > acme/m/job; mv acme/m/job job`.
+- Should another client's file count as one that a lost file could be? Only files that are nobody's
+  do, as the owner asked. So one that's made in acme's folder, linked into globex's and removed from
+  acme's, all between two samples, is just globex's. Counting those would make a check inconclusive
+  whenever one client has lock files and another has new documents.
 - Should an orphan whose parent was never seen make a check inconclusive? It does, once an earlier
   process has a label, since it may have inherited that. So a workload that runs `converter &` through
   a shell gets exit code 3 at best. It could instead inherit every label in its session, which would
@@ -43,6 +45,8 @@
    starting a child.
 9. A check never passes because the watch stalled, or stopped before following a route that was still
    held.
+10. A check never passes because it couldn't tell whether a held file had come from a client's
+    folder.
 
 ## Other rules
 - Holding two clients' files in turn fails the check, since a reused worker keeps its memory.
@@ -69,6 +73,9 @@
 - A recording keeps the report that it gave, even one made under an earlier rule of inheritance.
 - A file that's in a client's folder when the watch starts, or is seen there later, stays that
   client's under any name. So one that's hard-linked into two clients' folders is both of theirs.
+  So is a new file that's renamed from one's folder to the other's, however quickly.
+- A move between two folders of one client isn't a loss. Anything else that goes unidentified is, even
+  if it was only a symbolic link, and so may be a file whose name is swapped with another's.
 - A file is unnamed if its name leads to another file, or to none, from where the checker runs.
 - A file that's held by several of its names goes by the one that was last recorded.
 - A symbolic link in a client's folder doesn't make its target theirs.

@@ -63,6 +63,13 @@ A file is a client's if it's in their folder, at any depth, when the watch start
 and stays for a few samples. From then on it's theirs under any name or none, whether or not a worker
 held it there.
 
+One may be gone before the checker can tell which file it was. If a worker is then seen holding a file
+that's nobody's and could have been that one, the check can't pass, and a "Not seen" line names the
+client's folder, once. Any file could have been that one, unless it was seen before that one came, is
+on another file system, or hasn't changed since the watch began. A rename within the client's folder
+isn't a loss. Making a folder there counts as one, since a file can pass through it before the checker
+follows it. So does moving one in that has just been changed. So make a test's folders beforehand.
+
 A child inherits each label of its parent, however the parent got it, unless the parent was seen
 still without that label after the child had surely started. That goes for grandchildren too. Where
 the samples don't show which came first, that step of the chain says that the order wasn't seen. It
@@ -81,7 +88,7 @@ cites the line on which the label was passed on, which is later than the child's
 | 0 | No conflicting labels met |
 | 1 | There are findings |
 | 2 | A wrong option, policy or pid, or a recording that can't be written or read |
-| 3 | No findings, but something couldn't be read, the watch stalled, an orphan may have inherited a label, the recording was cut short, or no conflicting pair of clients was seen at all |
+| 3 | No findings, but something couldn't be read, the watch stalled, a client's folder couldn't be followed, a held file may have come from one, an orphan may have inherited a label, the recording was cut short, or no conflicting pair of clients was seen at all |
 
 ## What sampling can't see
 
@@ -96,7 +103,8 @@ cites the line on which the label was passed on, which is later than the child's
   daemon does, is still missed. One that a watched process adopts, as a container's init does, passes
   for that process's child, and gets only its labels.
 - Processes that `hidepid` hides.
-- That a file is a client's, if it comes into their folder and goes again between two samples.
+- That a file passed through a client's folder between two samples, if it had been seen before that,
+  is another client's, or came and went unchanged inside a folder.
 
 It can also report too much. A child started just before its parent opens a file may be reported:
 that is, with no sample between the two, or with both before the watch. A worker that closes and
@@ -104,7 +112,8 @@ reopens the same two files between two looks passes for one that kept them. And 
 for the removed one whose inode it took, where inotify shows no handle that tells them apart. That's
 so for a file that this user can't read, and on some file systems, such as FUSE and probably overlayfs
 before Linux 6.6. It's also so for one that's removed and only mapped, unless the checker has
-CAP_SYS_ADMIN or CAP_CHECKPOINT_RESTORE, which root in a container usually lacks.
+CAP_SYS_ADMIN or CAP_CHECKPOINT_RESTORE, which root in a container usually lacks. Such a file doesn't
+count as seen before a lost one came, if it may have changed since it was seen.
 
 ## What the workload can notice
 

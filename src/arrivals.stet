@@ -1,12 +1,14 @@
-// Finds each file that comes into a client's folder during a watch.
+// Finds each file that comes into a client's folder during a watch, and notes those that got away.
 //
 // inotify only gives a name, which may be another file's by the time that it's looked up. So what's
 // found there only counts once the next changes show that nothing happened to the name meanwhile.
 import file_details
 import io
 import system
+import tasks
 import unix { Change }
 import ./handles { Handles }
+import ./losses { Loss, Losses, Period, Stray, may_have_changed }
 import ./observations { Client }
 import ./policy { Policy }
 import ./probe { File }
@@ -15,46 +17,61 @@ import ./trees { Entry, Root, Trees }
 // A file that's in a client's folder, with each client whose folder it has just come into.
 pub data NewFile { file: File, clients: List<Client> }
 
+// Something came into one of a client's folders in this period.
+type Visit { root: Root, device: Int, period: Period }
+
 // A file or a folder whose name is all that's known so far.
 type Arrival {
-  roots: List<Root> = [],  // those that it came into, which are none if it was only renamed
-  is_old: Bool = false,    // a folder from before the watch, whose files `setup` finds
-  has_left: Bool = false,  // it was renamed, but two names that are swapped look just like that
+  visits: List<Visit>,  // a known file that was only renamed has none, so it can't be lost
+  presence: Presence = :here,
   found: Found? = none,
 }
+
+// inotify reports a swap of two names as a rename each way, so a name may outlast its rename.
+type Presence =
+  | here
+  | renamed
+  | renamed_back  // something unknown came and went straight back, so it may well be here
 
 type Found { path: Text, file: File? }
 
 // What a name led to until it was renamed or removed.
-type Departure { root: Root, arrival: Arrival?, folder: Int? }
-
-// If that was half of a swap, this name and the other may each lead to either file.
-fn Departure.left_behind(self) -> Arrival {
-  var arrival = @arrival else Arrival {}
-  arrival.roots.retain(root => root.client == @root.client)
-  Arrival { ..arrival, has_left: true }
-}
+type Departure { entry: Entry, client: Client, visits: List<Visit>, watched_folder: Int? }
 
 pub type Arrivals {
   roots: List<Root>,
   trees: Trees,
+  began: Moment,
+  pub readonly period: Period,
   unknown: Map<Entry, Arrival> = Map(),
+  pub readonly losses: Losses = Losses.new(),
   pub readonly untracked: Map<Text, Text> = Map(),  // the roots that it lost track of, and why
 }
 
 // Call this before listing the clients' files, so that none comes in between.
 pub fn Arrivals.follow(policy: Policy, edit handles: Handles) -> Arrivals {
-  var arrivals = Arrivals { roots: outermost_roots(policy), trees: Trees.open() }
+  // Otherwise a template that was made just before the command could pass for a new file.
+  _ = tasks.sleep(losses.clock_lag)
+  began = Clock.now()
+  period = Period { number: 0, began }
+  var arrivals = Arrivals { roots: outermost_roots(policy), trees: Trees.open(), began, period }
   for root in copy arrivals.roots {
-    arrivals.add_contents(arrivals.trees.add_root(root), Arrival { is_old: true }) catch e {
+    {
+      top = arrivals.trees.add_root(root)
+      arrivals.add_contents(top, [arrivals.visit_to(top)])
+    } catch e {
       arrivals.lose_track(root, e.unquoted())
       continue
     }
   }
 
   arrivals.look_up_unknown(edit handles)
+  _ = arrivals.take_confirmed()
   arrivals
 }
+
+// Until the first changes are read, it only looks for folders, and none of them is new.
+fn Arrivals.is_starting(self) -> Bool { @period.number == 0 }
 
 // A client may list one of their folders twice, or one inside another.
 fn outermost_roots(policy: Policy) -> List<Root> {
@@ -73,19 +90,50 @@ pub fn Arrivals.poll(edit self, edit handles: Handles) -> List<NewFile> {
   @read_changes()
   if @unknown.is_empty() { return [] }
   @look_up_unknown(edit handles)
-  @read_changes()
+  @take_confirmed()
+}
 
+// Takes a file that a process held, and that's nobody's.
+pub fn Arrivals.add_unowned(edit self, file: File, first_seen: Size) {
+  if may_have_changed(file.changed, @began) {
+    @losses.add_stray(Stray { device: file.device, first_seen })
+  }
+}
+
+// Whatever is still unknown when the watch ends is lost.
+pub fn Arrivals.finish(edit self, edit handles: Handles) {
+  _ = @poll(edit handles)
+  for _, arrival in replace(edit @unknown, Map()) { @lose(arrival.visits) }
+}
+
+fn Arrivals.take_confirmed(edit self) -> List<NewFile> {
+  @read_changes()
   var files = List<NewFile>()
   for entry, arrival in replace(edit @unknown, Map()) {
     if arrival.found is some(found) and @trees.path_of(entry) == found.path {
       file = found.file else continue
-      files.push(NewFile { file, clients: arrival.roots.map(root => root.client) })
+      files.push(NewFile { file, clients: arrival.visits.map(visit => visit.root.client) })
     } else {
       @unknown[entry] = Arrival { ..arrival, found: none }
     }
   }
 
   files
+}
+
+fn Arrivals.visit_to(self, folder: Int) -> Visit {
+  watched = @trees.folders[folder]
+  Visit { root: watched.root, device: watched.device, period: @period }
+}
+
+fn Arrivals.lose(edit self, visits: [Visit]) {
+  for visit in visits {
+    @losses.add_loss(Loss {
+      folder: visit.root.path,
+      device: visit.device,
+      came: visit.period.number,
+    })
+  }
 }
 
 fn Arrivals.lose_track(edit self, root: Root, reason: Str) {
@@ -104,21 +152,36 @@ fn Arrivals.give_up(edit self) {
 }
 
 fn Arrivals.read_changes(edit self) {
-  changes = @trees.changes()
+  next = Period { number: @period.number + 1, began: Clock.now() }
+  @apply(@trees.changes())
+  @period = next
+}
+
+fn Arrivals.apply(edit self, changes: [Change]) {
   renames =
     Set.of(changes.filter(change => change.kind is :moved_here).map(change => change.move_id))
-  var moving = Map<Int, Departure>()
+  var moving = Map<Int, Departure>(), renamed_to = Set<Entry>()
   for change in changes {
     match change.kind {
-      :created | :moved_here => {
+      :created => {
+        @arrive(@entry_of(change) else continue, change, none)
+
+        // A file may come and go before a new folder has a watch, and leave no trace.
+        if change.is_folder { @lose([@visit_to(change.id)]) }
+      }
+      :moved_here => {
         entry = @entry_of(change) else continue
-        @arrive(entry, moving.swap_remove(change.move_id))
+        @arrive(entry, change, moving.swap_remove(change.move_id))
+        renamed_to.add(entry)
       }
       :removed => @drop(@depart(@entry_of(change) else continue))
       :moved_away => {
         entry = @entry_of(change) else continue
         departure = @depart(entry)
-        @unknown[entry] = departure.left_behind()
+
+        // In a swap, what was just moved to this name has stayed, and it's the other that has left.
+        visits: List<Visit> = if renamed_to.has(entry) { [@visit_to(change.id)] } else { [] }
+        @unknown[entry] = Arrival { visits, presence: :renamed }
         if renames.has(change.move_id) {
           moving[change.move_id] = departure
         } else {
@@ -140,59 +203,73 @@ fn Arrivals.entry_of(self, change: Change) -> Entry? {
 }
 
 fn Arrivals.depart(edit self, entry: Entry) -> Departure {
-  root = copy @trees.folders[entry.folder].root
   arrival = @unknown.swap_remove(entry)
-    else return Departure { root, arrival: none, folder: @trees.detach(entry) }
 
-  // If a folder was found by this name, it may have been another.
-  @trees.forget_subfolder(entry)
-  Departure { root, arrival: Arrival { roots: arrival.roots }, folder: none }
+  // If a folder has only just been found by this name, it may have been another.
+  if arrival is not none { @trees.forget_subfolder(entry) }
+  Departure {
+    entry,
+    client: copy @trees.folders[entry.folder].root.client,
+    visits: arrival?.visits else [],
+    watched_folder: @trees.detach(entry),
+  }
 }
 
 fn Arrivals.drop(edit self, departure: Departure) {
-  if departure.folder is some(id) { @trees.forget(id) }
+  @lose(departure.visits)
+  if departure.watched_folder is some(id) { @trees.forget(id) }
 }
 
 // `from` is none if it's new to the clients' folders.
-fn Arrivals.arrive(edit self, entry: Entry, from: Departure?) {
-  may_be_swap = @unknown.get(entry)?.has_left == true
-  if may_be_swap { _ = @depart(entry) }
+fn Arrivals.arrive(edit self, entry: Entry, change: Change, from: Departure?) {
+  presence = @unknown.get(entry)?.presence else Presence.here
   replaced = @depart(entry)
-  @drop(replaced)
+  if presence is :here or (presence is :renamed_back and change.kind is :moved_here) {
+    @drop(replaced)
+  }
+
+  may_be_swap = presence is not :here
+  if may_be_swap and from is some(source) and not source.visits.is_empty() {
+    if edit @unknown.get(source.entry) is some(left) { left.presence = :renamed_back }
+  }
 
   // A watched folder keeps its watches, if it's surely the one that's here now.
-  is_rename = from?.root.client == replaced.root.client
-  if from?.folder is some(id) {
+  is_rename = from?.client == replaced.client
+  if from?.watched_folder is some(id) {
     if is_rename and not may_be_swap { return @trees.attach(id, entry) }
-
     @trees.forget(id)
   }
 
-  var arrival = from?.arrival else Arrival {}
-  if not is_rename { arrival.roots.push_unique(replaced.root) }
-  @unknown[entry] = arrival
-  if may_be_swap { @drop_other_clients(entry) }
+  var visits: List<Visit> = from?.visits else []
+  visit = @visit_to(entry.folder)
+  is_new = change.is_folder or not is_rename
+  if is_new and visits.all(earlier => earlier.root != visit.root) { visits.push(visit) }
+  @unknown[entry] = Arrival { visits }
+  if may_be_swap { @lose_if_mixed(entry) }
 }
 
-// For when what's at this name may not be just what came through other clients' folders.
-fn Arrivals.drop_other_clients(edit self, entry: Entry) {
+// A swapped file, or one in a folder that was moved, needn't have been wherever its name was. So if
+// that took in another client's folder, it isn't known what was whose.
+fn Arrivals.lose_if_mixed(edit self, entry: Entry) {
   client = copy @trees.folders[entry.folder].root.client
-  @unknown[entry].roots.retain(root => root.client == client)
+  if @unknown[entry].visits.all(visit => visit.root.client == client) { return }
+  @lose(@unknown[entry].visits)
+  @unknown[entry].visits.retain(visit => visit.root.client == client)
 }
 
 // One that's missing stays unknown, until a change says what became of it.
 fn Arrivals.look_up_unknown(edit self, edit handles: Handles) {
-  var waiting = @unknown.keys().filter(entry => @unknown[entry].found is none)
+  var waiting = @unknown.keys()
   while waiting.pop() is some(entry) {
     path = @trees.path_of(entry) else {
-      _ = @unknown.swap_remove(entry)
+      if @unknown.swap_remove(entry) is some(arrival) { @lose(arrival.visits) }
       continue
     }
 
     waiting.append(@look_up(entry, path, edit handles) catch e {
       has_moved = e.reason is :missing | :not_folder | :changed
       if not has_moved { @lose_track(@trees.folders[entry.folder].root, e.unquoted()) }
-      if not has_moved or @unknown[entry].has_left { _ = @depart(entry) }
+      if not has_moved or @unknown[entry].presence is not :here { _ = @depart(entry) }
       continue
     })
   }
@@ -208,9 +285,15 @@ fn Arrivals.look_up(edit self, entry: Entry, name: Str, edit handles: Handles) -
     found.file = probe.inspect(path, edit handles)
     if found.file?.path != name { fail io.error(path, :changed) }
   } else if metadata.kind is :folder {
-    @drop_other_clients(entry)
-    arrival = Arrival { roots: @unknown[entry].roots, is_old: @unknown[entry].is_old }
-    contents = @add_contents(@trees.add_subfolder(entry), arrival)
+    @lose_if_mixed(entry)
+    visits = copy @unknown[entry].visits
+    contents = @add_contents(@trees.add_subfolder(entry), visits)
+
+    // Something may have left it since it came.
+    if not @is_starting() {
+      modified = probe.metadata_at(path).modified
+      @lose(visits.filter(visit => may_have_changed(modified, visit.period.began)))
+    }
   }
 
   @unknown[entry].found = found
@@ -218,10 +301,10 @@ fn Arrivals.look_up(edit self, entry: Entry, name: Str, edit handles: Handles) -
 }
 
 // Lists a folder that has just been given a watch.
-fn Arrivals.add_contents(edit self, folder: Int, arrival: Arrival) -> ignorable List<Entry> {
+fn Arrivals.add_contents(edit self, folder: Int, visits: List<Visit>) -> ignorable List<Entry> {
   entries = io.list(system.any_path(@trees.folders[folder].path))
-    .filter(listed => listed.stat.kind is :folder or not arrival.is_old)
+    .filter(listed => listed.stat.kind is :folder or not @is_starting())
     .map(listed => Entry { folder, name: listed.name })
-  for entry in entries { @unknown[entry] = arrival }
+  for entry in entries { @unknown[entry] = Arrival { visits } }
   entries
 }

@@ -19,6 +19,12 @@ fn Arrivals.new_files(edit self) -> List<NewFile> {
 
 fn Arrivals.new_paths(edit self) -> List<Text> { @new_files().map(new => new.file.path else "") }
 
+fn Arrivals.has_loss(edit self) -> Bool {
+  device = probe.metadata_at("/srv/a").device
+  @add_unowned(File { device, inode: 0, handle: none, path: none }, @period.number)
+  not @losses.doubtful_folders().is_empty()
+}
+
 // Has whatever is done next come between the next poll's first changes and its lookups.
 fn Arrivals.read_early(self) {
   Watch.read.answer_next(:ok(@trees.changes()))
@@ -69,4 +75,35 @@ test "a folder that has left is no longer watched" {
   io.rename("/srv/a/old", "/srv/gone")
   make_file("/srv/gone/draft")
   expect arrivals.new_paths().is_empty() and Fs.watch_count_() == 2
+}
+
+test "a folder that's moved in is a loss just if something may have left it since" {
+  make_file("/srv/staged/in/job")
+  _ = tasks.sleep(3s)
+  var arrivals = follow()
+  io.rename("/srv/staged", "/srv/a/matter")
+  is_claimed = each(true, false)
+  if is_claimed { io.rename("/srv/a/matter/in/job", "/srv/job") }
+  _ = arrivals.new_files()
+  expect arrivals.has_loss() == is_claimed
+}
+
+test "a name that's still unknown at the end is a loss" {
+  var arrivals = follow(), handles = Handles.without_inotify()
+  Watch.read.answer_next(:ok([Change { id: 1, kind: :created, name: "job".bytes }]))
+  expect arrivals.new_files().is_empty() and not arrivals.has_loss()
+  arrivals.finish(edit handles)
+  expect arrivals.has_loss()
+}
+
+test "no run of renames within a client's folder loses a file that's known" {
+  var arrivals = follow(), name = "/srv/a/old/deal"
+  for _ in 0..4 {
+    next = each("/srv/a/old/deal", "/srv/a/busy", "/srv/a/done")
+    io.rename(system.any_path(name), system.any_path(next))
+    name = next
+  }
+
+  _ = arrivals.new_files()
+  expect not arrivals.has_loss()
 }

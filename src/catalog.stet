@@ -1,4 +1,5 @@
 // Numbers the files that are seen, and remembers whose they are.
+import ./losses { Period, may_have_changed }
 import ./observations { Client, ClientFile, FileId, Holds, ProcessId }
 import ./policy { Folders }
 import ./probe { File, HeldFile }
@@ -9,8 +10,17 @@ import ./recording { FileName }
 type Known {
   handle: Handle?,
   owners: List<Client> = [],
-  id: FileId? = none,  // none until a process holds it
-  name: Text? = none,  // its latest in the recording, or else where it was found
+  id: FileId? = none,            // none until a process holds it
+  name: Text? = none,            // its latest in the recording, or else where it was found
+  first_held: Sighting? = none,  // only kept while it's nobody's
+}
+
+type Sighting { period: Period, handle: Handle? }
+
+// Here it would err toward passing to take a reused inode for the same file.
+fn Sighting.is_surely_of(self, file: File) -> Bool {
+  (@handle is not none and @handle == file.handle)
+    or not may_have_changed(file.changed, @period.began)
 }
 
 pub type Catalog {
@@ -87,6 +97,25 @@ pub fn Catalog.identify(
   if not renames.is_empty() { @renames[process] = renames }
   holds.only_mapped = holds.client_files.map(held => held.file).filter(id => not open.has(id))
   (in_order(holds), names)
+}
+
+// Takes the files that were just identified, and returns those that are nobody's. Each comes with
+// the period in which it was first surely seen.
+pub fn Catalog.unowned(edit self, files: [HeldFile], period: Period) -> List<(File, Size)> {
+  var unowned = Map<FileKey, (File, Size)>()
+  for held in files {
+    file = held.file
+    edit known = @files[file.key()]
+
+    // A mapping may show less of a file than its descriptor has.
+    if not known.owners.is_empty() or (held.is_mapped and unowned.has(file.key())) { continue }
+    var first = Sighting { period, handle: file.handle }
+    if known.first_held is some(earlier) and earlier.is_surely_of(file) { first = earlier }
+    known.first_held = first
+    unowned[file.key()] = (file, first.period.number)
+  }
+
+  unowned.values()
 }
 
 fn in_order(take holds: Holds) -> Holds {

@@ -1,3 +1,4 @@
+import system { FileTime }
 import ./procfs { Access }
 
 const worker = ProcessId(0)
@@ -78,4 +79,16 @@ test "a memfd stays itself beside a System V segment whose id is its inode" {
   memfd = file(none, inode: 56)
   segment = file("/SYSV00000000", inode: 56, handle: "2")
   expect [memfd, segment, memfd, segment].map(seen => catalog.see(seen).0) == [0, 1, 0, 1]
+}
+
+test "a file only counts as seen before if it can't be a new one with the same inode" {
+  var catalog = new_catalog()
+  (handle, changed_ms, first_seen) = each((some("1"), 1500, 1), (none, 500, 1), (none, 1500, 2))
+  open =
+    held(File { ..file(none, handle: handle), changed: FileTime.of(Moment.from_ms(changed_ms)) })
+  files = [open, HeldFile { ..held(file(none, handle: none)), is_mapped: true }]
+  _ = catalog.identify(worker, files)
+  _ = catalog.unowned(files, Period { number: 1, began: Moment.from_ms(1000) })
+  expect catalog.unowned(files, Period { number: 2, began: Moment.from_ms(2000) })
+    == [(open.file, first_seen)]
 }

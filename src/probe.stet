@@ -3,14 +3,20 @@
 // The workload isn't paused, so anything can close or end between two calls. That's no failure.
 import file_details
 import io
-import system
+import system { FileTime }
 import unix { Metadata }
 import ./handles { Handles }
 import ./procfs { Access, FileKey, Handle, Mapping, Status }
 
 // A regular file, at one moment. Linux gives a removed file's inode to the next new one, and only
 // `handle` tells them apart.
-pub data File { device: Int, inode: Int, handle: Handle?, path: Text? }
+pub data File {
+  device: Int,
+  inode: Int,
+  handle: Handle?,
+  path: Text?,
+  changed: FileTime? = none,  // none if only a list of mappings shows the file
+}
 
 pub fn File.key(self) -> FileKey { procfs.file_key(@device, @inode, @path) }
 
@@ -188,7 +194,13 @@ pub fn inspect(path: Path, edit handles: Handles) -> File? {
 
   // The handle comes first, so that a new file is never given a removed one's name and owner.
   handle = handles.of(path, metadata)
-  File { device: metadata.device, inode: metadata.inode, handle, path: name_of(path, metadata) }
+  File {
+    device: metadata.device,
+    inode: metadata.inode,
+    handle,
+    path: name_of(path, metadata),
+    changed: metadata.changed,
+  }
 }
 
 // Returns none if the file has been removed, or can't be reached by its name from here.
@@ -206,6 +218,6 @@ fn name_of(path: Path, metadata: Metadata) -> Text? {
   if named?.is_same_file(metadata) == true { name } else { none }
 }
 
-fn metadata_at(path: Path) -> Metadata {
+pub fn metadata_at(path: Path) -> Metadata {
   file_details.metadata(path, follow: true) else fail io.error(path, :missing)
 }

@@ -4,6 +4,7 @@ import system
 import tasks
 import unix { Change, Watcher }
 import ./observations { Client }
+import ./probe
 
 // One of the folders that the policy lists.
 pub data Root { client: Client, path: Text }
@@ -11,7 +12,7 @@ pub data Root { client: Client, path: Text }
 // A name in a watched folder. It stays the same when that folder is moved.
 pub data Entry { folder: Int, name: Text }
 
-pub data Folder { root: Root, path: Text, subfolders: Map<Text, Int> = Map() }
+pub data Folder { root: Root, path: Text, device: Int, subfolders: Map<Text, Int> = Map() }
 
 pub type Trees {
   watcher: Watcher?,
@@ -44,6 +45,7 @@ pub fn Trees.add_subfolder(edit self, entry: Entry) -> Int {
 fn Trees.add(edit self, root: Root, name: Str) -> Int {
   path = system.any_path(name)
   watcher = @watcher else fail io.error("inotify", :closed)
+  device = probe.metadata_at(path).device
   id = match Watch.add(watcher, path) {
     :ok(id) => id
     :failed(reason) => fail io.error(path, reason)
@@ -55,7 +57,7 @@ fn Trees.add(edit self, root: Root, name: Str) -> Int {
     fail io.error(path, if is_in_both { :unsupported } else { :changed })
   }
 
-  @folders[id] = Folder { root, path: name }
+  @folders[id] = Folder { root, path: name, device }
   id
 }
 

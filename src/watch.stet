@@ -103,6 +103,7 @@ fn Watch.record_change(edit self, change: Change, listed: Micros) {
 
 // Says which files a process held and whose they are, counting those that have only just arrived.
 fn Watch.identify(edit self, process: ProcessId, files: [HeldFile]) -> Holds {
+  period = @arrivals.period
   arrived = @arrivals.poll(edit @handles)
   if not arrived.is_empty() {
     held = Set.of(files.map(each_file => (each_file.file.key(), each_file.file.handle)))
@@ -113,6 +114,9 @@ fn Watch.identify(edit self, process: ProcessId, files: [HeldFile]) -> Holds {
 
   (holds, names) = @catalog.identify(process, files)
   for name in names { @recorder.add_note(:file(name)) }
+  for (file, first_seen) in @catalog.unowned(files, period) {
+    @arrivals.add_unowned(file, first_seen)
+  }
 
   // The rest come last. One may have taken the inode of a file that was held, and mustn't be
   // forgotten in its favor.
@@ -123,10 +127,21 @@ fn Watch.identify(edit self, process: ProcessId, files: [HeldFile]) -> Holds {
 // Leaves a gap for each client's folder whose files aren't all known, unless it has one.
 fn Watch.record_doubts(edit self) {
   for folder, reason in copy @arrivals.untracked {
-    if @doubted.has(folder) { continue }
-    @record_gap("{folder} couldn't be followed: {reason}")
-    @doubted.add(folder)
+    @record_doubt(folder, "couldn't be followed: {reason}")
   }
+
+  for folder in @arrivals.losses.doubtful_folders() {
+    @record_doubt(
+      folder,
+      "may have had a file too briefly to identify, and a worker held one that could be it",
+    )
+  }
+}
+
+fn Watch.record_doubt(edit self, folder: Str, problem: Str) {
+  if @doubted.has(folder) { return }
+  @record_gap("{folder} {problem}")
+  @doubted.add(folder)
 }
 
 // Returns true if it saw anything new.
@@ -258,6 +273,8 @@ pub fn Watch.run(edit self, limit: Duration, signals: sockets.SignalQueue) {
     is_signaled = signals.next(wait: max(min(due, limit) - @now() * 1us, 0s)) is not none
   }
 
+  @arrivals.finish(edit @handles)
+  @record_doubts()
   ended = @now()
   @check_pace(ended)
   @recorder.add_note(:end(End { at: ended, samples: @samples }))

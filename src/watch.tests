@@ -499,6 +499,8 @@ test "a changed file that has been in a client's folder is somebody's or leaves 
   check_losses(seed)
 }
 
+test "so it is after swaps that look like renames" { check_losses(each(2280, 9654, 27951, 35118)) }
+
 type Suspect = new | changed | seen_after | seen_before | unchanged | on_another_disk | globexs
 type Fate = removed | moved_out | replaced | left_new_folder | left_with_folder | renamed | stayed
 
@@ -534,7 +536,9 @@ test "a loss leaves a gap just if a file is held that could have been the lost o
 
   if suspect is not :unchanged { io.append_lines(system.any_path(path), "text\n") }
   if suspect is :seen_before { fake_proc.open(41, 3, path) }
-  watch.sample_after(interval)
+
+  // With no handles, a file is only known again if it hasn't changed since well before it was seen.
+  for _ in 0..2 { watch.sample_after(50ms) }
   fate.befall_job()
   if suspect is :seen_after { watch.sample_after(interval) }
   fake_proc.open(40, 3, path)
