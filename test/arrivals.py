@@ -68,6 +68,11 @@ def lock_files():
     expect_safe_jobs("open(f'{client}/lock', 'w').close(); os.remove(f'{client}/lock')", "kept.append(open('template'))")
 
 
+def folder_made_again():
+    run = ShellRun(f"{ACME}; rm -r acme; mkdir acme; : > acme/job; sleep .5; mv acme/job job; {BOTH}")
+    assert run.code == 3 and run.gaps == ["acme couldn't be followed: it was moved or removed"], run.report
+
+
 side_by_side(
     moved_out,
     linked_out,
@@ -77,4 +82,5 @@ side_by_side(
     moved_out_at_once,
     renamed_into_place,
     lock_files,
+    folder_made_again,
 )
