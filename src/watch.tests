@@ -22,6 +22,7 @@ const interval = 10ms
 // Makes the files, and starts pids 40 and 41.
 fn start_workload() {
   for path in client_files.map(file => file.1) + scratch_files { make_file(path) }
+  make_file("/proc/self/mounts")
   io.save(
     "/srv/policy",
     `{"clients": {"acme": ["acme"], "globex": ["/srv/globex/"]}, "conflicts": [["acme", "globex"]]}`,
@@ -355,6 +356,37 @@ test "a client's folder that can't be followed leaves one gap" {
   }
 
   expect watch.gaps() is [gap] and gap.starts_with("/srv/globex couldn't be followed")
+}
+
+type Mishap = removed | made_again | moved | parent_replaced | mounted_on | mounted_in | unmounted
+
+fn mount_at(path: Str) {
+  io.append_lines("/proc/self/mounts", "tmpfs {path} tmpfs rw 0 0\n")
+}
+
+test "a client's folder leaves one gap if its name comes to lead anywhere else" {
+  fake_proc.read_changes_at_once()
+  start_workload()
+  mount_at("/srv/acme/old")
+  var watch = watch_pids([40])
+  mount_at("/srv/acme2")
+  watch.sample_after(interval)
+  expect watch.gaps().is_empty()
+
+  mishap = each(Mishap.all)
+  match mishap {
+    :removed | :made_again => io.remove_tree("/srv/acme")
+    :moved => io.rename("/srv/acme", "/srv/old")
+    :parent_replaced => io.rename("/srv", "/old")
+    :mounted_on => mount_at("/srv/acme")
+    :mounted_in => mount_at(`/srv/acme/a\040b`)
+    :unmounted => io.save("/proc/self/mounts", "")
+  }
+
+  if mishap is :made_again | :parent_replaced { io.make_folders("/srv/acme") }
+  for _ in 0..2 { watch.sample_after(interval) }
+  expect watch.doubted_folders().join(" ")
+    == if mishap is :parent_replaced { "/srv/acme /srv/globex" } else { "/srv/acme" }
 }
 
 test "changes that were lost leave a gap for each client's folder" {
