@@ -70,6 +70,10 @@ on another file system, or hasn't changed since the watch began. A rename within
 isn't a loss. Making a folder there counts as one, since a file can pass through it before the checker
 follows it. So does moving one in that has just been changed. So make a test's folders beforehand.
 
+Nor can the check pass if the checker can't follow a client's folder, or loses track of one. That
+happens when it can't read a folder there, when inotify runs out of watches or drops changes, when the
+client's folder or one above it is moved or removed, and when something is mounted or unmounted there.
+
 A child inherits each label of its parent, however the parent got it, unless the parent was seen
 still without that label after the child had surely started. That goes for grandchildren too. Where
 the samples don't show which came first, that step of the chain says that the order wasn't seen. It
@@ -103,6 +107,7 @@ cites the line on which the label was passed on, which is later than the child's
   daemon does, is still missed. One that a watched process adopts, as a container's init does, passes
   for that process's child, and gets only its labels.
 - Processes that `hidepid` hides.
+- A file's arrival that inotify doesn't report, as from another machine on a network file system.
 - That a file passed through a client's folder between two samples, if it had been seen before that,
   is another client's, or came and went unchanged inside a folder.
 

@@ -12,6 +12,7 @@ import ./losses { Loss, Losses, Period, Stray, may_have_changed }
 import ./observations { Client }
 import ./policy { Policy }
 import ./probe { File }
+import ./procfs
 import ./trees { Entry, Root, Trees }
 
 // A file that's in a client's folder, with each client whose folder it has just come into.
@@ -41,6 +42,7 @@ type Departure { entry: Entry, client: Client, visits: List<Visit>, watched_fold
 pub type Arrivals {
   roots: List<Root>,
   trees: Trees,
+  mounts: List<u8>? = none,  // as /proc last listed them
   began: Moment,
   pub readonly period: Period,
   unknown: Map<Entry, Arrival> = Map(),
@@ -55,6 +57,7 @@ pub fn Arrivals.follow(policy: Policy, edit handles: Handles) -> Arrivals {
   began = Clock.now()
   period = Period { number: 0, began }
   var arrivals = Arrivals { roots: outermost_roots(policy), trees: Trees.open(), began, period }
+  arrivals.check_mounts()
   for root in copy arrivals.roots {
     {
       top = arrivals.trees.add_root(root)
@@ -123,7 +126,7 @@ fn Arrivals.take_confirmed(edit self) -> List<NewFile> {
 
 fn Arrivals.visit_to(self, folder: Int) -> Visit {
   watched = @trees.folders[folder]
-  Visit { root: watched.root, device: watched.device, period: @period }
+  Visit { root: watched.root, device: watched.metadata.device, period: @period }
 }
 
 fn Arrivals.lose(edit self, visits: [Visit]) {
@@ -138,6 +141,40 @@ fn Arrivals.lose(edit self, visits: [Visit]) {
 
 fn Arrivals.lose_track(edit self, root: Root, reason: Str) {
   if not @untracked.has(root.path) { @untracked[root.path] = reason }
+}
+
+fn Arrivals.lose_top(edit self, top: Int, reason: Str = "it was moved or removed") {
+  @lose_track(@trees.folders[top].root, reason)
+  @trees.forget(top)
+}
+
+// inotify reports no mount, and no move of a folder above a root.
+pub fn Arrivals.check_roots(edit self) {
+  for top in @trees.tops.keys() {
+    is_in_place = @trees.folders[top].is_in_place() catch e {
+      @lose_top(top, e.unquoted())
+      continue
+    }
+
+    if not is_in_place { @lose_top(top) }
+  }
+
+  @check_mounts()
+}
+
+fn Arrivals.check_mounts(edit self) {
+  mounts = io.read("/proc/self/mounts") catch e {
+    for root in copy @roots { @lose_track(root, e.unquoted()) }
+    return
+  }
+
+  before = replace(edit @mounts, mounts) else return
+  if mounts == before { return }
+  for root in copy @roots {
+    if procfs.mounts_in(mounts, root.path) != procfs.mounts_in(before, root.path) {
+      @lose_track(root, "a file system was mounted or unmounted there")
+    }
+  }
 }
 
 // No folder's place is known after a change is lost. Starting again would hold up the samples, for
@@ -188,8 +225,9 @@ fn Arrivals.apply(edit self, changes: [Change]) {
           @drop(departure)
         }
       }
+      :watch_ended => if @trees.tops.has(change.id) { @lose_top(change.id) }
       :events_lost => return @give_up()
-      :written | :closed_after_write | :metadata_changed | :watch_ended | :unreadable => {}
+      :written | :closed_after_write | :metadata_changed | :unreadable => {}
     }
   }
 

@@ -6,7 +6,7 @@ with Fs, Disk, FileInfo, FileControl, Disks = FakeDisk.new(), Watch = FakeWatch.
 
 fn follow(acme: List<Text> = ["/srv/a"]) -> Arrivals {
   fake_proc.read_changes_at_once()
-  for path in ["/srv/a/old/deal", "/srv/g/bid"] { make_file(path) }
+  for path in ["/srv/a/old/deal", "/srv/g/bid", "/proc/self/mounts"] { make_file(path) }
   clients: Map<Client, List<Text>> = Map.of_pairs([("acme", acme), ("globex", ["/srv/g"])])
   var handles = Handles.without_inotify()
   Arrivals.follow(Policy { clients, conflicts: [] }, edit handles)

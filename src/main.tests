@@ -133,6 +133,7 @@ fn with_workload(scene: fn()) {
     ("/proc/40/stat", worker_status()),
     ("/proc/40/fd/0/folder", ""),
     ("/proc/40/maps", ""),
+    ("/proc/self/mounts", ""),
   ]
 
   scenarios.run(main, autostart: false, files: files.map(x => (x.0, x.1.bytes)), scene)

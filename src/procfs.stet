@@ -168,3 +168,14 @@ fn without_zeros(digits: [u8]) -> Text { digits[digits.skip(0, "0")..].utf8_loss
 fn device_number(major: u32, minor: u32) -> Int {
   (Int(minor) & 0xff) | (Int(major) << 8) | ((Int(minor) >> 8) << 20)
 }
+
+// Returns the lines of /proc/PID/mounts for what's mounted on a folder, or anywhere below it.
+pub fn mounts_in(text: [u8], folder: Str) -> List<Text> {
+  escaped = folder.trim_suffix("/")
+    .replace(`\`, `\134`)
+    .replace(" ", `\040`)
+    .replace("\t", `\011`)
+    .replace("\n", `\012`)
+  lines = text.split('\n').map(line => system.decode_file_name(line))
+  lines.filter(line => line.contains(" {escaped} ") or line.contains(" {escaped}/"))
+}

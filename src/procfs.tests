@@ -97,3 +97,8 @@ test "other text is refused" {
   expect parse_descriptor(each("", "flags:\t9\n")) is none
   expect parse_mappings("1-2 r--p 0 fe 24 /a\n") is none
 }
+
+test "a folder's mounts are found by its name as Linux escapes it" {
+  lines = [`t /a\040b t rw 0 0`, `t /a\040b/c t rw 0 0`, `t /a\040bc t rw 0 0`, `t / t rw 0 0`]
+  expect mounts_in(lines.join("\n"), "/a b").join("\n") == lines[..2].join("\n")
+}

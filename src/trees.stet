@@ -1,8 +1,9 @@
 // Keeps an inotify watch on each client's folder and on those below it, and knows where each is.
+import file_details
 import io
 import system
 import tasks
-import unix { Change, Watcher }
+import unix { Change, Metadata, Watcher }
 import ./observations { Client }
 import ./probe
 
@@ -12,11 +13,12 @@ pub data Root { client: Client, path: Text }
 // A name in a watched folder. It stays the same when that folder is moved.
 pub data Entry { folder: Int, name: Text }
 
-pub data Folder { root: Root, path: Text, device: Int, subfolders: Map<Text, Int> = Map() }
+pub data Folder { root: Root, path: Text, metadata: Metadata, subfolders: Map<Text, Int> = Map() }
 
 pub type Trees {
   watcher: Watcher?,
   pub readonly folders: Map<Int, Folder> = Map(),  // by the id of each one's watch
+  pub readonly tops: Set<Int> = Set(),             // those that are roots
 }
 
 // If inotify can't be used, no folder can be added.
@@ -31,7 +33,11 @@ pub fn Trees.path_of(self, entry: Entry) -> Text? {
   "{(try @folders.get(entry.folder)).path}/{entry.name}"
 }
 
-pub fn Trees.add_root(edit self, root: Root) -> Int { @add(root, root.path) }
+pub fn Trees.add_root(edit self, root: Root) -> Int {
+  id = @add(root, root.path)
+  @tops.add(id)
+  id
+}
 
 pub fn Trees.add_subfolder(edit self, entry: Entry) -> Int {
   parent = @folders[entry.folder]
@@ -45,7 +51,7 @@ pub fn Trees.add_subfolder(edit self, entry: Entry) -> Int {
 fn Trees.add(edit self, root: Root, name: Str) -> Int {
   path = system.any_path(name)
   watcher = @watcher else fail io.error("inotify", :closed)
-  device = probe.metadata_at(path).device
+  metadata = probe.metadata_at(path)
   id = match Watch.add(watcher, path) {
     :ok(id) => id
     :failed(reason) => fail io.error(path, reason)
@@ -57,8 +63,13 @@ fn Trees.add(edit self, root: Root, name: Str) -> Int {
     fail io.error(path, if is_in_both { :unsupported } else { :changed })
   }
 
-  @folders[id] = Folder { root, path: name, device }
+  @folders[id] = Folder { root, path: name, metadata }
   id
+}
+
+// Whether a folder's path still leads to it.
+pub fn Folder.is_in_place(self) -> Bool {
+  file_details.metadata(system.any_path(@path), follow: false)?.is_same_file(@metadata) == true
 }
 
 // Returns the watched folder that had this name, if any. Pass it to `attach` or `forget`.
@@ -76,6 +87,7 @@ pub fn Trees.attach(edit self, id: Int, entry: Entry) {
 // Stops watching a folder and those below it.
 pub fn Trees.forget(edit self, id: Int) {
   folder = @folders.swap_remove(id) else panic("a folder is only forgotten once")
+  _ = @tops.swap_remove(id)
 
   // A removed folder's watch has already ended.
   if @watcher is some(watcher) { _ = Watch.remove(watcher, id) }

@@ -238,6 +238,8 @@ fn Watch.sample(edit self, is_last: Bool = false) -> Bool {
 
   // This comes after the looks, which may be the first to show an ancestor's label.
   for orphan in orphans { @record_lost_parent(orphan) }
+
+  @arrivals.check_roots()
   @record_doubts()
 
   @samples += 1
