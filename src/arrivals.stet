@@ -217,7 +217,9 @@ fn Arrivals.apply(edit self, changes: [Change]) {
         departure = @depart(entry)
 
         // In a swap, what was just moved to this name has stayed, and it's the other that has left.
-        visits: List<Visit> = if renamed_to.has(entry) { [@visit_to(change.id)] } else { [] }
+        is_gone =
+          not renamed_to.has(entry) or (change.is_folder and departure.watched_folder is not none)
+        visits: List<Visit> = if is_gone { [] } else { [@visit_to(change.id)] }
         @unknown[entry] = Arrival { visits, presence: :renamed }
         if renames.has(change.move_id) {
           moving[change.move_id] = departure
@@ -274,7 +276,8 @@ fn Arrivals.arrive(edit self, entry: Entry, change: Change, from: Departure?) {
   // A watched folder keeps its watches, if it's surely the one that's here now.
   is_rename = from?.client == replaced.client
   if from?.watched_folder is some(id) {
-    if is_rename and not may_be_swap { return @trees.attach(id, entry) }
+    was_vacant = replaced.visits.is_empty() and replaced.watched_folder is none
+    if is_rename and change.is_folder and was_vacant { return @trees.attach(id, entry) }
     @trees.forget(id)
   }
 

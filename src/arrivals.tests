@@ -96,10 +96,11 @@ test "a name that's still unknown at the end is a loss" {
   expect arrivals.has_loss()
 }
 
-test "no run of renames within a client's folder loses a file that's known" {
-  var arrivals = follow(), name = "/srv/a/old/deal"
+test "no run of renames within a client's folder loses a file or folder that's known" {
+  first = each("/srv/a/old/deal", "/srv/a/old")
+  var arrivals = follow(), name = first
   for _ in 0..4 {
-    next = each("/srv/a/old/deal", "/srv/a/busy", "/srv/a/done")
+    next = each(first, "/srv/a/busy", "/srv/a/done")
     io.rename(system.any_path(name), system.any_path(next))
     name = next
   }

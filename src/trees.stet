@@ -102,19 +102,22 @@ pub fn Trees.forget_subfolder(edit self, entry: Entry) {
 const roomy_batch = 200
 
 // A worker that keeps writing can see to it that there's always another change.
+const usual_reads = 10
 const max_reads = 100
 
 // Returns all the changes from before this call, without waiting for any.
 pub fn Trees.changes(self) -> List<Change> {
   watcher = @watcher else return []
   var changes = List<Change>(), has_caught_up = false
-  for _ in 0..max_reads {
+  for reads in 1..=max_reads {
     // The other side cancels the read just if it has to wait. A time limit would take a
     // millisecond.
     match take tasks.race(() => Watch.read(watcher), () => true).0 {
       :ok(batch) => {
         if batch.size <= roomy_batch { has_caught_up = true }
+        may_split_rename = batch.any(change => change.kind is :moved_away)
         changes.append(batch)
+        if has_caught_up and reads >= usual_reads and not may_split_rename { break }
       }
       :canceled => return changes
       else => {

@@ -28,7 +28,7 @@ pub type Watch {
   problems: Set<(ProcessId, Text)> = Set(),  // those that have been recorded
   doubted: Set<Text> = Set(),                // the clients' folders that a gap has named
 }
-  claim @problems.is_empty() or not @evidence().gaps.is_empty()
+  claim (@problems.is_empty() and @doubted.is_empty()) or not @evidence().gaps.is_empty()
   claim every method { @evidence().gaps.size >= old @evidence().gaps.size }
 
 fn micros_since_boot() -> Int { Process.read_clock(:since_boot) / 1000 }
@@ -124,13 +124,26 @@ fn Watch.identify(edit self, process: ProcessId, files: [HeldFile]) -> Holds {
   holds
 }
 
+spec fn Watch.has_doubts(self) -> Bool {
+  any folder: Text {
+    @arrivals.untracked.has(folder) or @arrivals.losses.is_doubtful(folder)
+  }
+}
+
 // Leaves a gap for each client's folder whose files aren't all known, unless it has one.
 fn Watch.record_doubts(edit self) {
-  for folder, reason in copy @arrivals.untracked {
+  claim if @has_doubts() { not @evidence().gaps.is_empty() }
+
+  untracked = copy @arrivals.untracked
+  for folder, reason in untracked {
+    invariant every done, _ in untracked { _rest.has(done) or not @evidence().gaps.is_empty() }
+
     @record_doubt(folder, "couldn't be followed: {reason}")
   }
 
-  for folder in @arrivals.losses.doubtful_folders() {
+  for index, folder in @arrivals.losses.doubtful_folders() {
+    invariant index == 0 or not @evidence().gaps.is_empty()
+
     @record_doubt(
       folder,
       "may have had a file too briefly to identify, and a worker held one that could be it",
@@ -139,6 +152,8 @@ fn Watch.record_doubts(edit self) {
 }
 
 fn Watch.record_doubt(edit self, folder: Str, problem: Str) {
+  claim not @evidence().gaps.is_empty()
+
   if @doubted.has(folder) { return }
   @record_gap("{folder} {problem}")
   @doubted.add(folder)
@@ -262,6 +277,9 @@ fn Watch.check_pace(edit self, now: Micros) {
 
 // Samples until the workload ends, or just once more after `limit` has passed or a signal arrives.
 pub fn Watch.run(edit self, limit: Duration, signals: sockets.SignalQueue) {
+  // Rule 10, for a doubt that arose at any time up to the end.
+  claim if succeeds and @has_doubts() { not @evidence().gaps.is_empty() }
+
   var is_signaled = false
   loop {
     @check_pace(@now())

@@ -103,6 +103,45 @@ def new_files_and_children_do_not_keep_a_watch_from_stopping(check):
 
 
 @case
+def writes_and_renames_that_never_stop_lose_nothing(check):
+    os.mkdir("globex/a")
+    check.one.run("deal = open('acme/deal', 'wb', 0)")
+    check.two.run("bid = open('globex/bid')")
+    check.start()
+    repeat(check.one, "deal.write(b'x')")
+    repeat(check.two, "[os.rename(f'globex/{a}', f'globex/{b}') for a, b in [('bid', 'busy'), ('busy', 'bid'), 'ab', 'ba']]; time.sleep(0.001)")
+    for number in range(10):
+        check.step(check.clock, f"out = open('new{number}', 'w')")
+    assert check.finish() == (0, [])
+
+
+@case
+def job_in_one_of_many_folders(check):
+    for number in range(5_000):
+        os.makedirs(f"acme/{number % 50}/{number}")
+    check.one.run("bid = open('globex/bid')")
+    check.start()
+    open("acme/49/4999/job", "w").close()
+    os.rename("acme/49", "acme/open")
+    check.settle()
+    check.step(check.one, "os.rename('acme/open/4999/job', 'job'); job = open('job')")
+    assert check.finish() == (1, ["ONE held files of acme and globex at once"])
+
+
+@case
+def more_changes_than_inotify_keeps(check):
+    check.one.run("deal = open('acme/deal')")
+    check.two.run("bid = open('globex/bid')")
+    check.start()
+    with check.paused():
+        for _ in range(int(open("/proc/sys/fs/inotify/max_queued_events").read())):
+            os.utime("acme/deal")
+            os.utime("globex/bid")
+    assert check.finish() == (3, [])
+    assert "acme couldn't be followed" in check.report
+
+
+@case
 def long_chain(check):
     """One label is handed on through 50,000 workers and as many scratch files."""
     count = 50_000
