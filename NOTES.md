@@ -9,25 +9,6 @@
   do, as the owner asked. So one that's made in acme's folder, linked into globex's and removed from
   acme's, all between two samples, is just globex's. Counting those would make a check inconclusive
   whenever one client has lock files and another has new documents.
-- Should an orphan whose parent was never seen make a check inconclusive? It does, once an earlier
-  process has a label, since it may have inherited that. So a workload that runs `converter &` through
-  a shell gets exit code 3 at best. It could instead inherit every label in its session, which would
-  give 0 or 1, with some false findings. Orphans that it can't recognize (README.md lists them) still
-  pass unnoticed. Seeing those needs the kernel's own record of forks, or a checker that starts the
-  workload itself.
-- Should pipes, sockets, threads with descriptors of their own, or a worker that `hidepid` hides
-  partway make a check inconclusive? Today they're unseen, and it passes. Counting pipes would join
-  all the workers of most pools.
-- Is "at once" too strong for a worker that switches between the same two files thousands of times a
-  second? Two looks in a row can each catch both, though it never had them together. The exit code is
-  the same as for "in turn". Telling for certain would mean pausing it, against rule 7.
-- Does it have to run on overlayfs before Linux 6.6, as in Docker on an older host? Opening a file
-  kills a worker that has a lease on it, so files are told apart by inotify's handles, and not by
-  their times of birth. Those kernels should show no useful handle there (this wasn't tried), so a
-  new scratch file that's given a removed one's inode would get its labels. That errs toward
-  reporting. A time of birth can be read without opening the file, but only from trusted C, which the
-  program's limits and proofs wouldn't cover. That wouldn't help with scratch files that are removed and
-  only mapped: without the capability that README.md names, those get false findings on any kernel.
 
 ## Rules that must always hold
 1. Every place where conflicting clients' labels met in the samples is reported, and no other.
@@ -47,6 +28,7 @@
    held.
 10. A check never passes because it couldn't tell whether a held file had come from a client's
     folder.
+11. The program has no trusted code, and stays inside what the compiler checks.
 
 ## Other rules
 - Holding two clients' files in turn fails the check, since a reused worker keeps its memory.

@@ -109,7 +109,8 @@ cites the line on which the label was passed on, which is later than the child's
 - Processes that `hidepid` hides.
 - A file's arrival that inotify doesn't report, as from another machine on a network file system.
 - That a file passed through a client's folder between two samples, if it had been seen before that,
-  is another client's, or came and went unchanged inside a folder.
+  is another client's, or came and went unchanged inside a folder. File systems are told apart by their
+  device numbers, so that's also missed on an overlay that gives its files and folders different ones.
 
 It can also report too much. A child started just before its parent opens a file may be reported:
 that is, with no sample between the two, or with both before the watch. A worker that closes and
@@ -156,6 +157,9 @@ These are proved, for any observations:
   One conflict is enough: clients that were never seen are only listed in the report. A command that
   reports exits with 0 just when the verdict is clean.
 - Whatever a look, or the listing of the clients' folders, reports as unreadable leaves a gap.
+- A client's folder is in doubt exactly when a loss that was noted there could be one of the held
+  files that were noted: that is, one on the same device that wasn't seen before. A watch that ends
+  with a folder in doubt, or with one noted as not followed, has a gap.
 
 The compiler checks that the program signals no process, and that it opens a file only to read a
 recording, to read a file whole or to list folders. Its limits let it write no file, run no program
@@ -165,6 +169,9 @@ The proofs start from the observations and end at the findings and the verdict. 
 tested:
 
 - Reading /proc, noticing what couldn't be read, and telling files and their owners apart.
+- Following the clients' folders: finding new files, and noting losses, folders that can't be followed,
+  and held files that are nobody's and have changed.
+- Noticing every stall, and following the routes that are held when a watch stops.
 - Following descendants, noticing orphans, and timing their starts and each look.
 - That the choice of what a child inherits knows of every label that the findings do. It keeps its
   own account of them, which is only proved to have no others.
@@ -172,6 +179,6 @@ tested:
   worker isn't woken and keeps its leases.
 - Writing the recording out and reading it back, and the report's words.
 
-The tests compare the findings with a slow model on generated workloads, compare who's watched and
-what children inherit with what really happened in others, and run the built program on real
-processes, up to 200 workers and 10,000 open files.
+The tests compare the findings with a slow model on generated workloads, compare who's watched, what
+children inherit and whose each file is with what really happened in others, and run the built program
+on real processes, up to 200 workers, 5,000 folders and 10,000 open files.
