@@ -49,7 +49,8 @@ until it has followed every route whose files are still held. So it may run a li
 
 If two samples in a row begin more than `--every` plus one second apart, the watch has stalled, and the
 check can't pass. That goes for the time before the first sample and after the start of the last too.
-So give a longer `--every` for a workload that takes over a second to sample.
+So give a longer `--every` for a workload that takes over a second to sample, as one may that brings
+tens of thousands of files into the clients' folders at once.
 
 `report` prints the same report from a recording, whose lines are the ones that findings cite. Each
 line is a JSON object. A recording has the names of clients' files, and none of their contents.
