@@ -1,17 +1,11 @@
 # Notes
 
 ## Open questions about the spec
-- Do workers make folders inside a client's folder? A file can pass through a new folder before
-  inotify watches it, and leave no trace, so by rule 10 making one counts as losing a file. A safe
-  workload that does that, and then holds a new scratch file on the same file system, gets exit code 3.
-  Not counting it would pass `mkdir acme/m; : > acme/m/job; mv acme/m/job job`.
-- Should another client's file count as one that a lost file could be? Only files that are nobody's
-  do, as the owner asked. So one that's made in acme's folder, linked into globex's and removed from
-  acme's, all between two samples, is just globex's. Counting those would make a check inconclusive
-  whenever one client has lock files and another has new documents.
+None.
 
 ## Rules that must always hold
-1. Every place where conflicting clients' labels met in the samples is reported, and no other.
+1. Every place where conflicting clients' labels met in the samples is reported, unless it's a lock or a log,
+   and no other.
 2. A label only travels forward in time. What a worker was seen to pick up only after a child had
    started never reaches that child by inheritance, and what it picks up later never reaches a file
    that it had already let go.
@@ -29,10 +23,23 @@
 10. A check never passes because it couldn't tell whether a held file had come from a client's
     folder.
 11. The program has no trusted code, and stays inside what the compiler checks.
+12. A declaration hides only findings in a lock or log itself, and routes that read a file while it's
+    a lock.
+13. No declaration excuses a client's file, or a worker that held both clients' files.
 
 ## Other rules
 - Holding two clients' files in turn fails the check, since a reused worker keeps its memory.
-- A shared log is a place where labels meet, even if it's only the workers' standard output.
+- A shared log that isn't declared is a place where labels meet, even if it's only the workers'
+  standard output.
+- A lock or a log that comes into a client's folder stops being one, even if nobody holds it again.
+  Like any file, it only gets that client's own label once it's seen held.
+- A look at a parent that's reading a lock shows it without the lock's labels, even if that file
+  stops being a lock later.
+- A finding in a file that was once a lock or a log calls it what it was called when the labels met.
+- A file that was removed before it was first seen is unnamed, and so scratch, unless the process
+  that it's first seen in has it mapped. Then it has the name that Linux lists for the mapping.
+- A pattern is also refused if its folder is a file, or can't be reached.
+- `shared` orders labels without regard to the case of A to Z.
 - Emptying a scratch file doesn't clear its labels. Removing it and making a new one does.
 - A process keeps its labels for life, even when it runs another program. A child's never go back to
   its parent, except through a file.
@@ -56,6 +63,8 @@
 - A file that's in a client's folder when the watch starts, or is seen there later, stays that
   client's under any name. So one that's hard-linked into two clients' folders is both of theirs.
   So is a new file that's renamed from one's folder to the other's, however quickly.
+- Only a file that's nobody's can be one that a client's folder lost. So one that's made in acme's
+  folder, linked into globex's and removed from acme's, all between two samples, is just globex's.
 - A move between two folders of one client isn't a loss. Anything else that goes unidentified is, even
   if it was only a symbolic link, and so may be a file whose name is swapped with another's.
 - A file is unnamed if its name leads to another file, or to none, from where the checker runs.
