@@ -204,3 +204,43 @@ test "a watch that can't record reports nothing" with scenarios {
     expect watcher.wait_for_exit(1m) == 2
   })
 }
+
+fn declaring(lists: Str) -> Text { good_policy.trim_suffix("}") + ", {lists}}" }
+
+test "the report gives each pattern as it was resolved, with locks first" with scenarios {
+  with_workload(() => {
+    write_file("/srv/run/pool.lock", "")
+    write_file("policy", declaring(`"logs": ["/ci.*"], "locks": ["/srv//run/*", "/srv/run/../a"]`))
+    watched = run_command("watch policy --pid 40 --for 0s")
+    write_file("run", watched.stdout)
+    reported = run_command("report run")
+    expect watched.stderr == "one-client: watching\n{reported.stdout}"
+    expect reported.stdout.lines()[1..4] == [
+      "Declared lock /srv/run/*: matched 0 files.",
+      "Declared lock /srv/a: matched 0 files.",
+      "Declared log /ci.*: matched 0 files.",
+    ]
+  })
+}
+
+test "a wrong pattern is quoted, and leaves no recording" with scenarios {
+  with_workload(() => {
+    write_file("*/x.lock", "")
+    write_file("a/old/deal", "")
+    list = each("locks", "logs")
+    for (pattern, problem) in [
+      ("", "has an empty last part"),
+      ("/proc/", "has an empty last part"),
+      ("*/x.lock", "has a * in its folder"),
+      ("missing/x.lock", "has no folder"),
+      ("policy/x.lock", "has no folder"),
+      ("a/*.lock", "is in a folder of the client a"),
+      ("b/../a/old/x", "is in a folder of the client a"),
+    ] {
+      write_file("policy", declaring("\"{list}\": [\"{pattern}\"]"))
+      result = run_command("watch policy --pid 40")
+      expect result.exit_code == 2 and result.stdout == ""
+      expect result.stderr.contains("the pattern \"{pattern}\" {problem}")
+    }
+  })
+}

@@ -1,13 +1,27 @@
-// Which folders are whose, and which clients have to be kept apart.
+// Which folders are whose, which clients have to be kept apart, and which files are locks or logs.
+import glob
 import json { Json }
+import system
 import ./observations { Client }
 
 pub data Policy {
   clients: Map<Client, List<Text>>,  // each client's folders
   conflicts: List<(Client, Client)>,
+  locks: List<Pattern> = [],
+  logs: List<Pattern> = [],
 }
 
 pub Policy is Json
+
+// A path in whose last part each `*` matches any run of characters.
+pub type Pattern = Text
+
+// Takes a resolved pattern, whose folder may have a `*` in its real name.
+pub fn matches(pattern: Str, path: Str) -> Bool {
+  (folder, some(wanted)) = pattern.cut_last('/') else return false
+  (parent, some(name)) = path.cut_last('/') else return false
+  parent == folder and glob.matches_wildcard(wanted.replace(`\`, `\\`).replace("?", `\?`), name)
+}
 
 // Two clients that have to be kept apart, in alphabetical order.
 pub data Conflict { first: Client, second: Client } where first != second
@@ -27,6 +41,7 @@ pub type PolicyError =
   | unknown_client(Client)
   | conflicts_with_itself(Client)
   | shared_folder(Text, Client, Client)
+  | bad_pattern(pattern: Pattern, problem: Text)
 
 pub PolicyError is Shown {
   fn text(self) -> LogLine {
@@ -36,6 +51,8 @@ pub PolicyError is Shown {
       :unknown_client(client) => "a conflict names {client}, which isn't a client"
       :conflicts_with_itself(client) => "the client {client} can't conflict with itself"
       :shared_folder(folder, one, other) => "{folder} would belong to both {one} and {other}"
+      :bad_pattern(pattern, problem) =>
+        "the pattern \"{system.unquoted_line(pattern)}\" {system.unquoted_line(problem)}"
     }
   }
 }

@@ -38,3 +38,16 @@ test "two clients can't share a folder" {
   expect folders(["/a/b/c"], ["/a", "/a-b"]) fails :shared_folder("/a/b/c", "globex", "acme")
   expect folders(["/"], ["/g"]) fails :shared_folder("/g", "acme", "globex")
 }
+
+test "a pattern matches files directly in its folder, and a star any run of characters" {
+  expect matches("/demo/*.lock", each("/demo/pool.lock", "/demo/.lock", "/demo/é\n.lock.lock"))
+  expect not matches("/demo/*.lock", each("/demo/sub/a.lock", "/demo2/a.lock", "/demo/a.locks"))
+  expect matches("/a*b**a", each("/aba", "/ababba")) and not matches("/ab*ba", "/aba")
+  expect matches("/demo/ci", "/demo/ci") and not matches("/demo/ci", each("/demo/CI", "/demo/ci2"))
+}
+
+test "nothing else is special in a pattern" {
+  (pattern, other) = each(("/a?", "/ab"), ("/[ab]", "/a"), (`/\a`, "/a"), ("/*/a", "/demo/a"))
+  expect matches(pattern, pattern) and not matches(pattern, other)
+  expect matches(`/\*`, `/\a`) and not matches(`/\*`, "/*")
+}

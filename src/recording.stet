@@ -133,6 +133,13 @@ pub fn Evidence.was_only_mapped(self, file: FileId, line: Int) -> Bool {
 
 pub fn Evidence.process_count(self) -> Int { @names.count((place, _) => place is :process(_)) }
 
+// Counts the files that have had a name that matches. What stands in for a name has no folder.
+pub fn Evidence.match_count(self, pattern: Str) -> Int {
+  @names.count((place, namings) => {
+    place is :file(_) and namings.any(naming => policy.matches(pattern, naming.name))
+  })
+}
+
 // Says why an entry can't come next in a recording that a watch made, if it can't.
 fn Evidence.objection(self, entry: Entry) -> Str? {
   if @end is not none { return "the recording has already ended" }

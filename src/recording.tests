@@ -66,3 +66,20 @@ test "a recording that no watch could have made is refused" {
   expect replay_more([holding, wrong]) fails Damaged { line: 5, .. }
   expect replay_more([`{"type":"end","at":9,"samples":1}`, holding]) fails Damaged { line: 5, .. }
 }
+
+fn naming(file: Int, path: Text?) -> Text {
+  json.encode(Entry.file(FileName { file: FileId(file), path, device: 1, inode: file }))
+}
+
+test "a pattern counts each file that has had a name that matches, once" {
+  evidence = replay_more([
+    naming(0, "/deal.lock"),
+    naming(1, "/a.lock"),
+    naming(1, "/b.lock"),
+    naming(1, "/draft"),
+    naming(2, none),
+  ])
+
+  expect ["/*.lock", "/*", "/a*", "/c*"].map(pattern => evidence.match_count(pattern))
+    == [2, 2, 1, 0]
+}

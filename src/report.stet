@@ -114,7 +114,7 @@ fn describe(evidence: Evidence, step: Step) -> Text {
 
 fn cite(seen: Citation) -> Text { "+{seconds(seen.at)}  line {seen.line}" }
 
-// Says what was watched, and what wasn't seen.
+// Says what was watched, what was declared, and what wasn't seen.
 fn coverage(evidence: Evidence) -> List<Text> {
   processes = evidence.process_count().with_noun("process", "processes")
   watched = "Watched {processes} from {evidence.begin.time}"
@@ -126,14 +126,21 @@ fn coverage(evidence: Evidence) -> List<Text> {
     },
   ]
 
+  policy = evidence.begin.policy
+  for pattern in policy.locks { lines.push(declaration(evidence, "lock", pattern)) }
+  for pattern in policy.logs { lines.push(declaration(evidence, "log", pattern)) }
+
   for (line, gap) in evidence.gaps {
     lines.push("Not seen: {cite(Citation { at: gap.at, line })}  {gap.problem}")
   }
 
-  unseen =
-    evidence.begin.policy.clients.keys().filter(client => not evidence.clients_seen.has(client))
+  unseen = policy.clients.keys().filter(client => not evidence.clients_seen.has(client))
   if not unseen.is_empty() { lines.push("No files were seen of: {unseen.join(", ")}.") }
   lines
+}
+
+fn declaration(evidence: Evidence, kind: Str, pattern: Str) -> Text {
+  "Declared {kind} {pattern}: matched {evidence.match_count(pattern).with_noun("file", "files")}."
 }
 
 fn conclusion(verdict: Verdict, count: Int) -> Text {
