@@ -1,8 +1,11 @@
 // Finds the places where conflicting labels meet.
 import ./custody { Custody, Overlap, Sighting }
 import ./history { History, Observation }
+import ./kinds { Kind, Kinds }
 import ./labels { Labels, Step }
-import ./observations { Citation, Client, Fork, Holds, Look, Place, ProcessId, UnorderedFork }
+import ./observations {
+  Citation, Client, FileId, Fork, Holds, Look, Place, ProcessId, UnorderedFork,
+}
 import ./policy { Conflict }
 
 // How two labels came together. The kinds are listed from the most direct to the least.
@@ -24,6 +27,7 @@ pub data Finding {
 pub type Tracker {
   pub readonly conflicts: Set<Conflict>,
   pub readonly labels: Labels = Labels.new(),
+  pub readonly kinds: Kinds = Kinds.new(),
   custody: Map<ProcessId, Custody> = Map(),
   pub readonly history: ProofOnly<History> = proof_only(History.empty()),
 }
@@ -59,7 +63,7 @@ spec fn sums_up(custody: Custody, looks: [Look], conflicts: Set<Conflict>) -> Bo
 }
 
 spec fn is_shown(custody: Custody, process: ProcessId, history: History) -> Bool {
-  history.lines.get(custody.since.line) is some(:look(look))
+  history.lines.get(custody.since.line) is some(:look(look, _))
     and look.at == custody.since.at
     and look.process == process
     and look.holds == custody.holds
@@ -87,16 +91,18 @@ spec fn shows_both(
 
 pub fn Tracker.new(take conflicts: Set<Conflict>) -> Tracker { Tracker { conflicts } }
 
+pub fn Tracker.add_kind(edit self, file: FileId, kind: Kind) { @kinds.add(file, kind) }
+
 // Returns false if the look told nothing new. Then nothing will cite it, and it needn't be
 // recorded.
 pub fn Tracker.add_look(edit self, look: Look, line: Int) -> ignorable Bool {
   proved require @history.ends_before(line)
   claim result or identical(self, old self)
   claim if result {
-    identical(@history, (old @history).and_then(line, :look(look)))
+    identical(@history, (old @history).and_then(line, :look(look, @kinds)))
   }
 
-  claim Observation.look(look).is_applied(line, @labels)
+  claim Observation.look(look, @kinds).is_applied(line, @labels)
   claim @labels.adds_to(old @labels, Citation { at: look.at, line })
 
   // A process that has never held a file has no custody yet, and needs none.
@@ -105,11 +111,15 @@ pub fn Tracker.add_look(edit self, look: Look, line: Int) -> ignorable Bool {
   seen = Citation { at: look.at, line }
   edit custody = @custody.get_or_insert(look.process, Custody.new(seen))
   changed_custody = custody.add_look(look.holds, seen, @conflicts)
-  moved_label = @labels.add_look(look, line)
+  changed_kind = @kinds.add_client_files(look.holds.client_files)
+  moved_label = @labels.add_look(@kinds.without_lock_reads(look), line)
   proof history.stays_applied(@history, old @labels, @labels, seen)
-  prove Observation.look(look).is_applied(line, @labels)
-  is_news = changed_custody or moved_label
-  if is_news { @history = proof_only(@history.and_then(line, :look(look))) }
+  prove Observation.look(look, @kinds).is_applied(line, @labels)
+  is_news = changed_custody or changed_kind or moved_label
+  if is_news {
+    @history = proof_only(@history.and_then(line, :look(look, @kinds)))
+  }
+
   is_news
 }
 
@@ -249,13 +259,16 @@ fn Tracker.finding(self, place: Place, conflict: Conflict) -> Finding {
   }
 }
 
+// Labels that are together in a lock or a log don't count as meeting.
 pub spec fn Tracker.labels_meet(self, place: Place, conflict: Conflict) -> Bool {
   @conflicts.has(conflict)
     and @labels.has(place, conflict.first)
     and @labels.has(place, conflict.second)
+    and if place is :file(file) { @kinds.of(file) is :scratch }
 }
 
-// Returns one finding for each conflict at each place that has both of its labels.
+// Returns one finding for each conflict at each process or scratch file that has both of its
+// labels.
 pub fn Tracker.findings(self) -> List<Finding> {
   claim every finding in result { finding.has_right_kind(@history) }
   claim every finding in result { finding.is_shown_by(@history) }
@@ -298,6 +311,7 @@ fn Tracker.findings_at(self, place: Place) -> List<Finding> {
     }
   }
 
+  if place is :file(file) and @kinds.of(file) is :lock | :log { return [] }
   steps = @labels.steps.get(place) else return []
   if steps.size < 2 { return [] }
   @conflicts

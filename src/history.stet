@@ -1,16 +1,18 @@
 // The observations in a recording, by line. Only proofs have these, to hold the findings against.
 import ./custody
+import ./kinds { Kinds }
 import ./labels { Labels, Step }
 import ./observations {
   Citation, Client, FileId, Fork, Look, Micros, Place, ProcessId, UnorderedFork,
 }
 import ./policy { Conflict }
 
-pub type Observation = look(Look) | fork(Fork) | unordered_fork(UnorderedFork)
+// A look comes with the kinds that the files had then.
+pub type Observation = look(Look, Kinds) | fork(Fork) | unordered_fork(UnorderedFork)
 
 pub spec fn Observation.at(self) -> Int {
   match self {
-    :look(look) => look.at
+    :look(look, _) => look.at
     :fork(fork) => fork.at
     :unordered_fork(fork) => fork.at
   }
@@ -22,11 +24,12 @@ pub spec fn Observation.is_applied(self, line: Int, labels: Labels) -> Bool {
 
   seen = Citation { at: @at(), line }
   match self {
-    :look(look) => (every held in look.holds.client_files {
+    :look(look, kinds) => (every held in look.holds.client_files {
       labels.has(:file(held.file), held.client) and labels.has(:process(look.process), held.client)
     })
       and (every file in look.holds.reads, client: Text {
-        has_crossed(labels, :file(file), :process(look.process), client, seen)
+        kinds.of(file) is :lock
+          or has_crossed(labels, :file(file), :process(look.process), client, seen)
       })
       and every file in look.holds.writes, client: Text {
         has_crossed(labels, :process(look.process), :file(file), client, seen)
@@ -68,7 +71,7 @@ pub spec fn History.empty() -> History { History { lines: SpecMap<Int, Observati
 pub spec fn History.and_then(self, line: Int, observation: Observation) -> History {
   History {
     lines: @lines.with_entry(line, observation),
-    looks: if observation is :look(look) { @looks + [look] } else { @looks },
+    looks: if observation is :look(look, _) { @looks + [look] } else { @looks },
   }
 }
 
@@ -93,7 +96,7 @@ pub spec fn History.shows_held(
   file: FileId,
   client: Client,
 ) -> Bool {
-  @lines.get(seen.line) is some(:look(look))
+  @lines.get(seen.line) is some(:look(look, _))
     and look.at == seen.at
     and look.process == process
     and look.holds.has_file(file, client)
@@ -102,7 +105,9 @@ pub spec fn History.shows_held(
 // Whether the line that a step cites has its time, and says what it does.
 pub spec fn History.shows(self, step: Step) -> Bool {
   match @lines.get(step.seen.line) {
-    some(:look(look)) => look.at == step.seen.at and labels.shows(look, step)
+    some(:look(look, kinds)) => look.at == step.seen.at
+      and labels.shows(look, step)
+      and not (step.route is :read_from(file) and kinds.of(file) is :lock)
     some(:fork(fork)) => fork.at == step.seen.at
       and step.place == :process(fork.child)
       and step.route == :inherited(fork.parent)

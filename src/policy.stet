@@ -2,6 +2,7 @@
 import glob
 import json { Json }
 import system
+import ./kinds { Kind }
 import ./observations { Client }
 
 pub data Policy {
@@ -21,6 +22,13 @@ pub fn matches(pattern: Str, path: Str) -> Bool {
   (folder, some(wanted)) = pattern.cut_last('/') else return false
   (parent, some(name)) = path.cut_last('/') else return false
   parent == folder and glob.matches_wildcard(wanted.replace(`\`, `\\`).replace("?", `\?`), name)
+}
+
+// Returns the kind that this name alone would give a file.
+pub fn Policy.kind_for(self, name: Str?) -> Kind {
+  path = name else return :scratch
+  if @logs.any(pattern => matches(pattern, path)) { return :log }
+  if @locks.any(pattern => matches(pattern, path)) { :lock } else { :scratch }
 }
 
 // Two clients that have to be kept apart, in alphabetical order.

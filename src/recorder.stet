@@ -72,13 +72,14 @@ pub fn Recorder.add_look(edit self, look: Look, began: Micros?) -> Bool {
   require @latest <= look.at
   claim any Transcript.add(_, entry) returned is_news { entry == :look(look) and is_news == result }
   claim any Inheritance.add_look(_, added, whole_since) returned _ {
-    added == look and whole_since == began
+    added == @transcript.evidence.tracker.kinds.without_lock_reads(look) and whole_since == began
   }
 
   @latest = look.at
   is_news = @transcript.add(:look(look))
+  carrying = @transcript.evidence.tracker.kinds.without_lock_reads(look)
   prove every client: Text {
-    if @inheritance.brings(look, client) { @transcript.has(:process(look.process), client) }
+    if @inheritance.brings(carrying, client) { @transcript.has(:process(look.process), client) }
   }
 
   prove every file in look.holds.writes, client: Text {
@@ -91,9 +92,9 @@ pub fn Recorder.add_look(edit self, look: Look, began: Micros?) -> Bool {
     if @inheritance.absences.has(place, client) { @transcript.has(place, client) }
   }
 
-  forks = @inheritance.add_look(look, began)
+  forks = @inheritance.add_look(carrying, began)
   prove every index, fork in forks {
-    (fork.parent == look.process and (old @inheritance).brings(look, fork.client))
+    (fork.parent == look.process and (old @inheritance).brings(carrying, fork.client))
       or inheritance.passes_to(forks[..index], fork.parent, fork.client)
   }
 

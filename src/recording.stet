@@ -2,6 +2,7 @@
 import json { Json }
 import ./findings { Tracker }
 import ./history { Observation }
+import ./kinds { Kinds }
 import ./observations {
   Citation, Client, FileId, Fork, Look, Micros, Place, ProcessId, UnorderedFork,
 }
@@ -22,9 +23,9 @@ pub Entry is Json {
   is_saved = true
 }
 
-pub spec fn Entry.observation(self) -> Observation? {
+pub spec fn Entry.observation(self, kinds: Kinds) -> Observation? {
   match self {
-    :look(look) => :look(look)
+    :look(look) => :look(look, kinds)
     :fork(fork) => :fork(fork)
     :unordered_fork(fork) => :unordered_fork(fork)
     else => none
@@ -75,14 +76,14 @@ pub fn Evidence.add(edit self, entry: Entry, line: Int) -> ignorable Bool {
   proved require @tracker.history.ends_before(line)
 
   // The findings are held against just the observations that are kept, each on its own line.
-  claim if result and entry.observation() is some(observation) {
+  claim if result and entry.observation(@tracker.kinds) is some(observation) {
     identical(@tracker.history, (old @tracker.history).and_then(line, observation))
   } else {
     identical(@tracker, old @tracker)
   }
 
   // Even an observation that's left out has moved every label that it could.
-  claim if entry.observation() is some(observation) {
+  claim if entry.observation(@tracker.kinds) is some(observation) {
     observation.is_applied(line, @tracker.labels)
       and @tracker.labels.adds_to(old @tracker.labels, Citation { at: observation.at(), line })
   }
@@ -101,6 +102,7 @@ pub fn Evidence.add(edit self, entry: Entry, line: Int) -> ignorable Bool {
     :file(name) => {
       text = name.path else "an unnamed file (device {name.device}, inode {name.inode})"
       @add_name(:file(name.file), text, line)
+      @tracker.add_kind(name.file, @begin.policy.kind_for(name.path))
     }
     :fork(fork) => @tracker.add_fork(fork, line)
     :unordered_fork(fork) => return @tracker.add_unordered_fork(fork, line)

@@ -397,6 +397,39 @@ test "changes that were lost leave a gap for each client's folder" {
   expect watch.doubted_folders() == ["/srv/acme", "/srv/globex"]
 }
 
+// Starts a watch whose policy declares /srv/pool.lock a lock, and /srv/ci.log a log.
+fn start_declared_watch() -> Watch {
+  fake_proc.read_changes_at_once()
+  start_workload()
+  for path in ["/srv/pool.lock", "/srv/ci.log"] { make_file(path) }
+  lists = `, "locks": ["*.lock"], "logs": ["ci.*"]}`
+  io.save("/srv/policy", io.read_text("/srv/policy").trim_suffix("}") + lists)
+  watch_pids([40, 41])
+}
+
+test "a look at a parent that reads a lock shows it without the lock's label" {
+  var watch = start_declared_watch()
+  fake_proc.open(40, 3, "/srv/pool.lock")
+  fake_proc.open(41, 3, "/srv/acme/deal")
+  fake_proc.open(41, 4, "/srv/pool.lock", read_write)
+  watch.sample_after(1s)
+  fake_proc.start(50, parent: 40, started: this_tick())
+  watch.sample_after(1s)
+  expect not watch.has_label(40, "acme")
+
+  _ = tasks.sleep(1s)
+  fake_proc.start(51, parent: 40, started: this_tick())
+  file_details.make_hard_link("/srv/pool.lock", "/srv/link")
+
+  // Pid 40 is looked at first, so the file is still a lock then if only pid 41 shows its new name.
+  holder = each(40, 41)
+  fake_proc.open(holder, 5, "/srv/link")
+  watch.sample_after(0s)
+  watch.sample_after(1s)
+  expect watch.has_label(40, "acme") and not watch.has_label(50, "acme")
+  expect watch.has_label(51, "acme") == (holder == 40)
+}
+
 // These check whose each file is against where it has really been, as files and folders are moved
 // about. Each file also has a link in /srv/kept, by which a worker can hold it at the end.
 

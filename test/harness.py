@@ -146,17 +146,18 @@ class ShellRun:
     """Watches a script in README.md's folders, and checks that the recording gives the same report.
 
     The script waits for the watch to begin, however slow the machine is, unless it has a head start.
-    `meanwhile` is called with the checker's process once both are running.
+    `meanwhile` is called with the checker's process once both are running. `declared` is added to the policy.
     """
 
-    def __init__(self, script, *options, files=(), head_start=0, meanwhile=lambda checker: None):
+    def __init__(self, script, *options, files=(), declared={}, head_start=0, meanwhile=lambda checker: None):
         with tempfile.TemporaryDirectory(dir=".") as name:
             folder = Path(name).resolve()
             for file in ["acme/deal.docx", "globex/bid.docx", *files]:
                 (folder / file).parent.mkdir(exist_ok=True)
                 (folder / file).touch()
             clients = {"acme": ["acme"], "globex": ["globex"]}
-            (folder / "policy.json").write_text(json.dumps({"clients": clients, "conflicts": [["acme", "globex"]]}))
+            policy = {"clients": clients, "conflicts": [["acme", "globex"]], **declared}
+            (folder / "policy.json").write_text(json.dumps(policy))
 
             workload = subprocess.Popen(
                 ["sh", "-c", f"read go; {script}"], cwd=folder, process_group=0,
