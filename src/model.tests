@@ -2,12 +2,17 @@
 // the whole history for every answer, and calls none of the tracker's code.
 import random
 import ./findings { Finding, Meeting, Tracker }
+import ./kinds { Kind }
 import ./labels { Step }
-import ./observations { Citation, FileId, Fork, Look, Place, ProcessId, UnorderedFork }
+import ./observations { Citation, ClientFile, FileId, Fork, Look, Place, ProcessId, UnorderedFork }
 import ./policy { Conflict }
 import ./samples
 
-type Event = look(Look) | fork(Fork) | unordered_fork(UnorderedFork)
+type Event =
+  | look(Look)
+  | fork(Fork)
+  | unordered_fork(UnorderedFork)
+  | name(FileId, Kind)  // a file was seen under the name of a lock, of a log or of neither
 
 const clients: List<Text> = ["acme", "globex", "initech"]
 const files: List<Int> = [1, 2, 3, 4, 5, 6, 11]
@@ -54,8 +59,43 @@ fn workload(seed: u64) -> List<Event> {
   events
 }
 
-fn time_of(event: Event) -> Int {
+// Gives the files names of any kind, at first and now and then. File 6 may become globex's.
+fn with_declarations(events: [Event], seed: u64) -> List<Event> {
+  var rng = random.new(~seed), is_claimed = false
+  var named = files.map(file => Event.name(FileId(file), Kind.all[rng.below(4) % 3]))
+  for event in events {
+    if rng.below(3) == 0 {
+      named.push(:name(FileId(files[rng.below(files.size)]), Kind.all[rng.below(3)]))
+    }
+
+    if rng.below(20) == 0 { is_claimed = true }
+    var next = event
+    if is_claimed
+        and edit next is :look(look)
+        and (look.holds.reads + look.holds.writes).has(FileId(6)) {
+      look.holds.client_files.push(ClientFile { file: FileId(6), client: "globex" })
+    }
+
+    named.push(next)
+  }
+
+  named
+}
+
+fn kind_after(events: [Event], file: FileId) -> Kind {
+  names =
+    events.filter_map(event => if event is :name(id, kind) and id == file { kind } else { none })
+  is_clients = events.any(event => {
+    event is :look(look) and look.holds.client_files.any(held => held.file == file)
+  })
+
+  if is_clients or names.is_empty() or names.has(:scratch) { return :scratch }
+  if names.has(:log) { :log } else { :lock }
+}
+
+fn time_of(event: Event) -> Int? {
   match event {
+    :name(_, _) => none
     :look(look) => look.at
     :fork(fork) => fork.at
     :unordered_fork(fork) => fork.at
@@ -69,7 +109,7 @@ fn holds_file_of(look: Look, client: Str) -> Bool {
 // Whether the label could have been at the place by this time, going by these events.
 fn could_reach(events: [Event], place: Place, client: Str, time: Int) -> Bool {
   for index, event in events {
-    at = time_of(event)
+    at = time_of(event) else continue
     if at > time { continue }
     earlier = events[..index]
     is_reached = match (event, place) {
@@ -78,10 +118,12 @@ fn could_reach(events: [Event], place: Place, client: Str, time: Int) -> Bool {
       (:unordered_fork(fork), :process(process)) => fork.child == process
         and fork.client == client
         and could_reach(earlier, :process(fork.parent), client, at)
-      (:fork(_) | :unordered_fork(_), :file(_)) => false
+      (:fork(_) | :unordered_fork(_), :file(_)) | (:name(_, _), _) => false
       (:look(look), :process(process)) => look.process == process
-        and (holds_file_of(look, client)
-          or look.holds.reads.any(file => could_reach(earlier, :file(file), client, at)))
+        and (holds_file_of(look, client) or look.holds.reads.any(file => {
+          kind_after(events[..index + 1], file) != :lock
+            and could_reach(earlier, :file(file), client, at)
+        }))
       (:look(look), :file(file)) => look.holds.client_files.any(
         held => held.file == file and held.client == client
       )
@@ -143,8 +185,9 @@ fn is_shown(recorded: [Event], step: Step) -> Bool {
       and look.holds.client_files.any(held => held.file == file and held.client == step.client)
     (:look(look), :file(file), :owned) =>
       look.holds.client_files.any(held => held.file == file and held.client == step.client)
-    (:look(look), :process(process), :read_from(file)) =>
-      look.process == process and look.holds.reads.has(file)
+    (:look(look), :process(process), :read_from(file)) => look.process == process
+      and look.holds.reads.has(file)
+      and kind_after(recorded[..step.seen.line + 1], file) != :lock
     (:look(look), :file(file), :written_by(process)) =>
       look.process == process and look.holds.writes.has(file)
     else => false
@@ -173,6 +216,7 @@ fn track(events: [Event]) -> (List<Finding>, List<Event>) {
   var tracker = Tracker.new(Set.of(conflicts)), recorded = List<Event>()
   for event in events {
     match event {
+      :name(file, kind) => tracker.add_kind(file, kind)
       :fork(fork) => tracker.add_fork(fork, recorded.size)
       :unordered_fork(fork) => if not tracker.add_unordered_fork(fork, recorded.size) { continue }
       :look(look) => if not tracker.add_look(look, recorded.size) { continue }
@@ -185,14 +229,14 @@ fn track(events: [Event]) -> (List<Finding>, List<Event>) {
 }
 
 // Returns the kinds of finding that the workload had.
-fn check_workload(seed: u64) -> List<Text> {
-  events = workload(seed)
+fn check_workload(events: [Event]) -> List<Text> {
   (found, recorded) = track(events)
   expect track(recorded) == (found, recorded)
 
   var places = files.map(number => samples.file(number)), expected = Set<(Place, Conflict, Text)>()
   for number in 0..events.size + 2 { places.push(samples.process(number)) }
   for place in places {
+    if place is :file(file) and kind_after(events, file) != :scratch { continue }
     for conflict in conflicts {
       if [conflict.first, conflict.second].all(
         client => could_reach(events, place, client, Int.max_value())
@@ -219,11 +263,34 @@ fn check_workload(seed: u64) -> List<Text> {
 }
 
 test "the findings are the model's, and the recording shows each step" (seed: u64) {
-  _ = check_workload(seed)
+  _ = check_workload(workload(seed))
 }
 
 test "the generated workloads have every kind of finding" {
   var kinds = Set<Text>()
-  for seed in 0..500 { kinds.extend(check_workload(u64(seed))) }
+  for seed in 0..500 { kinds.extend(check_workload(workload(u64(seed)))) }
   expect kinds.size == 5
+}
+
+// Returns the kinds of finding that the declarations hid.
+fn check_declarations(seed: u64) -> List<Text> {
+  events = with_declarations(workload(seed), seed)
+  _ = check_workload(events)
+  (found, _) = track(events)
+  (undeclared, _) = track(events.filter(event => event is not :name(_, _)))
+  undeclared
+    .filter(
+      finding => found.all(kept => (kept.place, kept.conflict) != (finding.place, finding.conflict))
+    )
+    .map(finding => copy kind(finding.meeting))
+}
+
+test "the findings are the model's when some files are locks or logs" (seed: u64) {
+  _ = check_declarations(seed)
+}
+
+test "declarations hide some findings, but never a worker that held both clients' files" {
+  var hidden = Set<Text>()
+  for seed in 0..500 { hidden.extend(check_declarations(u64(seed))) }
+  expect hidden.keys().sorted() == ["carried", "in file"]
 }

@@ -83,3 +83,18 @@ test "a pattern counts each file that has had a name that matches, once" {
   expect ["/*.lock", "/*", "/a*", "/c*"].map(pattern => evidence.match_count(pattern))
     == [2, 2, 1, 0]
 }
+
+test "a new name only moves a file from lock to log to scratch" {
+  declared = beginning.replace("]]", `]],"locks":["/*.lock"],"logs":["/ci.*"]`)
+  names: List<(Text?, Int)> = [
+    ("/a.lock", 0),
+    ("/ci.log", 1),
+    ("/ci.lock", 1),
+    ("/a", 2),
+    (none, 2),
+  ]
+  (first, second) = (each(names), each(names))
+  evidence = replay_text("{declared}\n{naming(0, first.0)}\n{naming(0, second.0)}\n")
+  expect evidence.tracker.kinds.of(FileId(0)).name
+    == ["lock", "log", "scratch"][max(first.1, second.1)]
+}
