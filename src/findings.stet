@@ -151,6 +151,12 @@ pub fn Tracker.add_unordered_fork(edit self, fork: UnorderedFork, line: Int) -> 
   true
 }
 
+// Returns the files that a process could read at its latest look.
+pub fn Tracker.latest_reads(self, process: ProcessId) -> List<Place> {
+  custody = @custody.get(process) else return []
+  custody.holds.reads.map(file => Place.file(file))
+}
+
 // Returns the finding for a process that held a file of each client itself.
 fn Tracker.direct_finding(self, process: ProcessId, conflict: Conflict) -> Finding? {
   custody = try @custody.get(process)

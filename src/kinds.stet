@@ -1,5 +1,5 @@
 // Remembers which files are locks or logs.
-import ./observations { ClientFile, FileId, Holds, Look }
+import ./observations { ClientFile, FileId, Holds, Look, Place }
 
 // A file's kind only ever moves down this list. All three gather their writers' labels.
 pub type Kind =
@@ -16,6 +16,8 @@ pub type Kinds { pub readonly known: Map<FileId, Kind> = Map() }
 pub fn Kinds.new() -> Kinds { Kinds {} }
 
 pub fn Kinds.of(self, file: FileId) -> Kind { @known.get(file) else :scratch }
+
+pub fn Kinds.is_lock(self, place: Place) -> Bool { place is :file(file) and @of(file) is :lock }
 
 // Takes the kind that a file's name or its owner calls for. Returns false if nothing changed.
 pub fn Kinds.add(edit self, file: FileId, kind: Kind) -> ignorable Bool {

@@ -222,13 +222,19 @@ fn Watch.look_and_confirm(edit self, member: Member) {
 // until each label has got as far as it can. Just the files of the last sample count, so a workload
 // can't keep this going by making new ones.
 fn Watch.follow_held_routes(edit self, members: [Member]) {
-  sources = members.map(member => @recorder.inheritance.sources(member.id))
+  // `Inheritance` isn't told who reads a lock, whose labels are news once it stops being one.
+  sources = members.map(member => {
+    Set.of(@recorder.inheritance.sources(member.id) + @evidence().tracker.latest_reads(member.id))
+      .keys()
+  })
+
   var followed = members.map(_ => List<(Place, Client, Time)>())
   loop {
     var is_done = true
     @check_pace(@now())
     for index, member in members {
-      labels = @recorder.inheritance.absences.labels_among(sources[index])
+      giving = sources[index].filter(place => not @evidence().tracker.kinds.is_lock(place))
+      labels = @recorder.inheritance.absences.labels_among(giving)
       if labels == followed[index] { continue }
       followed[index] = labels
       is_done = false

@@ -430,6 +430,18 @@ test "a look at a parent that reads a lock shows it without the lock's label" {
   expect watch.has_label(51, "acme") == (holder == 40)
 }
 
+test "a route is followed through a file that stops being a lock in the last sample" {
+  var watch = start_declared_watch()
+  fake_proc.open(40, 3, "/srv/pool.lock")
+  fake_proc.open(41, 3, "/srv/acme/deal")
+  fake_proc.open(41, 4, "/srv/pool.lock", read_write)
+  name = each("/srv/other.lock", "/srv/ci.out", "/srv/link")
+  file_details.make_hard_link("/srv/pool.lock", system.any_path(name))
+  fake_proc.open(41, 5, name)
+  watch.run_for(0s)
+  expect watch.has_label(40, "acme") == (name != "/srv/other.lock")
+}
+
 // These check whose each file is against where it has really been, as files and folders are moved
 // about. Each file also has a link in /srv/kept, by which a worker can hold it at the end.
 
