@@ -103,10 +103,11 @@ pub fn Arrivals.add_unowned(edit self, file: File, first_seen: Size) {
   }
 }
 
-// Whatever is still unknown when the watch ends is lost.
-pub fn Arrivals.finish(edit self, edit handles: Handles) {
-  _ = @poll(edit handles)
+// Polls for the last time. Whatever is still unknown when the watch ends is lost.
+pub fn Arrivals.finish(edit self, edit handles: Handles) -> ignorable List<NewFile> {
+  files = @poll(edit handles)
   for _, arrival in replace(edit @unknown, Map()) { @lose(arrival.visits) }
+  files
 }
 
 fn Arrivals.take_confirmed(edit self) -> List<NewFile> {

@@ -49,6 +49,13 @@ pub fn Catalog.index(edit self, file: File, clients: [Client] = []) {
   for client in clients { known.owners.push_unique(client) }
 }
 
+// Takes a file that was just indexed. Returns nothing for one that no process has held.
+pub fn Catalog.owners(self, file: File) -> List<ClientFile> {
+  known = @files[file.key()]
+  id = known.id else return []
+  known.owners.map(client => ClientFile { file: id, client })
+}
+
 fn Catalog.learn(edit self, file: File) {
   edit known = @files.get_or_insert(file.key(), Known { handle: file.handle })
   if is_another_file(known, file) { known = Known { handle: file.handle } }

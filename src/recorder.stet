@@ -35,9 +35,9 @@ spec fn has_only_inherited(transcript: Transcript, inheritance: Inheritance) -> 
 
 pub fn Recorder.new(begin: Begin) -> Recorder { Recorder { transcript: Transcript.new(begin) } }
 
-// Records a name, a gap or the end.
+// Records a name, an owner, a gap or the end.
 pub fn Recorder.add_note(edit self, entry: Entry) {
-  proved require entry is :process(_) | :file(_) | :gap(_) | :end(_)
+  proved require entry is :process(_) | :file(_) | :client_file(_) | :gap(_) | :end(_)
   claim if entry is :gap(_) { not @transcript.evidence.gaps.is_empty() }
 
   @transcript.add(entry)

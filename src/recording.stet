@@ -4,7 +4,7 @@ import ./findings { Tracker }
 import ./history { Observation }
 import ./kinds { Kinds }
 import ./observations {
-  Citation, Client, FileId, Fork, Look, Micros, Place, ProcessId, UnorderedFork,
+  Citation, Client, ClientFile, FileId, Fork, Look, Micros, Place, ProcessId, UnorderedFork,
 }
 import ./policy { Policy }
 
@@ -12,6 +12,7 @@ pub type Entry =
   | begin(Begin)
   | process(ProcessName)
   | file(FileName)
+  | client_file(ClientFile)  // a lock or a log became a client's, which no look need ever show
   | fork(Fork)
   | unordered_fork(UnorderedFork)
   | look(Look)
@@ -104,6 +105,7 @@ pub fn Evidence.add(edit self, entry: Entry, line: Int) -> ignorable Bool {
       @add_name(:file(name.file), text, line)
       @tracker.add_kind(name.file, @begin.policy.kind_for(name.path))
     }
+    :client_file(owned) => @tracker.add_kind(owned.file, :scratch)
     :fork(fork) => @tracker.add_fork(fork, line)
     :unordered_fork(fork) => return @tracker.add_unordered_fork(fork, line)
     :look(look) => {
@@ -147,6 +149,10 @@ fn Evidence.objection(self, entry: Entry) -> Str? {
   if @end is not none { return "the recording has already ended" }
   match entry {
     :begin(_) => return "the recording has already begun"
+    :client_file(owned) => {
+      if not @names.has(:file(owned.file)) { return "a file hasn't been named" }
+      if not @begin.policy.clients.has(owned.client) { return "a client isn't in the policy" }
+    }
     :fork(fork) => return @objection_to_fork(fork.parent, fork.child)
     :unordered_fork(fork) => {
       if not @begin.policy.clients.has(fork.client) { return "a client isn't in the policy" }

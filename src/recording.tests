@@ -11,6 +11,8 @@ const holding = `{"type":"look","at":9,"process":0,"holds":{"reads":[0],"writes"
 
 const unordered = `{"type":"unordered_fork","at":9,"parent":0,"child":0,"client":"a"}`
 
+const given = `{"type":"client_file","file":0,"client":"a"}`
+
 fn replay_text(text: Str) -> Evidence {
   var rest = text
   replay(() => {
@@ -28,7 +30,7 @@ fn replay_more(lines: [Str]) -> Evidence {
 }
 
 test "an entry is written as it's read" {
-  line = each(named[0], named[1], holding, unordered)
+  line = each(named[0], named[1], holding, unordered, given)
   expect parse(line, 1).to_line() == "{line}\n"
 }
 
@@ -61,6 +63,8 @@ test "a recording that no watch could have made is refused" {
     unordered.replace(`"parent":0`, `"parent":1`),
     unordered.replace(`"child":0`, `"child":1`),
     unordered.replace(`"a"`, `"c"`),
+    given.replace(`"file":0`, `"file":1`),
+    given.replace(`"a"`, `"c"`),
   )
 
   expect replay_more([holding, wrong]) fails Damaged { line: 5, .. }

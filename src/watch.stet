@@ -2,7 +2,7 @@
 import sockets
 import unix
 import ./absences { Time }
-import ./arrivals { Arrivals }
+import ./arrivals { Arrivals, NewFile }
 import ./catalog { Catalog }
 import ./family { Change, Family, Member }
 import ./handles { Handles }
@@ -120,8 +120,20 @@ fn Watch.identify(edit self, process: ProcessId, files: [HeldFile]) -> Holds {
 
   // The rest come last. One may have taken the inode of a file that was held, and mustn't be
   // forgotten in its favor.
-  for new in arrived { @catalog.index(new.file, new.clients) }
+  @record_arrivals(arrived)
   holds
+}
+
+// A lock or a log stops being one in a client's folder, even if nobody holds it again.
+fn Watch.record_arrivals(edit self, arrived: [NewFile]) {
+  for new in arrived {
+    @catalog.index(new.file, new.clients)
+    for owned in @catalog.owners(new.file) {
+      if @evidence().tracker.kinds.of(owned.file) is :lock | :log {
+        @recorder.add_note(:client_file(owned))
+      }
+    }
+  }
 }
 
 spec fn Watch.has_doubts(self) -> Bool {
@@ -299,7 +311,7 @@ pub fn Watch.run(edit self, limit: Duration, signals: sockets.SignalQueue) {
     is_signaled = signals.next(wait: max(min(due, limit) - @now() * 1us, 0s)) is not none
   }
 
-  @arrivals.finish(edit @handles)
+  @record_arrivals(@arrivals.finish(edit @handles))
   @record_doubts()
   ended = @now()
   @check_pace(ended)

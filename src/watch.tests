@@ -442,6 +442,27 @@ test "a route is followed through a file that stops being a lock in the last sam
   expect watch.has_label(40, "acme") == (name != "/srv/other.lock")
 }
 
+test "labels meet in a lock or a log that's given to a client, though nobody holds it again" {
+  var watch = start_declared_watch()
+  name = each("/srv/pool.lock", "/srv/ci.log")
+  for index, pid in [40, 41] {
+    fake_proc.open(pid, 3, client_files[index].1)
+    fake_proc.open(pid, 4, name, fake_proc.write_only)
+  }
+
+  watch.sample_after(interval)
+  expect watch.headlines().is_empty()
+
+  has_ended = each(true, false)
+  for pid in [40, 41] {
+    if has_ended { io.remove_tree("/proc/{pid}") } else { fake_proc.close(pid, 4) }
+  }
+
+  file_details.make_hard_link(system.any_path(name), "/srv/globex/out")
+  watch.run_for(0s)
+  expect watch.headlines() == ["material of acme and globex could have met in {name}"]
+}
+
 // These check whose each file is against where it has really been, as files and folders are moved
 // about. Each file also has a link in /srv/kept, by which a worker can hold it at the end.
 

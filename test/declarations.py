@@ -86,6 +86,11 @@ def lock_that_becomes_a_clients():
     assert run.headlines[1:] == ["material of acme and globex could have met in pool.lock"], run.report
 
 
+def log_that_is_left_to_a_client():
+    run = watch(acme("4>>ci.log"), globex("4>>ci.log"), "mv ci.log globex/out")
+    assert (run.code, run.headlines) == (1, ["material of acme and globex could have met in ci.log"]), run.report
+
+
 def lock_that_a_clients_folder_lost():
     run = watch(acme(), ": > acme/job", "mv acme/job job.lock", globex("4<job.lock"))
     assert run.code == 1 or (run.code == 3 and [gap.split()[0] for gap in run.gaps] == ["acme"]), run.report
@@ -114,5 +119,6 @@ side_by_side(
     lock_that_is_renamed_under_its_reader,
     clients_file_with_a_locks_name,
     lock_that_becomes_a_clients,
+    log_that_is_left_to_a_client,
     lock_that_a_clients_folder_lost,
 )
