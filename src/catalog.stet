@@ -101,6 +101,11 @@ pub fn Catalog.identify(
     for client in known.owners { holds.client_files.push(ClientFile { file: id, client }) }
   }
 
+  // Only a mapping shows a removed file's name. Recording it as unnamed first would make it
+  // scratch.
+  named = Set.of(names.filter(name => name.path is not none).map(name => name.file))
+  names.retain(name => name.path is not none or not named.has(name.file))
+
   if not renames.is_empty() { @renames[process] = renames }
   holds.only_mapped = holds.client_files.map(held => held.file).filter(id => not open.has(id))
   (in_order(holds), names)

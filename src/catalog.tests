@@ -92,3 +92,10 @@ test "a file only counts as seen before if it can't be a new one with the same i
   expect catalog.unowned(files, Period { number: 2, began: Moment.from_ms(2000) })
     == [(open.file, first_seen)]
 }
+
+test "a removed file that's both open and mapped is never recorded as unnamed" {
+  var catalog = new_catalog()
+  mapped = HeldFile { ..held(file("/dev/shm/sem.a")), is_mapped: true }
+  (_, names) = catalog.identify(worker, [held(file(none)), held(file(none, inode: 2)), mapped])
+  expect names.map(name => name.path else "unnamed") == ["unnamed", "/dev/shm/sem.a"]
+}

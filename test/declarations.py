@@ -3,7 +3,9 @@
 import json
 import os
 import re
+import shlex
 import subprocess
+import sys
 from harness import PROGRAM, ShellRun, case, side_by_side
 
 DECLARED = {"locks": ["*.lock", "/dev/shm/sem.*"], "logs": ["ci.*"]}
@@ -96,6 +98,35 @@ def lock_that_a_clients_folder_lost():
     assert run.code == 1 or (run.code == 3 and [gap.split()[0] for gap in run.gaps] == ["acme"]), run.report
 
 
+POOL = """
+import multiprocessing, time
+
+def job(path):
+    with open(path):
+        print("drafting", path, flush=True)
+        time.sleep(0.2)
+    time.sleep(0.1)
+
+with multiprocessing.get_context("fork").Pool({}) as pool:
+    pool.map(job, ["acme/deal.docx", "globex/bid.docx"] * 3, chunksize=1)
+"""
+
+
+def watch_pool(options):
+    return watch(shlex.join([sys.executable, "-B", "-c", POOL.format(options)]) + " >> ci.log 2>&1")
+
+
+def pool_with_a_fresh_process_for_each_job():
+    run = watch_pool("2, maxtasksperchild=1")
+    assert run.code == 0, run.report
+
+
+def pool_that_reuses_its_worker():
+    run = watch_pool("1")
+    assert run.code == 1 and len(run.headlines) == 1, run.report
+    assert re.fullmatch(rf"pid {run.last_pid} \S+ held files of acme and globex in turn", run.headlines[0]), run.report
+
+
 @case
 def wrong_patterns(check):
     os.symlink("acme", "link")
@@ -121,4 +152,6 @@ side_by_side(
     lock_that_becomes_a_clients,
     log_that_is_left_to_a_client,
     lock_that_a_clients_folder_lost,
+    pool_with_a_fresh_process_for_each_job,
+    pool_that_reuses_its_worker,
 )
