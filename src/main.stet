@@ -7,9 +7,10 @@ import system
 import ./arrivals { Arrivals }
 import ./handles { Handles }
 import ./policy { PolicyError }
-import ./recording { Damaged, Evidence }
+import ./recording { Damaged, Entry, Evidence }
 import ./report
 import ./setup
+import ./sharing { Sharing }
 import ./watch { NotRunning, Watch }
 
 // The workload is left alone: no process is signaled, and no file is opened just to identify it.
@@ -23,6 +24,7 @@ type Command =
   // record to standard output, then report to standard error
   | watch(policy: cli.File, WatchOptions)
   | report(recording: cli.File)  // print the findings in an earlier recording
+  | shared(recording: cli.File)  // list its labeled files that several processes held
 
 data WatchOptions {
   pids: Pids,  // a process to watch, with its descendants. Give it again for each other one
@@ -68,18 +70,18 @@ fn watch_workload(policy_file: Path, options: WatchOptions) -> Evidence {
   session.evidence()
 }
 
-fn read_recording(path: Path) -> Evidence {
+fn read_recording(path: Path, visit: fn(Entry)) -> Evidence {
   file = io.open(path)
   var lines = streams.LineReader.new(system.no_limit)
-  recording.replay(() => if file.next_line(edit lines) {
-    copy lines.line_with_ending()
-  } else {
-    none
-  })
+  recording.replay(
+    () => if file.next_line(edit lines) { copy lines.line_with_ending() } else { none },
+    visit,
+  )
 }
 
 fn run(command: Command) -> u8 {
-  claim if succeeds {
+  claim if succeeds and command is :shared(_) { result == 0 }
+  claim if succeeds and command is not :shared(_) {
     any report.report(_) returned reported { (result == 0) == (reported.verdict is :clean) }
   }
 
@@ -90,9 +92,15 @@ fn run(command: Command) -> u8 {
       result.verdict.exit_code
     }
     :report(file) => {
-      result = report.report(read_recording(file.path()))
+      result = report.report(read_recording(file.path(), _ => {}))
       io.write_stdout(result.text)
       result.verdict.exit_code
+    }
+    :shared(file) => {
+      var files = Sharing.new()
+      evidence = read_recording(file.path(), entry => files.add(entry))
+      io.write_stdout(files.listing(evidence))
+      0
     }
   }
 }

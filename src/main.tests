@@ -114,7 +114,9 @@ test "a damaged recording is refused or reported on, and never panics" (position
   damaged[digits[Int(position) % digits.size]] = '0' + digit % 10
   with_tool(() => {
     write_file("run", damaged)
-    expect run_command("report run").exit_code is 1 | 2
+    code = run_command("report run").exit_code
+    expect code is 1 | 2
+    expect run_command("shared run").exit_code == if code == 2 { 2 } else { 0 }
   })
 }
 
@@ -242,5 +244,23 @@ test "a wrong pattern is quoted, and leaves no recording" with scenarios {
       expect result.exit_code == 2 and result.stdout == ""
       expect result.stderr.contains("the pattern \"{pattern}\" {problem}")
     }
+  })
+}
+
+test "shared lists an old recording's files, even if it was cut short" with scenarios {
+  with_tool(() => {
+    write_file("run", routes[..routes.size - each(0, 10)])
+    expect run_command("shared run") == CommandResult {
+      stdout: "an unnamed file (device 1, inode 12): scratch, 1 writer, 1 reader, labels acme\n",
+    }
+  })
+}
+
+test "shared passes with nothing to list, and has trouble where report does" with scenarios {
+  with_tool(() => {
+    write_file("run", routes_lines(apart))
+    expect run_command("shared run") == CommandResult {}
+    expect run_command("shared nothing") == run_command("report nothing")
+    expect report_on([1, 7]) == run_command("shared run")
   })
 }

@@ -186,8 +186,8 @@ fn Evidence.objection_to_look(self, look: Look) -> Str? {
 pub data Damaged { line: Int, problem: Text }
 
 // Reads a recording from `next_line`, which leaves each line's newline on. A last line that has
-// none is where the watch was killed, and is left out.
-pub fn replay<E>(next_line: fn() -> List<u8>? fails E) -> Evidence {
+// none is where the watch was killed, and is left out. `visit` gets each entry after the first.
+pub fn replay<E>(next_line: fn() -> List<u8>? fails E, visit: fn(Entry)) -> Evidence {
   :begin(begin) = parse(next_line() else [], 1)
     else fail Damaged { line: 1, problem: "this isn't the beginning of a recording" }
 
@@ -200,6 +200,7 @@ pub fn replay<E>(next_line: fn() -> List<u8>? fails E) -> Evidence {
     entry = parse(text, line)
     if evidence.objection(entry) is some(problem) { fail Damaged { line, problem } }
     evidence.add(entry, line)
+    visit(entry)
   }
 
   evidence

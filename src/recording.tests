@@ -15,13 +15,16 @@ const given = `{"type":"client_file","file":0,"client":"a"}`
 
 fn replay_text(text: Str) -> Evidence {
   var rest = text
-  replay(() => {
-    if rest.is_empty() { return none }
-    size = if rest.find('\n') is some(at) { at + 1 } else { rest.size }
-    line = copy rest[..size].bytes
-    rest = rest[size..]
-    line
-  })
+  replay(
+    () => {
+      if rest.is_empty() { return none }
+      size = if rest.find('\n') is some(at) { at + 1 } else { rest.size }
+      line = copy rest[..size].bytes
+      rest = rest[size..]
+      line
+    },
+    _ => {},
+  )
 }
 
 // Replays these lines as the fourth and later ones of a recording.

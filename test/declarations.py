@@ -38,16 +38,19 @@ def log_that_both_write():
         "Declared lock *.lock: matched 0 files.",
         "Declared lock /dev/shm/sem.*: matched 0 files.",
         "Declared log ci.*: matched 1 file."], run.report
+    assert run.shared == ["ci.log: log, 2 writers, 0 readers, labels acme, globex"], run.shared
 
 
 def log_that_is_not_declared():
     run = watch(acme("4>>ci.log"), globex("4>>ci.log"), declared={})
     assert (run.code, run.headlines) == (1, ["material of acme and globex could have met in ci.log"]), run.report
+    assert run.shared == ["ci.log: scratch, 2 writers, 0 readers, labels acme, globex"], run.shared
 
 
 def lock_that_is_read():
     run = watch(acme("4>pool.lock"), globex("4<pool.lock"))
     assert run.code == 0, run.report
+    assert run.shared == ["pool.lock: lock, 1 writer, 1 reader, labels acme"], run.shared
 
 
 def other_files_that_are_read():
@@ -64,6 +67,7 @@ def lock_that_is_renamed():
 def scratch_file_that_is_renamed():
     run = watch(acme("4>draft"), "mv draft pool.lock", globex("4<pool.lock"))
     expect_carried(run)
+    assert run.shared == ["pool.lock: scratch, 1 writer, 1 reader, labels acme"], run.shared
 
 
 def lock_that_is_renamed_under_its_reader():

@@ -181,6 +181,8 @@ class ShellRun:
 
             again = subprocess.run([PROGRAM, "report", "run"], cwd=folder, text=True, capture_output=True)
             assert (again.returncode, again.stdout) == (self.code, report)
+            shared = subprocess.check_output([PROGRAM, "shared", "run"], cwd=folder, text=True)
+            self.shared = shared.replace(f"{folder}/", "").splitlines()
             self.entries = [json.loads(line) for line in open(folder / "run")]
 
         self.report = report.replace(f"{folder}/", "")
