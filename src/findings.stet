@@ -39,7 +39,15 @@ pub type Tracker {
   // No recorded observation leaves a label behind.
   claim @history.is_applied(@labels)
 
+  // Rule 13: a file that any look showed as a client's is never a lock or a log again.
+  claim every look in @history.looks, held in look.holds.client_files {
+    @kinds.known.get(held.file) == :scratch
+  }
+
   claim every process, custody in @custody { is_shown(custody, process, @history) }
+  claim every process, custody in @custody {
+    every client, _ in custody.first_held { @labels.has(:process(process), client) }
+  }
 
   claim every process: ProcessId {
     looks = @history.looks_at(process)
@@ -91,6 +99,13 @@ spec fn shows_both(
 
 pub fn Tracker.new(take conflicts: Set<Conflict>) -> Tracker { Tracker { conflicts } }
 
+pub spec fn Tracker.is_same_but_for_kinds(self, other: Tracker) -> Bool {
+  identical(@conflicts, other.conflicts)
+    and identical(@labels, other.labels)
+    and identical(@custody, other.custody)
+    and identical(@history, other.history)
+}
+
 pub fn Tracker.add_kind(edit self, file: FileId, kind: Kind) { @kinds.add(file, kind) }
 
 // Returns false if the look told nothing new. Then nothing will cite it, and it needn't be
@@ -104,6 +119,15 @@ pub fn Tracker.add_look(edit self, look: Look, line: Int) -> ignorable Bool {
 
   claim Observation.look(look, @kinds).is_applied(line, @labels)
   claim @labels.adds_to(old @labels, Citation { at: look.at, line })
+
+  claim every file: FileId {
+    @kinds.known.get(file)
+      == if any held in look.holds.client_files { held.file == file } {
+        some(Kind.scratch)
+      } else {
+        (old @kinds).known.get(file)
+      }
+  }
 
   // A process that has never held a file has no custody yet, and needs none.
   if look.holds == Holds {} and not @custody.has(look.process) { return false }
@@ -289,6 +313,17 @@ pub fn Tracker.findings(self) -> List<Finding> {
     }
   }
 
+  // Rule 13: whatever is declared, a worker that held both clients' files has a finding.
+  claim every conflict in @conflicts, process: ProcessId {
+    spec looks = @history.looks_at(process)
+    if history.held(looks, conflict.first) and history.held(looks, conflict.second) {
+      any finding in result {
+        finding.place == :process(process) and finding.conflict == conflict
+      }
+    }
+  }
+
+  proof held_gives_label(self)
   var findings = List<Finding>()
   for place, _ in @labels.steps {
     invariant every done: Place, conflict: Conflict {
@@ -301,6 +336,14 @@ pub fn Tracker.findings(self) -> List<Finding> {
   }
 
   findings
+}
+
+proof fn held_gives_label(tracker: Tracker) {
+  claim every process: ProcessId, client: Text {
+    if history.held(tracker.history.looks_at(process), client) {
+      tracker.labels.has(:process(process), client)
+    }
+  }
 }
 
 fn Tracker.findings_at(self, place: Place) -> List<Finding> {

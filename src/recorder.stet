@@ -72,7 +72,7 @@ pub fn Recorder.add_look(edit self, look: Look, began: Micros?) -> Bool {
   require @latest <= look.at
   claim any Transcript.add(_, entry) returned is_news { entry == :look(look) and is_news == result }
   claim any Inheritance.add_look(_, added, whole_since) returned _ {
-    added == @transcript.evidence.tracker.kinds.without_lock_reads(look) and whole_since == began
+    @transcript.evidence.tracker.kinds.lacks_just_lock_reads(added, look) and whole_since == began
   }
 
   @latest = look.at
@@ -134,9 +134,11 @@ fn add_forks(
   }
 
   claim transcript.evidence.gaps == (old transcript).evidence.gaps
+  claim identical(transcript.evidence.tracker.kinds, (old transcript).evidence.tracker.kinds)
 
   for index, fork in forks {
     invariant transcript.ends_by(at) and has_only_inherited(transcript, chosen)
+    invariant identical(transcript.evidence.tracker.kinds, (old transcript).evidence.tracker.kinds)
     invariant every done in forks[..index] { transcript.has(:process(done.child), done.client) }
     invariant every place: Place, client: Text {
       if (old transcript).has(place, client) { transcript.has(place, client) }

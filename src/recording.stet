@@ -2,7 +2,7 @@
 import json { Json }
 import ./findings { Tracker }
 import ./history { Observation }
-import ./kinds { Kinds }
+import ./kinds { Kind, Kinds }
 import ./observations {
   Citation, Client, ClientFile, FileId, Fork, Look, Micros, Place, ProcessId, UnorderedFork,
 }
@@ -30,6 +30,14 @@ pub spec fn Entry.observation(self, kinds: Kinds) -> Observation? {
     :fork(fork) => :fork(fork)
     :unordered_fork(fork) => :unordered_fork(fork)
     else => none
+  }
+}
+
+pub spec fn Entry.shows_owner_of(self, file: FileId) -> Bool {
+  match self {
+    :client_file(owned) => owned.file == file
+    :look(look) => any owned in look.holds.client_files { owned.file == file }
+    else => false
   }
 }
 
@@ -68,6 +76,11 @@ pub type Evidence {
     any conflict in @tracker.conflicts { conflict.is_between(one, other) }
   }
 
+  // A policy that declares nothing hides nothing.
+  claim if @begin.policy.locks.is_empty() and @begin.policy.logs.is_empty() {
+    every file: FileId { @tracker.kinds.of(file) is :scratch }
+  }
+
 pub fn Evidence.new(take begin: Begin) -> Evidence {
   Evidence { tracker: Tracker.new(begin.policy.conflict_set()), begin }
 }
@@ -80,7 +93,20 @@ pub fn Evidence.add(edit self, entry: Entry, line: Int) -> ignorable Bool {
   claim if result and entry.observation(@tracker.kinds) is some(observation) {
     identical(@tracker.history, (old @tracker.history).and_then(line, observation))
   } else {
-    identical(@tracker, old @tracker)
+    @tracker.is_same_but_for_kinds(old @tracker)
+  }
+
+  // A file's kind goes by its recorded names and owners, and by nothing else.
+  claim every file: FileId {
+    spec before = old @tracker.kinds
+    @tracker.kinds.known.get(file)
+      == if entry.shows_owner_of(file) {
+        some(Kind.scratch)
+      } else if entry is :file(name) and name.file == file {
+        some(before.after(file, @begin.policy.kind_for(name.path)))
+      } else {
+        before.known.get(file)
+      }
   }
 
   // Even an observation that's left out has moved every label that it could.
