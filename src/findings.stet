@@ -144,6 +144,7 @@ pub fn Tracker.add_look(edit self, look: Look, line: Int) -> ignorable Bool {
     @history = proof_only(@history.and_then(line, :look(look, @kinds)))
   }
 
+  prove is_shown(@custody[look.process], look.process, @history)  // This shortens the search.
   is_news
 }
 
@@ -280,6 +281,9 @@ fn Tracker.finding(self, place: Place, conflict: Conflict) -> Finding {
     return direct
   }
 
+  // A chain is made of the labels' own steps.
+  prove every step in @labels.chain(place, conflict.first) { @history.shows(step) }
+  prove every step in @labels.chain(place, conflict.second) { @history.shows(step) }
   Finding {
     place,
     conflict,

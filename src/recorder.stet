@@ -139,6 +139,8 @@ fn add_forks(
   for index, fork in forks {
     invariant transcript.ends_by(at) and has_only_inherited(transcript, chosen)
     invariant identical(transcript.evidence.tracker.kinds, (old transcript).evidence.tracker.kinds)
+
+    // An earlier fork's child may be this one's parent.
     invariant every done in forks[..index] { transcript.has(:process(done.child), done.client) }
     invariant every place: Place, client: Text {
       if (old transcript).has(place, client) { transcript.has(place, client) }
