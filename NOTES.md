@@ -39,7 +39,8 @@ None.
 - A file that was removed before it was first seen is unnamed, and so scratch, unless the process
   that it's first seen in has it mapped. Then it has the name that Linux lists for the mapping.
 - A pattern is also refused if its folder is a file, or can't be reached.
-- `shared` orders labels without regard to the case of A to Z.
+- `shared` orders labels without regard to the case of A to Z. It writes counts as the report does,
+  with commas from 1,000 up.
 - Emptying a scratch file doesn't clear its labels. Removing it and making a new one does.
 - A process keeps its labels for life, even when it runs another program. A child's never go back to
   its parent, except through a file.

@@ -34,10 +34,61 @@ Watched 4 processes from 2027-01-07T15:23:10.182426Z, for 3.012441s, in 316 samp
 Found 1 possible exposure. A chain shows how material could have passed, and not that it did.
 ```
 
+## Check a pool
+
+A pool's workers share its semaphores, and often a log, so even a safe one has findings at first.
+`shared` shows which files those are. In the same folder:
+
+```sh
+cat > pool.py <<'END'
+import multiprocessing, time
+
+def job(path):
+    with open(path):
+        time.sleep(0.2)
+    time.sleep(0.1)
+
+time.sleep(1)
+with multiprocessing.get_context("fork").Pool(2, maxtasksperchild=1) as pool:
+    pool.map(job, ["acme/deal.docx", "globex/bid.docx"] * 3, chunksize=1)
+END
+python3 pool.py >> ci.log 2>&1 &
+one-client watch policy.json --pid $! > run.jsonl 2> /dev/null
+one-client shared run.jsonl
+```
+```text
+/demo/ci.log: scratch, 9 writers, 0 readers, labels acme, globex
+/dev/shm/sem.pvTBO8: scratch, 7 writers, 7 readers, labels acme, globex
+/dev/shm/sem.fItCkb: scratch, 7 writers, 7 readers, labels acme, globex
+...
+```
+
+Say what they are in the policy, and watch again:
+
+```sh
+echo '{"clients": {"acme": ["acme"], "globex": ["globex"]}, "conflicts": [["acme", "globex"]],
+       "locks": ["/dev/shm/sem.*"], "logs": ["ci.*"]}' > policy.json
+python3 pool.py >> ci.log 2>&1 &
+one-client watch policy.json --pid $! > run.jsonl
+```
+```text
+one-client: watching
+Watched 14 processes from 2027-01-07T23:57:21.375991Z, for 2.053696s, in 215 samples.
+Declared lock /dev/shm/sem.*: matched 6 files.
+Declared log /demo/ci.*: matched 1 file.
+No conflicting labels met. Files that were held only between samples aren't seen.
+```
+
+With `Pool(1)`, which reuses its worker, there's one finding: that worker held both in turn.
+
+**A declaration is taken on trust.** The checker never looks inside a file. If workers do pass material
+through one that's declared a lock, that route isn't reported. So keep patterns narrow.
+
 ## Commands
 
     one-client watch POLICY --pid PID [--pid PID ...] [--every 10ms] [--for TIME] > RECORDING
     one-client report RECORDING
+    one-client shared RECORDING
 
 `watch` follows those processes and their descendants until they end, the time is up, or it gets
 SIGINT or SIGTERM. It writes the recording to standard output, and says `one-client: watching` on
@@ -53,12 +104,36 @@ So give a longer `--every` for a workload that takes over a second to sample, as
 tens of thousands of files into the clients' folders at once.
 
 `report` prints the same report from a recording, whose lines are the ones that findings cite. Each
-line is a JSON object. A recording has the names of clients' files, and none of their contents.
+line is a JSON object. A recording has the names of clients' files, and none of their contents. It
+keeps the policy, with its declarations.
+
+`shared` lists each file that was never recorded as a client's, got a label, and was held by two or
+more processes, together or not. They come in the order first recorded, with their last name and kind.
+The counts are of processes, and one may be both a writer and a reader. It exits with 0 whatever it
+lists, even for a recording that was cut short, or with 2 where `report` would.
 
 The policy lists each client's folders, and the pairs of clients that conflict. A relative folder
 starts at the policy's own. Templates and scratch files needn't be listed, since it's how a file is
 opened that decides whether it can carry a label. A file that never had a name, as with `O_TMPFILE`,
 is a scratch file wherever it's made.
+
+The policy may also list patterns, under `locks` and `logs`. A pattern matches files directly in one
+folder, which is resolved as a client's is. In its last part, each `*` matches any run of characters,
+even none. Nothing else is special. A pattern is refused if its last part is empty, or its folder is
+written with a `*`, doesn't exist, or is a client's or inside one. The report counts the files that
+had a recorded name that matches each, whatever their kind.
+
+| Kind of file | Its name matches | Gathers its writers' labels | Gives them to a reader | Can have a finding |
+|-|-|-|-|-|
+| lock | just `locks` | yes | no | no |
+| log | `logs` | yes | yes | no |
+| scratch | neither | yes | yes | yes |
+
+A file goes by the names that the recording gives it, so a removed one keeps its last, and an unnamed
+one is scratch. A new name can only move a file down that table. So a lock that's seen under an
+undeclared name is scratch from then on, with every label that it gathered, also for a reader that
+still holds it. A client's file is never a lock or a log, and one that becomes a client's stops being
+either. A declared file can still be the one that a client's folder lost, as below.
 
 A file is a client's if it's in their folder, at any depth, when the watch starts, or comes into it
 and stays for a few samples. From then on it's theirs under any name or none, whether or not a worker
@@ -86,7 +161,7 @@ cites the line on which the label was passed on, which is later than the child's
 | at once or in quick turn | Only single looks showed both, so it may have been caught handing over |
 | in turn | The process held files of both, and no look showed them together |
 | carried to | A label reached the process through a file, or from its parent |
-| met in | Both labels reached one file, as when both clients' workers can write one log |
+| met in | Both labels reached one file that isn't a lock or a log, as when both clients' workers can write it |
 
 | Exit code | Meaning |
 |-|-|
@@ -142,11 +217,16 @@ These are proved, for any observations:
   parent began after that start, the child gets every label that the parent's next look brings. If
   one did, a label only passes if the parent inherited it, or was already reading a file that it may
   have reached.
-- Each observation moves every label that it could have, and only along a route that it shows. A
-  file that's nobody's and is only read gets none.
+- Each observation moves every label that it could have, and only along a route that it shows. The
+  one exception is a read of a file that's a lock at that look, which moves none. A file that's
+  nobody's and is only read gets none.
+- A file's kind only changes with a recorded name or owner, and only from lock toward scratch. Once
+  it's recorded as a client's, it's neither a lock nor a log. With no declarations, no file is.
 - A look that's left out of the recording changes nothing that the report is made from, so it could
   change no finding, then or later. Every other look is added on the line that findings cite.
-- A place has a finding for a conflict in the policy exactly when both labels reached it.
+- A place has a finding for a conflict in the policy exactly when both labels reached it, and it
+  isn't a lock or a log at the end. A worker that held both clients' files has one, whatever is
+  declared.
 - A finding is of the first kind in the table above that the recorded looks fit. So it says "at
   once" exactly when two looks in a row showed the same file of each client, never says "in turn" if
   one look showed both, and never says "carried to" if the process held both itself.
@@ -172,13 +252,16 @@ tested:
 - Reading /proc, noticing what couldn't be read, and telling files and their owners apart.
 - Following the clients' folders: finding new files, and noting losses, folders that can't be followed,
   and held files that are nobody's and have changed.
+- Resolving and refusing patterns, which kind a name calls for, and recording that a lock or a log
+  became a client's while nobody held it.
 - Noticing every stall, and following the routes that are held when a watch stops.
 - Following descendants, noticing orphans, and timing their starts and each look.
 - That the choice of what a child inherits knows of every label that the findings do. It keeps its
   own account of them, which is only proved to have no others.
 - That the only files that are read whole are the policy and the kernel's own in /proc, and that a
   worker isn't woken and keeps its leases.
-- Writing the recording out and reading it back, and the report's words.
+- Writing the recording out and reading it back, the report's words and counts, and what `shared`
+  lists.
 
 The tests compare the findings with a slow model on generated workloads, compare who's watched, what
 children inherit and whose each file is with what really happened in others, and run the built program

@@ -397,6 +397,15 @@ test "changes that were lost leave a gap for each client's folder" {
   expect watch.doubted_folders() == ["/srv/acme", "/srv/globex"]
 }
 
+test "a pattern's folder is resolved, though its real name has a star" {
+  start_workload()
+  io.make_folders("/srv/a*")
+  file_details.make_symlink("/srv/a*", "/srv/link")
+  lists = `, "locks": ["link/*.lock", "acme/../ci.*"]}`
+  io.save("/srv/policy", io.read_text("/srv/policy").trim_suffix("}") + lists)
+  expect setup.load_policy("/srv/policy").locks == ["/srv/a*/*.lock", "/srv/ci.*"]
+}
+
 // Starts a watch whose policy declares /srv/pool.lock a lock, and /srv/ci.log a log.
 fn start_declared_watch() -> Watch {
   fake_proc.read_changes_at_once()

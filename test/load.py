@@ -72,6 +72,25 @@ def many_workers_and_files(check):
 
 
 @case
+def many_workers_and_locks(check):
+    policy = json.load(open("policy.json"))
+    with open("policy.json", "w") as file:
+        json.dump({**policy, "locks": ["*.lock"]}, file)
+    count = min(10_000, most_files - 100)
+    check.clock.run("lock = open('0.lock', 'w+'); [os.fork() or (time.sleep(300), os._exit(0)) for _ in range(200)]")
+    for worker, document in [(check.one, "acme/deal"), (check.two, "globex/bid")]:
+        worker.run(f"files = [open('{document}')] + [open(f'{{n}}.lock', 'w+') for n in range({count})]")
+    check.start("--every", "1m")
+    assert check.finish() == (0, [])
+    assert f"Declared lock *.lock: matched {count:,} files." in check.report
+    shared = subprocess.check_output([PROGRAM, "shared", "run"], text=True).splitlines()
+    paths = [json.loads(line).get("path", "") for line in open("run")]
+    holders = {path: 203 if path.endswith("/0.lock") else 2 for path in paths if path.endswith(".lock")}
+    assert len(shared) == count
+    assert shared == [f"{path}: lock, {n} writers, {n} readers, labels acme, globex" for path, n in holders.items()]
+
+
+@case
 def long_route_that_is_held_when_the_watch_stops(check):
     """Each reader is looked at before its writer."""
     count = 200
