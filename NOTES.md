@@ -1,7 +1,13 @@
 # Notes
 
 ## Open questions about the spec
-None.
+- Should a tried pattern pass where the recording can't show that it's safe? A watch leaves out looks
+  that move no label under its own policy, and under a tried pattern one of those may have been part of
+  a real route. Rules 1, 6, 8 and 12 are kept: the report names the place in a "Not seen" line, and
+  doesn't pass. Replaying just the recorded lines would exit 0.
+- Should an older recording be able to pass with a tried pattern? It doesn't say that an undeclared file
+  came into a client's folder, unless somebody held the file afterward, and it can't be told from a new
+  recording. For now it can pass, so there rule 13 covers just the files that it shows as a client's.
 
 ## Rules that must always hold
 1. Every place where conflicting clients' labels met in the samples is reported, unless it's a lock or a log,
@@ -25,20 +31,24 @@ None.
 11. The program has no trusted code, and stays inside what the compiler checks.
 12. A declaration hides only findings in a lock or log itself, and routes that read a file while it's
     a lock.
-13. No declaration excuses a client's file, or a worker that held both clients' files.
+13. No declared or tried pattern excuses a client's file, or a worker that held both clients' files.
+14. Trying a pattern never changes the recording, and a report that was made with one always says so.
 
 ## Other rules
 - Holding two clients' files in turn fails the check, since a reused worker keeps its memory.
 - A shared log that isn't declared is a place where labels meet, even if it's only the workers'
   standard output.
-- A lock or a log that comes into a client's folder stops being one, even if nobody holds it again.
-  Like any file, it only gets that client's own label once it's seen held.
+- A file that was held and then comes into a client's folder is recorded as theirs, even if nobody
+  holds it again. So it stops being a lock or a log, declared or tried, and `shared` leaves it out. It
+  only gets that client's own label once it's seen held.
 - A look at a parent that's reading a lock shows it without the lock's labels, even if that file
   stops being a lock later.
 - A finding in a file that was once a lock or a log calls it what it was called when the labels met.
 - A file that was removed before it was first seen is unnamed, and so scratch, unless the process
   that it's first seen in has it mapped. Then it has the name that Linux lists for the mapping.
-- A pattern is also refused if its folder is a file, or can't be reached.
+- A declared pattern is also refused if its folder is a file, or can't be reached.
+- A recording doesn't say when a process ended. So in judging what was left out of it, a process may
+  still hold the files of its last recorded look.
 - `shared` orders labels without regard to the case of A to Z. It writes counts as the report does,
   with commas from 1,000 up.
 - Emptying a scratch file doesn't clear its labels. Removing it and making a new one does.
