@@ -6,7 +6,7 @@ import streams
 import system
 import ./arrivals { Arrivals }
 import ./handles { Handles }
-import ./policy { PolicyError }
+import ./policy { PolicyError, RefusedTrial, Trial }
 import ./recording { Damaged, Entry, Evidence }
 import ./report
 import ./setup
@@ -23,8 +23,8 @@ claim never uses programs
 type Command =
   // record to standard output, then report to standard error
   | watch(policy: cli.File, WatchOptions)
-  | report(recording: cli.File)  // print the findings in an earlier recording
-  | shared(recording: cli.File)  // list its labeled files that several processes held
+  | report(recording: cli.File, Trial)  // print the findings in an earlier recording
+  | shared(recording: cli.File, Trial)  // list its labeled files that several processes held
 
 data WatchOptions {
   pids: Pids,  // a process to watch, with its descendants. Give it again for each other one
@@ -70,18 +70,19 @@ fn watch_workload(policy_file: Path, options: WatchOptions) -> Evidence {
   session.evidence()
 }
 
-fn read_recording(path: Path, visit: fn(Entry)) -> Evidence {
+fn read_recording(path: Path, trial: Trial, visit: fn(Entry)) -> Evidence {
   file = io.open(path)
   var lines = streams.LineReader.new(system.no_limit)
   recording.replay(
     () => if file.next_line(edit lines) { copy lines.line_with_ending() } else { none },
+    trial,
     visit,
   )
 }
 
 fn run(command: Command) -> u8 {
-  claim if succeeds and command is :shared(_) { result == 0 }
-  claim if succeeds and command is not :shared(_) {
+  claim if succeeds and command is :shared(_, _) { result == 0 }
+  claim if succeeds and command is not :shared(_, _) {
     any report.report(_) returned reported { (result == 0) == (reported.verdict is :clean) }
   }
 
@@ -91,14 +92,14 @@ fn run(command: Command) -> u8 {
       io.print_error(result.text.trim_end())
       result.verdict.exit_code
     }
-    :report(file) => {
-      result = report.report(read_recording(file.path(), _ => {}))
+    :report(file, trial) => {
+      result = report.report(read_recording(file.path(), trial, _ => {}))
       io.write_stdout(result.text)
       result.verdict.exit_code
     }
-    :shared(file) => {
+    :shared(file, trial) => {
       var files = Sharing.new()
-      evidence = read_recording(file.path(), entry => files.add(entry))
+      evidence = read_recording(file.path(), trial, entry => files.add(entry))
       io.write_stdout(files.listing(evidence))
       0
     }
@@ -112,6 +113,7 @@ fn main() -> u8 {
       io.Error(e) => "{e}"
       json.Error(e) => "in the policy, {e}"
       PolicyError(e) => "in the policy, {e}"
+      RefusedTrial(e) => "{e.reason}"
       NotRunning(e) => "no process {e.pid} is running"
       Damaged(e) => "line {e.line} of the recording: {system.unquoted_line(e.problem)}"
     }

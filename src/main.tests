@@ -185,6 +185,8 @@ test "a watch that can't start says why, and leaves no recording" with scenarios
     for (text, options, message) in [
       (good_policy, "--pid 41", "no process 41 is running"),
       (good_policy, "", "--pid"),
+      (good_policy, "--pid 40 --lock /x", "--lock"),
+      (good_policy, "--pid 40 --log /x", "--log"),
       (good_policy, "--pid 40 --every=-1s", "has to be a length of time"),
       (good_policy.replace(`["b"]`, `["c"]`), "--pid 40", "no such file or folder"),
       (good_policy.replace(`["b"]`, `["b/bid"]`), "--pid 40", "folder"),
@@ -262,5 +264,77 @@ test "shared passes with nothing to list, and has trouble where report does" wit
     expect run_command("shared run") == CommandResult {}
     expect run_command("shared nothing") == run_command("report nothing")
     expect report_on([1, 7]) == run_command("shared run")
+  })
+}
+
+// Pid 42 writes acme's label to /srv/pool.lock, which pid 41 reads while it holds globex's file.
+fn through_a_file() -> Text {
+  routes_lines([1, 2, 3, 4, 5, 6, 7, 8, 9, 10, 11])
+    .replace(`"file":2,`, `"file":2,"path":"/srv/pool.lock",`)
+}
+
+test "a pattern is tried on an old recording, though its folders are gone" with scenarios {
+  with_tool(() => {
+    is_whole = each(true, false)
+    recorded = through_a_file() + if is_whole { end } else { end[..10] }
+    write_file("run", recorded)
+    for (options, kind) in [
+      ("--lock '/srv/*.lock'", "lock"),
+      ("--log '/srv/*.lock'", "log"),
+      ("--log /srv/pool.lock --lock '/srv/*'", "log"),
+      ("--lock '/*' --log '/missing/*'", "scratch"),
+    ] {
+      expect run_command("report run {options}").exit_code
+        == if kind != "lock" { 1 } else if is_whole { 0 } else { 3 }
+      expect run_command("shared run {options}")
+        == CommandResult { stdout: "/srv/pool.lock: {kind}, 1 writer, 1 reader, labels acme\n" }
+    }
+
+    expect scenarios.read_file("run") == recorded
+  })
+}
+
+test "each tried pattern gets a line after the declared ones, with locks first" with scenarios {
+  with_tool(() => {
+    write_file("run", through_a_file().replace("]]", `]],"logs":["/srv/*"]`) + gap)
+    result = run_command("report --log '/srv/*' run --lock /z --lock '/a\nb' --lock /z")
+    expect result.stdout.lines().last_items(8)[..7] == [
+      "Watched 3 processes from 2027-01-07T09:00:00.000Z. The recording was cut short.",
+      "Declared log /srv/*: matched 1 file.",
+      "Tried lock /z: matched 0 files.",
+      "Tried lock /a\u{fffd}b: matched 0 files.",
+      "Tried lock /z: matched 0 files.",
+      "Tried log /srv/*: matched 1 file.",
+      "Not seen: +0.020000s  line 12  no access",
+    ]
+  })
+}
+
+test "a pattern that can't be tried is quoted, and nothing is printed" with scenarios {
+  with_tool(() => {
+    write_file("run", routes)
+    (name, usual_code) = each(("report", 1), ("shared", 0))
+    command = "{name} run --lock /x {each("--lock", "--log")}"
+    for (patterns, problem) in [
+      (",ci.*,srv/x", "doesn't begin with /"),
+      (
+        "/,/dev/shm/,//x,/srv//x,/srv/acme/../x,/./x,/srv/.,/..",
+        `has a part that's empty, "." or ".."`,
+      ),
+      ("/*/x,/a*/b/x", "has a * in its folder"),
+      ("/srv/acme/*.lock,/srv/acme/gone/x", "is in a folder of the client acme"),
+      ("/srv/globex/x", "is in a folder of the client globex"),
+    ] {
+      for pattern in patterns.split(',') {
+        expect run_command("{command} '{pattern}'") == CommandResult {
+          exit_code: 2,
+          stderr: "one-client: the pattern \"{pattern}\" {problem}\n",
+        }
+      }
+    }
+
+    for pattern in ["/srv/acme2/x", "/srv/acme", "/srv/acme*", "/*", "/.../..x"] {
+      expect run_command("{command} '{pattern}'").exit_code == usual_code
+    }
   })
 }

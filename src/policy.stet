@@ -1,4 +1,5 @@
 // Which folders are whose, which clients have to be kept apart, and which files are locks or logs.
+import cli
 import glob
 import json { Json }
 import system
@@ -25,10 +26,53 @@ pub fn matches(pattern: Str, path: Str) -> Bool {
 }
 
 // Returns the kind that this name alone would give a file.
-pub fn Policy.kind_for(self, name: Str?) -> Kind {
+pub fn Policy.kind_for(self, name: Str?, trial: Trial) -> Kind {
   path = name else return :scratch
-  if @logs.any(pattern => matches(pattern, path)) { return :log }
-  if @locks.any(pattern => matches(pattern, path)) { :lock } else { :scratch }
+  if matches_any(@logs, path) or matches_any(trial.logs, path) { return :log }
+  if matches_any(@locks, path) or matches_any(trial.locks, path) { :lock } else { :scratch }
+}
+
+fn matches_any(patterns: [Pattern], path: Str) -> Bool {
+  patterns.any(pattern => matches(pattern, path))
+}
+
+// Patterns to add to those of a recording's own policy.
+pub data Trial {
+  locks: List<Pattern> = [],  // try this pattern as a lock. Give it again for each other one
+  logs: List<Pattern> = [],   // try this pattern as a log. Give it again for each other one
+}
+
+pub Trial is cli.Cli {
+  locks as "--lock PATTERN"
+  logs as "--log PATTERN"
+}
+
+pub fn Trial.is_empty(self) -> Bool { @locks.is_empty() and @logs.is_empty() }
+
+pub data RefusedTrial { reason: PolicyError }
+
+// The folders may be long gone, so this goes by how each pattern is written.
+pub fn Trial.check(self, recorded: Policy) {
+  for pattern in @locks + @logs {
+    problem = recorded.objection_to_trying(pattern) else continue
+    fail RefusedTrial { reason: :bad_pattern(pattern, problem) }
+  }
+}
+
+fn Policy.objection_to_trying(self, pattern: Str) -> Text? {
+  parts = pattern.strip_prefix("/") else return "doesn't begin with /"
+  if parts.split('/').any(part => part is "" | "." | "..") {
+    return `has a part that's empty, "." or ".."`
+  }
+
+  if pattern.cut_last('/').0.has('*') { return "has a * in its folder" }
+  for client, folders in @clients {
+    if folders.any(folder => pattern.starts_with("{folder.trim_suffix("/")}/")) {
+      return "is in a folder of the client {client}"
+    }
+  }
+
+  none
 }
 
 // Two clients that have to be kept apart, in alphabetical order.

@@ -51,3 +51,9 @@ test "nothing else is special in a pattern" {
   expect matches(pattern, pattern) and not matches(pattern, other)
   expect matches(`/\*`, `/\a`) and not matches(`/\*`, "/*")
 }
+
+test "no pattern can be tried in any of a client's folders, even if that's the root" {
+  var policy = policy_with("[]")
+  policy.clients["globex"] = ["/g", each("/", "/mnt")]
+  expect Trial { logs: ["/mnt/x"] }.check(policy) fails RefusedTrial { .. }
+}

@@ -6,7 +6,7 @@ import ./kinds { Kind, Kinds }
 import ./observations {
   Citation, Client, ClientFile, FileId, Fork, Look, Micros, Place, ProcessId, UnorderedFork,
 }
-import ./policy { Policy }
+import ./policy { Policy, Trial }
 
 pub type Entry =
   | begin(Begin)
@@ -58,6 +58,7 @@ type Naming { line: Int, name: Text }
 
 pub type Evidence {
   pub readonly begin: Begin,
+  pub readonly trial: Trial,
   pub readonly tracker: Tracker,
   pub readonly gaps: List<(Int, Gap)> = [],  // each with its line
   pub readonly end: End? = none,
@@ -76,13 +77,13 @@ pub type Evidence {
     any conflict in @tracker.conflicts { conflict.is_between(one, other) }
   }
 
-  // A policy that declares nothing hides nothing.
-  claim if @begin.policy.locks.is_empty() and @begin.policy.logs.is_empty() {
+  // If nothing is declared or tried, nothing is hidden.
+  claim if @begin.policy.locks.is_empty() and @begin.policy.logs.is_empty() and @trial.is_empty() {
     every file: FileId { @tracker.kinds.of(file) is :scratch }
   }
 
-pub fn Evidence.new(take begin: Begin) -> Evidence {
-  Evidence { tracker: Tracker.new(begin.policy.conflict_set()), begin }
+pub fn Evidence.new(take begin: Begin, take trial: Trial = Trial {}) -> Evidence {
+  Evidence { tracker: Tracker.new(begin.policy.conflict_set()), begin, trial }
 }
 
 // Returns false if the entry tells nothing new, so that it can be left out of the recording.
@@ -103,7 +104,7 @@ pub fn Evidence.add(edit self, entry: Entry, line: Int) -> ignorable Bool {
       == if entry.shows_owner_of(file) {
         some(Kind.scratch)
       } else if entry is :file(name) and name.file == file {
-        some(before.after(file, @begin.policy.kind_for(name.path)))
+        some(before.after(file, @begin.policy.kind_for(name.path, @trial)))
       } else {
         before.known.get(file)
       }
@@ -129,7 +130,7 @@ pub fn Evidence.add(edit self, entry: Entry, line: Int) -> ignorable Bool {
     :file(name) => {
       text = name.path else "an unnamed file (device {name.device}, inode {name.inode})"
       @add_name(:file(name.file), text, line)
-      @tracker.add_kind(name.file, @begin.policy.kind_for(name.path))
+      @tracker.add_kind(name.file, @begin.policy.kind_for(name.path, @trial))
     }
     :client_file(owned) => @tracker.add_kind(owned.file, :scratch)
     :fork(fork) => @tracker.add_fork(fork, line)
@@ -213,12 +214,13 @@ pub data Damaged { line: Int, problem: Text }
 
 // Reads a recording from `next_line`, which leaves each line's newline on. A last line that has
 // none is where the watch was killed, and is left out. `visit` gets each entry after the first.
-pub fn replay<E>(next_line: fn() -> List<u8>? fails E, visit: fn(Entry)) -> Evidence {
+pub fn replay<E>(next_line: fn() -> List<u8>? fails E, trial: Trial, visit: fn(Entry)) -> Evidence {
   :begin(begin) = parse(next_line() else [], 1)
     else fail Damaged { line: 1, problem: "this isn't the beginning of a recording" }
 
   begin.policy.check() catch e { fail Damaged { line: 1, problem: "{e}" } }
-  var evidence = Evidence.new(begin), line = 1
+  trial.check(begin.policy)
+  var evidence = Evidence.new(begin, trial), line = 1
   while next_line() is some(text) and text.ends_with("\n") {
     invariant evidence.tracker.history.ends_before(line + 1)
 

@@ -23,6 +23,7 @@ fn replay_text(text: Str) -> Evidence {
       rest = rest[size..]
       line
     },
+    Trial {},
     _ => {},
   )
 }

@@ -114,7 +114,7 @@ fn describe(evidence: Evidence, step: Step) -> Text {
 
 fn cite(seen: Citation) -> Text { "+{seconds(seen.at)}  line {seen.line}" }
 
-// Says what was watched, what was declared, and what wasn't seen.
+// Says what was watched, what was declared or tried, and what wasn't seen.
 fn coverage(evidence: Evidence) -> List<Text> {
   processes = evidence.process_count().with_noun("process", "processes")
   watched = "Watched {processes} from {evidence.begin.time}"
@@ -127,8 +127,10 @@ fn coverage(evidence: Evidence) -> List<Text> {
   ]
 
   policy = evidence.begin.policy
-  for pattern in policy.locks { lines.push(declaration(evidence, "lock", pattern)) }
-  for pattern in policy.logs { lines.push(declaration(evidence, "log", pattern)) }
+  for pattern in policy.locks { lines.push(pattern_line(evidence, "Declared lock", pattern)) }
+  for pattern in policy.logs { lines.push(pattern_line(evidence, "Declared log", pattern)) }
+  for pattern in evidence.trial.locks { lines.push(pattern_line(evidence, "Tried lock", pattern)) }
+  for pattern in evidence.trial.logs { lines.push(pattern_line(evidence, "Tried log", pattern)) }
 
   for (line, gap) in evidence.gaps {
     lines.push("Not seen: {cite(Citation { at: gap.at, line })}  {gap.problem}")
@@ -139,8 +141,8 @@ fn coverage(evidence: Evidence) -> List<Text> {
   lines
 }
 
-fn declaration(evidence: Evidence, kind: Str, pattern: Str) -> Text {
-  "Declared {kind} {pattern}: matched {evidence.match_count(pattern).with_noun("file", "files")}."
+fn pattern_line(evidence: Evidence, role: Str, pattern: Str) -> Text {
+  "{role} {pattern}: matched {evidence.match_count(pattern).with_noun("file", "files")}."
 }
 
 fn conclusion(verdict: Verdict, count: Int) -> Text {
