@@ -1,5 +1,5 @@
 #!/usr/bin/env python3
-"""Policies that declare locks and logs."""
+"""Policies that declare locks and logs, and patterns that are tried on a recording."""
 import json
 import os
 import re
@@ -29,6 +29,11 @@ def carried(run):
 
 def expect_carried(run):
     assert run.code == 1 and len(run.headlines) == 1 and run.headlines[0].startswith(carried(run)), run.report
+
+
+def expect_held_both(run, how):
+    assert run.code == 1 and len(run.headlines) == 1, run.report
+    assert re.fullmatch(rf"pid {run.last_pid} \S+ held files of acme and globex {how}", run.headlines[0]), run.report
 
 
 def log_that_both_write():
@@ -81,8 +86,7 @@ def lock_that_is_renamed_under_its_reader():
 
 def clients_file_with_a_locks_name():
     run = watch("ln acme/deal.docx deal.lock", globex("4<deal.lock"))
-    assert run.code == 1 and len(run.headlines) == 1, run.report
-    assert re.fullmatch(rf"pid {run.last_pid} \S+ held files of acme and globex at once", run.headlines[0]), run.report
+    expect_held_both(run, "at once")
     assert "Declared lock *.lock: matched 1 file." in run.report, run.report
 
 
@@ -116,8 +120,8 @@ with multiprocessing.get_context("fork").Pool({}) as pool:
 """
 
 
-def watch_pool(options):
-    return watch(shlex.join([sys.executable, "-B", "-c", POOL.format(options)]) + " >> ci.log 2>&1")
+def watch_pool(options, declared=DECLARED):
+    return watch(shlex.join([sys.executable, "-B", "-c", POOL.format(options)]) + " >> ci.log 2>&1", declared=declared)
 
 
 def pool_with_a_fresh_process_for_each_job():
@@ -127,8 +131,66 @@ def pool_with_a_fresh_process_for_each_job():
 
 def pool_that_reuses_its_worker():
     run = watch_pool("1")
-    assert run.code == 1 and len(run.headlines) == 1, run.report
-    assert re.fullmatch(rf"pid {run.last_pid} \S+ held files of acme and globex in turn", run.headlines[0]), run.report
+    expect_held_both(run, "in turn")
+
+
+def pattern_lines(run):
+    return run.report.partition("Watched ")[2].splitlines()[1:-1]
+
+
+def log_that_is_tried():
+    run = watch(acme("4>>ci.log"), globex("4>>ci.log"), declared={})
+    tried = run.tried("--log", "/demo/ci.*")
+    assert (run.code, tried.code, pattern_lines(tried)) == (1, 0, ["Tried log ci.*: matched 1 file."]), tried.report
+    assert tried.shared == ["ci.log: log, 2 writers, 0 readers, labels acme, globex"], tried.shared
+    assert run.tried("--log", "/demo/ci.*", cut_short=True).code == 3
+
+
+def lock_that_is_tried():
+    run = watch(acme("4>pool.lock"), globex("4<pool.lock"), declared={})
+    assert run.tried("--lock", "/demo/*.lock").code == 0
+    for options, lines in [
+        (["--log", "/demo/pool.lock", "--lock", "/demo/*.lock"],
+         ["Tried lock *.lock: matched 1 file.", "Tried log pool.lock: matched 1 file."]),
+        (["--lock", "/missing/*"], ["Tried lock /missing/*: matched 0 files."]),
+    ]:
+        tried = run.tried(*options)
+        expect_carried(tried)
+        assert pattern_lines(tried) == lines, tried.report
+
+
+def declared_lock_that_is_tried_as_a_log():
+    run = watch(acme("4>pool.lock"), globex("4<pool.lock"), declared={"locks": ["*.lock"]})
+    assert run.code == 0, run.report
+    tried = run.tried("--log", "/demo/pool.lock")
+    expect_carried(tried)
+    assert pattern_lines(tried) == [
+        "Declared lock *.lock: matched 1 file.", "Tried log pool.lock: matched 1 file."], tried.report
+
+
+def tried_lock_that_is_renamed():
+    run = watch(acme("4>pool.lock"), "mv pool.lock draft", globex("4<draft"), declared={})
+    expect_carried(run.tried("--lock", "/demo/*.lock"))
+
+
+def clients_file_with_a_tried_locks_name():
+    run = watch("ln acme/deal.docx deal.lock", globex("4<deal.lock"), declared={})
+    expect_held_both(run.tried("--lock", "/demo/*.lock"), "at once")
+
+
+POOL_TRIAL = ["--lock", "/dev/shm/sem.*", "--log", "/demo/ci.*"]
+
+
+def safe_pool_that_is_tried():
+    run = watch_pool("2, maxtasksperchild=1", declared={})
+    tried = run.tried(*POOL_TRIAL)
+    assert (run.code, tried.code) == (1, 0), tried.report
+    assert pattern_lines(tried) == [
+        "Tried lock /dev/shm/sem.*: matched 6 files.", "Tried log ci.*: matched 1 file."], tried.report
+
+
+def reused_worker_that_is_tried():
+    expect_held_both(watch_pool("1", declared={}).tried(*POOL_TRIAL), "in turn")
 
 
 @case
@@ -158,4 +220,11 @@ side_by_side(
     lock_that_a_clients_folder_lost,
     pool_with_a_fresh_process_for_each_job,
     pool_that_reuses_its_worker,
+    log_that_is_tried,
+    lock_that_is_tried,
+    declared_lock_that_is_tried_as_a_log,
+    tried_lock_that_is_renamed,
+    clients_file_with_a_tried_locks_name,
+    safe_pool_that_is_tried,
+    reused_worker_that_is_tried,
 )

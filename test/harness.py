@@ -1,5 +1,6 @@
 """Runs the built checker on real processes, which a test directs one step at a time."""
 import contextlib
+import copy
 import json
 import os
 import re
@@ -174,21 +175,42 @@ class ShellRun:
                 workload.stdin.close()
                 meanwhile(checker)
                 report = checker.stderr.read()
-                self.code = checker.wait()
+                code = checker.wait()
             finally:
                 os.killpg(workload.pid, signal.SIGKILL)
                 workload.wait()
 
-            again = subprocess.run([PROGRAM, "report", "run"], cwd=folder, text=True, capture_output=True)
-            assert (again.returncode, again.stdout) == (self.code, report)
-            shared = subprocess.check_output([PROGRAM, "shared", "run"], cwd=folder, text=True)
-            self.shared = shared.replace(f"{folder}/", "").splitlines()
-            self.entries = [json.loads(line) for line in open(folder / "run")]
+            self.folder = f"{folder}/"
+            self.lines = open(folder / "run").readlines()
 
-        self.report = report.replace(f"{folder}/", "")
+        self.entries = [json.loads(line) for line in self.lines]
+        self.last_pid = [entry["pid"] for entry in self.entries if entry["type"] == "process"][-1]
+        self.judge()
+        assert (self.code, self.output) == (code, report)
+
+    def judge(self, *options):
+        """Runs `report` and `shared` on a copy of the recording, whose folders are gone by now."""
+        options = [option.replace("/demo/", self.folder) for option in options]
+        with tempfile.NamedTemporaryFile("w", dir=".") as file:
+            file.writelines(self.lines)
+            file.flush()
+            result = subprocess.run([PROGRAM, "report", file.name, *options], text=True, capture_output=True)
+            shared = subprocess.check_output([PROGRAM, "shared", file.name, *options], text=True)
+            assert open(file.name).readlines() == self.lines
+
+        self.code, self.output = result.returncode, result.stdout
+        self.shared = shared.replace(self.folder, "").splitlines()
+        self.report = self.output.replace(self.folder, "")
         self.headlines = re.findall(r"^Possible exposure \d+: (.*)", self.report, re.MULTILINE)
         self.gaps = re.findall(r"^Not seen: \S+  line \d+  (.*)", self.report, re.MULTILINE)
-        self.last_pid = [entry["pid"] for entry in self.entries if entry["type"] == "process"][-1]
+
+    def tried(self, *options, cut_short=False):
+        """Returns the run as it's judged with these options, in which /demo stands for its folder."""
+        run = copy.copy(self)
+        if cut_short:
+            run.lines = self.lines[:-1]
+        run.judge(*options)
+        return run
 
 
 def side_by_side(*tests):
