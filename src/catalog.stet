@@ -13,6 +13,7 @@ type Known {
   id: FileId? = none,            // none until a process holds it
   name: Text? = none,            // its latest in the recording, or else where it was found
   first_held: Sighting? = none,  // only kept while it's nobody's
+  has_recorded_owner: Bool = false,
 }
 
 type Sighting { period: Period, handle: Handle? }
@@ -49,10 +50,12 @@ pub fn Catalog.index(edit self, file: File, clients: [Client] = []) {
   for client in clients { known.owners.push_unique(client) }
 }
 
-// Takes a file that was just indexed. Returns nothing for one that no process has held.
-pub fn Catalog.owners(self, file: File) -> List<ClientFile> {
-  known = @files[file.key()]
+// Takes a file that was just indexed. Returns its owners if the recording has it as nobody's.
+pub fn Catalog.owners_to_record(edit self, file: File) -> List<ClientFile> {
+  edit known = @files[file.key()]
   id = known.id else return []
+  if known.has_recorded_owner { return [] }
+  known.has_recorded_owner = not known.owners.is_empty()
   known.owners.map(client => ClientFile { file: id, client })
 }
 
@@ -99,6 +102,7 @@ pub fn Catalog.identify(
     if held.access.reads { holds.reads.push(id) }
     if held.access.writes { holds.writes.push(id) }
     for client in known.owners { holds.client_files.push(ClientFile { file: id, client }) }
+    known.has_recorded_owner = not known.owners.is_empty()
   }
 
   // Only a mapping shows a removed file's name. Recording it as unnamed first would make it

@@ -99,3 +99,15 @@ test "a removed file that's both open and mapped is never recorded as unnamed" {
   (_, names) = catalog.identify(worker, [held(file(none)), held(file(none, inode: 2)), mapped])
   expect names.map(name => name.path else "unnamed") == ["unnamed", "/dev/shm/sem.a"]
 }
+
+test "a file's owner is recorded once, and only if it was held while it was nobody's" {
+  var catalog = new_catalog()
+  (was_held, is_held_again) = (each(true, false), each(true, false))
+  if was_held { _ = catalog.see(file("/ci.log")) }
+  arrived = file("/g/out")
+  catalog.index(arrived)
+  if is_held_again { _ = catalog.see(arrived) }
+  expect catalog.owners_to_record(arrived).map(owned => owned.client).join(" ")
+    == if was_held and not is_held_again { "globex" } else { "" }
+  expect catalog.owners_to_record(arrived).is_empty()
+}

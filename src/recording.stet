@@ -12,7 +12,7 @@ pub type Entry =
   | begin(Begin)
   | process(ProcessName)
   | file(FileName)
-  | client_file(ClientFile)  // a lock or a log became a client's, which no look need ever show
+  | client_file(ClientFile)  // a file became a client's, which no look need ever show
   | fork(Fork)
   | unordered_fork(UnorderedFork)
   | look(Look)

@@ -124,15 +124,12 @@ fn Watch.identify(edit self, process: ProcessId, files: [HeldFile]) -> Holds {
   holds
 }
 
-// A lock or a log stops being one in a client's folder, even if nobody holds it again.
+// A lock or a log stops being one in a client's folder, even if nobody holds it again. Any file may
+// be tried as one later, so this is recorded whatever its kind.
 fn Watch.record_arrivals(edit self, arrived: [NewFile]) {
   for new in arrived {
     @catalog.index(new.file, new.clients)
-    for owned in @catalog.owners(new.file) {
-      if @evidence().tracker.kinds.of(owned.file) is :lock | :log {
-        @recorder.add_note(:client_file(owned))
-      }
-    }
+    for owned in @catalog.owners_to_record(new.file) { @recorder.add_note(:client_file(owned)) }
   }
 }
 

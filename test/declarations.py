@@ -178,6 +178,13 @@ def clients_file_with_a_tried_locks_name():
     expect_held_both(run.tried("--lock", "/demo/*.lock"), "at once")
 
 
+def tried_file_that_is_left_to_a_client():
+    run = watch(acme("4>>ci.log"), globex("4>>ci.log"), "mv ci.log globex/out", declared={})
+    for option in ["--lock", "--log"]:
+        tried = run.tried(option, "/demo/ci.*")
+        assert (tried.code, tried.headlines) == (1, ["material of acme and globex could have met in ci.log"]), tried.report
+
+
 POOL_TRIAL = ["--lock", "/dev/shm/sem.*", "--log", "/demo/ci.*"]
 
 
@@ -225,6 +232,7 @@ side_by_side(
     declared_lock_that_is_tried_as_a_log,
     tried_lock_that_is_renamed,
     clients_file_with_a_tried_locks_name,
+    tried_file_that_is_left_to_a_client,
     safe_pool_that_is_tried,
     reused_worker_that_is_tried,
 )
