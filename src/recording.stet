@@ -6,6 +6,7 @@ import ./kinds { Kind, Kinds }
 import ./observations {
   Citation, Client, ClientFile, FileId, Fork, Look, Micros, Place, ProcessId, UnorderedFork,
 }
+import ./omissions { Omissions }
 import ./policy { Policy, Trial }
 
 pub type Entry =
@@ -221,16 +222,20 @@ pub fn replay<E>(next_line: fn() -> List<u8>? fails E, trial: Trial, visit: fn(E
   begin.policy.check() catch e { fail Damaged { line: 1, problem: "{e}" } }
   trial.check(begin.policy)
   var evidence = Evidence.new(begin, trial), line = 1
+  var left_out = Omissions.new(begin)
   while next_line() is some(text) and text.ends_with("\n") {
     invariant evidence.tracker.history.ends_before(line + 1)
+    invariant left_out.watched.tracker.history.ends_before(line + 1)
 
     line += 1
     entry = parse(text, line)
     if evidence.objection(entry) is some(problem) { fail Damaged { line, problem } }
     evidence.add(entry, line)
+    if not trial.is_empty() { left_out.add(entry, line, evidence.tracker.kinds) }
     visit(entry)
   }
 
+  evidence.gaps.append(left_out.gaps(evidence))
   evidence
 }
 

@@ -185,6 +185,22 @@ def tried_file_that_is_left_to_a_client():
         assert (tried.code, tried.headlines) == (1, ["material of acme and globex could have met in ci.log"]), tried.report
 
 
+def expect_reader_in_doubt(run):
+    assert run.code == 3 and len(run.gaps) == 1, run.report
+    assert re.match(r"material of acme and globex may have reached pid \d+ \(sleep\)", run.gaps[0]), run.report
+
+
+def route_that_a_tried_lock_kept_out_of_the_recording():
+    reader = "sleep 2 3<globex/bid.docx 4<pool.lock 5<draft & sleep 1"
+    run = watch(": > draft", acme("4>pool.lock"), reader, acme("4>draft"), declared={})
+    expect_reader_in_doubt(run.tried("--lock", "/demo/*.lock"))
+
+
+def route_that_a_declared_lock_kept_out_of_the_recording():
+    run = watch(": > pool.lock", "sleep 2 3<globex/bid.docx 4<pool.lock & sleep 1", acme("4>pool.lock"))
+    expect_reader_in_doubt(run.tried("--log", "/demo/pool.lock"))
+
+
 POOL_TRIAL = ["--lock", "/dev/shm/sem.*", "--log", "/demo/ci.*"]
 
 
@@ -233,6 +249,8 @@ side_by_side(
     tried_lock_that_is_renamed,
     clients_file_with_a_tried_locks_name,
     tried_file_that_is_left_to_a_client,
+    route_that_a_tried_lock_kept_out_of_the_recording,
+    route_that_a_declared_lock_kept_out_of_the_recording,
     safe_pool_that_is_tried,
     reused_worker_that_is_tried,
 )

@@ -1,0 +1,126 @@
+import ./policy { Policy, Trial }
+import ./recorder { Recorder }
+import ./recording { FileName, ProcessName }
+import ./samples { acme_file, globex_file, scratch }
+
+const lock = 6
+const as_lock = Trial { locks: ["/6"] }
+
+// Records as a watch does. Files are named after their numbers, and the clock ticks at each event.
+type Scene { recorder: Recorder, looks: List<Look> = [], now: Int = 0 }
+
+fn Scene.new(locks: List<Text> = [], logs: List<Text> = []) -> Scene {
+  clients: Map<Client, List<Text>> = Map.of_pairs([("acme", ["/a"]), ("globex", ["/g"])])
+  declared = Policy { clients, conflicts: [("acme", "globex")], locks, logs }
+  var scene = Scene { recorder: Recorder.new(Begin { time: Moment.epoch(), policy: declared }) }
+  for file in 1..=7 { scene.name(file, "/{file}") }
+  scene
+}
+
+fn Scene.name(edit self, file: Int, path: Str) {
+  @recorder.add_note(:file(FileName { file: FileId(file), path, device: 1, inode: file }))
+}
+
+// Lists a new process, which holds nothing yet, and returns its number.
+fn Scene.start(edit self, parent: Int? = none, is_before_watch: Bool = false) -> ignorable Int {
+  pid = @looks.size
+  @now += 1
+  @recorder.add_note(:process(ProcessName { process: ProcessId(pid), pid, command: "sh" }))
+  earliest = if is_before_watch { -1 } else { @now }
+  @recorder.add_process(ProcessId(pid), parent.map(elder => ProcessId(elder)), earliest, @now, @now)
+  @looks.push(samples.look(0, pid))
+  pid
+}
+
+fn Scene.hold(edit self, pid: Int, reads: [Int] = [], writes: [Int] = []) {
+  @looks[pid] = samples.look(0, pid, reads, writes)
+}
+
+fn Scene.look_at(edit self, pid: Int) -> ignorable Bool {
+  @now += 1
+  @recorder.add_look(Look { ..@looks[pid], at: @now }, @now)
+}
+
+fn Scene.settle(edit self) {
+  for _ in 0..3 {
+    for pid in 0..@looks.size {
+      if @look_at(pid) { @look_at(pid) }
+    }
+  }
+}
+
+fn Scene.step(edit self, pid: Int, reads: [Int] = [], writes: [Int] = []) {
+  @hold(pid, reads, writes)
+  @settle()
+}
+
+fn Scene.tried(self, trial: Trial) -> Evidence {
+  var lines = @recorder.transcript.unwritten.lines().map(line => concat([line, "\n"])).reversed()
+  recording.replay(() => lines.pop(), trial, _ => {})
+}
+
+// Returns the places that are in doubt, in a trial that has no findings.
+fn Scene.doubts(self, trial: Trial) -> List<Text> {
+  evidence = @tried(trial)
+  expect evidence.tracker.findings().is_empty()
+  evidence.gaps.map(((_, gap)) => {
+    copy gap.problem.trim_prefix("material of acme and globex may have reached ")
+      .trim_suffix(" in looks that weren't recorded")
+  })
+}
+
+test "a reader that had a label from a lock may also have had it from a file that it still held" {
+  var scene = Scene.new()
+  (writer, reader) = (scene.start(), scene.start())
+  scene.step(writer, reads: [acme_file], writes: [lock])
+  scene.step(reader, reads: [globex_file, scratch, lock])
+  lets_go = each(true, false)
+  if lets_go { scene.step(reader, reads: [globex_file, lock]) }
+  scene.step(writer, writes: [scratch])
+  expect scene.doubts(as_lock).join("") == if lets_go { "" } else { "pid 1 (sh)" }
+}
+
+test "a job's output may have its label, though the look that wrote it was left out" {
+  var scene = Scene.new()
+  (first, second, reader) = (scene.start(), scene.start(), scene.start())
+  scene.step(first, reads: [acme_file], writes: [lock])
+  scene.step(second, reads: [lock])
+  scene.step(second, reads: [acme_file], writes: [scratch])
+  scene.step(second)
+  scene.step(reader, reads: [globex_file, scratch])
+  expect scene.doubts(as_lock) == ["pid 2 (sh)"]
+  expect scene.tried(as_lock).gaps[0].0 == scene.recorder.transcript.lines
+}
+
+test "a declared lock's reader is in doubt just if that's tried as a log" {
+  var scene = Scene.new(locks: ["/6"])
+  (writer, reader) = (scene.start(), scene.start())
+  scene.step(reader, reads: [globex_file, lock])
+  scene.step(writer, reads: [acme_file], writes: [lock])
+  expect scene.doubts(Trial { logs: ["/6"] }) == ["pid 1 (sh)"]
+  expect scene.doubts(Trial { locks: ["/*"], logs: ["/4"] }).is_empty()
+}
+
+test "a child that had a label from a lock may also have inherited it, unless that came later" {
+  var scene = Scene.new()
+  parent = scene.start()
+  other = scene.start()
+  child = scene.start(parent, is_before_watch: each(true, false))
+  is_later = each(true, false)
+  scene.hold(other, reads: [acme_file], writes: [scratch, lock])
+  scene.hold(child, reads: [globex_file, lock])
+  if is_later { scene.settle() }
+  scene.step(parent, reads: [scratch])
+  expect scene.doubts(as_lock).join("") == if is_later { "" } else { "pid 2 (sh)" }
+}
+
+test "workers that were already running pass, if each keeps to its own scratch file" {
+  var scene = Scene.new()
+  for (document, own) in [(acme_file, 4), (globex_file, 5), (acme_file, 7)] {
+    pid = scene.start()
+    scene.hold(pid, reads: [document, own, lock], writes: [own, lock])
+  }
+
+  scene.settle()
+  expect scene.doubts(as_lock).is_empty()
+}
