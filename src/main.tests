@@ -116,6 +116,7 @@ test "a damaged recording is refused or reported on, and never panics" (position
     write_file("run", damaged)
     code = run_command("report run").exit_code
     expect code is 1 | 2
+    expect run_command("report run --lock '/srv/*'").exit_code == code
     expect run_command("shared run").exit_code == if code == 2 { 2 } else { 0 }
   })
 }

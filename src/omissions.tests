@@ -1,3 +1,5 @@
+import random
+import ./observations { ClientFile }
 import ./policy { Policy, Trial }
 import ./recorder { Recorder }
 import ./recording { FileName, ProcessName }
@@ -123,4 +125,110 @@ test "workers that were already running pass, if each keeps to its own scratch f
 
   scene.settle()
   expect scene.doubts(as_lock).is_empty()
+}
+
+// The rest compares a trial with a second watch of the same generated workload, which declares the
+// tried patterns.
+
+// File 7 may become globex's.
+type Workload { rng: random.Rng, living: List<Int> = [], is_claimed: Bool = false }
+
+fn Workload.start(edit self, edit scene: Scene, is_before_watch: Bool) {
+  var parent = @rng.choice(@living)
+  if is_before_watch and @rng.below(2) == 0 { parent = none }
+  pid = scene.start(parent, is_before_watch)
+  @living.push(pid)
+  for _ in 0..@rng.below(6) { @change(edit scene, pid) }
+}
+
+// Has a process open or close one file.
+fn Workload.change(edit self, edit scene: Scene, pid: Int) {
+  holds = scene.looks[pid].holds
+  var reads = holds.reads.map(file => Int(file)), writes = holds.writes.map(file => Int(file))
+  file = [acme_file, globex_file, 4, 5, 6, 6, 7][@rng.below(7)]
+  edit files = if file > 3 and @rng.below(2) == 0 { writes } else { reads }
+  if files.has(file) { files.retain(other => other != file) } else { files.push(file) }
+  scene.hold(pid, reads, writes)
+}
+
+fn Workload.look_at(edit self, edit scene: Scene, pid: Int) {
+  while @rng.below(4) == 0 { @change(edit scene, pid) }
+  edit holds = scene.looks[pid].holds
+  if @is_claimed and (holds.reads + holds.writes).has(FileId(7)) {
+    holds.client_files.push_unique(ClientFile { file: FileId(7), client: "globex" })
+  }
+
+  scene.look_at(pid)
+}
+
+fn watch_workload(seed: u64, locks: List<Text>, logs: List<Text>) -> Scene {
+  var scene = Scene.new(locks, logs), workload = Workload { rng: random.new(seed) }
+  for _ in 0..=workload.rng.below(4) { workload.start(edit scene, is_before_watch: true) }
+  for _ in 0..=workload.rng.below(8) {
+    for pid in copy workload.living {
+      // Whether a look is news depends on the policy, and mustn't change the workload.
+      for _ in 0..=workload.rng.below(2) { workload.look_at(edit scene, pid) }
+    }
+
+    edit rng = workload.rng
+    match rng.below(12) {
+      0..=3 => workload.start(edit scene, is_before_watch: false)
+      4 if workload.living.size > 1 => _ = workload.living.remove(rng.below(workload.living.size))
+      5 => scene.name(4 + rng.below(4), "/{4 + rng.below(4)}")
+      6 => workload.is_claimed = true
+      else => {}
+    }
+  }
+
+  scene
+}
+
+type Outcome = clean | found | rightly_doubted | needlessly_doubted
+
+fn check_trial(seed: u64) -> ignorable Outcome {
+  var rng = random.new(~seed)
+  names: List<Text> = ["/4", "/5", "/6", "/7"]
+  declared = names.filter(_ => rng.below(4) == 0)
+  trial = Trial {
+    locks: as_lock.locks + names.filter(_ => rng.below(4) == 0),
+    logs: names.filter(_ => rng.below(6) == 0),
+  }
+
+  first = watch_workload(seed, declared, [])
+  second = watch_workload(seed, declared + trial.locks, trial.logs).recorder.transcript.evidence
+  tried = first.tried(trial)
+  found = tried.tracker.findings().map(finding => finding.place)
+  missed = second.tracker.findings().filter(finding => not found.has(finding.place))
+  for finding in missed {
+    expect finding.meeting is :carried | :in_file
+    expect tried.gaps.any(((line, gap)) => gap.problem.contains(match finding.place {
+      :process(pid) => "pid {Int(pid)} "
+      :file(_) => tried.name(finding.place, line)
+    }))
+  }
+
+  // Patterns that give no file another kind change nothing.
+  same = first.tried(Trial { locks: declared, logs: ["/missing/*"] })
+  expect same.gaps.is_empty()
+  expect same.tracker.findings() == first.recorder.transcript.evidence.tracker.findings()
+
+  if not missed.is_empty() { return :rightly_doubted }
+  if not found.is_empty() {
+    :found
+  } else if tried.gaps.is_empty() {
+    :clean
+  } else {
+    :needlessly_doubted
+  }
+}
+
+test "a trial has a finding or a gap wherever a second watch has a finding" (seed: u64) {
+  check_trial(seed)
+}
+
+test "the generated trials end in every way, and few safe ones are doubted" {
+  outcomes = List.filled_by(1000, seed => check_trial(u64(seed)))
+  expect Set.of(outcomes).size == Outcome.all.size
+  expect outcomes.count(outcome => outcome is :needlessly_doubted) * 10
+    < outcomes.count(outcome => outcome is :clean)
 }
