@@ -127,6 +127,41 @@ test "workers that were already running pass, if each keeps to its own scratch f
   expect scene.doubts(as_lock).is_empty()
 }
 
+test "a tried lock that becomes a client's may pass on its labels" {
+  var scene = Scene.new()
+  (writer, reader) = (scene.start(), scene.start())
+  scene.step(writer, reads: [acme_file], writes: [lock])
+  scene.step(reader, reads: [globex_file, lock])
+  owned = ClientFile { file: FileId(lock), client: "acme" }
+  if each(true, false) {
+    scene.recorder.add_note(:client_file(owned))
+  } else {
+    scene.looks[writer].holds.client_files.push(owned)
+    scene.look_at(writer)
+  }
+
+  expect scene.doubts(as_lock) == ["pid 1 (sh)"]
+}
+
+test "a child isn't in doubt once its parent has been looked at since it was listed" {
+  var scene = Scene.new(locks: ["/6"])
+  (writer, parent) = (scene.start(), scene.start())
+  scene.step(writer, reads: [acme_file])
+  scene.step(parent, reads: [globex_file, lock])
+  scene.start(parent)
+  was_seen = each(true, false)
+  if was_seen {
+    scene.hold(parent, reads: [lock])
+    scene.look_at(parent)
+  }
+
+  scene.hold(writer)
+  scene.look_at(writer)
+  scene.hold(writer, writes: [lock])
+  scene.look_at(writer)
+  expect scene.doubts(Trial { logs: ["/6"] }).has("pid 2 (sh)") == not was_seen
+}
+
 // The rest compares a trial with a second watch of the same generated workload, which declares the
 // tried patterns.
 

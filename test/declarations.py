@@ -185,22 +185,6 @@ def tried_file_that_is_left_to_a_client():
         assert (tried.code, tried.headlines) == (1, ["material of acme and globex could have met in ci.log"]), tried.report
 
 
-def expect_reader_in_doubt(run):
-    assert run.code == 3 and len(run.gaps) == 1, run.report
-    assert re.match(r"material of acme and globex may have reached pid \d+ \(sleep\)", run.gaps[0]), run.report
-
-
-def route_that_a_tried_lock_kept_out_of_the_recording():
-    reader = "sleep 2 3<globex/bid.docx 4<pool.lock 5<draft & sleep 1"
-    run = watch(": > draft", acme("4>pool.lock"), reader, acme("4>draft"), declared={})
-    expect_reader_in_doubt(run.tried("--lock", "/demo/*.lock"))
-
-
-def route_that_a_declared_lock_kept_out_of_the_recording():
-    run = watch(": > pool.lock", "sleep 2 3<globex/bid.docx 4<pool.lock & sleep 1", acme("4>pool.lock"))
-    expect_reader_in_doubt(run.tried("--log", "/demo/pool.lock"))
-
-
 POOL_TRIAL = ["--lock", "/dev/shm/sem.*", "--log", "/demo/ci.*"]
 
 
@@ -214,6 +198,35 @@ def safe_pool_that_is_tried():
 
 def reused_worker_that_is_tried():
     expect_held_both(watch_pool("1", declared={}).tried(*POOL_TRIAL), "in turn")
+
+
+def expect_reader_in_doubt(check, option):
+    result = subprocess.run([PROGRAM, "report", "run", option, f"{os.getcwd()}/pool.lock"], text=True, capture_output=True)
+    doubted = re.findall(r"Not seen: .* material of acme and globex may have reached pid (\d+)", result.stdout)
+    assert (result.returncode, result.stdout.count("Not seen"), doubted) == (3, 1, [str(check.two.pid)]), result.stdout
+
+
+@case
+def route_that_a_tried_lock_kept_out_of_the_recording(check):
+    check.start()
+    check.step(check.one, "deal = open('acme/deal'); lock = open('pool.lock', 'w')")
+    check.step(check.two, "bid = open('globex/bid'); lock = open('pool.lock'); draft = open('scratch')")
+    check.step(check.one, "draft = open('scratch', 'w')")
+    assert check.finish()[0] == 1
+    expect_reader_in_doubt(check, "--lock")
+
+
+@case
+def route_that_a_declared_lock_kept_out_of_the_recording(check):
+    policy = json.load(open("policy.json"))
+    with open("policy.json", "w") as file:
+        json.dump({**policy, **DECLARED}, file)
+    open("pool.lock", "w").close()
+    check.start()
+    check.step(check.two, "bid = open('globex/bid'); lock = open('pool.lock')")
+    check.step(check.one, "deal = open('acme/deal'); lock = open('pool.lock', 'w')")
+    assert check.finish() == (0, [])
+    expect_reader_in_doubt(check, "--log")
 
 
 @case
@@ -249,8 +262,6 @@ side_by_side(
     tried_lock_that_is_renamed,
     clients_file_with_a_tried_locks_name,
     tried_file_that_is_left_to_a_client,
-    route_that_a_tried_lock_kept_out_of_the_recording,
-    route_that_a_declared_lock_kept_out_of_the_recording,
     safe_pool_that_is_tried,
     reused_worker_that_is_tried,
 )

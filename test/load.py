@@ -91,6 +91,18 @@ def many_workers_and_locks(check):
 
 
 @case
+def many_workers_and_tried_locks(check):
+    count = min(10_000, most_files - 100)
+    check.clock.run("lock = open('0.lock', 'w+'); [os.fork() or (time.sleep(300), os._exit(0)) for _ in range(200)]")
+    for worker, document in [(check.one, "acme/deal"), (check.two, "globex/bid")]:
+        worker.run(f"files = [open('{document}')] + [open(f'{{n}}.lock', 'w+') for n in range({count})]")
+    check.start("--every", "1m")
+    assert check.finish()[0] == 1
+    report = subprocess.check_output([PROGRAM, "report", "run", "--lock", f"{os.getcwd()}/*.lock"], text=True)
+    assert f"/*.lock: matched {count:,} files." in report
+
+
+@case
 def long_route_that_is_held_when_the_watch_stops(check):
     """Each reader is looked at before its writer."""
     count = 200
@@ -183,3 +195,5 @@ def long_chain(check):
     result = subprocess.run([PROGRAM, "report", "long"], text=True, capture_output=True)
     assert result.returncode == 1 and "Found 1 possible exposure." in result.stdout
     assert result.stdout.count("could read") == count - 1
+    tried = subprocess.run([PROGRAM, "report", "long", "--lock", "/*"], text=True, capture_output=True)
+    assert tried.stdout.replace("Tried lock /*: matched 0 files.\n", "") == result.stdout
