@@ -27,6 +27,14 @@ pub fn matches(pattern: Str, path: Str) -> Bool {
 
 // Returns the kind that this name alone would give a file.
 pub fn Policy.kind_for(self, name: Str?, trial: Trial) -> Kind {
+  // A tried pattern counts just as it would if it were added to the policy's list.
+  claim (result is :log)
+    == (name is some(named) and any pattern in @logs + trial.logs { matches(pattern, named) })
+  claim (result is :lock)
+    == (result is not :log
+      and name is some(named)
+      and any pattern in @locks + trial.locks { matches(pattern, named) })
+
   path = name else return :scratch
   if matches_any(@logs, path) or matches_any(trial.logs, path) { return :log }
   if matches_any(@locks, path) or matches_any(trial.locks, path) { :lock } else { :scratch }
@@ -38,8 +46,8 @@ fn matches_any(patterns: [Pattern], path: Str) -> Bool {
 
 // Patterns to add to those of a recording's own policy.
 pub data Trial {
-  locks: List<Pattern> = [],  // try this pattern as a lock. Give it again for each other one
-  logs: List<Pattern> = [],   // try this pattern as a log. Give it again for each other one
+  locks: List<Pattern> = [],  // try this pattern as a lock
+  logs: List<Pattern> = [],   // try this pattern as a log
 }
 
 pub Trial is cli.Cli {

@@ -216,6 +216,13 @@ pub data Damaged { line: Int, problem: Text }
 // Reads a recording from `next_line`, which leaves each line's newline on. A last line that has
 // none is where the watch was killed, and is left out. `visit` gets each entry after the first.
 pub fn replay<E>(next_line: fn() -> List<u8>? fails E, trial: Trial, visit: fn(Entry)) -> Evidence {
+  claim if succeeds { result.trial == trial }
+
+  // A route that may have been left out of the recording leaves a gap.
+  claim if succeeds {
+    any Omissions.gaps(_, _) returned doubts { doubts.is_empty() or not result.gaps.is_empty() }
+  }
+
   :begin(begin) = parse(next_line() else [], 1)
     else fail Damaged { line: 1, problem: "this isn't the beginning of a recording" }
 

@@ -116,6 +116,15 @@ fn cite(seen: Citation) -> Text { "+{seconds(seen.at)}  line {seen.line}" }
 
 // Says what was watched, what was declared or tried, and what wasn't seen.
 fn coverage(evidence: Evidence) -> List<Text> {
+  // Rule 14: each pattern that was tried has its line.
+  claim every pattern in evidence.trial.locks {
+    result.has(pattern_line(evidence, "Tried lock", pattern))
+  }
+
+  claim every pattern in evidence.trial.logs {
+    result.has(pattern_line(evidence, "Tried log", pattern))
+  }
+
   processes = evidence.process_count().with_noun("process", "processes")
   watched = "Watched {processes} from {evidence.begin.time}"
   var lines: List<Text> = [
