@@ -63,7 +63,19 @@ one-client shared run.jsonl
 ...
 ```
 
-Say what they are in the policy, and watch again:
+Try them as locks and a log, on that same recording:
+
+```sh
+one-client report run.jsonl --lock '/dev/shm/sem.*' --log "$(pwd -P)/ci.*"
+```
+```text
+Watched 18 processes from 2027-01-08T00:32:19.613138Z, for 2.067805s, in 217 samples.
+Tried lock /dev/shm/sem.*: matched 6 files.
+Tried log /demo/ci.*: matched 1 file.
+No conflicting labels met. Files that were held only between samples aren't seen.
+```
+
+Then say what they are in the policy, for later watches:
 
 ```sh
 echo '{"clients": {"acme": ["acme"], "globex": ["globex"]}, "conflicts": [["acme", "globex"]],
@@ -87,8 +99,8 @@ through one that's declared a lock, that route isn't reported. So keep patterns 
 ## Commands
 
     one-client watch POLICY --pid PID [--pid PID ...] [--every 10ms] [--for TIME] > RECORDING
-    one-client report RECORDING
-    one-client shared RECORDING
+    one-client report RECORDING [--lock PATTERN ...] [--log PATTERN ...]
+    one-client shared RECORDING [--lock PATTERN ...] [--log PATTERN ...]
 
 `watch` follows those processes and their descendants until they end, the time is up, or it gets
 SIGINT or SIGTERM. It writes the recording to standard output, and says `one-client: watching` on
@@ -135,6 +147,16 @@ undeclared name is scratch from then on, with every label that it gathered, also
 still holds it. A client's file is never a lock or a log, and one that becomes a client's stops being
 either. A declared file can still be the one that a client's folder lost, as below.
 
+`--lock` and `--log` try a pattern: the recording is judged with it added to its policy's list, and the
+report has a "Tried" line for it. It isn't looked up on disk, but compared as written with the recorded
+names. It's refused if it doesn't begin with `/`, has a part that's empty, `.` or `..`, or its folder
+has a `*`, or is a client's in the recording or inside one.
+
+A watch leaves out the looks that move no label under its own policy, and under a tried pattern they
+might have moved one. Wherever that could hide a finding, a "Not seen" line says that both labels may
+have reached that place, and the check can't pass. The line that it cites is the first that makes that
+possible. To settle it, declare the pattern and watch again. `shared` goes by the recorded looks alone.
+
 A file is a client's if it's in their folder, at any depth, when the watch starts, or comes into it
 and stays for a few samples. From then on it's theirs under any name or none, whether or not a worker
 held it there.
@@ -167,8 +189,8 @@ cites the line on which the label was passed on, which is later than the child's
 |-|-|
 | 0 | No conflicting labels met |
 | 1 | There are findings |
-| 2 | A wrong option, policy or pid, or a recording that can't be written or read |
-| 3 | No findings, but something couldn't be read, the watch stalled, a client's folder couldn't be followed, a held file may have come from one, an orphan may have inherited a label, the recording was cut short, or no conflicting pair of clients was seen at all |
+| 2 | A wrong option, pattern, policy or pid, or a recording that can't be written or read |
+| 3 | No findings, but something couldn't be read, the watch stalled, a client's folder couldn't be followed, a held file may have come from one, an orphan may have inherited a label, a tried pattern may depend on looks that weren't recorded, the recording was cut short, or no conflicting pair of clients was seen at all |
 
 ## What sampling can't see
 
@@ -187,6 +209,8 @@ cites the line on which the label was passed on, which is later than the child's
 - That a file passed through a client's folder between two samples, if it had been seen before that,
   is another client's, or came and went unchanged inside a folder. File systems are told apart by their
   device numbers, so that's also missed on an overlay that gives its files and folders different ones.
+- In a recording from before patterns could be tried, that an undeclared file came into a client's
+  folder after it was last held. There a tried pattern treats it as nobody's.
 
 It can also report too much. A child started just before its parent opens a file may be reported:
 that is, with no sample between the two, or with both before the watch. A worker that closes and
@@ -195,7 +219,8 @@ for the removed one whose inode it took, where inotify shows no handle that tell
 so for a file that this user can't read, and on some file systems, such as FUSE and probably overlayfs
 before Linux 6.6. It's also so for one that's removed and only mapped, unless the checker has
 CAP_SYS_ADMIN or CAP_CHECKPOINT_RESTORE, which root in a container usually lacks. Such a file doesn't
-count as seen before a lost one came, if it may have changed since it was seen.
+count as seen before a lost one came, if it may have changed since it was seen. Under a tried pattern,
+a child keeps a label that the watch passed on for want of an order, if its parent still has it by then.
 
 ## What the workload can notice
 
@@ -221,12 +246,14 @@ These are proved, for any observations:
   one exception is a read of a file that's a lock at that look, which moves none. A file that's
   nobody's and is only read gets none.
 - A file's kind only changes with a recorded name or owner, and only from lock toward scratch. Once
-  it's recorded as a client's, it's neither a lock nor a log. With no declarations, no file is.
+  it's recorded as a client's, it's neither a lock nor a log. With nothing declared or tried, no file is.
+- A name that matches a tried pattern calls for the same kind as if that were declared.
 - A look that's left out of the recording changes nothing that the report is made from, so it could
-  change no finding, then or later. Every other look is added on the line that findings cite.
+  change no finding, then or later, under the watch's own policy. Every other look is added on the
+  line that findings cite.
 - A place has a finding for a conflict in the policy exactly when both labels reached it, and it
   isn't a lock or a log at the end. A worker that held both clients' files has one, whatever is
-  declared.
+  declared or tried.
 - A finding is of the first kind in the table above that the recorded looks fit. So it says "at
   once" exactly when two looks in a row showed the same file of each client, never says "in turn" if
   one look showed both, and never says "carried to" if the process held both itself.
@@ -234,7 +261,7 @@ These are proved, for any observations:
   with no break, and ends at its place. Every step cites a recorded observation that has its time and
   shows it. That goes for a worker's own files too, and for the second look of an "at once".
 - The verdict is an exposure exactly when there's a finding. It's clean exactly when there's none,
-  the recording has an end and no gap, and its looks show a file of each client of some conflict.
+  there's no gap, the recording has an end, and its looks show a file of each client of some conflict.
   One conflict is enough: clients that were never seen are only listed in the report. A command that
   reports exits with 0 just when the verdict is clean.
 - Whatever a look, or the listing of the clients' folders, reports as unreadable leaves a gap.
@@ -252,8 +279,10 @@ tested:
 - Reading /proc, noticing what couldn't be read, and telling files and their owners apart.
 - Following the clients' folders: finding new files, and noting losses, folders that can't be followed,
   and held files that are nobody's and have changed.
-- Resolving and refusing patterns, which kind a name calls for, and recording that a lock or a log
-  became a client's while nobody held it.
+- Resolving, refusing and matching patterns, and recording that a file became a client's while nobody
+  held it.
+- That a trial has a finding or a "Not seen" line wherever a watch that declared its patterns would
+  have a finding.
 - Noticing every stall, and following the routes that are held when a watch stops.
 - Following descendants, noticing orphans, and timing their starts and each look.
 - That the choice of what a child inherits knows of every label that the findings do. It keeps its
