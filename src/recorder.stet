@@ -142,6 +142,8 @@ fn add_forks(
 
     // An earlier fork's child may be this one's parent.
     invariant every done in forks[..index] { transcript.has(:process(done.child), done.client) }
+
+    // Or the parent had the label all along.
     invariant every place: Place, client: Text {
       if (old transcript).has(place, client) { transcript.has(place, client) }
     }
