@@ -1,0 +1,107 @@
+# Reviews
+
+## 2027-01-08, at cc9f901
+
+Two bugs were found. Each passes a workload in which two clients' labels met.
+
+**Tried.** 300 random workloads of real processes, which open, map, rename, link, remove and fork, were
+compared with a model of my own. Each was watched under three policies, with patterns tried on two of
+the recordings. Every fully declared watch agreed, and every trial agreed or had a "Not seen" line. Also
+tried: pools under fork, spawn and forkserver; anonymous and System V memory; names that aren't UTF-8,
+have a newline, are 250 bytes long or end in " (deleted)"; odd patterns, policies and times; a recording
+that's cut at every seventh byte, doubled, or piped into `report`; a full disk; SIGINT; 24,000 short
+children; 2,000 clients; and 200,000 files in a client's folder. Not tried: other users, mounts, and
+file systems other than ext4 and tmpfs.
+
+The cases use README.md's example folders and first policy. A(X) stands for
+`sleep .3 3<acme/deal.docx X & wait`, and G(X) for `sleep .3 3<globex/bid.docx X & wait`.
+
+### Bug 1: with large client folders, the first seconds go unwatched and the check passes
+
+Put 100,000 empty files in `acme`, a hundred to a folder. Then start a watch as README.md does:
+
+```sh
+sh -c 'sleep 1; sleep 1 3<acme/deal.docx 4<globex/bid.docx & wait
+       sleep 6 3<acme/deal.docx & sleep 6 3<globex/bid.docx & wait' > /dev/null 2>&1 &
+one-client watch policy.json --pid $! > run.jsonl
+```
+
+**Right answer:** exit code 1, since a worker held both clients' files for a second while the command
+ran. Or else 3, with a "Not seen" line. README.md says that a wait of over `--every` plus one second is
+a stall, and "That goes for the time before the first sample". Rules 6 and 9 rule out a pass too.
+
+**What it did:** "No conflicting labels met" and exit code 0, with no "Not seen" line, in 6 runs of 6.
+The first sample came 2.5 to 3.5 s after the command started, or 5 s with 200,000 files. The report
+gives that later time as the watch's start. With 20,000 files, the finding is reported.
+
+A job that's claimed in those seconds is also nobody's for the whole watch. With `globex/job` made
+beforehand, this exits 0 in 3 runs of 3, though the samples show the worker holding both files:
+
+```sh
+sh -c 'sleep 1; mv globex/job job; sleep 6 3<job 4<acme/deal.docx & sleep 6 3<globex/bid.docx & wait'
+```
+
+A test that waits for `one-client: watching` isn't affected. README.md offers that, but doesn't require
+it, and none of its examples does it.
+
+### Bug 2: a new scratch file is excused as the removed lock whose inode it took
+
+Add `"locks": ["*.lock"]` to the policy, and use ext4. Run the checker without CAP_SYS_ADMIN and
+CAP_CHECKPOINT_RESTORE, as in most containers. I used root, with
+`setpriv --bounding-set -sys_admin,-checkpoint_restore one-client watch ...`. Watch this:
+
+```python
+import ctypes, os, time
+time.sleep(1)
+with open("pool.lock", "w"): time.sleep(0.3)
+os.unlink("pool.lock"); time.sleep(0.3)
+fd = os.open(".", os.O_TMPFILE | os.O_RDWR); os.ftruncate(fd, 4096)
+ctypes.CDLL(None).mmap(None, ctypes.c_size_t(4096), 3, 1, fd, ctypes.c_long(0))  # shared, writable
+os.close(fd)
+for path in "acme/deal.docx", "globex/bid.docx":
+    if not os.fork():
+        document = open(path); time.sleep(0.3); os._exit(0)
+    os.wait()
+```
+
+**Right answer:** exit code 1, with three findings: carried to the second worker, carried to the parent,
+and met in the unnamed file. README.md says that an `O_TMPFILE` file is scratch wherever it's made, and
+rule 12 lets a declaration hide only a lock's own routes. README.md gives reused inodes just as a way
+to report too much.
+
+**What it did:** exit code 0, in each run where the new file got the lock's inode. `shared` prints
+`/demo/pool.lock: lock, 3 writers, 3 readers, labels acme, globex`, though neither worker ever held
+`pool.lock`. Trying `--lock '/demo/*.lock'` on an undeclared recording passes too. With another inode,
+or with those capabilities, it gives the three findings.
+
+### For the owner to decide
+
+README.md or NOTES.md names each of these gaps, so none is counted as a bug. These exit 0, with no "Not
+seen" line:
+
+1. **A draft that's delivered to the wrong client.** `G(4>out); mv out acme/out; sleep .3; A()` leaves
+   globex's label on one of acme's files, and passes unless somebody holds it again. Writing straight
+   to `acme/out` is a finding. Only NOTES.md says so.
+2. **A symbolic link in a client's folder.** With `acme/m` a link to `../store`, a worker can hold
+   `acme/m/x` beside globex's bid, after `A()`. A link to a file does the same. Only NOTES.md says so.
+3. **Orphans.** After `sh -c 'converter &'`, a converter that holds both clients' files for a second is
+   missed, unless the workload was started with `setsid`, which no example does. One that's started by
+   `setsid -f` is missed even then. One that a watched subreaper adopts loses its parent's label.
+4. **A quick read.** A worker that reads each client's small file whole and closes it, as a generator
+   well might, is missed. The check passes if other workers were seen with those clients' files.
+5. **A conflict that was never exercised.** With a third client that conflicts with acme and is never
+   seen, the report lists that client and still passes.
+6. **A pipe** from acme's worker to globex's.
+7. **A lock that's renamed to `draft`,** and then opened and at once removed by globex's worker, stays a
+   lock. And `"locks": ["*"]` excuses every scratch file in the folder.
+8. **A folder that passes through acme's** between two samples leaves its unchanged files nobody's.
+9. **A tried pattern on an older recording.** `A(4>p.lock); G(4>>p.lock); mv p.lock acme/` exits 1 with
+   `--lock '/demo/*.lock'`, but 0 without the `client_file` line that an older watch didn't write.
+
+These safe workloads exit 3:
+
+10. `A(); mkdir acme/out; sleep .3; G(4>s2)`, since a new folder counts as a loss.
+11. Two workers that each write their own client's file as fast as they can, under `--every 1s`, since
+    inotify drops changes. At the usual interval they pass.
+12. `exec 9<>p.lock; A(); G(4<s); A(4>s)` with `--lock '/demo/*.lock'`, since the recording doesn't say
+    that the reader had ended. With the pattern declared, it passes.
