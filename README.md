@@ -232,61 +232,61 @@ give that up before closing.
 
 ## What's proved, and what's tested
 
-These are proved, for any observations:
+A *look* is one reading of one process's files, and a *place* is a process or a file. The proofs start
+from the looks and the children's starts that were recorded, and end at the findings and the verdict.
+They don't show that the recording has all that the workload did.
 
-- A label only comes from a place that had it on an earlier line, and no later in time. A child
-  inherits just those that its parent had by its recorded start, and those of its parent's that the
-  recording passes on because the order wasn't seen.
-- A watch passes on just the labels that the parent wasn't seen without once the child had surely
-  started, and the child gets each of them, as do its own descendants. So if no whole look at the
-  parent began after that start, the child gets every label that the parent's next look brings. If
-  one did, a label only passes if the parent inherited it, or was already reading a file that it may
-  have reached.
-- Each observation moves every label that it could have, and only along a route that it shows. The
-  one exception is a read of a file that's a lock at that look, which moves none. A file that's
-  nobody's and is only read gets none.
+These are proved:
+
+- A label only comes from a place that had it on an earlier line, and no later in time.
+- Each look moves every label that it could have, and only through the files that it shows. Reading a
+  lock moves none. A file that's nobody's and is only read gets none.
+- A child inherits just the labels that its parent had by its recorded start, and those that the watch
+  passes on because the order wasn't seen.
+- The watch passes a label on unless the parent was seen without it after the child had surely started.
+  That goes for grandchildren too. Seeing the parent without it takes a look that could read everything.
+  Even then the label may pass, but only if the parent inherited it, or was already reading a file that
+  it may have reached.
 - A file's kind only changes with a recorded name or owner, and only from lock toward scratch. Once
   it's recorded as a client's, it's neither a lock nor a log. With nothing declared or tried, no file is.
-- A name that matches a tried pattern calls for the same kind as if that were declared.
-- A look that's left out of the recording changes nothing that the report is made from, so it could
-  change no finding, then or later, under the watch's own policy. Every other look is added on the
-  line that findings cite.
-- A place has a finding for a conflict in the policy exactly when both labels reached it, and it
-  isn't a lock or a log at the end. A worker that held both clients' files has one, whatever is
-  declared or tried.
-- A finding is of the first kind in the table above that the recorded looks fit. So it says "at
-  once" exactly when two looks in a row showed the same file of each client, never says "in turn" if
-  one look showed both, and never says "carried to" if the process held both itself.
+- A tried pattern gives a name the same kind as a declared one would.
+- A look that's left out of the recording would have moved no label under the watch's own policy. Every
+  other look is added on the line that findings cite.
+- A place has a finding for a conflict exactly when both labels reached it, and it isn't a lock or a log
+  at the end. A worker that was recorded holding both clients' files has one, whatever is declared or
+  tried.
+- A finding is of the first kind in the table above that the recorded looks fit. So it says "at once"
+  exactly when two of them in a row showed the same file of each client. It never says "in turn" if one
+  showed both, or "carried to" if they show the process holding both itself.
 - A finding has a chain for each label, which starts at the client's own file, runs forward in time
-  with no break, and ends at its place. Every step cites a recorded observation that has its time and
-  shows it. That goes for a worker's own files too, and for the second look of an "at once".
-- The verdict is an exposure exactly when there's a finding. It's clean exactly when there's none,
-  there's no gap, the recording has an end, and its looks show a file of each client of some conflict.
-  One conflict is enough: clients that were never seen are only listed in the report. A command that
-  reports exits with 0 just when the verdict is clean.
-- Whatever a look, or the listing of the clients' folders, reports as unreadable leaves a gap.
-- A client's folder is in doubt exactly when a loss that was noted there could be one of the held
-  files that were noted: that is, one on the same device that wasn't seen before. A watch that ends
-  with a folder in doubt, or with one noted as not followed, has a gap.
+  with no break, and ends at its place. Every step cites a line that has its time and shows it. So does
+  the second look of an "at once".
+- The verdict is an exposure exactly when there's a finding. `watch` and `report` exit with 0 exactly
+  when there's no finding, nothing was noted as not seen, the recording has an end, and it shows a file
+  of each client of some conflict. One conflict is enough: clients that were never seen are only listed.
+- A check can't pass once a look, or the listing of the clients' folders, has found something
+  unreadable, or once a client's folder has been noted as not followed.
+- Nor can it pass once the watch has noted both that a client's folder lost a file, and that a worker
+  held one that could be it: one on the same device that hadn't been seen before.
 
 The compiler checks that the program signals no process, and that it opens a file only to read a
 recording, to read a file whole or to list folders. Its limits let it write no file, run no program
 and use no network. A watch checks as it runs that time never goes backward, and panics if it does.
 
-The proofs start from the observations and end at the findings and the verdict. The rest is only
-tested:
+The rest is only tested:
 
 - Reading /proc, noticing what couldn't be read, and telling files and their owners apart.
-- Following the clients' folders: finding new files, and noting losses, folders that can't be followed,
-  and held files that are nobody's and have changed.
+- That a look is recorded whenever it could change a finding's kind, as from "in turn" to "at once".
+- Following the clients' folders: finding new files, and noting lost files, folders that can't be
+  followed, and the held files that could be a lost one.
 - Resolving, refusing and matching patterns, and recording that a file became a client's while nobody
   held it.
-- That a trial has a finding or a "Not seen" line wherever a watch that declared its patterns would
+- That trying a pattern gives a finding or a "Not seen" line wherever a watch that declared it would
   have a finding.
-- Noticing every stall, and following the routes that are held when a watch stops.
+- Noticing stalls, and following the routes that are held when a watch stops.
 - Following descendants, noticing orphans, and timing their starts and each look.
-- That the choice of what a child inherits knows of every label that the findings do. It keeps its
-  own account of them, which is only proved to have no others.
+- That the watch knows of all of a parent's labels when it decides which to pass on. It's only proved
+  to invent none.
 - That the only files that are read whole are the policy and the kernel's own in /proc, and that a
   worker isn't woken and keeps its leases.
 - Writing the recording out and reading it back, the report's words and counts, and what `shared`
