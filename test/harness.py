@@ -143,6 +143,16 @@ def case(test):
         test(check)
 
 
+def last_worker(entries):
+    """Returns the pid of the last process to join the watch, of those that were seen holding a file.
+
+    A sample may list a command that has just ended, such as `mv`, after the worker that followed it.
+    The command has no files by then.
+    """
+    pids = {entry["process"]: entry["pid"] for entry in entries if entry["type"] == "process"}
+    return pids[max(entry["process"] for entry in entries if entry["type"] == "look" and entry["holds"]["reads"])]
+
+
 class ShellRun:
     """Watches a script in README.md's folders, and checks that the recording gives the same report.
 
@@ -184,7 +194,7 @@ class ShellRun:
             self.lines = open(folder / "run").readlines()
 
         self.entries = [json.loads(line) for line in self.lines]
-        self.last_pid = [entry["pid"] for entry in self.entries if entry["type"] == "process"][-1]
+        self.last_pid = last_worker(self.entries)
         self.judge()
         assert (self.code, self.output) == (code, report)
 
