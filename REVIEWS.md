@@ -2,7 +2,7 @@
 
 ## 2027-01-08, at cc9f901
 
-Two bugs were found. Each passes a workload in which two clients' labels met.
+Three bugs were found. Each passes a workload in which two clients' labels met.
 
 **Tried.** 300 random workloads of real processes, which open, map, rename, link, remove and fork, were
 compared with a model of my own. Each was watched under three policies, with patterns tried on two of
@@ -73,6 +73,33 @@ to report too much.
 `/demo/pool.lock: lock, 3 writers, 3 readers, labels acme, globex`, though neither worker ever held
 `pool.lock`. Trying `--lock '/demo/*.lock'` on an undeclared recording passes too. With another inode,
 or with those capabilities, it gives the three findings.
+
+### Bug 3: an orphan of an orphan can lose its label with no "Not seen" line, depending on the pids
+
+Put this in `w.sh`. A background worker opens acme's file and leaves a converter behind:
+
+```sh
+sleep 1.1
+( (exec 3<acme/deal.docx; (sleep 1 3<&- 4>scratch &); exec sleep 1) & )
+sleep 2
+sleep 1 3<globex/bid.docx 4<scratch & wait
+```
+
+Arrange that new pids come after all the machine's others when sorted as text, say by forking until they
+pass 9000. Then:
+
+```sh
+setsid sh w.sh > /dev/null 2>&1 &
+one-client watch policy.json --pid $! > run.jsonl
+```
+
+**Right answer:** exit code 3, with a "Not seen" line for the converter. README.md says of an orphan under
+`setsid` that "once an earlier process has a label, the check can't pass". The worker started earlier, and
+was seen with acme's file. Rules 6 and 8 rule out a pass too.
+
+**What it did:** "No conflicting labels met" and exit code 0, in 12 runs of 12, at the usual interval and
+at 300 ms. The recording names the converter before the worker. With pids that didn't sort last, it named
+the worker first and exited 3, in 24 runs of 24.
 
 ### For the owner to decide
 
