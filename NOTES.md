@@ -1,13 +1,7 @@
 # Notes
 
 ## Open questions about the spec
-- Should a tried pattern pass where the recording can't show that it's safe? A watch leaves out looks
-  that move no label under its own policy, and under a tried pattern one of those may have been part of
-  a real route. Rules 1, 6, 8 and 12 are kept: the report names the place in a "Not seen" line, and
-  doesn't pass. Replaying just the recorded lines would exit 0.
-- Should an older recording be able to pass with a tried pattern? It doesn't say that an undeclared file
-  came into a client's folder, unless somebody held the file afterward, and it can't be told from a new
-  recording. For now it can pass, so there rule 13 covers just the files that it shows as a client's.
+None.
 
 ## Rules that must always hold
 1. Every place where conflicting clients' labels met in the samples is reported, unless it's a lock or a log,
@@ -32,6 +26,7 @@
 12. A declaration hides only findings in a lock or log itself, and routes that read a file while it's
     a lock.
 13. No declared or tried pattern excuses a client's file, or a worker that held both clients' files.
+    In a recording from before patterns could be tried, that covers the files that it shows as a client's.
 14. Trying a pattern never changes the recording, and a report that was made with one always says so.
 
 ## Other rules
