@@ -153,14 +153,19 @@ def last_worker(entries):
     return pids[max(entry["process"] for entry in entries if entry["type"] == "look" and entry["holds"]["reads"])]
 
 
+READY = "read go"  # In a ShellRun's script, this waits for `one-client: watching`.
+
+
 class ShellRun:
     """Watches a script in README.md's folders, and checks that the recording gives the same report.
 
-    The script waits for the watch to begin, however slow the machine is, unless it has a head start.
-    `meanwhile` is called with the checker's process once both are running. `declared` is added to the policy.
+    The script waits for the watch to begin, however slow the machine is, unless it has a head start or
+    a READY of its own. `prepare` is called with the folder beforehand, and `meanwhile` with the checker's
+    process once both are running. `declared` is added to the policy.
     """
 
-    def __init__(self, script, *options, files=(), declared={}, head_start=0, meanwhile=lambda checker: None):
+    def __init__(self, script, *options, files=(), declared={}, head_start=0,
+                 prepare=lambda folder: None, meanwhile=lambda checker: None):
         with tempfile.TemporaryDirectory(dir=".") as name:
             folder = Path(name).resolve()
             for file in ["acme/deal.docx", "globex/bid.docx", *files]:
@@ -169,9 +174,10 @@ class ShellRun:
             clients = {"acme": ["acme"], "globex": ["globex"]}
             policy = {"clients": clients, "conflicts": [["acme", "globex"]], **declared}
             (folder / "policy.json").write_text(json.dumps(policy))
+            prepare(folder)
 
             workload = subprocess.Popen(
-                ["sh", "-c", f"read go; {script}"], cwd=folder, process_group=0,
+                ["sh", "-c", script if READY in script else f"{READY}; {script}"], cwd=folder, process_group=0,
                 stdin=subprocess.PIPE, stdout=subprocess.DEVNULL, stderr=subprocess.DEVNULL)
             try:
                 if head_start:
@@ -214,6 +220,10 @@ class ShellRun:
         self.headlines = re.findall(r"^Possible exposure \d+: (.*)", self.report, re.MULTILINE)
         self.gaps = re.findall(r"^Not seen: \S+  line \d+  (.*)", self.report, re.MULTILINE)
 
+    def expect_one_at_once(self):
+        assert self.code == 1 and len(self.headlines) == 1, self.report
+        assert self.headlines[0].endswith("held files of acme and globex at once"), self.report
+
     def tried(self, *options, cut_short=False):
         """Returns the run as it's judged with these options, in which /demo stands for its folder."""
         run = copy.copy(self)
@@ -221,6 +231,14 @@ class ShellRun:
             run.lines = self.lines[:-1]
         run.judge(*options)
         return run
+
+
+def acme(files=""):
+    return f"sleep .3 3<acme/deal.docx {files} & wait"
+
+
+def globex(files=""):
+    return f"sleep .3 3<globex/bid.docx {files} & wait"
 
 
 def side_by_side(*tests):
