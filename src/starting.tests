@@ -1,0 +1,126 @@
+// Starts whole watches on a disk where files and folders are moved about between the checker's
+// calls.
+import file_details
+import io
+import random
+import sockets { FakeSignals }
+import system { Disks, FakeDisk, FakeStdout }
+import tasks
+import unix { FakeProcess, FakeWatch }
+import ./arrivals { Arrivals }
+import ./fake_proc { make_file }
+import ./handles { Handles }
+import ./observations { ProcessId }
+import ./setup
+import ./watch { Watch }
+
+with Fs, Disk, FileInfo, FileControl, Disks = FakeDisk.new(), Process = FakeProcess.new()
+with unix.Watch = FakeWatch.new(), Signals = FakeSignals.new(), Stdout = FakeStdout {}
+
+// Each has a worker of its own, whose number in the recording is its position here.
+const documents: List<Text> = [
+  "acme/0", "acme/1/0", "acme/1/1/0", "acme/2/0/0", "globex/0/0", "globex/1",
+]
+
+fn client_of(document: Int) -> Text { documents[document].cut('/').0 }
+
+fn worker_for(document: Int) -> Int { 40 + document }
+
+fn set_up() {
+  fake_proc.read_changes_at_once()
+  make_file("/proc/self/mounts")
+  for folder in ["work", "kept"] { io.make_folders("/srv/{folder}") }
+  for index, document in documents {
+    make_file("/srv/{document}")
+    fake_proc.start(worker_for(index))
+  }
+
+  io.save(
+    "/srv/policy",
+    `{"clients": {"acme": ["acme"], "globex": ["globex"]}, "conflicts": [["acme", "globex"]]}`,
+  )
+}
+
+// Has each worker hold its document by a name that's in nobody's folder.
+fn hold_by_links() {
+  for index, document in documents {
+    file_details.make_hard_link(system.any_path("/srv/{document}"), "/srv/kept/{index}")
+    fake_proc.open(worker_for(index), 3, "/srv/kept/{index}")
+  }
+}
+
+// Moves something below `tops` before some of the checker's lookups.
+type Meddler { rng: random.Rng, tops: List<Text>, moves_left: Int }
+
+fn Meddler.new(seed: u64, take tops: List<Text>) -> Meddler {
+  var rng = random.new(seed)
+  moves_left = 1 + rng.below(4)
+  Meddler { rng, tops, moves_left }
+}
+
+Meddler is FileInfo {
+  fn stat(edit self, at: system.At, follow: Bool) -> FileInfo.stat {
+    if @moves_left > 0 and @rng.below(12) == 0 {
+      @moves_left -= 1
+      for _ in 0..50 {
+        if @try_to_move() { break }
+      }
+    }
+
+    FileInfo.stat(at, follow)
+  }
+
+  forward stat_of, id_of, open_parent, read_folder, read_names, read_link_in, disk_space
+  forward get_attribute, read_attributes, check_access, has_writer_in, real_path_of, take_cause
+  forward forget_causes, are_new_files_private
+}
+
+// Returns a folder, and a name that it may have.
+fn Meddler.pick(edit self) -> (system.OpenFile, Text)? {
+  var folder = "/srv/{@tops[@rng.below(@tops.size)]}"
+  for _ in 0..@rng.below(3) { folder.add("/{@rng.below(3)}") }
+  name = "{@rng.below(4)}"
+  :ok(opened) =
+    take FileInfo.open_parent(system.any_path("{folder}/{name}"), :manage) else return none
+  (opened, name)
+}
+
+fn Meddler.try_to_move(edit self) -> Bool {
+  (from, name) = @pick() else return false
+  (to, new_name) = @pick() else return false
+  FileControl.rename_new_in(from, name, to, new_name) is :done
+}
+
+fn Meddler.watch(edit self) -> Watch {
+  _ = tasks.sleep(1500ms)
+  with FileInfo = edit self {
+    policy = setup.load_policy("/srv/policy")
+    var handles = Handles.without_inotify()
+    arrivals = Arrivals.follow(policy, edit handles)
+    (catalog, _) = setup.index_folders(policy, edit handles)
+    var session = Watch.new(
+      policy,
+      catalog,
+      arrivals,
+      handles,
+      List.filled_by(documents.size, worker_for),
+      10ms,
+    )
+    sockets.receive_signals([:int], signals => session.run(0s, signals))
+    session
+  }
+}
+
+fn has_its_label(session: Watch, document: Int) -> Bool {
+  session.evidence().tracker.labels.has(:process(ProcessId(document)), client_of(document))
+}
+
+test "a file that stays in a client's folder is theirs, however it moves as the watch starts" (
+  seed: u64,
+) {
+  set_up()
+  hold_by_links()
+  var meddler = Meddler.new(seed, ["acme"])
+  session = meddler.watch()
+  for document in 0..documents.size { expect has_its_label(session, document) }
+}
