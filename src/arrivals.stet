@@ -1,4 +1,5 @@
-// Finds each file that comes into a client's folder during a watch, and notes those that got away.
+// Finds each file that's in a client's folder as a watch begins, or comes into one during it, and
+// notes those that got away.
 //
 // inotify only gives a name, which may be another file's by the time that it's looked up. So what's
 // found there only counts once the next changes show that nothing happened to the name meanwhile.
@@ -8,6 +9,7 @@ import system
 import tasks
 import unix { Change }
 import ./handles { Handles }
+import ./listing { Listing, Source }
 import ./losses { Loss, Losses, Period, Stray, may_have_changed }
 import ./observations { Client }
 import ./policy { Policy }
@@ -18,8 +20,10 @@ import ./trees { Entry, Root, Trees }
 // A file that's in a client's folder, with each client whose folder it has just come into.
 pub data NewFile { file: File, clients: List<Client> }
 
-// Something came into one of a client's folders in this period.
+// Something came into one of a client's folders in this period. Period 0 is before the watch.
 type Visit { root: Root, device: Int, period: Period }
+
+fn Visit.was_listed(self) -> Bool { @period.number == 0 }
 
 // A file or a folder whose name is all that's known so far.
 type Arrival {
@@ -45,36 +49,87 @@ pub type Arrivals {
   mounts: List<u8>? = none,  // as /proc last listed them
   began: Moment,
   pub readonly period: Period,
+  pub readonly is_listing: Bool = true,
+  listing: Listing = Listing.new(),
+  unlisted_tops: Deque<Int> = Deque(),
+  retries: Size = 0,
+  pub readonly unreadable: List<Text> = [],  // what couldn't be listed, and why
   unknown: Map<Entry, Arrival> = Map(),
   pub readonly losses: Losses = Losses.new(),
   pub readonly untracked: Map<Text, Text> = Map(),  // the roots that it lost track of, and why
 }
 
-// Call this before listing the clients' files, so that none comes in between.
-pub fn Arrivals.follow(policy: Policy, edit handles: Handles) -> Arrivals {
+// Call `list_more` next, until it's no longer listing.
+pub fn Arrivals.follow(policy: Policy) -> Arrivals {
   // Otherwise a template that was made just before the command could pass for a new file.
   _ = tasks.sleep(losses.clock_lag)
   began = Clock.now()
-  period = Period { number: 0, began }
+  period = Period { number: 1, began }
   var arrivals = Arrivals { roots: outermost_roots(policy), trees: Trees.open(), began, period }
   arrivals.check_mounts()
   for root in copy arrivals.roots {
-    {
-      top = arrivals.trees.add_root(root)
-      arrivals.add_contents(top, [arrivals.visit_to(top)])
-    } catch e {
+    top = arrivals.trees.add_root(root) catch e {
       arrivals.lose_track(root, e.unquoted())
       continue
     }
+
+    arrivals.check_watched(top)
+    arrivals.unlisted_tops.push_back(top)
   }
 
-  arrivals.look_up_unknown(edit handles)
-  _ = arrivals.take_confirmed()
   arrivals
 }
 
-// Until the first changes are read, it only looks for folders, and none of them is new.
-fn Arrivals.is_starting(self) -> Bool { @period.number == 0 }
+// Takes a short step in the listing, and polls. A listed name is followed through renames just as a
+// new one is. It fails if one of the policy's own folders can't be read.
+pub fn Arrivals.list_more(edit self, edit handles: Handles) -> List<NewFile> {
+  @listing.read_more() catch e {
+    if not trees.has_moved(e.error) { @add_unreadable(e.root, e.error) }
+  }
+
+  if @listing.has_room() {
+    if @unlisted_tops.pop_front() is some(top) {
+      @list_top(top)
+    } else {
+      for (entry, source) in @listing.next_names() { @add_listed(entry, source) }
+    }
+  }
+
+  files = @poll(edit handles)
+  if @unlisted_tops.is_empty() and @listing.is_empty() { @try_to_end_listing() }
+  files
+}
+
+fn Arrivals.list_top(edit self, top: Int) {
+  @listing.add(top, @trees.folders.get(top) else return) catch e {
+    if not trees.has_moved(e) { fail e }
+    @lose_top(top)
+  }
+}
+
+fn Arrivals.add_listed(edit self, entry: Entry, source: Source) {
+  visit = Visit {
+    root: source.root,
+    device: source.device,
+    period: Period { number: 0, began: @began },
+  }
+
+  @unknown.get_or_insert(entry, Arrival { visits: [] }).visits.push(visit)
+}
+
+// How often to look again for listed names that were on the move. One may never be found.
+const max_retries = 20
+
+fn Arrivals.try_to_end_listing(edit self) {
+  if @retries < max_retries
+      and @unknown.any((_, arrival) => arrival.visits.any(visit => visit.was_listed())) {
+    @retries += 1
+    return
+  }
+
+  @is_listing = false
+  @listing = Listing.new()
+}
 
 // A client may list one of their folders twice, or one inside another.
 fn outermost_roots(policy: Policy) -> List<Root> {
@@ -142,6 +197,16 @@ fn Arrivals.lose(edit self, visits: [Visit]) {
 
 fn Arrivals.lose_track(edit self, root: Root, reason: Str) {
   if not @untracked.has(root.path) { @untracked[root.path] = reason }
+}
+
+fn Arrivals.check_watched(edit self, folder: Int) {
+  watched = @trees.folders[folder]
+  if watched.refusal is some(reason) { @lose_track(watched.root, reason) }
+}
+
+fn Arrivals.add_unreadable(edit self, root: Root, error: io.Error) {
+  @lose_track(root, error.unquoted())
+  if @is_listing { @unreadable.push(error.unquoted()) }
 }
 
 fn Arrivals.lose_top(edit self, top: Int, reason: Str = "it was moved or removed") {
@@ -244,6 +309,7 @@ fn Arrivals.entry_of(self, change: Change) -> Entry? {
 }
 
 fn Arrivals.depart(edit self, entry: Entry) -> Departure {
+  if @listing.remove(entry) is some(source) { @add_listed(entry, source) }
   arrival = @unknown.swap_remove(entry)
 
   // If a folder has only just been found by this name, it may have been another.
@@ -309,9 +375,10 @@ fn Arrivals.look_up_unknown(edit self, edit handles: Handles) {
     }
 
     waiting.append(@look_up(entry, path, edit handles) catch e {
-      has_moved = e.reason is :missing | :not_folder | :changed
-      if not has_moved { @lose_track(@trees.folders[entry.folder].root, e.unquoted()) }
-      if not has_moved or @unknown[entry].presence is not :here { _ = @depart(entry) }
+      has_moved = trees.has_moved(e)
+      if not has_moved { @add_unreadable(@trees.folders[entry.folder].root, e) }
+      may_be_told = has_moved and @trees.folders[entry.folder].refusal is none
+      if not may_be_told or @unknown[entry].presence is not :here { _ = @depart(entry) }
       continue
     })
   }
@@ -329,10 +396,14 @@ fn Arrivals.look_up(edit self, entry: Entry, name: Str, edit handles: Handles) -
   } else if metadata.kind is :folder {
     @lose_if_mixed(entry)
     visits = copy @unknown[entry].visits
-    contents = @add_contents(@trees.add_subfolder(entry), visits)
+    folder = @trees.add_subfolder(entry)
+    @check_watched(folder)
+    if @is_listing and visits.any(visit => visit.was_listed()) {
+      @listing.add(folder, @trees.folders[folder])
+    } else {
+      contents = @add_contents(folder, visits)
 
-    // Something may have left it since it came.
-    if not @is_starting() {
+      // Something may have left it since it came.
       modified = probe.metadata_at(path).modified
       @lose(visits.filter(visit => may_have_changed(modified, visit.period.began)))
     }
@@ -342,10 +413,9 @@ fn Arrivals.look_up(edit self, entry: Entry, name: Str, edit handles: Handles) -
   contents
 }
 
-// Lists a folder that has just been given a watch.
-fn Arrivals.add_contents(edit self, folder: Int, visits: List<Visit>) -> ignorable List<Entry> {
+// Lists a folder that has just come, and been given a watch.
+fn Arrivals.add_contents(edit self, folder: Int, visits: List<Visit>) -> List<Entry> {
   entries = io.list(system.any_path(@trees.folders[folder].path))
-    .filter(listed => listed.stat.kind is :folder or not @is_starting())
     .map(listed => Entry { folder, name: listed.name })
   for entry in entries { @unknown[entry] = Arrival { visits } }
   entries

@@ -9,7 +9,9 @@ fn follow(acme: List<Text> = ["/srv/a"]) -> Arrivals {
   for path in ["/srv/a/old/deal", "/srv/g/bid", "/proc/self/mounts"] { make_file(path) }
   clients: Map<Client, List<Text>> = Map.of_pairs([("acme", acme), ("globex", ["/srv/g"])])
   var handles = Handles.without_inotify()
-  Arrivals.follow(Policy { clients, conflicts: [] }, edit handles)
+  var arrivals = Arrivals.follow(Policy { clients, conflicts: [] })
+  while arrivals.is_listing { _ = arrivals.list_more(edit handles) }
+  arrivals
 }
 
 fn Arrivals.new_files(edit self) -> List<NewFile> {

@@ -14,9 +14,8 @@ import ./sharing { Sharing }
 import ./watch { NotRunning, Watch }
 
 // The workload is left alone: no process is signaled, and no file is opened just to identify it.
-// `io.read` is for the policy and the kernel's own files in /proc, and `io.walk` opens only
-// folders.
-claim never uses Disk.open except [read_recording, io.read, io.walk]
+// `io.read` is for the policy and the kernel's own files in /proc.
+claim never uses Disk.open except [read_recording, io.read, io.Folder.open_to_read]
 claim never uses programs
 
 // Checks that document workers let go of one client's files before they open another's.
@@ -47,15 +46,15 @@ const trouble: u8 = 2
 fn watch_workload(policy_file: Path, options: WatchOptions) -> Evidence {
   // A client's folder that couldn't be read leaves a gap.
   claim if succeeds {
-    every setup.index_folders(_, _) returned indexed {
+    every setup.index_folders(_, _, _) returned indexed {
       indexed.1.is_empty() or not result.gaps.is_empty()
     }
   }
 
   policy = setup.load_policy(policy_file)
   var handles = Handles.open()
-  arrivals = Arrivals.follow(policy, edit handles)
-  (catalog, problems) = setup.index_folders(policy, edit handles)
+  var arrivals = Arrivals.follow(policy)
+  (catalog, problems) = setup.index_folders(policy, edit arrivals, edit handles)
   var session = Watch.new(policy, catalog, arrivals, handles, options.pids, options.interval)
   for index, problem in problems {
     invariant index == 0 or not session.evidence().gaps.is_empty()

@@ -2,10 +2,10 @@
 import io
 import json
 import system
+import ./arrivals { Arrivals }
 import ./catalog { Catalog }
 import ./handles { Handles }
 import ./policy { Folders, Pattern, Policy, PolicyError }
-import ./probe
 
 // Returns the policy with the real path of each client's folder, and of each pattern's.
 pub fn load_policy(file: Path) -> Policy {
@@ -53,22 +53,15 @@ fn resolve_pattern(pattern: Str, policy_file: Path, clients: Folders) -> Pattern
 }
 
 // Returns a catalog of the files in the clients' folders, and says what couldn't be read.
-pub fn index_folders(policy: Policy, edit handles: Handles) -> (Catalog, List<Text>) {
-  var catalog = Catalog.new(Folders.new(policy.clients)), problems = List<Text>()
-  for _, folders in policy.clients {
-    for folder in folders {
-      entries = io.walk(system.any_path(folder), _ => true, (_, e) => problems.push(e.unquoted()))
-      for entry in entries {
-        if entry.stat.kind is not :file { continue }
-        file = probe.inspect(entry.path, edit handles) catch e {
-          if e.reason is not :missing { problems.push(e.unquoted()) }
-          continue
-        }
-
-        catalog.index(file else continue)
-      }
-    }
+pub fn index_folders(
+  policy: Policy,
+  edit arrivals: Arrivals,
+  edit handles: Handles,
+) -> (Catalog, List<Text>) {
+  var catalog = Catalog.new(Folders.new(policy.clients))
+  while arrivals.is_listing {
+    for new in arrivals.list_more(edit handles) { catalog.index(new.file, new.clients) }
   }
 
-  (catalog, problems)
+  (catalog, arrivals.unreadable)
 }

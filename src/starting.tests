@@ -96,8 +96,8 @@ fn Meddler.watch(edit self) -> Watch {
   with FileInfo = edit self {
     policy = setup.load_policy("/srv/policy")
     var handles = Handles.without_inotify()
-    arrivals = Arrivals.follow(policy, edit handles)
-    (catalog, _) = setup.index_folders(policy, edit handles)
+    var arrivals = Arrivals.follow(policy)
+    (catalog, _) = setup.index_folders(policy, edit arrivals, edit handles)
     var session = Watch.new(
       policy,
       catalog,

@@ -13,15 +13,22 @@ pub data Root { client: Client, path: Text }
 // A name in a watched folder. It stays the same when that folder is moved.
 pub data Entry { folder: Int, name: Text }
 
-pub data Folder { root: Root, path: Text, metadata: Metadata, subfolders: Map<Text, Int> = Map() }
+pub data Folder {
+  root: Root,
+  path: Text,
+  metadata: Metadata,
+  subfolders: Map<Text, Int> = Map(),
+  refusal: Text? = none,  // why it has no watch
+}
 
 pub type Trees {
   watcher: Watcher?,
   pub readonly folders: Map<Int, Folder> = Map(),  // by the id of each one's watch
   pub readonly tops: Set<Int> = Set(),             // those that are roots
+  refusals: Size = 0,
 }
 
-// If inotify can't be used, no folder can be added.
+// If inotify can't be used, no folder has a watch.
 pub fn Trees.open() -> Trees {
   :ok(watcher) = take Watch.open() else return Trees { watcher: none }
   Trees { watcher }
@@ -47,11 +54,26 @@ pub fn Trees.add_subfolder(edit self, entry: Entry) -> Int {
   id
 }
 
-// Fails with :changed if the folder is watched under a name that it has just lost.
+// One that can't be watched gets a negative id, so that its files can still be listed.
 fn Trees.add(edit self, root: Root, name: Str) -> Int {
   path = system.any_path(name)
+  var folder = Folder { root, path: name, metadata: probe.metadata_at(path) }
+  id = @watch(path) catch e {
+    if has_moved(e) { fail e }
+    folder.refusal = e.unquoted()
+    @refusals += 1
+    -@refusals
+  }
+
+  @folders[id] = folder
+  id
+}
+
+pub fn has_moved(error: io.Error) -> Bool { error.reason is :missing | :not_folder | :changed }
+
+// Fails with :changed if the folder is watched under a name that it has just lost.
+fn Trees.watch(self, path: Path) -> Int {
   watcher = @watcher else fail io.error("inotify", :closed)
-  metadata = probe.metadata_at(path)
   id = match Watch.add(watcher, path) {
     :ok(id) => id
     :failed(reason) => fail io.error(path, reason)
@@ -63,7 +85,6 @@ fn Trees.add(edit self, root: Root, name: Str) -> Int {
     fail io.error(path, if is_in_both { :unsupported } else { :changed })
   }
 
-  @folders[id] = Folder { root, path: name, metadata }
   id
 }
 

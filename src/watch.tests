@@ -34,8 +34,8 @@ fn start_workload() {
 fn watch_pids(roots: [Int]) -> Watch {
   policy = setup.load_policy("/srv/policy")
   var handles = Handles.without_inotify()
-  arrivals = Arrivals.follow(policy, edit handles)
-  (catalog, _) = setup.index_folders(policy, edit handles)
+  var arrivals = Arrivals.follow(policy)
+  (catalog, _) = setup.index_folders(policy, edit arrivals, edit handles)
   Watch.new(policy, catalog, arrivals, handles, roots, interval)
 }
 
@@ -128,6 +128,7 @@ test "a client's folder or file that can't be read is a problem" {
   start_workload()
   make_file("/srv/acme/old/deal")
   policy = setup.load_policy("/srv/policy")
+  var arrivals = Arrivals.follow(policy)
   if each(true, false) {
     file_details.chmod("/srv/acme/old", 0)
   } else {
@@ -135,7 +136,7 @@ test "a client's folder or file that can't be read is a problem" {
   }
 
   var handles = Handles.without_inotify()
-  expect setup.index_folders(policy, edit handles).1.size == 1
+  expect setup.index_folders(policy, edit arrivals, edit handles).1.size == 1
 }
 
 test "a child inherits a label unless its parent was seen without it after the child's tick" {
@@ -356,6 +357,16 @@ test "a client's folder that can't be followed leaves one gap" {
   }
 
   expect watch.gaps() is [gap] and gap.starts_with("/srv/globex couldn't be followed")
+}
+
+test "a client's files are still known if their folders can't be watched" {
+  Fs.max_watches = each(0, 2)
+  make_file("/srv/acme/old/deal")
+  file_details.make_hard_link("/srv/acme/old/deal", "/srv/link")
+  var watch = start_watch()
+  fake_proc.open(40, 3, "/srv/link")
+  watch.sample_after(interval)
+  expect watch.has_label(40, "acme") and watch.doubted_folders().has("/srv/acme")
 }
 
 type Mishap = removed | made_again | moved | parent_replaced | mounted_on | mounted_in | unmounted
