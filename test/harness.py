@@ -160,12 +160,12 @@ class ShellRun:
     """Watches a script in README.md's folders, and checks that the recording gives the same report.
 
     The script waits for the watch to begin, however slow the machine is, unless it has a head start or
-    a READY of its own. `prepare` is called with the folder beforehand, and `meanwhile` with the checker's
+    a READY of its own. `prepare` and `afterward` are called with the folder, and `meanwhile` with the checker's
     process once both are running. `declared` is added to the policy.
     """
 
     def __init__(self, script, *options, files=(), declared={}, head_start=0,
-                 prepare=lambda folder: None, meanwhile=lambda checker: None):
+                 prepare=lambda folder: None, meanwhile=lambda checker: None, afterward=lambda folder: None):
         with tempfile.TemporaryDirectory(dir=".") as name:
             folder = Path(name).resolve()
             for file in ["acme/deal.docx", "globex/bid.docx", *files]:
@@ -196,6 +196,7 @@ class ShellRun:
                 os.killpg(workload.pid, signal.SIGKILL)
                 workload.wait()
 
+            afterward(folder)
             self.folder = f"{folder}/"
             self.lines = open(folder / "run").readlines()
 

@@ -1,6 +1,7 @@
 #!/usr/bin/env python3
 """Workloads that don't wait for the checker to list the clients' folders."""
 import os
+import tempfile
 from harness import READY, ShellRun, acme, globex
 
 
@@ -23,6 +24,44 @@ def job_folder_that_moves_within_a_clients(delay):
     run.expect_one_at_once()
     assert run.headlines[0].startswith(f"pid {run.last_pid} "), run.report
 
+
+def watch_large(archive, script, files=()):
+    """Lends acme the archive, which takes longer to make than to watch."""
+    def lend(folder):
+        os.rename(archive, folder / "acme/archive")
+        os.link(folder / "acme/archive/999/99999", folder / "link")
+
+    return ShellRun(script, files=files, prepare=lend, afterward=lambda folder: os.rename(folder / "acme/archive", archive))
+
+
+def both_held_during_the_listing(archive):
+    for document in ["acme/deal.docx", "link"]:
+        run = watch_large(archive, f"sleep 1; sleep 1 3<{document} 4<globex/bid.docx & wait; {READY}; {acme()}; {globex()}")
+        run.expect_one_at_once()
+
+
+def safe_during_the_listing(archive):
+    run = watch_large(archive, f"sleep 1; {acme('4>s1')}; {READY}; {acme('4>s1')}; {globex('4>s2')}")
+    assert run.code == 0, run.report
+
+
+def job_claimed_during_the_listing(archive):
+    run = watch_large(archive, f"sleep 1; mv globex/job job; {READY}; {acme('4<job')}; {globex()}", files=["globex/job"])
+    assert run.code == 1 or (run.code == 3 and [gap.split()[0] for gap in run.gaps] == ["globex"]), run.report
+
+
+def job_claimed_after_the_listing(archive):
+    run = watch_large(archive, f"{READY}; mv globex/job job; {acme('4<job')}; {globex()}", files=["globex/job"])
+    run.expect_one_at_once()
+
+
+with tempfile.TemporaryDirectory(dir=".") as store:
+    archive = f"{store}/archive"
+    fill(archive, 100_000)
+    both_held_during_the_listing(archive)
+    safe_during_the_listing(archive)
+    job_claimed_during_the_listing(archive)
+    job_claimed_after_the_listing(archive)
 
 for delay in [.1, .2, .3]:
     job_folder_that_moves_within_a_clients(delay)
