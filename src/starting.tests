@@ -3,6 +3,7 @@
 import file_details
 import io
 import random
+import sim
 import sockets { FakeSignals }
 import system { Disks, FakeDisk, FakeStdout }
 import tasks
@@ -49,7 +50,11 @@ fn hold_by_links() {
   }
 }
 
-// Moves something below `tops` before some of the checker's lookups.
+fn files_by_inode() -> Map<Int, Text> {
+  Map.of(io.walk("/srv", _ => true), entry => (entry.stat.inode, "/srv/{entry.name}"))
+}
+
+// Slows each of the checker's lookups, and moves something below `tops` before some of them.
 type Meddler { rng: random.Rng, tops: List<Text>, moves_left: Int }
 
 fn Meddler.new(seed: u64, take tops: List<Text>) -> Meddler {
@@ -60,6 +65,7 @@ fn Meddler.new(seed: u64, take tops: List<Text>) -> Meddler {
 
 Meddler is FileInfo {
   fn stat(edit self, at: system.At, follow: Bool) -> FileInfo.stat {
+    Sim.block_core(2)
     if @moves_left > 0 and @rng.below(12) == 0 {
       @moves_left -= 1
       for _ in 0..50 {
@@ -88,11 +94,21 @@ fn Meddler.pick(edit self) -> (system.OpenFile, Text)? {
 fn Meddler.try_to_move(edit self) -> Bool {
   (from, name) = @pick() else return false
   (to, new_name) = @pick() else return false
+  if @tops.size > 1 and @rng.below(4) == 0 {
+    return FileControl.swap_in(from, name, to, new_name) is :done
+  }
+
   FileControl.rename_new_in(from, name, to, new_name) is :done
 }
 
+fn run_briefly(edit session: Watch) {
+  sockets.receive_signals([:int], signals => session.run(0s, signals))
+}
+
+const head_start = 1500ms
+
 fn Meddler.watch(edit self) -> Watch {
-  _ = tasks.sleep(1500ms)
+  _ = tasks.sleep(head_start)
   with FileInfo = edit self {
     policy = setup.load_policy("/srv/policy")
     var handles = Handles.without_inotify()
@@ -106,7 +122,7 @@ fn Meddler.watch(edit self) -> Watch {
       List.filled_by(documents.size, worker_for),
       10ms,
     )
-    sockets.receive_signals([:int], signals => session.run(0s, signals))
+    run_briefly(edit session)
     session
   }
 }
@@ -123,4 +139,78 @@ test "a file that stays in a client's folder is theirs, however it moves as the 
   var meddler = Meddler.new(seed, ["acme"])
   session = meddler.watch()
   for document in 0..documents.size { expect has_its_label(session, document) }
+}
+
+fn check_departures(seed: u64, is_linked: Bool) {
+  set_up()
+  inodes = documents.map(document => fake_proc.inode_of("/srv/{document}"))
+  if is_linked { hold_by_links() }
+  var meddler = Meddler.new(seed, ["acme", "globex", "work"])
+  var session = meddler.watch()
+  if not is_linked {
+    names = files_by_inode()
+    for document, inode in inodes { fake_proc.open(worker_for(document), 3, names[inode]) }
+    run_briefly(edit session)
+  }
+
+  for document in 0..documents.size {
+    expect has_its_label(session, document)
+      or session.evidence().gaps
+        .any(((_, gap)) => gap.problem.starts_with("/srv/{client_of(document)} "))
+  }
+}
+
+test "a file that was a client's as the watch began is theirs or leaves a gap, wherever it goes" (
+  seed: u64,
+) {
+  check_departures(seed, is_linked: each(true, false))
+}
+
+// Starts a watch that takes over a second and a half to list the folders. `work` runs meanwhile.
+fn watch_large_folders<E>(work: concurrent fn() fails E) -> Watch {
+  for number in 0..250 { Fs.files["/srv/acme/old{number}"] = [] }
+  var meddler = Meddler { rng: random.new(0), tops: [], moves_left: 0 }
+  tasks.all(
+    () => meddler.watch(),
+    () => {
+      _ = tasks.sleep(head_start)
+      work()
+    },
+  ).0
+}
+
+type Tenths = Int where 0 <= it <= 8
+
+test "a file that's only held during the listing gives its label under any name, and leaves no gap" (
+  after: Tenths,
+  is_linked: Bool,
+) {
+  set_up()
+  file_details.make_hard_link("/srv/acme/2/0/0", "/srv/kept/3")
+  session = watch_large_folders(() => {
+    _ = tasks.sleep(after * 100ms)
+    make_file("/srv/work/scratch")
+    fake_proc.open(worker_for(3), 4, "/srv/work/scratch", fake_proc.read_write)
+    fake_proc.open(worker_for(3), 3, if is_linked { "/srv/kept/3" } else { "/srv/acme/2/0/0" })
+    _ = tasks.sleep(500ms)
+    fake_proc.close(worker_for(3), 3)
+  })
+
+  expect has_its_label(session, 3) and session.evidence().gaps.is_empty()
+}
+
+test "a file that comes during the listing isn't a client's in the looks before that" {
+  set_up()
+  make_file("/srv/work/job")
+  fake_proc.open(worker_for(0), 3, "/srv/work/job")
+  session = watch_large_folders(() => {
+    _ = tasks.sleep(500ms)
+    fake_proc.close(worker_for(0), 3)
+    _ = tasks.sleep(300ms)
+    file_details.make_hard_link("/srv/work/job", "/srv/acme/job")
+    fake_proc.open(worker_for(1), 3, "/srv/work/job")
+  })
+
+  expect not has_its_label(session, 0) and has_its_label(session, 1)
+  expect session.evidence().gaps.is_empty()
 }
