@@ -1,7 +1,12 @@
 # Notes
 
 ## Open questions about the spec
-None.
+- Rule 15 can't be kept in the command's first tick of the disk's clock, at most two hundredths of a
+  second. A file that leaves an unlisted folder then looks just like one that left before the command.
+  Should a folder that changed just before the command keep a check from passing? For now it doesn't,
+  since tests make their folders then.
+- Rule 15 is put before letting a safe workload pass. One that changes a client's folder before it has
+  been listed, and also holds a scratch file, exits 3. With smaller folders it would have passed.
 
 ## Rules that must always hold
 1. Every place where conflicting clients' labels met in the samples is reported, unless it's a lock or a log,
@@ -28,6 +33,7 @@ None.
 13. No declared or tried pattern excuses a client's file, or a worker that held both clients' files.
     In a recording from before patterns could be tried, that covers the files that it shows as a client's.
 14. Trying a pattern never changes the recording, and a report that was made with one always says so.
+15. A check never passes because of what happened while the checker was starting.
 
 ## Other rules
 - Holding two clients' files in turn fails the check, since a reused worker keeps its memory.
@@ -55,6 +61,13 @@ None.
   descriptors don't.
 - A label that a process picks up in one look isn't written anywhere until the next. When a look
   shows anything new, the next is taken at once.
+- While the clients' folders are being listed, each sample looks at each process twice, and nothing is
+  written to the recording yet. Slow samples are spaced out to leave time for the listing.
+- A file that comes into a client's folder during the listing is theirs from when it's found. Once something
+  has changed there unlisted, that goes for all that's found afterward, and an earlier look at such a file
+  under another name leaves a gap.
+- On a disk that keeps whole seconds, a folder that changed up to two seconds before the command counts as
+  having changed before it was listed.
 - The looks that follow held routes at the end aren't counted as samples. Each round of them gets as
   long as a sample does before it's a stall.
 - Linux times a process's start to a hundredth of a second. A child has surely started once that

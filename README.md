@@ -103,9 +103,13 @@ through one that's declared a lock, that route isn't reported. So keep patterns 
     one-client shared RECORDING [--lock PATTERN ...] [--log PATTERN ...]
 
 `watch` follows those processes and their descendants until they end, the time is up, or it gets
-SIGINT or SIGTERM. It writes the recording to standard output, and says `one-client: watching` on
-standard error after its first sample, so that a test can wait for that. At the end it prints the
-report there. Run it as the workload's user or as root, in the workload's container if it has one.
+SIGINT or SIGTERM. It writes the recording to standard output, and at the end it prints the report on
+standard error. Run it as the workload's user or as root, in the workload's container if it has one.
+
+The watch begins when the command starts, and its first sample is due two hundredths of a second later.
+It lists the clients' folders between samples, which takes about 3 s for 100,000 files. After the next
+sample it says `one-client: watching` on standard error, so that a test can wait for that. `--for` counts
+from the end of the listing, and no watch stops before then, even for a signal.
 
 When the time is up or a signal comes, `watch` takes a last sample, and then looks at workers again
 until it has followed every route whose files are still held. So it may run a little over.
@@ -168,6 +172,12 @@ on another file system, or hasn't changed since the watch began. A rename within
 isn't a loss. Making a folder there counts as one, since a file can pass through it before the checker
 follows it. So does moving one in that has just been changed. So make a test's folders beforehand.
 
+The listing can't know what a folder had if that folder changed before it was listed, or if a file there
+was removed, replaced or moved out before its turn. Then the check can't pass if a worker is seen holding
+a file that could have been there, and a "Not seen" line names the client's folder. That's any file on the
+same file system that isn't that client's, unless it has just one name, and neither it nor a folder that
+could have carried it has changed. So a test that changes large folders should wait for `one-client: watching`.
+
 Nor can the check pass if the checker can't follow a client's folder, or loses track of one. That
 happens when it can't read a folder there, when inotify runs out of watches or drops changes, when the
 client's folder or one above it is moved or removed, and when something is mounted or unmounted there.
@@ -198,6 +208,8 @@ cites the line on which the label was passed on, which is later than the child's
   A label can also take a sample or two to cross each file, and only then reaches the reader's
   children. So have a test workload hold its files for a few samples, or until the watch has stopped.
   The report says how many were taken.
+- A file that leaves a client's folder in the command's first two hundredths of a second, if that folder
+  hasn't been listed yet. Linux may stamp the change with a time before the command.
 - Pipes, sockets and threads that have descriptors of their own.
 - A child whose parent ended before the child was seen, as after `sh -c 'converter &'`. Start the
   workload with `setsid` to have such orphans watched. What one inherited isn't known, so once an
@@ -264,6 +276,8 @@ These are proved:
 - The verdict is an exposure exactly when there's a finding. `watch` and `report` exit with 0 exactly
   when there's no finding, nothing was noted as not seen, the recording has an end, and it shows a file
   of each client of some conflict. One conflict is enough: clients that were never seen are only listed.
+- A watch records no look until it has finished listing the clients' folders, and doesn't end with one
+  still waiting.
 - A check can't pass once a look, or the listing of the clients' folders, has found something
   unreadable, or once a client's folder has been noted as not followed.
 - Nor can it pass once the watch has noted both that a client's folder lost a file, and that a worker
@@ -277,13 +291,13 @@ The rest is only tested:
 
 - Reading /proc, noticing what couldn't be read, and telling files and their owners apart.
 - That a look is recorded whenever it could change a finding's kind, as from "in turn" to "at once".
-- Following the clients' folders: finding new files, and noting lost files, folders that can't be
-  followed, and the held files that could be a lost one.
+- Following the clients' folders: listing them while they change, finding new files, and noting lost
+  files, folders that can't be followed, and the held files that could be a lost one.
 - Resolving, refusing and matching patterns, and recording that a file became a client's while nobody
   held it.
 - That trying a pattern gives a finding or a "Not seen" line wherever a watch that declared it would
   have a finding.
-- Noticing stalls, and following the routes that are held when a watch stops.
+- Sampling during the listing, noticing stalls, and following the routes that are held when a watch stops.
 - Following descendants, noticing orphans, and timing their starts and each look.
 - That the watch knows of all of a parent's labels when it decides which to pass on. It's only proved
   to invent none.
@@ -294,4 +308,4 @@ The rest is only tested:
 
 The tests compare the findings with a slow model on generated workloads, compare who's watched, what
 children inherit and whose each file is with what really happened in others, and run the built program
-on real processes, up to 200 workers, 5,000 folders and 10,000 open files.
+on real processes, up to 200 workers, 5,000 folders, 100,000 clients' files and 10,000 open files.

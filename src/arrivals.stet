@@ -6,24 +6,30 @@
 import file_details
 import io
 import system
-import tasks
 import unix { Change }
 import ./handles { Handles }
-import ./listing { Listing, Source }
+import ./lapses { Lapses }
+import ./listing { Listing }
 import ./losses { Loss, Losses, Period, Stray, may_have_changed }
 import ./observations { Client }
 import ./policy { Policy }
 import ./probe { File }
 import ./procfs
-import ./trees { Entry, Root, Trees }
+import ./trees { Entry, Root, Source, Trees }
 
 // A file that's in a client's folder, with each client whose folder it has just come into.
-pub data NewFile { file: File, clients: List<Client> }
+pub data NewFile {
+  file: File,
+  clients: List<Client>,
+  is_original: Bool,  // it was surely there when the watch began
+}
 
 // Something came into one of a client's folders in this period. Period 0 is before the watch.
-type Visit { root: Root, device: Int, period: Period }
+type Visit { source: Source, period: Period }
 
 fn Visit.was_listed(self) -> Bool { @period.number == 0 }
+
+fn listed(visits: [Visit]) -> List<Visit> { visits.filter(visit => visit.was_listed()) }
 
 // A file or a folder whose name is all that's known so far.
 type Arrival {
@@ -56,16 +62,25 @@ pub type Arrivals {
   pub readonly unreadable: List<Text> = [],  // what couldn't be listed, and why
   unknown: Map<Entry, Arrival> = Map(),
   pub readonly losses: Losses = Losses.new(),
+  pub readonly lapses: Lapses,
   pub readonly untracked: Map<Text, Text> = Map(),  // the roots that it lost track of, and why
 }
+  claim @unreadable.is_empty() or any folder: Text { @untracked.has(folder) }
+  claim every method { old @is_listing or not @is_listing }
 
 // Call `list_more` next, until it's no longer listing.
-pub fn Arrivals.follow(policy: Policy) -> Arrivals {
-  // Otherwise a template that was made just before the command could pass for a new file.
-  _ = tasks.sleep(losses.clock_lag)
-  began = Clock.now()
-  period = Period { number: 1, began }
-  var arrivals = Arrivals { roots: outermost_roots(policy), trees: Trees.open(), began, period }
+pub fn Arrivals.follow(policy: Policy, command_began: Moment) -> Arrivals {
+  // Otherwise what was made just before the command could pass for having changed since.
+  began = command_began + losses.clock_lag
+  roots = outermost_roots(policy)
+  var arrivals = Arrivals {
+    lapses: Lapses.new(began, roots),
+    roots,
+    trees: Trees.open(),
+    began,
+    period: Period { number: 1, began },
+  }
+
   arrivals.check_mounts()
   for root in copy arrivals.roots {
     top = arrivals.trees.add_root(root) catch e {
@@ -83,7 +98,7 @@ pub fn Arrivals.follow(policy: Policy) -> Arrivals {
 // Takes a short step in the listing, and polls. A listed name is followed through renames just as a
 // new one is. It fails if one of the policy's own folders can't be read.
 pub fn Arrivals.list_more(edit self, edit handles: Handles) -> List<NewFile> {
-  @listing.read_more() catch e {
+  @listing.read_more(edit @lapses) catch e {
     if not trees.has_moved(e.error) { @add_unreadable(e.root, e.error) }
   }
 
@@ -101,18 +116,14 @@ pub fn Arrivals.list_more(edit self, edit handles: Handles) -> List<NewFile> {
 }
 
 fn Arrivals.list_top(edit self, top: Int) {
-  @listing.add(top, @trees.folders.get(top) else return) catch e {
+  @listing.add(top, @trees.folders.get(top) else return, edit @lapses) catch e {
     if not trees.has_moved(e) { fail e }
     @lose_top(top)
   }
 }
 
 fn Arrivals.add_listed(edit self, entry: Entry, source: Source) {
-  visit = Visit {
-    root: source.root,
-    device: source.device,
-    period: Period { number: 0, began: @began },
-  }
+  visit = Visit { source, period: Period { number: 0, began: @began } }
 
   @unknown.get_or_insert(entry, Arrival { visits: [] }).visits.push(visit)
 }
@@ -121,12 +132,13 @@ fn Arrivals.add_listed(edit self, entry: Entry, source: Source) {
 const max_retries = 20
 
 fn Arrivals.try_to_end_listing(edit self) {
-  if @retries < max_retries
-      and @unknown.any((_, arrival) => arrival.visits.any(visit => visit.was_listed())) {
+  pending = @unknown.values().flat_map(arrival => listed(arrival.visits))
+  if not pending.is_empty() and @retries < max_retries {
     @retries += 1
     return
   }
 
+  @lose(pending)
   @is_listing = false
   @listing = Listing.new()
 }
@@ -158,6 +170,16 @@ pub fn Arrivals.add_unowned(edit self, file: File, first_seen: Size) {
   }
 }
 
+// Takes a file that a process held, with the clients whose it's known to be.
+pub fn Arrivals.check_origin(edit self, file: File, owners: [Client]) {
+  for root in @lapses.origins_of(file, owners) {
+    @lose_track(
+      root,
+      "it changed before it had been listed, and a worker held a file that could have been there",
+    )
+  }
+}
+
 // Polls for the last time. Whatever is still unknown when the watch ends is lost.
 pub fn Arrivals.finish(edit self, edit handles: Handles) -> ignorable List<NewFile> {
   files = @poll(edit handles)
@@ -170,8 +192,7 @@ fn Arrivals.take_confirmed(edit self) -> List<NewFile> {
   var files = List<NewFile>()
   for entry, arrival in replace(edit @unknown, Map()) {
     if arrival.found is some(found) and @trees.path_of(entry) == found.path {
-      file = found.file else continue
-      files.push(NewFile { file, clients: arrival.visits.map(visit => visit.root.client) })
+      files.push(@new_file(found.file else continue, arrival.visits))
     } else {
       @unknown[entry] = Arrival { ..arrival, found: none }
     }
@@ -180,18 +201,32 @@ fn Arrivals.take_confirmed(edit self) -> List<NewFile> {
   files
 }
 
+fn Arrivals.new_file(edit self, file: File, visits: [Visit]) -> NewFile {
+  is_original = visits is [only] and only.was_listed() and not @lapses.has(only.source)
+  if @is_listing and not is_original {
+    @lose(listed(visits))
+    @lapses.add_latecomer(file)
+  }
+
+  NewFile { file, clients: visits.map(visit => visit.source.root.client), is_original }
+}
+
 fn Arrivals.visit_to(self, folder: Int) -> Visit {
-  watched = @trees.folders[folder]
-  Visit { root: watched.root, device: watched.metadata.device, period: @period }
+  Visit { source: @trees.folders[folder].source(), period: @period }
 }
 
 fn Arrivals.lose(edit self, visits: [Visit]) {
   for visit in visits {
-    @losses.add_loss(Loss {
-      folder: visit.root.path,
-      device: visit.device,
-      came: visit.period.number,
-    })
+    source = visit.source
+    if visit.was_listed() {
+      @lapses.add(source)
+    } else {
+      @losses.add_loss(Loss {
+        folder: source.root.path,
+        device: source.device,
+        came: visit.period.number,
+      })
+    }
   }
 }
 
@@ -338,6 +373,9 @@ fn Arrivals.arrive(edit self, entry: Entry, change: Change, from: Departure?) {
   may_be_swap = presence is not :here
   if may_be_swap and from is some(source) and not source.visits.is_empty() {
     if edit @unknown.get(source.entry) is some(left) { left.presence = :renamed_back }
+
+    // It isn't known which of the two files was the listed one.
+    @lose(listed(source.visits))
   }
 
   // A watched folder keeps its watches, if it's surely the one that's here now.
@@ -351,7 +389,10 @@ fn Arrivals.arrive(edit self, entry: Entry, change: Change, from: Departure?) {
   var visits: List<Visit> = from?.visits else []
   visit = @visit_to(entry.folder)
   is_new = change.is_folder or not is_rename
-  if is_new and visits.all(earlier => earlier.root != visit.root) { visits.push(visit) }
+  if is_new and visits.all(earlier => earlier.source.root != visit.source.root) {
+    visits.push(visit)
+  }
+
   @unknown[entry] = Arrival { visits }
   if may_be_swap { @lose_if_mixed(entry) }
 }
@@ -360,9 +401,9 @@ fn Arrivals.arrive(edit self, entry: Entry, change: Change, from: Departure?) {
 // that took in another client's folder, it isn't known what was whose.
 fn Arrivals.lose_if_mixed(edit self, entry: Entry) {
   client = copy @trees.folders[entry.folder].root.client
-  if @unknown[entry].visits.all(visit => visit.root.client == client) { return }
+  if @unknown[entry].visits.all(visit => visit.source.root.client == client) { return }
   @lose(@unknown[entry].visits)
-  @unknown[entry].visits.retain(visit => visit.root.client == client)
+  @unknown[entry].visits.retain(visit => visit.source.root.client == client)
 }
 
 // One that's missing stays unknown, until a change says what became of it.
@@ -399,7 +440,7 @@ fn Arrivals.look_up(edit self, entry: Entry, name: Str, edit handles: Handles) -
     folder = @trees.add_subfolder(entry)
     @check_watched(folder)
     if @is_listing and visits.any(visit => visit.was_listed()) {
-      @listing.add(folder, @trees.folders[folder])
+      @listing.add(folder, @trees.folders[folder], edit @lapses)
     } else {
       contents = @add_contents(folder, visits)
 

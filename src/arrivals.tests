@@ -1,4 +1,5 @@
 import system { Disks, FakeDisk }
+import tasks
 import unix { FakeWatch }
 import ./fake_proc { inode_of, make_file }
 
@@ -9,8 +10,9 @@ fn follow(acme: List<Text> = ["/srv/a"]) -> Arrivals {
   for path in ["/srv/a/old/deal", "/srv/g/bid", "/proc/self/mounts"] { make_file(path) }
   clients: Map<Client, List<Text>> = Map.of_pairs([("acme", acme), ("globex", ["/srv/g"])])
   var handles = Handles.without_inotify()
-  var arrivals = Arrivals.follow(Policy { clients, conflicts: [] })
+  var arrivals = Arrivals.follow(Policy { clients, conflicts: [] }, Clock.now())
   while arrivals.is_listing { _ = arrivals.list_more(edit handles) }
+  _ = tasks.sleep(losses.clock_lag)
   arrivals
 }
 

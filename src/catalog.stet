@@ -59,6 +59,9 @@ pub fn Catalog.owners_to_record(edit self, file: File) -> List<ClientFile> {
   known.owners.map(client => ClientFile { file: id, client })
 }
 
+// Takes a file that was just identified.
+pub fn Catalog.owners_of(self, file: File) -> [Client] { @files[file.key()].owners }
+
 fn Catalog.learn(edit self, file: File) {
   edit known = @files.get_or_insert(file.key(), Known { handle: file.handle })
   if is_another_file(known, file) { known = Known { handle: file.handle } }

@@ -1,11 +1,11 @@
 // Lists what was in the clients' folders when the watch began, a little at a time, and keeps each
 // name until it's looked up. Folders come before files, so that all of them are soon watched.
+import file_details
 import io
 import system
-import ./trees { Entry, Folder, Root }
-
-// Where a name was listed.
-pub data Source { root: Root, device: Int }
+import ./lapses { Lapses }
+import ./losses { may_have_changed }
+import ./trees { Entry, Folder, Root, Source }
 
 pub data Unreadable { root: Root, error: io.Error }
 
@@ -29,18 +29,30 @@ pub fn Listing.is_empty(self) -> Bool { @open.is_empty() and @waiting.is_empty()
 pub fn Listing.has_room(self) -> Bool { @open.size < max_open }
 
 // Takes a folder that has just been given a watch.
-pub fn Listing.add(edit self, id: Int, folder: Folder) {
-  @sources[id] = Source { root: folder.root, device: folder.metadata.device }
-  @read(id, io.Folder.open_to_read(system.any_path(folder.path)))
+pub fn Listing.add(edit self, id: Int, folder: Folder, edit lapses: Lapses) {
+  @sources[id] = folder.source()
+  @read(id, io.Folder.open_to_read(system.any_path(folder.path)), edit lapses)
 }
 
-pub fn Listing.read_more(edit self) {
+pub fn Listing.read_more(edit self, edit lapses: Lapses) {
   (id, folder) = @open.pop() else return
-  @read(id, folder) catch error { fail Unreadable { root: @sources[id].root, error } }
+  @read(id, folder, edit lapses) catch error { fail Unreadable { root: @sources[id].root, error } }
 }
 
-// `io.list_names` can't stop partway, and would hold up the samples in a large enough folder.
-fn Listing.read(edit self, id: Int, take folder: io.Folder) {
+fn Listing.read(edit self, id: Int, take folder: io.Folder, edit lapses: Lapses) {
+  has_more = @read_names(id, folder)
+
+  // This comes second, so that it covers a name that left during the reading.
+  if may_have_changed(file_details.metadata_of(folder).changed, lapses.began) {
+    lapses.add(@sources[id])
+  }
+
+  if has_more { @open.push((id, folder)) }
+}
+
+// Returns false at the folder's end. `io.list_names` can't stop partway, and would stall the watch
+// in a large enough folder.
+fn Listing.read_names(edit self, id: Int, folder: io.Folder) -> Bool {
   var count = 0
   while count < names_per_read {
     batch = match take FileInfo.read_names(folder.handle, false) {
@@ -48,7 +60,7 @@ fn Listing.read(edit self, id: Int, take folder: io.Folder) {
       :failed(reason) => fail folder.error("", reason)
     }
 
-    if batch.is_empty() { return }
+    if batch.is_empty() { return false }
     count += batch.size
     for listed in batch {
       if listed.kind is not (:file | :folder | :unknown) { continue }
@@ -58,7 +70,7 @@ fn Listing.read(edit self, id: Int, take folder: io.Folder) {
     }
   }
 
-  @open.push((id, folder))
+  true
 }
 
 // Returns none unless the name was still waiting to be looked up.

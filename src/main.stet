@@ -4,12 +4,10 @@ import json
 import sockets
 import streams
 import system
-import ./arrivals { Arrivals }
 import ./handles { Handles }
 import ./policy { PolicyError, RefusedTrial, Trial }
 import ./recording { Damaged, Entry, Evidence }
 import ./report
-import ./setup
 import ./sharing { Sharing }
 import ./watch { NotRunning, Watch }
 
@@ -44,24 +42,7 @@ WatchOptions is cli.Cli {
 const trouble: u8 = 2
 
 fn watch_workload(policy_file: Path, options: WatchOptions) -> Evidence {
-  // A client's folder that couldn't be read leaves a gap.
-  claim if succeeds {
-    every setup.index_folders(_, _, _) returned indexed {
-      indexed.1.is_empty() or not result.gaps.is_empty()
-    }
-  }
-
-  policy = setup.load_policy(policy_file)
-  var handles = Handles.open()
-  var arrivals = Arrivals.follow(policy)
-  (catalog, problems) = setup.index_folders(policy, edit arrivals, edit handles)
-  var session = Watch.new(policy, catalog, arrivals, handles, options.pids, options.interval)
-  for index, problem in problems {
-    invariant index == 0 or not session.evidence().gaps.is_empty()
-
-    session.record_gap(problem)
-  }
-
+  var session = Watch.new(policy_file, Handles.open(), options.pids, options.interval)
   sockets.receive_signals([:int, :term], signals => {
     session.run(options.limit else forever, signals)
   })

@@ -16,6 +16,7 @@ pub data File {
   handle: Handle?,
   path: Text?,
   changed: FileTime? = none,  // none if only a list of mappings shows the file
+  has_other_names: Bool = false,
 }
 
 pub fn File.key(self) -> FileKey { procfs.file_key(@device, @inode, @path) }
@@ -200,6 +201,7 @@ pub fn inspect(path: Path, edit handles: Handles) -> File? {
     handle,
     path: name_of(path, metadata),
     changed: metadata.changed,
+    has_other_names: metadata.links > 1,
   }
 }
 

@@ -1,10 +1,7 @@
-// Loads the policy, and finds the clients' files before a watch begins.
+// Loads the policy.
 import io
 import json
 import system
-import ./arrivals { Arrivals }
-import ./catalog { Catalog }
-import ./handles { Handles }
 import ./policy { Folders, Pattern, Policy, PolicyError }
 
 // Returns the policy with the real path of each client's folder, and of each pattern's.
@@ -50,18 +47,4 @@ fn resolve_pattern(pattern: Str, policy_file: Path, clients: Folders) -> Pattern
   }
 
   "{folder.trim_suffix("/")}/{name}"
-}
-
-// Returns a catalog of the files in the clients' folders, and says what couldn't be read.
-pub fn index_folders(
-  policy: Policy,
-  edit arrivals: Arrivals,
-  edit handles: Handles,
-) -> (Catalog, List<Text>) {
-  var catalog = Catalog.new(Folders.new(policy.clients))
-  while arrivals.is_listing {
-    for new in arrivals.list_more(edit handles) { catalog.index(new.file, new.clients) }
-  }
-
-  (catalog, arrivals.unreadable)
 }

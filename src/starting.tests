@@ -8,11 +8,9 @@ import sockets { FakeSignals }
 import system { Disks, FakeDisk, FakeStdout }
 import tasks
 import unix { FakeProcess, FakeWatch }
-import ./arrivals { Arrivals }
 import ./fake_proc { make_file }
 import ./handles { Handles }
 import ./observations { ProcessId }
-import ./setup
 import ./watch { Watch }
 
 with Fs, Disk, FileInfo, FileControl, Disks = FakeDisk.new(), Process = FakeProcess.new()
@@ -29,6 +27,7 @@ fn worker_for(document: Int) -> Int { 40 + document }
 
 fn set_up() {
   fake_proc.read_changes_at_once()
+  _ = tasks.sleep(100ms)  // A time on a whole second passes for one that the disk has rounded.
   make_file("/proc/self/mounts")
   for folder in ["work", "kept"] { io.make_folders("/srv/{folder}") }
   for index, document in documents {
@@ -55,7 +54,9 @@ fn files_by_inode() -> Map<Int, Text> {
 }
 
 // Slows each of the checker's lookups, and moves something below `tops` before some of them.
-type Meddler { rng: random.Rng, tops: List<Text>, moves_left: Int }
+type Meddler { rng: random.Rng, tops: List<Text>, moves_left: Int, spent: Duration = 0s }
+
+const disk_tick = 10ms
 
 fn Meddler.new(seed: u64, take tops: List<Text>) -> Meddler {
   var rng = random.new(seed)
@@ -66,7 +67,10 @@ fn Meddler.new(seed: u64, take tops: List<Text>) -> Meddler {
 Meddler is FileInfo {
   fn stat(edit self, at: system.At, follow: Bool) -> FileInfo.stat {
     Sim.block_core(2)
-    if @moves_left > 0 and @rng.below(12) == 0 {
+    @spent += 2ms
+
+    // Until the disk's clock ticks, nothing tells a move from one that came before the command.
+    if @spent >= disk_tick and @moves_left > 0 and @rng.below(12) == 0 {
       @moves_left -= 1
       for _ in 0..50 {
         if @try_to_move() { break }
@@ -110,18 +114,8 @@ const head_start = 1500ms
 fn Meddler.watch(edit self) -> Watch {
   _ = tasks.sleep(head_start)
   with FileInfo = edit self {
-    policy = setup.load_policy("/srv/policy")
-    var handles = Handles.without_inotify()
-    var arrivals = Arrivals.follow(policy)
-    (catalog, _) = setup.index_folders(policy, edit arrivals, edit handles)
-    var session = Watch.new(
-      policy,
-      catalog,
-      arrivals,
-      handles,
-      List.filled_by(documents.size, worker_for),
-      10ms,
-    )
+    roots = List.filled_by(documents.size, worker_for)
+    var session = Watch.new("/srv/policy", Handles.without_inotify(), roots, 10ms)
     run_briefly(edit session)
     session
   }
@@ -164,6 +158,22 @@ test "a file that was a client's as the watch began is theirs or leaves a gap, w
   seed: u64,
 ) {
   check_departures(seed, is_linked: each(true, false))
+}
+
+test "a folder that changes before it's listed leaves no gap if the held files have stayed put" {
+  set_up()
+  make_file("/srv/work/template")
+  fake_proc.open(worker_for(0), 3, "/srv/work/template")
+  _ = tasks.sleep(head_start)
+  var session = Watch.new("/srv/policy", Handles.without_inotify(), [worker_for(0)], 10ms)
+  _ = tasks.sleep(disk_tick)
+  make_file("/srv/acme/1/out")
+  fake_proc.open(worker_for(0), 4, "/srv/acme/1/out")
+  has_scratch = each(true, false)
+  make_file("/srv/scratch")
+  if has_scratch { fake_proc.open(worker_for(0), 5, "/srv/scratch") }
+  run_briefly(edit session)
+  expect session.evidence().gaps.size == if has_scratch { 1 } else { 0 }
 }
 
 // Starts a watch that takes over a second and a half to list the folders. `work` runs meanwhile.

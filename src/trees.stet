@@ -10,6 +10,9 @@ import ./probe
 // One of the folders that the policy lists.
 pub data Root { client: Client, path: Text }
 
+// The part of a root that's on one device.
+pub data Source { root: Root, device: Int }
+
 // A name in a watched folder. It stays the same when that folder is moved.
 pub data Entry { folder: Int, name: Text }
 
@@ -20,6 +23,8 @@ pub data Folder {
   subfolders: Map<Text, Int> = Map(),
   refusal: Text? = none,  // why it has no watch
 }
+
+pub fn Folder.source(self) -> Source { Source { root: @root, device: @metadata.device } }
 
 pub type Trees {
   watcher: Watcher?,

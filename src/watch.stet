@@ -1,19 +1,41 @@
 // Samples a running workload, and writes the recording to standard output.
+//
+// Samples are taken while the clients' folders are still being listed. A file that's held by a hard
+// link isn't known for a client's until then, so what those samples show waits to be recorded.
 import sockets
+import tasks
 import unix
 import ./absences { Time }
 import ./arrivals { Arrivals, NewFile }
 import ./catalog { Catalog }
 import ./family { Change, Family, Member }
 import ./handles { Handles }
+import ./losses { Period }
 import ./observations { Client, Holds, Look, Micros, Place, ProcessId, seconds }
-import ./policy { Policy }
+import ./policy { Folders }
 import ./probe { HeldFile }
 import ./procfs { Status }
 import ./recorder { Recorder }
 import ./recording { Begin, End, Evidence, Gap, ProcessName }
+import ./setup
 
 pub data NotRunning { pid: Int }
+
+// A look whose files have yet to be identified.
+type RawLook {
+  process: ProcessId,
+  whole_since: Micros?,  // when it began, unless it couldn't see everything
+  at: Micros,
+  files: List<HeldFile>,
+  period: Period,
+  arrived: List<NewFile>,  // what had come into the clients' folders by its end
+}
+
+type Event =
+  | changed(Change, listed: Micros)  // `listed` is when the processes had been listed
+  | looked(RawLook)
+  | arrived(List<NewFile>)
+  | orphaned(Member, at: Micros)
 
 pub type Watch {
   recorder: Recorder,
@@ -21,6 +43,7 @@ pub type Watch {
   arrivals: Arrivals,
   handles: Handles,
   family: Family = Family.new(),
+  unrecorded: Deque<Event> = Deque(),
   began: Int,  // in microseconds since boot, which is the clock that processes' starts are on
   interval: Duration,
   samples: Size = 0,
@@ -30,6 +53,7 @@ pub type Watch {
 }
   claim (@problems.is_empty() and @doubted.is_empty()) or not @evidence().gaps.is_empty()
   claim every method { @evidence().gaps.size >= old @evidence().gaps.size }
+  claim every method { (old self).is_starting() or not @is_starting() }
 
 fn micros_since_boot() -> Int { Process.read_clock(:since_boot) / 1000 }
 
@@ -42,32 +66,33 @@ fn other_processes() -> Map<Int, Status> {
 
 // `roots` are the pids of the workload's first processes.
 pub fn Watch.new(
-  policy: Policy,
-  take catalog: Catalog,
-  take arrivals: Arrivals,
+  policy_file: Path,
   take handles: Handles,
   roots: [Int],
   interval: Duration,
 ) -> Watch {
-  begin = Begin { time: Clock.now(), policy }
+  // These come first, so that whatever follows counts as part of the watch.
+  (time, began) = (Clock.now(), micros_since_boot())
+  running = other_processes()
+  listed: Micros = micros_since_boot() - began
+
+  policy = setup.load_policy(policy_file)
   var watch = Watch {
-    recorder: Recorder.new(begin),
-    catalog,
-    arrivals,
+    recorder: Recorder.new(Begin { time, policy }),
+    catalog: Catalog.new(Folders.new(policy.clients)),
+    arrivals: Arrivals.follow(policy, time),
     handles,
-    began: micros_since_boot(),
+    began,
     interval,
   }
 
-  running = other_processes()
-  listed = watch.now()
   for pid in roots {
     status = running.get(pid) else fail NotRunning { pid }
     if status.has_ended() { fail NotRunning { pid } }
   }
 
   for change in watch.family.join_roots(Set.of(roots), running) {
-    watch.record_change(change, listed)
+    watch.add(:changed(change, listed))
   }
 
   watch
@@ -77,13 +102,49 @@ fn Watch.now(self) -> Micros { micros_since_boot() - @began }
 
 pub fn Watch.evidence(self) -> read Evidence { @recorder.transcript.evidence }
 
-pub fn Watch.record_gap(edit self, problem: Str) {
+fn Watch.record_gap(edit self, problem: Str) {
   claim not @evidence().gaps.is_empty()
 
   @recorder.add_note(:gap(Gap { at: @now(), problem }))
 }
 
-// `listed` is when the processes had been listed.
+fn Watch.is_starting(self) -> Bool { @arrivals.is_listing or not @unrecorded.is_empty() }
+
+// Records an event in its turn. Returns false if it's known to have told nothing new.
+fn Watch.add(edit self, take event: Event) -> ignorable Bool {
+  @unrecorded.push_back(event)
+  @arrivals.is_listing or @record_next() or @is_starting()
+}
+
+// Returns true for a look that told anything new.
+fn Watch.record_next(edit self) -> ignorable Bool {
+  proved require not @arrivals.is_listing
+
+  match take (@unrecorded.pop_front() else return false) {
+    :changed(change, listed) => @record_change(change, listed)
+    :looked(raw) => return @record_look(raw)
+    :arrived(files) => @record_arrivals(files)
+    :orphaned(orphan, at) => @record_lost_parent(orphan, at)
+  }
+
+  false
+}
+
+fn Watch.list_more(edit self) {
+  arrived = @index_originals(@arrivals.list_more(edit @handles))
+  if not arrived.is_empty() { @add(:arrived(arrived)) }
+}
+
+// Those that were there when the watch began are a client's in every look. Returns the rest.
+fn Watch.index_originals(edit self, take found: List<NewFile>) -> List<NewFile> {
+  for new in found {
+    if new.is_original { @catalog.index(new.file, new.clients) }
+  }
+
+  found.retain(new => not new.is_original)
+  found
+}
+
 fn Watch.record_change(edit self, change: Change, listed: Micros) {
   :joined(member, _) | :renamed(member) = change
   status = member.status
@@ -101,10 +162,16 @@ fn Watch.record_change(edit self, change: Change, listed: Micros) {
   @recorder.add_process(member.id, parent, tick, started_by, listed)
 }
 
+fn Watch.record_look(edit self, raw: RawLook) -> Bool {
+  claim before Recorder.add_look(_, _, whole_since) { whole_since == raw.whole_since }
+
+  look = Look { at: raw.at, process: raw.process, holds: @identify(raw) }
+  @recorder.add_look(look, raw.whole_since)
+}
+
 // Says which files a process held and whose they are, counting those that have only just arrived.
-fn Watch.identify(edit self, process: ProcessId, files: [HeldFile]) -> Holds {
-  period = @arrivals.period
-  arrived = @arrivals.poll(edit @handles)
+fn Watch.identify(edit self, raw: RawLook) -> Holds {
+  RawLook { process, files, period, arrived, .. } = raw
   if not arrived.is_empty() {
     held = Set.of(files.map(each_file => (each_file.file.key(), each_file.file.handle)))
     for new in arrived {
@@ -116,6 +183,12 @@ fn Watch.identify(edit self, process: ProcessId, files: [HeldFile]) -> Holds {
   for name in names { @recorder.add_note(:file(name)) }
   for (file, first_seen) in @catalog.unowned(files, period) {
     @arrivals.add_unowned(file, first_seen)
+  }
+
+  if not @arrivals.lapses.is_empty() {
+    for held in files {
+      @arrivals.check_origin(held.file, @catalog.owners_of(held.file))
+    }
   }
 
   // The rest come last. One may have taken the inode of a file that was held, and mustn't be
@@ -168,7 +241,7 @@ fn Watch.record_doubt(edit self, folder: Str, problem: Str) {
   @doubted.add(folder)
 }
 
-// Returns true if it saw anything new.
+// Returns true if it may have seen anything new.
 fn Watch.look_at(edit self, member: Member) -> ignorable Bool {
   // Whatever couldn't be read leaves a gap.
   claim every probe.read_files(_, _) returned found {
@@ -178,8 +251,8 @@ fn Watch.look_at(edit self, member: Member) -> ignorable Bool {
   }
 
   // Nor does such a look show the process without a label.
-  claim before Recorder.add_look(_, _, whole_since) {
-    whole_since is none
+  claim before Watch.add(_, event) {
+    (event is :looked(raw) and raw.whole_since is none)
       or (last probe.read_files returned found
         and found is some(reading)
         and reading.problems.is_empty())
@@ -197,8 +270,17 @@ fn Watch.look_at(edit self, member: Member) -> ignorable Bool {
     }
   }
 
-  look = Look { at, process: member.id, holds: @identify(member.id, reading.files) }
-  @recorder.add_look(look, if reading.problems.is_empty() { began } else { none })
+  period = @arrivals.period
+  arrived = @index_originals(@arrivals.poll(edit @handles))
+  whole_since: Micros? = if reading.problems.is_empty() { began } else { none }
+  @add(:looked(RawLook {
+    process: member.id,
+    whole_since,
+    at,
+    files: reading.files,
+    period,
+    arrived,
+  }))
 }
 
 // One that has already gone will show no files, and may just have been listed before a parent that
@@ -215,11 +297,12 @@ fn orphans_in(changes: [Change]) -> List<Member> {
 }
 
 // An orphan may descend from any process that joined before it, and so may have had their labels.
-fn Watch.record_lost_parent(edit self, orphan: Member) {
+fn Watch.record_lost_parent(edit self, orphan: Member, at: Micros) {
   labeled = @evidence().tracker.labels.steps
   if not labeled.any((place, _) => place is :process(elder) and elder < orphan.id) { return }
   name = @evidence().name(:process(orphan.id), @recorder.transcript.lines)
-  @record_gap("{name} lost its parent before it was seen, so what it inherited isn't known")
+  problem = "{name} lost its parent before it was seen, so what it inherited isn't known"
+  @recorder.add_note(:gap(Gap { at, problem }))
 }
 
 // It takes two looks to show that files were held together, so don't wait for the next sample.
@@ -259,7 +342,7 @@ fn Watch.sample(edit self, is_last: Bool = false) -> Bool {
   running = other_processes()
   listed = @now()
   changes = @family.update(running)
-  for change in changes { @record_change(change, listed) }
+  for change in changes { @add(:changed(change, listed)) }
   orphans = orphans_in(changes)
 
   living = @family.members.values().filter(member => not member.status.has_ended())
@@ -267,7 +350,7 @@ fn Watch.sample(edit self, is_last: Bool = false) -> Bool {
   if is_last { @follow_held_routes(living) }
 
   // This comes after the looks, which may be the first to show an ancestor's label.
-  for orphan in orphans { @record_lost_parent(orphan) }
+  for orphan in orphans { @add(:orphaned(orphan, @now())) }
 
   @arrivals.check_roots()
   @record_doubts()
@@ -290,22 +373,61 @@ fn Watch.check_pace(edit self, now: Micros) {
   }
 }
 
+// Lists the clients' folders between samples, and then records what those samples showed. Small
+// folders are done before the first is due.
+fn Watch.start_up(edit self) {
+  claim if succeeds { not @is_starting() }
+
+  var due = losses.clock_lag
+  while @is_starting() {
+    if @arrivals.is_listing { @list_more() } else { @record_next() }
+    if not @is_starting() or @now() * 1us < due { continue }
+    @check_pace(@now())
+    _ = @sample()
+    due = @sample_began * 1us + starting_interval(@interval, (@now() - @sample_began) * 1us)
+  }
+
+  // Until then, a change to a file could be stamped with a time before the command.
+  _ = tasks.sleep(max(losses.clock_lag - @now() * 1us, 0s))
+}
+
+// Leaves the listing as much time as a sample took, or less if that would bring on a stall.
+fn starting_interval(interval: Duration, took: Duration) -> Duration {
+  spare = interval + allowed_delay - took
+  listing = if spare > 0s { min(took, max(spare / 2, 20ms)) } else { took }
+  max(interval, took + listing)
+}
+
 // Samples until the workload ends, or just once more after `limit` has passed or a signal arrives.
+// None of those counts until it has started up.
 pub fn Watch.run(edit self, limit: Duration, signals: sockets.SignalQueue) {
   // Rule 10, for a doubt that arose at any time up to the end.
   claim if succeeds and @has_doubts() { not @evidence().gaps.is_empty() }
 
+  // A client's folder that couldn't be read leaves a gap.
+  claim if succeeds {
+    @arrivals.unreadable.is_empty() or not @evidence().gaps.is_empty()
+  }
+
+  // It doesn't end before the folders have been listed, and all that it saw has been recorded.
+  claim if succeeds { not @is_starting() }
+
+  @start_up()
+  for problem in copy @arrivals.unreadable { @record_gap(problem) }
+  (deadline, early_samples) = (@now() * 1us + limit, @samples)
   var is_signaled = false
   loop {
+    invariant not @is_starting()
+
     @check_pace(@now())
     due = @sample_began * 1us + @interval
-    is_last = is_signaled or @sample_began * 1us >= limit
+    is_last = is_signaled or @sample_began * 1us >= deadline
     is_running = @sample(is_last)
     @recorder.flush()
-    if @samples == 1 { Log.line("one-client: watching") }
+    if @samples == early_samples + 1 { Log.line("one-client: watching") }
     if is_last or not is_running { break }
 
-    is_signaled = signals.next(wait: max(min(due, limit) - @now() * 1us, 0s)) is not none
+    is_signaled = signals.next(wait: max(min(due, deadline) - @now() * 1us, 0s)) is not none
   }
 
   @record_arrivals(@arrivals.finish(edit @handles))

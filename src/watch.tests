@@ -32,11 +32,9 @@ fn start_workload() {
 }
 
 fn watch_pids(roots: [Int]) -> Watch {
-  policy = setup.load_policy("/srv/policy")
-  var handles = Handles.without_inotify()
-  var arrivals = Arrivals.follow(policy)
-  (catalog, _) = setup.index_folders(policy, edit arrivals, edit handles)
-  Watch.new(policy, catalog, arrivals, handles, roots, interval)
+  var watch = Watch.new("/srv/policy", Handles.without_inotify(), roots, interval)
+  watch.start_up()
+  watch
 }
 
 fn start_watch() -> Watch {
@@ -127,16 +125,13 @@ test "a file that's held by two of its names doesn't keep adding to the recordin
 test "a client's folder or file that can't be read is a problem" {
   start_workload()
   make_file("/srv/acme/old/deal")
-  policy = setup.load_policy("/srv/policy")
-  var arrivals = Arrivals.follow(policy)
-  if each(true, false) {
-    file_details.chmod("/srv/acme/old", 0)
-  } else {
-    FileInfo.stat.answer_next(:failed(:denied))
-  }
-
-  var handles = Handles.without_inotify()
-  expect setup.index_folders(policy, edit arrivals, edit handles).1.size == 1
+  is_folder = each(true, false)
+  if is_folder { file_details.chmod("/srv/acme/old", 0) }
+  var watch = Watch.new("/srv/policy", Handles.without_inotify(), [40], interval)
+  if not is_folder { Fs.denied = ["/srv/acme/old/deal"] }
+  watch.run_for(0s)
+  path = if is_folder { "/srv/acme/old" } else { "/srv/acme/old/deal" }
+  expect watch.gaps().count(gap => gap == "{path}: access is denied") == 1
 }
 
 test "a child inherits a label unless its parent was seen without it after the child's tick" {
@@ -295,6 +290,17 @@ test "a stall leaves a gap wherever it falls in a watch of one sample" {
   Process.time_asleep += 2s
   watch.run_for(0s)
   expect watch.evidence().gaps.size == 1
+}
+
+test "a slow start is part of the watch, and isn't taken out of its time limit" {
+  start_workload()
+  var watch = Watch.new("/srv/policy", Handles.without_inotify(), [40], interval)
+  delay = each(500ms, 2s)
+  _ = tasks.sleep(delay)
+  watch.run_for(300ms)
+  expect watch.evidence().end is some(end) and end.at * 1us >= delay + 300ms
+  expect watch.gaps().count(gap => gap.starts_with("the watch stalled"))
+    == if delay > 1s { 1 } else { 0 }
 }
 
 // Has each worker write a file that the next one reads, except for the reader at `broken_at`.
@@ -642,8 +648,8 @@ fn Fate.befall_job(self) {
 test "a loss leaves a gap just if a file is held that could have been the lost one" {
   fake_proc.read_changes_at_once()
   (suspect, fate) = (each(Suspect.all), each(Fate.all))
+  _ = tasks.sleep(1500ms)  // A time on a whole second passes for one that the disk has rounded.
   io.make_folders("/srv/acme/in")
-  _ = tasks.sleep(1500ms)
   var watch = start_watch()
   path = match suspect {
     :new | :seen_after | :seen_before => "/srv/new"
@@ -801,4 +807,12 @@ test "a process gets every label that reached it, and none that the samples rule
 
 test "so it does when the watch stops with no samples to spare" (seed: u64) {
   check_inheritance(seed, is_stopped: true)
+}
+
+test starting_interval {
+  10ms, 1ms   => 10ms
+  10ms, 100ms => 200ms
+  10ms, 810ms => 910ms
+  10ms, 2s    => 4s
+  1m, 2s      => 1m
 }

@@ -45,6 +45,11 @@ def safe_during_the_listing(archive):
     assert run.code == 0, run.report
 
 
+def ended_during_the_listing(archive):
+    run = watch_large(archive, f"sleep .5; {acme('4>s1')}; {globex('4>s2')}; exit; {READY}")
+    assert run.code == 0, run.report
+
+
 def job_claimed_during_the_listing(archive):
     run = watch_large(archive, f"sleep 1; mv globex/job job; {READY}; {acme('4<job')}; {globex()}", files=["globex/job"])
     assert run.code == 1 or (run.code == 3 and [gap.split()[0] for gap in run.gaps] == ["globex"]), run.report
@@ -60,6 +65,7 @@ with tempfile.TemporaryDirectory(dir=".") as store:
     fill(archive, 100_000)
     both_held_during_the_listing(archive)
     safe_during_the_listing(archive)
+    ended_during_the_listing(archive)
     job_claimed_during_the_listing(archive)
     job_claimed_after_the_listing(archive)
 
