@@ -406,6 +406,77 @@ test "a client's folder leaves one gap if its name comes to lead anywhere else" 
     == if mishap is :parent_replaced { "/srv/acme /srv/globex" } else { "/srv/acme" }
 }
 
+fn link(target: Str, at: Str) {
+  file_details.make_symlink(system.any_path(target), system.any_path(at))
+}
+
+// The way from /site/policy to acme's folder. Each name has a twin that ends in 2, and leads to
+// another folder.
+const way_to_acme: List<Text> = [
+  "/site", "/srv", "/srv/live", "/links", "/links/now", "/disk", "/disk/v", "/disk/v/acme",
+]
+
+fn start_linked_watch() -> Watch {
+  fake_proc.read_changes_at_once()
+  start_workload()
+  for folder in [
+    "/disk/v/acme", "/disk/v/acme2", "/disk/v2/acme", "/disk2/v/acme", "/links2/now/acme",
+    "/srv2/live/acme", "/links",
+  ] {
+    io.make_folders(system.any_path(folder))
+  }
+
+  for (target, at) in [
+    ("/srv", "/site"),
+    ("/links/now", "/srv/live"),
+    ("../disk/v", "/links/now"),
+  ] {
+    for twin in ["", "2"] { link(target + twin, at + twin) }
+  }
+
+  // The folder may be inside another of acme's.
+  folders = each(`["live/acme"]`, `["/disk/v", "live/acme"]`)
+  io.save("/srv/policy", io.read_text("/srv/policy").replace(`["acme"]`, folders))
+  _ = tasks.sleep(2500ms)
+  var watch = Watch.new("/site/policy", Handles.without_inotify(), [40], interval)
+  watch.start_up()
+  watch.sample_after(interval)
+  watch
+}
+
+type Switch = replaced | taken_away | replaced_and_restored
+
+test "a path in the policy that leads elsewhere leaves a gap, whichever name on its way is switched" {
+  var watch = start_linked_watch()
+  (name, switch) = (way_to_acme[each(0..way_to_acme.size)], each(Switch.all))
+  (path, twin) = (system.any_path(name), system.any_path("{name}2"))
+  io.rename(path, "/aside")
+  if switch is not :taken_away { io.rename(twin, path) }
+  if switch is :replaced_and_restored {
+    io.rename(path, twin)
+    io.rename("/aside", path)
+  }
+
+  for _ in 0..2 { watch.sample_after(interval) }
+  expect watch.doubted_folders().count(folder => folder == "/disk/v/acme") == 1
+}
+
+test "other changes along a path in the policy leave no gap" {
+  var watch = start_linked_watch()
+  for name in way_to_acme {
+    make_file("{name}/new")
+    io.rename(system.any_path("{name}2"), system.any_path("{name}3"))
+  }
+
+  watch.sample_after(100ms)
+  for name in way_to_acme {
+    file_details.chmod(system.any_path(io.real_path(system.any_path(name))), 0o700)
+  }
+
+  watch.sample_after(interval)
+  expect watch.gaps() == []
+}
+
 test "changes that were lost leave a gap for each client's folder" {
   fake_proc.read_changes_at_once()
   var watch = start_watch()
