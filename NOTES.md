@@ -34,6 +34,7 @@
     In a recording from before patterns could be tried, that covers the files that it shows as a client's.
 14. Trying a pattern never changes the recording, and a report that was made with one always says so.
 15. A check never passes because of what happened while the checker was starting.
+16. A check never passes because a path in the policy came to lead somewhere else.
 
 ## Other rules
 - Holding two clients' files in turn fails the check, since a reused worker keeps its memory.
@@ -88,6 +89,10 @@
   if it was only a symbolic link, and so may be a file whose name is swapped with another's.
 - A file is unnamed if its name leads to another file, or to none, from where the checker runs.
 - A file that's held by several of its names goes by the one that was last recorded.
+- Once a link to a client's folder is switched, the old folder is still followed, and the new one's files are
+  nobody's. The way to a relative folder takes in the path that the policy was given by, unless the policy's
+  file is itself a link. A pattern's folder is only resolved once.
+- A folder above a client's counts as moved if its mode, owner or times are set just as the one above it changes.
 - A symbolic link in a client's folder doesn't make its target theirs.
 - Conflicts go both ways, and aren't transitive. A policy is refused if it lists none, or if one
   client's folder is inside another's.

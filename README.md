@@ -181,6 +181,9 @@ could have carried it has changed. So a test that changes large folders should w
 Nor can the check pass if the checker can't follow a client's folder, or loses track of one. That
 happens when it can't read a folder there, when inotify runs out of watches or drops changes, when the
 client's folder or one above it is moved or removed, and when something is mounted or unmounted there.
+It also happens when a path in the policy stops leading to the client's folder that it led to at the start,
+as when a link on the way is switched. The "Not seen" line names that folder, and then the path. A link
+that's made again counts even if it has the same target, since it may have had another in between.
 
 A child inherits each label of its parent, however the parent got it, unless the parent was seen
 still without that label after the child had surely started. That goes for grandchildren too. Where
@@ -216,6 +219,8 @@ cites the line on which the label was passed on, which is later than the child's
   earlier process has a label, the check can't pass. An orphan that starts a session of its own, as a
   daemon does, is still missed. One that a watched process adopts, as a container's init does, passes
   for that process's child, and gets only its labels.
+- That a real folder on the way to a client's was moved away and back between two samples, if a name in
+  it is also added or removed before the next. A link is always noticed, unless it's in /proc.
 - Processes that `hidepid` hides.
 - A file's arrival that inotify doesn't report, as from another machine on a network file system.
 - That a file passed through a client's folder between two samples, if it had been seen before that,
@@ -293,6 +298,7 @@ The rest is only tested:
 - That a look is recorded whenever it could change a finding's kind, as from "in turn" to "at once".
 - Following the clients' folders: listing them while they change, finding new files, and noting lost
   files, folders that can't be followed, and the held files that could be a lost one.
+- Noticing that a path in the policy has come to lead elsewhere.
 - Resolving, refusing and matching patterns, and recording that a file became a client's while nobody
   held it.
 - That trying a pattern gives a finding or a "Not seen" line wherever a watch that declared it would

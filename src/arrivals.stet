@@ -16,6 +16,7 @@ import ./policy { Policy }
 import ./probe { File }
 import ./procfs
 import ./trees { Entry, Root, Source, Trees }
+import ./waypoints { Waypoints }
 
 // A file that's in a client's folder, with each client whose folder it has just come into.
 pub data NewFile {
@@ -51,6 +52,7 @@ type Departure { entry: Entry, client: Client, visits: List<Visit>, watched_fold
 
 pub type Arrivals {
   roots: List<Root>,
+  waypoints: Waypoints,
   trees: Trees,
   mounts: List<u8>? = none,  // as /proc last listed them
   began: Moment,
@@ -69,13 +71,18 @@ pub type Arrivals {
   claim every method { old @is_listing or not @is_listing }
 
 // Call `list_more` next, until it's no longer listing.
-pub fn Arrivals.follow(policy: Policy, command_began: Moment) -> Arrivals {
+pub fn Arrivals.follow(
+  policy: Policy,
+  take waypoints: Waypoints,
+  command_began: Moment,
+) -> Arrivals {
   // Otherwise what was made just before the command could pass for having changed since.
   began = command_began + losses.clock_lag
   roots = outermost_roots(policy)
   var arrivals = Arrivals {
     lapses: Lapses.new(began, roots),
     roots,
+    waypoints,
     trees: Trees.open(),
     began,
     period: Period { number: 1, began },
@@ -244,12 +251,15 @@ fn Arrivals.add_unreadable(edit self, root: Root, error: io.Error) {
   if @is_listing { @unreadable.push(error.unquoted()) }
 }
 
-fn Arrivals.lose_top(edit self, top: Int, reason: Str = "it was moved or removed") {
+const moved = "it was moved or removed"
+
+fn Arrivals.lose_top(edit self, top: Int, reason: Str = moved) {
   @lose_track(@trees.folders[top].root, reason)
+  @waypoints.add_move(@trees.folders[top].path)
   @trees.forget(top)
 }
 
-// inotify reports no mount, and no move of a folder above a root.
+// inotify reports no mount, and no change to a link or a folder on the way to a root.
 pub fn Arrivals.check_roots(edit self) {
   for top in @trees.tops.keys() {
     is_in_place = @trees.folders[top].is_in_place() catch e {
@@ -261,6 +271,13 @@ pub fn Arrivals.check_roots(edit self) {
   }
 
   @check_mounts()
+  for path in @waypoints.check() {
+    is_direct = path.written == path.folder.path
+    @lose_track(
+      path.folder,
+      if is_direct { moved } else { "{path.written} may have come to lead elsewhere" },
+    )
+  }
 }
 
 fn Arrivals.check_mounts(edit self) {

@@ -10,7 +10,8 @@ fn follow(acme: List<Text> = ["/srv/a"]) -> Arrivals {
   for path in ["/srv/a/old/deal", "/srv/g/bid", "/proc/self/mounts"] { make_file(path) }
   clients: Map<Client, List<Text>> = Map.of_pairs([("acme", acme), ("globex", ["/srv/g"])])
   var handles = Handles.without_inotify()
-  var arrivals = Arrivals.follow(Policy { clients, conflicts: [] }, Clock.now())
+  waypoints = Waypoints.new([], policy.Folders.new(clients), Clock.now())
+  var arrivals = Arrivals.follow(Policy { clients, conflicts: [] }, waypoints, Clock.now())
   while arrivals.is_listing { _ = arrivals.list_more(edit handles) }
   _ = tasks.sleep(losses.clock_lag)
   arrivals

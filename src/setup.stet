@@ -1,27 +1,47 @@
 // Loads the policy.
+import file_details
 import io
 import json
 import system
 import ./policy { Folders, Pattern, Policy, PolicyError }
+import ./trees { Root }
+import ./waypoints { PolicyPath }
 
-// Returns the policy with the real path of each client's folder, and of each pattern's.
-pub fn load_policy(file: Path) -> Policy {
+// Returns the policy with the real path of each client's folder, and of each pattern's, and the
+// paths that led to the clients'.
+pub fn load_policy(file: Path) -> (Policy, List<PolicyPath>) {
   var policy = json.decode_strict<Policy>(io.read(file))
   policy.check()
-  for _, edit folders in policy.clients {
-    for edit folder in folders { folder = resolve_folder(folder, file) }
+  var paths = List<PolicyPath>()
+  for client, edit folders in policy.clients {
+    for edit folder in folders {
+      written = absolute(folder, file)
+      folder = resolve_folder(written)
+      paths.push(PolicyPath { written, folder: Root { client, path: folder } })
+    }
   }
 
   clients = Folders.new(policy.clients)
   for edit pattern in policy.locks { pattern = resolve_pattern(pattern, file, clients) }
   for edit pattern in policy.logs { pattern = resolve_pattern(pattern, file, clients) }
-  policy
+  (policy, paths)
 }
 
 // A relative folder starts at the policy's own.
-fn resolve_folder(folder: Str, policy_file: Path) -> Text {
-  start = if folder.starts_with("/") { "" } else { "{io.real_path(policy_file).cut_last('/').0}/" }
-  path = system.any_path("{start}{folder}")
+fn absolute(folder: Str, policy_file: Path) -> Text {
+  if folder.starts_with("/") { return folder }
+  var file: Text = "{policy_file}"
+  if file_details.metadata(policy_file, follow: false)?.kind == :link {
+    file = io.real_path(policy_file)
+  } else if not file.starts_with("/") {
+    file = "{io.real_path(".").trim_suffix("/")}/{file}"
+  }
+
+  "{file.cut_last('/').0}/{folder}"
+}
+
+fn resolve_folder(folder: Str) -> Text {
+  path = system.any_path(folder)
   resolved = io.real_path(path)
   if io.stat(path)?.kind != :folder { fail io.error(path, :not_folder) }
   resolved
@@ -38,7 +58,7 @@ fn resolve_pattern(pattern: Str, policy_file: Path, clients: Folders) -> Pattern
     fail PolicyError.bad_pattern(pattern, "has a * in its folder")
   }
 
-  folder = resolve_folder(written, policy_file) catch e {
+  folder = resolve_folder(absolute(written, policy_file)) catch e {
     fail PolicyError.bad_pattern(pattern, "has no folder: {e.unquoted()}")
   }
 

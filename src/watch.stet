@@ -18,6 +18,7 @@ import ./procfs { Status }
 import ./recorder { Recorder }
 import ./recording { Begin, End, Evidence, Gap, ProcessName }
 import ./setup
+import ./waypoints { Waypoints }
 
 pub data NotRunning { pid: Int }
 
@@ -76,11 +77,12 @@ pub fn Watch.new(
   running = other_processes()
   listed: Micros = micros_since_boot() - began
 
-  policy = setup.load_policy(policy_file)
+  (policy, paths) = setup.load_policy(policy_file)
+  folders = Folders.new(policy.clients)
   var watch = Watch {
     recorder: Recorder.new(Begin { time, policy }),
-    catalog: Catalog.new(Folders.new(policy.clients)),
-    arrivals: Arrivals.follow(policy, time),
+    catalog: Catalog.new(folders),
+    arrivals: Arrivals.follow(policy, Waypoints.new(paths, folders, time), time),
     handles,
     began,
     interval,

@@ -16,6 +16,18 @@ def link_that_is_left_alone():
     assert run.code == 0, run.report
 
 
+def link_in_proc_that_is_left_alone():
+    clients = {"acme": ["/proc/self/cwd/acme"], "globex": ["globex"]}
+    run = ShellRun(f"{acme()}; {globex()}", declared={"clients": clients}, prepare=LINKED)
+    assert run.code == 0, run.report
+
+
+def link_that_is_switched_back_between_samples():
+    worker = "(exec 3<globex/bid.docx 4<acme/deal.docx; ln -sfn v1 acme; sleep 3)"
+    run = ShellRun(f"sleep 3 3<acme/deal.docx & sleep .1; ln -sfn v2 acme; {worker}", "--every", "1s", prepare=LINKED)
+    assert (run.code, [gap.split()[0] for gap in run.gaps]) == (3, ["v1"]), run.report
+
+
 def link_that_is_switched():
     run = ShellRun(f"{acme()}; ln -sfn v2 acme; sleep 1; {globex('4<acme/deal.docx')}", prepare=LINKED)
     assert (run.code, [gap.split()[0] for gap in run.gaps]) == (3, ["v1"]), run.report
@@ -30,4 +42,10 @@ def link_further_up_that_is_switched():
     assert (run.code, [gap.split()[0] for gap in run.gaps]) == (3, ["v1/acme", "v1/globex"]), run.report
 
 
-side_by_side(link_that_is_left_alone, link_that_is_switched, link_further_up_that_is_switched)
+side_by_side(
+    link_that_is_left_alone,
+    link_in_proc_that_is_left_alone,
+    link_that_is_switched_back_between_samples,
+    link_that_is_switched,
+    link_further_up_that_is_switched,
+)
