@@ -274,6 +274,17 @@ test "a child that ended before its unseen parent leaves no gap, unless it left 
     and watch.evidence().gaps.size == if has_child { 1 } else { 0 }
 }
 
+test "an orphan's orphan leaves a gap, though it's listed before the worker that left it" {
+  var watch = start_watch()
+  watch.sample_after(1s)
+  (worker, converter) = each((9001, 9002), (9999, 10_000))
+  fake_proc.start(Process.pid())
+  for pid in [worker, converter] { fake_proc.start(pid, started: this_tick(), session: 40) }
+  fake_proc.open(worker, 3, "/srv/acme/deal")
+  watch.sample_after(interval)
+  expect watch.gaps() is [gap] and gap.starts_with("pid {converter} (worker) lost its parent")
+}
+
 fn Watch.run_for(edit self, limit: Duration) {
   sockets.receive_signals([:int], signals => @run(limit, signals))
 }

@@ -1,7 +1,7 @@
 #!/usr/bin/env python3
 """Shell workers that start a converter just after they open a client's file, or well before."""
 import re
-from harness import ShellRun, side_by_side
+from harness import ShellRun, acme, globex, side_by_side
 
 READER = "sleep 1 3<globex/bid.docx 4<scratch & wait"
 CARRIED = "material of acme and globex could have been carried to"
@@ -56,7 +56,20 @@ def converter_opens_the_other_clients_file():
     assert run.code == 1 and len(run.headlines) == 1 and f"pid {run.last_pid} " in run.headlines[0], run.report
 
 
+def converter_left_behind_by_an_orphan():
+    run = ShellRun("sleep .1; ( (exec 3<acme/deal.docx; (sleep 1 3<&- 4>scratch &); exec sleep 1) & ); sleep 2;"
+                   + globex("4<scratch"), setsid=True)
+    assert run.code == 1 or (run.code == 3 and run.gaps and all("lost its parent" in gap for gap in run.gaps)), run.report
+
+
+def orphan_from_before_any_label():
+    run = ShellRun(f"(sleep 2 &); sleep .3; {acme()}; {globex()}", setsid=True)
+    assert run.code == 0, run.report
+
+
 side_by_side(
+    converter_left_behind_by_an_orphan,
+    orphan_from_before_any_label,
     started_at_once,
     started_at_once_between_slow_samples,
     started_well_after_the_open,

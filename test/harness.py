@@ -164,7 +164,7 @@ class ShellRun:
     process once both are running. `declared` is added to the policy.
     """
 
-    def __init__(self, script, *options, files=(), declared={}, head_start=0,
+    def __init__(self, script, *options, files=(), declared={}, head_start=0, setsid=False,
                  prepare=lambda folder: None, meanwhile=lambda checker: None, afterward=lambda folder: None):
         with tempfile.TemporaryDirectory(dir=".") as name:
             folder = Path(name).resolve()
@@ -177,7 +177,8 @@ class ShellRun:
             prepare(folder)
 
             workload = subprocess.Popen(
-                ["sh", "-c", script if READY in script else f"{READY}; {script}"], cwd=folder, process_group=0,
+                ["sh", "-c", script if READY in script else f"{READY}; {script}"], cwd=folder,
+                start_new_session=setsid, process_group=None if setsid else 0,
                 stdin=subprocess.PIPE, stdout=subprocess.DEVNULL, stderr=subprocess.DEVNULL)
             try:
                 if head_start:
