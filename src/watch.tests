@@ -285,6 +285,41 @@ test "an orphan's orphan leaves a gap, though it's listed before the worker that
   expect watch.gaps() is [gap] and gap.starts_with("pid {converter} (worker) lost its parent")
 }
 
+// One of several processes that start between two samples, in order. `parent` picks an earlier one,
+// or pid 40.
+type Birth { is_a_tick_later: Bool, is_orphan: Bool, parent: u8, holds: Bool }
+type Births = List<Birth> where it.size <= 6
+
+test "an orphan leaves a gap just if a process that may be earlier has a label, whatever the pids" (
+  births: Births,
+  seed: u64,
+) {
+  var watch = start_watch(), rng = random.new(seed), pids = [7, 300, 5000, 9001, 9002, 10_000]
+  rng.shuffle(edit pids)
+  fake_proc.start(Process.pid())
+  watch.sample_after(1s)
+
+  // Each lineage is a process and those that it's seen to descend from.
+  var ticks = List<Int>(), lineages = List<List<Int>>()
+  for index, birth in births {
+    ticks.push((ticks.last() else this_tick()) + if birth.is_a_tick_later { 1 } else { 0 })
+    elder = Int(birth.parent) % (index + 1)
+    parent = if birth.is_orphan { 1 } else if elder == index { 40 } else { pids[elder] }
+    lineages.push(if parent is 1 | 40 { [index] } else { lineages[elder] + [index] })
+    fake_proc.start(pids[index], parent, ticks[index], session: 40)
+    if birth.holds { fake_proc.open(pids[index], 3, "/srv/acme/deal") }
+  }
+
+  watch.sample_after(1s)
+  holders = List.filled_by(births.size, index => index).filter(index => births[index].holds)
+  for index, birth in births {
+    may_inherit =
+      holders.any(other => ticks[other] <= ticks[index] and not lineages[other].has(index))
+    expect watch.gaps().count(gap => gap.starts_with("pid {pids[index]} "))
+      == if birth.is_orphan and may_inherit { 1 } else { 0 }
+  }
+}
+
 fn Watch.run_for(edit self, limit: Duration) {
   sockets.receive_signals([:int], signals => @run(limit, signals))
 }
