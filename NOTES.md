@@ -35,6 +35,7 @@
 14. Trying a pattern never changes the recording, and a report that was made with one always says so.
 15. A check never passes because of what happened while the checker was starting.
 16. A check never passes because a path in the policy came to lead somewhere else.
+17. A check never passes because of the numbers that processes or files happened to get.
 
 ## Other rules
 - Holding two clients' files in turn fails the check, since a reused worker keeps its memory.

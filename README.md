@@ -216,7 +216,8 @@ cites the line on which the label was passed on, which is later than the child's
 - Pipes, sockets and threads that have descriptors of their own.
 - A child whose parent ended before the child was seen, as after `sh -c 'converter &'`. Start the
   workload with `setsid` to have such orphans watched. What one inherited isn't known, so once an
-  earlier process has a label, the check can't pass. An orphan that starts a session of its own, as a
+  earlier process has a label, the check can't pass. Of two that started in the same hundredth of a
+  second, either may be the earlier, unless the samples show which. An orphan that starts a session of its own, as a
   daemon does, is still missed. One that a watched process adopts, as a container's init does, passes
   for that process's child, and gets only its labels.
 - That a real folder on the way to a client's was moved away and back between two samples, if a name in

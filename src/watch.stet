@@ -11,6 +11,7 @@ import ./catalog { Catalog }
 import ./family { Change, Family, Member }
 import ./handles { Handles }
 import ./losses { Period }
+import ./newcomers { Newcomers }
 import ./observations { Client, Holds, Look, Micros, Place, ProcessId, seconds }
 import ./policy { Folders }
 import ./probe { HeldFile }
@@ -36,7 +37,7 @@ type Event =
   | changed(Change, listed: Micros)  // `listed` is when the processes had been listed
   | looked(RawLook)
   | arrived(List<NewFile>)
-  | orphaned(Member, at: Micros)
+  | orphaned(List<Member>, Newcomers, at: Micros)
 
 pub type Watch {
   recorder: Recorder,
@@ -126,7 +127,9 @@ fn Watch.record_next(edit self) -> ignorable Bool {
     :changed(change, listed) => @record_change(change, listed)
     :looked(raw) => return @record_look(raw)
     :arrived(files) => @record_arrivals(files)
-    :orphaned(orphan, at) => @record_lost_parent(orphan, at)
+    :orphaned(orphans, newcomers, at) => for orphan in orphans {
+      @record_lost_parent(orphan, newcomers, at)
+    }
   }
 
   false
@@ -298,10 +301,15 @@ fn orphans_in(changes: [Change]) -> List<Member> {
   orphans
 }
 
-// An orphan may descend from any process that joined before it, and so may have had their labels.
-fn Watch.record_lost_parent(edit self, orphan: Member, at: Micros) {
+// An orphan may descend from any process that started before it, and so may have had their labels.
+fn Watch.record_lost_parent(edit self, orphan: Member, newcomers: Newcomers, at: Micros) {
   labeled = @evidence().tracker.labels.steps
-  if not labeled.any((place, _) => place is :process(elder) and elder < orphan.id) { return }
+  if not labeled.any(
+    (place, _) => place is :process(elder) and newcomers.may_be_earlier(elder, orphan.id)
+  ) {
+    return
+  }
+
   name = @evidence().name(:process(orphan.id), @recorder.transcript.lines)
   problem = "{name} lost its parent before it was seen, so what it inherited isn't known"
   @recorder.add_note(:gap(Gap { at, problem }))
@@ -352,7 +360,7 @@ fn Watch.sample(edit self, is_last: Bool = false) -> Bool {
   if is_last { @follow_held_routes(living) }
 
   // This comes after the looks, which may be the first to show an ancestor's label.
-  for orphan in orphans { @add(:orphaned(orphan, @now())) }
+  if not orphans.is_empty() { @add(:orphaned(orphans, Newcomers.new(changes), @now())) }
 
   @arrivals.check_roots()
   @record_doubts()
