@@ -19,8 +19,8 @@ def globex(files):
     return f"sleep 1 3<globex/bid.docx {files} & wait"
 
 
-def watch(*commands, declared=DECLARED):
-    return ShellRun("; ".join(commands), files=["sub/other"], declared=declared)
+def watch(*commands, declared=DECLARED, **settings):
+    return ShellRun("; ".join(commands), files=["sub/other"], declared=declared, **settings)
 
 
 def carried(run):
@@ -120,13 +120,52 @@ with multiprocessing.get_context("fork").Pool({}) as pool:
 """
 
 
-def watch_pool(options, declared=DECLARED):
-    return watch(shlex.join([sys.executable, "-B", "-c", POOL.format(options)]) + " >> ci.log 2>&1", declared=declared)
+def watch_pool(options, **settings):
+    return watch(shlex.join([sys.executable, "-B", "-c", POOL.format(options)]) + " >> ci.log 2>&1", **settings)
 
 
 def pool_with_a_fresh_process_for_each_job():
     run = watch_pool("2, maxtasksperchild=1")
     assert run.code == 0, run.report
+
+
+def pool_whose_mappings_cannot_be_followed():
+    run = watch_pool("2, maxtasksperchild=1", follows_mappings=False)
+    assert run.code == 0, run.report
+
+
+# Another test's file may take the lock's inode first, and some file systems never reuse one.
+HEIR_OF_A_LOCK = """
+import ctypes, os, time
+for attempt in range(5):
+    with open("pool.lock", "w") as lock:
+        inode = os.fstat(lock.fileno()).st_ino
+        time.sleep(0.3)
+    os.unlink("pool.lock")
+    time.sleep(0.3)
+    fd = os.open(".", os.O_TMPFILE | os.O_RDWR)
+    if os.fstat(fd).st_ino == inode or attempt == 4:
+        break
+    os.close(fd)
+os.ftruncate(fd, 4096)
+ctypes.CDLL(None).mmap(None, ctypes.c_size_t(4096), 3, 1, fd, ctypes.c_long(0))
+os.close(fd)
+for path in "acme/deal.docx", "globex/bid.docx":
+    if not os.fork():
+        document = open(path)
+        time.sleep(0.3)
+        os._exit(0)
+    os.wait()
+"""
+
+
+def unnamed_file_that_takes_a_locks_inode():
+    command = shlex.join([sys.executable, "-B", "-c", HEIR_OF_A_LOCK])
+    undeclared = watch(command, declared={}, follows_mappings=False)
+    for run in [watch(command, follows_mappings=False), undeclared.tried("--lock", "/demo/*.lock")]:
+        assert run.code == 1 and len(run.headlines) == 3, run.report
+        worker, parent, file = run.headlines
+        assert worker.startswith(carried(run)) and "carried to" in parent and "met in an unnamed file" in file, run.report
 
 
 def pool_that_reuses_its_worker():
@@ -255,6 +294,8 @@ side_by_side(
     log_that_is_left_to_a_client,
     lock_that_a_clients_folder_lost,
     pool_with_a_fresh_process_for_each_job,
+    pool_whose_mappings_cannot_be_followed,
+    unnamed_file_that_takes_a_locks_inode,
     pool_that_reuses_its_worker,
     log_that_is_tried,
     lock_that_is_tried,

@@ -4,7 +4,7 @@ import itertools
 import json
 import os
 import time
-from harness import case
+from harness import can_follow_mappings, case
 
 OPEN = ["kept.append(open(path))", "kept.append(open(path, 'a'))"]
 MAP = ["map_only(path)"]
@@ -89,11 +89,6 @@ def files_that_never_had_a_name_are_nobodys(check):
     owned = [held for look in recorded("look") for held in look["holds"]["client_files"]]
     assert not owned, f"{len({held['file'] for held in owned})} files were taken for a client's"
     assert sum(file.get("path") is None for file in recorded("file")) == len(folders) * len(uses)
-
-
-def can_follow_mappings():
-    """That takes CAP_SYS_ADMIN or CAP_CHECKPOINT_RESTORE."""
-    return os.path.exists("/proc/self/map_files/" + os.listdir("/proc/self/map_files")[0])
 
 
 # Each job has a new scratch file, which is given the inode of one that either worker has removed.

@@ -143,6 +143,11 @@ def case(test):
         test(check)
 
 
+def can_follow_mappings():
+    """That takes CAP_SYS_ADMIN or CAP_CHECKPOINT_RESTORE."""
+    return os.path.exists("/proc/self/map_files/" + os.listdir("/proc/self/map_files")[0])
+
+
 def last_worker(entries):
     """Returns the pid of the last process to join the watch, of those that were seen holding a file.
 
@@ -161,10 +166,11 @@ class ShellRun:
 
     The script waits for the watch to begin, however slow the machine is, unless it has a head start or
     a READY of its own. `prepare` and `afterward` are called with the folder, and `meanwhile` with the checker's
-    process once both are running. `declared` is added to the policy.
+    process once both are running. `declared` is added to the policy. Unless `follows_mappings`, the checker
+    lacks the capabilities for that, as in a container.
     """
 
-    def __init__(self, script, *options, files=(), declared={}, head_start=0, setsid=False,
+    def __init__(self, script, *options, files=(), declared={}, head_start=0, setsid=False, follows_mappings=True,
                  prepare=lambda folder: None, meanwhile=lambda checker: None, afterward=lambda folder: None):
         with tempfile.TemporaryDirectory(dir=".") as name:
             folder = Path(name).resolve()
@@ -185,8 +191,10 @@ class ShellRun:
                     workload.stdin.close()
                     time.sleep(head_start)
                 limit = [] if "--for" in options else ["--for", "1m"]
+                must_drop = can_follow_mappings() and not follows_mappings
+                launcher = ["setpriv", "--bounding-set", "-sys_admin,-checkpoint_restore"] if must_drop else []
                 checker = subprocess.Popen(
-                    [PROGRAM, "watch", "policy.json", *limit, f"--pid={workload.pid}", *options],
+                    [*launcher, PROGRAM, "watch", "policy.json", *limit, f"--pid={workload.pid}", *options],
                     cwd=folder, text=True, stdout=open(folder / "run", "w"), stderr=subprocess.PIPE)
                 assert (line := checker.stderr.readline()) == "one-client: watching\n", line
                 workload.stdin.close()
