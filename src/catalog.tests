@@ -1,5 +1,8 @@
 import system { FileTime }
+import ./observations { Look }
+import ./policy { Policy, Trial }
 import ./procfs { Access }
+import ./recording { Begin, Entry, Evidence }
 
 const worker = ProcessId(0)
 
@@ -110,4 +113,60 @@ test "a file's owner is recorded once, and only if it was held while it was nobo
   expect catalog.owners_to_record(arrived).map(owned => owned.client).join(" ")
     == if was_held and not is_held_again { "globex" } else { "" }
   expect catalog.owners_to_record(arrived).is_empty()
+}
+
+test "a file that only passes for a client's by its inode may be one that a folder lost" {
+  var catalog = new_catalog()
+  catalog.index(file("/a/deal"))
+  (path, handle) =
+    (each(some("/a/deal"), some("/a/done"), some("/tmp/job"), none), each(some("1"), none))
+  files = [held(file(path, handle: handle))]
+  _ = catalog.identify(worker, files)
+  is_sure = handle is not none or path?.starts_with("/a/") == true
+  expect catalog.unowned(files, Period { number: 1, began: Moment.epoch() }).is_empty() == is_sure
+}
+
+// The rest has workers hold files that exist one after another, with and without reusing an inode.
+
+type Ending = lock | log | draft
+type Use { shows_handle: Bool, shows_name: Bool, is_for_acme: Bool, writes: Bool }
+type Uses = List<Use> where 1 <= it.size <= 3
+type Life { ending: Ending, uses: Uses }
+type Lives = List<Life> where 2 <= it.size <= 3
+
+fn has_finding(lives: [Life], reuses_inode: Bool, is_tried: Bool) -> Bool {
+  patterns = Trial { locks: ["/*.lock"], logs: ["/*.log"] }
+  (declared, trial) = if is_tried { (Trial {}, patterns) } else { (patterns, Trial {}) }
+  rules = Policy {
+    clients: Map(),
+    conflicts: [("acme", "globex")],
+    locks: declared.locks,
+    logs: declared.logs,
+  }
+
+  var evidence = Evidence.new(Begin { time: Moment.epoch(), policy: rules }, trial)
+  var catalog = new_catalog(), line = 1
+  for index, life in lives {
+    for use in life.uses {
+      shown = file(
+        if use.shows_name { "/{index}.{life.ending}" } else { none },
+        if reuses_inode { 10 } else { 10 + index },
+        if use.shows_handle { "{index}" } else { none },
+      )
+      document = if use.is_for_acme { file("/a/deal") } else { file("/g/bid", inode: 2) }
+      process = ProcessId(line)
+      (holds, names) = catalog.identify(process, [held(document), held(shown, use.writes)])
+      look = Entry.look(Look { at: 0, process, holds })
+      for entry in names.map(name => Entry.file(name)) + [look, look] {
+        line += 1
+        evidence.add(entry, line)
+      }
+    }
+  }
+
+  not evidence.tracker.findings().is_empty()
+}
+
+test "a reused inode never hides a finding" (lives: Lives, is_tried: Bool) {
+  expect has_finding(lives, true, is_tried) or not has_finding(lives, false, is_tried)
 }
