@@ -7,6 +7,9 @@
   since tests make their folders then.
 - Rule 15 is put before letting a safe workload pass. One that changes a client's folder before it has
   been listed, and also holds a scratch file, exits 3. With smaller folders it would have passed.
+- Should rule 17 cover a file that a worker replaces between two looks, with the same inode and name and no
+  handle to show it? For now it's taken for the same file. Otherwise a worker that opens, maps, closes and
+  removes its scratch file would give its label to the next job's, against rule 1.
 
 ## Rules that must always hold
 1. Every place where conflicting clients' labels met in the samples is reported, unless it's a lock or a log,
@@ -84,8 +87,9 @@
 - A file that's in a client's folder when the watch starts, or is seen there later, stays that
   client's under any name. So one that's hard-linked into two clients' folders is both of theirs.
   So is a new file that's renamed from one's folder to the other's, however quickly.
-- Only a file that's nobody's can be one that a client's folder lost. So one that's made in acme's
-  folder, linked into globex's and removed from acme's, all between two samples, is just globex's.
+- After the listing, only a file that may be nobody's can be one that a client's folder lost. So one that's
+  made in acme's folder, linked into globex's and removed from acme's, all between two samples, is just
+  globex's. A client's file may be nobody's if it's held outside their folders, and only its inode is known.
 - A move between two folders of one client isn't a loss. Anything else that goes unidentified is, even
   if it was only a symbolic link, and so may be a file whose name is swapped with another's.
 - A file is unnamed if its name leads to another file, or to none, from where the checker runs.

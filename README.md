@@ -146,7 +146,8 @@ had a recorded name that matches each, whatever their kind.
 | scratch | neither | yes | yes | yes |
 
 A file goes by the names that the recording gives it, so a removed one keeps its last, and an unnamed
-one is scratch. A new name can only move a file down that table. So a lock that's seen under an
+one is scratch. So is one that the checker can't tell from a removed lock or log whose inode it has,
+unless it's shown by a declared or tried name itself. A new name can only move a file down that table. So a lock that's seen under an
 undeclared name is scratch from then on, with every label that it gathered, also for a reader that
 still holds it. A client's file is never a lock or a log, and one that becomes a client's stops being
 either. A declared file can still be the one that a client's folder lost, as below.
@@ -222,6 +223,8 @@ cites the line on which the label was passed on, which is later than the child's
   for that process's child, and gets only its labels.
 - That a real folder on the way to a client's was moved away and back between two samples, if a name in
   it is also added or removed before the next. A link is always noticed, unless it's in /proc.
+- That a worker replaced a file between two looks, if the new one has the same inode and name, or none,
+  and shows no handle. What's written to it is then lost if it's later seen with a handle.
 - Processes that `hidepid` hides.
 - A file's arrival that inotify doesn't report, as from another machine on a network file system.
 - That a file passed through a client's folder between two samples, if it had been seen before that,
@@ -236,8 +239,10 @@ reopens the same two files between two looks passes for one that kept them. And 
 for the removed one whose inode it took, where inotify shows no handle that tells them apart. That's
 so for a file that this user can't read, and on some file systems, such as FUSE and probably overlayfs
 before Linux 6.6. It's also so for one that's removed and only mapped, unless the checker has
-CAP_SYS_ADMIN or CAP_CHECKPOINT_RESTORE, which root in a container usually lacks. Such a file doesn't
-count as seen before a lost one came, if it may have changed since it was seen. Under a tried pattern,
+CAP_SYS_ADMIN or CAP_CHECKPOINT_RESTORE, which root in a container usually lacks. Such a file has the
+removed one's labels, and passes them on to the next with that inode whose handle is seen. It's recorded
+as unnamed if it's shown by no name, and doesn't count as seen before a lost one came, if it may have
+changed since it was seen. Under a tried pattern,
 a child keeps a label that the watch passed on for want of an order, if its parent still has it by then.
 
 ## What the workload can notice

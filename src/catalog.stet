@@ -14,7 +14,13 @@ type Known {
   name: Text? = none,            // its latest in the recording, or else where it was found
   first_held: Sighting? = none,  // only kept while it's nobody's
   has_recorded_owner: Bool = false,
+  last_look: LookId? = none,
+  may_be_another: Bool = false,  // a new file may have passed for it since `handle` was read
+  has_sure_owner: Bool = false,  // it can't have got all its owners from a removed file
 }
+
+// A process, and how many looks at it came earlier.
+type LookId = (ProcessId, Int)
 
 type Sighting { period: Period, handle: Handle? }
 
@@ -28,6 +34,7 @@ pub type Catalog {
   folders: Folders,
   files: Map<FileKey, Known> = Map(),
   count: Size = 0,
+  looks: Map<ProcessId, Int> = Map(),
   // The changes of name that each process has caused, while it still holds the files by those
   // names. It doesn't cause them again, or two hard links would take turns in the recording for
   // ever.
@@ -36,9 +43,54 @@ pub type Catalog {
 
 pub fn Catalog.new(take folders: Folders) -> Catalog { Catalog { folders } }
 
-// Without both handles, a reused inode passes for the same file. That errs toward reporting.
+// Without both handles, a reused inode passes for the same file. So it keeps that file's labels,
+// and `Catalog.doubt` sees that it gets none of its excuses.
 fn is_another_file(known: Known, file: File) -> Bool {
-  known.handle is some(then) and file.handle is some(now) and then != now
+  known.handle is some(then)
+    and file.handle is some(now)
+    and then != now
+    and not known.may_be_another
+}
+
+// Whether it's known if this is the last file that was seen with its inode.
+fn Catalog.can_tell(self, file: File, previous_look: LookId) -> Bool {
+  known = @files.get(file.key()) else return true
+  if (file.handle is not none and file.handle == known.handle) or is_another_file(known, file) {
+    return true
+  }
+
+  file.path == known.name and (known.last_look == previous_look or @owner_by_name(file) is not none)
+}
+
+fn Catalog.owner_by_name(self, file: File) -> Client? { @folders.owner(try file.path) }
+
+// Marks the files of a look that may only have taken a known one's inode. Returns those that it
+// shows by no name, which mustn't go by that of a removed lock or log.
+fn Catalog.doubt(edit self, files: [HeldFile], previous_look: LookId) -> Set<FileKey> {
+  var doubted = Set.of(files.filter_map(held => if @can_tell(held.file, previous_look) {
+    none
+  } else {
+    held.file.key()
+  }))
+
+  if doubted.is_empty() { return doubted }
+
+  // A descriptor may show what a mapping of the same file doesn't, or the other way round.
+  for held in files {
+    if @can_tell(held.file, previous_look) { doubted.swap_remove(held.file.key()) }
+  }
+
+  for key in doubted {
+    edit known = @files[key]
+    known.may_be_another = true
+    known.has_sure_owner = false
+  }
+
+  for held in files {
+    if held.file.path is not none { doubted.swap_remove(held.file.key()) }
+  }
+
+  doubted
 }
 
 // Notes a file that's in a client's folder, so that it's recognized under another name or none.
@@ -47,7 +99,7 @@ pub fn Catalog.index(edit self, file: File, clients: [Client] = []) {
   @learn(file)
   edit known = @files[file.key()]
   if known.id is none { known.name = file.path }
-  for client in clients { known.owners.push_unique(client) }
+  for client in clients { known.add_owner(client) }
 }
 
 // Takes a file that was just indexed. Returns its owners if the recording has it as nobody's.
@@ -62,13 +114,20 @@ pub fn Catalog.owners_to_record(edit self, file: File) -> List<ClientFile> {
 // Takes a file that was just identified.
 pub fn Catalog.owners_of(self, file: File) -> [Client] { @files[file.key()].owners }
 
+fn Known.add_owner(edit self, client: Client) {
+  @owners.push_unique(client)
+  @has_sure_owner = true
+}
+
 fn Catalog.learn(edit self, file: File) {
   edit known = @files.get_or_insert(file.key(), Known { handle: file.handle })
   if is_another_file(known, file) { known = Known { handle: file.handle } }
-  known.handle = known.handle else file.handle
-  if file.path is some(path) and @folders.owner(path) is some(client) {
-    known.owners.push_unique(client)
+  if file.handle is not none {
+    if known.handle != file.handle { known.handle = file.handle }
+    known.may_be_another = false
   }
+
+  if file.path is some(path) and @folders.owner(path) is some(client) { known.add_owner(client) }
 }
 
 // Returns the holds in a fixed order, and the names that the recording needs before it has them.
@@ -77,6 +136,9 @@ pub fn Catalog.identify(
   process: ProcessId,
   files: [HeldFile],
 ) -> (Holds, List<FileName>) {
+  looks = @looks.get(process) else 0
+  @looks[process] = looks + 1
+  nameless = @doubt(files, (process, looks - 1))
   earlier_renames = @renames.swap_remove(process) else Set()
   var renames = Set<(FileId, Text)>()
   var holds = Holds {}, names = List<FileName>(), open = Set<FileId>()
@@ -88,6 +150,7 @@ pub fn Catalog.identify(
     id = known.id else FileId(@count)
     if is_new { @count += 1 }
     known.id = id
+    known.last_look = (process, looks)
 
     var is_renamed = false
     if file.path is some(path) {
@@ -95,6 +158,8 @@ pub fn Catalog.identify(
       is_renamed = known.name != path and not is_repeat
       if is_repeat or (is_renamed and not is_new) { renames.add((id, path)) }
       if is_renamed { known.name = path }
+    } else if nameless.has(file.key()) and known.owners.is_empty() {
+      is_renamed = known.name.take() is not none
     }
 
     if is_new or is_renamed {
@@ -118,8 +183,8 @@ pub fn Catalog.identify(
   (in_order(holds), names)
 }
 
-// Takes the files that were just identified, and returns those that are nobody's. Each comes with
-// the period in which it was first surely seen.
+// Takes the files that were just identified, and returns those that may be nobody's. Each comes
+// with the period in which it was first surely seen.
 pub fn Catalog.unowned(edit self, files: [HeldFile], period: Period) -> List<(File, Size)> {
   var unowned = Map<FileKey, (File, Size)>()
   for held in files {
@@ -127,7 +192,7 @@ pub fn Catalog.unowned(edit self, files: [HeldFile], period: Period) -> List<(Fi
     edit known = @files[file.key()]
 
     // A mapping may show less of a file than its descriptor has.
-    if not known.owners.is_empty() or (held.is_mapped and unowned.has(file.key())) { continue }
+    if known.has_sure_owner or (held.is_mapped and unowned.has(file.key())) { continue }
     var first = Sighting { period, handle: file.handle }
     if known.first_held is some(earlier) and earlier.is_surely_of(file) { first = earlier }
     known.first_held = first

@@ -126,6 +126,32 @@ test "a file that only passes for a client's by its inode may be one that a fold
   expect catalog.unowned(files, Period { number: 1, began: Moment.epoch() }).is_empty() == is_sure
 }
 
+test "a removed file keeps its name just if its handle shows that it's the same" {
+  var catalog = new_catalog()
+  (first, second) = (each(some("1"), none), each(some("1"), none))
+  _ = catalog.see(file("/pool.lock", handle: first))
+  _ = catalog.identify(ProcessId(1), [held(file("/pool.lock", handle: none))])
+  is_sure = first is not none and second is not none
+  expect catalog.see(file(none, handle: second)).2.join(" ") == if is_sure { "" } else { "unnamed" }
+  expect catalog.see(file(none, handle: second)) == (0, [], [])
+}
+
+test "a file that's held with and without its name doesn't keep being renamed" {
+  var catalog = new_catalog()
+  for round in 0..4 {
+    for index, path in [some("/pool.lock"), none] {
+      names = catalog.identify(ProcessId(index), [held(file(path, handle: none))]).1
+      expect round < 2 or names.is_empty()
+    }
+  }
+}
+
+test "a file that passed for a removed one stays itself when its handle is seen" {
+  var catalog = new_catalog()
+  _ = catalog.identify(ProcessId(1), [held(file(none))])
+  expect catalog.see(file(none, handle: none)).0 == catalog.see(file(none, handle: "2")).0
+}
+
 // The rest has workers hold files that exist one after another, with and without reusing an inode.
 
 type Ending = lock | log | draft
