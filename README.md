@@ -309,8 +309,10 @@ The rest is only tested:
   held it.
 - That trying a pattern gives a finding or a "Not seen" line wherever a watch that declared it would
   have a finding.
-- Sampling during the listing, noticing stalls, and following the routes that are held when a watch stops.
-- Following descendants, noticing orphans, and timing their starts and each look.
+- Sampling during the listing, and recording those looks afterward just as they were taken.
+- Noticing stalls, and following the routes that are held when a watch stops.
+- Following descendants, noticing orphans, telling which processes are earlier than one, and timing
+  their starts and each look.
 - That the watch knows of all of a parent's labels when it decides which to pass on. It's only proved
   to invent none.
 - That the only files that are read whole are the policy and the kernel's own in /proc, and that a

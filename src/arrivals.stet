@@ -131,7 +131,6 @@ fn Arrivals.list_top(edit self, top: Int) {
 
 fn Arrivals.add_listed(edit self, entry: Entry, source: Source) {
   visit = Visit { source, period: Period { number: 0, began: @began } }
-
   @unknown.get_or_insert(entry, Arrival { visits: [] }).visits.push(visit)
 }
 

@@ -44,6 +44,20 @@ test "a new file is found once, however the policy lists its folder" {
   expect arrivals.new_paths().is_empty() and arrivals.untracked.is_empty()
 }
 
+test "a folder with more names than one step reads is listed whole" {
+  for number in 0..1200 { Fs.files["/srv/a/{number}"] = [] }
+  fake_proc.read_changes_at_once()
+  clients: Map<Client, List<Text>> = Map.of_pairs([("acme", ["/srv/a"])])
+  waypoints = Waypoints.new([], policy.Folders.new(clients), Clock.now())
+  var arrivals = Arrivals.follow(Policy { clients, conflicts: [] }, waypoints, Clock.now())
+  var handles = Handles.without_inotify(), inodes = Set<Int>()
+  while arrivals.is_listing {
+    inodes.extend(arrivals.list_more(edit handles).map(new => new.file.inode))
+  }
+
+  expect inodes.size == 1200
+}
+
 test "a new symbolic link brings nothing in" {
   var arrivals = follow()
   make_file("/srv/work/draft")

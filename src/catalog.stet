@@ -67,11 +67,10 @@ fn Catalog.owner_by_name(self, file: File) -> Client? { @folders.owner(try file.
 // Marks the files of a look that may only have taken a known one's inode. Returns those that it
 // shows by no name, which mustn't go by that of a removed lock or log.
 fn Catalog.doubt(edit self, files: [HeldFile], previous_look: LookId) -> Set<FileKey> {
-  var doubted = Set.of(files.filter_map(held => if @can_tell(held.file, previous_look) {
-    none
-  } else {
-    held.file.key()
-  }))
+  var doubted = Set<FileKey>()
+  for held in files {
+    if not @can_tell(held.file, previous_look) { doubted.add(held.file.key()) }
+  }
 
   if doubted.is_empty() { return doubted }
 
@@ -123,7 +122,7 @@ fn Catalog.learn(edit self, file: File) {
   edit known = @files.get_or_insert(file.key(), Known { handle: file.handle })
   if is_another_file(known, file) { known = Known { handle: file.handle } }
   if file.handle is not none {
-    if known.handle != file.handle { known.handle = file.handle }
+    known.handle = file.handle
     known.may_be_another = false
   }
 

@@ -168,6 +168,7 @@ fn Watch.record_change(edit self, change: Change, listed: Micros) {
 }
 
 fn Watch.record_look(edit self, raw: RawLook) -> Bool {
+  proved require not @arrivals.is_listing
   claim before Recorder.add_look(_, _, whole_since) { whole_since == raw.whole_since }
 
   look = Look { at: raw.at, process: raw.process, holds: @identify(raw) }
@@ -303,13 +304,11 @@ fn orphans_in(changes: [Change]) -> List<Member> {
 
 // An orphan may descend from any process that started before it, and so may have had their labels.
 fn Watch.record_lost_parent(edit self, orphan: Member, newcomers: Newcomers, at: Micros) {
-  labeled = @evidence().tracker.labels.steps
-  if not labeled.any(
-    (place, _) => place is :process(elder) and newcomers.may_be_earlier(elder, orphan.id)
-  ) {
-    return
-  }
+  may_inherit = @evidence().tracker.labels.steps.any((place, _) => {
+    place is :process(elder) and newcomers.may_be_earlier(elder, orphan.id)
+  })
 
+  if not may_inherit { return }
   name = @evidence().name(:process(orphan.id), @recorder.transcript.lines)
   problem = "{name} lost its parent before it was seen, so what it inherited isn't known"
   @recorder.add_note(:gap(Gap { at, problem }))

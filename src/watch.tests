@@ -134,6 +134,14 @@ test "a client's folder or file that can't be read is a problem" {
   expect watch.gaps().count(gap => gap == "{path}: access is denied") == 1
 }
 
+test "a folder of the policy's that can't be read is trouble, and leaves no recording" {
+  start_workload()
+  file_details.chmod("/srv/globex", 0o100)
+  var watch = Watch.new("/srv/policy", Handles.without_inotify(), [40], interval)
+  expect watch.run_for(0s) fails io.Error { reason: :denied, .. }
+  expect watch.recorder.transcript.unwritten.starts_with(`{"type":"begin"`)
+}
+
 test "a child inherits a label unless its parent was seen without it after the child's tick" {
   sim.set_max_delay(0ms)  // Each look has to fall inside its tick.
   var watch = start_watch()
