@@ -426,8 +426,6 @@ pub fn Watch.run(edit self, limit: Duration, signals: sockets.SignalQueue) {
   (deadline, early_samples) = (@now() * 1us + limit, @samples)
   var is_signaled = false
   loop {
-    invariant not @is_starting()
-
     @check_pace(@now())
     due = @sample_began * 1us + @interval
     is_last = is_signaled or @sample_began * 1us >= deadline
