@@ -147,10 +147,11 @@ had a recorded name that matches each, whatever their kind.
 
 A file goes by the names that the recording gives it, so a removed one keeps its last, and an unnamed
 one is scratch. So is one that the checker can't tell from a removed lock or log whose inode it has,
-unless it's shown by a declared or tried name itself. A new name can only move a file down that table. So a lock that's seen under an
-undeclared name is scratch from then on, with every label that it gathered, also for a reader that
-still holds it. A client's file is never a lock or a log, and one that becomes a client's stops being
-either. A declared file can still be the one that a client's folder lost, as below.
+unless it's shown by a declared or tried name itself. A new name can only move a file down that table.
+So a lock that's seen under an undeclared name is scratch from then on, with every label that it
+gathered, also for a reader that still holds it. A client's file is never a lock or a log, and one that
+becomes a client's stops being either. A declared file can still be the one that a client's folder
+lost, as below.
 
 `--lock` and `--log` try a pattern: the recording is judged with it added to its policy's list, and the
 report has a "Tried" line for it. It isn't looked up on disk, but compared as written with the recorded
@@ -173,11 +174,12 @@ on another file system, or hasn't changed since the watch began. A rename within
 isn't a loss. Making a folder there counts as one, since a file can pass through it before the checker
 follows it. So does moving one in that has just been changed. So make a test's folders beforehand.
 
-The listing can't know what a folder had if that folder changed before it was listed, or if a file there
-was removed, replaced or moved out before its turn. Then the check can't pass if a worker is seen holding
-a file that could have been there, and a "Not seen" line names the client's folder. That's any file on the
-same file system that isn't that client's, unless it has just one name, and neither it nor a folder that
-could have carried it has changed. So a test that changes large folders should wait for `one-client: watching`.
+The listing can't know what a folder had if that folder changed before it was listed, or if a file
+there was removed, replaced or moved out before its turn. Then the check can't pass if a worker is seen
+holding a file that could have been there, and a "Not seen" line names the client's folder. That's any
+file on the same file system that isn't that client's, unless it has just one name, and neither it nor
+a folder that could have carried it has changed. So a test that changes large folders should wait for
+`one-client: watching`.
 
 Nor can the check pass if the checker can't follow a client's folder, or loses track of one. That
 happens when it can't read a folder there, when inotify runs out of watches or drops changes, when the
@@ -218,9 +220,9 @@ cites the line on which the label was passed on, which is later than the child's
 - A child whose parent ended before the child was seen, as after `sh -c 'converter &'`. Start the
   workload with `setsid` to have such orphans watched. What one inherited isn't known, so once an
   earlier process has a label, the check can't pass. Of two that started in the same hundredth of a
-  second, either may be the earlier, unless the samples show which. An orphan that starts a session of its own, as a
-  daemon does, is still missed. One that a watched process adopts, as a container's init does, passes
-  for that process's child, and gets only its labels.
+  second, either may be the earlier, unless the samples show which. An orphan that starts a session of
+  its own, as a daemon does, is still missed. One that a watched process adopts, as a container's init
+  does, passes for that process's child, and gets only its labels.
 - That a real folder on the way to a client's was moved away and back between two samples, if a name in
   it is also added or removed before the next. A link is always noticed, unless it's in /proc.
 - That a worker replaced a file between two looks, if the new one has the same inode and name, or none,
@@ -233,17 +235,17 @@ cites the line on which the label was passed on, which is later than the child's
 - In a recording from before patterns could be tried, that an undeclared file came into a client's
   folder after it was last held. There a tried pattern treats it as nobody's.
 
-It can also report too much. A child started just before its parent opens a file may be reported:
-that is, with no sample between the two, or with both before the watch. A worker that closes and
-reopens the same two files between two looks passes for one that kept them. And a new file passes
-for the removed one whose inode it took, where inotify shows no handle that tells them apart. That's
-so for a file that this user can't read, and on some file systems, such as FUSE and probably overlayfs
-before Linux 6.6. It's also so for one that's removed and only mapped, unless the checker has
-CAP_SYS_ADMIN or CAP_CHECKPOINT_RESTORE, which root in a container usually lacks. Such a file has the
-removed one's labels, and passes them on to the next with that inode whose handle is seen. It's recorded
-as unnamed if it's shown by no name, and doesn't count as seen before a lost one came, if it may have
-changed since it was seen. Under a tried pattern,
-a child keeps a label that the watch passed on for want of an order, if its parent still has it by then.
+It can also report too much. A child started just before its parent opens a file may be reported: that
+is, with no sample between the two, or with both before the watch. A worker that closes and reopens the
+same two files between two looks passes for one that kept them. And a new file passes for the removed
+one whose inode it took, where inotify shows no handle that tells them apart. That's so for a file that
+this user can't read, and on some file systems, such as FUSE and probably overlayfs before Linux 6.6.
+It's also so for one that's removed and only mapped, unless the checker has CAP_SYS_ADMIN or
+CAP_CHECKPOINT_RESTORE, which root in a container usually lacks. Such a file has the removed one's
+labels, and passes them on to the next with that inode whose handle is seen. It's recorded as unnamed
+if it's shown by no name, and doesn't count as seen before a lost one came, if it may have changed
+since it was seen. Under a tried pattern, a child keeps a label that the watch passed on for want of an
+order, if its parent still has it by then.
 
 ## What the workload can notice
 

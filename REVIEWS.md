@@ -1,5 +1,7 @@
 # Reviews
 
+Bugs 1 to 5 have been fixed since these were written. Bugs 6 and 7 are open.
+
 ## 2027-01-08, at cc9f901
 
 Three bugs were found. Each passes a workload in which two clients' labels met.
