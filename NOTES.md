@@ -1,16 +1,5 @@
 # Notes
 
-## Open questions about the spec
-- Rule 15 can't be kept in the command's first tick of the disk's clock, at most two hundredths of a
-  second. A file that leaves an unlisted folder then looks just like one that left before the command.
-  Should a folder that changed just before the command keep a check from passing? For now it doesn't,
-  since tests make their folders then.
-- Rule 15 is put before letting a safe workload pass. One that changes a client's folder before it has
-  been listed, and also holds a scratch file, exits 3. With smaller folders it would have passed.
-- Should rule 17 cover a file that a worker replaces between two looks, with the same inode and name and no
-  handle to show it? For now it's taken for the same file. Otherwise a worker that opens, maps, closes and
-  removes its scratch file would give its label to the next job's, against rule 1.
-
 ## Rules that must always hold
 1. Every place where conflicting clients' labels met in the samples is reported, unless it's a lock or a log,
    and no other.
@@ -22,23 +11,21 @@
    said to hold them in turn if it was.
 5. Every step of a finding cites a line of the recording that shows it, and a finding claims only
    possible exposure.
-6. A check that couldn't see all of the workload never passes as clean.
+6. A check that couldn't see all of the workload never passes. So it never passes because:
+   - it couldn't tell whether a worker got a label before or after starting a child.
+   - the watch stalled, or stopped before following a route that was still held.
+   - it couldn't tell whether a held file had come from a client's folder.
+   - a path in the policy came to lead somewhere else.
+   - something happened while the checker was starting. The limit is that a change in the command's first
+     tick of the disk's clock, at most two hundredths of a second, may go unseen.
+   - processes or files happened to get certain numbers. The limit is that a file that's replaced between
+     two looks, with the same inode and name and no handle, counts as the same file.
 7. The checker changes no file, opens none of the workload's, and never pauses or signals it.
-8. A check never passes because it couldn't tell whether a worker got a label before or after
-   starting a child.
-9. A check never passes because the watch stalled, or stopped before following a route that was still
-   held.
-10. A check never passes because it couldn't tell whether a held file had come from a client's
-    folder.
-11. The program has no trusted code, and stays inside what the compiler checks.
-12. A declaration hides only findings in a lock or log itself, and routes that read a file while it's
-    a lock.
-13. No declared or tried pattern excuses a client's file, or a worker that held both clients' files.
-    In a recording from before patterns could be tried, that covers the files that it shows as a client's.
-14. Trying a pattern never changes the recording, and a report that was made with one always says so.
-15. A check never passes because of what happened while the checker was starting.
-16. A check never passes because a path in the policy came to lead somewhere else.
-17. A check never passes because of the numbers that processes or files happened to get.
+8. The program has no trusted code, and stays inside what the compiler checks.
+9. A declared or tried pattern hides only findings in a lock or log itself, and routes that read a file while
+   it's a lock. It never excuses a client's file, or a worker that held both clients' files. In a recording
+   from before patterns could be tried, that covers the files that it shows as a client's.
+10. Trying a pattern never changes the recording, and a report that was made with one always says so.
 
 ## Other rules
 - Holding two clients' files in turn fails the check, since a reused worker keeps its memory.

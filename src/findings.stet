@@ -39,7 +39,7 @@ pub type Tracker {
   // No recorded observation leaves a label behind.
   claim @history.is_applied(@labels)
 
-  // Rule 13: a file that any look showed as a client's is never a lock or a log again.
+  // Rule 9: a file that any look showed as a client's is never a lock or a log again.
   claim every look in @history.looks, held in look.holds.client_files {
     @kinds.known.get(held.file) == :scratch
   }
@@ -317,7 +317,7 @@ pub fn Tracker.findings(self) -> List<Finding> {
     }
   }
 
-  // Rule 13: whatever is declared, a worker that held both clients' files has a finding.
+  // Rule 9: whatever is declared, a worker that held both clients' files has a finding.
   claim every conflict in @conflicts, process: ProcessId {
     spec looks = @history.looks_at(process)
     if history.held(looks, conflict.first) and history.held(looks, conflict.second) {

@@ -10,7 +10,7 @@ pub type Inheritance {
   workers: Map<ProcessId, Worker> = Map(),
   pub readonly absences: Absences = Absences.new(),
 }
-  // Rule 8: what a parent may have had when a child started, that child may have had from its
+  // Rule 6: what a parent may have had when a child started, that child may have had from its
   // start.
   claim every parent: ProcessId, child: ProcessId, client: Text {
     if @inherits(parent, child, client) {
@@ -143,7 +143,7 @@ pub fn Inheritance.add_look(edit self, look: Look, began: Micros?) -> List<Unord
   spec process = look.process
   spec worker = old @workers[look.process]
 
-  // Rule 8: if no whole look at a parent came after its child's start, the child gets each label
+  // Rule 6: if no whole look at a parent came after its child's start, the child gets each label
   // that this look brings.
   claim every child in worker.children, client: Text {
     if worker.last_look < @started_by(child) and (old self).brings(look, client) {

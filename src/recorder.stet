@@ -9,7 +9,7 @@ pub type Recorder {
   pub readonly inheritance: Inheritance = Inheritance.new(),
   latest: Micros = 0,
 }
-  // Rule 8: a child has each label that its parent may have had when it started.
+  // Rule 6: a child has each label that its parent may have had when it started.
   claim every parent: ProcessId, child: ProcessId, client: Text {
     if @inheritance.inherits(parent, child, client) { @transcript.has(:process(child), client) }
   }

@@ -116,7 +116,7 @@ fn cite(seen: Citation) -> Text { "+{seconds(seen.at)}  line {seen.line}" }
 
 // Says what was watched, what was declared or tried, and what wasn't seen.
 fn coverage(evidence: Evidence) -> List<Text> {
-  // Rule 14: each pattern that was tried has its line.
+  // Rule 10: each pattern that was tried has its line.
   claim every pattern in evidence.trial.locks {
     result.has(pattern_line(evidence, "Tried lock", pattern))
   }

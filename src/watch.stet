@@ -410,7 +410,7 @@ fn starting_interval(interval: Duration, took: Duration) -> Duration {
 // Samples until the workload ends, or just once more after `limit` has passed or a signal arrives.
 // None of those counts until it has started up.
 pub fn Watch.run(edit self, limit: Duration, signals: sockets.SignalQueue) {
-  // Rule 10, for a doubt that arose at any time up to the end.
+  // Rule 6, for a doubt that arose at any time up to the end.
   claim if succeeds and @has_doubts() { not @evidence().gaps.is_empty() }
 
   // A client's folder that couldn't be read leaves a gap.
