@@ -1,44 +1,36 @@
 #!/usr/bin/env python3
 """Files that come into a client's folder during the watch."""
-import shlex
-import sys
-from harness import ShellRun, side_by_side
+from harness import ShellRun, acme, python, side_by_side
 
-ACME = "sleep .3 3<acme/deal.docx & wait"
 BOTH = "sleep 1 3<job 4<globex/bid.docx & wait"
 
 
-def python(code):
-    return shlex.join([sys.executable, "-B", "-c", f"import os, time\n{code}"])
-
-
-def expect_both_at_once(script):
-    run = ShellRun(f"{ACME}; {script}")
-    assert run.code == 1 and len(run.headlines) == 1 and not run.gaps, run.report
-    assert run.headlines[0].startswith(f"pid {run.last_pid} "), run.report
-    assert run.headlines[0].endswith("held files of acme and globex at once"), run.report
+def expect_job_to_be_acmes(script):
+    run = ShellRun(f"{acme()}; {script}")
+    run.expect_held_both("at once")
+    assert not run.gaps, run.report
 
 
 def moved_out():
-    expect_both_at_once(f": > acme/job; sleep .5; mv acme/job job; {BOTH}")
+    expect_job_to_be_acmes(f": > acme/job; sleep .5; mv acme/job job; {BOTH}")
 
 
 def linked_out():
-    expect_both_at_once(f": > acme/job; sleep .5; ln acme/job job; {BOTH}")
+    expect_job_to_be_acmes(f": > acme/job; sleep .5; ln acme/job job; {BOTH}")
 
 
 def moved_out_of_a_new_folder():
-    expect_both_at_once(f"mkdir -p acme/m/in; : > acme/m/in/job; sleep .5; mv acme/m/in/job job; {BOTH}")
+    expect_job_to_be_acmes(f"mkdir -p acme/m/in; : > acme/m/in/job; sleep .5; mv acme/m/in/job job; {BOTH}")
 
 
 def opened_and_removed():
     worker = python("kept = open('globex/bid.docx'), open('acme/job'); os.remove('acme/job'); time.sleep(1)")
-    expect_both_at_once(f": > acme/job; sleep .5; {worker} & wait")
+    expect_job_to_be_acmes(f": > acme/job; sleep .5; {worker} & wait")
 
 
 def gone_at_once(fate):
     worker = python(f"kept = open('globex/bid.docx'), os.open('acme/job', os.O_CREAT); {fate}; time.sleep(1)")
-    run = ShellRun(f"{ACME}; {worker} & wait")
+    run = ShellRun(f"{acme()}; {worker} & wait")
     assert run.code == 1 or (run.code == 3 and [gap.split()[0] for gap in run.gaps] == ["acme"]), run.report
 
 
@@ -69,7 +61,7 @@ def lock_files():
 
 
 def folder_made_again():
-    run = ShellRun(f"{ACME}; rm -r acme; mkdir acme; : > acme/job; sleep .5; mv acme/job job; {BOTH}")
+    run = ShellRun(f"{acme()}; rm -r acme; mkdir acme; : > acme/job; sleep .5; mv acme/job job; {BOTH}")
     assert run.code == 3 and run.gaps == ["acme couldn't be followed: it was moved or removed"], run.report
 
 

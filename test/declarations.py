@@ -1,22 +1,11 @@
 #!/usr/bin/env python3
 """Policies that declare locks and logs, and patterns that are tried on a recording."""
-import json
 import os
 import re
-import shlex
 import subprocess
-import sys
-from harness import PROGRAM, ShellRun, case, side_by_side
+from harness import PROGRAM, ShellRun, acme, case, globex, python, side_by_side, write_policy
 
 DECLARED = {"locks": ["*.lock", "/dev/shm/sem.*"], "logs": ["ci.*"]}
-
-
-def acme(files=""):
-    return f"sleep 1 3<acme/deal.docx {files} & wait"
-
-
-def globex(files):
-    return f"sleep 1 3<globex/bid.docx {files} & wait"
 
 
 def watch(*commands, declared=DECLARED, **settings):
@@ -29,11 +18,6 @@ def carried(run):
 
 def expect_carried(run):
     assert run.code == 1 and len(run.headlines) == 1 and run.headlines[0].startswith(carried(run)), run.report
-
-
-def expect_held_both(run, how):
-    assert run.code == 1 and len(run.headlines) == 1, run.report
-    assert re.fullmatch(rf"pid {run.last_pid} \S+ held files of acme and globex {how}", run.headlines[0]), run.report
 
 
 def log_that_both_write():
@@ -86,7 +70,7 @@ def lock_that_is_renamed_under_its_reader():
 
 def clients_file_with_a_locks_name():
     run = watch("ln acme/deal.docx deal.lock", globex("4<deal.lock"))
-    expect_held_both(run, "at once")
+    run.expect_held_both("at once")
     assert "Declared lock *.lock: matched 1 file." in run.report, run.report
 
 
@@ -107,7 +91,7 @@ def lock_that_a_clients_folder_lost():
 
 
 POOL = """
-import multiprocessing, time
+import multiprocessing
 
 def job(path):
     with open(path):
@@ -121,7 +105,7 @@ with multiprocessing.get_context("fork").Pool({}) as pool:
 
 
 def watch_pool(options, **settings):
-    return watch(shlex.join([sys.executable, "-B", "-c", POOL.format(options)]) + " >> ci.log 2>&1", **settings)
+    return watch(python(POOL.format(options)) + " >> ci.log 2>&1", **settings)
 
 
 def pool_with_a_fresh_process_for_each_job():
@@ -136,7 +120,7 @@ def pool_whose_mappings_cannot_be_followed():
 
 # Another test's file may take the lock's inode first, and some file systems never reuse one.
 HEIR_OF_A_LOCK = """
-import ctypes, os, time
+import ctypes
 for attempt in range(5):
     with open("pool.lock", "w") as lock:
         inode = os.fstat(lock.fileno()).st_ino
@@ -160,7 +144,7 @@ for path in "acme/deal.docx", "globex/bid.docx":
 
 
 def unnamed_file_that_takes_a_locks_inode():
-    command = shlex.join([sys.executable, "-B", "-c", HEIR_OF_A_LOCK])
+    command = python(HEIR_OF_A_LOCK)
     undeclared = watch(command, declared={}, follows_mappings=False)
     for run in [watch(command, follows_mappings=False), undeclared.tried("--lock", "/demo/*.lock")]:
         assert run.code == 1 and len(run.headlines) == 3, run.report
@@ -170,7 +154,7 @@ def unnamed_file_that_takes_a_locks_inode():
 
 def pool_that_reuses_its_worker():
     run = watch_pool("1")
-    expect_held_both(run, "in turn")
+    run.expect_held_both("in turn")
 
 
 def pattern_lines(run):
@@ -214,7 +198,7 @@ def tried_lock_that_is_renamed():
 
 def clients_file_with_a_tried_locks_name():
     run = watch("ln acme/deal.docx deal.lock", globex("4<deal.lock"), declared={})
-    expect_held_both(run.tried("--lock", "/demo/*.lock"), "at once")
+    run.tried("--lock", "/demo/*.lock").expect_held_both("at once")
 
 
 def tried_file_that_is_left_to_a_client():
@@ -236,7 +220,7 @@ def safe_pool_that_is_tried():
 
 
 def reused_worker_that_is_tried():
-    expect_held_both(watch_pool("1", declared={}).tried(*POOL_TRIAL), "in turn")
+    watch_pool("1", declared={}).tried(*POOL_TRIAL).expect_held_both("in turn")
 
 
 def expect_reader_in_doubt(check, option):
@@ -257,9 +241,7 @@ def route_that_a_tried_lock_kept_out_of_the_recording(check):
 
 @case
 def route_that_a_declared_lock_kept_out_of_the_recording(check):
-    policy = json.load(open("policy.json"))
-    with open("policy.json", "w") as file:
-        json.dump({**policy, **DECLARED}, file)
+    write_policy(**DECLARED)
     open("pool.lock", "w").close()
     check.start()
     check.step(check.two, "bid = open('globex/bid'); lock = open('pool.lock')")
@@ -271,11 +253,9 @@ def route_that_a_declared_lock_kept_out_of_the_recording(check):
 @case
 def wrong_patterns(check):
     os.symlink("acme", "link")
-    policy = json.load(open("policy.json"))
     for kind in DECLARED:
         for pattern in ["", "/dev/shm/", "*/x.lock", "missing/x.lock", "acme/*.lock", "link/*.lock"]:
-            with open("policy.json", "w") as file:
-                json.dump({**policy, kind: [pattern]}, file)
+            write_policy(**{kind: [pattern]})
             command = [PROGRAM, "watch", "policy.json", "--for", "0s", f"--pid={check.one.pid}"]
             result = subprocess.run(command, text=True, capture_output=True)
             assert (result.returncode, result.stdout) == (2, "") and f'"{pattern}"' in result.stderr, result

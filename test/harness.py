@@ -5,6 +5,7 @@ import json
 import os
 import re
 import select
+import shlex
 import signal
 import subprocess
 import sys
@@ -47,6 +48,12 @@ def wait_until(condition):
         time.sleep(0.002)
 
 
+def write_policy(folder=".", **declared):
+    """Writes README.md's first policy, with these members added or replaced."""
+    policy = {"clients": {"acme": ["acme"], "globex": ["globex"]}, "conflicts": [["acme", "globex"]], **declared}
+    Path(folder, "policy.json").write_text(json.dumps(policy))
+
+
 class Worker:
     def __init__(self):
         self.process = subprocess.Popen(
@@ -71,9 +78,7 @@ class Check:
         for name in ["acme/deal", "globex/bid", "scratch", "template"]:
             with open(name, "w") as file:
                 file.write("text")
-        with open("policy.json", "w") as file:
-            clients = {"acme": ["acme"], "globex": ["globex"]}
-            json.dump({"clients": clients, "conflicts": [["acme", "globex"]]}, file)
+        write_policy()
 
         self.one, self.two, self.clock = self.workers = [Worker(), Worker(), Worker()]
         self.checker = None
@@ -158,38 +163,38 @@ def last_worker(entries):
     return pids[max(entry["process"] for entry in entries if entry["type"] == "look" and entry["holds"]["reads"])]
 
 
+def do_nothing(_):
+    pass
+
+
 READY = "read go"  # In a ShellRun's script, this waits for `one-client: watching`.
 
 
 class ShellRun:
     """Watches a script in README.md's folders, and checks that the recording gives the same report.
 
-    The script waits for the watch to begin, however slow the machine is, unless it has a head start or
-    a READY of its own. `prepare` and `afterward` are called with the folder, and `meanwhile` with the checker's
-    process once both are running. `declared` is added to the policy. Unless `follows_mappings`, the checker
-    lacks the capabilities for that, as in a container.
+    If `waits`, the script begins with a READY, so that it's all watched however slow the machine is.
+    Otherwise it may have a `head_start` of some seconds on the checker. `prepare` and `afterward` are called
+    with the folder, and `meanwhile` with the checker's process once it's watching. `declared` is added to the
+    policy. Unless `follows_mappings`, the checker lacks the capabilities for that, as in a container.
     """
 
-    def __init__(self, script, *options, files=(), declared={}, head_start=0, setsid=False, follows_mappings=True,
-                 prepare=lambda folder: None, meanwhile=lambda checker: None, afterward=lambda folder: None):
+    def __init__(self, script, *options, files=(), declared={}, waits=True, head_start=0, setsid=False,
+                 follows_mappings=True, prepare=do_nothing, meanwhile=do_nothing, afterward=do_nothing):
         with tempfile.TemporaryDirectory(dir=".") as name:
             folder = Path(name).resolve()
             for file in ["acme/deal.docx", "globex/bid.docx", *files]:
                 (folder / file).parent.mkdir(exist_ok=True)
                 (folder / file).touch()
-            clients = {"acme": ["acme"], "globex": ["globex"]}
-            policy = {"clients": clients, "conflicts": [["acme", "globex"]], **declared}
-            (folder / "policy.json").write_text(json.dumps(policy))
+            write_policy(folder, **declared)
             prepare(folder)
 
             workload = subprocess.Popen(
-                ["sh", "-c", script if READY in script else f"{READY}; {script}"], cwd=folder,
+                ["sh", "-c", f"{READY}; {script}" if waits else script], cwd=folder,
                 start_new_session=setsid, process_group=None if setsid else 0,
                 stdin=subprocess.PIPE, stdout=subprocess.DEVNULL, stderr=subprocess.DEVNULL)
             try:
-                if head_start:
-                    workload.stdin.close()
-                    time.sleep(head_start)
+                time.sleep(head_start)
                 limit = [] if "--for" in options else ["--for", "1m"]
                 must_drop = can_follow_mappings() and not follows_mappings
                 launcher = ["setpriv", "--bounding-set", "-sys_admin,-checkpoint_restore"] if must_drop else []
@@ -230,9 +235,11 @@ class ShellRun:
         self.headlines = re.findall(r"^Possible exposure \d+: (.*)", self.report, re.MULTILINE)
         self.gaps = re.findall(r"^Not seen: \S+  line \d+  (.*)", self.report, re.MULTILINE)
 
-    def expect_one_at_once(self):
+    def expect_held_both(self, how, by_last_worker=True):
+        """Checks that the only finding is of a worker that held both clients' files."""
+        pid = self.last_pid if by_last_worker else r"\d+"
         assert self.code == 1 and len(self.headlines) == 1, self.report
-        assert self.headlines[0].endswith("held files of acme and globex at once"), self.report
+        assert re.fullmatch(rf"pid {pid} \S+ held files of acme and globex {how}", self.headlines[0]), self.report
 
     def tried(self, *options, cut_short=False):
         """Returns the run as it's judged with these options, in which /demo stands for its folder."""
@@ -249,6 +256,10 @@ def acme(files=""):
 
 def globex(files=""):
     return f"sleep .3 3<globex/bid.docx {files} & wait"
+
+
+def python(code):
+    return shlex.join([sys.executable, "-B", "-c", f"import os, time\n{code}"])
 
 
 def side_by_side(*tests):

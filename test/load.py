@@ -5,7 +5,7 @@ import os
 import resource
 import subprocess
 import time
-from harness import PROGRAM, case, wait_until
+from harness import PROGRAM, case, wait_until, write_policy
 
 _, most_files = resource.getrlimit(resource.RLIMIT_NOFILE)
 resource.setrlimit(resource.RLIMIT_NOFILE, (most_files, most_files))
@@ -73,9 +73,7 @@ def many_workers_and_files(check):
 
 @case
 def many_workers_and_locks(check):
-    policy = json.load(open("policy.json"))
-    with open("policy.json", "w") as file:
-        json.dump({**policy, "locks": ["*.lock"]}, file)
+    write_policy(locks=["*.lock"])
     count = min(10_000, most_files - 100)
     check.clock.run("lock = open('0.lock', 'w+'); [os.fork() or (time.sleep(300), os._exit(0)) for _ in range(200)]")
     for worker, document in [(check.one, "acme/deal"), (check.two, "globex/bid")]:

@@ -20,9 +20,8 @@ def job_folder_that_moves_within_a_clients(delay):
         fill(folder / "acme/closed", 20_000)
 
     run = ShellRun(f"sleep {delay}; mv acme/inbox/job acme/active/job; {READY}; {acme()};"
-                   f"mv acme/active/job/draft draft; {globex('4<draft')}", prepare=prepare)
-    run.expect_one_at_once()
-    assert run.headlines[0].startswith(f"pid {run.last_pid} "), run.report
+                   f"mv acme/active/job/draft draft; {globex('4<draft')}", waits=False, prepare=prepare)
+    run.expect_held_both("at once")
 
 
 def watch_large(archive, script, files=()):
@@ -31,13 +30,14 @@ def watch_large(archive, script, files=()):
         os.rename(archive, folder / "acme/archive")
         os.link(folder / "acme/archive/999/99999", folder / "link")
 
-    return ShellRun(script, files=files, prepare=lend, afterward=lambda folder: os.rename(folder / "acme/archive", archive))
+    return ShellRun(script, files=files, waits=False, prepare=lend,
+                    afterward=lambda folder: os.rename(folder / "acme/archive", archive))
 
 
 def both_held_during_the_listing(archive):
     for document in ["acme/deal.docx", "link"]:
         run = watch_large(archive, f"sleep 1; sleep 1 3<{document} 4<globex/bid.docx & wait; {READY}; {acme()}; {globex()}")
-        run.expect_one_at_once()
+        run.expect_held_both("at once", by_last_worker=False)
 
 
 def safe_during_the_listing(archive):
@@ -46,7 +46,7 @@ def safe_during_the_listing(archive):
 
 
 def ended_during_the_listing(archive):
-    run = watch_large(archive, f"sleep .5; {acme('4>s1')}; {globex('4>s2')}; exit; {READY}")
+    run = watch_large(archive, f"sleep .5; {acme('4>s1')}; {globex('4>s2')}")
     assert run.code == 0, run.report
 
 
@@ -57,7 +57,7 @@ def job_claimed_during_the_listing(archive):
 
 def job_claimed_after_the_listing(archive):
     run = watch_large(archive, f"{READY}; mv globex/job job; {acme('4<job')}; {globex()}", files=["globex/job"])
-    run.expect_one_at_once()
+    run.expect_held_both("at once", by_last_worker=False)
 
 
 with tempfile.TemporaryDirectory(dir=".") as store:

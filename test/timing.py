@@ -36,7 +36,7 @@ ROUTE = ("sleep 5 3<globex/bid.docx 4<s2 & sleep .1; sleep 5 3<s1 4>s2 & sleep .
 
 
 def route_in_a_short_watch():
-    run = ShellRun(ROUTE, "--for", "0s", files=["s1", "s2"], head_start=1)
+    run = ShellRun(ROUTE, "--for", "0s", files=["s1", "s2"], waits=False, head_start=1)
     assert run.code == 1, run.report
     reader = re.search(r"(pid \d+ \(sleep\)) had globex/bid.docx open", run.report)[1]
     assert run.headlines == [f"material of acme and globex could have been carried to {reader}"], run.report
@@ -44,7 +44,7 @@ def route_in_a_short_watch():
 
 
 def broken_route_in_a_short_watch():
-    run = ShellRun(ROUTE.replace("3<s1", ""), "--for", "0s", files=["s1", "s2"], head_start=1)
+    run = ShellRun(ROUTE.replace("3<s1", ""), "--for", "0s", files=["s1", "s2"], waits=False, head_start=1)
     assert run.code == 0, run.report
 
 
