@@ -1,6 +1,6 @@
 #!/usr/bin/env python3
 """Files that come into a client's folder during the watch."""
-from harness import ShellRun, acme, python, side_by_side
+from harness import ShellRun, acme, python, run_tests
 
 BOTH = "sleep 1 3<job 4<globex/bid.docx & wait"
 
@@ -65,14 +65,4 @@ def folder_made_again():
     assert run.code == 3 and run.gaps == ["acme couldn't be followed: it was moved or removed"], run.report
 
 
-side_by_side(
-    moved_out,
-    linked_out,
-    moved_out_of_a_new_folder,
-    opened_and_removed,
-    removed_at_once,
-    moved_out_at_once,
-    renamed_into_place,
-    lock_files,
-    folder_made_again,
-)
+run_tests()

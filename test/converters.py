@@ -1,7 +1,7 @@
 #!/usr/bin/env python3
 """Shell workers that start a converter just after they open a client's file, or well before."""
 import re
-from harness import ShellRun, acme, globex, side_by_side
+from harness import ShellRun, acme, globex, run_tests
 
 READER = "sleep 1 3<globex/bid.docx 4<scratch & wait"
 CARRIED = "material of acme and globex could have been carried to"
@@ -23,12 +23,16 @@ class Run(ShellRun):
         assert [step.split(",")[0] for step in self.acme_chain()] == expected, self.report
 
 
-def started_at_once(*options):
+def expect_inherited(*options):
     Run(f"(exec 3<acme/deal.docx; sleep 1 3<&- 4>scratch & wait); {READER}", *options).expect_chain(forks=1)
 
 
+def started_at_once():
+    expect_inherited()
+
+
 def started_at_once_between_slow_samples():
-    started_at_once("--every", "300ms")
+    expect_inherited("--every", "300ms")
 
 
 def started_well_after_the_open():
@@ -67,14 +71,4 @@ def orphan_from_before_any_label():
     assert run.code == 0, run.report
 
 
-side_by_side(
-    converter_left_behind_by_an_orphan,
-    orphan_from_before_any_label,
-    started_at_once,
-    started_at_once_between_slow_samples,
-    started_well_after_the_open,
-    started_well_before_the_open,
-    grandchild,
-    each_client_has_its_own,
-    converter_opens_the_other_clients_file,
-)
+run_tests()

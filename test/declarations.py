@@ -3,7 +3,7 @@
 import os
 import re
 import subprocess
-from harness import PROGRAM, ShellRun, acme, case, globex, python, side_by_side, write_policy
+from harness import PROGRAM, ShellRun, acme, case, globex, python, run_tests, write_policy
 
 DECLARED = {"locks": ["*.lock", "/dev/shm/sem.*"], "logs": ["ci.*"]}
 
@@ -261,28 +261,4 @@ def wrong_patterns(check):
             assert (result.returncode, result.stdout) == (2, "") and f'"{pattern}"' in result.stderr, result
 
 
-side_by_side(
-    other_files_that_are_read,
-    log_that_both_write,
-    log_that_is_not_declared,
-    lock_that_is_read,
-    lock_that_is_renamed,
-    scratch_file_that_is_renamed,
-    lock_that_is_renamed_under_its_reader,
-    clients_file_with_a_locks_name,
-    lock_that_becomes_a_clients,
-    log_that_is_left_to_a_client,
-    lock_that_a_clients_folder_lost,
-    pool_with_a_fresh_process_for_each_job,
-    pool_whose_mappings_cannot_be_followed,
-    unnamed_file_that_takes_a_locks_inode,
-    pool_that_reuses_its_worker,
-    log_that_is_tried,
-    lock_that_is_tried,
-    declared_lock_that_is_tried_as_a_log,
-    tried_lock_that_is_renamed,
-    clients_file_with_a_tried_locks_name,
-    tried_file_that_is_left_to_a_client,
-    safe_pool_that_is_tried,
-    reused_worker_that_is_tried,
-)
+run_tests()

@@ -1,6 +1,7 @@
 """Runs the built checker on real processes, which a test directs one step at a time."""
 import contextlib
 import copy
+import inspect
 import json
 import os
 import re
@@ -143,6 +144,7 @@ class Check:
 
 
 def case(test):
+    """Runs a test as soon as it's defined, with a Check of its own."""
     print(test.__name__, flush=True)
     with Check() as check:
         test(check)
@@ -262,7 +264,16 @@ def python(code):
     return shlex.join([sys.executable, "-B", "-c", f"import os, time\n{code}"])
 
 
-def side_by_side(*tests):
-    with ThreadPoolExecutor(4) as pool:
-        for result in [pool.submit(test) for test in tests]:
-            result.result()
+def run_tests(at_a_time=4):
+    """Runs each of the script's functions that has no parameters, so that no test can be left off a list."""
+    def run(test):
+        print(test.__name__, flush=True)
+        test()
+
+    tests = [
+        function for function in vars(sys.modules["__main__"]).values()
+        if inspect.isfunction(function) and function.__module__ == "__main__"
+        and not inspect.signature(function).parameters]
+    assert tests
+    with ThreadPoolExecutor(at_a_time) as pool:
+        list(pool.map(run, tests))

@@ -1,7 +1,7 @@
 #!/usr/bin/env python3
 """Policies that reach a client's folder through a symbolic link."""
 import subprocess
-from harness import ShellRun, acme, globex, side_by_side
+from harness import ShellRun, acme, globex, run_tests
 
 
 def shell(script):
@@ -42,10 +42,4 @@ def link_further_up_that_is_switched():
     assert (run.code, [gap.split()[0] for gap in run.gaps]) == (3, ["v1/acme", "v1/globex"]), run.report
 
 
-side_by_side(
-    link_that_is_left_alone,
-    link_in_proc_that_is_left_alone,
-    link_that_is_switched_back_between_samples,
-    link_that_is_switched,
-    link_further_up_that_is_switched,
-)
+run_tests()

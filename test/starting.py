@@ -2,7 +2,10 @@
 """Workloads that don't wait for the checker to list the clients' folders."""
 import os
 import tempfile
-from harness import READY, ShellRun, acme, globex
+from harness import READY, ShellRun, acme, globex, run_tests
+
+STORE = tempfile.TemporaryDirectory(dir=".")
+ARCHIVE = f"{STORE.name}/archive"
 
 
 def fill(folder, count):
@@ -12,62 +15,55 @@ def fill(folder, count):
         os.mknod(f"{folder}/{number // 100}/{number}")
 
 
-def job_folder_that_moves_within_a_clients(delay):
+def job_folder_that_moves_within_a_clients():
     def prepare(folder):
         (folder / "acme/active").mkdir()
         (folder / "acme/inbox/job").mkdir(parents=True)
         (folder / "acme/inbox/job/draft").touch()
         fill(folder / "acme/closed", 20_000)
 
-    run = ShellRun(f"sleep {delay}; mv acme/inbox/job acme/active/job; {READY}; {acme()};"
-                   f"mv acme/active/job/draft draft; {globex('4<draft')}", waits=False, prepare=prepare)
-    run.expect_held_both("at once")
+    for delay in [.1, .2, .3]:
+        run = ShellRun(f"sleep {delay}; mv acme/inbox/job acme/active/job; {READY}; {acme()};"
+                       f"mv acme/active/job/draft draft; {globex('4<draft')}", waits=False, prepare=prepare)
+        run.expect_held_both("at once")
 
 
-def watch_large(archive, script, files=()):
+def watch_large(script, files=()):
     """Lends acme the archive, which takes longer to make than to watch."""
     def lend(folder):
-        os.rename(archive, folder / "acme/archive")
+        os.rename(ARCHIVE, folder / "acme/archive")
         os.link(folder / "acme/archive/999/99999", folder / "link")
 
     return ShellRun(script, files=files, waits=False, prepare=lend,
-                    afterward=lambda folder: os.rename(folder / "acme/archive", archive))
+                    afterward=lambda folder: os.rename(folder / "acme/archive", ARCHIVE))
 
 
-def both_held_during_the_listing(archive):
+def both_held_during_the_listing():
     for document in ["acme/deal.docx", "link"]:
-        run = watch_large(archive, f"sleep 1; sleep 1 3<{document} 4<globex/bid.docx & wait; {READY}; {acme()}; {globex()}")
+        run = watch_large(f"sleep 1; sleep 1 3<{document} 4<globex/bid.docx & wait; {READY}; {acme()}; {globex()}")
         run.expect_held_both("at once", by_last_worker=False)
 
 
-def safe_during_the_listing(archive):
-    run = watch_large(archive, f"sleep 1; {acme('4>s1')}; {READY}; {acme('4>s1')}; {globex('4>s2')}")
+def safe_during_the_listing():
+    run = watch_large(f"sleep 1; {acme('4>s1')}; {READY}; {acme('4>s1')}; {globex('4>s2')}")
     assert run.code == 0, run.report
 
 
-def ended_during_the_listing(archive):
-    run = watch_large(archive, f"sleep .5; {acme('4>s1')}; {globex('4>s2')}")
+def ended_during_the_listing():
+    run = watch_large(f"sleep .5; {acme('4>s1')}; {globex('4>s2')}")
     assert run.code == 0, run.report
 
 
-def job_claimed_during_the_listing(archive):
-    run = watch_large(archive, f"sleep 1; mv globex/job job; {READY}; {acme('4<job')}; {globex()}", files=["globex/job"])
+def job_claimed_during_the_listing():
+    run = watch_large(f"sleep 1; mv globex/job job; {READY}; {acme('4<job')}; {globex()}", files=["globex/job"])
     assert run.code == 1 or (run.code == 3 and [gap.split()[0] for gap in run.gaps] == ["globex"]), run.report
 
 
-def job_claimed_after_the_listing(archive):
-    run = watch_large(archive, f"{READY}; mv globex/job job; {acme('4<job')}; {globex()}", files=["globex/job"])
+def job_claimed_after_the_listing():
+    run = watch_large(f"{READY}; mv globex/job job; {acme('4<job')}; {globex()}", files=["globex/job"])
     run.expect_held_both("at once", by_last_worker=False)
 
 
-with tempfile.TemporaryDirectory(dir=".") as store:
-    archive = f"{store}/archive"
-    fill(archive, 100_000)
-    both_held_during_the_listing(archive)
-    safe_during_the_listing(archive)
-    ended_during_the_listing(archive)
-    job_claimed_during_the_listing(archive)
-    job_claimed_after_the_listing(archive)
-
-for delay in [.1, .2, .3]:
-    job_folder_that_moves_within_a_clients(delay)
+fill(ARCHIVE, 100_000)
+run_tests(at_a_time=1)  # They take turns with the archive.
+STORE.cleanup()

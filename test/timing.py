@@ -3,7 +3,7 @@
 import re
 import signal
 import time
-from harness import ShellRun, side_by_side
+from harness import ShellRun, run_tests
 
 APART = "sleep 6 3<acme/deal.docx & sleep 6 3<globex/bid.docx & wait"
 
@@ -48,4 +48,4 @@ def broken_route_in_a_short_watch():
     assert run.code == 0, run.report
 
 
-side_by_side(steady, slow_on_purpose, stalled, route_in_a_short_watch, broken_route_in_a_short_watch)
+run_tests()
