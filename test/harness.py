@@ -177,12 +177,14 @@ class ShellRun:
 
     If `waits`, the script begins with a READY, so that it's all watched however slow the machine is.
     Otherwise it may have a `head_start` of some seconds on the checker. `prepare` and `afterward` are called
-    with the folder, and `meanwhile` with the checker's process once it's watching. `declared` is added to the
-    policy. Unless `follows_mappings`, the checker lacks the capabilities for that, as in a container.
+    with the folder. `early` is called with the checker's process as it starts, and `meanwhile` once it's watching.
+    `declared` is added to the policy. Unless `follows_mappings`, the checker lacks the capabilities for that, as
+    in a container.
     """
 
     def __init__(self, script, *options, files=(), declared={}, waits=True, head_start=0, setsid=False,
-                 follows_mappings=True, prepare=do_nothing, meanwhile=do_nothing, afterward=do_nothing):
+                 follows_mappings=True, prepare=do_nothing, early=do_nothing, meanwhile=do_nothing,
+                 afterward=do_nothing):
         with tempfile.TemporaryDirectory(dir=".") as name:
             folder = Path(name).resolve()
             for file in ["acme/deal.docx", "globex/bid.docx", *files]:
@@ -203,6 +205,7 @@ class ShellRun:
                 checker = subprocess.Popen(
                     [*launcher, PROGRAM, "watch", "policy.json", *limit, f"--pid={workload.pid}", *options],
                     cwd=folder, text=True, stdout=open(folder / "run", "w"), stderr=subprocess.PIPE)
+                early(checker)
                 assert (line := checker.stderr.readline()) == "one-client: watching\n", line
                 workload.stdin.close()
                 meanwhile(checker)
@@ -258,6 +261,11 @@ def acme(files=""):
 
 def globex(files=""):
     return f"sleep .3 3<globex/bid.docx {files} & wait"
+
+
+def shell(script):
+    """Returns a ShellRun's `prepare` that runs this."""
+    return lambda folder: subprocess.run(script, shell=True, cwd=folder, check=True)
 
 
 def python(code):

@@ -2,6 +2,7 @@
 """Workloads that don't wait for the checker to list the clients' folders."""
 import os
 import tempfile
+import time
 from harness import READY, ShellRun, acme, globex, run_tests
 
 STORE = tempfile.TemporaryDirectory(dir=".")
@@ -28,14 +29,16 @@ def job_folder_that_moves_within_a_clients():
         run.expect_held_both("at once")
 
 
-def watch_large(script, files=()):
+def watch_large(script, **settings):
     """Lends acme the archive, which takes longer to make than to watch."""
     def lend(folder):
         os.rename(ARCHIVE, folder / "acme/archive")
         os.link(folder / "acme/archive/999/99999", folder / "link")
 
-    return ShellRun(script, files=files, waits=False, prepare=lend,
-                    afterward=lambda folder: os.rename(folder / "acme/archive", ARCHIVE))
+    def take_back(folder):
+        os.rename(folder / "acme/archive", ARCHIVE)
+
+    return ShellRun(script, waits=False, prepare=lend, afterward=take_back, **settings)
 
 
 def both_held_during_the_listing():
@@ -52,6 +55,16 @@ def safe_during_the_listing():
 def ended_during_the_listing():
     run = watch_large(f"sleep .5; {acme('4>s1')}; {globex('4>s2')}")
     assert run.code == 0, run.report
+
+
+def signaled_during_the_listing():
+    def terminate(checker):
+        time.sleep(.5)
+        checker.terminate()
+
+    run = watch_large("sleep 8 3<acme/deal.docx 4<globex/bid.docx & wait", early=terminate)
+    run.expect_held_both("at once")
+    assert not run.gaps and run.entries[-1]["type"] == "end", run.report
 
 
 def job_claimed_during_the_listing():
