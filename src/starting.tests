@@ -9,14 +9,13 @@ import system { Disks, FakeDisk, FakeStdout }
 import tasks
 import unix { FakeProcess, FakeWatch }
 import ./fake_proc { make_file }
-import ./handles { Handles }
-import ./observations { ProcessId }
-import ./watch { Watch }
+import ./fake_workload { start_workload }
+import ./watch { Checker }
 
 with Fs, Disk, FileInfo, FileControl, Disks = FakeDisk.new(), Process = FakeProcess.new()
 with unix.Watch = FakeWatch.new(), Signals = FakeSignals.new(), Stdout = FakeStdout {}
 
-// Each has a worker of its own, whose number in the recording is its position here.
+// Each has a worker of its own.
 const documents: List<Text> = [
   "acme/0", "acme/1/0", "acme/1/1/0", "acme/2/0/0", "globex/0/0", "globex/1",
 ]
@@ -25,20 +24,13 @@ fn client_of(document: Int) -> Text { documents[document].cut('/').0 }
 
 fn worker_for(document: Int) -> Int { 40 + document }
 
-fn set_up() {
+fn workers() -> List<Int> { List.filled_by(documents.size, worker_for) }
+
+fn make_documents() {
   fake_proc.read_changes_at_once()
   _ = tasks.sleep(100ms)  // A time on a whole second passes for one that the disk has rounded.
-  make_file("/proc/self/mounts")
   for folder in ["work", "kept"] { io.make_folders("/srv/{folder}") }
-  for index, document in documents {
-    make_file("/srv/{document}")
-    fake_proc.start(worker_for(index))
-  }
-
-  io.save(
-    "/srv/policy",
-    `{"clients": {"acme": ["acme"], "globex": ["globex"]}, "conflicts": [["acme", "globex"]]}`,
-  )
+  start_workload(documents.map(document => "/srv/{document}"), workers())
 }
 
 // Has each worker hold its document by a name that's in nobody's folder.
@@ -105,52 +97,44 @@ fn Meddler.try_to_move(edit self) -> Bool {
   FileControl.rename_new_in(from, name, to, new_name) is :done
 }
 
-fn run_briefly(edit session: Watch) {
-  sockets.receive_signals([:int], signals => session.run(0s, signals))
-}
-
 const head_start = 1500ms
 
-fn Meddler.watch(edit self) -> Watch {
+fn Meddler.watch(edit self) -> Checker {
   _ = tasks.sleep(head_start)
   with FileInfo = edit self {
-    roots = List.filled_by(documents.size, worker_for)
-    var session = Watch.new("/srv/policy", Handles.without_inotify(), roots, 10ms)
-    run_briefly(edit session)
-    session
+    var checker = Checker.new(workers())
+    checker.run_for(0s)
+    checker
   }
-}
-
-fn has_its_label(session: Watch, document: Int) -> Bool {
-  session.evidence().tracker.labels.has(:process(ProcessId(document)), client_of(document))
 }
 
 test "a file that stays in a client's folder is theirs, however it moves as the watch starts" (
   seed: u64,
 ) {
-  set_up()
+  make_documents()
   hold_by_links()
   var meddler = Meddler.new(seed, ["acme"])
-  session = meddler.watch()
-  for document in 0..documents.size { expect has_its_label(session, document) }
+  checker = meddler.watch()
+  for document in 0..documents.size {
+    expect checker.has_label(worker_for(document), client_of(document))
+  }
 }
 
 fn check_departures(seed: u64, is_linked: Bool) {
-  set_up()
+  make_documents()
   inodes = documents.map(document => fake_proc.inode_of("/srv/{document}"))
   if is_linked { hold_by_links() }
   var meddler = Meddler.new(seed, ["acme", "globex", "work"])
-  var session = meddler.watch()
+  var checker = meddler.watch()
   if not is_linked {
     names = files_by_inode()
     for document, inode in inodes { fake_proc.open(worker_for(document), 3, names[inode]) }
-    run_briefly(edit session)
+    checker.run_for(0s)
   }
 
   for document in 0..documents.size {
-    expect has_its_label(session, document)
-      or session.evidence().gaps
-        .any(((_, gap)) => gap.problem.starts_with("/srv/{client_of(document)} "))
+    expect checker.has_label(worker_for(document), client_of(document))
+      or checker.gaps().any(gap => gap.starts_with("/srv/{client_of(document)} "))
   }
 }
 
@@ -161,23 +145,23 @@ test "a file that was a client's as the watch began is theirs or leaves a gap, w
 }
 
 test "a folder that changes before it's listed leaves no gap if the held files have stayed put" {
-  set_up()
+  make_documents()
   make_file("/srv/work/template")
   fake_proc.open(worker_for(0), 3, "/srv/work/template")
   _ = tasks.sleep(head_start)
-  var session = Watch.new("/srv/policy", Handles.without_inotify(), [worker_for(0)], 10ms)
+  var checker = Checker.new([worker_for(0)])
   _ = tasks.sleep(disk_tick)
   make_file("/srv/acme/1/out")
   fake_proc.open(worker_for(0), 4, "/srv/acme/1/out")
   has_scratch = each(true, false)
   make_file("/srv/scratch")
   if has_scratch { fake_proc.open(worker_for(0), 5, "/srv/scratch") }
-  run_briefly(edit session)
-  expect session.evidence().gaps.size == if has_scratch { 1 } else { 0 }
+  checker.run_for(0s)
+  expect checker.evidence().gaps.size == if has_scratch { 1 } else { 0 }
 }
 
 // Starts a watch that takes over a second and a half to list the folders. `work` runs meanwhile.
-fn watch_large_folders<E>(work: concurrent fn() fails E) -> Watch {
+fn watch_large_folders<E>(work: concurrent fn() fails E) -> Checker {
   for number in 0..250 { Fs.files["/srv/acme/old{number}"] = [] }
   var meddler = Meddler { rng: random.new(0), tops: [], moves_left: 0 }
   tasks.all(
@@ -195,9 +179,9 @@ test "a file that's only held during the listing gives its label under any name,
   after: Tenths,
   is_linked: Bool,
 ) {
-  set_up()
+  make_documents()
   file_details.make_hard_link("/srv/acme/2/0/0", "/srv/kept/3")
-  session = watch_large_folders(() => {
+  checker = watch_large_folders(() => {
     _ = tasks.sleep(after * 100ms)
     make_file("/srv/work/scratch")
     fake_proc.open(worker_for(3), 4, "/srv/work/scratch", fake_proc.read_write)
@@ -206,14 +190,14 @@ test "a file that's only held during the listing gives its label under any name,
     fake_proc.close(worker_for(3), 3)
   })
 
-  expect has_its_label(session, 3) and session.evidence().gaps.is_empty()
+  expect checker.has_label(worker_for(3), "acme") and checker.evidence().gaps.is_empty()
 }
 
 test "a file that comes during the listing isn't a client's in the looks before that" {
-  set_up()
+  make_documents()
   make_file("/srv/work/job")
   fake_proc.open(worker_for(0), 3, "/srv/work/job")
-  session = watch_large_folders(() => {
+  checker = watch_large_folders(() => {
     _ = tasks.sleep(500ms)
     fake_proc.close(worker_for(0), 3)
     _ = tasks.sleep(300ms)
@@ -221,6 +205,6 @@ test "a file that comes during the listing isn't a client's in the looks before 
     fake_proc.open(worker_for(1), 3, "/srv/work/job")
   })
 
-  expect not has_its_label(session, 0) and has_its_label(session, 1)
-  expect session.evidence().gaps.is_empty()
+  expect not checker.has_label(worker_for(0), "acme") and checker.has_label(worker_for(1), "acme")
+  expect checker.evidence().gaps.is_empty()
 }

@@ -7,64 +7,84 @@ import system { Disks, FakeDisk, FakeStdout }
 import tasks
 import unix { FakeProcess, FakeWatch }
 import ./fake_proc { make_file, read_write }
+import ./fake_workload { client_files, scratch_files, start_workload }
 import ./observations { FileId }
 import ./report
 import ./setup
+import ./transcript { Transcript }
 
 with Fs, Disk, FileInfo, FileControl, Disks = FakeDisk.new(), Process = FakeProcess.new()
 with unix.Watch = FakeWatch.new(), Signals = FakeSignals.new(), Stdout = FakeStdout {}
 
-const client_files: List<(Text, Text)> = [("acme", "/srv/acme/deal"), ("globex", "/srv/globex/bid")]
-const scratch_files: List<Text> = ["/srv/scratch", "/srv/draft"]
+pub const interval = 10ms
 
-const interval = 10ms
+// A watch that tests in any file can step through.
+pub type Checker { watch: Watch }
 
-// Makes the files, and starts pids 40 and 41.
-fn start_workload() {
-  for path in client_files.map(file => file.1) + scratch_files { make_file(path) }
-  make_file("/proc/self/mounts")
-  io.save(
-    "/srv/policy",
-    `{"clients": {"acme": ["acme"], "globex": ["/srv/globex/"]}, "conflicts": [["acme", "globex"]]}`,
-  )
-
-  for pid in [40, 41] { fake_proc.start(pid) }
+pub fn Checker.new(pids: [Int], policy_file: Path = "/srv/policy") -> Checker {
+  Checker { watch: Watch.new(policy_file, Handles.without_inotify(), pids, interval) }
 }
 
-fn watch_pids(roots: [Int]) -> Watch {
-  var watch = Watch.new("/srv/policy", Handles.without_inotify(), roots, interval)
-  watch.start_up()
-  watch
+// Returns a checker that has listed the clients' folders.
+pub fn watch_pids(pids: [Int], policy_file: Path = "/srv/policy") -> Checker {
+  var checker = Checker.new(pids, policy_file)
+  checker.watch.start_up()
+  checker
 }
 
-fn start_watch() -> Watch {
+pub fn start_watch() -> Checker {
   start_workload()
   watch_pids([40, 41, 40])
 }
 
-fn Watch.sample_after(edit self, time: Duration) {
+pub fn Checker.set_interval(edit self, time: Duration) { @watch.interval = time }
+
+pub fn Checker.look_at(edit self, pid: Int) { @watch.look_at(@watch.family.members[pid]) }
+
+// Returns false if the workload has ended.
+pub fn Checker.sample(edit self) -> Bool { @watch.sample() }
+
+pub fn Checker.sample_after(edit self, time: Duration) {
   _ = tasks.sleep(time)
   expect @sample()
 }
 
-fn this_tick() -> Int { micros_since_boot() / procfs.micros_per_tick }
+pub fn Checker.run_for(edit self, limit: Duration) {
+  sockets.receive_signals([:int], signals => @watch.run(limit, signals))
+}
 
-fn Watch.headlines(self) -> List<Text> {
+pub fn Checker.evidence(self) -> read Evidence { @watch.evidence() }
+
+pub fn Checker.transcript(self) -> read Transcript { @watch.recorder.transcript }
+
+pub fn Checker.follows(self, pid: Int) -> Bool { @watch.family.members.has(pid) }
+
+pub fn Checker.has_label(self, pid: Int, client: Str) -> Bool {
+  @evidence().tracker.labels.has(:process(@watch.family.members[pid].id), client)
+}
+
+pub fn Checker.gaps(self) -> List<Text> { @evidence().gaps.map(((_, gap)) => gap.problem) }
+
+pub fn Checker.doubted_folders(self) -> List<Text> { @gaps().map(gap => copy gap.cut(' ').0) }
+
+pub fn Checker.headlines(self) -> List<Text> {
   report.report(@evidence()).text.lines().filter_map(line => {
     copy (try (try line.strip_prefix("Possible exposure ")).cut_text(": ").1)
   })
 }
 
+pub fn this_tick() -> Int { micros_since_boot() / procfs.micros_per_tick }
+
 test "one sample is enough to see two files held at once" {
-  var watch = start_watch()
+  var checker = start_watch()
   fake_proc.open(40, 3, "/srv/acme/deal")
   fake_proc.map(40, "/srv/globex/bid", "r--p", fake_proc.inode_of("/srv/globex/bid"))
-  watch.sample_after(0s)
-  expect watch.headlines() == ["pid 40 (worker) held files of acme and globex at once"]
+  checker.sample_after(0s)
+  expect checker.headlines() == ["pid 40 (worker) held files of acme and globex at once"]
 }
 
 test "shared memory carries a label just to those that map it, though its numbers are another's" {
-  var watch = start_watch()
+  var checker = start_watch()
   fake_proc.open(40, 3, "/srv/acme/deal")
   fake_proc.open(41, 3, "/srv/globex/bid")
   kinds = ["/SYSV0000162e (deleted)", each("/memfd:draft (deleted)", "/dev/zero (deleted)")]
@@ -76,26 +96,26 @@ test "shared memory carries a label just to those that map it, though its number
     if writes and reads { is_shared = true }
   }
 
-  watch.sample_after(0s)
-  expect watch.has_label(41, "acme") == is_shared
+  checker.sample_after(0s)
+  expect checker.has_label(41, "acme") == is_shared
 }
 
 test "a quiet workload adds nothing to the recording" {
-  var watch = start_watch()
+  var checker = start_watch()
   fake_proc.open(40, 3, "/srv/acme/deal")
   fake_proc.open(40, 4, "/srv/scratch", read_write)
   Fs.denied = ["/proc/41/fd"]
-  watch.sample_after(10ms)
-  recorded = watch.recorder.transcript.unwritten
-  for _ in 0..5 { watch.sample_after(10ms) }
-  expect watch.recorder.transcript.unwritten == recorded and watch.evidence().gaps.size == 1
+  checker.sample_after(10ms)
+  recorded = checker.transcript().unwritten
+  for _ in 0..5 { checker.sample_after(10ms) }
+  expect checker.transcript().unwritten == recorded and checker.evidence().gaps.size == 1
 }
 
 type Slot = free | busy | done
 type Moves = List<(Slot, Bool, Bool)> where it.size <= 12
 
 test "a file that's held goes by the name that it has, however it was renamed" (moves: Moves) {
-  var watch = start_watch(), name = "/srv/scratch"
+  var checker = start_watch(), name = "/srv/scratch"
   for (slot, first_holds, second_holds) in moves {
     io.rename(system.any_path(name), "/srv/{slot.name}")
     name = "/srv/{slot.name}"
@@ -104,22 +124,22 @@ test "a file that's held goes by the name that it has, however it was renamed" (
       if holds { fake_proc.open(pid, 3, name) }
     }
 
-    watch.sample_after(10ms)
+    checker.sample_after(10ms)
     if first_holds or second_holds {
-      expect watch.evidence().name(:file(FileId(0)), watch.recorder.transcript.lines) == name
+      expect checker.evidence().name(:file(FileId(0)), checker.transcript().lines) == name
     }
   }
 }
 
 test "a file that's held by two of its names doesn't keep adding to the recording" {
-  var watch = start_watch()
+  var checker = start_watch()
   file_details.make_hard_link("/srv/scratch", "/srv/link")
   fake_proc.open(40, 3, "/srv/scratch")
   fake_proc.open(each(40, 41), 4, "/srv/link")
-  for _ in 0..2 { watch.sample_after(10ms) }
-  lines = watch.recorder.transcript.lines
-  for _ in 0..5 { watch.sample_after(10ms) }
-  expect watch.recorder.transcript.lines == lines
+  for _ in 0..2 { checker.sample_after(10ms) }
+  lines = checker.transcript().lines
+  for _ in 0..5 { checker.sample_after(10ms) }
+  expect checker.transcript().lines == lines
 }
 
 test "a client's folder or file that can't be read is a problem" {
@@ -127,27 +147,27 @@ test "a client's folder or file that can't be read is a problem" {
   make_file("/srv/acme/old/deal")
   is_folder = each(true, false)
   if is_folder { file_details.chmod("/srv/acme/old", 0) }
-  var watch = Watch.new("/srv/policy", Handles.without_inotify(), [40], interval)
+  var checker = Checker.new([40])
   if not is_folder { Fs.denied = ["/srv/acme/old/deal"] }
-  watch.run_for(0s)
+  checker.run_for(0s)
   path = if is_folder { "/srv/acme/old" } else { "/srv/acme/old/deal" }
-  expect watch.gaps().count(gap => gap == "{path}: access is denied") == 1
+  expect checker.gaps().count(gap => gap == "{path}: access is denied") == 1
 }
 
 test "a folder of the policy's that can't be read is trouble, and leaves no recording" {
   start_workload()
   file_details.chmod("/srv/globex", 0o100)
-  var watch = Watch.new("/srv/policy", Handles.without_inotify(), [40], interval)
-  expect watch.run_for(0s) fails io.Error { reason: :denied, .. }
-  expect watch.recorder.transcript.unwritten.starts_with(`{"type":"begin"`)
+  var checker = Checker.new([40])
+  expect checker.run_for(0s) fails io.Error { reason: :denied, .. }
+  expect checker.transcript().unwritten.starts_with(`{"type":"begin"`)
 }
 
 test "a child inherits a label unless its parent was seen without it after the child's tick" {
   sim.set_max_delay(0ms)  // Each look has to fall inside its tick.
-  var watch = start_watch()
-  watch.sample_after(1005ms - micros_since_boot() % procfs.micros_per_tick * 1us)
+  var checker = start_watch()
+  checker.sample_after(1005ms - micros_since_boot() % procfs.micros_per_tick * 1us)
   fake_proc.open(40, 3, "/srv/acme/deal")
-  watch.sample_after(10ms)
+  checker.sample_after(10ms)
   tick = this_tick()
 
   for (pid, started) in [(50, tick - 2), (51, tick - 1), (52, tick), (53, tick + 1)] {
@@ -155,63 +175,65 @@ test "a child inherits a label unless its parent was seen without it after the c
     fake_proc.open(pid, 3, "/srv/globex/bid")
   }
 
-  watch.sample_after(1s)
-  expect watch.headlines() == [51, 52, 53].map(
+  checker.sample_after(1s)
+  expect checker.headlines() == [51, 52, 53].map(
     pid => "material of acme and globex could have been carried to pid {pid} (worker)"
   )
-  expect watch.evidence().tracker.findings().map(finding => finding.first[1].route is :inherited(_))
+  expect checker.evidence().tracker
+      .findings()
+      .map(finding => finding.first[1].route is :inherited(_))
     == [false, false, true]
 }
 
 test "a parent that couldn't be read wasn't seen without a label" {
-  var watch = start_watch()
+  var checker = start_watch()
   fake_proc.start(50, parent: 40, started: this_tick())
   Fs.denied = ["/proc/40/fd"]
-  watch.sample_after(1s)
+  checker.sample_after(1s)
   Fs.denied = []
   fake_proc.open(40, 3, "/srv/acme/deal")
-  watch.sample_after(1s)
-  expect watch.has_label(50, "acme")
+  checker.sample_after(1s)
+  expect checker.has_label(50, "acme")
 }
 
 test "a slow look doesn't show a parent without a label after a start that came partway" {
-  var watch = start_watch()
+  var checker = start_watch()
   began = micros_since_boot()
   for time in [began, began + 50_000] { Process.read_clock.answer_next(time * 1000) }
-  watch.look_at(watch.family.members[40])
+  checker.look_at(40)
   fake_proc.open(40, 3, "/srv/acme/deal")
   fake_proc.start(50, parent: 40, started: began / procfs.micros_per_tick + 2)
-  watch.sample_after(1s)
-  expect watch.has_label(50, "acme")
+  checker.sample_after(1s)
+  expect checker.has_label(50, "acme")
 }
 
 test "a child that's started straight after an open inherits the label" {
-  var watch = start_watch()
-  watch.sample_after(1s)
+  var checker = start_watch()
+  checker.sample_after(1s)
   fake_proc.open(40, 3, "/srv/acme/deal")
   fake_proc.start(50, parent: 40, started: this_tick())
   fake_proc.open(50, 3, "/srv/globex/bid")
-  watch.sample_after(each(1ms, 10ms, 1s))
-  expect watch.headlines()
+  checker.sample_after(each(1ms, 10ms, 1s))
+  expect checker.headlines()
     == ["material of acme and globex could have been carried to pid 50 (worker)"]
 }
 
 test "the checker leaves itself out, and stops when the rest have ended" {
-  var watch = start_watch()
+  var checker = start_watch()
   fake_proc.start(Process.pid(), parent: 40)
-  watch.sample_after(10ms)
+  checker.sample_after(10ms)
   io.remove_tree("/proc/40")
   fake_proc.set_status(41, flags: 4)
-  expect not watch.sample() and watch.evidence().process_count() == 2
+  expect not checker.sample() and checker.evidence().process_count() == 2
 }
 
 test "a watch goes on if its last process starts a child and ends while they're being listed" {
   start_workload()
-  var watch = watch_pids([40])
+  var checker = watch_pids([40])
   Fs.list.answer_next(:ok(["40"]))
   fake_proc.start(50, started: this_tick(), session: 40)
   if each(true, false) { io.remove_tree("/proc/40") } else { fake_proc.set_status(40, flags: 4) }
-  expect watch.sample() and watch.family.members.has(50)
+  expect checker.sample() and checker.follows(50)
 }
 
 type Handover { is_during_listing: Bool, leaves_zombie: Bool }
@@ -219,7 +241,7 @@ type Handovers = List<Handover> where it.size <= 12
 
 test "a worker that keeps handing over to its child is never lost" (handovers: Handovers) {
   start_workload()
-  var watch = watch_pids(if each(true, false) { [40] } else { [40, 41] }), pid = 40
+  var checker = watch_pids(if each(true, false) { [40] } else { [40, 41] }), pid = 40
   for index, handover in handovers {
     if handover.is_during_listing { Fs.list.answer_next(:ok(["41", "{pid}"])) }
     if handover.leaves_zombie {
@@ -230,21 +252,21 @@ test "a worker that keeps handing over to its child is never lost" (handovers: H
 
     pid = 50 + index
     fake_proc.start(pid, session: 40)
-    if not handover.is_during_listing { expect watch.sample() and watch.family.members.has(pid) }
+    if not handover.is_during_listing { expect checker.sample() and checker.follows(pid) }
   }
 
-  expect watch.sample() and watch.family.members.has(pid)
+  expect checker.sample() and checker.follows(pid)
 }
 
 test "a descendant has its ancestor's label or the check has a gap, whoever has ended" {
-  var watch = start_watch()
+  var checker = start_watch()
   ancestor = each(40, 42)  // Pid 42 is pid 40's child, and may not have been seen yet.
   has_label = each(true, false)
   was_sampled = each(true, false)
-  watch.sample_after(1s)
+  checker.sample_after(1s)
   fake_proc.start(42, parent: 40, started: this_tick(), session: 40)
   if has_label { fake_proc.open(ancestor, 3, "/srv/acme/deal") }
-  if was_sampled { watch.sample_after(1s) }
+  if was_sampled { checker.sample_after(1s) }
 
   // A go-between may end unseen, and so may an ancestor that has been seen with its label.
   has_ended = was_sampled and each(true, false)
@@ -258,16 +280,16 @@ test "a descendant has its ancestor's label or the check has a gap, whoever has 
   )
   fake_proc.start(51, parent: 50, started: this_tick(), session: 40)
   fake_proc.open(51, 3, "/srv/globex/bid")
-  watch.sample_after(1s)
+  checker.sample_after(1s)
 
-  expect watch.has_label(51, "acme") == (has_label and not is_orphan)
-  expect watch.evidence().gaps.size == if has_label and is_orphan { 1 } else { 0 }
+  expect checker.has_label(51, "acme") == (has_label and not is_orphan)
+  expect checker.evidence().gaps.size == if has_label and is_orphan { 1 } else { 0 }
 }
 
 test "a child that ended before its unseen parent leaves no gap, unless it left a child itself" {
-  var watch = start_watch()
+  var checker = start_watch()
   fake_proc.open(40, 3, "/srv/acme/deal")
-  watch.sample_after(1s)
+  checker.sample_after(1s)
   has_child = each(true, false)
   tick = this_tick()
   if has_child { fake_proc.start(51, parent: 50, started: tick, session: 40) }
@@ -277,20 +299,19 @@ test "a child that ended before its unseen parent leaves no gap, unless it left 
   Fs.read.answer_next(:ok(io.read("/proc/50/stat")))
   Fs.list.answer_next(:ok(["50", "9"]))
   io.remove_tree("/proc/50")
-  watch.sample_after(0s)
-  expect watch.family.members.has(50)
-    and watch.evidence().gaps.size == if has_child { 1 } else { 0 }
+  checker.sample_after(0s)
+  expect checker.follows(50) and checker.evidence().gaps.size == if has_child { 1 } else { 0 }
 }
 
 test "an orphan's orphan leaves a gap, though it's listed before the worker that left it" {
-  var watch = start_watch()
-  watch.sample_after(1s)
+  var checker = start_watch()
+  checker.sample_after(1s)
   (worker, converter) = each((9001, 9002), (9999, 10_000))
   fake_proc.start(Process.pid())
   for pid in [worker, converter] { fake_proc.start(pid, started: this_tick(), session: 40) }
   fake_proc.open(worker, 3, "/srv/acme/deal")
-  watch.sample_after(interval)
-  expect watch.gaps() is [gap] and gap.starts_with("pid {converter} (worker) lost its parent")
+  checker.sample_after(interval)
+  expect checker.gaps() is [gap] and gap.starts_with("pid {converter} (worker) lost its parent")
 }
 
 // One of several processes that start between two samples, in order. `parent` picks an earlier one,
@@ -302,10 +323,10 @@ test "an orphan leaves a gap just if a process that may be earlier has a label, 
   births: Births,
   seed: u64,
 ) {
-  var watch = start_watch(), rng = random.new(seed), pids = [7, 300, 5000, 9001, 9002, 10_000]
+  var checker = start_watch(), rng = random.new(seed), pids = [7, 300, 5000, 9001, 9002, 10_000]
   rng.shuffle(edit pids)
   fake_proc.start(Process.pid())
-  watch.sample_after(1s)
+  checker.sample_after(1s)
 
   // Each lineage is a process and those that it's seen to descend from.
   var ticks = List<Int>(), lineages = List<List<Int>>()
@@ -318,18 +339,14 @@ test "an orphan leaves a gap just if a process that may be earlier has a label, 
     if birth.holds { fake_proc.open(pids[index], 3, "/srv/acme/deal") }
   }
 
-  watch.sample_after(1s)
+  checker.sample_after(1s)
   holders = List.filled_by(births.size, index => index).filter(index => births[index].holds)
   for index, birth in births {
     may_inherit =
       holders.any(other => ticks[other] <= ticks[index] and not lineages[other].has(index))
-    expect watch.gaps().count(gap => gap.starts_with("pid {pids[index]} "))
+    expect checker.gaps().count(gap => gap.starts_with("pid {pids[index]} "))
       == if birth.is_orphan and may_inherit { 1 } else { 0 }
   }
-}
-
-fn Watch.run_for(edit self, limit: Duration) {
-  sockets.receive_signals([:int], signals => @run(limit, signals))
 }
 
 test "a stall leaves a gap wherever it falls in a watch of one sample" {
@@ -338,22 +355,22 @@ test "a stall leaves a gap wherever it falls in a watch of one sample" {
   rehearsal.run_for(0s)
   readings = Process.read_clock.calls.size - before
 
-  var watch = watch_pids([40, 41])
+  var checker = watch_pids([40, 41])
   now = Process.read_clock(:since_boot)
   for _ in 0..each(0..readings) { Process.read_clock.answer_next(now) }
   Process.time_asleep += 2s
-  watch.run_for(0s)
-  expect watch.evidence().gaps.size == 1
+  checker.run_for(0s)
+  expect checker.evidence().gaps.size == 1
 }
 
 test "a slow start is part of the watch, and isn't taken out of its time limit" {
   start_workload()
-  var watch = Watch.new("/srv/policy", Handles.without_inotify(), [40], interval)
+  var checker = Checker.new([40])
   delay = each(500ms, 2s)
   _ = tasks.sleep(delay)
-  watch.run_for(300ms)
-  expect watch.evidence().end is some(end) and end.at * 1us >= delay + 300ms
-  expect watch.gaps().count(gap => gap.starts_with("the watch stalled"))
+  checker.run_for(300ms)
+  expect checker.evidence().end is some(end) and end.at * 1us >= delay + 300ms
+  expect checker.gaps().count(gap => gap.starts_with("the watch stalled"))
     == if delay > 1s { 1 } else { 0 }
 }
 
@@ -379,18 +396,18 @@ test "a label reaches the end of any route that's held when the watch stops" (
   broken_at = if rng.below(3) == 0 { some(1 + rng.below(length - 1)) } else { none }
   start_workload()
   for pid in pids { fake_proc.start(pid) }
-  var watch = watch_pids(pids.sorted())
+  var checker = watch_pids(pids.sorted())
 
   stop = each(Stop.all)
   if stop is :at_once {
     hold_route(pids, broken_at)
-    watch.run_for(0s)
+    checker.run_for(0s)
   } else {
     // The route is made after the first sample, and the watch stops before the next is due.
-    watch.interval = 1m
+    checker.set_interval(1m)
     if stop is :signal { Signals.after(30s, :int) }
     _ = tasks.all(
-      () => watch.run_for(if stop is :limit { 30s } else { forever }),
+      () => checker.run_for(if stop is :limit { 30s } else { forever }),
       () => {
         _ = tasks.sleep(10s)
         hold_route(pids, broken_at)
@@ -398,35 +415,31 @@ test "a label reaches the end of any route that's held when the watch stops" (
     )
   }
 
-  expect pids.filter(pid => watch.has_label(pid, "acme")) == pids[..(broken_at else length)]
-  expect watch.evidence().gaps.is_empty()
+  expect pids.filter(pid => checker.has_label(pid, "acme")) == pids[..(broken_at else length)]
+  expect checker.evidence().gaps.is_empty()
 }
-
-fn Watch.gaps(self) -> List<Text> { @evidence().gaps.map(((_, gap)) => gap.problem) }
-
-fn Watch.doubted_folders(self) -> List<Text> { @gaps().map(gap => copy gap.cut(' ').0) }
 
 test "a client's folder that can't be followed leaves one gap" {
   fake_proc.read_changes_at_once()
   is_from_start = each(true, false)
   Fs.max_watches = if is_from_start { 1 } else { 2 }
-  var watch = start_watch()
+  var checker = start_watch()
   for name in ["m", "n"] {
     io.make_folders("/srv/globex/{name}")
-    watch.sample_after(interval)
+    checker.sample_after(interval)
   }
 
-  expect watch.gaps() is [gap] and gap.starts_with("/srv/globex couldn't be followed")
+  expect checker.gaps() is [gap] and gap.starts_with("/srv/globex couldn't be followed")
 }
 
 test "a client's files are still known if their folders can't be watched" {
   Fs.max_watches = each(0, 2)
   make_file("/srv/acme/old/deal")
   file_details.make_hard_link("/srv/acme/old/deal", "/srv/link")
-  var watch = start_watch()
+  var checker = start_watch()
   fake_proc.open(40, 3, "/srv/link")
-  watch.sample_after(interval)
-  expect watch.has_label(40, "acme") and watch.doubted_folders().has("/srv/acme")
+  checker.sample_after(interval)
+  expect checker.has_label(40, "acme") and checker.doubted_folders().has("/srv/acme")
 }
 
 type Mishap = removed | made_again | moved | parent_replaced | mounted_on | mounted_in | unmounted
@@ -439,10 +452,10 @@ test "a client's folder leaves one gap if its name comes to lead anywhere else" 
   fake_proc.read_changes_at_once()
   start_workload()
   mount_at("/srv/acme/old")
-  var watch = watch_pids([40])
+  var checker = watch_pids([40])
   mount_at("/srv/acme2")
-  watch.sample_after(interval)
-  expect watch.gaps().is_empty()
+  checker.sample_after(interval)
+  expect checker.gaps().is_empty()
 
   mishap = each(Mishap.all)
   match mishap {
@@ -455,8 +468,8 @@ test "a client's folder leaves one gap if its name comes to lead anywhere else" 
   }
 
   if mishap is :made_again | :parent_replaced { io.make_folders("/srv/acme") }
-  for _ in 0..2 { watch.sample_after(interval) }
-  expect watch.doubted_folders().join(" ")
+  for _ in 0..2 { checker.sample_after(interval) }
+  expect checker.doubted_folders().join(" ")
     == if mishap is :parent_replaced { "/srv/acme /srv/globex" } else { "/srv/acme" }
 }
 
@@ -470,7 +483,7 @@ const way_to_acme: List<Text> = [
   "/site", "/srv", "/srv/live", "/links", "/links/now", "/disk", "/disk/v", "/disk/v/acme",
 ]
 
-fn start_linked_watch() -> Watch {
+fn start_linked_watch() -> Checker {
   fake_proc.read_changes_at_once()
   start_workload()
   for folder in [
@@ -492,16 +505,15 @@ fn start_linked_watch() -> Watch {
   folders = each(`["live/acme"]`, `["/disk/v", "live/acme"]`)
   io.save("/srv/policy", io.read_text("/srv/policy").replace(`["acme"]`, folders))
   _ = tasks.sleep(2500ms)
-  var watch = Watch.new("/site/policy", Handles.without_inotify(), [40], interval)
-  watch.start_up()
-  watch.sample_after(interval)
-  watch
+  var checker = watch_pids([40], "/site/policy")
+  checker.sample_after(interval)
+  checker
 }
 
 type Switch = replaced | taken_away | replaced_and_restored
 
 test "a path in the policy that leads elsewhere leaves a gap, whichever name on its way is switched" {
-  var watch = start_linked_watch()
+  var checker = start_linked_watch()
   (name, switch) = (way_to_acme[each(0..way_to_acme.size)], each(Switch.all))
   (path, twin) = (system.any_path(name), system.any_path("{name}2"))
   io.rename(path, "/aside")
@@ -511,32 +523,32 @@ test "a path in the policy that leads elsewhere leaves a gap, whichever name on 
     io.rename("/aside", path)
   }
 
-  for _ in 0..2 { watch.sample_after(interval) }
-  expect watch.doubted_folders().count(folder => folder == "/disk/v/acme") == 1
+  for _ in 0..2 { checker.sample_after(interval) }
+  expect checker.doubted_folders().count(folder => folder == "/disk/v/acme") == 1
 }
 
 test "other changes along a path in the policy leave no gap" {
-  var watch = start_linked_watch()
+  var checker = start_linked_watch()
   for name in way_to_acme {
     make_file("{name}/new")
     io.rename(system.any_path("{name}2"), system.any_path("{name}3"))
   }
 
-  watch.sample_after(100ms)
+  checker.sample_after(100ms)
   for name in way_to_acme {
     file_details.chmod(system.any_path(io.real_path(system.any_path(name))), 0o700)
   }
 
-  watch.sample_after(interval)
-  expect watch.gaps() == []
+  checker.sample_after(interval)
+  expect checker.gaps() == []
 }
 
 test "changes that were lost leave a gap for each client's folder" {
   fake_proc.read_changes_at_once()
-  var watch = start_watch()
+  var checker = start_watch()
   unix.Watch.read.answer_next(:ok([unix.Change { id: -1, kind: :events_lost }]))
-  watch.sample_after(interval)
-  expect watch.doubted_folders() == ["/srv/acme", "/srv/globex"]
+  checker.sample_after(interval)
+  expect checker.doubted_folders() == ["/srv/acme", "/srv/globex"]
 }
 
 test "a pattern's folder is resolved, though its real name has a star" {
@@ -549,7 +561,7 @@ test "a pattern's folder is resolved, though its real name has a star" {
 }
 
 // Starts a watch whose policy declares /srv/pool.lock a lock, and /srv/ci.log a log.
-fn start_declared_watch() -> Watch {
+fn start_declared_watch() -> Checker {
   fake_proc.read_changes_at_once()
   start_workload()
   for path in ["/srv/pool.lock", "/srv/ci.log"] { make_file(path) }
@@ -559,14 +571,14 @@ fn start_declared_watch() -> Watch {
 }
 
 test "a look at a parent that reads a lock shows it without the lock's label" {
-  var watch = start_declared_watch()
+  var checker = start_declared_watch()
   fake_proc.open(40, 3, "/srv/pool.lock")
   fake_proc.open(41, 3, "/srv/acme/deal")
   fake_proc.open(41, 4, "/srv/pool.lock", read_write)
-  watch.sample_after(1s)
+  checker.sample_after(1s)
   fake_proc.start(50, parent: 40, started: this_tick())
-  watch.sample_after(1s)
-  expect not watch.has_label(40, "acme")
+  checker.sample_after(1s)
+  expect not checker.has_label(40, "acme")
 
   _ = tasks.sleep(1s)
   fake_proc.start(51, parent: 40, started: this_tick())
@@ -575,34 +587,34 @@ test "a look at a parent that reads a lock shows it without the lock's label" {
   // Pid 40 is looked at first, so the file is still a lock then if only pid 41 shows its new name.
   holder = each(40, 41)
   fake_proc.open(holder, 5, "/srv/link")
-  watch.sample_after(0s)
-  watch.sample_after(1s)
-  expect watch.has_label(40, "acme") and not watch.has_label(50, "acme")
-  expect watch.has_label(51, "acme") == (holder == 40)
+  checker.sample_after(0s)
+  checker.sample_after(1s)
+  expect checker.has_label(40, "acme") and not checker.has_label(50, "acme")
+  expect checker.has_label(51, "acme") == (holder == 40)
 }
 
 test "a route is followed through a file that stops being a lock in the last sample" {
-  var watch = start_declared_watch()
+  var checker = start_declared_watch()
   fake_proc.open(40, 3, "/srv/pool.lock")
   fake_proc.open(41, 3, "/srv/acme/deal")
   fake_proc.open(41, 4, "/srv/pool.lock", read_write)
   name = each("/srv/other.lock", "/srv/ci.out", "/srv/link")
   file_details.make_hard_link("/srv/pool.lock", system.any_path(name))
   fake_proc.open(41, 5, name)
-  watch.run_for(0s)
-  expect watch.has_label(40, "acme") == (name != "/srv/other.lock")
+  checker.run_for(0s)
+  expect checker.has_label(40, "acme") == (name != "/srv/other.lock")
 }
 
 test "labels meet in a lock or a log that's given to a client, though nobody holds it again" {
-  var watch = start_declared_watch()
+  var checker = start_declared_watch()
   name = each("/srv/pool.lock", "/srv/ci.log")
   for index, pid in [40, 41] {
     fake_proc.open(pid, 3, client_files[index].1)
     fake_proc.open(pid, 4, name, fake_proc.write_only)
   }
 
-  watch.sample_after(interval)
-  expect watch.headlines().is_empty()
+  checker.sample_after(interval)
+  expect checker.headlines().is_empty()
 
   has_ended = each(true, false)
   for pid in [40, 41] {
@@ -610,8 +622,8 @@ test "labels meet in a lock or a log that's given to a client, though nobody hol
   }
 
   file_details.make_hard_link(system.any_path(name), "/srv/globex/out")
-  watch.run_for(0s)
-  expect watch.headlines() == ["material of acme and globex could have met in {name}"]
+  checker.run_for(0s)
+  expect checker.headlines() == ["material of acme and globex could have met in {name}"]
 }
 
 // These check whose each file is against where it has really been, as files and folders are moved
@@ -677,23 +689,23 @@ fn Shuffle.act(edit self) {
 }
 
 // Returns what happened, and the watch that sampled it now and then.
-fn shuffle_files(seed: u64) -> (Shuffle, Watch) {
+fn shuffle_files(seed: u64) -> (Shuffle, Checker) {
   fake_proc.read_changes_at_once()
   start_workload()
   for folder in ["work", "kept"] { io.make_folders("/srv/{folder}") }
   var shuffle = Shuffle { rng: random.new(seed) }
   for _ in 0..6 { shuffle.act() }
 
-  var watch = watch_pids([40])
+  var checker = watch_pids([40])
   shuffle.visited = Set.of(files_of_clients())
   shuffle.sampled = shuffle.visited
   for _ in 0..6 {
     for _ in 0..shuffle.rng.below(12) { shuffle.act() }
-    watch.sample_after(interval)
+    checker.sample_after(interval)
     shuffle.sampled.extend(files_of_clients())
   }
 
-  (shuffle, watch)
+  (shuffle, checker)
 }
 
 // Starts a worker that holds the file, and returns its pid.
@@ -705,12 +717,12 @@ fn hold_kept(inode: Int) -> Int {
 }
 
 fn check_owners(seed: u64) {
-  var (shuffle, watch) = shuffle_files(seed)
+  var (shuffle, checker) = shuffle_files(seed)
   pids = shuffle.inodes.map(inode => hold_kept(inode))
-  watch.sample_after(interval)
+  checker.sample_after(interval)
   for index, inode in shuffle.inodes {
     for (client, _) in client_files {
-      if watch.has_label(pids[index], client) {
+      if checker.has_label(pids[index], client) {
         expect shuffle.visited.has((inode, client))
       } else {
         expect not shuffle.sampled.has((inode, client))
@@ -730,15 +742,15 @@ test "a file that's put in a folder that came through another client's isn't the
 }
 
 fn check_losses(seed: u64) {
-  var (shuffle, watch) = shuffle_files(seed)
+  var (shuffle, checker) = shuffle_files(seed)
   pids = shuffle.inodes.map(inode => hold_kept(inode))
   for inode in shuffle.inodes { file_details.chmod("/srv/kept/{inode}", 0o600) }
-  watch.sample_after(interval)
+  checker.sample_after(interval)
   for index, inode in shuffle.inodes {
-    if client_files.any(((client, _)) => watch.has_label(pids[index], client)) { continue }
+    if client_files.any(((client, _)) => checker.has_label(pids[index], client)) { continue }
     for (client, _) in client_files {
       if shuffle.visited.has((inode, client)) {
-        expect watch.doubted_folders().count(folder => folder == "/srv/{client}") == 1
+        expect checker.doubted_folders().count(folder => folder == "/srv/{client}") == 1
       }
     }
   }
@@ -748,7 +760,9 @@ test "a changed file that has been in a client's folder is somebody's or leaves 
   check_losses(seed)
 }
 
-test "so it is after swaps that look like renames" { check_losses(each(2280, 9654, 27951, 35118)) }
+test "a changed file is somebody's or leaves a gap after swaps that look like renames" {
+  check_losses(each(2280, 9654, 27951, 35118))
+}
 
 type Suspect = new | changed | seen_after | seen_before | unchanged | on_another_disk | globexs
 type Fate = removed | moved_out | replaced | left_new_folder | left_with_folder | renamed | stayed
@@ -775,7 +789,7 @@ test "a loss leaves a gap just if a file is held that could have been the lost o
   (suspect, fate) = (each(Suspect.all), each(Fate.all))
   _ = tasks.sleep(1500ms)  // A time on a whole second passes for one that the disk has rounded.
   io.make_folders("/srv/acme/in")
-  var watch = start_watch()
+  var checker = start_watch()
   path = match suspect {
     :new | :seen_after | :seen_before => "/srv/new"
     :changed | :unchanged => "/srv/scratch"
@@ -787,14 +801,14 @@ test "a loss leaves a gap just if a file is held that could have been the lost o
   if suspect is :seen_before { fake_proc.open(41, 3, path) }
 
   // With no handles, a file is only known again if it hasn't changed since well before it was seen.
-  for _ in 0..2 { watch.sample_after(50ms) }
+  for _ in 0..2 { checker.sample_after(50ms) }
   fate.befall_job()
-  if suspect is :seen_after { watch.sample_after(interval) }
+  if suspect is :seen_after { checker.sample_after(interval) }
   fake_proc.open(40, 3, path)
-  for _ in 0..2 { watch.sample_after(interval) }
+  for _ in 0..2 { checker.sample_after(interval) }
 
   is_doubtful = fate is not (:renamed | :stayed) and suspect is :new | :changed | :seen_after
-  expect watch.doubted_folders().join(" ") == if is_doubtful { "/srv/acme" } else { "" }
+  expect checker.doubted_folders().join(" ") == if is_doubtful { "/srv/acme" } else { "" }
 }
 
 // The rest checks inheritance against what really happened in a generated workload, of which the
@@ -868,18 +882,14 @@ fn Workload.act(edit self) {
   @possible.open(from, to)
 }
 
-fn Watch.has_label(self, pid: Int, client: Str) -> Bool {
-  @evidence().tracker.labels.has(:process(@family.members[pid].id), client)
-}
-
-fn Workload.sample(edit self, edit watch: Watch) {
+fn Workload.sample(edit self, edit checker: Checker) {
   @pause()
-  expect watch.sample()
+  expect checker.sample()
 
   // No earlier look at the parent came after the start, so it wasn't seen without these labels.
   for (parent, child) in @unsampled {
     for (client, _) in client_files {
-      expect watch.has_label(child, client) or not watch.has_label(parent, client)
+      expect checker.has_label(child, client) or not checker.has_label(parent, client)
     }
   }
 
@@ -899,25 +909,25 @@ fn check_inheritance(seed: u64, is_stopped: Bool) {
   // The user may name a process as well as its ancestor, in either order.
   var roots = workload.pids.filter(pid => pid <= 41 or workload.rng.below(2) == 0)
   workload.rng.shuffle(edit roots)
-  var watch = watch_pids(roots)
+  var checker = watch_pids(roots)
   for _ in 0..14 {
-    if workload.rng.below(4) == 0 { workload.sample(edit watch) }
+    if workload.rng.below(4) == 0 { workload.sample(edit checker) }
     if workload.rng.below(3) == 0 { workload.pause() }
     workload.act()
   }
 
   if is_stopped {
     workload.pause()
-    watch.interval = forever  // The pauses were meant, and aren't stalls.
-    watch.run_for(0s)
+    checker.set_interval(forever)  // The pauses were meant, and aren't stalls.
+    checker.run_for(0s)
   } else {
     // A label can take two samples to cross each scratch file.
-    for _ in 0..=2 * scratch_files.size { workload.sample(edit watch) }
+    for _ in 0..=2 * scratch_files.size { workload.sample(edit checker) }
   }
 
   for pid in workload.pids {
     for (client, _) in client_files {
-      if watch.has_label(pid, client) {
+      if checker.has_label(pid, client) {
         expect workload.possible.reached.has((:pid(pid), client))
       } else {
         expect not workload.actual.reached.has((:pid(pid), client))
@@ -930,7 +940,9 @@ test "a process gets every label that reached it, and none that the samples rule
   check_inheritance(seed, is_stopped: false)
 }
 
-test "so it does when the watch stops with no samples to spare" (seed: u64) {
+test "a process gets just the labels that may have reached it, though the watch stops at once" (
+  seed: u64,
+) {
   check_inheritance(seed, is_stopped: true)
 }
 
