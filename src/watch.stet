@@ -57,7 +57,7 @@ pub type Watch {
   claim every method { @evidence().gaps.size >= old @evidence().gaps.size }
   claim every method { (old self).is_starting() or not @is_starting() }
 
-fn micros_since_boot() -> Int { Process.read_clock(:since_boot) / 1000 }
+pub fn micros_since_boot() -> Int { Process.read_clock(:since_boot) / 1000 }
 
 // The checker may have been started by the workload, and isn't part of it.
 fn other_processes() -> Map<Int, Status> {
