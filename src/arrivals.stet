@@ -15,7 +15,7 @@ import ./observations { Client }
 import ./policy { Policy }
 import ./probe { File }
 import ./procfs
-import ./trees { Entry, Root, Source, Trees }
+import ./trees { FolderEntry, Root, Source, Trees }
 import ./waypoints { Waypoints }
 
 // A file that's in a client's folder, with each client whose folder it has just come into.
@@ -48,7 +48,7 @@ type Presence =
 type Found { path: Text, file: File? }
 
 // What a name led to until it was renamed or removed.
-type Departure { entry: Entry, client: Client, visits: List<Visit>, watched_folder: Int? }
+type Departure { entry: FolderEntry, client: Client, visits: List<Visit>, watched_folder: Int? }
 
 pub type Arrivals {
   roots: List<Root>,
@@ -62,7 +62,7 @@ pub type Arrivals {
   unlisted_tops: Deque<Int> = Deque(),
   retries: Size = 0,
   pub readonly unreadable: List<Text> = [],  // what couldn't be listed, and why
-  unknown: Map<Entry, Arrival> = Map(),
+  unknown: Map<FolderEntry, Arrival> = Map(),
   pub readonly losses: Losses = Losses.new(),
   pub readonly lapses: Lapses,
   pub readonly untracked: Map<Text, Text> = Map(),  // the roots that it lost track of, and why
@@ -129,7 +129,7 @@ fn Arrivals.list_top(edit self, top: Int) {
   }
 }
 
-fn Arrivals.add_listed(edit self, entry: Entry, source: Source) {
+fn Arrivals.add_listed(edit self, entry: FolderEntry, source: Source) {
   visit = Visit { source, period: Period { number: 0, began: @began } }
   @unknown.get_or_insert(entry, Arrival { visits: [] }).visits.push(visit)
 }
@@ -314,7 +314,7 @@ fn Arrivals.read_changes(edit self) {
 fn Arrivals.apply(edit self, changes: [Change]) {
   renames =
     Set.of(changes.filter(change => change.kind is :moved_here).map(change => change.move_id))
-  var moving = Map<Int, Departure>(), renamed_to = Set<Entry>()
+  var moving = Map<Int, Departure>(), renamed_to = Set<FolderEntry>()
   for change in changes {
     match change.kind {
       :created => {
@@ -354,12 +354,12 @@ fn Arrivals.apply(edit self, changes: [Change]) {
 }
 
 // Returns none if the folder has left the clients' folders.
-fn Arrivals.entry_of(self, change: Change) -> Entry? {
+fn Arrivals.entry_of(self, change: Change) -> FolderEntry? {
   if not @trees.folders.has(change.id) { return none }
-  Entry { folder: change.id, name: system.decode_file_name(change.name) }
+  FolderEntry { folder: change.id, name: system.decode_file_name(change.name) }
 }
 
-fn Arrivals.depart(edit self, entry: Entry) -> Departure {
+fn Arrivals.depart(edit self, entry: FolderEntry) -> Departure {
   if @listing.remove(entry) is some(source) { @add_listed(entry, source) }
   arrival = @unknown.swap_remove(entry)
 
@@ -379,7 +379,7 @@ fn Arrivals.drop(edit self, departure: Departure) {
 }
 
 // `from` is none if it's new to the clients' folders.
-fn Arrivals.arrive(edit self, entry: Entry, change: Change, from: Departure?) {
+fn Arrivals.arrive(edit self, entry: FolderEntry, change: Change, from: Departure?) {
   presence = @unknown.get(entry)?.presence else Presence.here
   replaced = @depart(entry)
   if presence is :here or (presence is :renamed_back and change.kind is :moved_here) {
@@ -415,7 +415,7 @@ fn Arrivals.arrive(edit self, entry: Entry, change: Change, from: Departure?) {
 
 // A swapped file, or one in a folder that was moved, needn't have been wherever its name was. So if
 // that took in another client's folder, it isn't known what was whose.
-fn Arrivals.lose_if_mixed(edit self, entry: Entry) {
+fn Arrivals.lose_if_mixed(edit self, entry: FolderEntry) {
   client = copy @trees.folders[entry.folder].root.client
   if @unknown[entry].visits.all(visit => visit.source.root.client == client) { return }
   @lose(@unknown[entry].visits)
@@ -442,11 +442,16 @@ fn Arrivals.look_up_unknown(edit self, edit handles: Handles) {
 }
 
 // Returns a folder's entries, which are unknown in turn.
-fn Arrivals.look_up(edit self, entry: Entry, name: Str, edit handles: Handles) -> List<Entry> {
+fn Arrivals.look_up(
+  edit self,
+  entry: FolderEntry,
+  name: Str,
+  edit handles: Handles,
+) -> List<FolderEntry> {
   path = system.any_path(name)
   @trees.forget_subfolder(entry)
   metadata = file_details.metadata(path, follow: false) else fail io.error(path, :missing)
-  var found = Found { path: name, file: none }, contents = List<Entry>()
+  var found = Found { path: name, file: none }, contents = List<FolderEntry>()
   if metadata.kind is :file {
     found.file = probe.inspect(path, edit handles)
     if found.file?.path != name { fail io.error(path, :changed) }
@@ -471,9 +476,9 @@ fn Arrivals.look_up(edit self, entry: Entry, name: Str, edit handles: Handles) -
 }
 
 // Lists a folder that has just come, and been given a watch.
-fn Arrivals.add_contents(edit self, folder: Int, visits: List<Visit>) -> List<Entry> {
+fn Arrivals.add_contents(edit self, folder: Int, visits: List<Visit>) -> List<FolderEntry> {
   entries = io.list(system.any_path(@trees.folders[folder].path))
-    .map(listed => Entry { folder, name: listed.name })
+    .map(listed => FolderEntry { folder, name: listed.name })
   for entry in entries { @unknown[entry] = Arrival { visits } }
   entries
 }

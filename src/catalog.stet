@@ -10,9 +10,9 @@ import ./recording { FileName }
 type Known {
   handle: Handle?,
   owners: List<Client> = [],
-  id: FileId? = none,            // none until a process holds it
-  name: Text? = none,            // its latest in the recording, or else where it was found
-  first_held: Sighting? = none,  // only kept while it's nobody's
+  id: FileId? = none,             // none until a process holds it
+  name: Text? = none,             // its latest in the recording, or else where it was found
+  first_held: FirstHold? = none,  // only kept while it's nobody's
   has_recorded_owner: Bool = false,
   last_look: LookId? = none,
   may_be_another: Bool = false,  // a new file may have passed for it since `handle` was read
@@ -22,10 +22,10 @@ type Known {
 // A process, and how many looks at it came earlier.
 type LookId = (ProcessId, Int)
 
-type Sighting { period: Period, handle: Handle? }
+type FirstHold { period: Period, handle: Handle? }
 
 // Here it would err toward passing to take a reused inode for the same file.
-fn Sighting.is_surely_of(self, file: File) -> Bool {
+fn FirstHold.is_surely_of(self, file: File) -> Bool {
   (@handle is not none and @handle == file.handle)
     or not may_have_changed(file.changed, @period.began)
 }
@@ -192,7 +192,7 @@ pub fn Catalog.unowned(edit self, files: [HeldFile], period: Period) -> List<(Fi
 
     // A mapping may show less of a file than its descriptor has.
     if known.has_sure_owner or (held.is_mapped and unowned.has(file.key())) { continue }
-    var first = Sighting { period, handle: file.handle }
+    var first = FirstHold { period, handle: file.handle }
     if known.first_held is some(earlier) and earlier.is_surely_of(file) { first = earlier }
     known.first_held = first
     unowned[file.key()] = (file, first.period.number)

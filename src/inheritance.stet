@@ -212,10 +212,10 @@ pub fn Inheritance.add_look(edit self, look: Look, began: Micros?) -> List<Unord
   )
 
   // What a process picks up in one look isn't written until the next.
-  arrivals = @workers[look.process].arrivals(look.holds, @absences)
+  brought = @workers[look.process].labels_brought_by(look.holds, @absences)
   @workers[look.process].write(look, edit @absences)
   @workers[look.process].add_look(look.holds, began)
-  @pass_on(look.process, arrivals, look.at)
+  @pass_on(look.process, brought, look.at)
 }
 
 // Gives a process these labels, each with when it was last seen without it, and passes them on to
@@ -223,28 +223,28 @@ pub fn Inheritance.add_look(edit self, look: Look, began: Micros?) -> List<Unord
 fn Inheritance.pass_on(
   edit self,
   process: ProcessId,
-  arrivals: Map<Client, Time>,
+  brought: Map<Client, Time>,
   at: Micros,
 ) -> List<UnorderedFork> {
   claim identical(@workers, old @workers)
   claim every index, fork in result {
-    fork.at == at and @follows(fork, result[..index], process, arrivals)
+    fork.at == at and @follows(fork, result[..index], process, brought)
   }
 
   claim @is_news_of(old self, result)
-  claim @has_passed_on(old @absences, process, arrivals, result)
+  claim @has_passed_on(old @absences, process, brought, result)
 
   var forks = List<UnorderedFork>()
-  for client, time in arrivals {
+  for client, time in brought {
     invariant identical(@workers, old @workers)
-    invariant every fork in forks { fork.at == at and @follows(fork, [], process, arrivals) }
+    invariant every fork in forks { fork.at == at and @follows(fork, [], process, brought) }
     invariant @is_news_of(old self, forks)
     invariant every place: Place, label: Text, by: Int {
       @absences.may_have_had(place, label, by)
         == ((old @absences).may_have_had(place, label, by)
           or (place == :process(process)
             and not _rest.has(label)
-            and is_before(arrivals, label, by)))
+            and is_before(brought, label, by)))
     }
 
     if @absences.reach(:process(process), client, time) {
@@ -256,11 +256,11 @@ fn Inheritance.pass_on(
   while done < forks.size {
     invariant 0 <= done <= forks.size and identical(@workers, old @workers)
     invariant every index, fork in forks {
-      fork.at == at and @follows(fork, forks[..index], process, arrivals)
+      fork.at == at and @follows(fork, forks[..index], process, brought)
     }
 
     invariant @is_news_of(old self, forks)
-    invariant @has_passed_on(old @absences, process, arrivals, forks[..done])
+    invariant @has_passed_on(old @absences, process, brought, forks[..done])
 
     spec earlier = forks
     (child, client) = (forks[done].child, copy forks[done].client)
@@ -283,11 +283,11 @@ spec fn Inheritance.follows(
   fork: UnorderedFork,
   earlier: [UnorderedFork],
   process: ProcessId,
-  arrivals: Map<Client, Time>,
+  brought: Map<Client, Time>,
 ) -> Bool {
   started_by = @started_by(fork.child)
   @is_parent(fork.parent, fork.child)
-    and ((fork.parent == process and is_before(arrivals, fork.client, started_by))
+    and ((fork.parent == process and is_before(brought, fork.client, started_by))
       or (passes_to(earlier, fork.parent, fork.client) and @started_by(fork.parent) <= started_by))
 }
 
@@ -304,13 +304,13 @@ spec fn Inheritance.has_passed_on(
   self,
   before: Absences,
   process: ProcessId,
-  arrivals: Map<Client, Time>,
+  brought: Map<Client, Time>,
   forks: [UnorderedFork],
 ) -> Bool {
   every place: Place, client: Text, by: Int {
     @absences.may_have_had(place, client, by)
       == (before.may_have_had(place, client, by)
-        or (place == :process(process) and is_before(arrivals, client, by))
+        or (place == :process(process) and is_before(brought, client, by))
         or (place is :process(heir) and passes_to(forks, heir, client) and @started_by(heir) <= by))
   }
 }

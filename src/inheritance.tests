@@ -45,11 +45,11 @@ test "a grandchild inherits what its parent was born with, whenever that was loo
 test "a label that's on its way through a file is inherited, unless some look rules that out" {
   reading = look(150, 1, reads: [scratch])
   writing = look(160, 2, reads: [acme_file], writes: [scratch])
-  arrival = [writing, writing, look(200, 1, reads: [scratch])]
-  expect heirs([reading] + arrival) == [3, 4]
+  handover = [writing, writing, look(200, 1, reads: [scratch])]
+  expect heirs([reading] + handover) == [3, 4]
 
   without = each(look(140, 1), look(140, 2, writes: [scratch]), look(140, 2, reads: [acme_file]))
-  expect heirs([without, reading] + arrival).is_empty()
+  expect heirs([without, reading] + handover).is_empty()
 }
 
 test "a look that couldn't see everything doesn't show that a file had been let go" {

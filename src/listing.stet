@@ -5,16 +5,16 @@ import io
 import system
 import ./lapses { Lapses }
 import ./losses { may_have_changed }
-import ./trees { Entry, Folder, Root, Source }
+import ./trees { FolderEntry, Folder, Root, Source }
 
 pub data Unreadable { root: Root, error: io.Error }
 
 pub type Listing {
   sources: Map<Int, Source> = Map(),  // by the id of each folder's watch
   open: List<(Int, io.Folder)> = [],  // the folders that have more names to read
-  waiting: Set<Entry> = Set(),
-  folders: Deque<Entry> = Deque(),  // the order of those that may be folders
-  files: Deque<Entry> = Deque(),
+  waiting: Set<FolderEntry> = Set(),
+  folders: Deque<FolderEntry> = Deque(),  // the order of those that may be folders
+  files: Deque<FolderEntry> = Deque(),
 }
 
 pub fn Listing.new() -> Listing { Listing {} }
@@ -64,7 +64,7 @@ fn Listing.read_names(edit self, id: Int, folder: io.Folder) -> Bool {
     count += batch.size
     for listed in batch {
       if listed.kind is not (:file | :folder | :unknown) { continue }
-      entry = Entry { folder: id, name: system.decode_file_name(listed.name) }
+      entry = FolderEntry { folder: id, name: system.decode_file_name(listed.name) }
       @waiting.add(entry)
       if listed.kind is :file { @files.push_back(entry) } else { @folders.push_back(entry) }
     }
@@ -74,14 +74,14 @@ fn Listing.read_names(edit self, id: Int, folder: io.Folder) -> Bool {
 }
 
 // Returns none unless the name was still waiting to be looked up.
-pub fn Listing.remove(edit self, entry: Entry) -> Source? {
+pub fn Listing.remove(edit self, entry: FolderEntry) -> Source? {
   if @waiting.swap_remove(entry) { @sources[entry.folder] } else { none }
 }
 
 // Removes and returns the next few names to look up.
-pub fn Listing.next_names(edit self) -> List<(Entry, Source)> {
+pub fn Listing.next_names(edit self) -> List<(FolderEntry, Source)> {
   wants_files = @folders.is_empty() and @open.is_empty()
-  var names = List<(Entry, Source)>()
+  var names = List<(FolderEntry, Source)>()
   while names.size < names_per_step {
     entry = (if wants_files { @files.pop_front() } else { @folders.pop_front() }) else break
     if @remove(entry) is some(source) { names.push((entry, source)) }

@@ -9,13 +9,13 @@ import ./recording { Begin, Entry, Evidence, Gap }
 
 // A label may have arrived at any time after the sample that has the line `since`. `seen` is the
 // line that first made it possible.
-type Arrival { since: Int, seen: Citation }
+type PossibleLabel { since: Int, seen: Citation }
 
 type Move { to: Place, client: Client, since: Int, is_read: Bool = false }
 
 pub type Omissions {
   pub readonly watched: Evidence,  // as the watch judged it, with nothing tried
-  possible: Map<Place, Map<Client, Arrival>> = Map(),
+  possible: Map<Place, Map<Client, PossibleLabel>> = Map(),
   // From each place to others, with the line that a file may have been held since, or that listed a
   // child.
   routes: Map<Place, Map<Place, Int>> = Map(),
@@ -142,7 +142,7 @@ fn Omissions.spread(edit self, take moves: List<Move>, kinds: Kinds) {
     edit labels = @possible.get_or_insert(move.to, Map())
     known = copy labels.get(move.client)
     if known is some(earlier) and earlier.since <= move.since { continue }
-    labels[move.client] = Arrival { since: move.since, seen: known?.seen else @now }
+    labels[move.client] = PossibleLabel { since: move.since, seen: known?.seen else @now }
     if kinds.is_lock(move.to) {
       @held_back.add(move.to)
     } else {

@@ -14,7 +14,7 @@ pub data Root { client: Client, path: Text }
 pub data Source { root: Root, device: Int }
 
 // A name in a watched folder. It stays the same when that folder is moved.
-pub data Entry { folder: Int, name: Text }
+pub data FolderEntry { folder: Int, name: Text }
 
 pub data Folder {
   root: Root,
@@ -41,7 +41,7 @@ pub fn Trees.open() -> Trees {
 
 pub fn Trees.close(edit self) { self = Trees { watcher: none } }
 
-pub fn Trees.path_of(self, entry: Entry) -> Text? {
+pub fn Trees.path_of(self, entry: FolderEntry) -> Text? {
   "{(try @folders.get(entry.folder)).path}/{entry.name}"
 }
 
@@ -51,7 +51,7 @@ pub fn Trees.add_root(edit self, root: Root) -> Int {
   id
 }
 
-pub fn Trees.add_subfolder(edit self, entry: Entry) -> Int {
+pub fn Trees.add_subfolder(edit self, entry: FolderEntry) -> Int {
   parent = @folders[entry.folder]
   (root, path) = (copy parent.root, "{parent.path}/{entry.name}")
   id = @add(root, path)
@@ -99,15 +99,17 @@ pub fn Folder.is_in_place(self) -> Bool {
 }
 
 // Returns the watched folder that had this name, if any. Pass it to `attach` or `forget`.
-pub fn Trees.detach(edit self, entry: Entry) -> Int? {
+pub fn Trees.detach(edit self, entry: FolderEntry) -> Int? {
   @folders[entry.folder].subfolders.swap_remove(entry.name)
 }
 
-pub fn Trees.attach(edit self, id: Int, entry: Entry) {
+pub fn Trees.attach(edit self, id: Int, entry: FolderEntry) {
   @folders[entry.folder].subfolders[entry.name] = id
   @folders[id].root = @folders[entry.folder].root
   @folders[id].path = "{@folders[entry.folder].path}/{entry.name}"
-  for name, below in copy @folders[id].subfolders { @attach(below, Entry { folder: id, name }) }
+  for name, below in copy @folders[id].subfolders {
+    @attach(below, FolderEntry { folder: id, name })
+  }
 }
 
 // Stops watching a folder and those below it.
@@ -120,7 +122,7 @@ pub fn Trees.forget(edit self, id: Int) {
   for _, below in folder.subfolders { @forget(below) }
 }
 
-pub fn Trees.forget_subfolder(edit self, entry: Entry) {
+pub fn Trees.forget_subfolder(edit self, entry: FolderEntry) {
   if @detach(entry) is some(id) { @forget(id) }
 }
 

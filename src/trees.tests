@@ -22,11 +22,11 @@ test "each change is read once, and none is waited for" {
 
 test "a folder takes those below it along when it's moved or forgotten" {
   var (trees, top) = watch_acme()
-  matter = trees.add_subfolder(Entry { folder: top, name: "m" })
-  inbox = trees.add_subfolder(Entry { folder: matter, name: "in" })
-  expect trees.detach(Entry { folder: top, name: "m" }) == matter
-  trees.attach(matter, Entry { folder: top, name: "done" })
-  job = Entry { folder: inbox, name: "job" }
+  matter = trees.add_subfolder(FolderEntry { folder: top, name: "m" })
+  inbox = trees.add_subfolder(FolderEntry { folder: matter, name: "in" })
+  expect trees.detach(FolderEntry { folder: top, name: "m" }) == matter
+  trees.attach(matter, FolderEntry { folder: top, name: "done" })
+  job = FolderEntry { folder: inbox, name: "job" }
   expect trees.path_of(job) == "/a/done/in/job"
 
   trees.forget(matter)

@@ -94,15 +94,15 @@ pub spec fn is_before(times: Map<Client, Time>, client: Client, by: Int) -> Bool
 }
 
 // Returns the labels that these files bring, each with when the process was last seen without it.
-pub fn Worker.arrivals(self, holds: Holds, absences: Absences) -> Map<Client, Time> {
+pub fn Worker.labels_brought_by(self, holds: Holds, absences: Absences) -> Map<Client, Time> {
   claim every client: Text, by: Int {
     is_before(result, client, by) == @may_have_got(holds, absences, client, by)
   }
 
-  var arrivals = Map<Client, Time>()
+  var brought = Map<Client, Time>()
   for index, held in holds.client_files {
     invariant every client: Text {
-      arrivals.get(client)
+      brought.get(client)
         == if any done in holds.client_files[..index] { done.client == client } {
           some(@last_look)
         } else {
@@ -110,35 +110,35 @@ pub fn Worker.arrivals(self, holds: Holds, absences: Absences) -> Map<Client, Ti
         }
     }
 
-    arrivals[held.client] = @last_look
+    brought[held.client] = @last_look
   }
 
   for index, file in holds.reads {
     invariant every client: Text, by: Int {
-      is_before(arrivals, client, by)
+      is_before(brought, client, by)
         == ((holds.has_client(client) and @last_look < by)
           or any done in holds.reads[..index] { @may_have_read(done, absences, client, by) })
     }
 
-    invariant every _, time in arrivals { time <= @last_look }
+    invariant every _, time in brought { time <= @last_look }
 
     opened = @reads.get(file) else @last_look
-    spec before = arrivals
+    spec before = brought
     labels = absences.labels_at(:file(file))
     for client, time in labels {
       invariant every other: Text, by: Int {
-        is_before(arrivals, other, by)
+        is_before(brought, other, by)
           == (is_before(before, other, by)
             or (not _rest.has(other) and @may_have_read(file, absences, other, by)))
       }
 
-      invariant every _, earliest in arrivals { earliest <= @last_look }
+      invariant every _, earliest in brought { earliest <= @last_look }
 
-      arrivals[client] = min(max(time, opened), arrivals.get(client) else @last_look)
+      brought[client] = min(max(time, opened), brought.get(client) else @last_look)
     }
   }
 
-  arrivals
+  brought
 }
 
 pub fn Worker.add_look(edit self, holds: Holds, began: Micros?) {
