@@ -44,6 +44,32 @@ fn matches_any(patterns: [Pattern], path: Str) -> Bool {
   patterns.any(pattern => matches(pattern, path))
 }
 
+// Returns a declared or tried pattern with its folder's real path, unless it has to be refused.
+pub fn Policy.resolve_pattern(
+  self,
+  pattern: Str,
+  real_path: fn(Str) -> Text fails PolicyError,
+) -> Pattern {
+  name = pattern.cut_last('/').1 else pattern
+  folder = pattern.trim_suffix(name)
+  if name.is_empty() {
+    fail PolicyError.bad_pattern(pattern, "has an empty last part")
+  }
+
+  if folder.has('*') {
+    fail PolicyError.bad_pattern(pattern, "has a * in its folder")
+  }
+
+  resolved = "{real_path(folder).trim_suffix("/")}/{name}"
+  for client, folders in @clients {
+    if folders.any(theirs => resolved.starts_with("{theirs.trim_suffix("/")}/")) {
+      fail PolicyError.bad_pattern(pattern, "is in a folder of the client {client}")
+    }
+  }
+
+  resolved
+}
+
 // Patterns to add to those of a recording's own policy.
 pub data Trial {
   locks: List<Pattern> = [],  // try this pattern as a lock
@@ -59,28 +85,21 @@ pub fn Trial.is_empty(self) -> Bool { @locks.is_empty() and @logs.is_empty() }
 
 pub data RefusedTrial { reason: PolicyError }
 
-// The folders may be long gone, so this goes by how each pattern is written.
 pub fn Trial.check(self, recorded: Policy) {
   for pattern in @locks + @logs {
-    problem = recorded.objection_to_trying(pattern) else continue
-    fail RefusedTrial { reason: :bad_pattern(pattern, problem) }
+    recorded.check_tried(pattern) catch reason { fail RefusedTrial { reason } }
   }
 }
 
-fn Policy.objection_to_trying(self, pattern: Str) -> Text? {
-  parts = pattern.strip_prefix("/") else return "doesn't begin with /"
+// The folders may be long gone, so a tried pattern has to be written with its real path.
+fn Policy.check_tried(self, pattern: Str) {
+  parts =
+    pattern.strip_prefix("/") else fail PolicyError.bad_pattern(pattern, "doesn't begin with /")
   if parts.split('/').any(part => part is "" | "." | "..") {
-    return `has a part that's empty, "." or ".."`
+    fail PolicyError.bad_pattern(pattern, `has a part that's empty, "." or ".."`)
   }
 
-  if pattern.cut_last('/').0.has('*') { return "has a * in its folder" }
-  for client, folders in @clients {
-    if folders.any(folder => pattern.starts_with("{folder.trim_suffix("/")}/")) {
-      return "is in a folder of the client {client}"
-    }
-  }
-
-  none
+  _ = @resolve_pattern(pattern, folder => copy folder)
 }
 
 // Two clients that have to be kept apart, in alphabetical order.

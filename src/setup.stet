@@ -7,9 +7,13 @@ import ./policy { Folders, Pattern, Policy, PolicyError }
 import ./trees { Root }
 import ./waypoints { PolicyPath }
 
-// Returns the policy with the real path of each client's folder, and of each pattern's, and the
-// paths that led to the clients'.
-pub fn load_policy(file: Path) -> (Policy, List<PolicyPath>) {
+pub data Setup {
+  policy: Policy,  // with the real path of each client's folder, and of each pattern's
+  folders: Folders,
+  paths: List<PolicyPath>,  // those that led to the clients' folders
+}
+
+pub fn load_policy(file: Path) -> Setup {
   var policy = json.decode_strict<Policy>(io.read(file))
   policy.check()
   var paths = List<PolicyPath>()
@@ -21,10 +25,10 @@ pub fn load_policy(file: Path) -> (Policy, List<PolicyPath>) {
     }
   }
 
-  clients = Folders.new(policy.clients)
-  for edit pattern in policy.locks { pattern = resolve_pattern(pattern, file, clients) }
-  for edit pattern in policy.logs { pattern = resolve_pattern(pattern, file, clients) }
-  (policy, paths)
+  folders = Folders.new(policy.clients)
+  policy.locks = policy.locks.map(pattern => resolve_declared(policy, pattern, file))
+  policy.logs = policy.logs.map(pattern => resolve_declared(policy, pattern, file))
+  Setup { policy, folders, paths }
 }
 
 // A relative folder starts at the policy's own.
@@ -47,24 +51,10 @@ fn resolve_folder(folder: Str) -> Text {
   resolved
 }
 
-fn resolve_pattern(pattern: Str, policy_file: Path, clients: Folders) -> Pattern {
-  name = pattern.cut_last('/').1 else pattern
-  written = pattern.trim_suffix(name)
-  if name.is_empty() {
-    fail PolicyError.bad_pattern(pattern, "has an empty last part")
-  }
-
-  if written.has('*') {
-    fail PolicyError.bad_pattern(pattern, "has a * in its folder")
-  }
-
-  folder = resolve_folder(absolute(written, policy_file)) catch e {
-    fail PolicyError.bad_pattern(pattern, "has no folder: {e.unquoted()}")
-  }
-
-  if clients.owner(folder) is some(client) {
-    fail PolicyError.bad_pattern(pattern, "is in a folder of the client {client}")
-  }
-
-  "{folder.trim_suffix("/")}/{name}"
+fn resolve_declared(policy: Policy, pattern: Str, policy_file: Path) -> Pattern {
+  policy.resolve_pattern(pattern, folder => {
+    resolve_folder(absolute(folder, policy_file)) catch e {
+      fail PolicyError.bad_pattern(pattern, "has no folder: {e.unquoted()}")
+    }
+  })
 }

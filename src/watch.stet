@@ -13,12 +13,11 @@ import ./handles { Handles }
 import ./losses { Period }
 import ./newcomers { Newcomers }
 import ./observations { Client, Holds, Look, Micros, Place, ProcessId, seconds }
-import ./policy { Folders }
 import ./probe { HeldFile }
 import ./procfs { Status }
 import ./recorder { Recorder }
 import ./recording { Begin, End, Evidence, Gap, ProcessName }
-import ./setup
+import ./setup { Setup }
 import ./waypoints { Waypoints }
 
 pub data NotRunning { pid: Int }
@@ -78,8 +77,7 @@ pub fn Watch.new(
   running = other_processes()
   listed: Micros = micros_since_boot() - began
 
-  (policy, paths) = setup.load_policy(policy_file)
-  folders = Folders.new(policy.clients)
+  Setup { policy, folders, paths } = setup.load_policy(policy_file)
   var watch = Watch {
     recorder: Recorder.new(Begin { time, policy }),
     catalog: Catalog.new(folders),

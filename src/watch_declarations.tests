@@ -19,7 +19,7 @@ test "a pattern's folder is resolved, though its real name has a star" {
   file_details.make_symlink("/srv/a*", "/srv/link")
   lists = `, "locks": ["link/*.lock", "acme/../ci.*"]}`
   io.save("/srv/policy", io.read_text("/srv/policy").trim_suffix("}") + lists)
-  expect setup.load_policy("/srv/policy").0.locks == ["/srv/a*/*.lock", "/srv/ci.*"]
+  expect setup.load_policy("/srv/policy").policy.locks == ["/srv/a*/*.lock", "/srv/ci.*"]
 }
 
 // Starts a watch whose policy declares /srv/pool.lock a lock, and /srv/ci.log a log.
