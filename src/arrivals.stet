@@ -10,12 +10,14 @@ import unix { Change }
 import ./handles { Handles }
 import ./lapses { Lapses }
 import ./listing { Listing }
-import ./losses { Loss, Losses, Period, Stray, may_have_changed }
+import ./losses { Loss, Losses, Stray }
 import ./observations { Client }
 import ./policy { Policy }
 import ./probe { File }
 import ./procfs
+import ./stamps
 import ./trees { FolderEntry, Root, Source, Trees }
+import ./visits { Period, Visit, listed }
 import ./waypoints { Waypoints }
 
 // A file that's in a client's folder, with each client whose folder it has just come into.
@@ -24,13 +26,6 @@ pub data NewFile {
   clients: List<Client>,
   is_original: Bool,  // it was surely there when the watch began
 }
-
-// Something came into one of a client's folders in this period. Period 0 is before the watch.
-type Visit { source: Source, period: Period }
-
-fn Visit.was_listed(self) -> Bool { @period.number == 0 }
-
-fn listed(visits: [Visit]) -> List<Visit> { visits.filter(visit => visit.was_listed()) }
 
 // A file or a folder whose name is all that's known so far.
 type Arrival {
@@ -71,13 +66,7 @@ pub type Arrivals {
   claim every method { old @is_listing or not @is_listing }
 
 // Call `list_more` next, until it's no longer listing.
-pub fn Arrivals.follow(
-  policy: Policy,
-  take waypoints: Waypoints,
-  command_began: Moment,
-) -> Arrivals {
-  // Otherwise what was made just before the command could pass for having changed since.
-  began = command_began + losses.clock_lag
+pub fn Arrivals.follow(policy: Policy, take waypoints: Waypoints, began: Moment) -> Arrivals {
   roots = outermost_roots(policy)
   var arrivals = Arrivals {
     lapses: Lapses.new(began, roots),
@@ -85,7 +74,7 @@ pub fn Arrivals.follow(
     waypoints,
     trees: Trees.open(),
     began,
-    period: Period { number: 1, began },
+    period: Period.first(began),
   }
 
   arrivals.check_mounts()
@@ -130,7 +119,7 @@ fn Arrivals.list_top(edit self, top: Int) {
 }
 
 fn Arrivals.add_listed(edit self, entry: FolderEntry, source: Source) {
-  visit = Visit { source, period: Period { number: 0, began: @began } }
+  visit = Visit { source, origin: :listed }
   @unknown.get_or_insert(entry, Arrival { visits: [] }).visits.push(visit)
 }
 
@@ -171,7 +160,7 @@ pub fn Arrivals.poll(edit self, edit handles: Handles) -> List<NewFile> {
 
 // Takes a file that a process held, and that's nobody's.
 pub fn Arrivals.add_unowned(edit self, file: File, first_seen: Size) {
-  if may_have_changed(file.changed, @began) {
+  if stamps.may_be_after(file.changed, @began) {
     @losses.add_stray(Stray { device: file.device, first_seen })
   }
 }
@@ -208,7 +197,7 @@ fn Arrivals.take_confirmed(edit self) -> List<NewFile> {
 }
 
 fn Arrivals.new_file(edit self, file: File, visits: [Visit]) -> NewFile {
-  is_original = visits is [only] and only.was_listed() and not @lapses.has(only.source)
+  is_original = visits is [only] and only.origin is :listed and not @lapses.has(only.source)
   if @is_listing and not is_original {
     @lose(listed(visits))
     @lapses.add_latecomer(file)
@@ -218,19 +207,18 @@ fn Arrivals.new_file(edit self, file: File, visits: [Visit]) -> NewFile {
 }
 
 fn Arrivals.visit_to(self, folder: Int) -> Visit {
-  Visit { source: @trees.folders[folder].source(), period: @period }
+  Visit { source: @trees.folders[folder].source(), origin: :came(@period) }
 }
 
 fn Arrivals.lose(edit self, visits: [Visit]) {
   for visit in visits {
     source = visit.source
-    if visit.was_listed() {
-      @lapses.add(source)
-    } else {
-      @losses.add_loss(Loss {
+    match visit.origin {
+      :listed => @lapses.add(source)
+      :came(period) => @losses.add_loss(Loss {
         folder: source.root.path,
         device: source.device,
-        came: visit.period.number,
+        came: period.number,
       })
     }
   }
@@ -306,7 +294,7 @@ fn Arrivals.give_up(edit self) {
 }
 
 fn Arrivals.read_changes(edit self) {
-  next = Period { number: @period.number + 1, began: Clock.now() }
+  next = @period.next(Clock.now())
   @apply(@trees.changes())
   @period = next
 }
@@ -460,14 +448,16 @@ fn Arrivals.look_up(
     visits = copy @unknown[entry].visits
     folder = @trees.add_subfolder(entry)
     @check_watched(folder)
-    if @is_listing and visits.any(visit => visit.was_listed()) {
+    if @is_listing and visits.any(visit => visit.origin is :listed) {
       @listing.add(folder, @trees.folders[folder], edit @lapses)
     } else {
       contents = @add_contents(folder, visits)
 
       // Something may have left it since it came.
       modified = probe.metadata_at(path).modified
-      @lose(visits.filter(visit => may_have_changed(modified, visit.period.began)))
+      @lose(visits.filter(visit => {
+        visit.origin is :came(period) and stamps.may_be_after(modified, period.earliest_stamp)
+      }))
     }
   }
 
@@ -478,7 +468,7 @@ fn Arrivals.look_up(
 // Lists a folder that has just come, and been given a watch.
 fn Arrivals.add_contents(edit self, folder: Int, visits: List<Visit>) -> List<FolderEntry> {
   entries = io.list(system.any_path(@trees.folders[folder].path))
-    .map(listed => FolderEntry { folder, name: listed.name })
+    .map(item => FolderEntry { folder, name: item.name })
   for entry in entries { @unknown[entry] = Arrival { visits } }
   entries
 }

@@ -13,7 +13,7 @@ fn follow(acme: List<Text> = ["/srv/a"]) -> Arrivals {
   waypoints = Waypoints.new([], policy.Folders.new(clients), Clock.now())
   var arrivals = Arrivals.follow(Policy { clients, conflicts: [] }, waypoints, Clock.now())
   while arrivals.is_listing { _ = arrivals.list_more(edit handles) }
-  _ = tasks.sleep(losses.clock_lag)
+  _ = tasks.sleep(stamps.clock_lag)
   arrivals
 }
 

@@ -1,10 +1,11 @@
 // Numbers the files that are seen, and remembers whose they are.
-import ./losses { Period, may_have_changed }
 import ./observations { Client, ClientFile, FileId, Holds, ProcessId }
 import ./policy { Folders }
 import ./probe { File, HeldFile }
 import ./procfs { FileKey, Handle }
 import ./recording { FileName }
+import ./stamps
+import ./visits { Period }
 
 // A file stays a client's once it has been seen in their folder, whatever it's called afterward.
 type Known {
@@ -27,7 +28,7 @@ type FirstHold { period: Period, handle: Handle? }
 // Here it would err toward passing to take a reused inode for the same file.
 fn FirstHold.is_surely_of(self, file: File) -> Bool {
   (@handle is not none and @handle == file.handle)
-    or not may_have_changed(file.changed, @period.began)
+    or not stamps.may_be_after(file.changed, @period.earliest_stamp)
 }
 
 pub type Catalog {

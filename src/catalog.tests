@@ -91,9 +91,9 @@ test "a file only counts as seen before if it can't be a new one with the same i
     held(File { ..file(none, handle: handle), changed: FileTime.of(Moment.from_ms(changed_ms)) })
   files = [open, HeldFile { ..held(file(none, handle: none)), is_mapped: true }]
   _ = catalog.identify(worker, files)
-  _ = catalog.unowned(files, Period { number: 1, began: Moment.from_ms(1000) })
-  expect catalog.unowned(files, Period { number: 2, began: Moment.from_ms(2000) })
-    == [(open.file, first_seen)]
+  period = Period.first(Moment.from_ms(1000))
+  _ = catalog.unowned(files, period)
+  expect catalog.unowned(files, period.next(Moment.from_ms(2000))) == [(open.file, first_seen)]
 }
 
 test "a removed file that's both open and mapped is never recorded as unnamed" {
@@ -123,7 +123,7 @@ test "a file that only passes for a client's by its inode may be one that a fold
   files = [held(file(path, handle: handle))]
   _ = catalog.identify(worker, files)
   is_sure = handle is not none or path?.starts_with("/a/") == true
-  expect catalog.unowned(files, Period { number: 1, began: Moment.epoch() }).is_empty() == is_sure
+  expect catalog.unowned(files, Period.first(Moment.epoch())).is_empty() == is_sure
 }
 
 test "a removed file keeps its name just if its handle shows that it's the same" {

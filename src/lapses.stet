@@ -2,10 +2,10 @@
 //
 // Unlike a later loss, that file needn't have changed, and may be another client's by now.
 import system
-import ./losses { may_have_changed }
 import ./observations { Client }
 import ./probe { File }
 import ./procfs { FileKey }
+import ./stamps
 import ./trees { Root, Source }
 
 pub type Lapses {
@@ -50,14 +50,16 @@ pub fn Lapses.origins_of(self, file: File, owners: [Client]) -> List<Root> {
 // Whether a file has had just this one path since the watch began.
 fn Lapses.has_stayed_put(self, file: File) -> Bool {
   path = file.path else return false
-  if file.has_other_names or may_have_changed(file.changed, @began) or @latecomers.has(file.key()) {
+  if file.has_other_names
+      or stamps.may_be_after(file.changed, @began)
+      or @latecomers.has(file.key()) {
     return false
   }
 
   for folder in folders_above(path) {
     if @fixed.has(folder) { break }
     metadata = probe.metadata_at(system.any_path(folder)) catch _ { return false }
-    if may_have_changed(metadata.changed, @began) { return false }
+    if stamps.may_be_after(metadata.changed, @began) { return false }
   }
 
   true

@@ -4,7 +4,7 @@ import file_details
 import io
 import system
 import ./lapses { Lapses }
-import ./losses { may_have_changed }
+import ./stamps
 import ./trees { FolderEntry, Folder, Root, Source }
 
 pub data Unreadable { root: Root, error: io.Error }
@@ -43,7 +43,7 @@ fn Listing.read(edit self, id: Int, take folder: io.Folder, edit lapses: Lapses)
   has_more = @read_names(id, folder)
 
   // This comes second, so that it covers a name that left during the reading.
-  if may_have_changed(file_details.metadata_of(folder).changed, lapses.began) {
+  if stamps.may_be_after(file_details.metadata_of(folder).changed, lapses.began) {
     lapses.add(@sources[id])
   }
 

@@ -1,18 +1,4 @@
 // Decides whether a file that's nobody's could be one that passed through a client's folder unseen.
-import system { FileTime }
-
-// The time from one reading of the folders' changes to the next. Within it, no order is known.
-pub data Period { number: Size, began: Moment }
-
-// Linux stamps files by a clock that can be two of its ticks behind.
-pub const clock_lag = 20ms
-
-// `changed` is none if it isn't known. Some disks round it down, by up to two seconds.
-pub fn may_have_changed(changed: FileTime?, since: Moment) -> Bool {
-  time = changed else return true
-  rounding = if time.subsecond_nanos == 0 { 2s } else { 0s }
-  time > FileTime.of(since - clock_lag - rounding)
-}
 
 // Something came into a client's folder in this period, and had gone before it was identified.
 pub data Loss { folder: Text, device: Int, came: Size }

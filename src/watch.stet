@@ -10,7 +10,6 @@ import ./arrivals { Arrivals, NewFile }
 import ./catalog { Catalog }
 import ./family { Change, Family, Member }
 import ./handles { Handles }
-import ./losses { Period }
 import ./newcomers { Newcomers }
 import ./observations { Client, Holds, Look, Micros, Place, ProcessId, seconds }
 import ./probe { HeldFile }
@@ -18,6 +17,8 @@ import ./procfs { Status }
 import ./recorder { Recorder }
 import ./recording { Begin, End, Evidence, Gap, ProcessName }
 import ./setup { Setup }
+import ./stamps
+import ./visits { Period }
 import ./waypoints { Waypoints }
 
 pub data NotRunning { pid: Int }
@@ -385,7 +386,7 @@ fn Watch.check_pace(edit self, now: Micros) {
 fn Watch.start_up(edit self) {
   claim if succeeds { not @is_starting() }
 
-  var due = losses.clock_lag
+  var due = stamps.clock_lag
   while @is_starting() {
     if @arrivals.is_listing { @list_more() } else { @record_next() }
     if not @is_starting() or @now() * 1us < due { continue }
@@ -395,7 +396,7 @@ fn Watch.start_up(edit self) {
   }
 
   // Until then, a change to a file could be stamped with a time before the command.
-  _ = tasks.sleep(max(losses.clock_lag - @now() * 1us, 0s))
+  _ = tasks.sleep(max(stamps.clock_lag - @now() * 1us, 0s))
 }
 
 // Leaves the listing as much time as a sample took, or less if that would bring on a stall.

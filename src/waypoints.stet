@@ -6,9 +6,9 @@ import file_details
 import io
 import system { FileTime }
 import unix { Metadata }
-import ./losses { may_have_changed }
 import ./policy { Folders }
 import ./probe
+import ./stamps
 import ./trees { Root }
 
 // An absolute path with the policy's links still in it, and the folder that it led to.
@@ -125,5 +125,5 @@ fn looks_renamed(name: Str, folder: Metadata) -> Bool {
   // A lookup can fall between Linux's updates of the two times.
   if metadata_of(name).modified != folder.modified { return false }
   above = probe.metadata_at(system.any_path("{name.cut_last('/').0}/"))
-  may_have_changed(above.modified, changed)
+  stamps.may_be_after(above.modified, stamps.earliest(changed))
 }
