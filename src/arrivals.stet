@@ -7,10 +7,9 @@ import file_details
 import io
 import system
 import unix { Change }
+import ./doubts { Doubts }
 import ./handles { Handles }
-import ./lapses { Lapses }
 import ./listing { Listing }
-import ./losses { Loss, Losses, Stray }
 import ./observations { Client }
 import ./policy { Policy }
 import ./probe { File }
@@ -50,37 +49,31 @@ pub type Arrivals {
   waypoints: Waypoints,
   trees: Trees,
   mounts: List<u8>? = none,  // as /proc last listed them
-  began: Moment,
   pub readonly period: Period,
   pub readonly is_listing: Bool = true,
   listing: Listing = Listing.new(),
   unlisted_tops: Deque<Int> = Deque(),
   retries: Size = 0,
-  pub readonly unreadable: List<Text> = [],  // what couldn't be listed, and why
   unknown: Map<FolderEntry, Arrival> = Map(),
-  pub readonly losses: Losses = Losses.new(),
-  pub readonly lapses: Lapses,
-  pub readonly untracked: Map<Text, Text> = Map(),  // the roots that it lost track of, and why
+  pub doubts: Doubts,
 }
-  claim @unreadable.is_empty() or any folder: Text { @untracked.has(folder) }
   claim every method { old @is_listing or not @is_listing }
 
 // Call `list_more` next, until it's no longer listing.
 pub fn Arrivals.follow(policy: Policy, take waypoints: Waypoints, began: Moment) -> Arrivals {
   roots = outermost_roots(policy)
   var arrivals = Arrivals {
-    lapses: Lapses.new(began, roots),
+    doubts: Doubts.new(began, roots),
     roots,
     waypoints,
     trees: Trees.open(),
-    began,
     period: Period.first(began),
   }
 
   arrivals.check_mounts()
   for root in copy arrivals.roots {
     top = arrivals.trees.add_root(root) catch e {
-      arrivals.lose_track(root, e.unquoted())
+      arrivals.doubts.lose_track(root, e.unquoted())
       continue
     }
 
@@ -94,7 +87,7 @@ pub fn Arrivals.follow(policy: Policy, take waypoints: Waypoints, began: Moment)
 // Takes a short step in the listing, and polls. A listed name is followed through renames just as a
 // new one is. It fails if one of the policy's own folders can't be read.
 pub fn Arrivals.list_more(edit self, edit handles: Handles) -> List<NewFile> {
-  @listing.read_more(edit @lapses) catch e {
+  @listing.read_more(edit @doubts) catch e {
     if not trees.has_moved(e.error) { @add_unreadable(e.root, e.error) }
   }
 
@@ -112,7 +105,7 @@ pub fn Arrivals.list_more(edit self, edit handles: Handles) -> List<NewFile> {
 }
 
 fn Arrivals.list_top(edit self, top: Int) {
-  @listing.add(top, @trees.folders.get(top) else return, edit @lapses) catch e {
+  @listing.add(top, @trees.folders.get(top) else return, edit @doubts) catch e {
     if not trees.has_moved(e) { fail e }
     @lose_top(top)
   }
@@ -133,7 +126,7 @@ fn Arrivals.try_to_end_listing(edit self) {
     return
   }
 
-  @lose(pending)
+  @doubts.lose(pending)
   @is_listing = false
   @listing = Listing.new()
 }
@@ -158,27 +151,10 @@ pub fn Arrivals.poll(edit self, edit handles: Handles) -> List<NewFile> {
   @take_confirmed()
 }
 
-// Takes a file that a process held, and that's nobody's.
-pub fn Arrivals.add_unowned(edit self, file: File, first_seen: Size) {
-  if stamps.may_be_after(file.changed, @began) {
-    @losses.add_stray(Stray { device: file.device, first_seen })
-  }
-}
-
-// Takes a file that a process held, with the clients whose it's known to be.
-pub fn Arrivals.check_origin(edit self, file: File, owners: [Client]) {
-  for root in @lapses.origins_of(file, owners) {
-    @lose_track(
-      root,
-      "it changed before it had been listed, and a worker held a file that could have been there",
-    )
-  }
-}
-
 // Polls for the last time. Whatever is still unknown when the watch ends is lost.
 pub fn Arrivals.finish(edit self, edit handles: Handles) -> ignorable List<NewFile> {
   files = @poll(edit handles)
-  for _, arrival in replace(edit @unknown, Map()) { @lose(arrival.visits) }
+  for _, arrival in replace(edit @unknown, Map()) { @doubts.lose(arrival.visits) }
   files
 }
 
@@ -197,10 +173,11 @@ fn Arrivals.take_confirmed(edit self) -> List<NewFile> {
 }
 
 fn Arrivals.new_file(edit self, file: File, visits: [Visit]) -> NewFile {
-  is_original = visits is [only] and only.origin is :listed and not @lapses.has(only.source)
+  is_original =
+    visits is [only] and only.origin is :listed and not @doubts.unlisted.has_loss(only.source)
   if @is_listing and not is_original {
-    @lose(listed(visits))
-    @lapses.add_latecomer(file)
+    @doubts.lose(listed(visits))
+    @doubts.unlisted.add_latecomer(file)
   }
 
   NewFile { file, clients: visits.map(visit => visit.source.root.client), is_original }
@@ -210,38 +187,20 @@ fn Arrivals.visit_to(self, folder: Int) -> Visit {
   Visit { source: @trees.folders[folder].source(), origin: :came(@period) }
 }
 
-fn Arrivals.lose(edit self, visits: [Visit]) {
-  for visit in visits {
-    source = visit.source
-    match visit.origin {
-      :listed => @lapses.add(source)
-      :came(period) => @losses.add_loss(Loss {
-        folder: source.root.path,
-        device: source.device,
-        came: period.number,
-      })
-    }
-  }
-}
-
-fn Arrivals.lose_track(edit self, root: Root, reason: Str) {
-  if not @untracked.has(root.path) { @untracked[root.path] = reason }
-}
-
 fn Arrivals.check_watched(edit self, folder: Int) {
   watched = @trees.folders[folder]
-  if watched.refusal is some(reason) { @lose_track(watched.root, reason) }
+  if watched.refusal is some(reason) { @doubts.lose_track(watched.root, reason) }
 }
 
 fn Arrivals.add_unreadable(edit self, root: Root, error: io.Error) {
-  @lose_track(root, error.unquoted())
-  if @is_listing { @unreadable.push(error.unquoted()) }
+  @doubts.lose_track(root, error.unquoted())
+  if @is_listing { @doubts.add_unreadable(root, error.unquoted()) }
 }
 
 const moved = "it was moved or removed"
 
 fn Arrivals.lose_top(edit self, top: Int, reason: Str = moved) {
-  @lose_track(@trees.folders[top].root, reason)
+  @doubts.lose_track(@trees.folders[top].root, reason)
   @waypoints.add_move(@trees.folders[top].path)
   @trees.forget(top)
 }
@@ -260,7 +219,7 @@ pub fn Arrivals.check_roots(edit self) {
   @check_mounts()
   for path in @waypoints.check() {
     is_direct = path.written == path.folder.path
-    @lose_track(
+    @doubts.lose_track(
       path.folder,
       if is_direct { moved } else { "{path.written} may have come to lead elsewhere" },
     )
@@ -269,7 +228,7 @@ pub fn Arrivals.check_roots(edit self) {
 
 fn Arrivals.check_mounts(edit self) {
   mounts = io.read("/proc/self/mounts") catch e {
-    for root in copy @roots { @lose_track(root, e.unquoted()) }
+    for root in copy @roots { @doubts.lose_track(root, e.unquoted()) }
     return
   }
 
@@ -277,7 +236,7 @@ fn Arrivals.check_mounts(edit self) {
   if mounts == before { return }
   for root in copy @roots {
     if procfs.mounts_in(mounts, root.path) != procfs.mounts_in(before, root.path) {
-      @lose_track(root, "a file system was mounted or unmounted there")
+      @doubts.lose_track(root, "a file system was mounted or unmounted there")
     }
   }
 }
@@ -286,7 +245,7 @@ fn Arrivals.check_mounts(edit self) {
 // a check that can no longer pass.
 fn Arrivals.give_up(edit self) {
   for root in copy @roots {
-    @lose_track(root, "some changes to the clients' folders were lost")
+    @doubts.lose_track(root, "some changes to the clients' folders were lost")
   }
 
   @trees.close()
@@ -309,7 +268,7 @@ fn Arrivals.apply(edit self, changes: [Change]) {
         @arrive(@entry_of(change) else continue, change, none)
 
         // A file may come and go before a new folder has a watch, and leave no trace.
-        if change.is_folder { @lose([@visit_to(change.id)]) }
+        if change.is_folder { @doubts.lose([@visit_to(change.id)]) }
       }
       :moved_here => {
         entry = @entry_of(change) else continue
@@ -362,7 +321,7 @@ fn Arrivals.depart(edit self, entry: FolderEntry) -> Departure {
 }
 
 fn Arrivals.drop(edit self, departure: Departure) {
-  @lose(departure.visits)
+  @doubts.lose(departure.visits)
   if departure.watched_folder is some(id) { @trees.forget(id) }
 }
 
@@ -379,7 +338,7 @@ fn Arrivals.arrive(edit self, entry: FolderEntry, change: Change, from: Departur
     if edit @unknown.get(source.entry) is some(left) { left.presence = :renamed_back }
 
     // It isn't known which of the two files was the listed one.
-    @lose(listed(source.visits))
+    @doubts.lose(listed(source.visits))
   }
 
   // A watched folder keeps its watches, if it's surely the one that's here now.
@@ -406,7 +365,7 @@ fn Arrivals.arrive(edit self, entry: FolderEntry, change: Change, from: Departur
 fn Arrivals.lose_if_mixed(edit self, entry: FolderEntry) {
   client = copy @trees.folders[entry.folder].root.client
   if @unknown[entry].visits.all(visit => visit.source.root.client == client) { return }
-  @lose(@unknown[entry].visits)
+  @doubts.lose(@unknown[entry].visits)
   @unknown[entry].visits.retain(visit => visit.source.root.client == client)
 }
 
@@ -415,7 +374,7 @@ fn Arrivals.look_up_unknown(edit self, edit handles: Handles) {
   var waiting = @unknown.keys()
   while waiting.pop() is some(entry) {
     path = @trees.path_of(entry) else {
-      if @unknown.swap_remove(entry) is some(arrival) { @lose(arrival.visits) }
+      if @unknown.swap_remove(entry) is some(arrival) { @doubts.lose(arrival.visits) }
       continue
     }
 
@@ -449,13 +408,13 @@ fn Arrivals.look_up(
     folder = @trees.add_subfolder(entry)
     @check_watched(folder)
     if @is_listing and visits.any(visit => visit.origin is :listed) {
-      @listing.add(folder, @trees.folders[folder], edit @lapses)
+      @listing.add(folder, @trees.folders[folder], edit @doubts)
     } else {
       contents = @add_contents(folder, visits)
 
       // Something may have left it since it came.
       modified = probe.metadata_at(path).modified
-      @lose(visits.filter(visit => {
+      @doubts.lose(visits.filter(visit => {
         visit.origin is :came(period) and stamps.may_be_after(modified, period.earliest_stamp)
       }))
     }

@@ -26,8 +26,8 @@ fn Arrivals.new_paths(edit self) -> List<Text> { @new_files().map(new => new.fil
 
 fn Arrivals.has_loss(edit self) -> Bool {
   device = probe.metadata_at("/srv/a").device
-  @add_unowned(File { device, inode: 0, handle: none, path: none }, @period.number)
-  not @losses.doubtful_folders().is_empty()
+  @doubts.add_unowned(File { device, inode: 0, handle: none, path: none }, @period.number)
+  @doubts.all().any(doubt => doubt.problem.contains("too briefly"))
 }
 
 // Has whatever is done next come between the next poll's first changes and its lookups.
@@ -41,7 +41,7 @@ test "a new file is found once, however the policy lists its folder" {
   path = each("/srv/a/job", "/srv/a/old/job", "/srv/a/1/2/3/4/5/job")
   make_file(path)
   expect arrivals.new_paths() == [path]
-  expect arrivals.new_paths().is_empty() and arrivals.untracked.is_empty()
+  expect arrivals.new_paths().is_empty() and arrivals.doubts.all().is_empty()
 }
 
 test "a folder with more names than one step reads is listed whole" {

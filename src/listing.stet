@@ -3,7 +3,7 @@
 import file_details
 import io
 import system
-import ./lapses { Lapses }
+import ./doubts { Doubts }
 import ./stamps
 import ./trees { FolderEntry, Folder, Root, Source }
 
@@ -29,22 +29,22 @@ pub fn Listing.is_empty(self) -> Bool { @open.is_empty() and @waiting.is_empty()
 pub fn Listing.has_room(self) -> Bool { @open.size < max_open }
 
 // Takes a folder that has just been given a watch.
-pub fn Listing.add(edit self, id: Int, folder: Folder, edit lapses: Lapses) {
+pub fn Listing.add(edit self, id: Int, folder: Folder, edit doubts: Doubts) {
   @sources[id] = folder.source()
-  @read(id, io.Folder.open_to_read(system.any_path(folder.path)), edit lapses)
+  @read(id, io.Folder.open_to_read(system.any_path(folder.path)), edit doubts)
 }
 
-pub fn Listing.read_more(edit self, edit lapses: Lapses) {
+pub fn Listing.read_more(edit self, edit doubts: Doubts) {
   (id, folder) = @open.pop() else return
-  @read(id, folder, edit lapses) catch error { fail Unreadable { root: @sources[id].root, error } }
+  @read(id, folder, edit doubts) catch error { fail Unreadable { root: @sources[id].root, error } }
 }
 
-fn Listing.read(edit self, id: Int, take folder: io.Folder, edit lapses: Lapses) {
+fn Listing.read(edit self, id: Int, take folder: io.Folder, edit doubts: Doubts) {
   has_more = @read_names(id, folder)
 
   // This comes second, so that it covers a name that left during the reading.
-  if stamps.may_be_after(file_details.metadata_of(folder).changed, lapses.began) {
-    lapses.add(@sources[id])
+  if stamps.may_be_after(file_details.metadata_of(folder).changed, doubts.began) {
+    doubts.unlisted.add_loss(@sources[id])
   }
 
   if has_more { @open.push((id, folder)) }

@@ -187,12 +187,12 @@ fn Watch.identify(edit self, raw: RawLook) -> Holds {
   (holds, names) = @catalog.identify(process, files)
   for name in names { @recorder.add_note(:file(name)) }
   for (file, first_seen) in @catalog.unowned(files, period) {
-    @arrivals.add_unowned(file, first_seen)
+    @arrivals.doubts.add_unowned(file, first_seen)
   }
 
-  if not @arrivals.lapses.is_empty() {
+  if not @arrivals.doubts.unlisted.is_empty() {
     for held in files {
-      @arrivals.check_origin(held.file, @catalog.owners_of(held.file))
+      @arrivals.doubts.add_held(held.file, @catalog.owners_of(held.file))
     }
   }
 
@@ -212,38 +212,20 @@ fn Watch.record_arrivals(edit self, arrived: [NewFile]) {
 }
 
 spec fn Watch.has_doubts(self) -> Bool {
-  any folder: Text {
-    @arrivals.untracked.has(folder) or @arrivals.losses.is_doubtful(folder)
-  }
+  any folder: Text { @arrivals.doubts.has(folder) }
 }
 
 // Leaves a gap for each client's folder whose files aren't all known, unless it has one.
 fn Watch.record_doubts(edit self) {
   claim if @has_doubts() { not @evidence().gaps.is_empty() }
 
-  untracked = copy @arrivals.untracked
-  for folder, reason in untracked {
-    invariant every done, _ in untracked { _rest.has(done) or not @evidence().gaps.is_empty() }
-
-    @record_doubt(folder, "couldn't be followed: {reason}")
-  }
-
-  for index, folder in @arrivals.losses.doubtful_folders() {
+  for index, doubt in @arrivals.doubts.all() {
     invariant index == 0 or not @evidence().gaps.is_empty()
 
-    @record_doubt(
-      folder,
-      "may have had a file too briefly to identify, and a worker held one that could be it",
-    )
+    if @doubted.has(doubt.folder) { continue }
+    @record_gap("{doubt.folder} {doubt.problem}")
+    @doubted.add(doubt.folder)
   }
-}
-
-fn Watch.record_doubt(edit self, folder: Str, problem: Str) {
-  claim not @evidence().gaps.is_empty()
-
-  if @doubted.has(folder) { return }
-  @record_gap("{folder} {problem}")
-  @doubted.add(folder)
 }
 
 // Returns true if it may have seen anything new.
@@ -414,14 +396,14 @@ pub fn Watch.run(edit self, limit: Duration, signals: sockets.SignalQueue) {
 
   // A client's folder that couldn't be read leaves a gap.
   claim if succeeds {
-    @arrivals.unreadable.is_empty() or not @evidence().gaps.is_empty()
+    @arrivals.doubts.unreadable.is_empty() or not @evidence().gaps.is_empty()
   }
 
   // It doesn't end before the folders have been listed, and all that it saw has been recorded.
   claim if succeeds { not @is_starting() }
 
   @start_up()
-  for problem in copy @arrivals.unreadable { @record_gap(problem) }
+  for problem in copy @arrivals.doubts.unreadable { @record_gap(problem) }
   (deadline, early_samples) = (@now() * 1us + limit, @samples)
   var is_signaled = false
   loop {

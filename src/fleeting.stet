@@ -1,4 +1,5 @@
-// Decides whether a file that's nobody's could be one that passed through a client's folder unseen.
+// Files that came into a client's folder during the watch, and had gone before they were
+// identified. Decides whether a held file that's nobody's could be one of them.
 
 // Something came into a client's folder in this period, and had gone before it was identified.
 pub data Loss { folder: Text, device: Int, came: Size }
@@ -6,7 +7,7 @@ pub data Loss { folder: Text, device: Int, came: Size }
 // A held file that's nobody's, and that may have changed since the watch began.
 pub data Stray { device: Int, first_seen: Size }
 
-pub type Losses {
+pub type FleetingFiles {
   earliest_loss: Map<(Text, Int), Size> = Map(),  // by folder and device
   latest_stray: Map<Int, Size> = Map(),           // by device
   losses: ProofOnly<List<Loss>> = proof_only([]),
@@ -25,9 +26,9 @@ pub type Losses {
 
   claim every device, first_seen in @latest_stray { @strays.has(Stray { device, first_seen }) }
 
-pub fn Losses.new() -> Losses { Losses {} }
+pub fn FleetingFiles.new() -> FleetingFiles { FleetingFiles {} }
 
-pub fn Losses.add_loss(edit self, loss: Loss) {
+pub fn FleetingFiles.add_loss(edit self, loss: Loss) {
   claim @losses == old @losses + [loss]
 
   edit came = @earliest_loss.get_or_insert((loss.folder, loss.device), loss.came)
@@ -35,7 +36,7 @@ pub fn Losses.add_loss(edit self, loss: Loss) {
   @losses = proof_only(@losses + [loss])
 }
 
-pub fn Losses.add_stray(edit self, stray: Stray) {
+pub fn FleetingFiles.add_stray(edit self, stray: Stray) {
   claim @strays == old @strays + [stray]
 
   edit first_seen = @latest_stray.get_or_insert(stray.device, stray.first_seen)
@@ -47,12 +48,12 @@ spec fn Stray.could_be(self, loss: Loss) -> Bool {
   not (@first_seen < loss.came or @device != loss.device)
 }
 
-pub spec fn Losses.is_doubtful(self, folder: Text) -> Bool {
+pub spec fn FleetingFiles.is_doubtful(self, folder: Text) -> Bool {
   any loss in @losses, stray in @strays { loss.folder == folder and stray.could_be(loss) }
 }
 
 // Returns the folders that lost something that a stray could be.
-pub fn Losses.doubtful_folders(self) -> List<Text> {
+pub fn FleetingFiles.doubtful_folders(self) -> List<Text> {
   // It makes no difference which of the two was noticed first.
   claim every folder: Text { result.has(folder) == @is_doubtful(folder) }
 

@@ -1,6 +1,7 @@
-// Decides whether a held file could have left a client's folder before the listing got to it.
+// Files that were in a client's folder as the watch began, and left before the listing got to them.
+// Decides whether a held file could be one of them.
 //
-// Unlike a later loss, that file needn't have changed, and may be another client's by now.
+// Unlike a fleeting file, one of these needn't have changed, and may be another client's by now.
 import system
 import ./observations { Client }
 import ./probe { File }
@@ -8,15 +9,15 @@ import ./procfs { FileKey }
 import ./stamps
 import ./trees { Root, Source }
 
-pub type Lapses {
+pub type UnlistedFiles {
   pub readonly began: Moment,
   fixed: Set<Text>,  // the roots and the folders above them, which are checked for moves anyway
   sources: Set<Source> = Set(),  // those that changed before their contents were known
   latecomers: Set<FileKey> = Set(),
 }
 
-pub fn Lapses.new(began: Moment, roots: [Root]) -> Lapses {
-  Lapses { began, fixed: Set.of(roots.flat_map(root => folders_above("{root.path}/"))) }
+pub fn UnlistedFiles.new(began: Moment, roots: [Root]) -> UnlistedFiles {
+  UnlistedFiles { began, fixed: Set.of(roots.flat_map(root => folders_above("{root.path}/"))) }
 }
 
 // Leaves out "/", which can't be moved.
@@ -30,17 +31,17 @@ fn folders_above(path: Str) -> List<Text> {
   folders
 }
 
-pub fn Lapses.is_empty(self) -> Bool { @sources.is_empty() }
+pub fn UnlistedFiles.is_empty(self) -> Bool { @sources.is_empty() }
 
-pub fn Lapses.has(self, source: Source) -> Bool { @sources.has(source) }
+pub fn UnlistedFiles.has_loss(self, source: Source) -> Bool { @sources.has(source) }
 
-pub fn Lapses.add(edit self, source: Source) { @sources.add(source) }
+pub fn UnlistedFiles.add_loss(edit self, source: Source) { @sources.add(source) }
 
 // Takes a file that's only a client's from when it was found, though it may have been before.
-pub fn Lapses.add_latecomer(edit self, file: File) { @latecomers.add(file.key()) }
+pub fn UnlistedFiles.add_latecomer(edit self, file: File) { @latecomers.add(file.key()) }
 
 // Returns the folders of other clients than its owners that a file may have been in.
-pub fn Lapses.origins_of(self, file: File, owners: [Client]) -> List<Root> {
+pub fn UnlistedFiles.origins_of(self, file: File, owners: [Client]) -> List<Root> {
   roots = @sources
     .filter(source => source.device == file.device and not owners.has(source.root.client))
     .map(source => source.root)
@@ -48,7 +49,7 @@ pub fn Lapses.origins_of(self, file: File, owners: [Client]) -> List<Root> {
 }
 
 // Whether a file has had just this one path since the watch began.
-fn Lapses.has_stayed_put(self, file: File) -> Bool {
+fn UnlistedFiles.has_stayed_put(self, file: File) -> Bool {
   path = file.path else return false
   if file.has_other_names
       or stamps.may_be_after(file.changed, @began)
