@@ -11,13 +11,11 @@ import ./doubts { Doubts }
 import ./handles { Handles }
 import ./listing { Listing }
 import ./observations { Client }
-import ./policy { Policy }
 import ./probe { File }
-import ./procfs
+import ./roots { Roots }
 import ./stamps
 import ./trees { FolderEntry, Root, Source, Trees }
 import ./visits { Period, Visit, listed }
-import ./waypoints { Waypoints }
 
 // A file that's in a client's folder, with each client whose folder it has just come into.
 pub data NewFile {
@@ -45,10 +43,8 @@ type Found { path: Text, file: File? }
 type Departure { entry: FolderEntry, client: Client, visits: List<Visit>, watched_folder: Int? }
 
 pub type Arrivals {
-  roots: List<Root>,
-  waypoints: Waypoints,
+  roots: Roots,
   trees: Trees,
-  mounts: List<u8>? = none,  // as /proc last listed them
   pub readonly period: Period,
   pub readonly is_listing: Bool = true,
   listing: Listing = Listing.new(),
@@ -60,28 +56,11 @@ pub type Arrivals {
   claim every method { old @is_listing or not @is_listing }
 
 // Call `list_more` next, until it's no longer listing.
-pub fn Arrivals.follow(policy: Policy, take waypoints: Waypoints, began: Moment) -> Arrivals {
-  roots = outermost_roots(policy)
-  var arrivals = Arrivals {
-    doubts: Doubts.new(began, roots),
-    roots,
-    waypoints,
-    trees: Trees.open(),
-    period: Period.first(began),
-  }
-
-  arrivals.check_mounts()
-  for root in copy arrivals.roots {
-    top = arrivals.trees.add_root(root) catch e {
-      arrivals.doubts.lose_track(root, e.unquoted())
-      continue
-    }
-
-    arrivals.check_watched(top)
-    arrivals.unlisted_tops.push_back(top)
-  }
-
-  arrivals
+pub fn Arrivals.follow(take roots: Roots, began: Moment) -> Arrivals {
+  var trees = Trees.open(), doubts = Doubts.new(began, roots.all), unlisted_tops = Deque<Int>()
+  roots.watch(edit trees, edit doubts)
+  for top in trees.tops { unlisted_tops.push_back(top) }
+  Arrivals { roots, trees, doubts, unlisted_tops, period: Period.first(began) }
 }
 
 // Takes a short step in the listing, and polls. A listed name is followed through renames just as a
@@ -107,7 +86,7 @@ pub fn Arrivals.list_more(edit self, edit handles: Handles) -> List<NewFile> {
 fn Arrivals.list_top(edit self, top: Int) {
   @listing.add(top, @trees.folders.get(top) else return, edit @doubts) catch e {
     if not trees.has_moved(e) { fail e }
-    @lose_top(top)
+    @roots.lose_top(top, edit @trees, edit @doubts)
   }
 }
 
@@ -129,18 +108,6 @@ fn Arrivals.try_to_end_listing(edit self) {
   @doubts.lose(pending)
   @is_listing = false
   @listing = Listing.new()
-}
-
-// A client may list one of their folders twice, or one inside another.
-fn outermost_roots(policy: Policy) -> List<Root> {
-  var roots = List<Root>()
-  for client, paths in policy.clients {
-    for path in Set.of(paths) {
-      if not paths.any(other => path.starts_with("{other}/")) { roots.push(Root { client, path }) }
-    }
-  }
-
-  roots
 }
 
 // Returns the files that have come since the last call, and are still there.
@@ -187,67 +154,17 @@ fn Arrivals.visit_to(self, folder: Int) -> Visit {
   Visit { source: @trees.folders[folder].source(), origin: :came(@period) }
 }
 
-fn Arrivals.check_watched(edit self, folder: Int) {
-  watched = @trees.folders[folder]
-  if watched.refusal is some(reason) { @doubts.lose_track(watched.root, reason) }
-}
-
 fn Arrivals.add_unreadable(edit self, root: Root, error: io.Error) {
   @doubts.lose_track(root, error.unquoted())
   if @is_listing { @doubts.add_unreadable(root, error.unquoted()) }
 }
 
-const moved = "it was moved or removed"
-
-fn Arrivals.lose_top(edit self, top: Int, reason: Str = moved) {
-  @doubts.lose_track(@trees.folders[top].root, reason)
-  @waypoints.add_move(@trees.folders[top].path)
-  @trees.forget(top)
-}
-
-// inotify reports no mount, and no change to a link or a folder on the way to a root.
-pub fn Arrivals.check_roots(edit self) {
-  for top in @trees.tops.keys() {
-    is_in_place = @trees.folders[top].is_in_place() catch e {
-      @lose_top(top, e.unquoted())
-      continue
-    }
-
-    if not is_in_place { @lose_top(top) }
-  }
-
-  @check_mounts()
-  for path in @waypoints.check() {
-    is_direct = path.written == path.folder.path
-    @doubts.lose_track(
-      path.folder,
-      if is_direct { moved } else { "{path.written} may have come to lead elsewhere" },
-    )
-  }
-}
-
-fn Arrivals.check_mounts(edit self) {
-  mounts = io.read("/proc/self/mounts") catch e {
-    for root in copy @roots { @doubts.lose_track(root, e.unquoted()) }
-    return
-  }
-
-  before = replace(edit @mounts, mounts) else return
-  if mounts == before { return }
-  for root in copy @roots {
-    if procfs.mounts_in(mounts, root.path) != procfs.mounts_in(before, root.path) {
-      @doubts.lose_track(root, "a file system was mounted or unmounted there")
-    }
-  }
-}
+pub fn Arrivals.check_roots(edit self) { @roots.check(edit @trees, edit @doubts) }
 
 // No folder's place is known after a change is lost. Starting again would hold up the samples, for
 // a check that can no longer pass.
 fn Arrivals.give_up(edit self) {
-  for root in copy @roots {
-    @doubts.lose_track(root, "some changes to the clients' folders were lost")
-  }
-
+  @roots.lose_all("some changes to the clients' folders were lost", edit @doubts)
   @trees.close()
   @unknown.clear()
 }
@@ -291,7 +208,9 @@ fn Arrivals.apply(edit self, changes: [Change]) {
           @drop(departure)
         }
       }
-      :watch_ended => if @trees.tops.has(change.id) { @lose_top(change.id) }
+      :watch_ended => if @trees.tops.has(change.id) {
+        @roots.lose_top(change.id, edit @trees, edit @doubts)
+      }
       :events_lost => return @give_up()
       :written | :closed_after_write | :metadata_changed | :unreadable => {}
     }
@@ -406,7 +325,7 @@ fn Arrivals.look_up(
     @lose_if_mixed(entry)
     visits = copy @unknown[entry].visits
     folder = @trees.add_subfolder(entry)
-    @check_watched(folder)
+    @doubts.check_watched(@trees.folders[folder])
     if @is_listing and visits.any(visit => visit.origin is :listed) {
       @listing.add(folder, @trees.folders[folder], edit @doubts)
     } else {

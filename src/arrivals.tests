@@ -2,16 +2,22 @@ import system { Disks, FakeDisk }
 import tasks
 import unix { FakeWatch }
 import ./fake_proc { inode_of, make_file }
+import ./policy { Folders, Policy }
+import ./waypoints { Waypoints }
 
 with Fs, Disk, FileInfo, FileControl, Disks = FakeDisk.new(), Watch = FakeWatch.new()
+
+fn begin_to_follow(clients: Map<Client, List<Text>>) -> Arrivals {
+  waypoints = Waypoints.new([], Folders.new(clients), Clock.now())
+  Arrivals.follow(Roots.new(Policy { clients, conflicts: [] }, waypoints), Clock.now())
+}
 
 fn follow(acme: List<Text> = ["/srv/a"]) -> Arrivals {
   fake_proc.read_changes_at_once()
   for path in ["/srv/a/old/deal", "/srv/g/bid", "/proc/self/mounts"] { make_file(path) }
   clients: Map<Client, List<Text>> = Map.of_pairs([("acme", acme), ("globex", ["/srv/g"])])
   var handles = Handles.without_inotify()
-  waypoints = Waypoints.new([], policy.Folders.new(clients), Clock.now())
-  var arrivals = Arrivals.follow(Policy { clients, conflicts: [] }, waypoints, Clock.now())
+  var arrivals = begin_to_follow(clients)
   while arrivals.is_listing { _ = arrivals.list_more(edit handles) }
   _ = tasks.sleep(stamps.clock_lag)
   arrivals
@@ -48,8 +54,7 @@ test "a folder with more names than one step reads is listed whole" {
   for number in 0..1200 { Fs.files["/srv/a/{number}"] = [] }
   fake_proc.read_changes_at_once()
   clients: Map<Client, List<Text>> = Map.of_pairs([("acme", ["/srv/a"])])
-  waypoints = Waypoints.new([], policy.Folders.new(clients), Clock.now())
-  var arrivals = Arrivals.follow(Policy { clients, conflicts: [] }, waypoints, Clock.now())
+  var arrivals = begin_to_follow(clients)
   var handles = Handles.without_inotify(), inodes = Set<Int>()
   while arrivals.is_listing {
     inodes.extend(arrivals.list_more(edit handles).map(new => new.file.inode))

@@ -6,7 +6,7 @@ import ./fleeting { FleetingFiles, Loss, Stray }
 import ./observations { Client }
 import ./probe { File }
 import ./stamps
-import ./trees { Root }
+import ./trees { Folder, Root }
 import ./unlisted { UnlistedFiles }
 import ./visits { Visit }
 
@@ -29,6 +29,11 @@ pub fn Doubts.lose_track(edit self, root: Root, reason: Str) {
   claim @has(root.path)
 
   if not @untracked.has(root.path) { @untracked[root.path] = reason }
+}
+
+// Takes a folder that has just been added to the trees.
+pub fn Doubts.check_watched(edit self, folder: Folder) {
+  if folder.refusal is some(reason) { @lose_track(folder.root, reason) }
 }
 
 pub fn Doubts.add_unreadable(edit self, root: Root, reason: Str) {

@@ -16,6 +16,7 @@ import ./probe { HeldFile }
 import ./procfs { Status }
 import ./recorder { Recorder }
 import ./recording { Begin, End, Evidence, Gap, ProcessName }
+import ./roots { Roots }
 import ./setup { Setup }
 import ./stamps
 import ./visits { Period }
@@ -66,11 +67,11 @@ fn other_processes() -> Map<Int, Status> {
   running
 }
 
-// `roots` are the pids of the workload's first processes.
+// `pids` are those of the workload's first processes.
 pub fn Watch.new(
   policy_file: Path,
   take handles: Handles,
-  roots: [Int],
+  pids: [Int],
   interval: Duration,
 ) -> Watch {
   // These come first, so that whatever follows counts as part of the watch.
@@ -82,18 +83,18 @@ pub fn Watch.new(
   var watch = Watch {
     recorder: Recorder.new(Begin { time, policy }),
     catalog: Catalog.new(folders),
-    arrivals: Arrivals.follow(policy, Waypoints.new(paths, folders, time), time),
+    arrivals: Arrivals.follow(Roots.new(policy, Waypoints.new(paths, folders, time)), time),
     handles,
     began,
     interval,
   }
 
-  for pid in roots {
+  for pid in pids {
     status = running.get(pid) else fail NotRunning { pid }
     if status.has_ended() { fail NotRunning { pid } }
   }
 
-  for change in watch.family.join_roots(Set.of(roots), running) {
+  for change in watch.family.join_roots(Set.of(pids), running) {
     watch.add(:changed(change, listed))
   }
 
