@@ -1,5 +1,5 @@
-// Finds each file that's in a client's folder as a watch begins, or comes into one during it, and
-// notes those that got away.
+// Follows the changes to the clients' folders, and finds which file each new or listed name leads
+// to.
 //
 // inotify only gives a name, which may be another file's by the time that it's looked up. So what's
 // found there only counts once the next changes show that nothing happened to the name meanwhile.
@@ -9,23 +9,16 @@ import system
 import unix { Change }
 import ./doubts { Doubts }
 import ./handles { Handles }
-import ./listing { Listing }
+import ./listing { Listing, Unreadable }
 import ./observations { Client }
 import ./probe { File }
 import ./roots { Roots }
 import ./stamps
-import ./trees { FolderEntry, Root, Source, Trees }
-import ./visits { Period, Visit, listed }
-
-// A file that's in a client's folder, with each client whose folder it has just come into.
-pub data NewFile {
-  file: File,
-  clients: List<Client>,
-  is_original: Bool,  // it was surely there when the watch began
-}
+import ./trees { FolderEntry, Trees }
+import ./visits { Arrival, Finds, Period, Visit, listed }
 
 // A file or a folder whose name is all that's known so far.
-type Arrival {
+type Unknown {
   visits: List<Visit>,  // a known file that was only renamed has none, so it can't be lost
   presence: Presence = :here,
   found: Found? = none,
@@ -43,123 +36,77 @@ type Found { path: Text, file: File? }
 type Departure { entry: FolderEntry, client: Client, visits: List<Visit>, watched_folder: Int? }
 
 pub type Arrivals {
-  roots: Roots,
   trees: Trees,
+  unknown: Map<FolderEntry, Unknown> = Map(),
   pub readonly period: Period,
-  pub readonly is_listing: Bool = true,
-  listing: Listing = Listing.new(),
-  unlisted_tops: Deque<Int> = Deque(),
-  retries: Size = 0,
-  unknown: Map<FolderEntry, Arrival> = Map(),
+  roots: Roots,
+  listing: Listing,
   pub doubts: Doubts,
 }
-  claim every method { old @is_listing or not @is_listing }
+  claim every method { @listing.is_done or not old @listing.is_done }
 
-// Call `list_more` next, until it's no longer listing.
 pub fn Arrivals.follow(take roots: Roots, began: Moment) -> Arrivals {
-  var trees = Trees.open(), doubts = Doubts.new(began, roots.all), unlisted_tops = Deque<Int>()
+  var trees = Trees.open(), doubts = Doubts.new(began, roots.all)
   roots.watch(edit trees, edit doubts)
-  for top in trees.tops { unlisted_tops.push_back(top) }
-  Arrivals { roots, trees, doubts, unlisted_tops, period: Period.first(began) }
+  Arrivals { listing: Listing.new(trees), trees, period: Period.first(began), roots, doubts }
 }
 
-// Takes a short step in the listing, and polls. A listed name is followed through renames just as a
-// new one is. It fails if one of the policy's own folders can't be read.
-pub fn Arrivals.list_more(edit self, edit handles: Handles) -> List<NewFile> {
-  @listing.read_more(edit @doubts) catch e {
-    if not trees.has_moved(e.error) { @add_unreadable(e.root, e.error) }
-  }
+pub fn Arrivals.is_listing(self) -> Bool { not @listing.is_done }
 
-  if @listing.has_room() {
-    if @unlisted_tops.pop_front() is some(top) {
-      @list_top(top)
-    } else {
-      for (entry, source) in @listing.next_names() { @add_listed(entry, source) }
-    }
-  }
-
-  files = @poll(edit handles)
-  if @unlisted_tops.is_empty() and @listing.is_empty() { @try_to_end_listing() }
-  files
+// Takes a short step in the listing, and polls.
+pub fn Arrivals.list_more(edit self, edit handles: Handles) -> Finds {
+  names = @listing.step(edit @roots, edit @trees, edit @doubts)
+  for (entry, visit) in take names { @add_visit(entry, visit) }
+  finds = @poll(edit handles)
+  @listing.try_to_end(@pending_visits(), edit @doubts)
+  finds
 }
 
-fn Arrivals.list_top(edit self, top: Int) {
-  @listing.add(top, @trees.folders.get(top) else return, edit @doubts) catch e {
-    if not trees.has_moved(e) { fail e }
-    @roots.lose_top(top, edit @trees, edit @doubts)
-  }
-}
-
-fn Arrivals.add_listed(edit self, entry: FolderEntry, source: Source) {
-  visit = Visit { source, origin: :listed }
-  @unknown.get_or_insert(entry, Arrival { visits: [] }).visits.push(visit)
-}
-
-// How often to look again for listed names that were on the move. One may never be found.
-const max_retries = 20
-
-fn Arrivals.try_to_end_listing(edit self) {
-  pending = @unknown.values().flat_map(arrival => listed(arrival.visits))
-  if not pending.is_empty() and @retries < max_retries {
-    @retries += 1
-    return
-  }
-
-  @doubts.lose(pending)
-  @is_listing = false
-  @listing = Listing.new()
-}
+pub fn Arrivals.check_roots(edit self) { @roots.check(edit @trees, edit @doubts) }
 
 // Returns the files that have come since the last call, and are still there.
-pub fn Arrivals.poll(edit self, edit handles: Handles) -> List<NewFile> {
+pub fn Arrivals.poll(edit self, edit handles: Handles) -> Finds {
   @read_changes()
-  if @unknown.is_empty() { return [] }
-  @look_up_unknown(edit handles)
-  @take_confirmed()
+  if @unknown.is_empty() { return Finds {} }
+  unreadable = @look_up_unknown(edit handles)
+  found = @take_confirmed()
+  if @is_listing() { return listing.sort_out(found, unreadable, edit @doubts) }
+  Finds { arrived: found.map(((file, visits)) => Arrival.new(file, visits)) }
 }
 
 // Polls for the last time. Whatever is still unknown when the watch ends is lost.
-pub fn Arrivals.finish(edit self, edit handles: Handles) -> ignorable List<NewFile> {
-  files = @poll(edit handles)
-  for _, arrival in replace(edit @unknown, Map()) { @doubts.lose(arrival.visits) }
-  files
+pub fn Arrivals.finish(edit self, edit handles: Handles) -> ignorable Finds {
+  finds = @poll(edit handles)
+  @doubts.lose(@pending_visits())
+  @unknown.clear()
+  finds
 }
 
-fn Arrivals.take_confirmed(edit self) -> List<NewFile> {
+fn Arrivals.add_visit(edit self, entry: FolderEntry, take visit: Visit) {
+  @unknown.get_or_insert(entry, Unknown { visits: [] }).visits.push(visit)
+}
+
+fn Arrivals.pending_visits(self) -> List<Visit> {
+  @unknown.values().flat_map(unknown => unknown.visits)
+}
+
+fn Arrivals.take_confirmed(edit self) -> List<(File, List<Visit>)> {
   @read_changes()
-  var files = List<NewFile>()
-  for entry, arrival in replace(edit @unknown, Map()) {
-    if arrival.found is some(found) and @trees.path_of(entry) == found.path {
-      files.push(@new_file(found.file else continue, arrival.visits))
+  var files = List<(File, List<Visit>)>()
+  for entry, unknown in replace(edit @unknown, Map()) {
+    if unknown.found is some(found) and @trees.path_of(entry) == found.path {
+      files.push((found.file else continue, unknown.visits))
     } else {
-      @unknown[entry] = Arrival { ..arrival, found: none }
+      @unknown[entry] = Unknown { ..unknown, found: none }
     }
   }
 
   files
-}
-
-fn Arrivals.new_file(edit self, file: File, visits: [Visit]) -> NewFile {
-  is_original =
-    visits is [only] and only.origin is :listed and not @doubts.unlisted.has_loss(only.source)
-  if @is_listing and not is_original {
-    @doubts.lose(listed(visits))
-    @doubts.unlisted.add_latecomer(file)
-  }
-
-  NewFile { file, clients: visits.map(visit => visit.source.root.client), is_original }
 }
 
 fn Arrivals.visit_to(self, folder: Int) -> Visit {
   Visit { source: @trees.folders[folder].source(), origin: :came(@period) }
 }
-
-fn Arrivals.add_unreadable(edit self, root: Root, error: io.Error) {
-  @doubts.lose_track(root, error.unquoted())
-  if @is_listing { @doubts.add_unreadable(root, error.unquoted()) }
-}
-
-pub fn Arrivals.check_roots(edit self) { @roots.check(edit @trees, edit @doubts) }
 
 // No folder's place is known after a change is lost. Starting again would hold up the samples, for
 // a check that can no longer pass.
@@ -201,7 +148,7 @@ fn Arrivals.apply(edit self, changes: [Change]) {
         is_gone =
           not renamed_to.has(entry) or (change.is_folder and departure.watched_folder is not none)
         visits: List<Visit> = if is_gone { [] } else { [@visit_to(change.id)] }
-        @unknown[entry] = Arrival { visits, presence: :renamed }
+        @unknown[entry] = Unknown { visits, presence: :renamed }
         if renames.has(change.move_id) {
           moving[change.move_id] = departure
         } else {
@@ -226,15 +173,16 @@ fn Arrivals.entry_of(self, change: Change) -> FolderEntry? {
 }
 
 fn Arrivals.depart(edit self, entry: FolderEntry) -> Departure {
-  if @listing.remove(entry) is some(source) { @add_listed(entry, source) }
-  arrival = @unknown.swap_remove(entry)
+  // A listed name is followed through renames just as a new one is.
+  if @listing.remove(entry) is some(visit) { @add_visit(entry, visit) }
+  unknown = @unknown.swap_remove(entry)
 
   // If a folder has only just been found by this name, it may have been another.
-  if arrival is not none { @trees.forget_subfolder(entry) }
+  if unknown is not none { @trees.forget_subfolder(entry) }
   Departure {
     entry,
     client: copy @trees.folders[entry.folder].root.client,
-    visits: arrival?.visits else [],
+    visits: unknown?.visits else [],
     watched_folder: @trees.detach(entry),
   }
 }
@@ -275,7 +223,7 @@ fn Arrivals.arrive(edit self, entry: FolderEntry, change: Change, from: Departur
     visits.push(visit)
   }
 
-  @unknown[entry] = Arrival { visits }
+  @unknown[entry] = Unknown { visits }
   if may_be_swap { @lose_if_mixed(entry) }
 }
 
@@ -288,23 +236,31 @@ fn Arrivals.lose_if_mixed(edit self, entry: FolderEntry) {
   @unknown[entry].visits.retain(visit => visit.source.root.client == client)
 }
 
-// One that's missing stays unknown, until a change says what became of it.
-fn Arrivals.look_up_unknown(edit self, edit handles: Handles) {
-  var waiting = @unknown.keys()
+// Returns what couldn't be read. A missing name stays unknown, until a change says what became of
+// it.
+fn Arrivals.look_up_unknown(edit self, edit handles: Handles) -> List<Unreadable> {
+  var waiting = @unknown.keys(), unreadable = List<Unreadable>()
   while waiting.pop() is some(entry) {
     path = @trees.path_of(entry) else {
-      if @unknown.swap_remove(entry) is some(arrival) { @doubts.lose(arrival.visits) }
+      if @unknown.swap_remove(entry) is some(unknown) { @doubts.lose(unknown.visits) }
       continue
     }
 
     waiting.append(@look_up(entry, path, edit handles) catch e {
       has_moved = trees.has_moved(e)
-      if not has_moved { @add_unreadable(@trees.folders[entry.folder].root, e) }
+      if not has_moved {
+        problem = Unreadable { root: @trees.folders[entry.folder].root, reason: e.unquoted() }
+        @doubts.lose_track(problem.root, problem.reason)
+        unreadable.push(problem)
+      }
+
       may_be_told = has_moved and @trees.folders[entry.folder].refusal is none
       if not may_be_told or @unknown[entry].presence is not :here { _ = @depart(entry) }
       continue
     })
   }
+
+  unreadable
 }
 
 // Returns a folder's entries, which are unknown in turn.
@@ -326,7 +282,7 @@ fn Arrivals.look_up(
     visits = copy @unknown[entry].visits
     folder = @trees.add_subfolder(entry)
     @doubts.check_watched(@trees.folders[folder])
-    if @is_listing and visits.any(visit => visit.origin is :listed) {
+    if @listing.covers(visits) {
       @listing.add(folder, @trees.folders[folder], edit @doubts)
     } else {
       contents = @add_contents(folder, visits)
@@ -347,6 +303,6 @@ fn Arrivals.look_up(
 fn Arrivals.add_contents(edit self, folder: Int, visits: List<Visit>) -> List<FolderEntry> {
   entries = io.list(system.any_path(@trees.folders[folder].path))
     .map(item => FolderEntry { folder, name: item.name })
-  for entry in entries { @unknown[entry] = Arrival { visits } }
+  for entry in entries { @unknown[entry] = Unknown { visits } }
   entries
 }

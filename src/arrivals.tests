@@ -18,14 +18,14 @@ fn follow(acme: List<Text> = ["/srv/a"]) -> Arrivals {
   clients: Map<Client, List<Text>> = Map.of_pairs([("acme", acme), ("globex", ["/srv/g"])])
   var handles = Handles.without_inotify()
   var arrivals = begin_to_follow(clients)
-  while arrivals.is_listing { _ = arrivals.list_more(edit handles) }
+  while arrivals.is_listing() { _ = arrivals.list_more(edit handles) }
   _ = tasks.sleep(stamps.clock_lag)
   arrivals
 }
 
-fn Arrivals.new_files(edit self) -> List<NewFile> {
+fn Arrivals.new_files(edit self) -> List<Arrival> {
   var handles = Handles.without_inotify()
-  @poll(edit handles)
+  @poll(edit handles).arrived
 }
 
 fn Arrivals.new_paths(edit self) -> List<Text> { @new_files().map(new => new.file.path else "") }
@@ -56,8 +56,9 @@ test "a folder with more names than one step reads is listed whole" {
   clients: Map<Client, List<Text>> = Map.of_pairs([("acme", ["/srv/a"])])
   var arrivals = begin_to_follow(clients)
   var handles = Handles.without_inotify(), inodes = Set<Int>()
-  while arrivals.is_listing {
-    inodes.extend(arrivals.list_more(edit handles).map(new => new.file.inode))
+  while arrivals.is_listing() {
+    finds = arrivals.list_more(edit handles)
+    inodes.extend((finds.originals + finds.arrived).map(new => new.file.inode))
   }
 
   expect inodes.size == 1200

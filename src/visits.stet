@@ -1,4 +1,6 @@
 // Says in which client's folder something has been, and since when.
+import ./observations { Client }
+import ./probe { File }
 import ./stamps
 import ./trees { Source }
 
@@ -23,3 +25,17 @@ pub type Origin =
 pub data Visit { source: Source, origin: Origin }
 
 pub fn listed(visits: [Visit]) -> List<Visit> { visits.filter(visit => visit.origin is :listed) }
+
+// A file that's in a client's folder, with each client whose folder it was found in or came
+// through.
+pub data Arrival { file: File, clients: List<Client> }
+
+pub fn Arrival.new(take file: File, visits: [Visit]) -> Arrival {
+  Arrival { file, clients: visits.map(visit => visit.source.root.client) }
+}
+
+// The files that one poll of the clients' folders identified.
+pub data Finds {
+  originals: List<Arrival> = [],  // those that were surely there when the watch began
+  arrived: List<Arrival> = [],
+}

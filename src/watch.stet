@@ -6,7 +6,7 @@ import sockets
 import tasks
 import unix
 import ./absences { Time }
-import ./arrivals { Arrivals, NewFile }
+import ./arrivals { Arrivals }
 import ./catalog { Catalog }
 import ./family { Change, Family, Member }
 import ./handles { Handles }
@@ -19,7 +19,7 @@ import ./recording { Begin, End, Evidence, Gap, ProcessName }
 import ./roots { Roots }
 import ./setup { Setup }
 import ./stamps
-import ./visits { Period }
+import ./visits { Arrival, Finds, Period }
 import ./waypoints { Waypoints }
 
 pub data NotRunning { pid: Int }
@@ -31,13 +31,13 @@ type RawLook {
   at: Micros,
   files: List<HeldFile>,
   period: Period,
-  arrived: List<NewFile>,  // what had come into the clients' folders by its end
+  arrived: List<Arrival>,  // what had come into the clients' folders by its end
 }
 
 type Event =
   | changed(Change, listed: Micros)  // `listed` is when the processes had been listed
   | looked(RawLook)
-  | arrived(List<NewFile>)
+  | arrived(List<Arrival>)
   | orphaned(List<Member>, Newcomers, at: Micros)
 
 pub type Watch {
@@ -111,17 +111,17 @@ fn Watch.record_gap(edit self, problem: Str) {
   @recorder.add_note(:gap(Gap { at: @now(), problem }))
 }
 
-fn Watch.is_starting(self) -> Bool { @arrivals.is_listing or not @unrecorded.is_empty() }
+fn Watch.is_starting(self) -> Bool { @arrivals.is_listing() or not @unrecorded.is_empty() }
 
 // Records an event in its turn. Returns false if it's known to have told nothing new.
 fn Watch.add(edit self, take event: Event) -> ignorable Bool {
   @unrecorded.push_back(event)
-  @arrivals.is_listing or @record_next() or @is_starting()
+  @arrivals.is_listing() or @record_next() or @is_starting()
 }
 
 // Returns true for a look that told anything new.
 fn Watch.record_next(edit self) -> ignorable Bool {
-  proved require not @arrivals.is_listing
+  proved require not @arrivals.is_listing()
 
   match take (@unrecorded.pop_front() else return false) {
     :changed(change, listed) => @record_change(change, listed)
@@ -141,13 +141,9 @@ fn Watch.list_more(edit self) {
 }
 
 // Those that were there when the watch began are a client's in every look. Returns the rest.
-fn Watch.index_originals(edit self, take found: List<NewFile>) -> List<NewFile> {
-  for new in found {
-    if new.is_original { @catalog.index(new.file, new.clients) }
-  }
-
-  found.retain(new => not new.is_original)
-  found
+fn Watch.index_originals(edit self, take finds: Finds) -> List<Arrival> {
+  for new in finds.originals { @catalog.index(new.file, new.clients) }
+  finds.arrived
 }
 
 fn Watch.record_change(edit self, change: Change, listed: Micros) {
@@ -168,7 +164,7 @@ fn Watch.record_change(edit self, change: Change, listed: Micros) {
 }
 
 fn Watch.record_look(edit self, raw: RawLook) -> Bool {
-  proved require not @arrivals.is_listing
+  proved require not @arrivals.is_listing()
   claim before Recorder.add_look(_, _, whole_since) { whole_since == raw.whole_since }
 
   look = Look { at: raw.at, process: raw.process, holds: @identify(raw) }
@@ -205,7 +201,7 @@ fn Watch.identify(edit self, raw: RawLook) -> Holds {
 
 // A lock or a log stops being one in a client's folder, even if nobody holds it again. Any file may
 // be tried as one later, so this is recorded whatever its kind.
-fn Watch.record_arrivals(edit self, arrived: [NewFile]) {
+fn Watch.record_arrivals(edit self, arrived: [Arrival]) {
   for new in arrived {
     @catalog.index(new.file, new.clients)
     for owned in @catalog.owners_to_record(new.file) { @recorder.add_note(:client_file(owned)) }
@@ -371,7 +367,7 @@ fn Watch.start_up(edit self) {
 
   var due = stamps.clock_lag
   while @is_starting() {
-    if @arrivals.is_listing { @list_more() } else { @record_next() }
+    if @arrivals.is_listing() { @list_more() } else { @record_next() }
     if not @is_starting() or @now() * 1us < due { continue }
     @check_pace(@now())
     _ = @sample()
@@ -419,7 +415,7 @@ pub fn Watch.run(edit self, limit: Duration, signals: sockets.SignalQueue) {
     is_signaled = signals.next(wait: max(min(due, deadline) - @now() * 1us, 0s)) is not none
   }
 
-  @record_arrivals(@arrivals.finish(edit @handles))
+  @record_arrivals(@arrivals.finish(edit @handles).arrived)
   @record_doubts()
   ended = @now()
   @check_pace(ended)
