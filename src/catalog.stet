@@ -1,4 +1,5 @@
 // Numbers the files that are seen, and remembers whose they are.
+import ./names { Mention, Names }
 import ./observations { Client, ClientFile, FileId, Holds, ProcessId }
 import ./policy { Folders }
 import ./probe { File, HeldFile }
@@ -12,7 +13,7 @@ type Known {
   handle: Handle?,
   owners: List<Client> = [],
   id: FileId? = none,             // none until a process holds it
-  name: Text? = none,             // its latest in the recording, or else where it was found
+  found_at: Text? = none,         // where it was last found, until it has a number
   first_held: FirstHold? = none,  // only kept while it's nobody's
   has_recorded_owner: Bool = false,
   last_look: LookId? = none,
@@ -31,15 +32,14 @@ fn FirstHold.is_surely_of(self, file: File) -> Bool {
     or not stamps.may_be_after(file.changed, @period.earliest_stamp)
 }
 
+// A held file, with its number in the recording and the clients whose it is.
+type Numbered { held: read HeldFile, id: FileId, owners: List<Client> }
+
 pub type Catalog {
   folders: Folders,
   files: Map<FileKey, Known> = Map(),
-  count: Size = 0,
+  names: Names = Names.new(),
   looks: Map<ProcessId, Int> = Map(),
-  // The changes of name that each process has caused, while it still holds the files by those
-  // names. It doesn't cause them again, or two hard links would take turns in the recording for
-  // ever.
-  renames: Map<ProcessId, Set<(FileId, Text)>> = Map(),
 }
 
 pub fn Catalog.new(take folders: Folders) -> Catalog { Catalog { folders } }
@@ -60,7 +60,8 @@ fn Catalog.can_tell(self, file: File, previous_look: LookId) -> Bool {
     return true
   }
 
-  file.path == known.name and (known.last_look == previous_look or @owner_by_name(file) is not none)
+  name: Str? = if known.id is some(id) { @names.of(id) } else { known.found_at }
+  file.path == name and (known.last_look == previous_look or @owner_by_name(file) is not none)
 }
 
 fn Catalog.owner_by_name(self, file: File) -> Client? { @folders.owner(try file.path) }
@@ -98,7 +99,7 @@ fn Catalog.doubt(edit self, files: [HeldFile], previous_look: LookId) -> Set<Fil
 pub fn Catalog.index(edit self, file: File, clients: [Client] = []) {
   @learn(file)
   edit known = @files[file.key()]
-  if known.id is none { known.name = file.path }
+  if known.id is none { known.found_at = file.path }
   for client in clients { known.add_owner(client) }
 }
 
@@ -139,48 +140,23 @@ pub fn Catalog.identify(
   looks = @looks.get(process) else 0
   @looks[process] = looks + 1
   nameless = @doubt(files, (process, looks - 1))
-  earlier_renames = @renames.swap_remove(process) else Set()
-  var renames = Set<(FileId, Text)>()
-  var holds = Holds {}, names = List<FileName>(), open = Set<FileId>()
+  var mentions = List<Mention>(), numbered = List<Numbered>()
   for held in files {
-    file = held.file
-    @learn(file)
-    edit known = @files[file.key()]
-    is_new = known.id is none
-    id = known.id else FileId(@count)
-    if is_new { @count += 1 }
+    key = held.file.key()
+    @learn(held.file)
+    edit known = @files[key]
+    is_first = known.id is none
+    id = known.id else @names.add(known.found_at.take())
     known.id = id
     known.last_look = (process, looks)
-
-    var is_renamed = false
-    if file.path is some(path) {
-      is_repeat = earlier_renames.has((id, path)) or renames.has((id, path))
-      is_renamed = known.name != path and not is_repeat
-      if is_repeat or (is_renamed and not is_new) { renames.add((id, path)) }
-      if is_renamed { known.name = path }
-    } else if nameless.has(file.key()) and known.owners.is_empty() {
-      is_renamed = known.name.take() is not none
-    }
-
-    if is_new or is_renamed {
-      names.push(FileName { file: id, path: known.name, device: file.device, inode: file.inode })
-    }
-
-    if not held.is_mapped { open.add(id) }
-    if held.access.reads { holds.reads.push(id) }
-    if held.access.writes { holds.writes.push(id) }
-    for client in known.owners { holds.client_files.push(ClientFile { file: id, client }) }
     known.has_recorded_owner = not known.owners.is_empty()
+
+    loses_name = nameless.has(key) and known.owners.is_empty()
+    mentions.push(Mention { id, file: held.file, is_first, loses_name })
+    numbered.push(Numbered { held, id, owners: known.owners })
   }
 
-  // Only a mapping shows a removed file's name. Recording it as unnamed first would make it
-  // scratch.
-  named = Set.of(names.filter(name => name.path is not none).map(name => name.file))
-  names.retain(name => name.path is not none or not named.has(name.file))
-
-  if not renames.is_empty() { @renames[process] = renames }
-  holds.only_mapped = holds.client_files.map(held => held.file).filter(id => not open.has(id))
-  (in_order(holds), names)
+  (holds_of(numbered), @names.update(process, mentions))
 }
 
 // Takes the files that were just identified, and returns those that may be nobody's. Each comes
@@ -202,7 +178,17 @@ pub fn Catalog.unowned(edit self, files: [HeldFile], period: Period) -> List<(Fi
   unowned.values()
 }
 
-fn in_order(take holds: Holds) -> Holds {
+// The same files give the same holds, in whatever order they come.
+fn holds_of(files: [Numbered]) -> Holds {
+  var holds = Holds {}, open = Set<FileId>()
+  for Numbered { held, id, owners } in files {
+    if not held.is_mapped { open.add(id) }
+    if held.access.reads { holds.reads.push(id) }
+    if held.access.writes { holds.writes.push(id) }
+    for client in owners { holds.client_files.push(ClientFile { file: id, client }) }
+  }
+
+  holds.only_mapped = holds.client_files.map(owned => owned.file).filter(id => not open.has(id))
   sort_ids(edit holds.reads)
   sort_ids(edit holds.writes)
   sort_ids(edit holds.only_mapped)
