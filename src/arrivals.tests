@@ -1,7 +1,9 @@
 import system { Disks, FakeDisk }
 import tasks
 import unix { FakeWatch }
+import ./catalog { Identified }
 import ./fake_proc { inode_of, make_file }
+import ./observations { Client, Holds }
 import ./policy { Folders, Policy }
 import ./waypoints { Waypoints }
 
@@ -32,7 +34,8 @@ fn Arrivals.new_paths(edit self) -> List<Text> { @new_files().map(new => new.fil
 
 fn Arrivals.has_loss(edit self) -> Bool {
   device = probe.metadata_at("/srv/a").device
-  @doubts.add_unowned(File { device, inode: 0, handle: none, path: none }, @period.number)
+  unowned = [(File { device, inode: 0, handle: none, path: none }, @period.number)]
+  @doubts.add_held(Identified { holds: Holds {}, names: [], new_owners: [], owners: [], unowned })
   @doubts.all().any(doubt => doubt.problem.contains("too briefly"))
 }
 

@@ -6,7 +6,7 @@ import ./probe { File, HeldFile }
 import ./procfs { FileKey, Handle }
 import ./recording { FileName }
 import ./stamps
-import ./visits { Period }
+import ./visits { Arrival, Period }
 
 // A file stays a client's once it has been seen in their folder, whatever it's called afterward.
 type Known {
@@ -15,7 +15,6 @@ type Known {
   id: FileId? = none,             // none until a process holds it
   found_at: Text? = none,         // where it was last found, until it has a number
   first_held: FirstHold? = none,  // only kept while it's nobody's
-  has_recorded_owner: Bool = false,
   last_look: LookId? = none,
   may_be_another: Bool = false,  // a new file may have passed for it since `handle` was read
   has_sure_owner: Bool = false,  // it can't have got all its owners from a removed file
@@ -34,6 +33,16 @@ fn FirstHold.is_surely_of(self, file: File) -> Bool {
 
 // A held file, with its number in the recording and the clients whose it is.
 type Numbered { held: read HeldFile, id: FileId, owners: List<Client> }
+
+// What one look's files turned out to be.
+pub data Identified {
+  holds: Holds,
+  names: List<FileName>,         // those that the recording needs before it has the holds
+  new_owners: List<ClientFile>,  // of files that were held before, and have just arrived
+  owners: List<(read File, List<Client>)>,
+  // The files that may be nobody's, each with the period in which it was first surely seen.
+  unowned: List<(File, Size)>,
+}
 
 pub type Catalog {
   folders: Folders,
@@ -94,26 +103,23 @@ fn Catalog.doubt(edit self, files: [HeldFile], previous_look: LookId) -> Set<Fil
   doubted
 }
 
-// Notes a file that's in a client's folder, so that it's recognized under another name or none.
-// It's also the file of any `clients` whose folders it came through.
-pub fn Catalog.index(edit self, file: File, clients: [Client] = []) {
-  @learn(file)
-  edit known = @files[file.key()]
-  if known.id is none { known.found_at = file.path }
-  for client in clients { known.add_owner(client) }
-}
+// Notes files that are in a client's folder, so that they're recognized under another name or none.
+// Returns the owners of those that were held while they were nobody's.
+pub fn Catalog.index(edit self, arrivals: [Arrival]) -> ignorable List<ClientFile> {
+  var new_owners = List<ClientFile>()
+  for Arrival { file, clients } in arrivals {
+    was_nobodys = @files.get(file.key())?.owners.is_empty() == true
+    @learn(file)
+    edit known = @files[file.key()]
+    for client in clients { known.add_owner(client) }
+    if known.id is none { known.found_at = file.path }
+    if was_nobodys and known.id is some(id) {
+      new_owners.append(known.owners.map(client => ClientFile { file: id, client }))
+    }
+  }
 
-// Takes a file that was just indexed. Returns its owners if the recording has it as nobody's.
-pub fn Catalog.owners_to_record(edit self, file: File) -> List<ClientFile> {
-  edit known = @files[file.key()]
-  id = known.id else return []
-  if known.has_recorded_owner { return [] }
-  known.has_recorded_owner = not known.owners.is_empty()
-  known.owners.map(client => ClientFile { file: id, client })
+  new_owners
 }
-
-// Takes a file that was just identified.
-pub fn Catalog.owners_of(self, file: File) -> [Client] { @files[file.key()].owners }
 
 fn Known.add_owner(edit self, client: Client) {
   @owners.push_unique(client)
@@ -131,12 +137,34 @@ fn Catalog.learn(edit self, file: File) {
   if file.path is some(path) and @folders.owner(path) is some(client) { known.add_owner(client) }
 }
 
-// Returns the holds in a fixed order, and the names that the recording needs before it has them.
+// Says which files a process held and whose they are. `arrived` had come by the end of the look.
 pub fn Catalog.identify(
   edit self,
   process: ProcessId,
   files: [HeldFile],
-) -> (Holds, List<FileName>) {
+  period: Period,
+  arrived: [Arrival] = [],
+) -> Identified {
+  from files
+
+  @index(held_among(arrived, files))
+  (holds, names) = @number(process, files)
+  var owners = List<(read File, List<Client>)>()
+  for held in files { owners.push((held.file, @files[held.file.key()].owners)) }
+  unowned = @unowned(files, period)
+
+  // The other arrivals come last. One may have taken the inode of a file that was held, and mustn't
+  // be forgotten in its favor.
+  Identified { holds, names, owners, unowned, new_owners: @index(arrived) }
+}
+
+fn held_among(arrived: [Arrival], files: [HeldFile]) -> List<Arrival> {
+  if arrived.is_empty() { return [] }
+  held = Set.of(files.map(each_file => (each_file.file.key(), each_file.file.handle)))
+  arrived.filter(new => held.has((new.file.key(), new.file.handle)))
+}
+
+fn Catalog.number(edit self, process: ProcessId, files: [HeldFile]) -> (Holds, List<FileName>) {
   looks = @looks.get(process) else 0
   @looks[process] = looks + 1
   nameless = @doubt(files, (process, looks - 1))
@@ -149,7 +177,6 @@ pub fn Catalog.identify(
     id = known.id else @names.add(known.found_at.take())
     known.id = id
     known.last_look = (process, looks)
-    known.has_recorded_owner = not known.owners.is_empty()
 
     loses_name = nameless.has(key) and known.owners.is_empty()
     mentions.push(Mention { id, file: held.file, is_first, loses_name })
@@ -159,9 +186,7 @@ pub fn Catalog.identify(
   (holds_of(numbered), @names.update(process, mentions))
 }
 
-// Takes the files that were just identified, and returns those that may be nobody's. Each comes
-// with the period in which it was first surely seen.
-pub fn Catalog.unowned(edit self, files: [HeldFile], period: Period) -> List<(File, Size)> {
+fn Catalog.unowned(edit self, files: [HeldFile], period: Period) -> List<(File, Size)> {
   var unowned = Map<FileKey, (File, Size)>()
   for held in files {
     file = held.file

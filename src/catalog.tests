@@ -19,9 +19,19 @@ fn held(file: File, writes: Bool = false) -> HeldFile {
   HeldFile { file, access: Access { reads: true, writes } }
 }
 
+const first_period = Period.first(Moment.from_ms(1000))
+
+fn arrival(file: File) -> Arrival { Arrival { file, clients: [] } }
+
+fn Catalog.look(edit self, files: [HeldFile], process: ProcessId = worker) -> Identified {
+  from files
+
+  @identify(process, files, first_period)
+}
+
 // Returns a file's number, its owners, and any name that has to be recorded for it.
 fn Catalog.see(edit self, file: File) -> (Int, List<Client>, List<Text>) {
-  (holds, names) = @identify(worker, [held(file)])
+  Identified { holds, names, .. } = @look([held(file)])
   (
     Int(holds.reads[0]),
     holds.client_files.map(each_file => each_file.client),
@@ -39,15 +49,15 @@ test "a client's file stays theirs when it's moved or removed" {
 
 test "a file that was indexed is recognized by a hard link, or after it's removed" {
   var catalog = new_catalog()
-  catalog.index(file("/a/deal"))
-  catalog.index(file("/g/bid", inode: 2))
+  catalog.index([arrival(file("/a/deal"))])
+  catalog.index([arrival(file("/g/bid", inode: 2))])
   expect catalog.see(file(none, inode: 2)) == (0, ["globex"], ["/g/bid"])
   expect catalog.see(file("/tmp/link")) == (1, ["acme"], ["/tmp/link"])
 }
 
 test "a new file isn't the one whose inode and name it was given" {
   var catalog = new_catalog()
-  catalog.index(file("/a/deal"))
+  catalog.index([arrival(file("/a/deal"))])
   expect catalog.see(file("/tmp/s", handle: "2")) == (0, [], ["/tmp/s"])
   expect catalog.see(file("/tmp/s", handle: "3")) == (1, [], ["/tmp/s"])
   expect catalog.see(file(none, handle: "4")) == (2, [], ["unnamed"])
@@ -66,15 +76,15 @@ test "the same files give the same holds, however many times and in whatever ord
   var catalog = new_catalog()
   deal = held(file("/a/deal"))
   bid = held(file("/g/bid", inode: 2), writes: true)
-  expect catalog.identify(worker, [deal, bid]).0 == catalog.identify(worker, [bid, deal, bid]).0
+  expect catalog.look([deal, bid]).holds == catalog.look([bid, deal, bid]).holds
 }
 
 test "a client's file is only mapped once its last descriptor is closed" {
   var catalog = new_catalog()
   open = held(file("/a/deal"))
   mapped = HeldFile { ..open, is_mapped: true }
-  expect catalog.identify(worker, [open, mapped]).0.only_mapped.is_empty()
-  expect catalog.identify(worker, [mapped]).0.only_mapped == [FileId(0)]
+  expect catalog.look([open, mapped]).holds.only_mapped.is_empty()
+  expect catalog.look([mapped]).holds.only_mapped == [FileId(0)]
 }
 
 test "a memfd stays itself beside a System V segment whose id is its inode" {
@@ -90,16 +100,15 @@ test "a file only counts as seen before if it can't be a new one with the same i
   open =
     held(File { ..file(none, handle: handle), changed: FileTime.of(Moment.from_ms(changed_ms)) })
   files = [open, HeldFile { ..held(file(none, handle: none)), is_mapped: true }]
-  _ = catalog.identify(worker, files)
-  period = Period.first(Moment.from_ms(1000))
-  _ = catalog.unowned(files, period)
-  expect catalog.unowned(files, period.next(Moment.from_ms(2000))) == [(open.file, first_seen)]
+  _ = catalog.look(files)
+  expect catalog.identify(worker, files, first_period.next(Moment.from_ms(2000))).unowned
+    == [(open.file, first_seen)]
 }
 
 test "a removed file that's both open and mapped is never recorded as unnamed" {
   var catalog = new_catalog()
   mapped = HeldFile { ..held(file("/dev/shm/sem.a")), is_mapped: true }
-  (_, names) = catalog.identify(worker, [held(file(none)), held(file(none, inode: 2)), mapped])
+  Identified { names, .. } = catalog.look([held(file(none)), held(file(none, inode: 2)), mapped])
   expect names.map(name => name.path else "unnamed") == ["unnamed", "/dev/shm/sem.a"]
 }
 
@@ -107,30 +116,29 @@ test "a file's owner is recorded once, and only if it was held while it was nobo
   var catalog = new_catalog()
   (was_held, is_held_again) = (each(true, false), each(true, false))
   if was_held { _ = catalog.see(file("/ci.log")) }
-  arrived = file("/g/out")
-  catalog.index(arrived)
-  if is_held_again { _ = catalog.see(arrived) }
-  expect catalog.owners_to_record(arrived).map(owned => owned.client).join(" ")
+  out = file("/g/out")
+  files: List<HeldFile> = if is_held_again { [held(out)] } else { [] }
+  new_owners = catalog.identify(worker, files, first_period, [arrival(out)]).new_owners
+  expect new_owners.map(owned => owned.client).join(" ")
     == if was_held and not is_held_again { "globex" } else { "" }
-  expect catalog.owners_to_record(arrived).is_empty()
+  expect catalog.index([arrival(out)]).is_empty()
 }
 
 test "a file that only passes for a client's by its inode may be one that a folder lost" {
   var catalog = new_catalog()
-  catalog.index(file("/a/deal"))
+  catalog.index([arrival(file("/a/deal"))])
   (path, handle) =
     (each(some("/a/deal"), some("/a/done"), some("/tmp/job"), none), each(some("1"), none))
   files = [held(file(path, handle: handle))]
-  _ = catalog.identify(worker, files)
   is_sure = handle is not none or path?.starts_with("/a/") == true
-  expect catalog.unowned(files, Period.first(Moment.epoch())).is_empty() == is_sure
+  expect catalog.look(files).unowned.is_empty() == is_sure
 }
 
 test "a removed file keeps its name just if its handle shows that it's the same" {
   var catalog = new_catalog()
   (first, second) = (each(some("1"), none), each(some("1"), none))
   _ = catalog.see(file("/pool.lock", handle: first))
-  _ = catalog.identify(ProcessId(1), [held(file("/pool.lock", handle: none))])
+  _ = catalog.look([held(file("/pool.lock", handle: none))], ProcessId(1))
   is_sure = first is not none and second is not none
   expect catalog.see(file(none, handle: second)).2.join(" ") == if is_sure { "" } else { "unnamed" }
   expect catalog.see(file(none, handle: second)) == (0, [], [])
@@ -140,7 +148,7 @@ test "a file that's held with and without its name doesn't keep being renamed" {
   var catalog = new_catalog()
   for round in 0..4 {
     for index, path in [some("/pool.lock"), none] {
-      names = catalog.identify(ProcessId(index), [held(file(path, handle: none))]).1
+      names = catalog.look([held(file(path, handle: none))], ProcessId(index)).names
       expect round < 2 or names.is_empty()
     }
   }
@@ -148,7 +156,7 @@ test "a file that's held with and without its name doesn't keep being renamed" {
 
 test "a file that passed for a removed one stays itself when its handle is seen" {
   var catalog = new_catalog()
-  _ = catalog.identify(ProcessId(1), [held(file(none))])
+  _ = catalog.look([held(file(none))], ProcessId(1))
   expect catalog.see(file(none, handle: none)).0 == catalog.see(file(none, handle: "2")).0
 }
 
@@ -181,7 +189,8 @@ fn has_finding(lives: [Life], reuses_inode: Bool, is_tried: Bool) -> Bool {
       )
       document = if use.is_for_acme { file("/a/deal") } else { file("/g/bid", inode: 2) }
       process = ProcessId(line)
-      (holds, names) = catalog.identify(process, [held(document), held(shown, use.writes)])
+      Identified { holds, names, .. } =
+        catalog.look([held(document), held(shown, use.writes)], process)
       look = Entry.look(Look { at: 0, process, holds })
       for entry in names.map(name => Entry.file(name)) + [look, look] {
         line += 1

@@ -2,9 +2,8 @@
 //
 // Either the checker lost track of the folder, or a file may have left it unidentified and a worker
 // held one that could be it.
+import ./catalog { Identified }
 import ./fleeting { FleetingFiles, Loss, Stray }
-import ./observations { Client }
-import ./probe { File }
 import ./stamps
 import ./trees { Folder, Root }
 import ./unlisted { UnlistedFiles }
@@ -54,16 +53,17 @@ pub fn Doubts.lose(edit self, visits: [Visit]) {
   }
 }
 
-// Takes a file that a process held, and that's nobody's.
-pub fn Doubts.add_unowned(edit self, file: File, first_seen: Size) {
-  if stamps.may_be_after(file.changed, @began) {
-    @fleeting.add_stray(Stray { device: file.device, first_seen })
+// Takes the files that a process held, any of which could be one that left a client's folder.
+pub fn Doubts.add_held(edit self, held: Identified) {
+  for (file, first_seen) in held.unowned {
+    if stamps.may_be_after(file.changed, @began) {
+      @fleeting.add_stray(Stray { device: file.device, first_seen })
+    }
   }
-}
 
-// Takes a file that a process held, with the clients whose it's known to be.
-pub fn Doubts.add_held(edit self, file: File, owners: [Client]) {
-  for root in @unlisted.origins_of(file, owners) { @lose_track(root, left_unlisted) }
+  for (file, owners) in held.owners {
+    for root in @unlisted.origins_of(file, owners) { @lose_track(root, left_unlisted) }
+  }
 }
 
 const left_unlisted =

@@ -31,8 +31,6 @@ fn folders_above(path: Str) -> List<Text> {
   folders
 }
 
-pub fn UnlistedFiles.is_empty(self) -> Bool { @sources.is_empty() }
-
 pub fn UnlistedFiles.has_loss(self, source: Source) -> Bool { @sources.has(source) }
 
 pub fn UnlistedFiles.add_loss(edit self, source: Source) { @sources.add(source) }

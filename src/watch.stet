@@ -11,7 +11,7 @@ import ./catalog { Catalog }
 import ./family { Change, Family, Member }
 import ./handles { Handles }
 import ./newcomers { Newcomers }
-import ./observations { Client, Holds, Look, Micros, Place, ProcessId, seconds }
+import ./observations { Client, ClientFile, Look, Micros, Place, ProcessId, seconds }
 import ./probe { HeldFile }
 import ./procfs { Status }
 import ./recorder { Recorder }
@@ -126,7 +126,7 @@ fn Watch.record_next(edit self) -> ignorable Bool {
   match take (@unrecorded.pop_front() else return false) {
     :changed(change, listed) => @record_change(change, listed)
     :looked(raw) => return @record_look(raw)
-    :arrived(files) => @record_arrivals(files)
+    :arrived(files) => @record_owners(@catalog.index(files))
     :orphaned(orphans, newcomers, at) => for orphan in orphans {
       @record_lost_parent(orphan, newcomers, at)
     }
@@ -142,7 +142,7 @@ fn Watch.list_more(edit self) {
 
 // Those that were there when the watch began are a client's in every look. Returns the rest.
 fn Watch.index_originals(edit self, take finds: Finds) -> List<Arrival> {
-  for new in finds.originals { @catalog.index(new.file, new.clients) }
+  @catalog.index(finds.originals)
   finds.arrived
 }
 
@@ -167,45 +167,17 @@ fn Watch.record_look(edit self, raw: RawLook) -> Bool {
   proved require not @arrivals.is_listing()
   claim before Recorder.add_look(_, _, whole_since) { whole_since == raw.whole_since }
 
-  look = Look { at: raw.at, process: raw.process, holds: @identify(raw) }
-  @recorder.add_look(look, raw.whole_since)
-}
-
-// Says which files a process held and whose they are, counting those that have only just arrived.
-fn Watch.identify(edit self, raw: RawLook) -> Holds {
-  RawLook { process, files, period, arrived, .. } = raw
-  if not arrived.is_empty() {
-    held = Set.of(files.map(each_file => (each_file.file.key(), each_file.file.handle)))
-    for new in arrived {
-      if held.has((new.file.key(), new.file.handle)) { @catalog.index(new.file, new.clients) }
-    }
-  }
-
-  (holds, names) = @catalog.identify(process, files)
-  for name in names { @recorder.add_note(:file(name)) }
-  for (file, first_seen) in @catalog.unowned(files, period) {
-    @arrivals.doubts.add_unowned(file, first_seen)
-  }
-
-  if not @arrivals.doubts.unlisted.is_empty() {
-    for held in files {
-      @arrivals.doubts.add_held(held.file, @catalog.owners_of(held.file))
-    }
-  }
-
-  // The rest come last. One may have taken the inode of a file that was held, and mustn't be
-  // forgotten in its favor.
-  @record_arrivals(arrived)
-  holds
+  held = @catalog.identify(raw.process, raw.files, raw.period, raw.arrived)
+  @arrivals.doubts.add_held(held)
+  for name in held.names { @recorder.add_note(:file(name)) }
+  @record_owners(held.new_owners)
+  @recorder.add_look(Look { at: raw.at, process: raw.process, holds: held.holds }, raw.whole_since)
 }
 
 // A lock or a log stops being one in a client's folder, even if nobody holds it again. Any file may
 // be tried as one later, so this is recorded whatever its kind.
-fn Watch.record_arrivals(edit self, arrived: [Arrival]) {
-  for new in arrived {
-    @catalog.index(new.file, new.clients)
-    for owned in @catalog.owners_to_record(new.file) { @recorder.add_note(:client_file(owned)) }
-  }
+fn Watch.record_owners(edit self, new_owners: [ClientFile]) {
+  for owned in new_owners { @recorder.add_note(:client_file(owned)) }
 }
 
 spec fn Watch.has_doubts(self) -> Bool {
@@ -415,7 +387,7 @@ pub fn Watch.run(edit self, limit: Duration, signals: sockets.SignalQueue) {
     is_signaled = signals.next(wait: max(min(due, deadline) - @now() * 1us, 0s)) is not none
   }
 
-  @record_arrivals(@arrivals.finish(edit @handles).arrived)
+  @record_owners(@catalog.index(@arrivals.finish(edit @handles).arrived))
   @record_doubts()
   ended = @now()
   @check_pace(ended)
