@@ -1,38 +1,15 @@
 // Numbers the files that are seen, and remembers whose they are.
+import ./known { Known, LookId }
 import ./names { Mention, Names }
 import ./observations { Client, ClientFile, FileId, Holds, ProcessId }
 import ./policy { Folders }
 import ./probe { File, HeldFile }
-import ./procfs { FileKey, Handle }
+import ./procfs { FileKey }
 import ./recording { FileName }
-import ./stamps
 import ./visits { Arrival, Period }
 
-// A file stays a client's once it has been seen in their folder, whatever it's called afterward.
-type Known {
-  handle: Handle?,
-  owners: List<Client> = [],
-  id: FileId? = none,             // none until a process holds it
-  found_at: Text? = none,         // where it was last found, until it has a number
-  first_held: FirstHold? = none,  // only kept while it's nobody's
-  last_look: LookId? = none,
-  may_be_another: Bool = false,  // a new file may have passed for it since `handle` was read
-  has_sure_owner: Bool = false,  // it can't have got all its owners from a removed file
-}
-
-// A process, and how many looks at it came earlier.
-type LookId = (ProcessId, Int)
-
-type FirstHold { period: Period, handle: Handle? }
-
-// Here it would err toward passing to take a reused inode for the same file.
-fn FirstHold.is_surely_of(self, file: File) -> Bool {
-  (@handle is not none and @handle == file.handle)
-    or not stamps.may_be_after(file.changed, @period.earliest_stamp)
-}
-
 // A held file, with its number in the recording and the clients whose it is.
-type Numbered { held: read HeldFile, id: FileId, owners: List<Client> }
+type Numbered { held: read HeldFile, id: FileId, is_first: Bool, owners: List<Client> }
 
 // What one look's files turned out to be.
 pub data Identified {
@@ -53,89 +30,33 @@ pub type Catalog {
 
 pub fn Catalog.new(take folders: Folders) -> Catalog { Catalog { folders } }
 
-// Without both handles, a reused inode passes for the same file. So it keeps that file's labels,
-// and `Catalog.doubt` sees that it gets none of its excuses.
-fn is_another_file(known: Known, file: File) -> Bool {
-  known.handle is some(then)
-    and file.handle is some(now)
-    and then != now
-    and not known.may_be_another
-}
-
-// Whether it's known if this is the last file that was seen with its inode.
-fn Catalog.can_tell(self, file: File, previous_look: LookId) -> Bool {
-  known = @files.get(file.key()) else return true
-  if (file.handle is not none and file.handle == known.handle) or is_another_file(known, file) {
-    return true
-  }
-
-  name: Str? = if known.id is some(id) { @names.of(id) } else { known.found_at }
-  file.path == name and (known.last_look == previous_look or @owner_by_name(file) is not none)
-}
-
-fn Catalog.owner_by_name(self, file: File) -> Client? { @folders.owner(try file.path) }
-
-// Marks the files of a look that may only have taken a known one's inode. Returns those that it
-// shows by no name, which mustn't go by that of a removed lock or log.
-fn Catalog.doubt(edit self, files: [HeldFile], previous_look: LookId) -> Set<FileKey> {
-  var doubted = Set<FileKey>()
-  for held in files {
-    if not @can_tell(held.file, previous_look) { doubted.add(held.file.key()) }
-  }
-
-  if doubted.is_empty() { return doubted }
-
-  // A descriptor may show what a mapping of the same file doesn't, or the other way round.
-  for held in files {
-    if @can_tell(held.file, previous_look) { doubted.swap_remove(held.file.key()) }
-  }
-
-  for key in doubted {
-    edit known = @files[key]
-    known.may_be_another = true
-    known.has_sure_owner = false
-  }
-
-  for held in files {
-    if held.file.path is not none { doubted.swap_remove(held.file.key()) }
-  }
-
-  doubted
-}
-
 // Notes files that are in a client's folder, so that they're recognized under another name or none.
 // Returns the owners of those that were held while they were nobody's.
 pub fn Catalog.index(edit self, arrivals: [Arrival]) -> ignorable List<ClientFile> {
   var new_owners = List<ClientFile>()
   for Arrival { file, clients } in arrivals {
     was_nobodys = @files.get(file.key())?.owners.is_empty() == true
-    @learn(file)
+    @learn(file, clients)
     edit known = @files[file.key()]
-    for client in clients { known.add_owner(client) }
-    if known.id is none { known.found_at = file.path }
-    if was_nobodys and known.id is some(id) {
-      new_owners.append(known.owners.map(client => ClientFile { file: id, client }))
+    match known.standing {
+      :unheld(_) => known.standing = :unheld(file.path)
+      :held(id, _) => if was_nobodys {
+        new_owners.append(known.owners.map(client => ClientFile { file: id, client }))
+      }
     }
   }
 
   new_owners
 }
 
-fn Known.add_owner(edit self, client: Client) {
-  @owners.push_unique(client)
-  @has_sure_owner = true
+fn Catalog.learn(edit self, file: File, clients: [Client] = []) {
+  var owners = List<Client>()
+  if @owner_by_name(file) is some(client) { owners.push(client) }
+  owners.extend(clients)
+  @files.get_or_insert(file.key(), Known.new()).learn(file, owners)
 }
 
-fn Catalog.learn(edit self, file: File) {
-  edit known = @files.get_or_insert(file.key(), Known { handle: file.handle })
-  if is_another_file(known, file) { known = Known { handle: file.handle } }
-  if file.handle is not none {
-    known.handle = file.handle
-    known.may_be_another = false
-  }
-
-  if file.path is some(path) and @folders.owner(path) is some(client) { known.add_owner(client) }
-}
+fn Catalog.owner_by_name(self, file: File) -> Client? { @folders.owner(try file.path) }
 
 // Says which files a process held and whose they are. `arrived` had come by the end of the look.
 pub fn Catalog.identify(
@@ -148,14 +69,18 @@ pub fn Catalog.identify(
   from files
 
   @index(held_among(arrived, files))
-  (holds, names) = @number(process, files)
-  var owners = List<(read File, List<Client>)>()
-  for held in files { owners.push((held.file, @files[held.file.key()].owners)) }
-  unowned = @unowned(files, period)
+  look = @next_look(process)
+  uncertain = @uncertain_among(files, look)
+  for key in uncertain { @files[key].doubt() }
+
+  numbered = @number(files, look)
+  names = @names.update(process, mentions(numbered, uncertain))
+  owners = @owners_of(files)
+  unowned = @add_unowned_holds(files, period)
 
   // The other arrivals come last. One may have taken the inode of a file that was held, and mustn't
   // be forgotten in its favor.
-  Identified { holds, names, owners, unowned, new_owners: @index(arrived) }
+  Identified { holds: holds_of(numbered), names, owners, unowned, new_owners: @index(arrived) }
 }
 
 fn held_among(arrived: [Arrival], files: [HeldFile]) -> List<Arrival> {
@@ -164,29 +89,85 @@ fn held_among(arrived: [Arrival], files: [HeldFile]) -> List<Arrival> {
   arrived.filter(new => held.has((new.file.key(), new.file.handle)))
 }
 
-fn Catalog.number(edit self, process: ProcessId, files: [HeldFile]) -> (Holds, List<FileName>) {
-  looks = @looks.get(process) else 0
-  @looks[process] = looks + 1
-  nameless = @doubt(files, (process, looks - 1))
-  var mentions = List<Mention>(), numbered = List<Numbered>()
-  for held in files {
-    key = held.file.key()
-    @learn(held.file)
-    edit known = @files[key]
-    is_first = known.id is none
-    id = known.id else @names.add(known.found_at.take())
-    known.id = id
-    known.last_look = (process, looks)
-
-    loses_name = nameless.has(key) and known.owners.is_empty()
-    mentions.push(Mention { id, file: held.file, is_first, loses_name })
-    numbered.push(Numbered { held, id, owners: known.owners })
-  }
-
-  (holds_of(numbered), @names.update(process, mentions))
+fn Catalog.next_look(edit self, process: ProcessId) -> LookId {
+  number = @looks.get(process) else 0
+  @looks[process] = number + 1
+  LookId { process, number }
 }
 
-fn Catalog.unowned(edit self, files: [HeldFile], period: Period) -> List<(File, Size)> {
+// Returns the files that may only have taken a known one's inode.
+fn Catalog.uncertain_among(self, files: [HeldFile], look: LookId) -> Set<FileKey> {
+  var uncertain = Set<FileKey>()
+  for held in files {
+    if not @can_tell(held.file, look) { uncertain.add(held.file.key()) }
+  }
+
+  if uncertain.is_empty() { return uncertain }
+
+  // A descriptor may show what a mapping of the same file doesn't, or the other way round.
+  for held in files {
+    if @can_tell(held.file, look) { uncertain.swap_remove(held.file.key()) }
+  }
+
+  uncertain
+}
+
+// Whether it's known if this is the last file that was seen with its inode.
+fn Catalog.can_tell(self, file: File, look: LookId) -> Bool {
+  known = @files.get(file.key()) else return true
+  if known.can_tell_by_handle(file) { return true }
+  match known.standing {
+    :unheld(found_at) => file.path == found_at and @owner_by_name(file) is not none
+    :held(id, last_look) => {
+      is_still_held = last_look == LookId { ..look, number: look.number - 1 }
+      file.path == @names.of(id) and (is_still_held or @owner_by_name(file) is not none)
+    }
+  }
+}
+
+fn Catalog.number(edit self, files: [HeldFile], look: LookId) -> List<Numbered> {
+  from files
+
+  var numbered = List<Numbered>()
+  for held in files {
+    @learn(held.file)
+    edit known = @files[held.file.key()]
+    (id, is_first) = match known.standing {
+      :unheld(found_at) => (@names.add(found_at), true)
+      :held(earlier, _) => (earlier, false)
+    }
+
+    known.standing = :held(id, look)
+    numbered.push(Numbered { held, id, is_first, owners: known.owners })
+  }
+
+  numbered
+}
+
+// An uncertain file that the look shows by no name mustn't go by that of a removed lock or log.
+fn mentions(files: [Numbered], uncertain: Set<FileKey>) -> List<Mention> {
+  from files
+
+  var nameless = copy uncertain
+  for Numbered { held, .. } in files {
+    if held.file.path is not none { nameless.swap_remove(held.file.key()) }
+  }
+
+  files.map((Numbered { held, id, is_first, owners }) => {
+    loses_name = owners.is_empty() and nameless.has(held.file.key())
+    Mention { id, file: held.file, is_first, loses_name }
+  })
+}
+
+fn Catalog.owners_of(self, files: [HeldFile]) -> List<(read File, List<Client>)> {
+  from files
+
+  var owners = List<(read File, List<Client>)>()
+  for held in files { owners.push((held.file, @files[held.file.key()].owners)) }
+  owners
+}
+
+fn Catalog.add_unowned_holds(edit self, files: [HeldFile], period: Period) -> List<(File, Size)> {
   var unowned = Map<FileKey, (File, Size)>()
   for held in files {
     file = held.file
@@ -194,10 +175,7 @@ fn Catalog.unowned(edit self, files: [HeldFile], period: Period) -> List<(File, 
 
     // A mapping may show less of a file than its descriptor has.
     if known.has_sure_owner or (held.is_mapped and unowned.has(file.key())) { continue }
-    var first = FirstHold { period, handle: file.handle }
-    if known.first_held is some(earlier) and earlier.is_surely_of(file) { first = earlier }
-    known.first_held = first
-    unowned[file.key()] = (file, first.period.number)
+    unowned[file.key()] = (file, known.add_unowned_hold(file, period))
   }
 
   unowned.values()
@@ -206,7 +184,7 @@ fn Catalog.unowned(edit self, files: [HeldFile], period: Period) -> List<(File, 
 // The same files give the same holds, in whatever order they come.
 fn holds_of(files: [Numbered]) -> Holds {
   var holds = Holds {}, open = Set<FileId>()
-  for Numbered { held, id, owners } in files {
+  for Numbered { held, id, owners, .. } in files {
     if not held.is_mapped { open.add(id) }
     if held.access.reads { holds.reads.push(id) }
     if held.access.writes { holds.writes.push(id) }

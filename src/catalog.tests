@@ -1,7 +1,7 @@
 import system { FileTime }
 import ./observations { Look }
 import ./policy { Policy, Trial }
-import ./procfs { Access }
+import ./procfs { Access, Handle }
 import ./recording { Begin, Entry, Evidence }
 
 const worker = ProcessId(0)
