@@ -10,8 +10,8 @@ import ./arrivals { Arrivals }
 import ./catalog { Catalog }
 import ./family { Change, Family, Member }
 import ./handles { Handles }
-import ./newcomers { Newcomers }
 import ./observations { Client, ClientFile, Look, Micros, Place, ProcessId, seconds }
+import ./orphans { Orphans }
 import ./probe { HeldFile }
 import ./procfs { Status }
 import ./recorder { Recorder }
@@ -38,7 +38,7 @@ type Event =
   | changed(Change, listed: Micros)  // `listed` is when the processes had been listed
   | looked(RawLook)
   | arrived(List<Arrival>)
-  | orphaned(List<Member>, Newcomers, at: Micros)
+  | orphaned(Orphans, at: Micros)
 
 pub type Watch {
   recorder: Recorder,
@@ -127,8 +127,8 @@ fn Watch.record_next(edit self) -> ignorable Bool {
     :changed(change, listed) => @record_change(change, listed)
     :looked(raw) => return @record_look(raw)
     :arrived(files) => @record_owners(@catalog.index(files))
-    :orphaned(orphans, newcomers, at) => for orphan in orphans {
-      @record_lost_parent(orphan, newcomers, at)
+    :orphaned(orphans, at) => for gap in orphans.gaps(@recorder.transcript, at) {
+      @recorder.add_note(:gap(gap))
     }
   }
 
@@ -239,31 +239,6 @@ fn Watch.look_at(edit self, member: Member) -> ignorable Bool {
   }))
 }
 
-// One that has already gone will show no files, and may just have been listed before a parent that
-// was waiting for it. Its children count in its place.
-fn orphans_in(changes: [Change]) -> List<Member> {
-  var orphans = List<Member>(), gone = Set<ProcessId>()
-  for change in changes {
-    :joined(member, parent) = change else continue
-    if parent is some(elder) and not gone.has(elder) { continue }
-    if probe.has_gone(member.status) { gone.add(member.id) } else { orphans.push(member) }
-  }
-
-  orphans
-}
-
-// An orphan may descend from any process that started before it, and so may have had their labels.
-fn Watch.record_lost_parent(edit self, orphan: Member, newcomers: Newcomers, at: Micros) {
-  may_inherit = @evidence().tracker.labels.steps.any((place, _) => {
-    place is :process(elder) and newcomers.may_be_earlier(elder, orphan.id)
-  })
-
-  if not may_inherit { return }
-  name = @evidence().name(:process(orphan.id), @recorder.transcript.lines)
-  problem = "{name} lost its parent before it was seen, so what it inherited isn't known"
-  @recorder.add_note(:gap(Gap { at, problem }))
-}
-
 // It takes two looks to show that files were held together, so don't wait for the next sample.
 fn Watch.look_and_confirm(edit self, member: Member) {
   if @look_at(member) { @look_at(member) }
@@ -302,14 +277,14 @@ fn Watch.sample(edit self, is_last: Bool = false) -> Bool {
   listed = @now()
   changes = @family.update(running)
   for change in changes { @add(:changed(change, listed)) }
-  orphans = orphans_in(changes)
+  orphans = Orphans.among(changes)
 
   living = @family.members.values().filter(member => not member.status.has_ended())
   for member in living { @look_and_confirm(member) }
   if is_last { @follow_held_routes(living) }
 
   // This comes after the looks, which may be the first to show an ancestor's label.
-  if not orphans.is_empty() { @add(:orphaned(orphans, Newcomers.new(changes), @now())) }
+  if not orphans.is_empty() { @add(:orphaned(orphans, @now())) }
 
   @arrivals.check_roots()
   @record_doubts()
