@@ -10,8 +10,9 @@ import ./arrivals { Arrivals }
 import ./catalog { Catalog }
 import ./family { Change, Family, Member }
 import ./handles { Handles }
-import ./observations { Client, ClientFile, Look, Micros, Place, ProcessId, seconds }
+import ./observations { Client, ClientFile, Look, Micros, Place, ProcessId }
 import ./orphans { Orphans }
+import ./pace { Pace }
 import ./probe { HeldFile }
 import ./procfs { Status }
 import ./recorder { Recorder }
@@ -47,18 +48,14 @@ pub type Watch {
   handles: Handles,
   family: Family = Family.new(),
   unrecorded: Deque<Event> = Deque(),
-  began: Int,  // in microseconds since boot, which is the clock that processes' starts are on
-  interval: Duration,
+  pace: Pace,
   samples: Size = 0,
-  sample_began: Micros = 0,
   problems: Set<(ProcessId, Text)> = Set(),  // those that have been recorded
   doubted: Set<Text> = Set(),                // the clients' folders that a gap has named
 }
   claim (@problems.is_empty() and @doubted.is_empty()) or not @evidence().gaps.is_empty()
   claim every method { @evidence().gaps.size >= old @evidence().gaps.size }
   claim every method { (old self).is_starting() or not @is_starting() }
-
-pub fn micros_since_boot() -> Int { Process.read_clock(:since_boot) / 1000 }
 
 // The checker may have been started by the workload, and isn't part of it.
 fn other_processes() -> Map<Int, Status> {
@@ -75,9 +72,9 @@ pub fn Watch.new(
   interval: Duration,
 ) -> Watch {
   // These come first, so that whatever follows counts as part of the watch.
-  (time, began) = (Clock.now(), micros_since_boot())
+  (time, pace) = (Clock.now(), Pace.new(interval))
   running = other_processes()
-  listed: Micros = micros_since_boot() - began
+  listed = pace.now()
 
   Setup { policy, folders, paths } = setup.load_policy(policy_file)
   var watch = Watch {
@@ -85,8 +82,7 @@ pub fn Watch.new(
     catalog: Catalog.new(folders),
     arrivals: Arrivals.follow(Roots.new(policy, Waypoints.new(paths, folders, time)), time),
     handles,
-    began,
-    interval,
+    pace,
   }
 
   for pid in pids {
@@ -101,14 +97,12 @@ pub fn Watch.new(
   watch
 }
 
-fn Watch.now(self) -> Micros { micros_since_boot() - @began }
-
 pub fn Watch.evidence(self) -> read Evidence { @recorder.transcript.evidence }
 
 fn Watch.record_gap(edit self, problem: Str) {
   claim not @evidence().gaps.is_empty()
 
-  @recorder.add_note(:gap(Gap { at: @now(), problem }))
+  @recorder.add_note(:gap(Gap { at: @pace.now(), problem }))
 }
 
 fn Watch.is_starting(self) -> Bool { @arrivals.is_listing() or not @unrecorded.is_empty() }
@@ -158,7 +152,7 @@ fn Watch.record_change(edit self, change: Change, listed: Micros) {
   :joined(_, parent) = change else return
 
   // Linux only says in which tick a process started, but it had by the time that it was listed.
-  tick = min(status.started * procfs.micros_per_tick - @began, listed)
+  tick = min(status.started * procfs.micros_per_tick - @pace.began, listed)
   started_by = min(tick + procfs.micros_per_tick, listed)
   @recorder.add_process(member.id, parent, tick, started_by, listed)
 }
@@ -214,9 +208,9 @@ fn Watch.look_at(edit self, member: Member) -> ignorable Bool {
         and reading.problems.is_empty())
   }
 
-  began = @now()
+  began = @pace.now()
   reading = probe.read_files(member.status, edit @handles) else return false
-  at = @now()
+  at = @pace.now()
   for index, problem in reading.problems {
     invariant index == 0 or not @evidence().gaps.is_empty()
 
@@ -257,7 +251,7 @@ fn Watch.follow_held_routes(edit self, members: [Member]) {
   var followed = members.map(_ => List<(Place, Client, Time)>())
   loop {
     var is_done = true
-    @check_pace(@now())
+    @check_pace(@pace.now())
     for index, member in members {
       giving = sources[index].filter(place => not @evidence().tracker.kinds.is_lock(place))
       labels = @recorder.inheritance.absences.labels_among(giving)
@@ -274,7 +268,7 @@ fn Watch.follow_held_routes(edit self, members: [Member]) {
 // Looks at each of the workload's processes. Returns false if they've all ended.
 fn Watch.sample(edit self, is_last: Bool = false) -> Bool {
   running = other_processes()
-  listed = @now()
+  listed = @pace.now()
   changes = @family.update(running)
   for change in changes { @add(:changed(change, listed)) }
   orphans = Orphans.among(changes)
@@ -284,7 +278,7 @@ fn Watch.sample(edit self, is_last: Bool = false) -> Bool {
   if is_last { @follow_held_routes(living) }
 
   // This comes after the looks, which may be the first to show an ancestor's label.
-  if not orphans.is_empty() { @add(:orphaned(orphans, @now())) }
+  if not orphans.is_empty() { @add(:orphaned(orphans, @pace.now())) }
 
   @arrivals.check_roots()
   @record_doubts()
@@ -293,43 +287,30 @@ fn Watch.sample(edit self, is_last: Bool = false) -> Bool {
   not living.is_empty()
 }
 
-const allowed_delay = 1s
-
 // Starts the time of the next sample, and leaves a gap if it's late.
 fn Watch.check_pace(edit self, now: Micros) {
-  claim @sample_began == now
-  claim if (now - old @sample_began) * 1us > @interval + 1s { not @evidence().gaps.is_empty() }
-
-  previous = replace(edit @sample_began, now)
-  if (now - previous) * 1us > @interval + allowed_delay {
-    length = seconds(now - previous)
-    @record_gap("the watch stalled: no sample began for {length} after +{seconds(previous)}")
+  claim @pace.sample_began == now
+  claim if (now - old @pace.sample_began) * 1us > @pace.interval + 1s {
+    not @evidence().gaps.is_empty()
   }
+
+  if @pace.begin_sample(now) is some(stall) { @record_gap(stall) }
 }
 
-// Lists the clients' folders between samples, and then records what those samples showed. Small
-// folders are done before the first is due.
-fn Watch.start_up(edit self) {
-  claim if succeeds { not @is_starting() }
+// Lists the clients' folders, and then records what was seen meanwhile. It breaks off when a sample
+// is due.
+fn Watch.start_up(edit self, due: Duration) {
+  proved require @is_starting()
 
-  var due = stamps.clock_lag
-  while @is_starting() {
+  loop {
     if @arrivals.is_listing() { @list_more() } else { @record_next() }
-    if not @is_starting() or @now() * 1us < due { continue }
-    @check_pace(@now())
-    _ = @sample()
-    due = @sample_began * 1us + starting_interval(@interval, (@now() - @sample_began) * 1us)
+    if not @is_starting() { break }
+    if @pace.elapsed() >= due { return }
   }
 
   // Until then, a change to a file could be stamped with a time before the command.
-  _ = tasks.sleep(max(stamps.clock_lag - @now() * 1us, 0s))
-}
-
-// Leaves the listing as much time as a sample took, or less if that would bring on a stall.
-fn starting_interval(interval: Duration, took: Duration) -> Duration {
-  spare = interval + allowed_delay - took
-  listing = if spare > 0s { min(took, max(spare / 2, 20ms)) } else { took }
-  max(interval, took + listing)
+  _ = tasks.sleep(@pace.time_until(stamps.clock_lag))
+  for problem in copy @arrivals.doubts.unreadable { @record_gap(problem) }
 }
 
 // Samples until the workload ends, or just once more after `limit` has passed or a signal arrives.
@@ -346,25 +327,30 @@ pub fn Watch.run(edit self, limit: Duration, signals: sockets.SignalQueue) {
   // It doesn't end before the folders have been listed, and all that it saw has been recorded.
   claim if succeeds { not @is_starting() }
 
-  @start_up()
-  for problem in copy @arrivals.doubts.unreadable { @record_gap(problem) }
-  (deadline, early_samples) = (@now() * 1us + limit, @samples)
-  var is_signaled = false
+  var due = stamps.clock_lag      // Small folders have been listed by then.
+  var deadline: Duration? = none  // none until it has started up
   loop {
-    @check_pace(@now())
-    due = @sample_began * 1us + @interval
-    is_last = is_signaled or @sample_began * 1us >= deadline
+    if @is_starting() { @start_up(due) }
+    has_just_started = deadline is none and not @is_starting()
+    if has_just_started { deadline = @pace.elapsed() + limit }
+
+    @check_pace(@pace.now())
+    is_last = @pace.sample_began * 1us >= (deadline else forever)
     is_running = @sample(is_last)
+    due = @pace.next_due(@is_starting())
+    stop = deadline else continue
+
     @recorder.flush()
-    if @samples == early_samples + 1 { Log.line("one-client: watching") }
-    if is_last or not is_running { break }
-
-    is_signaled = signals.next(wait: max(min(due, deadline) - @now() * 1us, 0s)) is not none
+    if has_just_started { Log.line("one-client: watching") }
+    if is_last or not is_running { return @finish() }
+    if signals.next(wait: @pace.time_until(min(due, stop))) is not none { deadline = 0s }
   }
+}
 
+fn Watch.finish(edit self) {
   @record_owners(@catalog.index(@arrivals.finish(edit @handles).arrived))
   @record_doubts()
-  ended = @now()
+  ended = @pace.now()
   @check_pace(ended)
   @recorder.add_note(:end(End { at: ended, samples: @samples }))
   @recorder.flush()

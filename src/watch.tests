@@ -25,7 +25,7 @@ pub fn Checker.new(pids: [Int], policy_file: Path = "/srv/policy") -> Checker {
 // Returns a checker that has listed the clients' folders.
 pub fn watch_pids(pids: [Int], policy_file: Path = "/srv/policy") -> Checker {
   var checker = Checker.new(pids, policy_file)
-  checker.watch.start_up()
+  checker.watch.start_up(due: forever)
   checker
 }
 
@@ -34,7 +34,7 @@ pub fn start_watch() -> Checker {
   watch_pids([40, 41, 40])
 }
 
-pub fn Checker.set_interval(edit self, time: Duration) { @watch.interval = time }
+pub fn Checker.set_interval(edit self, time: Duration) { @watch.pace.interval = time }
 
 pub fn Checker.look_at(edit self, pid: Int) { @watch.look_at(@watch.family.members[pid]) }
 
@@ -70,7 +70,7 @@ pub fn Checker.headlines(self) -> List<Text> {
   })
 }
 
-pub fn this_tick() -> Int { micros_since_boot() / procfs.micros_per_tick }
+pub fn this_tick() -> Int { pace.micros_since_boot() / procfs.micros_per_tick }
 
 test "one sample is enough to see two files held at once" {
   var checker = start_watch()
@@ -146,12 +146,4 @@ test "the checker leaves itself out, and stops when the rest have ended" {
   io.remove_tree("/proc/40")
   fake_proc.set_status(41, flags: 4)
   expect not checker.sample() and checker.evidence().process_count() == 2
-}
-
-test starting_interval {
-  10ms, 1ms   => 10ms
-  10ms, 100ms => 200ms
-  10ms, 810ms => 910ms
-  10ms, 2s    => 4s
-  1m, 2s      => 1m
 }

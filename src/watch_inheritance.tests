@@ -7,8 +7,9 @@ import tasks
 import unix { FakeProcess, FakeWatch }
 import ./fake_proc
 import ./fake_workload { client_files, scratch_files, start_workload }
+import ./pace { micros_since_boot }
 import ./procfs
-import ./watch { Checker, micros_since_boot, start_watch, this_tick, watch_pids }
+import ./watch { Checker, start_watch, this_tick, watch_pids }
 
 with Fs, Disk, FileInfo, FileControl, Disks = FakeDisk.new(), Process = FakeProcess.new()
 with unix.Watch = FakeWatch.new(), Signals = FakeSignals.new(), Stdout = FakeStdout {}
