@@ -1,53 +1,30 @@
 // Samples a running workload, and writes the recording to standard output.
-//
-// Samples are taken while the clients' folders are still being listed. A file that's held by a hard
-// link isn't known for a client's until then, so what those samples show waits to be recorded.
 import sockets
 import tasks
 import unix
 import ./absences { Time }
 import ./arrivals { Arrivals }
-import ./catalog { Catalog }
-import ./family { Change, Family, Member }
+import ./family { Family, Member }
 import ./handles { Handles }
-import ./observations { Client, ClientFile, Look, Micros, Place, ProcessId }
+import ./intake { Event, Intake, RawLook }
+import ./observations { Client, Micros, Place, ProcessId }
 import ./orphans { Orphans }
 import ./pace { Pace }
-import ./probe { HeldFile }
+import ./probe
 import ./procfs { Status }
-import ./recorder { Recorder }
-import ./recording { Begin, End, Evidence, Gap, ProcessName }
+import ./recording { Begin, End, Evidence, Gap }
 import ./roots { Roots }
 import ./setup { Setup }
 import ./stamps
-import ./visits { Arrival, Finds, Period }
 import ./waypoints { Waypoints }
 
 pub data NotRunning { pid: Int }
 
-// A look whose files have yet to be identified.
-type RawLook {
-  process: ProcessId,
-  whole_since: Micros?,  // when it began, unless it couldn't see everything
-  at: Micros,
-  files: List<HeldFile>,
-  period: Period,
-  arrived: List<Arrival>,  // what had come into the clients' folders by its end
-}
-
-type Event =
-  | changed(Change, listed: Micros)  // `listed` is when the processes had been listed
-  | looked(RawLook)
-  | arrived(List<Arrival>)
-  | orphaned(Orphans, at: Micros)
-
 pub type Watch {
-  recorder: Recorder,
-  catalog: Catalog,
+  intake: Intake,
   arrivals: Arrivals,
   handles: Handles,
   family: Family = Family.new(),
-  unrecorded: Deque<Event> = Deque(),
   pace: Pace,
   samples: Size = 0,
   problems: Set<(ProcessId, Text)> = Set(),  // those that have been recorded
@@ -78,8 +55,7 @@ pub fn Watch.new(
 
   Setup { policy, folders, paths } = setup.load_policy(policy_file)
   var watch = Watch {
-    recorder: Recorder.new(Begin { time, policy }),
-    catalog: Catalog.new(folders),
+    intake: Intake.new(Begin { time, policy }, folders, pace.began),
     arrivals: Arrivals.follow(Roots.new(policy, Waypoints.new(paths, folders, time)), time),
     handles,
     pace,
@@ -97,81 +73,36 @@ pub fn Watch.new(
   watch
 }
 
-pub fn Watch.evidence(self) -> read Evidence { @recorder.transcript.evidence }
+pub fn Watch.evidence(self) -> read Evidence { @intake.evidence() }
 
 fn Watch.record_gap(edit self, problem: Str) {
   claim not @evidence().gaps.is_empty()
 
-  @recorder.add_note(:gap(Gap { at: @pace.now(), problem }))
+  @intake.record_gap(Gap { at: @pace.now(), problem })
 }
 
-fn Watch.is_starting(self) -> Bool { @arrivals.is_listing() or not @unrecorded.is_empty() }
+fn Watch.is_starting(self) -> Bool { @arrivals.is_listing() or not @intake.is_empty() }
 
-// Records an event in its turn. Returns false if it's known to have told nothing new.
+// Queues an event, and records the oldest once the folders have been listed. Returns false if this
+// one is known to have told nothing new.
 fn Watch.add(edit self, take event: Event) -> ignorable Bool {
-  @unrecorded.push_back(event)
-  @arrivals.is_listing() or @record_next() or @is_starting()
+  @intake.push(event)
+  if @arrivals.is_listing() { return true }
+
+  is_news = @record_next()
+  is_still_waiting = not @intake.is_empty()
+  is_news or is_still_waiting
 }
 
-// Returns true for a look that told anything new.
 fn Watch.record_next(edit self) -> ignorable Bool {
   proved require not @arrivals.is_listing()
 
-  match take (@unrecorded.pop_front() else return false) {
-    :changed(change, listed) => @record_change(change, listed)
-    :looked(raw) => return @record_look(raw)
-    :arrived(files) => @record_owners(@catalog.index(files))
-    :orphaned(orphans, at) => for gap in orphans.gaps(@recorder.transcript, at) {
-      @recorder.add_note(:gap(gap))
-    }
-  }
-
-  false
+  @intake.record_next(edit @arrivals.doubts)
 }
 
 fn Watch.list_more(edit self) {
-  arrived = @index_originals(@arrivals.list_more(edit @handles))
+  arrived = @intake.index_originals(@arrivals.list_more(edit @handles))
   if not arrived.is_empty() { @add(:arrived(arrived)) }
-}
-
-// Those that were there when the watch began are a client's in every look. Returns the rest.
-fn Watch.index_originals(edit self, take finds: Finds) -> List<Arrival> {
-  @catalog.index(finds.originals)
-  finds.arrived
-}
-
-fn Watch.record_change(edit self, change: Change, listed: Micros) {
-  :joined(member, _) | :renamed(member) = change
-  status = member.status
-  @recorder.add_note(:process(ProcessName {
-    process: member.id,
-    pid: status.pid,
-    command: status.command,
-  }))
-
-  :joined(_, parent) = change else return
-
-  // Linux only says in which tick a process started, but it had by the time that it was listed.
-  tick = min(status.started * procfs.micros_per_tick - @pace.began, listed)
-  started_by = min(tick + procfs.micros_per_tick, listed)
-  @recorder.add_process(member.id, parent, tick, started_by, listed)
-}
-
-fn Watch.record_look(edit self, raw: RawLook) -> Bool {
-  proved require not @arrivals.is_listing()
-  claim before Recorder.add_look(_, _, whole_since) { whole_since == raw.whole_since }
-
-  held = @catalog.identify(raw.process, raw.files, raw.period, raw.arrived)
-  @arrivals.doubts.add_held(held)
-  for name in held.names { @recorder.add_note(:file(name)) }
-  @record_owners(held.new_owners)
-  @recorder.add_look(Look { at: raw.at, process: raw.process, holds: held.holds }, raw.whole_since)
-}
-
-// A lock or a log stops being one in a client's folder, even if nobody holds it again. Any file may
-// be tried as one later, so this is recorded whatever its kind.
-fn Watch.record_owners(edit self, new_owners: [ClientFile]) {
-  for owned in new_owners { @recorder.add_note(:client_file(owned)) }
 }
 
 spec fn Watch.has_doubts(self) -> Bool {
@@ -221,7 +152,7 @@ fn Watch.look_at(edit self, member: Member) -> ignorable Bool {
   }
 
   period = @arrivals.period
-  arrived = @index_originals(@arrivals.poll(edit @handles))
+  arrived = @intake.index_originals(@arrivals.poll(edit @handles))
   whole_since: Micros? = if reading.problems.is_empty() { began } else { none }
   @add(:looked(RawLook {
     process: member.id,
@@ -244,8 +175,9 @@ fn Watch.look_and_confirm(edit self, member: Member) {
 fn Watch.follow_held_routes(edit self, members: [Member]) {
   // `Inheritance` isn't told who reads a lock, whose labels are news once it stops being one.
   sources = members.map(member => {
-    Set.of(@recorder.inheritance.sources(member.id) + @evidence().tracker.latest_reads(member.id))
-      .keys()
+    Set.of(
+      @intake.recorder.inheritance.sources(member.id) + @evidence().tracker.latest_reads(member.id)
+    ).keys()
   })
 
   var followed = members.map(_ => List<(Place, Client, Time)>())
@@ -254,7 +186,7 @@ fn Watch.follow_held_routes(edit self, members: [Member]) {
     @check_pace(@pace.now())
     for index, member in members {
       giving = sources[index].filter(place => not @evidence().tracker.kinds.is_lock(place))
-      labels = @recorder.inheritance.absences.labels_among(giving)
+      labels = @intake.recorder.inheritance.absences.labels_among(giving)
       if labels == followed[index] { continue }
       followed[index] = labels
       is_done = false
@@ -340,7 +272,7 @@ pub fn Watch.run(edit self, limit: Duration, signals: sockets.SignalQueue) {
     due = @pace.next_due(@is_starting())
     stop = deadline else continue
 
-    @recorder.flush()
+    @intake.flush()
     if has_just_started { Log.line("one-client: watching") }
     if is_last or not is_running { return @finish() }
     if signals.next(wait: @pace.time_until(min(due, stop))) is not none { deadline = 0s }
@@ -348,10 +280,10 @@ pub fn Watch.run(edit self, limit: Duration, signals: sockets.SignalQueue) {
 }
 
 fn Watch.finish(edit self) {
-  @record_owners(@catalog.index(@arrivals.finish(edit @handles).arrived))
+  @add(:arrived(@arrivals.finish(edit @handles).arrived))
   @record_doubts()
   ended = @pace.now()
   @check_pace(ended)
-  @recorder.add_note(:end(End { at: ended, samples: @samples }))
-  @recorder.flush()
+  @intake.record_end(End { at: ended, samples: @samples })
+  @intake.flush()
 }

@@ -52,7 +52,7 @@ pub fn Checker.run_for(edit self, limit: Duration) {
 
 pub fn Checker.evidence(self) -> read Evidence { @watch.evidence() }
 
-pub fn Checker.transcript(self) -> read Transcript { @watch.recorder.transcript }
+pub fn Checker.transcript(self) -> read Transcript { @watch.intake.recorder.transcript }
 
 pub fn Checker.follows(self, pid: Int) -> Bool { @watch.family.members.has(pid) }
 
