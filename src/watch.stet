@@ -262,6 +262,8 @@ pub fn Watch.run(edit self, limit: Duration, signals: sockets.SignalQueue) {
   var due = stamps.clock_lag      // Small folders have been listed by then.
   var deadline: Duration? = none  // none until it has started up
   loop {
+    invariant deadline is none or not @is_starting()
+
     if @is_starting() { @start_up(due) }
     has_just_started = deadline is none and not @is_starting()
     if has_just_started { deadline = @pace.elapsed() + limit }
@@ -280,6 +282,8 @@ pub fn Watch.run(edit self, limit: Duration, signals: sockets.SignalQueue) {
 }
 
 fn Watch.finish(edit self) {
+  claim if succeeds and @has_doubts() { not @evidence().gaps.is_empty() }
+
   @add(:arrived(@arrivals.finish(edit @handles).arrived))
   @record_doubts()
   ended = @pace.now()
