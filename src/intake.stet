@@ -5,28 +5,19 @@
 import ./catalog { Catalog }
 import ./doubts { Doubts }
 import ./family { Change }
-import ./observations { ClientFile, Look, Micros, ProcessId }
+import ./observations { ClientFile, Look, Micros }
 import ./orphans { Orphans }
 import ./policy { Folders }
-import ./probe { HeldFile }
 import ./procfs
+import ./raw_look { RawLook }
 import ./recorder { Recorder }
 import ./recording { Begin, End, Evidence, Gap, ProcessName }
 import ./visits { Arrival, Finds, Period }
 
-// A look whose files have yet to be identified.
-pub data RawLook {
-  process: ProcessId,
-  whole_since: Micros?,  // when it began, unless it couldn't see everything
-  at: Micros,
-  files: List<HeldFile>,
-  period: Period,
-  arrived: List<Arrival>,  // what had come into the clients' folders by its end
-}
-
 pub type Event =
   | changed(Change, listed: Micros)  // `listed` is when the processes had been listed
-  | looked(RawLook)
+  // `arrived` is what had come into the clients' folders by the look's end.
+  | looked(RawLook, Period, arrived: List<Arrival>)
   | arrived(List<Arrival>)
   | orphaned(Orphans, at: Micros)
 
@@ -46,13 +37,30 @@ pub fn Intake.evidence(self) -> read Evidence { @recorder.transcript.evidence }
 
 pub fn Intake.is_empty(self) -> Bool { @waiting.is_empty() }
 
-pub fn Intake.push(edit self, take event: Event) { @waiting.push_back(event) }
+pub fn Intake.push(edit self, take event: Event) {
+  claim identical(@waiting.items(), (old @waiting).items() + [event])
+
+  @waiting.push_back(event)
+}
 
 // Returns true for a look that told anything new.
 pub fn Intake.record_next(edit self, edit doubts: Doubts) -> Bool {
+  claim if succeeds and not (old self).is_empty() {
+    identical(@waiting.items(), (old @waiting).items()[1..])
+  }
+
+  // The recorder gets the look that has waited longest. It only shows a process without a label if
+  // it could read everything.
+  claim before Recorder.add_look(_, look, whole_since) {
+    (old @waiting).first() is some(:looked(raw, _, _))
+      and look.process == raw.process
+      and look.at == raw.at
+      and whole_since == if raw.reading.problems.is_empty() { some(raw.began) } else { none }
+  }
+
   match take (@waiting.pop_front() else return false) {
     :changed(change, listed) => @record_change(change, listed)
-    :looked(raw) => return @record_look(raw, edit doubts)
+    :looked(raw, period, arrived) => return @record_look(raw, period, arrived, edit doubts)
     :arrived(files) => @record_owners(@catalog.index(files))
     :orphaned(orphans, at) => for gap in orphans.gaps(@recorder.transcript, at) { @record_gap(gap) }
   }
@@ -83,14 +91,19 @@ fn Intake.record_change(edit self, change: Change, listed: Micros) {
   @recorder.add_process(member.id, parent, tick, started_by, listed)
 }
 
-fn Intake.record_look(edit self, raw: RawLook, edit doubts: Doubts) -> Bool {
-  claim before Recorder.add_look(_, _, whole_since) { whole_since == raw.whole_since }
-
-  held = @catalog.identify(raw.process, raw.files, raw.period, raw.arrived)
+fn Intake.record_look(
+  edit self,
+  raw: RawLook,
+  period: Period,
+  arrived: [Arrival],
+  edit doubts: Doubts,
+) -> Bool {
+  held = @catalog.identify(raw.process, raw.reading.files, period, arrived)
   doubts.add_held(held)
   for name in held.names { @recorder.add_note(:file(name)) }
   @record_owners(held.new_owners)
-  @recorder.add_look(Look { at: raw.at, process: raw.process, holds: held.holds }, raw.whole_since)
+  whole_since: Micros? = if raw.reading.problems.is_empty() { raw.began } else { none }
+  @recorder.add_look(Look { at: raw.at, process: raw.process, holds: held.holds }, whole_since)
 }
 
 // A lock or a log stops being one in a client's folder, even if nobody holds it again. Any file may

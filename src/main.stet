@@ -5,7 +5,9 @@ import sockets
 import streams
 import system
 import ./handles { Handles }
+import ./intake { Intake }
 import ./policy { PolicyError, RefusedTrial, Trial }
+import ./recorder { Recorder }
 import ./recording { Damaged, Entry, Evidence }
 import ./report
 import ./sharing { Sharing }
@@ -15,6 +17,10 @@ import ./watch { NotRunning, Watch }
 // `io.read` is for the policy and the kernel's own files in /proc.
 claim never uses Disk.open except [read_recording, io.read, io.Folder.open_to_read]
 claim never uses programs
+
+// A look has no way to the recorder but through the queue, once the folders have been listed.
+claim never uses Recorder.add_look except [Intake.record_next]
+claim never uses Intake.record_next except [Watch.record_next]
 
 // Checks that document workers let go of one client's files before they open another's.
 type Command =

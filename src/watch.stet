@@ -6,12 +6,13 @@ import ./absences { Time }
 import ./arrivals { Arrivals }
 import ./family { Family, Member }
 import ./handles { Handles }
-import ./intake { Event, Intake, RawLook }
+import ./intake { Event, Intake }
 import ./observations { Client, Micros, Place, ProcessId }
 import ./orphans { Orphans }
 import ./pace { Pace }
 import ./probe
 import ./procfs { Status }
+import ./raw_look { RawLook }
 import ./recording { Begin, End, Evidence, Gap }
 import ./roots { Roots }
 import ./setup { Setup }
@@ -131,18 +132,16 @@ fn Watch.look_at(edit self, member: Member) -> ignorable Bool {
     }
   }
 
-  // Nor does such a look show the process without a label.
-  claim before Watch.add(_, event) {
-    (event is :looked(raw) and raw.whole_since is none)
-      or (last probe.read_files returned found
-        and found is some(reading)
-        and reading.problems.is_empty())
+  // What's queued is just what was read.
+  claim before Intake.push(_, event) {
+    event is :looked(raw, _, _)
+      and raw.process == member.id
+      and last probe.read_files(member.status) returned found
+      and found == raw.reading
   }
 
-  began = @pace.now()
-  reading = probe.read_files(member.status, edit @handles) else return false
-  at = @pace.now()
-  for index, problem in reading.problems {
+  look = RawLook.of(member, @pace, edit @handles) else return false
+  for index, problem in look.reading.problems {
     invariant index == 0 or not @evidence().gaps.is_empty()
 
     if not @problems.has((member.id, problem)) {
@@ -153,15 +152,7 @@ fn Watch.look_at(edit self, member: Member) -> ignorable Bool {
 
   period = @arrivals.period
   arrived = @intake.index_originals(@arrivals.poll(edit @handles))
-  whole_since: Micros? = if reading.problems.is_empty() { began } else { none }
-  @add(:looked(RawLook {
-    process: member.id,
-    whole_since,
-    at,
-    files: reading.files,
-    period,
-    arrived,
-  }))
+  @add(:looked(look, period, arrived))
 }
 
 // It takes two looks to show that files were held together, so don't wait for the next sample.
