@@ -34,7 +34,8 @@ fn Arrivals.new_paths(edit self) -> List<Text> { @new_files().map(new => new.fil
 
 fn Arrivals.has_loss(edit self) -> Bool {
   device = probe.metadata_at("/srv/a").device
-  unowned = [(File { device, inode: 0, handle: none, path: none }, @period.number)]
+  file = File { device, inode: 0, handle: none, path: none }
+  unowned: List<(read File, Size)> = [(file, @period.number)]
   @doubts.add_held(Identified { holds: Holds {}, names: [], new_owners: [], owners: [], unowned })
   @doubts.all().any(doubt => doubt.problem.contains("too briefly"))
 }

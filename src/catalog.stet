@@ -18,7 +18,7 @@ pub data Identified {
   new_owners: List<ClientFile>,  // of files that were held before, and have just arrived
   owners: List<(read File, List<Client>)>,
   // The files that may be nobody's, each with the period in which it was first surely seen.
-  unowned: List<(File, Size)>,
+  unowned: List<(read File, Size)>,
 }
 
 pub type Catalog {
@@ -50,13 +50,13 @@ pub fn Catalog.index(edit self, arrivals: [Arrival]) -> ignorable List<ClientFil
 }
 
 fn Catalog.learn(edit self, file: File, clients: [Client] = []) {
-  var owners = List<Client>()
-  if @owner_by_name(file) is some(client) { owners.push(client) }
-  owners.extend(clients)
-  @files.get_or_insert(file.key(), Known.new()).learn(file, owners)
+  edit known = @files.get_or_insert(file.key(), Known.new())
+  known.learn(file)
+  if file.path is some(path) and @folders.owner(path) is some(client) { known.add_owner(client) }
+  for client in clients { known.add_owner(client) }
 }
 
-fn Catalog.owner_by_name(self, file: File) -> Client? { @folders.owner(try file.path) }
+fn Catalog.owner_by_name(self, file: File) -> Str? { @folders.owner(try file.path) }
 
 // Says which files a process held and whose they are. `arrived` had come by the end of the look.
 pub fn Catalog.identify(
@@ -167,8 +167,14 @@ fn Catalog.owners_of(self, files: [HeldFile]) -> List<(read File, List<Client>)>
   owners
 }
 
-fn Catalog.add_unowned_holds(edit self, files: [HeldFile], period: Period) -> List<(File, Size)> {
-  var unowned = Map<FileKey, (File, Size)>()
+fn Catalog.add_unowned_holds(
+  edit self,
+  files: [HeldFile],
+  period: Period,
+) -> List<(read File, Size)> {
+  from files
+
+  var unowned = Map<FileKey, (read File, Size)>()
   for held in files {
     file = held.file
     edit known = @files[file.key()]

@@ -37,18 +37,18 @@ fn Known.is_surely_not(self, file: File) -> Bool {
   @handle is some(then) and file.handle is some(now) and then != now and not @is_handle_doubted
 }
 
-// Takes a file with this inode, and the clients whose it surely is.
-pub fn Known.learn(edit self, file: File, clients: [Client]) {
+// Takes a file with this inode. If it's surely another, the last one is forgotten.
+pub fn Known.learn(edit self, file: File) {
   if @is_surely_not(file) { self = Known {} }
   if file.handle is not none {
     @handle = file.handle
     @is_handle_doubted = false
   }
+}
 
-  for client in clients {
-    @owners.push_unique(client)
-    @has_sure_owner = true
-  }
+pub fn Known.add_owner(edit self, client: Str) {
+  if not @owners.has(client) { @owners.push(client) }
+  @has_sure_owner = true
 }
 
 // Notes that a new file may have taken the inode.

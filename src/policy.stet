@@ -183,7 +183,9 @@ pub fn Folders.new(clients: Map<Client, List<Text>>) -> Folders {
   folders
 }
 
-pub fn Folders.owner(self, path: Str) -> Client? {
+pub fn Folders.owner(self, path: Str) -> Str? {
+  from self
+
   var folder = path
   loop {
     if @owners.get(folder) is some(client) { return client }
