@@ -28,23 +28,11 @@
 10. Trying a pattern never changes the recording, and a report that was made with one always says so.
 
 ## Other rules
-- Holding two clients' files in turn fails the check, since a reused worker keeps its memory.
-- A shared log that isn't declared is a place where labels meet, even if it's only the workers'
-  standard output.
-- A file that was held and then comes into a client's folder is recorded as theirs, even if nobody
-  holds it again. So it stops being a lock or a log, declared or tried, and `shared` leaves it out. It
-  only gets that client's own label once it's seen held.
-- A look at a parent that's reading a lock shows it without the lock's labels, even if that file
-  stops being a lock later.
 - A finding in a file that was once a lock or a log calls it what it was called when the labels met.
-- A file that was removed before it was first seen is unnamed, and so scratch, unless the process
-  that it's first seen in has it mapped. Then it has the name that Linux lists for the mapping.
-- A declared pattern is also refused if its folder is a file, or can't be reached.
 - A recording doesn't say when a process ended. So in judging what was left out of it, a process may
   still hold the files of its last recorded look.
 - `shared` orders labels without regard to the case of A to Z. It writes counts as the report does,
   with commas from 1,000 up.
-- Emptying a scratch file doesn't clear its labels. Removing it and making a new one does.
 - A process keeps its labels for life, even when it runs another program. A child's never go back to
   its parent, except through a file.
 - Holding a client's file in any way gives a process that label. It picks up another file's labels
@@ -65,30 +53,27 @@
 - Linux times a process's start to a hundredth of a second. A child has surely started once that
   hundredth is over, or once a sample has listed it. A step of a chain says that the order wasn't
   seen unless the parent was seen with the label before that hundredth.
-- A look shows a parent without a label after a child's start only if it began after that and could
-  read everything. Nor does it count if the parent could read a file that the label may already have
-  reached, through a writer that hadn't been looked at yet.
-- Children that were running before the watch inherit by the same rule, even if `--pid` names them.
-- An orphan that was running before the watch inherits nothing, and leaves no gap.
-- A recording keeps the report that it gave, even one made under an earlier rule of inheritance.
-- A file that's in a client's folder when the watch starts, or is seen there later, stays that
-  client's under any name. So one that's hard-linked into two clients' folders is both of theirs.
-  So is a new file that's renamed from one's folder to the other's, however quickly.
+- A look shows a parent without a label after a child's start only if it began after that. It doesn't
+  count if the parent could read a file that the label may already have reached, through a writer that
+  hadn't been looked at yet. It does count if that file was a lock then, even if it stops being one.
+- Children that were running before the watch inherit as others do, even if `--pid` names them. An orphan
+  that was running then inherits nothing, and leaves no gap.
+- A file that's hard-linked into two clients' folders is both of theirs. So is a new file that's renamed
+  from one's folder to the other's, however quickly.
 - After the listing, only a file that may be nobody's can be one that a client's folder lost. So one that's
   made in acme's folder, linked into globex's and removed from acme's, all between two samples, is just
   globex's. A client's file may be nobody's if it's held outside their folders, and only its inode is known.
 - A move between two folders of one client isn't a loss. Anything else that goes unidentified is, even
   if it was only a symbolic link, and so may be a file whose name is swapped with another's.
-- A file is unnamed if its name leads to another file, or to none, from where the checker runs.
-- A file that's held by several of its names goes by the one that was last recorded.
+- A file that's held by several of its names goes by the one that was last recorded. It's unnamed if its
+  name leads to another file, or to none, from where the checker runs. But one that was removed before it
+  was first seen has the name that Linux lists for its mapping, if the process that it's first seen in has one.
 - Once a link to a client's folder is switched, the old folder is still followed, and the new one's files are
   nobody's. The way to a relative folder takes in the path that the policy was given by, unless the policy's
   file is itself a link. A pattern's folder is only resolved once.
 - A folder above a client's counts as moved if its mode, owner or times are set just as the one above it changes.
-- A symbolic link in a client's folder doesn't make its target theirs.
 - Conflicts go both ways, and aren't transitive. A policy is refused if it lists none, or if one
   client's folder is inside another's.
 - A place gets one finding for each conflict, of the most direct kind, with one chain for each label.
   Findings are listed by kind, and then in the order that they arose.
-- A look that changes nothing is left out of the recording.
 - The checker never counts itself as part of the workload.

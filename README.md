@@ -1,6 +1,7 @@
 # One Client per Worker
 
-Checks that document workers let go of one client's files before they open another's. It samples the
+`one-client` checks that document workers let go of one client's files before they open another's. You
+give it the clients' folders, the pairs of clients that conflict, and a running test. It samples the
 files that a running Linux workload has open or mapped, and carries each client's label forward
 through workers, their children and the files that they can write. It reports each place where
 conflicting labels meet, with a timed chain of observations. A chain shows how material could have
@@ -8,7 +9,8 @@ passed, and never that it did.
 
 ## Try it
 
-Build it with `stet release -o out/one-client`, and put `out` on your PATH. Then, in an empty folder:
+Build it with `stet release -o out/one-client`, and put `out` on your PATH. Then run this in an empty
+folder. The output here is from `/demo`, and your pids, times and line numbers will differ.
 
 ```sh
 mkdir acme globex
@@ -33,6 +35,68 @@ Possible exposure 1: material of acme and globex could have been carried to pid 
 Watched 4 processes from 2027-01-07T15:23:10.182426Z, for 3.012441s, in 316 samples.
 Found 1 possible exposure. A chain shows how material could have passed, and not that it did.
 ```
+
+## Read the result
+
+| Exit code | Meaning |
+|-|-|
+| 0 | The check passed. No conflicting labels met. |
+| 1 | There are findings. |
+| 2 | An option, a pattern, the policy or a pid is wrong, or the recording can't be written or read. |
+| 3 | There are no findings, but too little was seen to rely on that. |
+
+A check exits with 3 if its report has a "Not seen" line, if its recording was cut short, or if it
+didn't see files of both clients of any conflict. The line "No files were seen of" lists the clients
+that it never saw. If you didn't expect one there, check the policy's folders and the pid.
+
+Each finding names a process or a file, and says how the two labels came together there.
+
+| A finding says | When |
+|-|-|
+| at once | Two looks in a row at a process showed the same file of each client |
+| at once or in quick turn | Only single looks showed both, so it may have been caught handing over |
+| in turn | The process held files of both, and no look showed them together |
+| carried to | A label reached the process through a file, or from its parent |
+| met in | Both labels reached one file that isn't a lock or a log, as when both clients' workers can write it |
+
+Below it is a chain for each client. Each step gives its time since the watch began, and the line of
+the recording that shows it. `one-client report run.jsonl` prints the report again.
+
+## Write a workload that can pass
+
+- **Use both clients of a conflict,** and hold each file for a few samples, which are 10 ms apart by
+  default. A file that's opened and closed between two samples isn't seen.
+- **Give each client's jobs their own processes.** Holding two clients' files in turn is a finding,
+  since a reused worker keeps its memory. Children inherit labels, so keep the clients' files out of
+  the parent that starts the workers.
+- **Give each job a new scratch file.** Emptying a file doesn't clear its labels. Removing it and making
+  a new one does.
+- **Open templates read-only.** It's how a file is opened that counts, so even a sealed memfd is
+  writable if it's open for writing. Reopen it read-only, and close the first descriptor, before you fork.
+- **Declare the locks and logs that workers share,** as in [Check a pool](#check-a-pool). Otherwise
+  labels meet in them, even in a log that's only the workers' standard output.
+- **Make the clients' folders and subfolders beforehand,** and leave them and any links to them in place.
+- **Wait for `one-client: watching` before you change a client's folder.** A safe workload may exit
+  with 3 if it changes a folder before that's listed.
+- **Have each process wait for its children.** Start the workload with `setsid`, so that any orphan is
+  still watched.
+
+## If the report has a "Not seen" line
+
+Such a line says what the checker may have missed, and the check can't pass while there is one. Any
+findings still count. Remove the cause, and watch again.
+
+| The line says | What happened | What to do |
+|-|-|-|
+| A path and an error, such as "access is denied" | A process, a file or a folder couldn't be read. | Run the checker as the workload's user or as root, in its container if it has one. |
+| "the watch stalled" | A sample began more than a second late. | Give a longer `--every`, or use a less busy machine. |
+| "may have had a file too briefly to identify" | A file passed quickly through a client's folder, or a folder was made there. | Leave each new file there for a few samples, and make folders beforehand. |
+| "it changed before it had been listed" | A client's folder changed while the checker was starting. | Wait for `one-client: watching`. |
+| "moved or removed", "mounted or unmounted" or "may have come to lead elsewhere" | A client's folder, or the way to it, changed. | Make that change before the watch. |
+| "some changes to the clients' folders were lost" | There were more changes than inotify keeps. | Give a shorter `--every`, or raise `fs.inotify.max_queued_events`. |
+| "couldn't be followed", for another reason | A folder couldn't be read or watched. | Check its permissions, and raise `fs.inotify.max_user_watches` if there are many folders. |
+| "lost its parent before it was seen" | An orphan may have inherited a label. | Have its parent wait for it. |
+| "in looks that weren't recorded" | The recording has too little to judge a tried pattern. | Declare the pattern in the policy. |
 
 ## Check a pool
 
@@ -96,6 +160,18 @@ With `Pool(1)`, which reuses its worker, there's one finding: that worker held b
 **A declaration is taken on trust.** The checker never looks inside a file. If workers do pass material
 through one that's declared a lock, that route isn't reported. So keep patterns narrow.
 
+## Known bugs
+
+- **A document that's saved by a swap can be missed.** If two names in a client's folder are swapped
+  with `RENAME_EXCHANGE`, and their folder is renamed straight afterward, the document is now and then
+  taken for nobody's. A whole subfolder can be lost in that way, with the files that are made there
+  later. If such a file is then moved out and held, the check can pass with no "Not seen" line. A plain
+  rename doesn't cause this.
+- **A checker that inherits an inotify descriptor can't identify the clients' files.** A runner that
+  repeats tests on each change may leave one open. Each client's file then gets a false "Not seen" line
+  that says "it has changed since it was read", and the check exits with 3 and misses its findings.
+  Close that descriptor before you start the checker.
+
 ## Commands
 
     one-client watch POLICY --pid PID [--pid PID ...] [--every 10ms] [--for TIME] > RECORDING
@@ -119,25 +195,33 @@ check can't pass. That goes for the time before the first sample and after the s
 So give a longer `--every` for a workload that takes over a second to sample, as one may that brings
 tens of thousands of files into the clients' folders at once.
 
-`report` prints the same report from a recording, whose lines are the ones that findings cite. Each
-line is a JSON object. A recording has the names of clients' files, and none of their contents. It
-keeps the policy, with its declarations.
+`report` prints the report that a recording gave, even if an earlier version made it. The recording's
+lines are the ones that findings cite, and each is a JSON object. It has the names of clients' files,
+and none of their contents. It keeps the policy, with its declarations.
+
+Each finding prints its whole chains, so a report can grow with the square of a chain of jobs. If each
+of 1,000 jobs hands both labels to the next in a new file, the report has 330 MB. With 2,000 jobs it has
+1.3 GB, and takes 4 GB of memory.
 
 `shared` lists each file that was never recorded as a client's, got a label, and was held by two or
 more processes, together or not. They come in the order first recorded, with their last name and kind.
 The counts are of processes, and one may be both a writer and a reader. It exits with 0 whatever it
 lists, even for a recording that was cut short, or with 2 where `report` would.
 
+## The policy
+
 The policy lists each client's folders, and the pairs of clients that conflict. A relative folder
 starts at the policy's own. Templates and scratch files needn't be listed, since it's how a file is
 opened that decides whether it can carry a label. A file that never had a name, as with `O_TMPFILE`,
 is a scratch file wherever it's made.
 
+### Locks and logs
+
 The policy may also list patterns, under `locks` and `logs`. A pattern matches files directly in one
 folder, which is resolved as a client's is. In its last part, each `*` matches any run of characters,
 even none. Nothing else is special. A pattern is refused if its last part is empty, or its folder is
-written with a `*`, doesn't exist, or is a client's or inside one. The report counts the files that
-had a recorded name that matches each, whatever their kind.
+written with a `*`, can't be reached, isn't a folder, or is a client's or inside one. The report counts
+the files that had a recorded name that matches each, whatever their kind.
 
 | Kind of file | Its name matches | Gathers its writers' labels | Gives them to a reader | Can have a finding |
 |-|-|-|-|-|
@@ -153,6 +237,8 @@ gathered, also for a reader that still holds it. A client's file is never a lock
 becomes a client's stops being either. A declared file can still be the one that a client's folder
 lost, as below.
 
+### Trying a pattern
+
 `--lock` and `--log` try a pattern: the recording is judged with it added to its policy's list, and the
 report has a "Tried" line for it. It isn't looked up on disk, but compared as written with the recorded
 names. It's refused if it doesn't begin with `/`, has a part that's empty, `.` or `..`, or its folder
@@ -163,52 +249,50 @@ might have moved one. Wherever that could hide a finding, a "Not seen" line says
 have reached that place, and the check can't pass. The line that it cites is the first that makes that
 possible. To settle it, declare the pattern and watch again. `shared` goes by the recorded looks alone.
 
+## Whose a file is
+
 A file is a client's if it's in their folder, at any depth, when the watch starts, or comes into it
 and stays for a few samples. From then on it's theirs under any name or none, whether or not a worker
-held it there.
+held it there. A symbolic link in a client's folder doesn't make its target theirs.
 
-One may be gone before the checker can tell which file it was. If a worker is then seen holding a file
-that's nobody's and could have been that one, the check can't pass, and a "Not seen" line names the
+A file that was held and then comes into a client's folder is recorded as theirs, but only gets their
+label once it's held again. So a draft that's renamed into the other client's folder isn't reported
+unless it's held again.
+
+### Files that come and go
+
+A file may be gone before the checker can tell which file it was. If a worker is then seen holding a
+file that's nobody's and could have been that one, the check can't pass, and a "Not seen" line names the
 client's folder, once. Any file could have been that one, unless it was seen before that one came, is
 on another file system, or hasn't changed since the watch began. A rename within the client's folder
 isn't a loss. Making a folder there counts as one, since a file can pass through it before the checker
-follows it. So does moving one in that has just been changed. So make a test's folders beforehand.
+follows it. So does moving one in that has just been changed.
 
 The listing can't know what a folder had if that folder changed before it was listed, or if a file
 there was removed, replaced or moved out before its turn. Then the check can't pass if a worker is seen
 holding a file that could have been there, and a "Not seen" line names the client's folder. That's any
 file on the same file system that isn't that client's, unless it has just one name, and neither it nor
-a folder that could have carried it has changed. So a test that changes large folders should wait for
-`one-client: watching`.
+a folder that could have carried it has changed.
 
-Nor can the check pass if the checker can't follow a client's folder, or loses track of one. That
+### Folders that can't be followed
+
+The check can't pass if the checker can't follow a client's folder, or loses track of one. That
 happens when it can't read a folder there, when inotify runs out of watches or drops changes, when the
 client's folder or one above it is moved or removed, and when something is mounted or unmounted there.
 It also happens when a path in the policy stops leading to the client's folder that it led to at the start,
 as when a link on the way is switched. The "Not seen" line names that folder, and then the path. A link
 that's made again counts even if it has the same target, since it may have had another in between.
 
+## What a child inherits
+
 A child inherits each label of its parent, however the parent got it, unless the parent was seen
 still without that label after the child had surely started. That goes for grandchildren too. Where
 the samples don't show which came first, that step of the chain says that the order wasn't seen. It
 cites the line on which the label was passed on, which is later than the child's start.
 
-| A finding says | When |
-|-|-|
-| at once | Two looks in a row at a process showed the same file of each client |
-| at once or in quick turn | Only single looks showed both, so it may have been caught handing over |
-| in turn | The process held files of both, and no look showed them together |
-| carried to | A label reached the process through a file, or from its parent |
-| met in | Both labels reached one file that isn't a lock or a log, as when both clients' workers can write it |
-
-| Exit code | Meaning |
-|-|-|
-| 0 | No conflicting labels met |
-| 1 | There are findings |
-| 2 | A wrong option, pattern, policy or pid, or a recording that can't be written or read |
-| 3 | No findings, but something couldn't be read, the watch stalled, a client's folder couldn't be followed, a held file may have come from one, an orphan may have inherited a label, a tried pattern may depend on looks that weren't recorded, the recording was cut short, or no conflicting pair of clients was seen at all |
-
 ## What sampling can't see
+
+The checker misses these things:
 
 - Anything from before the watch, or a file or a process that comes and goes between two samples.
   A label can also take a sample or two to cross each file, and only then reaches the reader's
@@ -235,8 +319,10 @@ cites the line on which the label was passed on, which is later than the child's
 - In a recording from before patterns could be tried, that an undeclared file came into a client's
   folder after it was last held. There a tried pattern treats it as nobody's.
 
-It can also report too much. A child started just before its parent opens a file may be reported: that
-is, with no sample between the two, or with both before the watch. A worker that closes and reopens the
+## What it can report wrongly
+
+A child that's started just before its parent opens a file may be given that file's label. That happens
+with no sample between the two, or with both before the watch. A worker that closes and reopens the
 same two files between two looks passes for one that kept them. And a new file passes for the removed
 one whose inode it took, where inotify shows no handle that tells them apart. That's so for a file that
 this user can't read, and on some file systems, such as FUSE and probably overlayfs before Linux 6.6.
@@ -269,9 +355,10 @@ These are proved:
 - A child inherits just the labels that its parent had by its recorded start, and those that the watch
   passes on because the order wasn't seen.
 - The watch passes a label on unless the parent was seen without it after the child had surely started.
-  That goes for grandchildren too. Seeing the parent without it takes a look that could read everything.
-  Even then the label may pass, but only if the parent inherited it, or was already reading a file that
-  it may have reached.
+  That goes for grandchildren too. Even then the label may pass, but only if the parent inherited it, or
+  was already reading a file that it may have reached.
+- Only a look that noted nothing unreadable shows a parent without a label. That holds from the reading
+  of its files to the recording, however long the look waited for the listing.
 - A file's kind only changes with a recorded name or owner, and only from lock toward scratch. Once
   it's recorded as a client's, it's neither a lock nor a log. With nothing declared or tried, no file is.
 - A tried pattern gives a name the same kind as a declared one would.
@@ -311,7 +398,7 @@ The rest is only tested:
   held it.
 - That trying a pattern gives a finding or a "Not seen" line wherever a watch that declared it would
   have a finding.
-- Sampling during the listing, and recording those looks afterward just as they were taken.
+- Sampling during the listing, and recording each of those looks afterward with the files that it showed.
 - Noticing stalls, and following the routes that are held when a watch stops.
 - Following descendants, noticing orphans, telling which processes are earlier than one, and timing
   their starts and each look.
