@@ -1,5 +1,4 @@
-// Follows the changes to the clients' folders, and finds which file each new or listed name leads
-// to.
+// Follows the changes to the clients' folders, and identifies each new or listed name's file.
 //
 // inotify only gives a name, which may be another file's by the time that it's looked up. So what's
 // found there only counts once the next changes show that nothing happened to the name meanwhile.
@@ -236,8 +235,7 @@ fn Arrivals.lose_if_mixed(edit self, entry: FolderEntry) {
   @unknown[entry].visits.retain(visit => visit.source.root.client == client)
 }
 
-// Returns what couldn't be read. A missing name stays unknown, until a change says what became of
-// it.
+// Returns what couldn't be read. A missing name stays unknown until a change accounts for it.
 fn Arrivals.look_up_unknown(edit self, edit handles: Handles) -> List<Unreadable> {
   var waiting = @unknown.keys(), unreadable = List<Unreadable>()
   while waiting.pop() is some(entry) {

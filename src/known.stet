@@ -57,8 +57,7 @@ pub fn Known.doubt(edit self) {
   @has_sure_owner = false
 }
 
-// Notes that the file is held while it may be nobody's. Returns the period in which it first surely
-// was.
+// Notes that it's held while it may be nobody's. Returns the period in which it first surely was.
 pub fn Known.add_unowned_hold(edit self, file: File, period: Period) -> Size {
   if @first_held is some(first) and first.is_surely_of(file) { return first.period.number }
   @first_held = FirstHold { period, handle: file.handle }

@@ -50,8 +50,7 @@ pub fn Names.update(edit self, process: ProcessId, mentions: [Mention]) -> List<
   names
 }
 
-// Returns true if the file's name changed. `earlier` are the renames of the process's previous
-// look.
+// Returns true if the name changed. `earlier` are the renames of the process's previous look.
 fn Names.rename(
   edit self,
   mention: Mention,

@@ -26,8 +26,7 @@ pub data Visit { source: Source, origin: Origin }
 
 pub fn listed(visits: [Visit]) -> List<Visit> { visits.filter(visit => visit.origin is :listed) }
 
-// A file that's in a client's folder, with each client whose folder it was found in or came
-// through.
+// A file in a client's folder, with each client whose folder it was found in or came through.
 pub data Arrival { file: File, clients: List<Client> }
 
 pub fn Arrival.new(take file: File, visits: [Visit]) -> Arrival {
