@@ -44,7 +44,7 @@ def moved_out_at_once():
 
 def expect_safe_jobs(job, setup="pass"):
     workers = [
-        python(f"client = {client!r}; kept = [open('{client}/{name}')]; {setup}\n"
+        python(f"client = {client!r}; kept = [open('{client}/{name}')]\n{setup}\n"
                f"for n in range(5): {job}; time.sleep(.1)")
         for client, name in [("acme", "deal.docx"), ("globex", "bid.docx")]]
     run = ShellRun(" & ".join(workers) + " & wait", files=["template"])
@@ -52,8 +52,10 @@ def expect_safe_jobs(job, setup="pass"):
 
 
 def renamed_into_place():
+    """Each job waits to be seen, since an output that's replaced before any sample really is lost."""
     expect_safe_jobs("open(f'{client}/t', 'w').write('text'); os.rename(f'{client}/t', f'{client}/out');"
-                     "kept.append(open(f'{client}-{n}', 'w+'))")
+                     "kept.append(open(f'{client}-{n}', 'w+')); wait_until_recorded(f'/{client}-{n}')",
+                     setup="def wait_until_recorded(name):\n  while name not in open('run').read(): time.sleep(.01)")
 
 
 def lock_files():
